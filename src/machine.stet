@@ -3,6 +3,7 @@ import ./buttons { Buttons }
 import ./game
 import ./memory { Memory }
 import ./processor { Pause, Processor }
+import ./sound
 
 const cycles_per_frame = 360
 
@@ -33,6 +34,7 @@ pub fn Machine.play(edit self, held: Buttons) {
   }
 
   cpu.suspend(edit @state)
+  sound.advance(edit @state)
   @state[memory.ignored_input] = u8(Int(is_ignored))
   @state.store_le32(memory.lag_count, u32(@lag_count() + Int(is_ignored)))
 }

@@ -39,3 +39,7 @@ test "running into an enemy starts the level again" {
   expect game.watch(dead.state).deaths == 1 and dead.ignored_input()
   expect watched([loaded, (55, "RB"), loaded]).x == 160
 }
+
+test "a jump beeps over the tune" {
+  expect sound.describe(after([loaded, (1, "A")]).state) == "music E4 11, effect C5 14, noise -"
+}
