@@ -13,7 +13,7 @@ pub const max_frames = 0xffff_ffff
 // Frame 0 is the console at power-on, and frame n is the console after it has played n inputs.
 pub data Machine { state: Memory = [0; memory.size] }
 
-pub fn Machine.frame(self) -> Int { Int(@state.load_le32(memory.frame_count)) }
+pub fn Machine.frame(self) -> Size { Int(@state.load_le32(memory.frame_count)) }
 
 // Whether this frame ended without the game having read the pad.
 pub fn Machine.ignored_input(self) -> Bool { @state[memory.ignored_input] == 1 }
