@@ -1,0 +1,79 @@
+import ./plain { busy_inputs, fresh_run }
+
+test deserves_snapshot {
+  101, 104, 4   => true
+  101, 105, 4   => false
+  102, 109, 4   => true
+  102, 110, 4   => false
+  128, 0, 4     => true
+  1024, 1024, 0 => false
+}
+
+fn visited(inputs: [Buttons], allowance: Size) -> Timeline {
+  var timeline = Timeline.new(allowance)
+  _ = timeline.machine_at(inputs, inputs.size, inputs.size)
+  timeline
+}
+
+test "any frame is that of a fresh run, in any order and with any allowance" (
+  seed: u64,
+  frames: List<u8>,
+) {
+  inputs = busy_inputs(255, seed)
+  fresh = fresh_run(inputs)
+  var timeline = Timeline.new(each(0, 1500, 3000, 1 << 20))
+  for frame in frames {
+    expect timeline.machine_at(inputs, frame, frame) == fresh[frame]
+  }
+}
+
+test "snapshots are dense near the cursor, and sparse far from it" {
+  inputs = busy_inputs(20_000)
+  var timeline = visited(inputs, 32 << 10)
+  frames = timeline.snapshot_frames()
+  expect frames.last_items(32) == List.filled_by(32, index => 19_969 + index)
+  for index in 1..frames.size {
+    expect frames[index] - frames[index - 1] <= max((20_000 - frames[index - 1]) / 8, 1)
+  }
+
+  expect frames.count(frame => frame < 10_000) <= 16
+}
+
+test "walking back through a long run costs a few frames a step, despite thinning" {
+  inputs = busy_inputs(6000)
+  fresh = fresh_run(inputs)
+  var timeline = visited(inputs, 16 << 10)
+  for frame in reverse 0..6000 {
+    expect timeline.machine_at(inputs, frame, frame) == fresh[frame]
+  }
+
+  expect timeline.frames_played - 6000 <= 4 * 6000
+}
+
+// The last snapshot that's left, of one for each frame.
+fn last_kept(before: [Buttons], after: [Buttons]) -> Int {
+  var timeline = visited(before, 1 << 20)
+  timeline.follow_edit(before, after)
+  kept = timeline.chain.count
+  expect timeline.snapshot_frames() == List.filled_by(kept, index => index + 1)
+  expect timeline.machine_at(after, after.size, 0) == fresh_run(after)[after.size]
+  kept
+}
+
+fn idle(count: Size, pressed_on: [Int] = []) -> List<Buttons> {
+  List.filled_by(count, index => if pressed_on.has(index + 1) { 16 } else { 0 })
+}
+
+// The first 22 frames ignore input.
+test "an edit discards only the snapshots that could depend on it" {
+  expect last_kept(idle(60), idle(60, [40])) == 39
+  expect last_kept(idle(60), idle(60, [23])) == 22
+  expect last_kept(idle(60), idle(60, [60])) == 59
+  expect last_kept(idle(60), idle(60)) == 60
+  expect last_kept(idle(60), idle(70, [61])) == 60
+  expect last_kept(idle(60), idle(50)) == 50
+  expect last_kept(idle(60), idle(0)) == 0
+  expect last_kept(idle(60), idle(60, [1, 9, 22])) == 60
+  expect last_kept(idle(60), idle(60, [1, 9, 22, 30])) == 29
+  expect last_kept(idle(60), idle(10, [10])) == 10
+}
