@@ -1,0 +1,94 @@
+// The player's work: named branches, each with the buttons for every frame.
+import ./buttons { Buttons }
+import ./machine { max_frames }
+
+// One printable word.
+pub type Name = Text where is_name(it)
+
+fn is_name(text: Str) -> Bool {
+  text.size > 0 and text.char_list().all(c => not c.is_space() and not c.is_unsafe_to_print())
+}
+
+// Replaces `count` inputs, from the index `start`, with others. Every edit of a branch is one.
+pub data Splice { start: Size, count: Size, inputs: List<Buttons> }
+
+pub type Refusal = no_such_branch(Name) | name_is_taken(Name) | branch_is_current(Name) | too_long
+
+pub Refusal is Shown {
+  fn text(self) -> Text {
+    match self {
+      :no_such_branch(name) => "there's no branch named {name}"
+      :name_is_taken(name) => "there's already a branch named {name}"
+      :branch_is_current(name) => "switch to another branch before you drop {name}"
+      :too_long => "the console can't count more than {max_frames.with_commas()} frames"
+    }
+  }
+}
+
+pub type Movie { pub readonly branches: Map<Name, List<Buttons>>, pub readonly current: Name }
+  claim @branches.has(@current)
+
+pub fn Movie.new() -> Movie {
+  Movie { branches: Map.of_pairs([("main", [])]), current: "main" }
+}
+
+pub fn Movie.inputs(self) -> [Buttons] { @branches[@current] }
+
+// Edits the current branch, and returns the splice that undoes that.
+pub fn Movie.apply(edit self, splice: Splice) -> Splice {
+  require splice.start + splice.count <= @inputs().size
+  claim fails == ((old self).inputs().size - splice.count + splice.inputs.size > max_frames)
+  claim if fails { identical(self, old self) }
+  claim if succeeds { @inputs() == spliced((old self).inputs(), splice) }
+  claim if succeeds { spliced(@inputs(), result) == (old self).inputs() }
+  claim @current == old @current and keeps_others(old self, self, @current)
+
+  edit inputs = @branches[@current]
+  if inputs.size - splice.count + splice.inputs.size > max_frames { fail Refusal.too_long }
+  end = splice.start + splice.count
+  removed = copy inputs[splice.start..end]
+  inputs.replace_range(splice.start, end, splice.inputs)
+  Splice { start: splice.start, count: splice.inputs.size, inputs: removed }
+}
+
+// Starts a branch as a copy of the current one, and switches to it.
+pub fn Movie.branch(edit self, name: Name) {
+  claim fails == (old @branches).has(name)
+  claim if fails { identical(self, old self) }
+  claim if succeeds { @current == name and @inputs() == (old self).inputs() }
+  claim keeps_others(old self, self, name)
+
+  if @branches.has(name) { fail Refusal.name_is_taken(name) }
+  @branches[name] = copy @inputs()
+  @current = name
+}
+
+pub fn Movie.switch(edit self, name: Name) {
+  claim fails == not @branches.has(name)
+  claim @current == if fails { old @current } else { name }
+  claim identical(@branches, old @branches)
+
+  if not @branches.has(name) { fail Refusal.no_such_branch(name) }
+  @current = name
+}
+
+pub fn Movie.drop(edit self, name: Name) {
+  claim fails == (name == @current or not (old @branches).has(name))
+  claim if fails { identical(self, old self) } else { not @branches.has(name) }
+  claim @current == old @current and keeps_others(old self, self, name)
+
+  if name == @current { fail Refusal.branch_is_current(name) }
+  if not @branches.has(name) { fail Refusal.no_such_branch(name) }
+  @branches.retain((other, _) => other != name)
+}
+
+pub spec fn spliced(inputs: [Buttons], splice: Splice) -> [Buttons] {
+  inputs[..splice.start] + splice.inputs + inputs[splice.start + splice.count..]
+}
+
+// No branch but the named one is added, changed or lost.
+pub spec fn keeps_others(before: Movie, after: Movie, name: Name) -> Bool {
+  every other: Name {
+    other == name or after.branches.get(other) == before.branches.get(other)
+  }
+}
