@@ -32,6 +32,10 @@ pub fn Movie.new() -> Movie {
   Movie { branches: Map.of_pairs([("main", [])]), current: "main" }
 }
 
+pub fn Movie.of(take branches: Map<Name, List<Buttons>>, take current: Name) -> Movie? {
+  if branches.has(current) { Movie { branches, current } } else { none }
+}
+
 pub fn Movie.inputs(self) -> [Buttons] { @branches[@current] }
 
 // Edits the current branch, and returns the splice that undoes that.
