@@ -1,0 +1,90 @@
+// A movie that's open for editing. Every change of inputs goes through here, which keeps the
+// snapshots in step with the current branch.
+import ./buttons { Buttons }
+import ./machine { Machine }
+import ./movie { Movie, Name, Splice }
+import ./timeline { Timeline }
+
+pub type Editor {
+  pub readonly movie: Movie,
+  pub readonly timeline: Timeline,
+  pub readonly cursor: Size = 0,
+  // For each branch, the splices that undo its edits, with the latest last.
+  undos: Map<Name, List<Splice>> = Map(),
+}
+  claim @cursor <= @movie.inputs().size
+
+pub fn Editor.new(take opened: Movie, allowance: Size) -> Editor {
+  Editor { movie: opened, timeline: Timeline.new(allowance) }
+}
+
+pub fn Editor.last_frame(self) -> Size { @movie.inputs().size }
+
+pub fn Editor.move_to(edit self, frame: Size) {
+  require frame <= @last_frame()
+  claim identical(@movie, old @movie)
+
+  @cursor = frame
+}
+
+// Replays, takes snapshots and thins them as it needs to. The cursor stays where it is.
+pub fn Editor.machine_at(edit self, frame: Size) -> Machine {
+  require frame <= @last_frame()
+  claim identical(@movie, old @movie)
+
+  @timeline.machine_at(@movie.inputs(), frame, @cursor)
+}
+
+// Which of these frames ignored input.
+pub fn Editor.lag_marks(edit self, first: Size, last: Size) -> List<Bool> {
+  require first <= last <= @last_frame()
+  claim identical(@movie, old @movie)
+
+  var console = @timeline.machine_at(@movie.inputs(), first, @cursor)
+  var marks: List<Bool> = [console.ignored_input()]
+  for _ in first..last {
+    @timeline.play_next(edit console, @movie.inputs(), @cursor)
+    marks.push(console.ignored_input())
+  }
+
+  marks
+}
+
+pub fn Editor.snapshot_frames(edit self) -> List<Size> { @timeline.snapshot_frames() }
+
+// Leaves the cursor on the last frame that it wrote, or else on the one after those it deleted.
+pub fn Editor.apply(edit self, splice: Splice) {
+  undo = @splice(splice)
+  @undos.get_or_insert(@movie.current, []).push(undo)
+}
+
+// Takes back the current branch's latest edit. Returns false if there's none.
+pub fn Editor.undo(edit self) -> Bool {
+  latest = @undos.get_or_insert(@movie.current, []).pop() else return false
+  _ = @splice(latest)
+  true
+}
+
+fn Editor.splice(edit self, splice: Splice) -> Splice {
+  before = copy @movie.inputs()
+  undo = @movie.apply(splice)
+  @timeline.follow_edit(before, @movie.inputs())
+  @cursor = min(splice.start + max(splice.inputs.size, 1), @movie.inputs().size)
+  undo
+}
+
+// The new branch has the same inputs, so every snapshot still holds.
+pub fn Editor.branch(edit self, name: Name) { @movie.branch(name) }
+
+// To the snapshots, this is just another edit, so those of the branches' shared start are kept.
+pub fn Editor.switch(edit self, name: Name) {
+  before = copy @movie.inputs()
+  @movie.switch(name)
+  @timeline.follow_edit(before, @movie.inputs())
+  @cursor = min(@cursor, @movie.inputs().size)
+}
+
+pub fn Editor.drop(edit self, name: Name) {
+  @movie.drop(name)
+  _ = @undos.swap_remove(name)
+}

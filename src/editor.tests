@@ -1,0 +1,98 @@
+import random
+import ./plain { busy_inputs, fresh_run }
+
+// The editor as the spec words it, with no snapshots. A branch is a list of its versions.
+data Model { versions: Map<Name, List<List<Buttons>>>, current: Name }
+
+fn Model.inputs(self) -> List<Buttons> { @versions[@current].last() else panic("no version") }
+
+const names: List<Name> = ["main", "a", "b"]
+
+// Makes one random change to both.
+fn change(edit editor: Editor, edit model: Model, edit rng: random.Rng) {
+  inputs = model.inputs()
+  name = names[rng.below(3)]
+  match rng.below(8) {
+    0 => {
+      has_edit = model.versions[model.current].size > 1
+      expect editor.undo() == has_edit
+      if has_edit { model.versions[model.current].pop() }
+    }
+    1 | 2 if model.versions.has(name) => {
+      editor.switch(name)
+      model.current = name
+    }
+    1 | 2 => {
+      editor.branch(name)
+      model.versions[name] = [inputs]
+      model.current = name
+    }
+    3 if name != model.current and model.versions.has(name) => {
+      editor.drop(name)
+      _ = model.versions.swap_remove(name)
+    }
+    else => {
+      start = rng.below(inputs.size + 1)
+      count = min(rng.below(4), inputs.size - start)
+      added =
+        List.filled(if rng.below(2) == 0 { count } else { rng.below(4) }, Buttons(rng.below(64)))
+      editor.apply(Splice { start, count, inputs: added })
+      model.versions[model.current].push(inputs[..start] + added + inputs[start + count..])
+    }
+  }
+}
+
+// The first frame that differs between two fresh runs, or that has other buttons and reads them.
+fn first_affected(before: [Buttons], after: [Buttons]) -> Int {
+  (was, now) = (fresh_run(before), fresh_run(after))
+  for frame in 1..=min(before.size, after.size) {
+    if was[frame] != now[frame] { return frame }
+    if before[frame - 1] != after[frame - 1] and not was[frame].ignored_input() { return frame }
+  }
+
+  min(before.size, after.size) + 1
+}
+
+test "after any edits, every frame is that of a fresh run, and no branch is harmed" (seed: u64) {
+  set_time_limit(120s)
+  var rng = random.new(seed)
+  start = busy_inputs(140, seed)
+  var editor = Editor.new(Movie.new(), [0, 1600, 3000, 8000, 1 << 20][rng.below(5)])
+  editor.apply(Splice { start: 0, count: 0, inputs: start })
+  var model = Model { versions: Map.of_pairs([("main", [[], start])]), current: "main" }
+  for _ in 0..16 {
+    before = model.inputs()
+    snapshots = editor.snapshot_frames()
+    change(edit editor, edit model, edit rng)
+    affected = first_affected(before, model.inputs())
+    expect editor.snapshot_frames() == snapshots.filter(frame => frame < affected)
+
+    fresh = fresh_run(model.inputs())
+    for _ in 0..rng.below(4) {
+      frame = rng.below(fresh.size)
+      if rng.below(2) == 0 { editor.move_to(frame) }
+      expect editor.machine_at(frame) == fresh[frame]
+      last = min(frame + 30, fresh.size - 1)
+      expect editor.lag_marks(frame, last) == fresh[frame..last + 1].map(m => m.ignored_input())
+    }
+
+    expect editor.movie.current == model.current
+    expect editor.movie.branches.size == model.versions.size
+    for name, versions in model.versions {
+      expect editor.movie.branches.get(name) == versions.last()
+    }
+  }
+}
+
+test "the cursor follows an edit, and stays inside the run" {
+  var editor = Editor.new(Movie.new(), 1 << 16)
+  editor.branch("long")
+  editor.apply(Splice { start: 0, count: 0, inputs: busy_inputs(50) })
+  expect editor.cursor == 50
+  editor.apply(Splice { start: 9, count: 5, inputs: [] })
+  expect editor.cursor == 10
+  editor.apply(Splice { start: 40, count: 5, inputs: [] })
+  expect editor.cursor == 40
+  editor.switch("main")
+  expect editor.cursor == 0 and not editor.undo()
+}
