@@ -1,0 +1,39 @@
+import ./movie { Movie, Splice }
+
+fn running(frames: Size) -> Editor {
+  var made = Editor.new(Movie.new(), 1 << 20)
+  made.apply(Splice { start: 0, count: 0, inputs: List.filled(frames, Buttons(34)) })
+  made
+}
+
+const frame_40: Str = embed "../test/frame-40.txt"
+
+test "a frame is shown with its buttons, picture, variables and sound" {
+  var from = running(60)
+  expect frame(edit from, 40) == frame_40
+  expect frame(edit from, 22).starts_with("main: frame 22 of 60, .R...B (ignored)\n")
+  expect frame(edit from, 0).starts_with("main: frame 0 of 60, power-on\n")
+}
+
+// The hero meets the first enemy on frame 71, and the level takes 22 frames to load again.
+test "frames that ignored input are marked" {
+  var from = running(100)
+  from.move_to(23)
+  expect listing(edit from, 22, 24) == "  22 .R...B ignored\n> 23 .R...B\n  24 .R...B\n"
+  expect lag(edit from, 22, 100) == "23 frames ignored input\n22\n72..93\n"
+  expect lag(edit from, 30, 40) == "0 frames ignored input\n"
+}
+
+test "branches and snapshots are listed" {
+  var from = running(150)
+  from.branch("other")
+  expect branches(from) == "  main, 150 frames\n> other, 150 frames\n"
+  _ = from.machine_at(150)
+  lines = snapshots(edit from).lines().map(line => Text(line))
+  expect lines[0].starts_with("150 snapshots in ") and lines[0].ends_with(" of 1,048,576 bytes")
+  expect lines[1..] == [
+    "    100 within 0 to 99 frames of the cursor",
+    "     50 within 100 to 999 frames of the cursor",
+    "150 frames played so far",
+  ]
+}
