@@ -1,0 +1,89 @@
+import ./movie { Movie }
+
+// The run L, R, U, D, with the cursor on the last.
+fn four_frames() -> Editor {
+  var made = Editor.new(Movie.new(), 1 << 16)
+  made.apply(Splice { start: 0, count: 0, inputs: [1, 2, 4, 8] })
+  made
+}
+
+// The buttons after these commands, which are separated by semicolons.
+fn inputs_after(script: Str) -> Text {
+  var target = four_frames()
+  for line in script.split(';') {
+    _ = run(edit target, line) catch e { return e.reason }
+  }
+
+  target.movie.inputs().map(pressed => buttons.name(pressed)).join(" ")
+}
+
+test inputs_after {
+  "set 2..3 ab"                     => "L AB AB D"
+  "set end -"                       => "L R U -"
+  "press 1..end RA"                 => "LRA RA RUA RDA"
+  "press 1..4 A; release 2..3 RA"   => "LA - U DA"
+  "insert 1 2"                      => "- - L R U D"
+  "insert 5 1 B"                    => "L R U D B"
+  "append 1; append 2 A"            => "L R U D - A A"
+  "delete 2..3"                     => "L D"
+  "delete 1..end; undo"             => "L R U D"
+  "goto 2; delete here; set here A" => "L A D"
+  "show 3; delete here..end"        => "L R"
+  "branch b; delete 1; switch main" => "L R U D"
+  "branch b; delete 1; switch main; switch b; drop main" => "R U D"
+  "; # set 1 A"                     => "L R U D"
+}
+
+fn refusal(line: Str) -> Text {
+  var target = four_frames()
+  _ = run(edit target, line) catch e {
+    expect target.movie == four_frames().movie and target.cursor == 4
+    return e.reason
+  }
+
+  "accepted"
+}
+
+test refusal {
+  "jump"              => "there's no command jump: try help"
+  "set 1"             => "usage: set FRAMES BUTTONS"
+  "undo 2"            => "usage: undo"
+  "show 5"            => "frame 5 is past the end, which is 4"
+  "insert 6 1"        => "frame 6 is past the end, which is 4"
+  "set 0 A"           => "frame 0 is power-on, and the inputs start at frame 1"
+  "set -1 A"          => "-1 isn't a frame"
+  "delete 3..2"       => "3..2 runs backward"
+  "delete 3.."        => "write both ends of 3.."
+  "set 1 X"           => "X isn't buttons: use letters from LRUDAB, or -"
+  "append 0"          => "add at least one frame"
+  "append many"       => "many isn't a number of frames"
+  "append 4294967292" => "the console can't count more than 4,294,967,295 frames"
+  "branch main"       => "there's already a branch named main"
+  "branch \x07"       => "a branch's name is one printable word"
+  "switch b"          => "there's no branch named b"
+  "drop main"         => "switch to another branch before you drop main"
+}
+
+test "with no range, list covers the cursor's neighbors and lag covers the run" {
+  var target = four_frames()
+  _ = run(edit target, "append 30")
+  expect run(edit target, "list") == run(edit target, "list 26..34")
+  expect run(edit target, "lag") == "22 frames ignored input\n1..22\n"
+}
+
+const sample_words = ["0", "1", "4", "5", "end", "here", "2..end", "3..1", "RA", "-", "main"]
+
+test "any command either works, or is refused and changes nothing" (
+  lines: List<(Command, List<u8>)>,
+) {
+  var target = if each(true, false) { four_frames() } else { Editor.new(Movie.new(), 0) }
+  for (command, picks) in lines {
+    operands = picks.first_items(3).map(pick => Text(sample_words[pick % sample_words.size]))
+    before = copy target.movie
+    _ = run(edit target, "{command.name} {operands.join(" ")}") catch _ {
+      expect target.movie == before
+    }
+
+    expect run(edit target, "show").starts_with("{target.movie.current}: frame {target.cursor} ")
+  }
+}
