@@ -9,6 +9,7 @@ pub type Editor {
   pub readonly movie: Movie,
   pub readonly timeline: Timeline,
   pub readonly cursor: Size = 0,
+  pub readonly changes: Int = 0,  // How many times the movie has been edited.
   // For each branch, the splices that undo its edits, with the latest last.
   undos: Map<Name, List<Splice>> = Map(),
 }
@@ -70,11 +71,15 @@ fn Editor.splice(edit self, splice: Splice) -> Splice {
   undo = @movie.apply(splice)
   @timeline.follow_edit(before, @movie.inputs())
   @cursor = min(splice.start + max(splice.inputs.size, 1), @movie.inputs().size)
+  @changes += 1
   undo
 }
 
 // The new branch has the same inputs, so every snapshot still holds.
-pub fn Editor.branch(edit self, name: Name) { @movie.branch(name) }
+pub fn Editor.branch(edit self, name: Name) {
+  @movie.branch(name)
+  @changes += 1
+}
 
 // To the snapshots, this is just another edit, so those of the branches' shared start are kept.
 pub fn Editor.switch(edit self, name: Name) {
@@ -82,9 +87,11 @@ pub fn Editor.switch(edit self, name: Name) {
   @movie.switch(name)
   @timeline.follow_edit(before, @movie.inputs())
   @cursor = min(@cursor, @movie.inputs().size)
+  @changes += 1
 }
 
 pub fn Editor.drop(edit self, name: Name) {
   @movie.drop(name)
   _ = @undos.swap_remove(name)
+  @changes += 1
 }

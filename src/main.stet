@@ -1,11 +1,108 @@
+// runedit FILE [COMMAND...]
+//
+// Exits with 1 if a command is refused, 2 if an argument or a file can't be used, and 3 if the run
+// couldn't be saved.
 import cli
+import io
+import settings
+import system
+import ./commands
+import ./editor { Editor }
+import ./movie_file
+import ./storage { RunFile }
 
-// Edits a run of the built-in console, frame by frame.
-data Options {}
+// Edits a run of the built-in console, frame by frame. For a list of commands, use `help` as one.
+data Options {
+  file: cli.File,
+  commands: List<Text>,
+  script: cli.FileOrDash?,  // also run the commands in this file, one on each line
+  memory: Allowance?,       // the memory for snapshots, such as 64K (the default is 1M)
+}
 
-Options is cli.Cli
+Options is cli.Cli {
+  file as "FILE",
+  commands as "COMMAND",
+  script as "-s --script SCRIPT",
+  memory as "-m --memory SIZE"
+}
+
+type Allowance { bytes: Size }
+
+Allowance is Shown {
+  fn text(self) -> Text { "{@bytes}" }
+}
+
+Allowance is FromText {
+  misfit = "must be a size, such as 64K"
+
+  fn read(text: Str) -> Allowance? {
+    Allowance { bytes: try Size.of(try settings.SizeBase.binary.parse_size(text)) }
+  }
+}
+
+const default_allowance = 1 << 20
+
+type Failure { exit_code: u8, message: Text }
+
+fn open(file: cli.File) -> RunFile {
+  RunFile.open(file.path()) catch e {
+    message = match e {
+      io.Error(problem) => "{problem}"
+      movie_file.Damaged(damage) => "{file}, line {damage.line_number}: {damage.problem.message}"
+    }
+
+    fail Failure { exit_code: 2, message }
+  }
+}
+
+fn read_script(script: cli.FileOrDash) -> Text {
+  bytes = io.reader_or_stdin(script.path()).read_all() catch e {
+    fail Failure { exit_code: 2, message: "{e}" }
+  }
+
+  bytes.into_text() else fail Failure { exit_code: 2, message: "the script isn't UTF-8" }
+}
+
+// Saves only if every command works. It prints last, so that `| head` can't cut off the save.
+fn run_commands(edit file: RunFile, allowance: Size, lines: [Text]) {
+  var target = Editor.new(file.movie(), allowance), output = ""
+  for line in lines {
+    output += commands.run(edit target, line) catch e {
+      fail Failure { exit_code: 1, message: "{line.trim()}: {e.reason}" }
+    }
+  }
+
+  // An edit that changed nothing is saved too, since an earlier try may not have reached the disk.
+  if target.changes > 0 { save(edit file, target) }
+  if output.strip_suffix("\n") is some(text) { Console.print(text) }
+}
+
+fn save(edit file: RunFile, target: Editor) {
+  file.save(target.movie) catch e {
+    reason = match e {
+      io.Error(problem) => "{problem}"
+      storage.ChangedElsewhere(_) | movie_file.Damaged(_) => "the file was changed meanwhile"
+    }
+
+    fail Failure { exit_code: 3, message: "can't save: {reason}" }
+  }
+}
+
+fn run(options: Options) {
+  var lines = copy options.commands
+  if options.script is some(script) {
+    for line in read_script(script).lines() { lines.push(line) }
+  }
+
+  var file = open(options.file)
+  run_commands(edit file, options.memory?.bytes else default_allowance, lines)
+}
 
 fn main() -> u8 {
-  _ = cli.read<Options>("runedit") catch e { return cli.report(e) }
+  options = cli.read<Options>("runedit") catch e { return cli.report(e) }
+  run(options) catch failure {
+    return io.report(failure.exit_code, "runedit: {system.unquoted_line(failure.message)}")
+  }
+
   0
 }

@@ -1,0 +1,87 @@
+// These tests run the real main on a simulated machine.
+import server/scenarios {
+  CommandResult, check_all_or_nothing, check_concurrent, read_file, run_command, start_command,
+  write_file,
+}
+
+const two_branches = "runedit 1\nbranch main\n30 R\nbranch other\n5 A\ncurrent main\n"
+
+fn with_tool(scene: fn()) {
+  scenarios.run(main, autostart: false, files: [("run", two_branches)], scene)
+}
+
+fn failed(exit_code: u8, message: Str) -> CommandResult {
+  CommandResult { exit_code, stderr: "runedit: {message}\n" }
+}
+
+test "edits are saved, and the next command sees them" with scenarios {
+  with_tool(() => {
+    expect run_command("new 'append 22' 'append 2 RB' 'branch b' 'press 23 A'") == CommandResult {}
+    expect read_file("new")
+      == "runedit 1\nbranch main\n22 -\n2 RB\nbranch b\n22 -\n1 RAB\n1 RB\ncurrent b\n"
+    expect run_command("new --memory 4K --script -", input: "# look\nlist 22..23\n")
+      == CommandResult { stdout: "  22 ...... ignored\n  23 .R..AB\n" }
+  })
+}
+
+test "looking doesn't create a file" with scenarios {
+  with_tool(() => {
+    expect run_command("new branches") == CommandResult { stdout: "> main, 0 frames\n" }
+    expect read_file("new") is none
+  })
+}
+
+test "if one command is refused, none is saved" with scenarios {
+  with_tool(() => {
+    expect run_command("run 'drop other' 'show 31'")
+      == failed(1, "show 31: frame 31 is past the end, which is 30")
+    expect read_file("run") == two_branches
+  })
+}
+
+test "a file that isn't a run is left alone" with scenarios {
+  with_tool(() => {
+    write_file("notes", "milk\n")
+    expect run_command("notes 'append 1'")
+      == failed(2, "notes, line 1: this isn't a run that this version of runedit can read")
+    expect read_file("notes") == "milk\n"
+    expect run_command("run -s missing") == failed(2, "\"missing\": no such file or folder")
+    expect run_command("run -m lots show").exit_code == 2
+  })
+}
+
+test "an edit is saved even if nobody reads the output" with scenarios {
+  with_tool(() => {
+    process = start_command("run show 'drop other'")
+    process.close_output()
+    expect process.wait_for_exit(1m) == 141
+    expect read_file("run") == "runedit 1\nbranch main\n30 R\ncurrent main\n"
+  })
+}
+
+test "whatever fails, the file holds the old run or the new one" with scenarios {
+  with_tool(() => check_all_or_nothing("run 'set 3..4 A'", reads: ["run branches 'list 1..end'"]))
+}
+
+table Concurrent | arguments: Str {
+  insert         | "run 'insert 1 2 L'"
+  branch         | "run 'branch third' 'delete 1'"
+  read           | "run branches"
+}
+
+test "two commands at once act as if one ran after the other" with scenarios {
+  (first, second) = (each(Concurrent.all), each(Concurrent.all))
+  with_tool(() => check_concurrent(first.arguments, second.arguments, busy: ["changed meanwhile"]))
+}
+
+const winning_run: Str = embed "../examples/win.run"
+
+// Saved runs only stay valid while the console and the game behave exactly as they did.
+test "the example run still wins, with the same state on its last frame" with scenarios {
+  with_tool(() => {
+    write_file("win", winning_run)
+    shown = run_command("win 'show end'").stdout
+    expect shown.contains("\ncoins 12  deaths 0  lag 316  won on frame 1553\n")
+    expect shown.ends_with("\nstate checksum 0b5c265a\n")
+  })
+}
