@@ -51,22 +51,26 @@ pub fn listing(edit from: Editor, first: Size, last: Size) -> Text {
   text
 }
 
-// The frames that ignored input, as ranges.
+// The frames that ignored input, as ranges. In a crowd that's every other frame, so there are
+// several on each line.
 pub fn lag(edit from: Editor, first: Size, last: Size) -> Text {
   marks = from.lag_marks(first, last)
-  var text = "{marks.count(is_ignored => is_ignored).with_noun("frame", "frames")} ignored input\n"
-  var start = first
+  var ranges = List<Text>(), start = first
   for stretch in marks.chunks_by(is_ignored => is_ignored) {
     end = start + stretch.size - 1
     if stretch[0] {
-      text.add(if start == end { "{start}\n" } else { "{start}..{end}\n" })
+      ranges.push(if start == end { "{start}" } else { "{start}..{end}" })
     }
 
     start = end + 1
   }
 
+  var text = "{marks.count(is_ignored => is_ignored).with_noun("frame", "frames")} ignored input\n"
+  for line in ranges.chunks(ranges_per_line) { text.add("{line.join(" ")}\n") }
   text
 }
+
+const ranges_per_line = 10
 
 pub fn branches(from: Editor) -> Text {
   var text = ""

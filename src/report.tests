@@ -20,7 +20,7 @@ test "frames that ignored input are marked" {
   var from = running(100)
   from.move_to(23)
   expect listing(edit from, 22, 24) == "  22 .R...B ignored\n> 23 .R...B\n  24 .R...B\n"
-  expect lag(edit from, 22, 100) == "23 frames ignored input\n22\n72..93\n"
+  expect lag(edit from, 22, 100) == "23 frames ignored input\n22 72..93\n"
   expect lag(edit from, 30, 40) == "0 frames ignored input\n"
 }
 
