@@ -1,0 +1,127 @@
+// The state of the full-screen editor, and what a key does to it. Most keys stand for a command.
+import extra/tui { Key }
+import ./buttons
+import ./commands
+import ./editor { Editor }
+import ./machine { Machine }
+
+// How many frames are listed beside the picture.
+pub const roll_rows = 20
+
+// How many lines of a command's output are shown at a time.
+pub const page_rows = 23
+
+pub data App {
+  editor: Editor,
+  scene: Scene,
+  pin: Size? = none,  // A frame that stays in the picture while earlier ones are edited.
+  is_playing: Bool = false,
+  prompt: Text? = none,  // The command that's being typed.
+  message: Text = "",
+  unread: List<Text> = [],  // Lines of output that cover the screen until a key is pressed.
+}
+
+// What the screen shows, which is worked out once after each change.
+pub data Scene { console: Machine, first_listed: Size, lag_marks: List<Bool> }
+
+pub fn App.new(take opened: Editor) -> App {
+  scene = scene_of(edit opened, none)
+  message = if opened.last_frame() == 0 { "The run is empty. Try  :append 300 R" } else { "" }
+  App { editor: opened, scene, message }
+}
+
+fn scene_of(edit from: Editor, pin: Size?) -> Scene {
+  last = min(max(from.cursor + roll_rows / 2, roll_rows - 1), from.last_frame())
+  first_listed = max(last - roll_rows + 1, 0)
+  lag_marks = from.lag_marks(first_listed, last)
+  console =
+    from.machine_at(if pin is some(frame) { min(frame, from.last_frame()) } else { from.cursor })
+  Scene { console, first_listed, lag_marks }
+}
+
+pub fn App.run(edit self, line: Str) {
+  output = commands.run(edit @editor, line) catch e {
+    @message = e.reason
+    return
+  }
+
+  @unread = output.lines().map(printed => Text(printed))
+  @scene = scene_of(edit @editor, @pin)
+}
+
+// Moves the cursor, as far as the run goes.
+pub fn App.move_by(edit self, frames: Int) {
+  @editor.move_to((@editor.cursor + frames).clamp(0, @editor.last_frame()))
+  @scene = scene_of(edit @editor, @pin)
+  if @editor.cursor == @editor.last_frame() { @is_playing = false }
+}
+
+const key_help = """
+  Up, Down             go back or forward by a frame
+  Page Up, Page Down   the same, by a screen
+  Home, End            go to power-on, or to the last frame
+  Space                play or pause
+  l r u d a b          press or release that button in this frame
+  Enter                repeat this frame's buttons in a new frame after it
+  i, Insert            insert an empty frame before this one
+  x, Delete            delete this frame
+  z                    undo
+  p                    pin this frame in the picture, to watch what earlier edits do to it
+  Tab                  go to the next branch
+  :                    type a command, such as `branch NAME` or `help`
+  q                    quit
+
+  A jumps, B runs, Down dives, and Up opens a door. A * marks a frame that ignored input.
+  Edits are saved as you make them.
+  """
+
+// Returns false if the key is the one that quits.
+pub fn App.press(edit self, key: Key) -> Bool {
+  @message.clear()
+  if not @unread.is_empty() {
+    skipped = if key is :escape | :char('q') { @unread.size } else { min(page_rows, @unread.size) }
+    @unread.remove_range(0, skipped)
+    return true
+  }
+
+  was_playing = replace(edit @is_playing, false)
+  match key {
+    :up => @move_by(-1)
+    :down => @move_by(1)
+    :page_up => @move_by(-roll_rows)
+    :page_down => @move_by(roll_rows)
+    :home => @run("goto 0")
+    :end => @run("goto end")
+    :char(' ') => @is_playing = not was_playing
+    :enter => @run("insert {@editor.cursor + 1} 1 {buttons.name(@held())}")
+    :insert | :char('i') => @run("insert {max(@editor.cursor, 1)} 1")
+    :delete | :char('x') => @run("delete here")
+    :char('z') => @run("undo")
+    :char('p') => @toggle_pin()
+    :tab => @run("switch {@next_branch()}")
+    :char(':') => @prompt = ""
+    :char('?') => @unread = key_help.lines().map(line => Text(line))
+    :char('q') => return false
+    :char(letter) if letter is not '-' and buttons.parse("{letter}") is some(button) =>
+      @run("set here {buttons.name(buttons.Buttons(@held() ^ button))}")
+    else => {}
+  }
+
+  true
+}
+
+// The buttons at the cursor. Nothing is held at power-on.
+fn App.held(self) -> buttons.Buttons {
+  if @editor.cursor == 0 { 0 } else { @editor.movie.inputs()[@editor.cursor - 1] }
+}
+
+fn App.toggle_pin(edit self) {
+  @pin = if @pin is none { @editor.cursor } else { none }
+  @scene = scene_of(edit @editor, @pin)
+}
+
+fn App.next_branch(self) -> Text {
+  names = @editor.movie.branches.keys()
+  at = names.find(@editor.movie.current) else panic("the current branch exists")
+  names[(at + 1) % names.size]
+}

@@ -1,0 +1,77 @@
+import ./movie { Movie }
+import ./plain { fresh_run }
+
+fn running(frames: Size) -> App {
+  var made = App.new(Editor.new(Movie.new(), 1 << 16))
+  made.run("append {frames} RB")
+  made
+}
+
+fn App.type(edit self, letters: Str) {
+  for letter in letters.chars { expect @press(:char(letter)) }
+}
+
+fn App.written(self) -> Text {
+  @editor.movie.inputs().map(held => buttons.name(held)).join(" ")
+}
+
+test "keys toggle buttons, and add and delete frames" {
+  var state = running(2)
+  state.type("ba")
+  expect state.press(:enter) and state.written() == "RB RA RA"
+  state.type("i")
+  expect state.written() == "RB RA - RA"
+  expect state.press(:home) and state.press(:down)
+  state.type("x")
+  expect state.written() == "RA - RA"
+  state.type("zz")
+  expect state.written() == "RB RA RA" and not state.press(:char('q'))
+}
+
+test "a pinned frame shows at once what an earlier edit does to it" {
+  var state = running(60)
+  state.type("p")
+  unedited = state.scene.console
+  expect state.press(:page_up) and state.scene.console == unedited
+  state.type("a")
+  expect state.editor.cursor == 40 and state.scene.console != unedited
+  expect state.scene.console == fresh_run(state.editor.movie.inputs())[60]
+  state.type("p")
+  expect state.scene.console.frame() == 40
+}
+
+test "Tab goes round the branches, and playing stops at the end" {
+  var state = running(3)
+  state.run("branch b")
+  expect state.press(:tab) and state.editor.movie.current == "main"
+  expect state.press(:tab) and state.editor.movie.current == "b"
+  expect state.press(:up) and state.press(:char(' ')) and state.is_playing
+  state.move_by(1)
+  expect not state.is_playing
+}
+
+test "a key that turns a page of output does nothing else" {
+  var state = running(30)
+  state.run("list 1..end")
+  state.type("x")
+  expect state.unread.size == 30 - page_rows
+  state.type("q")
+  expect state.unread.is_empty() and state.editor.last_frame() == 30
+}
+
+const keys: List<Key> = [Key.up, :down, :page_up, :page_down, :home, :end, :enter, :tab]
+  + "rabixzp ?".char_list().map(letter => Key.char(letter))
+
+test "after any keys, the scene is that of a fresh run" (picks: List<u8>) {
+  var state = App.new(Editor.new(Movie.new(), 4000))
+  state.run("branch b")
+  state.run("append 50 RB")
+  for pick in picks {
+    expect state.press(keys[pick % keys.size])
+    fresh = fresh_run(state.editor.movie.inputs())
+    expect state.scene.console == fresh[min(state.pin else state.editor.cursor, fresh.size - 1)]
+    listed = fresh[state.scene.first_listed..].first_items(roll_rows)
+    expect state.scene.lag_marks == listed.map(console => console.ignored_input())
+    expect 0 <= state.editor.cursor - state.scene.first_listed < listed.size
+  }
+}
