@@ -24,7 +24,13 @@ pub data App {
 // What the screen shows, which is worked out once after each change.
 pub data Scene { console: Machine, first_listed: Size, lag_marks: List<Bool> }
 
+// Starts on the first frame that reads the pad, since those before it have nothing to see or edit.
 pub fn App.new(take opened: Editor) -> App {
+  for frame in 1..=opened.last_frame() {
+    opened.move_to(frame)
+    if not opened.machine_at(frame).ignored_input() { break }
+  }
+
   scene = scene_of(edit opened, none)
   message = if opened.last_frame() == 0 { "The run is empty. Try  :append 300 R" } else { "" }
   App { editor: opened, scene, message }
@@ -66,13 +72,13 @@ const key_help = """
   i, Insert            insert an empty frame before this one
   x, Delete            delete this frame
   z                    undo
-  p                    pin this frame in the picture, to watch what earlier edits do to it
+  p                    pin this frame, to watch what earlier edits do to it
   Tab                  go to the next branch
   :                    type a command, such as `branch NAME` or `help`
   q                    quit
 
-  A jumps, B runs, Down dives, and Up opens a door. A * marks a frame that ignored input.
-  Edits are saved as you make them.
+  A jumps, B runs, Down dives, and Up opens a door.
+  A * marks a frame that ignored input. Edits are saved as you make them.
   """
 
 // Returns false if the key is the one that quits.

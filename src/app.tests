@@ -15,6 +15,15 @@ fn App.written(self) -> Text {
   @editor.movie.inputs().map(held => buttons.name(held)).join(" ")
 }
 
+test "a run opens after its first level has loaded" {
+  expect App.new(running(60).editor).editor.cursor == 23
+  expect App.new(running(5).editor).editor.cursor == 5
+}
+
+test "the help fits on the screen" {
+  expect (key_help.lines() + commands.help().lines()).all(line => line.size <= 80)
+}
+
 test "keys toggle buttons, and add and delete frames" {
   var state = running(2)
   state.type("ba")

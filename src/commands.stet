@@ -8,7 +8,7 @@ import ./report
 pub table Command | operands: Str           | purpose: Str {
   show            | "[FRAME]"               | "print a frame, and move the cursor to it"
   goto            | "FRAME"                 | "move the cursor"
-  list            | "[FRAMES]"              | "print the buttons, and mark frames that ignored them"
+  list            | "[FRAMES]"              | "print the buttons, and mark those that are ignored"
   lag             | "[FRAMES]"              | "print which frames ignored input"
   set             | "FRAMES BUTTONS"        | "hold just these buttons"
   press           | "FRAMES BUTTONS"        | "hold these buttons as well"

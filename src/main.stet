@@ -4,14 +4,20 @@
 // couldn't be saved.
 import cli
 import io
+import screen_io { ScreenIo }
 import settings
 import system
+import terminal
+import extra/term_ui as ui
+import ./app { App }
 import ./commands
 import ./editor { Editor }
 import ./movie_file
+import ./screen
 import ./storage { RunFile }
 
-// Edits a run of the built-in console, frame by frame. For a list of commands, use `help` as one.
+// Edits a run of the built-in console, frame by frame. With no commands, it fills the terminal.
+// For a list of commands, use `help` as one.
 data Options {
   file: cli.File,
   commands: List<Text>,
@@ -41,6 +47,7 @@ Allowance is FromText {
 }
 
 const default_allowance = 1 << 20
+const save_interval = 250ms
 
 type Failure { exit_code: u8, message: Text }
 
@@ -88,6 +95,37 @@ fn save(edit file: RunFile, target: Editor) {
   }
 }
 
+// A save that fails is tried again, and editing goes on.
+fn run_screen(edit file: RunFile, allowance: Size) {
+  var state = App.new(Editor.new(file.movie(), allowance)), saved_changes = 0
+  has_color = terminal.palette(:output) is :ansi256 | :true_color
+  (_, received) = terminal.full_screen(5s, display => with ScreenIo = display.io() {
+    ui.run_without_undo(ui.Options { uses_mouse: false }, (edit provider) => {
+      with ui.View = edit provider {
+        screen.show(edit state, has_color)
+        if state.editor.changes > saved_changes and ui.every("save", save_interval) {
+          {
+            save(edit file, state.editor)
+            saved_changes = state.editor.changes
+          } catch failure {
+            state.message = failure.message
+          }
+        }
+      }
+    })
+  }) catch e {
+    fail Failure { exit_code: 2, message: "give some commands, or use a terminal: {e}" }
+  }
+
+  // This takes effect when main returns.
+  if received is some(signal) { Signals.exit_with_signal(signal) }
+  if state.editor.changes == saved_changes { return }
+  save(edit file, state.editor) catch failure {
+    Console.print(movie_file.encode(state.editor.movie))
+    fail Failure { ..failure, message: "{failure.message}, so the run is printed above" }
+  }
+}
+
 fn run(options: Options) {
   var lines = copy options.commands
   if options.script is some(script) {
@@ -95,7 +133,12 @@ fn run(options: Options) {
   }
 
   var file = open(options.file)
-  run_commands(edit file, options.memory?.bytes else default_allowance, lines)
+  allowance = options.memory?.bytes else default_allowance
+  if lines.is_empty() and options.script is none {
+    run_screen(edit file, allowance)
+  } else {
+    run_commands(edit file, allowance, lines)
+  }
 }
 
 fn main() -> u8 {

@@ -1,7 +1,8 @@
 // These tests run the real main on a simulated machine.
+import extra/tui
 import server/scenarios {
-  CommandResult, check_all_or_nothing, check_concurrent, read_file, run_command, start_command,
-  write_file,
+  CommandResult, HostProcess, becomes_true, check_all_or_nothing, check_concurrent, read_file,
+  run_command, start_command, write_file,
 }
 
 const two_branches = "runedit 1\nbranch main\n30 R\nbranch other\n5 A\ncurrent main\n"
@@ -83,5 +84,39 @@ test "the example run still wins, with the same state on its last frame" with sc
     shown = run_command("win 'show end'").stdout
     expect shown.contains("\ncoins 12  deaths 0  lag 316  won on frame 1553\n")
     expect shown.ends_with("\nstate checksum 0b5c265a\n")
+  })
+}
+
+// Types the keys, and waits for the screen to show the text.
+fn press(process: HostProcess, keys: Str, expected: Str) {
+  process.type_text(keys)
+  expect becomes_true(1s, () => {
+    var pane = tui.Pane.new(80, 24, 0)
+    _ = pane.push(process.terminal_output().bytes)
+    pane.frame(0).text().contains(expected)
+  })
+}
+
+test "the full-screen editor saves as it goes, and however it's ended" with scenarios {
+  with_tool(() => {
+    process = start_command("run", has_terminal: true)
+    press(process, ":goto 30\ra", "frame 30 of 30, .R..A.")
+    expect becomes_true(1s, () => read_file("run") == two_branches.replace("30 R", "29 R\n1 RA"))
+    press(process, "x", "frame 29 of 29")
+    match each(0..3) {
+      0 => process.type_text("q")
+      1 => process.type_text("\x03")
+      else => process.signal(:hup)
+    }
+
+    expect process.wait_for_exit(10s) is not none
+    expect read_file("run") == two_branches.replace("30 R", "29 R")
+  })
+}
+
+test "with no commands and no terminal, it says what it needs" with scenarios {
+  with_tool(() => {
+    ended = run_command("run")
+    expect ended.exit_code == 2 and ended.stderr.contains("give some commands, or use a terminal")
   })
 }

@@ -1,0 +1,48 @@
+import ./editor { Editor }
+import ./movie { Movie }
+
+data Desk { state: App, session: ui.Session }
+
+fn Desk.new() -> Desk {
+  Desk { state: App.new(Editor.new(Movie.new(), 1 << 16)), session: ui.Session.new((80, 24)) }
+}
+
+// Types the keys, and returns the screen's rows.
+fn Desk.type(edit self, keys: Str) -> List<Text> {
+  @session.send_keys(keys)
+  drawn = @session.render((edit provider) => with ui.View = edit provider {
+    show(edit @state, has_color: false)
+  })
+
+  drawn.text().lines().map(line => Text(line.trim_end()))
+}
+
+test "the screen has the buttons, the lag marks and the picture" {
+  var desk = Desk()
+  rows = desk.type(":append 40 RB\r")
+  expect rows[0] == "  frame LRUDAB  main: frame 40 of 40, .R...B"
+  expect rows[2] == "     22 .R...B*" and rows[3].starts_with("     23 .R...B ")
+  expect rows[15].starts_with("     35 .R...B                     @@@ ")
+  expect rows[21] == "level 1  x 321  y 512  speed 14,0  coins 0  deaths 0  lag 22"
+  expect desk.type("a")[20].starts_with("     40 .R..AB ")
+}
+
+test "the prompt takes letters as text, shows a refusal, and can be closed" {
+  var desk = Desk()
+  expect desk.type(":quux")[23] == ":quux" and not desk.session.has_quit()
+  expect desk.type("\r")[23] == "there's no command quux: try help"
+  _ = desk.type(":append 5\x1b")
+  expect desk.type("")[23] == short_help and desk.state.editor.last_frame() == 0
+  expect desk.type(":branches\r")[0] == "> main, 0 frames"
+  _ = desk.type("qq")
+  expect desk.session.has_quit()
+}
+
+test "playing shows a frame every sixtieth of a second" {
+  var desk = Desk()
+  _ = desk.type(":append 9\r:goto 0\r ")
+  for frame in 1..=12 {
+    desk.session.advance(frame_time)
+    expect desk.type("")[0].contains("frame {min(frame, 9)} of 9")
+  }
+}
