@@ -4,6 +4,7 @@ import ./buttons
 import ./commands
 import ./editor { Editor }
 import ./machine { Machine }
+import ./movie
 
 // How many frames are listed beside the picture.
 pub const roll_rows = 20
@@ -53,6 +54,12 @@ pub fn App.run(edit self, line: Str) {
 
   @unread = output.lines().map(printed => Text(printed))
   @scene = scene_of(edit @editor, @pin)
+}
+
+pub fn App.adopt(edit self, take merged: movie.Movie) {
+  @editor.adopt(merged)
+  @scene = scene_of(edit @editor, @pin)
+  @message = "Merged with changes from elsewhere. You're on the branch {@editor.movie.current}."
 }
 
 // Moves the cursor, as far as the run goes.

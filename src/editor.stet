@@ -90,6 +90,14 @@ pub fn Editor.switch(edit self, name: Name) {
   @changes += 1
 }
 
+// Carries on with a movie that was merged with someone else's. The old undos may not fit it.
+pub fn Editor.adopt(edit self, take merged: Movie) {
+  @timeline.follow_edit(@movie.inputs(), merged.inputs())
+  @cursor = min(@cursor, merged.inputs().size)
+  @movie = merged
+  @undos.clear()
+}
+
 pub fn Editor.drop(edit self, name: Name) {
   @movie.drop(name)
   _ = @undos.swap_remove(name)

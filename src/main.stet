@@ -80,12 +80,12 @@ fn run_commands(edit file: RunFile, allowance: Size, lines: [Text]) {
   }
 
   // An edit that changed nothing is saved too, since an earlier try may not have reached the disk.
-  if target.changes > 0 { save(edit file, target) }
+  if target.changes > 0 { save(edit file, target, :refuse) }
   if output.strip_suffix("\n") is some(text) { Console.print(text) }
 }
 
-fn save(edit file: RunFile, target: Editor) {
-  file.save(target.movie) catch e {
+fn save(edit file: RunFile, target: Editor, on_conflict: storage.OnConflict) {
+  file.save(target.movie, on_conflict) catch e {
     reason = match e {
       io.Error(problem) => "{problem}"
       storage.ChangedElsewhere(_) | movie_file.Damaged(_) => "the file was changed meanwhile"
@@ -95,7 +95,17 @@ fn save(edit file: RunFile, target: Editor) {
   }
 }
 
-// A save that fails is tried again, and editing goes on.
+// Returns false if the save failed. Editing goes on, and it's tried again.
+fn autosave(edit file: RunFile, edit state: App) -> Bool {
+  save(edit file, state.editor, :merge) catch failure {
+    state.message = failure.message
+    return false
+  }
+
+  if file.movie() != state.editor.movie { state.adopt(file.movie()) }
+  true
+}
+
 fn run_screen(edit file: RunFile, allowance: Size) {
   var state = App.new(Editor.new(file.movie(), allowance)), saved_changes = 0
   has_color = terminal.palette(:output) is :ansi256 | :true_color
@@ -104,12 +114,7 @@ fn run_screen(edit file: RunFile, allowance: Size) {
       with ui.View = edit provider {
         screen.show(edit state, has_color)
         if state.editor.changes > saved_changes and ui.every("save", save_interval) {
-          {
-            save(edit file, state.editor)
-            saved_changes = state.editor.changes
-          } catch failure {
-            state.message = failure.message
-          }
+          if autosave(edit file, edit state) { saved_changes = state.editor.changes }
         }
       }
     })
@@ -120,7 +125,7 @@ fn run_screen(edit file: RunFile, allowance: Size) {
   // This takes effect when main returns.
   if received is some(signal) { Signals.exit_with_signal(signal) }
   if state.editor.changes == saved_changes { return }
-  save(edit file, state.editor) catch failure {
+  save(edit file, state.editor, :merge) catch failure {
     Console.print(movie_file.encode(state.editor.movie))
     fail Failure { ..failure, message: "{failure.message}, so the run is printed above" }
   }

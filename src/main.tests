@@ -120,3 +120,32 @@ test "with no commands and no terminal, it says what it needs" with scenarios {
     expect ended.exit_code == 2 and ended.stderr.contains("give some commands, or use a terminal")
   })
 }
+
+test "two full-screen editors that change the same branch lose nothing" with scenarios {
+  with_tool(() => {
+    first = start_command("run", has_terminal: true)
+    second = start_command("run", has_terminal: true)
+    press(first, "", "frame 23 of 30")
+    press(second, "", "frame 23 of 30")
+    press(first, "x", "frame 23 of 29")
+    expect becomes_true(1s, () => read_file("run") != two_branches)
+    press(second, "xx", "You're on the branch main-2")
+    press(second, "x", "main-2: frame 23 of 27")
+    press(first, "x", "main: frame 23 of 28")
+    for process in [first, second] { process.type_text("q") }
+    for process in [first, second] { expect process.wait_for_exit(10s) == 0 }
+    expect run_command("run 'switch other' branches").stdout
+      == "  main, 28 frames\n> other, 5 frames\n  main-2, 27 frames\n"
+  })
+}
+
+test "a run that can't be saved is printed" with scenarios {
+  with_tool(() => {
+    process = start_command("run", has_terminal: true)
+    press(process, "", "frame 23 of 30")
+    write_file("run", "half of a hand edit")
+    press(process, "x", "can't save: the file was changed meanwhile")
+    press(process, "q", "29 R")
+    expect process.wait_for_exit(10s) == 3 and read_file("run") == "half of a hand edit"
+  })
+}

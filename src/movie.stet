@@ -9,6 +9,8 @@ fn is_name(text: Str) -> Bool {
   text.size > 0 and text.char_list().all(c => not c.is_space() and not c.is_unsafe_to_print())
 }
 
+pub type Branches = Map<Name, List<Buttons>>
+
 // Replaces `count` inputs, from the index `start`, with others. Every edit of a branch is one.
 pub data Splice { start: Size, count: Size, inputs: List<Buttons> }
 
@@ -25,14 +27,14 @@ pub Refusal is Shown {
   }
 }
 
-pub type Movie { pub readonly branches: Map<Name, List<Buttons>>, pub readonly current: Name }
+pub type Movie { pub readonly branches: Branches, pub readonly current: Name }
   claim @branches.has(@current)
 
 pub fn Movie.new() -> Movie {
   Movie { branches: Map.of_pairs([("main", [])]), current: "main" }
 }
 
-pub fn Movie.of(take branches: Map<Name, List<Buttons>>, take current: Name) -> Movie? {
+pub fn Movie.of(take branches: Branches, take current: Name) -> Movie? {
   if branches.has(current) { Movie { branches, current } } else { none }
 }
 
@@ -84,6 +86,68 @@ pub fn Movie.drop(edit self, name: Name) {
   if name == @current { fail Refusal.branch_is_current(name) }
   if not @branches.has(name) { fail Refusal.no_such_branch(name) }
   @branches.retain((other, _) => other != name)
+}
+
+// Takes in what another editor has saved, where both started from `base`. If both have changed a
+// branch, theirs keeps its name and ours gets a new one.
+pub fn Movie.merged(self, base: Movie, theirs: Movie) -> Movie {
+  // What either side has changed or added is still there.
+  claim every name, inputs in theirs.branches {
+    base.branches.get(name) == inputs or result.branches.get(name) == inputs
+  }
+
+  claim every name, inputs in @branches {
+    base.branches.get(name) == inputs or holds(result.branches, inputs)
+  }
+
+  var branches = copy theirs.branches, current = copy @current
+
+  // A branch that we dropped stays dropped, unless they've worked on it.
+  branches.retain((name, inputs) => @branches.has(name) or base.branches.get(name) != inputs)
+
+  for name, ours in @branches {
+    invariant branches.has(current) or (current == @current and _rest.has(current))
+    invariant every other, inputs in theirs.branches {
+      base.branches.get(other) == inputs or branches.get(other) == inputs
+    }
+
+    invariant every other, inputs in theirs.branches {
+      if _rest.has(other) { branches.get(other) == inputs }
+    }
+
+    invariant every other, inputs in @branches {
+      _rest.has(other)
+        or base.branches.get(other) == inputs
+        or any kept, same in branches { same == inputs and not _rest.has(kept) }
+    }
+
+    in_base = base.branches.get(name)
+    in_theirs = theirs.branches.get(name)
+    if in_theirs is none or in_theirs == in_base {
+      branches[name] = ours
+    } else if in_base != ours and in_theirs != ours {
+      spare = spare_name(name, branches, @branches)
+      branches[spare] = ours
+      if name == @current { current = spare }
+    }
+  }
+
+  Movie { branches, current }
+}
+
+fn spare_name(name: Name, taken: Branches, also_taken: Branches) -> Name {
+  claim not taken.has(result) and not also_taken.has(result)
+
+  var number = 2
+  loop {
+    candidate = Name("{name}-{number}")
+    if not taken.has(candidate) and not also_taken.has(candidate) { return candidate }
+    number += 1
+  }
+}
+
+pub spec fn holds(branches: Branches, inputs: [Buttons]) -> Bool {
+  any _, kept in branches { kept == inputs }
 }
 
 pub spec fn spliced(inputs: [Buttons], splice: Splice) -> [Buttons] {

@@ -28,3 +28,26 @@ test is_name {
   "a\nb"        => false
   "\x1b[2J"     => false
 }
+
+// A movie whose branches each have one frame.
+fn movie_of(frames: [(Name, Buttons)]) -> Movie {
+  var branches = Branches()
+  for (name, held) in frames { branches[name] = [held] }
+  Movie.of(branches, frames[0].0) else panic("the first branch is there")
+}
+
+test "a merge takes each side's changes, and keeps both versions of a branch that both changed" {
+  base = movie_of([("a", 0), ("b", 0), ("c", 0), ("d", 0), ("e", 0), ("f", 0)])
+  ours = movie_of([("a", 1), ("b", 1), ("c", 0), ("f", 1), ("a-2", 1)])
+  theirs = movie_of([("b", 0), ("a", 2), ("c", 2), ("d", 0), ("e", 2), ("a-3", 2)])
+  expect ours.merged(base, theirs) == movie_of([
+    ("a-4", 1),
+    ("a", 2),
+    ("b", 1),
+    ("c", 2),
+    ("e", 2),
+    ("f", 1),
+    ("a-2", 1),
+    ("a-3", 2),
+  ])
+}

@@ -10,7 +10,7 @@
 // is required, so a file that has lost its end is noticed.
 import ./buttons { Buttons }
 import ./machine { max_frames }
-import ./movie { Movie, Name }
+import ./movie { Branches, Movie, Name }
 
 const first_line = "runedit 1"
 
@@ -47,7 +47,7 @@ pub fn decode(file: [u8]) -> Movie {
   lines = file.trim_end().lines()
   if lines.first() != first_line.bytes { fail Damaged { line_number: 1, problem: :not_a_run } }
 
-  var branches = Map<Name, List<Buttons>>(), latest: Name? = none
+  var branches = Branches(), latest: Name? = none
   for index in 1..lines.size - 1 {
     read_line(lines[index], edit branches, edit latest) catch problem {
       fail Damaged { line_number: index + 1, problem }
@@ -59,7 +59,7 @@ pub fn decode(file: [u8]) -> Movie {
   Movie.of(branches, current) else fail bad_ending
 }
 
-fn read_line(line: [u8], edit branches: Map<Name, List<Buttons>>, edit latest: Name?) {
+fn read_line(line: [u8], edit branches: Branches, edit latest: Name?) {
   if name_after("branch ", line) is some(name) {
     if branches.has(name) { fail Problem.repeated_branch }
     branches[name] = []

@@ -18,14 +18,25 @@ pub fn RunFile.open(take path: Path) -> RunFile {
 }
 
 // The movie that the file held when it was last read or saved.
-pub fn RunFile.movie(self) -> Movie { @saved }
+pub fn RunFile.movie(self) -> read Movie { @saved }
 
-pub fn RunFile.save(edit self, edited: Movie) {
+// What to do if another editor has saved the file meanwhile.
+pub type OnConflict = refuse | merge
+
+// Afterward, `movie` is the edited one, or the result of merging it.
+pub fn RunFile.save(edit self, edited: Movie, on_conflict: OnConflict) {
+  var written = copy edited
   io.update(@path, contents => {
-    found = if contents is some(bytes) { movie_file.decode(bytes) } else { Movie.new() }
-    if found != @saved { fail ChangedElsewhere {} }
-    movie_file.encode(edited).into_bytes()
+    found = if contents is some(bytes) { movie_file.decode(bytes) } else { @saved }
+    if found == @saved {
+      written = edited
+    } else {
+      if on_conflict is :refuse { fail ChangedElsewhere {} }
+      written = edited.merged(@saved, found)
+    }
+
+    movie_file.encode(written).into_bytes()
   })
 
-  @saved = edited
+  @saved = written
 }
