@@ -2,7 +2,7 @@
 import ./buttons { Buttons }
 import ./game
 import ./memory { Memory }
-import ./processor { Pause, Processor }
+import ./processor { Processor, Register }
 import ./sound
 
 const cycles_per_frame = 360
@@ -22,19 +22,60 @@ pub fn Machine.lag_count(self) -> Int { Int(@state.load_le32(memory.lag_count)) 
 
 // Plays the next frame.
 pub fn Machine.play(edit self, held: Buttons) {
-  frame = u32(@frame() + 1)
-  @state.store_le32(memory.frame_count, frame)
+  require @frame() < max_frames
+  claim never panics
+  claim terminates
+  claim @frame() == (old self).frame() + 1
 
+  @state.store_le32(memory.frame_count, u32(@frame() + 1))
   var cpu = Processor.resume(@state, cycles_per_frame)
-  var pause = cpu.run(game.cartridge, edit @state)
-  is_ignored = pause is :frame_over
-  while pause is :wants_pad(register) {
-    cpu.registers[register] = held
-    pause = cpu.run(game.cartridge, edit @state)
-  }
-
+  first_pause = cpu.run(game.cartridge, edit @state)
+  if first_pause is :wants_pad(register) { @run_with_pad(edit cpu, register, held) }
   cpu.suspend(edit @state)
   sound.advance(edit @state)
+  @record_lag(is_ignored: first_pause is :frame_over)
+}
+
+// Answers the processor's question, and any more that it asks in this frame.
+fn Machine.run_with_pad(edit self, edit cpu: Processor, register: Register, held: Buttons) {
+  claim @frame() == (old self).frame()
+
+  cpu.registers[register] = held
+  while cpu.run(game.cartridge, edit @state) is :wants_pad(again) {
+    invariant @frame() == (old self).frame()
+    decreases cpu.cycles_left
+
+    cpu.registers[again] = held
+  }
+}
+
+fn Machine.record_lag(edit self, is_ignored: Bool) {
+  claim @frame() == (old self).frame() and @ignored_input() == is_ignored
+
   @state[memory.ignored_input] = u8(Int(is_ignored))
-  @state.store_le32(memory.lag_count, u32(@lag_count() + Int(is_ignored)))
+  @state.store_le32(memory.lag_count, @state.load_le32(memory.lag_count) +% u32(Int(is_ignored)))
+}
+
+// The console a frame later.
+pub fn Machine.played(self, held: Buttons) -> Machine {
+  require @frame() < max_frames
+  claim result.frame() == @frame() + 1
+
+  var next = copy self
+  next.play(held)
+  next
+}
+
+// A frame that's marked as having ignored input would be the same with any other buttons.
+pub proof fn marked_frames_ignore_buttons(console: Machine, held: Buttons, other: Buttons) {
+  require console.frame() < max_frames
+  claim if console.played(held).ignored_input() { console.played(other) == console.played(held) }
+}
+
+// What a fresh run of the inputs shows at a frame: the console from power-on, with no snapshots.
+pub spec fn fresh(inputs: [Buttons], frame: Int) -> Machine {
+  require 0 <= frame <= inputs.size, frame <= max_frames
+  claim result.frame() == frame
+
+  if frame == 0 { Machine {} } else { fresh(inputs, frame - 1).played(inputs[frame - 1]) }
 }

@@ -63,8 +63,13 @@ pub fn Processor.suspend(self, edit state: Memory) {
 // Runs until the program reads the pad, waits or is out of cycles. Past the end of the code, the
 // processor halts for good.
 pub fn Processor.run(edit self, cartridge: Cartridge, edit state: Memory) -> Pause {
+  claim result is :frame_over or @cycles_left < old @cycles_left
+  claim every at in memory.read_only..memory.size { state[at] == (old state)[at] }
+
   var counter = @counter, cycles_left = @cycles_left, pause = Pause.frame_over
   while cycles_left > 0 {
+    invariant every at in memory.read_only..memory.size { state[at] == (old state)[at] }
+
     instruction = cartridge.code.get(counter) else break
     cycles_left -= 1
     counter +%= 1
