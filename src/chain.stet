@@ -1,96 +1,135 @@
-// Snapshots of the console, in order of frame, in one block of memory that never grows.
+// Snapshots of the console, in order of frame, within a fixed allowance of memory.
 //
 // Only one snapshot, `current`, is whole. Each of the others is reached by a *link*, which is the
-// delta between two neighbors. The first snapshot is the console at power-on, and takes no room.
-//
-//     | links before current ->      free      <- links after current |
-//     0                     behind           ahead             arena.size
-//
-// A link's size is on the side that faces the gap. XOR is its own inverse, so a step in either
-// direction applies one link and moves it across. Work near `current` moves nothing else.
-import ./delta { Delta }
+// delta between two neighbors. XOR is its own inverse, so the same link leads forward and back.
+// The first snapshot is the console at power-on, and takes no room.
+import ./delta
+import ./gap_buffer { GapBuffer, header_size }
 import ./machine { Machine }
 
-const header_size = 2
-
 pub type Chain {
-  arena: List<u8>,
-  behind: Size,
-  ahead: Size,
-  pub readonly current: Machine,
-  pub readonly count: Size,  // Not counting the one at power-on.
-} where behind <= ahead <= arena.size
+  links: GapBuffer,  // Its gap is at `current`.
+  pub readonly current: Machine = Machine {},
+  pub readonly snapshots: ProofOnly<List<Machine>> = proof_only([Machine {}]),
+}
+  claim @snapshots.size == @links.items.size + 1
+  claim @snapshots[0] == Machine {} and @snapshots[@links.position] == @current
+  claim every i in 0..@links.items.size {
+    delta.joins(@links.items[i], @snapshots[i].state, @snapshots[i + 1].state)
+  }
+
+  claim every j in 0..@snapshots.size {
+    every i in 0..j { @snapshots[i].frame() < @snapshots[j].frame() }
+  }
+
+  claim every method { @allowance() == (old self).allowance() }
 
 pub fn Chain.new(allowance: Size) -> Chain {
-  arena = List.filled(allowance, u8(0))
-  Chain { arena, behind: 0, ahead: allowance, current: Machine {}, count: 0 }
+  claim result.allowance() == allowance and result.snapshots == [Machine {}]
+
+  Chain { links: GapBuffer.new(allowance) }
 }
 
-pub fn Chain.allowance(self) -> Size { @arena.size }
-pub fn Chain.used(self) -> Size { @arena.size - (@ahead - @behind) }
-pub fn Chain.is_at_last(self) -> Bool { @ahead == @arena.size }
+pub fn Chain.allowance(self) -> Size { @links.capacity() }
+pub fn Chain.used(self) -> Size { @links.capacity() - @links.free() }
+
+// Not counting the snapshot at power-on.
+pub fn Chain.count(self) -> Size { @links.count }
+
+pub fn Chain.is_at_last(self) -> Bool {
+  claim result == every kept in @snapshots { kept.frame() <= @current.frame() }
+
+  prove @snapshots.has(@snapshots[@snapshots.size - 1])
+  @links.is_at_end()
+}
 
 // Makes `current` the last snapshot that's at or before this frame.
 pub fn Chain.seek(edit self, frame: Size) {
-  while @current.frame() < frame and not @is_at_last() { @step_forward() }
-  while @current.frame() > frame { @step_back() }
+  claim @snapshots == old @snapshots and @snapshots.has(@current) and @current.frame() <= frame
+  claim every kept in @snapshots { kept.frame() <= @current.frame() or kept.frame() > frame }
+
+  while @current.frame() < frame and not @links.is_at_end() {
+    invariant @snapshots == old @snapshots
+
+    @step_forward()
+  }
+
+  while @current.frame() > frame {
+    invariant @snapshots == old @snapshots
+    invariant @current.frame() >= frame
+      or @links.position == @links.items.size
+      or @snapshots[@links.position + 1].frame() > frame
+
+    @step_back()
+  }
 }
 
 // Adds a snapshot, unless there's one of that frame already. Returns false if there's no room.
 pub fn Chain.add(edit self, snapshot: Machine) -> Bool {
+  claim every kept in @snapshots { (old @snapshots).has(kept) or kept == snapshot }
+
   @seek(snapshot.frame())
   if @current.frame() == snapshot.frame() { return true }
 
   inward = delta.between(@current.state, snapshot.state)
-  room = @ahead - @behind - header_size - inward.bytes().size
-  if @is_at_last() {
+  room = @links.free() - header_size - inward.bytes().size
+  spec at = @links.position + 1
+  if @links.is_at_end() {
     if room < 0 { return false }
   } else {
     // The link to the next snapshot has to start from the new one.
-    var next = copy @current
-    delta.apply(@next_link(), edit next.state)
-    onward = delta.between(snapshot.state, next.state)
-    if room + @next_link().size < onward.bytes().size { return false }
-    @ahead += header_size + @next_link().size
-    @push_ahead(onward)
+    onward = delta.between(snapshot.state, @next().state)
+    if room + @links.next().size < onward.bytes().size { return false }
+    prove @snapshots[at].frame() > snapshot.frame()
+    @links.remove_next()
+    @links.insert(onward.bytes())
   }
 
-  @push_behind(inward)
+  @links.insert(inward.bytes())
+  @links.advance()
   @current = snapshot
-  @count += 1
+  @snapshots = proof_only(@snapshots[..at] + [snapshot] + @snapshots[at..])
   true
 }
 
 pub fn Chain.discard_after(edit self, frame: Size) {
+  claim every kept in @snapshots { (old @snapshots).has(kept) and kept.frame() <= frame }
+  claim every kept in old @snapshots { @snapshots.has(kept) or kept.frame() > frame }
+
   @seek(frame)
-  while not @is_at_last() {
-    @ahead += header_size + @next_link().size
-    @count -= 1
+  spec (links, position) = (@links.items, @links.position)
+  while not @links.is_at_end() {
+    invariant @links.position == position and @links.items[..position] == links[..position]
+    invariant @links.capacity() == (old self).allowance()
+
+    @links.remove_next()
   }
+
+  @snapshots = proof_only(@snapshots[..position + 1])
 }
 
-// Keeps just the snapshots whose frames pass the test. This needs no spare room, because a link
-// that skips snapshots is never larger than the links that it replaces.
+// Keeps just the snapshots whose frames pass the test.
 pub fn Chain.retain(edit self, is_kept: fn(Size) -> Bool) {
+  claim every kept in @snapshots { (old @snapshots).has(kept) }
+
   @seek(0)
-  var next = copy @current
-  while not @is_at_last() {
-    delta.apply(@next_link(), edit next.state)
-    @ahead += header_size + @next_link().size
-    if is_kept(next.frame()) {
-      @push_behind(delta.between(@current.state, next.state))
-      @current = next
-    } else {
-      @count -= 1
-    }
+  while not @links.is_at_end() {
+    invariant every kept in @snapshots { (old @snapshots).has(kept) }
+
+    @step_forward()
+    if not is_kept(@current.frame()) { @remove_current() }
   }
 }
 
 // The frames that have snapshots, apart from power-on.
 pub fn Chain.frames(edit self) -> List<Size> {
+  claim @snapshots == old @snapshots
+
   @seek(0)
   var frames = List<Size>()
-  while not @is_at_last() {
+  while not @links.is_at_end() {
+    invariant @snapshots == old @snapshots
+
     @step_forward()
     frames.push(@current.frame())
   }
@@ -98,40 +137,57 @@ pub fn Chain.frames(edit self) -> List<Size> {
   frames
 }
 
-fn Chain.next_link(self) -> [u8] { @arena[@ahead + header_size..][..@arena.load_le16(@ahead)] }
+fn Chain.next(self) -> Machine {
+  proved require @links.position < @links.items.size
+  claim result == @snapshots[@links.position + 1]
+
+  var next = copy @current
+  follow(@links.next(), edit next, proof_only(@snapshots[@links.position + 1]))
+  next
+}
 
 fn Chain.step_forward(edit self) {
-  size = @arena.load_le16(@ahead)
-  start = @ahead + header_size
-  delta.apply(@arena[start..start + size], edit @current.state)
-  @arena.copy_items(start, @behind, size)
-  @arena.store_le16(@behind + size, size)
-  @ahead += header_size + size
-  @behind += header_size + size
+  proved require @links.position < @links.items.size
+  claim @snapshots == old @snapshots and @links.position == old @links.position + 1
+
+  follow(@links.next(), edit @current, proof_only(@snapshots[@links.position + 1]))
+  @links.advance()
 }
 
 fn Chain.step_back(edit self) {
-  size = @arena.load_le16(@behind - header_size)
-  start = @behind - header_size - size
-  delta.apply(@arena[start..start + size], edit @current.state)
-  @arena.copy_items(start, @ahead - size, size)
-  @behind = start
-  @ahead -= header_size + size
-  @arena.store_le16(@ahead, size)
+  proved require @links.position > 0
+  claim @snapshots == old @snapshots and @links.position == old @links.position - 1
+
+  @links.retreat()
+  follow(@links.next(), edit @current, proof_only(@snapshots[@links.position]))
 }
 
-fn Chain.push_behind(edit self, link: Delta) {
-  start = @behind
-  size = link.bytes().size
-  @behind += size + header_size
-  @arena[start..start + size].copy_from(link.bytes())
-  @arena.store_le16(start + size, u16(size))
+// Steps back, and joins the links on either side of the snapshot that it has left. This needs no
+// spare room, because the joined link is never larger than the two.
+fn Chain.remove_current(edit self) {
+  proved require @links.position > 0
+  claim @snapshots == (old @snapshots).without(old @links.position)
+
+  spec at = @links.position
+  if @links.is_at_end() {
+    @step_back()
+    @links.remove_next()
+  } else {
+    next = @next()
+    @step_back()
+    @links.remove_next()
+    @links.remove_next()
+    @links.insert(delta.between(@current.state, next.state).bytes())
+  }
+
+  @snapshots = proof_only(@snapshots.without(at))
 }
 
-fn Chain.push_ahead(edit self, link: Delta) {
-  end = @ahead
-  size = link.bytes().size
-  @ahead -= size + header_size
-  @arena[end - size..end].copy_from(link.bytes())
-  @arena.store_le16(@ahead, u16(size))
+// Takes the console from one end of a link to the other.
+fn follow(link: [u8], edit console: Machine, far_end: ProofOnly<Machine>) {
+  proved require delta.joins(link, console.state, far_end.state)
+    or delta.joins(link, far_end.state, console.state)
+  claim console == far_end
+
+  delta.apply(link, edit console.state)
 }

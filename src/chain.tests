@@ -56,7 +56,7 @@ test "a chain agrees with a plain list of whole snapshots" (steps: List<Step>) {
       }
     }
 
-    expect chain.count == model.size - 1 and chain.used() == room_for(model)
+    expect chain.count() == model.size - 1 and chain.used() == room_for(model)
   }
 
   expect chain.frames() == model[1..].map(kept => kept.frame())

@@ -100,5 +100,5 @@ pub fn snapshots(edit from: Editor) -> Text {
 pub fn memory_use(from: Editor) -> Text {
   chain = from.timeline.chain
   bytes = "{chain.used().with_commas()} of {chain.allowance().with_commas()} bytes"
-  "{chain.count.with_noun("snapshot", "snapshots")} in {bytes}"
+  "{chain.count().with_noun("snapshot", "snapshots")} in {bytes}"
 }

@@ -58,7 +58,7 @@ fn draw_editor(edit canvas: Frame, state: App, has_color: Bool) {
   canvas.put(0, below + 1, sound.waveform(console.state, left - 1), Style { color: :cyan })
   canvas.put(left, below + 1, sound.describe(console.state), Style {})
   chain = state.editor.timeline.chain
-  usage = "{chain.count} snapshots, {chain.used().ceil_div(1024)}K"
+  usage = "{chain.count()} snapshots, {chain.used().ceil_div(1024)}K"
   canvas.put(left + picture.width - usage.size, below + 1, usage, Style { dim: true })
 }
 

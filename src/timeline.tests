@@ -54,7 +54,7 @@ test "walking back through a long run costs a few frames a step, despite thinnin
 fn last_kept(before: [Buttons], after: [Buttons]) -> Int {
   var timeline = visited(before, 1 << 20)
   timeline.follow_edit(before, after)
-  kept = timeline.chain.count
+  kept = timeline.chain.count()
   expect timeline.snapshot_frames() == List.filled_by(kept, index => index + 1)
   expect timeline.machine_at(after, after.size, 0) == fresh_run(after)[after.size]
   kept
