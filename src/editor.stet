@@ -1,7 +1,7 @@
 // A movie that's open for editing. Every change of inputs goes through here, which keeps the
 // snapshots in step with the current branch.
 import ./buttons { Buttons }
-import ./machine { Machine }
+import ./machine { Machine, fresh }
 import ./movie { Movie, Name, Splice }
 import ./timeline { Timeline }
 
@@ -14,6 +14,7 @@ pub type Editor {
   undos: Map<Name, List<Splice>> = Map(),
 }
   claim @cursor <= @movie.inputs().size
+  claim @timeline.fits(@movie.inputs())  // No snapshot is ever stale.
 
 pub fn Editor.new(take opened: Movie, allowance: Size) -> Editor {
   Editor { movie: opened, timeline: Timeline.new(allowance) }
@@ -32,6 +33,7 @@ pub fn Editor.move_to(edit self, frame: Size) {
 pub fn Editor.machine_at(edit self, frame: Size) -> Machine {
   require frame <= @last_frame()
   claim identical(@movie, old @movie)
+  claim result.frame() == frame and result == fresh(@movie.inputs(), frame)
 
   @timeline.machine_at(@movie.inputs(), frame, @cursor)
 }
@@ -40,10 +42,17 @@ pub fn Editor.machine_at(edit self, frame: Size) -> Machine {
 pub fn Editor.lag_marks(edit self, first: Size, last: Size) -> List<Bool> {
   require first <= last <= @last_frame()
   claim identical(@movie, old @movie)
+  claim last <= machine.max_frames and result.size == last - first + 1
+  claim every at, mark in result { mark == fresh(@movie.inputs(), first + at).ignored_input() }
 
   var console = @timeline.machine_at(@movie.inputs(), first, @cursor)
   var marks: List<Bool> = [console.ignored_input()]
-  for _ in first..last {
+  for frame in first..last {
+    invariant identical(@movie, old @movie) and @timeline.fits(@movie.inputs())
+    invariant console.frame() == frame and timeline.is_fresh(console, @movie.inputs())
+    invariant marks.size == frame - first + 1
+    invariant every at, mark in marks { mark == fresh(@movie.inputs(), first + at).ignored_input() }
+
     @timeline.play_next(edit console, @movie.inputs(), @cursor)
     marks.push(console.ignored_input())
   }
@@ -55,18 +64,24 @@ pub fn Editor.snapshot_frames(edit self) -> List<Size> { @timeline.snapshot_fram
 
 // Leaves the cursor on the last frame that it wrote, or else on the one after those it deleted.
 pub fn Editor.apply(edit self, splice: Splice) {
+  claim if succeeds { discards_only_affected(old self, self) }
+
   undo = @splice(splice)
   @undos.get_or_insert(@movie.current, []).push(undo)
 }
 
 // Takes back the current branch's latest edit. Returns false if there's none.
 pub fn Editor.undo(edit self) -> Bool {
+  claim if succeeds { discards_only_affected(old self, self) }
+
   latest = @undos.get_or_insert(@movie.current, []).pop() else return false
   _ = @splice(latest)
   true
 }
 
 fn Editor.splice(edit self, splice: Splice) -> Splice {
+  claim if succeeds { discards_only_affected(old self, self) }
+
   before = copy @movie.inputs()
   undo = @movie.apply(splice)
   @timeline.follow_edit(before, @movie.inputs())
@@ -83,6 +98,8 @@ pub fn Editor.branch(edit self, name: Name) {
 
 // To the snapshots, this is just another edit, so those of the branches' shared start are kept.
 pub fn Editor.switch(edit self, name: Name) {
+  claim if succeeds { discards_only_affected(old self, self) }
+
   before = copy @movie.inputs()
   @movie.switch(name)
   @timeline.follow_edit(before, @movie.inputs())
@@ -102,4 +119,12 @@ pub fn Editor.drop(edit self, name: Name) {
   @movie.drop(name)
   _ = @undos.swap_remove(name)
   @changes += 1
+}
+
+// Every snapshot that can't depend on the change of inputs is still there.
+pub spec fn discards_only_affected(before: Editor, after: Editor) -> Bool {
+  every snapshot in before.timeline.chain.snapshots {
+    after.timeline.chain.snapshots.has(snapshot)
+      or not timeline.is_unaffected(snapshot.frame(), before.movie.inputs(), after.movie.inputs())
+  }
 }

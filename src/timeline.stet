@@ -2,7 +2,7 @@
 // to take, thin and discard. It only ever borrows the inputs, so it can't lose any.
 import ./buttons { Buttons }
 import ./chain { Chain }
-import ./machine { Machine }
+import ./machine { Machine, fresh, max_frames }
 
 // This many bytes of allowance buy one more frame of density. The game's links average under 100
 // bytes, and a run of a million frames wants about 12 snapshots for each frame of density.
@@ -10,7 +10,20 @@ const bytes_per_density = 1024
 
 pub type Timeline { pub readonly chain: Chain, pub readonly frames_played: Int = 0 }
 
-pub fn Timeline.new(allowance: Size) -> Timeline { Timeline { chain: Chain.new(allowance) } }
+pub fn Timeline.new(allowance: Size) -> Timeline {
+  claim result.chain.snapshots == [Machine {}]
+
+  Timeline { chain: Chain.new(allowance) }
+}
+
+// Whether the console is just as a fresh run of these inputs leaves it, at its frame.
+pub spec fn is_fresh(console: Machine, inputs: [Buttons]) -> Bool {
+  console.frame() <= inputs.size and console == fresh(inputs, console.frame())
+}
+
+pub spec fn Timeline.fits(self, inputs: [Buttons]) -> Bool {
+  every snapshot in @chain.snapshots { is_fresh(snapshot, inputs) }
+}
 
 // Every frame within `density` of the cursor deserves a snapshot, every second frame within twice
 // that, every fourth within four times that, and so on. The frames are round numbers in binary, so
@@ -21,20 +34,28 @@ fn deserves_snapshot(frame: Size, cursor: Size, density: Size) -> Bool {
 
 fn Timeline.full_density(self) -> Size { max(@chain.allowance() / bytes_per_density, 1) }
 
-// Returns the console at this frame. `inputs[0]` is held during frame 1. They must be the inputs
-// of the last call, or those that `follow_edit` has been told of since.
+// Returns the console at this frame. `inputs[0]` is held during frame 1.
 pub fn Timeline.machine_at(edit self, inputs: [Buttons], frame: Size, cursor: Size) -> Machine {
   require frame <= inputs.size
+  proved require @fits(inputs)
+  claim @fits(inputs) and result.frame() == frame and is_fresh(result, inputs)
 
   @chain.seek(frame)
   var console = copy @chain.current
-  while console.frame() < frame { @play_next(edit console, inputs, cursor) }
+  while console.frame() < frame {
+    invariant @fits(inputs) and console.frame() <= frame and is_fresh(console, inputs)
+
+    @play_next(edit console, inputs, cursor)
+  }
+
   console
 }
 
 // Plays one more frame on a console that came from `machine_at`, and takes a snapshot if it's due.
 pub fn Timeline.play_next(edit self, edit console: Machine, inputs: [Buttons], cursor: Size) {
   require console.frame() < inputs.size
+  proved require @fits(inputs) and is_fresh(console, inputs)
+  claim @fits(inputs) and console.frame() == (old console).frame() + 1 and is_fresh(console, inputs)
 
   console.play(inputs[console.frame()])
   @frames_played += 1
@@ -46,8 +67,12 @@ pub fn Timeline.play_next(edit self, edit console: Machine, inputs: [Buttons], c
 
 // Lowers the density until a quarter of the allowance is free, so that this is seldom needed.
 fn Timeline.thin(edit self, cursor: Size) {
+  claim every kept in @chain.snapshots { (old @chain.snapshots).has(kept) }
+
   var density = @full_density()
   loop {
+    invariant every kept in @chain.snapshots { (old @chain.snapshots).has(kept) }
+
     @chain.retain(frame => deserves_snapshot(frame, cursor, density))
     if @chain.used() <= @chain.allowance() / 4 * 3 { return }
     density = density * 3 / 4
@@ -57,22 +82,62 @@ fn Timeline.thin(edit self, cursor: Size) {
 // Discards the snapshots that could depend on a change of inputs. They start at the first frame
 // that has different buttons and reads the pad, or that's no longer in the run.
 pub fn Timeline.follow_edit(edit self, before: [Buttons], after: [Buttons]) {
-  // Both lists of inputs give the same frames up to `settled`.
+  proved require @fits(before)
+  claim @fits(after)
+  claim every snapshot in old @chain.snapshots {
+    @chain.snapshots.has(snapshot) == is_unaffected(snapshot.frame(), before, after)
+  }
+
   var settled = 0, console = Machine {}
   loop {
+    invariant @chain.snapshots == old @chain.snapshots and is_unaffected(settled, before, after)
+    invariant is_fresh(console, before) and console.frame() <= settled
+
     settled += before[settled..].common_prefix(after[settled..]).size
     @chain.seek(settled)
-    if @chain.is_at_last() { return }
-    if settled == after.size { break }
+    if @chain.is_at_last() or settled == after.size { break }
 
     if @chain.current.frame() > console.frame() { console = copy @chain.current }
     @frames_played += settled + 1 - console.frame()
-    while console.frame() <= settled { console.play(before[console.frame()]) }
+    while console.frame() <= settled {
+      invariant is_fresh(console, before) and console.frame() <= settled + 1
+
+      console.play(before[console.frame()])
+    }
+
     if not console.ignored_input() { break }
     settled += 1
   }
 
   @chain.discard_after(settled)
+  prove every kept in @chain.snapshots { is_fresh(kept, after) } by {
+    unaffected_frames_are_equal(kept.frame(), before, after)
+  }
 }
 
-pub fn Timeline.snapshot_frames(edit self) -> List<Size> { @chain.frames() }
+// Whether this frame is in both runs, and each frame so far has the same buttons or ignores them.
+pub spec fn is_unaffected(frame: Int, before: [Buttons], after: [Buttons]) -> Bool {
+  0 <= frame <= min(before.size, after.size) and every at in 0..frame {
+    before[at] == after[at] or (at < max_frames and fresh(before, at + 1).ignored_input())
+  }
+}
+
+proof fn unaffected_frames_are_equal(frame: Int, before: [Buttons], after: [Buttons]) {
+  require frame <= max_frames, is_unaffected(frame, before, after)
+  claim fresh(after, frame) == fresh(before, frame)
+
+  if frame > 0 {
+    unaffected_frames_are_equal(frame - 1, before, after)
+    machine.marked_frames_ignore_buttons(
+      fresh(before, frame - 1),
+      before[frame - 1],
+      after[frame - 1],
+    )
+  }
+}
+
+pub fn Timeline.snapshot_frames(edit self) -> List<Size> {
+  claim @chain.snapshots == old @chain.snapshots
+
+  @chain.frames()
+}
