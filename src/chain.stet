@@ -39,7 +39,6 @@ pub fn Chain.count(self) -> Size { @links.count }
 pub fn Chain.is_at_last(self) -> Bool {
   claim result == every kept in @snapshots { kept.frame() <= @current.frame() }
 
-  prove @snapshots.has(@snapshots[@snapshots.size - 1])
   @links.is_at_end()
 }
 
@@ -48,20 +47,9 @@ pub fn Chain.seek(edit self, frame: Size) {
   claim @snapshots == old @snapshots and @snapshots.has(@current) and @current.frame() <= frame
   claim every kept in @snapshots { kept.frame() <= @current.frame() or kept.frame() > frame }
 
-  while @current.frame() < frame and not @links.is_at_end() {
-    invariant @snapshots == old @snapshots
+  while @current.frame() < frame and not @links.is_at_end() { @step_forward() }
 
-    @step_forward()
-  }
-
-  while @current.frame() > frame {
-    invariant @snapshots == old @snapshots
-    invariant @current.frame() >= frame
-      or @links.position == @links.items.size
-      or @snapshots[@links.position + 1].frame() > frame
-
-    @step_back()
-  }
+  while @current.frame() > frame { @step_back() }
 }
 
 // Adds a snapshot, unless there's one of that frame already. Returns false if there's no room.
@@ -80,7 +68,6 @@ pub fn Chain.add(edit self, snapshot: Machine) -> Bool {
     // The link to the next snapshot has to start from the new one.
     onward = delta.between(snapshot.state, @next().state)
     if room + @links.next().size < onward.bytes().size { return false }
-    prove @snapshots[at].frame() > snapshot.frame()
     @links.remove_next()
     @links.insert(onward.bytes())
   }
@@ -100,7 +87,6 @@ pub fn Chain.discard_after(edit self, frame: Size) {
   spec (links, position) = (@links.items, @links.position)
   while not @links.is_at_end() {
     invariant @links.position == position and @links.items[..position] == links[..position]
-    invariant @links.capacity() == (old self).allowance()
 
     @links.remove_next()
   }
@@ -114,8 +100,6 @@ pub fn Chain.retain(edit self, is_kept: fn(Size) -> Bool) {
 
   @seek(0)
   while not @links.is_at_end() {
-    invariant every kept in @snapshots { (old @snapshots).has(kept) }
-
     @step_forward()
     if not is_kept(@current.frame()) { @remove_current() }
   }
@@ -128,8 +112,6 @@ pub fn Chain.frames(edit self) -> List<Size> {
   @seek(0)
   var frames = List<Size>()
   while not @links.is_at_end() {
-    invariant @snapshots == old @snapshots
-
     @step_forward()
     frames.push(@current.frame())
   }

@@ -29,7 +29,6 @@ pub fn between(a: Memory, b: Memory) -> Delta {
 
     spec done = buffer[..size]
     end = size + put_group(u8(group), difference, edit buffer[size..size + 10])
-    prove buffer[..end] == done + buffer[size..end]
     proof appended(done, buffer[size..end], 0)
     prove every at in 0..memory.size {
       flip(buffer[..end], at) == flip(done, at) ^ flip(buffer[size..end], at)
@@ -91,8 +90,6 @@ pub fn apply(bytes: [u8], edit state: Memory) {
     prove every at in 0..memory.size { state[at] == was[at] ^ first_flip(rest, at) }
     prove every at in 0..memory.size {
       state[at] ^ flip(rest[end..], at) == was[at] ^ flip(rest, at)
-    } by {
-      regrouped(was[at], first_flip(rest, at), flip(rest[end..], at))
     }
 
     rest = rest[end..]

@@ -52,13 +52,10 @@ pub fn GapBuffer.advance(edit self) {
 
   size = @arena.load_le16(@ahead)
   (from, to) = (@ahead + header_size, @behind)
-  spec was = @arena
   @arena.copy_items(from, to, size)
   @arena.store_le16(to + size, size)
   @ahead += header_size + size
   @behind += header_size + size
-  prove @arena[..to] == was[..to] and @arena[@ahead..] == was[@ahead..]
-  prove @arena[to..to + size] == @items[@position]
   @position = proof_only(@position + 1)
 }
 
@@ -69,14 +66,11 @@ pub fn GapBuffer.retreat(edit self) {
 
   size = @arena.load_le16(@behind - header_size)
   (from, to) = (@behind - header_size - size, @ahead - size)
-  spec was = @arena
   @arena.copy_items(from, to, size)
   @arena.store_le16(to - header_size, size)
   @behind = from
   @ahead = to - header_size
   @position = proof_only(@position - 1)
-  prove @arena[..from] == was[..from] and @arena[to + size..] == was[to + size..]
-  prove @arena[to..to + size] == @items[@position]
 }
 
 // Adds an item just after the gap.
@@ -86,16 +80,11 @@ pub fn GapBuffer.insert(edit self, item: [u8]) {
   claim @position == old @position
 
   end = @ahead
-  spec was = @arena
   @ahead -= header_size + item.size
   @arena[end - item.size..end].copy_from(item)
   @arena.store_le16(@ahead, u16(item.size))
   @count += 1
   @items = proof_only(@items[..@position] + [item] + @items[@position..])
-  prove @arena[..@behind] == was[..@behind] and @arena[end..] == was[end..]
-  prove @arena[end - item.size..end] == item
-  prove @items[..@position] == (old @items)[..@position]
-  prove @items[@position..][1..] == (old @items)[@position..]
 }
 
 pub fn GapBuffer.remove_next(edit self) {
@@ -105,8 +94,6 @@ pub fn GapBuffer.remove_next(edit self) {
   @ahead += header_size + @arena.load_le16(@ahead)
   @count -= 1
   @items = proof_only(@items.without(@position))
-  prove @items[..@position] == (old @items)[..@position]
-  prove @items[@position..] == (old @items)[@position..][1..]
 }
 
 spec fn holds_behind(bytes: [u8], items: [List<u8>]) -> Bool {

@@ -42,7 +42,6 @@ fn Machine.run_with_pad(edit self, edit cpu: Processor, register: Register, held
 
   cpu.registers[register] = held
   while cpu.run(game.cartridge, edit @state) is :wants_pad(again) {
-    invariant @frame() == (old self).frame()
     decreases cpu.cycles_left
 
     cpu.registers[again] = held

@@ -68,8 +68,6 @@ pub fn Processor.run(edit self, cartridge: Cartridge, edit state: Memory) -> Pau
 
   var counter = @counter, cycles_left = @cycles_left, pause = Pause.frame_over
   while cycles_left > 0 {
-    invariant every at in memory.read_only..memory.size { state[at] == (old state)[at] }
-
     instruction = cartridge.code.get(counter) else break
     cycles_left -= 1
     counter +%= 1

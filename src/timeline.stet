@@ -42,11 +42,7 @@ pub fn Timeline.machine_at(edit self, inputs: [Buttons], frame: Size, cursor: Si
 
   @chain.seek(frame)
   var console = copy @chain.current
-  while console.frame() < frame {
-    invariant @fits(inputs) and console.frame() <= frame and is_fresh(console, inputs)
-
-    @play_next(edit console, inputs, cursor)
-  }
+  while console.frame() < frame { @play_next(edit console, inputs, cursor) }
 
   console
 }
@@ -71,8 +67,6 @@ fn Timeline.thin(edit self, cursor: Size) {
 
   var density = @full_density()
   loop {
-    invariant every kept in @chain.snapshots { (old @chain.snapshots).has(kept) }
-
     @chain.retain(frame => deserves_snapshot(frame, cursor, density))
     if @chain.used() <= @chain.allowance() / 4 * 3 { return }
     density = density * 3 / 4
@@ -128,6 +122,8 @@ proof fn unaffected_frames_are_equal(frame: Int, before: [Buttons], after: [Butt
 
   if frame > 0 {
     unaffected_frames_are_equal(frame - 1, before, after)
+
+    // If the buttons differ here, the frame ignores them.
     machine.marked_frames_ignore_buttons(
       fresh(before, frame - 1),
       before[frame - 1],

@@ -9,12 +9,8 @@ proof fn appended(first: [u8], second: [u8], at: Int) {
   if first is [_, mask, ..] {
     end = 2 + mask.count_ones()
     appended(first[end..], second, at)
-    prove (first + second)[end..] == first[end..] + second
-    prove (first + second)[2..end] == first[2..end]
     prove first_flip(first + second, at) == first_flip(first, at)
     regrouped(first_flip(first, at), flip(first[end..], at), flip(second, at))
-  } else {
-    prove first + second == second
   }
 }
 
