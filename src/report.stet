@@ -7,6 +7,8 @@ import ./machine { Machine }
 import ./picture
 import ./sound
 
+const line_width = 80
+
 // A frame in full: its buttons, picture, sound and the game's variables.
 pub fn frame(edit from: Editor, number: Size) -> Text {
   console = from.machine_at(number)
@@ -66,11 +68,10 @@ pub fn lag(edit from: Editor, first: Size, last: Size) -> Text {
   }
 
   var text = "{marks.count(is_ignored => is_ignored).with_noun("frame", "frames")} ignored input\n"
+  ranges_per_line = line_width / "{last}..{last} ".size
   for line in ranges.chunks(ranges_per_line) { text.add("{line.join(" ")}\n") }
   text
 }
-
-const ranges_per_line = 10
 
 pub fn branches(from: Editor) -> Text {
   var text = ""

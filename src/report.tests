@@ -24,6 +24,11 @@ test "frames that ignored input are marked" {
   expect lag(edit from, 30, 40) == "0 frames ignored input\n"
 }
 
+test "a long list of lag fits the screen's width" {
+  var from = running(3000)
+  expect lag(edit from, 1, 3000).lines().all(line => line.size <= 80)
+}
+
 test "branches and snapshots are listed" {
   var from = running(150)
   from.branch("other")

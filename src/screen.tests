@@ -46,3 +46,10 @@ test "playing shows a frame every sixtieth of a second" {
     expect desk.type("")[0].contains("frame {min(frame, 9)} of 9")
   }
 }
+
+test "a terminal that's too small just cuts things off" {
+  var desk = Desk()
+  desk.session.resize((each(1, 20), each(1, 5)))
+  _ = desk.type(":append 40 RB\ra?x")
+  expect desk.state.editor.last_frame() == 40
+}
