@@ -47,6 +47,10 @@ pub fn decode(file: [u8]) -> Movie {
   lines = file.trim_end().lines()
   if lines.first() != first_line.bytes { fail Damaged { line_number: 1, problem: :not_a_run } }
 
+  // This comes first, so that no memory is set aside for the frames of a file that was cut short.
+  bad_ending = Damaged { line_number: lines.size, problem: :bad_ending }
+  current = name_after("current ", lines[lines.size - 1]) else fail bad_ending
+
   var branches = Branches(), latest: Name? = none
   for index in 1..lines.size - 1 {
     read_line(lines[index], edit branches, edit latest) catch problem {
@@ -54,8 +58,6 @@ pub fn decode(file: [u8]) -> Movie {
     }
   }
 
-  bad_ending = Damaged { line_number: lines.size, problem: :bad_ending }
-  current = name_after("current ", lines[lines.size - 1]) else fail bad_ending
   Movie.of(branches, current) else fail bad_ending
 }
 

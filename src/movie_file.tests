@@ -35,5 +35,6 @@ test damage {
   "runedit 1\nbranch a\n-3 R\ncurrent a"              => (3, :bad_line)
   "runedit 1\nbranch a\nbranch a\ncurrent a"          => (3, :repeated_branch)
   "runedit 1\nbranch a\n1 -\n4294967295 R\ncurrent a" => (4, :too_long)
+  "runedit 1\nbranch a\n2147483647 R\nc"              => (4, :bad_ending)
   "runedit 1\nbranch a\ncurrent b"                    => (3, :bad_ending)
 }
