@@ -15,8 +15,13 @@ pub type Editor {
 }
   claim @cursor <= @movie.inputs().size
   claim @timeline.fits(@movie.inputs())  // No snapshot is ever stale.
+  claim every method {
+    @timeline.chain.allowance() == (old self).timeline.chain.allowance()
+  }
 
 pub fn Editor.new(take opened: Movie, allowance: Size) -> Editor {
+  claim result.timeline.chain.allowance() == allowance
+
   Editor { movie: opened, timeline: Timeline.new(allowance) }
 }
 
@@ -64,6 +69,11 @@ pub fn Editor.snapshot_frames(edit self) -> List<Size> { @timeline.snapshot_fram
 
 // Leaves the cursor on the last frame that it wrote, or else on the one after those it deleted.
 pub fn Editor.apply(edit self, splice: Splice) {
+  claim if succeeds {
+    @movie.inputs() == movie.spliced((old @movie).inputs(), splice)
+  }
+
+  claim movie.keeps_others(old @movie, @movie, old @movie.current)
   claim if succeeds { discards_only_affected(old self, self) }
 
   undo = @splice(splice)
@@ -72,6 +82,7 @@ pub fn Editor.apply(edit self, splice: Splice) {
 
 // Takes back the current branch's latest edit. Returns false if there's none.
 pub fn Editor.undo(edit self) -> Bool {
+  claim movie.keeps_others(old @movie, @movie, old @movie.current)
   claim if succeeds { discards_only_affected(old self, self) }
 
   latest = @undos.get_or_insert(@movie.current, []).pop() else return false
@@ -92,12 +103,15 @@ fn Editor.splice(edit self, splice: Splice) -> Splice {
 
 // The new branch has the same inputs, so every snapshot still holds.
 pub fn Editor.branch(edit self, name: Name) {
+  claim movie.keeps_others(old @movie, @movie, name)
+
   @movie.branch(name)
   @changes += 1
 }
 
 // To the snapshots, this is just another edit, so those of the branches' shared start are kept.
 pub fn Editor.switch(edit self, name: Name) {
+  claim identical(@movie.branches, old @movie.branches)
   claim if succeeds { discards_only_affected(old self, self) }
 
   before = copy @movie.inputs()
@@ -116,6 +130,8 @@ pub fn Editor.adopt(edit self, take merged: Movie) {
 }
 
 pub fn Editor.drop(edit self, name: Name) {
+  claim movie.keeps_others(old @movie, @movie, name)
+
   @movie.drop(name)
   _ = @undos.swap_remove(name)
   @changes += 1

@@ -9,9 +9,10 @@ import ./machine { Machine, fresh, max_frames }
 const bytes_per_density = 1024
 
 pub type Timeline { pub readonly chain: Chain, pub readonly frames_played: Int = 0 }
+  claim every method { @chain.allowance() == (old self).chain.allowance() }
 
 pub fn Timeline.new(allowance: Size) -> Timeline {
-  claim result.chain.snapshots == [Machine {}]
+  claim result.chain.snapshots == [Machine {}] and result.chain.allowance() == allowance
 
   Timeline { chain: Chain.new(allowance) }
 }
