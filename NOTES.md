@@ -6,6 +6,8 @@
   it already holds, or changing a frame that ignores input, discards nothing.
 - **What does the memory allowance cover?** All the snapshots, of which there could be any number.
   The inputs are the player's work and can't be thinned, so they're outside it, at a byte a frame.
+- **Should a run's length have a lower limit?** The spec gives none, so I added none. But a short
+  file, or a mistyped count, can ask for billions of frames, and so for gigabytes of inputs.
 
 ## Rules that must always hold
 1. Any frame that I'm shown is exactly what a fresh run of my current inputs would produce.
@@ -16,3 +18,24 @@
 5. A frame is marked as ignoring input only if no buttons could have changed it, and every frame
    that didn't read the pad is marked.
 6. Frames near the cursor come up at once, however long the run is.
+
+## Other rules
+- Frame 0 is power-on. Frame n shows the console after it has played the nth input, and no frame
+  past the last input can be shown.
+- A branch has at most 4,294,967,295 frames, which is as far as the console counts.
+- A missing file is an empty branch named main, and is created by the first edit.
+- A branch's name is one printable word. A new branch never replaces an old one, and the current
+  one can't be dropped.
+- An edit leaves the cursor on the last frame that it wrote, or on the one after those it deleted.
+- Each branch has its own undo history, which lasts until the program ends or merges. Dropping a
+  branch can't be undone.
+- Snapshots are of the current branch, and aren't saved. A switch keeps those that both branches
+  share. Any allowance works, even 0, and a small one is only slower.
+- If another editor has saved the file meanwhile, commands given as arguments or in a script save
+  nothing, and exit with 3. The full-screen editor merges, and where both changed a branch, its own
+  version gets a name such as main-2. A merge brings back a branch that only the other one dropped.
+- If the full-screen editor still can't save when it ends, it prints the run and exits with 3.
+- The full-screen editor opens on the first frame that reads the pad. It draws the picture in
+  characters on a terminal with fewer than 256 colors, as `show` always does.
+- Sound is drawn as notes and a waveform, and isn't played.
+- A saved run has only inputs, so the console and the game must keep behaving exactly as they do.
