@@ -22,6 +22,25 @@ fn assemble_game() -> assembler.Assembled {
   assembler.assemble(source, hardware) catch e { panic("game.asm, line {e.number}") }
 }
 
+// Where the game keeps its variables.
+pub const level = address("level")
+pub const coins = address("coins")
+pub const banked_coins = address("banked_coins")
+pub const deaths = address("deaths")
+pub const hero_x = address("hero_x")
+pub const hero_y = address("hero_y")
+pub const speed_x = address("speed_x")
+pub const speed_y = address("speed_y")
+pub const on_ground = address("on_ground")
+pub const faces_left = address("faces_left")
+pub const finish_frame = address("finish_frame")
+pub const enemies_end = address("enemies_end")
+pub const enemies = address("enemies")
+
+// Places in its code. Between turns, the processor has just run the `wait` at the label turn.
+pub const load_level = u16(address("load_level"))
+pub const turn_start = u16(address("turn") + 1)
+
 // The game's variables that a player watches. Positions and speeds are in sixteenths of a pixel.
 pub data Watch {
   level: Int,
@@ -35,22 +54,21 @@ pub data Watch {
 }
 
 pub fn watch(state: Memory) -> Watch {
-  finish_frame = Int(state.load_le32(address("finish_frame")))
+  finished = Int(state.load_le32(finish_frame))
   Watch {
-    level: variable(state, "level") + 1,
-    x: variable(state, "hero_x"),
-    y: variable(state, "hero_y"),
-    speed_x: variable(state, "speed_x"),
-    speed_y: variable(state, "speed_y"),
-    coins: variable(state, "coins"),
-    deaths: Int(state.load_le16(address("deaths"))),
-    finish_frame: if finish_frame == 0 { none } else { finish_frame },
+    level: memory.signed_word(state, level) + 1,
+    x: memory.signed_word(state, hero_x),
+    y: memory.signed_word(state, hero_y),
+    speed_x: memory.signed_word(state, speed_x),
+    speed_y: memory.signed_word(state, speed_y),
+    coins: memory.signed_word(state, coins),
+    deaths: Int(state.load_le16(deaths)),
+    finish_frame: if finished == 0 { none } else { finished },
   }
 }
 
-fn variable(state: Memory, name: Str) -> Int { Int(i16.wrap(state.load_le16(address(name)))) }
-
-fn address(name: Str) -> Int {
+// The value of a label or a constant in game.asm.
+pub fn address(name: Str) -> Int {
   assembled.names.get(name) else panic("game.asm has no {name}")
 }
 

@@ -32,3 +32,5 @@ pub const lag_count = 0x7fc      // 32 bits: how many frames have ignored input.
 
 // The cartridge's data appears at this address. It never changes, so it isn't part of the state.
 pub const rom = 0x8000
+
+pub fn signed_word(state: Memory, address: Int) -> Int { Int(i16.wrap(state.load_le16(address))) }

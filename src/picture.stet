@@ -1,5 +1,5 @@
 // The picture chip, which draws a scrolling map of tiles, and sprites over it.
-import ./memory { Memory }
+import ./memory { Memory, signed_word }
 
 pub const width = 64
 pub const height = 40
@@ -73,8 +73,6 @@ pub fn draw(state: Memory) -> Picture {
 
   picture
 }
-
-fn signed_word(state: Memory, address: Int) -> Int { Int(i16.wrap(state.load_le16(address))) }
 
 fn Picture.stamp(edit self, pattern: u8, left: Int, top: Int, is_mirrored: Bool = false) {
   for y in max(top, 0)..min(top + tile_size, height) {
