@@ -3,6 +3,8 @@
 ; Positions are in sixteenths of a pixel, so a tile is 64 across. A creature's x is its middle, and
 ; its y is just below its feet. A turn that takes more than a frame's cycles runs into the next
 ; frame, which then never reads the pad. That happens in a crowd, and while a level loads.
+;
+; For speed, turn.stet has a translation of a turn, which replay.tests compares with this.
 
 ; Work RAM
 level = 0x00
@@ -274,6 +276,7 @@ hero_chosen:
   set r2, r9
   load r4, faces_left
   call r15, add_sprite
+after_hero_sprite:
   sub r14, sprites
   shr r14, 3
   storeb r14, sprite_count
@@ -300,6 +303,7 @@ die:
   store r1, deaths
   set r1, 1
   call r15, crunch
+after_death_crunch:
   jump load_level
 
 next_level:

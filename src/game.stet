@@ -33,13 +33,18 @@ pub const speed_x = address("speed_x")
 pub const speed_y = address("speed_y")
 pub const on_ground = address("on_ground")
 pub const faces_left = address("faces_left")
+pub const last_pad = address("last_pad")
+pub const tune_clock = address("tune_clock")
 pub const finish_frame = address("finish_frame")
 pub const enemies_end = address("enemies_end")
 pub const enemies = address("enemies")
+pub const tune = address("tune")
 
 // Places in its code. Between turns, the processor has just run the `wait` at the label turn.
 pub const load_level = u16(address("load_level"))
 pub const turn_start = u16(address("turn") + 1)
+pub const after_hero_sprite = address("after_hero_sprite")
+pub const after_death_crunch = address("after_death_crunch")
 
 // The game's variables that a player watches. Positions and speeds are in sixteenths of a pixel.
 pub data Watch {

@@ -4,7 +4,17 @@ import ./game
 import ./memory { Memory }
 import ./processor { Processor }
 
+// Positions are in sixteenths of a pixel, so a tile is 64 across.
+pub const width = 64 * memory.map_columns
+pub const height = 64 * memory.map_rows
+pub const sky: u8 = '.'
+
+// A bit for each row of each column. Rows above and below the map fall on the spare bits.
+type Tiles = [u32; memory.map_columns]
+
 pub data Level {
+  solids: Tiles,
+  items: Tiles,  // Spikes, coins and doors.
   loaded: Memory,
   checkpoints: List<Checkpoint>,  // There's one every `checkpoint_cycles`, and one at the end.
   cycles: Size,                   // How long it takes to load, with the `wait` that follows.
@@ -22,9 +32,41 @@ pub data Checkpoint {
 
 const checkpoint_cycles = 32
 
+// By this time, the loader has set each register that it uses.
+pub const setup_cycles = checkpoint_cycles
+
 const levels: List<Level> = List.filled_by(game.address("last_level") + 1, recorded)
 
 pub fn current(state: Memory) -> read Level { levels[state[game.level]] }
+
+pub inline fn Level.is_solid(self, x: Int, y: Int) -> Bool { has_tile(@solids, x, y) }
+
+// A coin that was there may have been taken.
+pub inline fn Level.had_item(self, x: Int, y: Int) -> Bool { has_tile(@items, x, y) }
+
+inline fn has_tile(tiles: Tiles, x: Int, y: Int) -> Bool {
+  ((tiles[x >> 6] >> ((y >> 6) & 31)) & 1) == 1
+}
+
+pub inline fn tile_address(x: Int, y: Int) -> Int {
+  memory.map + (y >> 6) * memory.map_columns + (x >> 6)
+}
+
+// How long a call of the game's tile_at takes.
+pub inline fn lookup_cycles(y: Int) -> Int {
+  if y < 0 { 4 } else if y >= height { 5 } else { 12 }
+}
+
+fn tiles_where(state: Memory, is_wanted: fn(u8) -> Bool) -> Tiles {
+  var tiles: Tiles = [0; memory.map_columns]
+  for index, tile in state[memory.map..memory.map + memory.map_rows * memory.map_columns] {
+    if is_wanted(tile) {
+      tiles[index % memory.map_columns] |= u32(1) << (index / memory.map_columns)
+    }
+  }
+
+  tiles
+}
 
 fn recorded(number: Int) -> Level {
   var state: Memory = [0; memory.size], checkpoints = List<Checkpoint>(), cycles = 0
@@ -52,13 +94,15 @@ fn recorded(number: Int) -> Level {
     })
   }
 
-  Level { loaded: state, checkpoints, cycles }
+  solids = tiles_where(state, tile => tile < sky)
+  items = tiles_where(state, tile => tile is '^' | 'o' | 'D')
+  Level { solids, items, loaded: state, checkpoints, cycles }
 }
 
 // Does what the processor would from the label load_level, until it waits or has run for this many
 // cycles. Returns how many it used.
 pub fn load(edit state: Memory, cycles: Size) -> Size {
-  level = levels[state[game.level]]
+  level = current(state)
   if cycles >= level.cycles {
     level.skip_to(level.checkpoints[level.checkpoints.size - 1], edit state)
     state.store_le16(game.enemies_end, level.loaded.load_le16(game.enemies_end))

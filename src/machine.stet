@@ -5,7 +5,7 @@ import ./memory { Memory }
 import ./processor { Processor, Register }
 import ./sound
 
-const cycles_per_frame = 360
+pub const cycles_per_frame = 360
 
 // The console counts frames in 32 bits, which lasts for two years of play.
 pub const max_frames = 0xffff_ffff

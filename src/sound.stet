@@ -1,17 +1,18 @@
 // The sound chip: two square waves and a noise. The editor draws its output, and doesn't play it.
+import arrays
 import ./memory { Memory }
 
-table Channel | address: Int {
-  music       | memory.channels
-  effect      | memory.channels + memory.channel_size
-  noise       | memory.channels + 2 * memory.channel_size
+pub table Channel | address: Int {
+  music           | memory.channels
+  effect          | memory.channels + memory.channel_size
+  noise           | memory.channels + 2 * memory.channel_size
 }
 
 // Where a channel's registers are. A square wave's phase goes round once in each period, and the
 // noise's is a shift register.
 const note = 0
-const volume = 1
-const fade = 2
+pub const volume = 1
+pub const fade = 2
 const phase = 4
 
 const samples_per_frame = 128  // 7,680 a second
@@ -42,6 +43,31 @@ pub fn advance(edit state: Memory) {
       :music | :effect => before +% phase_step(state[at + note]) *% samples_per_frame
     })
   }
+}
+
+const frame_steps: [u16; 256] =
+  arrays.filled_by(pitch => phase_step(u8(pitch)) *% samples_per_frame)
+
+// Moves one channel on by many frames.
+pub inline fn skip(edit state: Memory, channel: Channel, frames: Size) {
+  at = channel.address
+  (loudness, fading) = (Int(state[at + volume]), Int(state[at + fade]))
+  if loudness == 0 { return }
+  audible = if fading == 0 {
+    frames
+  } else {
+    min(frames, if fading == 1 { loudness } else { loudness.ceil_div(fading) })
+  }
+
+  state[at + volume] = u8(max(loudness - audible * fading, 0))
+  var now = state.load_le16(at + phase)
+  if channel is :noise {
+    for _ in 0..audible { now = next_noise(now) }
+  } else {
+    now +%= frame_steps[state[at + note]] *% u16.wrap(audible)
+  }
+
+  state.store_le16(at + phase, now)
 }
 
 // Such as "music C4 11, effect -, noise 5", where the numbers are volumes.
@@ -88,4 +114,13 @@ test "a note sounds at its pitch, and fades away" {
   expect describe(state) == "music A4 2, effect -, noise -"
   advance(edit state)
   expect describe(state) == "music -, effect -, noise -" and waveform(state, 3) == "▁▁▁"
+}
+
+test "skipping frames is the same as advancing through them" (registers: [u8; 24], frames: u8) {
+  var skipped: Memory = [0; memory.size]
+  skipped[memory.channels..memory.channels + 24].copy_from(registers)
+  var advanced = copy skipped
+  for channel in Channel.all { skip(edit skipped, channel, frames) }
+  for _ in 0..frames { advance(edit advanced) }
+  expect skipped == advanced
 }

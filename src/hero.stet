@@ -1,0 +1,124 @@
+// The hero's part of a turn, translated from game.asm. The comments name its labels.
+import arrays
+import hint
+import ./buttons { Buttons }
+import ./game
+import ./level { Level, lookup_cycles }
+import ./memory { Memory, signed_word }
+
+const left = 1
+const right = 2
+pub const up = 4
+pub const down = 8
+const button_a = 16
+const button_b = 32
+
+// Walls keep the hero inside the level, and the speeds have limits.
+type X = Int where 24 <= it < level.width - 24
+type Y = Int where -1024 <= it < 1024
+type SpeedX = Int where -14 <= it <= 14
+type SpeedY = Int where -22 <= it <= 28
+
+pub data Hero {
+  x: X,
+  y: Y,
+  speed_x: SpeedX,
+  speed_y: SpeedY,
+  is_on_ground: Bool,
+  last_pad: Buttons,
+}
+
+pub inline fn Hero.read(state: Memory) -> Hero {
+  Hero {
+    x: signed_word(state, game.hero_x),
+    y: signed_word(state, game.hero_y),
+    speed_x: signed_word(state, game.speed_x),
+    speed_y: signed_word(state, game.speed_y),
+    is_on_ground: state[game.on_ground] != 0,
+    last_pad: state[game.last_pad],
+  }
+}
+
+// What's stored even in a turn that kills the hero.
+pub inline fn Hero.write_footing(self, edit state: Memory) {
+  state[game.on_ground] = u8(Int(@is_on_ground))
+  state[game.last_pad] = @last_pad
+}
+
+// Whether just one of Left and Right is held.
+pub fn steers(held: Buttons) -> Bool { ((held ^ (held >> 1)) & left) != 0 }
+
+pub fn face(edit state: Memory, held: Buttons) {
+  if steers(held) { state[game.faces_left] = held & left }
+}
+
+const goals: [SpeedX; 64] = arrays.filled_by(held => goal(Buttons(held)))
+
+fn goal(held: Buttons) -> SpeedX {
+  pace = if held < button_b { 8 } else { 14 }
+  if not steers(held) { 0 } else if (held & right) != 0 { pace } else { -pace }
+}
+
+pub data Move { hero: Hero, has_jumped: Bool, cycles: Int }
+
+// From turn to touch. It's inline so that a caller that doesn't count cycles doesn't pay for them.
+pub inline fn Hero.moved(self, held: Buttons, stage: Level) -> Move {
+  // steer and accelerate
+  aim = goals[held]
+  var speed_x: Int = @speed_x + Int(@speed_x < aim) - Int(@speed_x > aim)
+  var cycles = 13 + Int(held >= button_b) + 2 * Int((held & (left | right)) != right)
+  cycles += 2 * Int(@speed_x != aim) + Int(@speed_x > aim)
+
+  // move_across
+  front = @x + speed_x + if speed_x < 0 { -24 } else { 24 }
+  cycles += 4 + Int(speed_x < 0) + Int(front >= 0)
+  var is_blocked = true
+  if 0 <= front < level.width {
+    at_feet = stage.is_solid(front, @y - 1)
+    is_blocked = at_feet | stage.is_solid(front, @y - 56)
+    cycles += 2 + lookup_cycles(@y - 1) + if at_feet { 0 } else { 2 + lookup_cycles(@y - 56) }
+  }
+
+  if is_blocked {
+    hint.cold_path()
+    speed_x = 0
+  }
+
+  cycles += 2 - Int(is_blocked)
+  x = @x + speed_x
+
+  // take_off and gravity
+  is_fresh_press = (held & ~@last_pad & button_a) != 0
+  has_jumped = is_fresh_press & @is_on_ground
+  holds_a = (held & button_a) != 0
+  var speed_y: Int = (if has_jumped { -22 } else { @speed_y }) + 2 + Int(held & down) / 2
+  floats = holds_a & (speed_y < 1)
+  speed_y -= Int(floats)
+  cycles += 11 + 2 * Int(is_fresh_press) + 7 * Int(has_jumped) + Int((held & down) != 0)
+  cycles += Int(holds_a) + Int(floats) + Int(speed_y >= 28)
+  speed_y = min(speed_y, 28)
+
+  // move_down
+  var y: Int = @y + speed_y, is_on_ground = false
+  edge = if speed_y < 0 { y - 56 } else { y }
+  at_left = stage.is_solid(x - 24, edge)
+  cycles += 4 + Int(speed_y < 0) + (2 + lookup_cycles(edge)) * (2 - Int(at_left))
+  if at_left | stage.is_solid(x + 24, edge) {
+    is_on_ground = speed_y >= 0
+    y = (edge & -64) + if is_on_ground { 0 } else { 120 }
+    speed_y = 0
+    cycles += 4 + 2 * Int(is_on_ground)
+  }
+
+  Move { hero: Hero { x, y, speed_x, speed_y, is_on_ground, last_pad: held }, has_jumped, cycles }
+}
+
+pub inline fn Hero.has_fallen(self) -> Bool { @y >= level.height + 128 }
+
+// The spikes, coin or door that the hero is on, or else sky.
+pub inline fn Hero.touched(self, stage: Level, state: Memory) -> u8 {
+  if stage.had_item(@x, @y - 24) { state[level.tile_address(@x, @y - 24)] } else { level.sky }
+}
+
+// The left edge of what's on the screen.
+pub inline fn Hero.camera(self) -> Int { (@x - 384).clamp(0, level.width - 1024) & -16 }

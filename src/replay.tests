@@ -1,0 +1,56 @@
+import random
+import ./movie_file
+import ./plain { busy_inputs }
+
+const winning_run: Str = embed "../examples/win.run"
+
+// Plays the inputs in pieces of up to `longest` frames, and compares each stop with the processor.
+fn expect_plain_replay(inputs: [Buttons], longest: Size, edit rng: random.Rng) {
+  var fast = Machine {}, slow = Machine {}
+  while fast.frame() < inputs.size {
+    start = fast.frame()
+    piece = inputs[start..].first_items(1 + rng.below(longest))
+    wanted = if rng.below(2) == 0 { piece.size } else { 1 + rng.below(piece.size) }
+    var marked = List<Size>(), ignored = List<Size>()
+    play(edit fast, piece, wanted, (first, last) => {
+      for frame in first..=last { marked.push(frame) }
+    })
+
+    expect wanted <= fast.frame() - start <= piece.size
+    while slow.frame() < fast.frame() {
+      slow.play(inputs[slow.frame()])
+      if slow.ignored_input() { ignored.push(slow.frame()) }
+    }
+
+    expect fast.state.common_prefix(slow.state).size == memory.size and marked == ignored
+  }
+}
+
+// Follows the winning run for a while, to reach any part of any level, and then plays wildly.
+fn wandering_inputs(edit rng: random.Rng) -> List<Buttons> {
+  var inputs = copy movie_file.decode(winning_run).inputs()
+  inputs.truncate(rng.below(inputs.size + 100))
+  for _ in 0..4 {
+    for _ in 0..rng.below(20) { inputs.grow_by(1 + rng.below(25), Buttons(rng.below(64))) }
+    inputs.extend(busy_inputs(rng.below(300), u64(rng.below(1 << 32))))
+  }
+
+  inputs
+}
+
+test "any run leaves every byte as the processor does, wherever it stops" (seed: u64) {
+  set_time_limit(120s)
+  var rng = random.new(seed)
+  expect_plain_replay(wandering_inputs(edit rng), [3, 8, 40, 400][rng.below(4)], edit rng)
+}
+
+test "so does the winning run" {
+  var rng = random.new(1)
+  expect_plain_replay(movie_file.decode(winning_run).inputs(), each(1, 2, 30, 5000), edit rng)
+}
+
+test "so does a run in which the tune's clock wraps" {
+  set_time_limit(120s)
+  var rng = random.new(1)
+  expect_plain_replay(busy_inputs(90_000), 2000, edit rng)
+}
