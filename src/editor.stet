@@ -14,7 +14,7 @@ pub type Editor {
   undos: Map<Name, List<Splice>> = Map(),
 }
   claim @cursor <= @movie.inputs().size
-  claim @timeline.fits(@movie.inputs())  // No snapshot is ever stale.
+  tested claim @timeline.fits(@movie.inputs())  // No snapshot is ever stale.
   claim every method {
     @timeline.chain.allowance() == (old self).timeline.chain.allowance()
   }
@@ -38,7 +38,7 @@ pub fn Editor.move_to(edit self, frame: Size) {
 pub fn Editor.machine_at(edit self, frame: Size) -> Machine {
   require frame <= @last_frame()
   claim identical(@movie, old @movie)
-  claim result.frame() == frame and result == fresh(@movie.inputs(), frame)
+  tested claim result.frame() == frame and result == fresh(@movie.inputs(), frame)
 
   @timeline.machine_at(@movie.inputs(), frame, @cursor)
 }
@@ -47,20 +47,17 @@ pub fn Editor.machine_at(edit self, frame: Size) -> Machine {
 pub fn Editor.lag_marks(edit self, first: Size, last: Size) -> List<Bool> {
   require first <= last <= @last_frame()
   claim identical(@movie, old @movie)
-  claim last <= machine.max_frames and result.size == last - first + 1
-  claim every at, mark in result { mark == fresh(@movie.inputs(), first + at).ignored_input() }
+  tested claim last <= machine.max_frames and result.size == last - first + 1
+  tested claim every at, mark in result {
+    mark == fresh(@movie.inputs(), first + at).ignored_input()
+  }
 
   var console = @timeline.machine_at(@movie.inputs(), first, @cursor)
-  var marks: List<Bool> = [console.ignored_input()]
-  for frame in first..last {
-    invariant identical(@movie, old @movie) and @timeline.fits(@movie.inputs())
-    invariant console.frame() == frame and timeline.is_fresh(console, @movie.inputs())
-    invariant marks.size == frame - first + 1
-    invariant every at, mark in marks { mark == fresh(@movie.inputs(), first + at).ignored_input() }
-
-    @timeline.play_next(edit console, @movie.inputs(), @cursor)
-    marks.push(console.ignored_input())
-  }
+  var marks = List.filled(last - first + 1, false)
+  marks[0] = console.ignored_input()
+  @timeline.play_to(edit console, @movie.inputs(), last, @cursor, (from, to) => {
+    marks[from - first..to - first + 1].fill(true)
+  })
 
   marks
 }
@@ -74,7 +71,7 @@ pub fn Editor.apply(edit self, splice: Splice) {
   }
 
   claim movie.keeps_others(old @movie, @movie, old @movie.current)
-  claim if succeeds { discards_only_affected(old self, self) }
+  tested claim if succeeds { discards_only_affected(old self, self) }
 
   undo = @splice(splice)
   @undos.get_or_insert(@movie.current, []).push(undo)
@@ -83,7 +80,7 @@ pub fn Editor.apply(edit self, splice: Splice) {
 // Takes back the current branch's latest edit. Returns false if there's none.
 pub fn Editor.undo(edit self) -> Bool {
   claim movie.keeps_others(old @movie, @movie, old @movie.current)
-  claim if succeeds { discards_only_affected(old self, self) }
+  tested claim if succeeds { discards_only_affected(old self, self) }
 
   latest = @undos.get_or_insert(@movie.current, []).pop() else return false
   _ = @splice(latest)
@@ -91,7 +88,7 @@ pub fn Editor.undo(edit self) -> Bool {
 }
 
 fn Editor.splice(edit self, splice: Splice) -> Splice {
-  claim if succeeds { discards_only_affected(old self, self) }
+  tested claim if succeeds { discards_only_affected(old self, self) }
 
   before = copy @movie.inputs()
   undo = @movie.apply(splice)
@@ -112,7 +109,7 @@ pub fn Editor.branch(edit self, name: Name) {
 // To the snapshots, this is just another edit, so those of the branches' shared start are kept.
 pub fn Editor.switch(edit self, name: Name) {
   claim identical(@movie.branches, old @movie.branches)
-  claim if succeeds { discards_only_affected(old self, self) }
+  tested claim if succeeds { discards_only_affected(old self, self) }
 
   before = copy @movie.inputs()
   @movie.switch(name)

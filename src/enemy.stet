@@ -2,7 +2,7 @@
 import hint
 import ./game
 import ./hero { Hero }
-import ./level { Level }
+import ./level
 import ./memory { Memory }
 
 pub const size = 6
@@ -34,14 +34,14 @@ pub inline fn Enemy.is_in_range(self, camera: Int) -> Bool {
   -range_behind <= Int(@x) - camera < range_ahead
 }
 
-// Where it looks for a wall or a ledge.
-pub inline fn Enemy.ahead(self) -> Int { Int(@x) + 8 * Int(@speed) }
+// The address of the floor in front of it. At the level's edge, that's a tile of the row above.
+pub inline fn Enemy.floor_ahead(self) -> Int { level.tile_address(Int(@x) + 8 * Int(@speed), @y) }
 
-pub inline fn Enemy.has_floor(self, stage: Level) -> Bool { stage.is_solid(@ahead(), @y) }
+pub inline fn Enemy.has_floor(self, state: Memory) -> Bool { state[@floor_ahead()] < level.sky }
 
-pub inline fn Enemy.walked(self, stage: Level) -> Enemy {
+pub inline fn Enemy.walked(self, state: Memory) -> Enemy {
   var speed = @speed
-  if (not @has_floor(stage)) | stage.is_solid(@ahead(), Int(@y) - 1) {
+  if not @has_floor(state) or state[@floor_ahead() - memory.map_columns] < level.sky {
     hint.cold_path()
     speed = -speed
   }

@@ -29,7 +29,7 @@ fn expect_plain_replay(inputs: [Buttons], longest: Size, edit rng: random.Rng) {
 // Follows the winning run for a while, to reach any part of any level, and then plays wildly.
 fn wandering_inputs(edit rng: random.Rng) -> List<Buttons> {
   var inputs = copy movie_file.decode(winning_run).inputs()
-  inputs.truncate(rng.below(inputs.size + 100))
+  inputs.truncate(max(rng.below(inputs.size + 300) - 200, 0))
   for _ in 0..4 {
     for _ in 0..rng.below(20) { inputs.grow_by(1 + rng.below(25), Buttons(rng.below(64))) }
     inputs.extend(busy_inputs(rng.below(300), u64(rng.below(1 << 32))))
@@ -47,6 +47,14 @@ test "any run leaves every byte as the processor does, wherever it stops" (seed:
 test "so does the winning run" {
   var rng = random.new(1)
   expect_plain_replay(movie_file.decode(winning_run).inputs(), each(1, 2, 30, 5000), edit rng)
+}
+
+test "so does a run in which an enemy walks under the hero, and on to the level's edge" {
+  var inputs = List.filled(600, Buttons(0)), rng = random.new(1)
+  inputs[208..230].fill(16)
+  frames = plain.fresh_run(inputs)
+  expect frames.any(console => memory.signed_word(console.state, game.enemies) == 28)
+  expect_plain_replay(inputs, each(1, 600), edit rng)
 }
 
 test "so does a run in which the tune's clock wraps" {

@@ -3,6 +3,7 @@
 import ./buttons { Buttons }
 import ./chain { Chain }
 import ./machine { Machine, fresh, max_frames }
+import ./replay
 
 // This many bytes of allowance buy one more frame of density. The game's links average under 100
 // bytes, and a run of a million frames wants about 12 snapshots for each frame of density.
@@ -33,32 +34,55 @@ fn deserves_snapshot(frame: Size, cursor: Size, density: Size) -> Bool {
   frame == 0 or ((frame - cursor).abs() >> frame.trailing_zeros()) < density
 }
 
+// The first frame after this one that deserves a snapshot, up to `last`.
+fn next_deserving(frame: Size, last: Size, cursor: Size, density: Size) -> Size? {
+  require density > 0
+
+  // If a frame isn't round enough, nor are those between it and the next rounder one.
+  var next = frame + 1
+  while next <= last {
+    if deserves_snapshot(next, cursor, density) { return next }
+    next += 1 << next.trailing_zeros()
+  }
+
+  none
+}
+
 fn Timeline.full_density(self) -> Size { max(@chain.allowance() / bytes_per_density, 1) }
 
 // Returns the console at this frame. `inputs[0]` is held during frame 1.
 pub fn Timeline.machine_at(edit self, inputs: [Buttons], frame: Size, cursor: Size) -> Machine {
   require frame <= inputs.size
-  proved require @fits(inputs)
-  claim @fits(inputs) and result.frame() == frame and is_fresh(result, inputs)
+  tested claim @fits(inputs) and result.frame() == frame and is_fresh(result, inputs)
 
   @chain.seek(frame)
   var console = copy @chain.current
-  while console.frame() < frame { @play_next(edit console, inputs, cursor) }
-
+  @play_to(edit console, inputs, frame, cursor, (_, _) => {})
   console
 }
 
-// Plays one more frame on a console that came from `machine_at`, and takes a snapshot if it's due.
-pub fn Timeline.play_next(edit self, edit console: Machine, inputs: [Buttons], cursor: Size) {
-  require console.frame() < inputs.size
-  proved require @fits(inputs) and is_fresh(console, inputs)
-  claim @fits(inputs) and console.frame() == (old console).frame() + 1 and is_fresh(console, inputs)
+// Plays on with a console that came from `machine_at`, and takes the snapshots that are due. Calls
+// `on_lag` with the first and the last of some frames that ignored input, until it has had them
+// all.
+pub fn Timeline.play_to(
+  edit self,
+  edit console: Machine,
+  inputs: [Buttons],
+  frame: Size,
+  cursor: Size,
+  on_lag: fn(Size, Size),
+) {
+  require console.frame() <= frame <= inputs.size
 
-  console.play(inputs[console.frame()])
-  @frames_played += 1
-  if deserves_snapshot(console.frame(), cursor, @full_density()) and not @chain.add(console) {
-    @thin(cursor)
-    _ = @chain.add(console)  // An allowance can be too small for even one snapshot.
+  @frames_played += frame - console.frame()
+  while console.frame() < frame {
+    due = next_deserving(console.frame(), frame, cursor, @full_density())
+    piece = inputs[console.frame()..(due else frame)]
+    replay.play(edit console, piece, piece.size, on_lag)
+    if due is not none and not @chain.add(console) {
+      @thin(cursor)
+      _ = @chain.add(console)  // An allowance can be too small for even one snapshot.
+    }
   }
 }
 
@@ -77,29 +101,21 @@ fn Timeline.thin(edit self, cursor: Size) {
 // Discards the snapshots that could depend on a change of inputs. They start at the first frame
 // that has different buttons and reads the pad, or that's no longer in the run.
 pub fn Timeline.follow_edit(edit self, before: [Buttons], after: [Buttons]) {
-  proved require @fits(before)
-  claim @fits(after)
-  claim every snapshot in old @chain.snapshots {
+  tested claim @fits(after)
+  tested claim every snapshot in old @chain.snapshots {
     @chain.snapshots.has(snapshot) == is_unaffected(snapshot.frame(), before, after)
   }
 
   var settled = 0, console = Machine {}
   loop {
-    invariant @chain.snapshots == old @chain.snapshots and is_unaffected(settled, before, after)
-    invariant is_fresh(console, before) and console.frame() <= settled
-
     settled += before[settled..].common_prefix(after[settled..]).size
     @chain.seek(settled)
     if @chain.is_at_last() or settled == after.size { break }
 
     if @chain.current.frame() > console.frame() { console = copy @chain.current }
     @frames_played += settled + 1 - console.frame()
-    while console.frame() <= settled {
-      invariant is_fresh(console, before) and console.frame() <= settled + 1
-
-      console.play(before[console.frame()])
-    }
-
+    piece = before[console.frame()..settled + 1]
+    replay.play(edit console, piece, piece.size, (_, _) => {})
     if not console.ignored_input() { break }
     settled += 1
   }

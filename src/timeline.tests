@@ -9,6 +9,13 @@ test deserves_snapshot {
   1024, 1024, 0 => false
 }
 
+test "no frame that deserves a snapshot is passed over" (frame: u16, cursor: u16, extra: u8) {
+  density = 1 + each(0, Int(extra))
+  later = List.filled_by(300, index => Int(frame) + 1 + index)
+  expect next_deserving(frame, Int(frame) + 300, cursor, density)
+    == later.first_where(next => deserves_snapshot(next, cursor, density))
+}
+
 fn visited(inputs: [Buttons], allowance: Size) -> Timeline {
   var timeline = Timeline.new(allowance)
   _ = timeline.machine_at(inputs, inputs.size, inputs.size)

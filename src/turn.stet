@@ -5,7 +5,7 @@ import ./buttons { Buttons }
 import ./enemy { Enemy }
 import ./game
 import ./hero { Hero }
-import ./level { Level, lookup_cycles }
+import ./level { lookup_cycles }
 import ./machine { cycles_per_frame }
 import ./memory { Memory }
 import ./sound { Channel }
@@ -59,7 +59,7 @@ pub fn play(edit state: Memory, held: Buttons, edit timer: Timer) -> Ending {
 
   // camera
   timer.cycles += 8 + Int(player.x < 384) + Int(player.x - 384 >= level.width - 1024)
-  sprites = move_enemies(edit state, stage, edit player, edit timer)
+  sprites = move_enemies(edit state, edit player, edit timer)
     else return die(edit state, player, edit timer)
 
   // draw_hero, and the tune
@@ -77,12 +77,7 @@ pub fn play(edit state: Memory, held: Buttons, edit timer: Timer) -> Ending {
 }
 
 // Returns how many it drew, or none if one has killed the hero.
-inline fn move_enemies(
-  edit state: Memory,
-  stage: Level,
-  edit player: Hero,
-  edit timer: Timer,
-) -> Int? {
+inline fn move_enemies(edit state: Memory, edit player: Hero, edit timer: Timer) -> Int? {
   camera = player.camera()
   var sprites = 0
   for address in game.enemies..enemy.end(state) by enemy.size {
@@ -96,10 +91,10 @@ inline fn move_enemies(
     set_register(edit state, 6, 0)
     if found.speed == 0 { continue }
 
-    walker = found.walked(stage)
+    walker = found.walked(state)
     walker.write(edit state, address)
     set_register(edit state, 6, walker.speed)
-    has_floor = found.has_floor(stage)
+    has_floor = found.has_floor(state)
     timer.cycles += 20 + 14 * Int(has_floor) + 2 * Int(walker.speed != found.speed)
     timer.cycles += walker.sides_tested(player)
     if not walker.touches(player) {
@@ -112,7 +107,7 @@ inline fn move_enemies(
       crunch(edit state, edit timer, after: 7, fade: 3)
     } else {
       timer.cycles += 1 + Int(player.speed_y >= 1)
-      set_register(edit state, 4, level.tile_address(found.ahead(), Int(found.y) - Int(has_floor)))
+      set_register(edit state, 4, found.floor_ahead() - memory.map_columns * Int(has_floor))
       set_register(edit state, 13, camera)
       set_register(edit state, 14, memory.sprites + sprites * memory.sprite_size)
       return none
