@@ -6,6 +6,7 @@ import ./level
 import ./memory { Memory }
 
 pub const size = 6
+pub const pace = 4
 
 // How far from the camera's left edge an enemy is still moved.
 pub const range_behind = 64
@@ -50,7 +51,7 @@ pub inline fn Enemy.walked(self, state: Memory) -> Enemy {
 }
 
 pub inline fn Enemy.touches(self, player: Hero) -> Bool {
-  (-48 <= player.x - @x <= 48) & (-48 <= player.y - @y < 48)
+  -48 <= player.x - @x <= 48 and -48 <= player.y - @y < 48
 }
 
 // The game tests the hero against the four sides in turn.

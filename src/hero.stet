@@ -5,6 +5,7 @@ import ./buttons { Buttons }
 import ./game
 import ./level { Level, lookup_cycles }
 import ./memory { Memory, signed_word }
+import ./terrain { Terrain }
 
 const left = 1
 const right = 2
@@ -61,7 +62,7 @@ fn goal(held: Buttons) -> SpeedX {
 
 pub data Move { hero: Hero, has_jumped: Bool, cycles: Int }
 
-// From turn to touch. It's inline so that a caller that doesn't count cycles doesn't pay for them.
+// From turn to touch.
 pub inline fn Hero.moved(self, held: Buttons, stage: Level) -> Move {
   // steer and accelerate
   aim = goals[held]
@@ -113,6 +114,56 @@ pub inline fn Hero.moved(self, held: Buttons, stage: Level) -> Move {
   Move { hero: Hero { x, y, speed_x, speed_y, is_on_ground, last_pad: held }, has_jumped, cycles }
 }
 
+// The next speed, by the buttons and the last speed.
+type StoredSpeedX = i8 where -14 <= it <= 14
+
+const next_speeds_x: [StoredSpeedX; 64 * 32] = arrays.filled_by(index => {
+  speed = (index % 32 - 16).clamp(-14, 14)
+  StoredSpeedX(speed + (goals[index / 32] - speed).sign())
+})
+
+// The rows that a hero at each height can hit a wall in.
+const body_rows: [u32; 2048] =
+  arrays.filled_by(index => level.row_bit(index - 1024 - 1) | level.row_bit(index - 1024 - 56))
+
+// The same as `moved`, but from tables, and without counting cycles.
+pub inline fn Hero.glided(self, held: Buttons, land: Terrain, on_jump: fn()) -> Hero {
+  var speed_x: Int = next_speeds_x[Int(held) * 32 + 16 + @speed_x]
+  if (land.strips[(@x + speed_x) >> 3].sides[Int(speed_x < 0)] & body_rows[@y + 1024]) != 0 {
+    hint.cold_path()
+    speed_x = 0
+  }
+
+  x = @x + speed_x
+  solids = land.strips[x >> 3].sides[0] | land.strips[x >> 3].sides[1]
+  next = Hero { ..self, x, speed_x, last_pad: held }
+  var speed_y: Int = @speed_y
+  if @is_on_ground {
+    if (held & ~@last_pad & button_a) != 0 {
+      hint.cold_path()
+      on_jump()
+      speed_y = -22
+    } else if level.has_row(solids, @y) {
+      return next
+    }
+  }
+
+  speed_y += 2 + Int(held & down) / 2
+  speed_y = if speed_y < 1 { speed_y - Int(held & button_a) / button_a } else { min(speed_y, 28) }
+  y = @y + speed_y
+  if speed_y < 0 {
+    if level.has_row(solids, y - 56) {
+      hint.cold_path()
+      return Hero { ..next, y: ((y - 56) & -64) + 120, speed_y: 0, is_on_ground: false }
+    }
+  } else if level.has_row(solids, y) {
+    hint.cold_path()
+    return Hero { ..next, y: y & -64, speed_y: 0, is_on_ground: true }
+  }
+
+  Hero { ..next, y, speed_y, is_on_ground: false }
+}
+
 pub inline fn Hero.has_fallen(self) -> Bool { @y >= level.height + 128 }
 
 // The spikes, coin or door that the hero is on, or else sky.
@@ -121,4 +172,5 @@ pub inline fn Hero.touched(self, stage: Level, state: Memory) -> u8 {
 }
 
 // The left edge of what's on the screen.
-pub inline fn Hero.camera(self) -> Int { (@x - 384).clamp(0, level.width - 1024) & -16 }
+pub inline fn Hero.camera(self) -> Int { camera_at(@x) }
+pub inline fn camera_at(x: Int) -> Int { (x - 384).clamp(0, level.width - 1024) & -16 }

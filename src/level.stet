@@ -35,7 +35,7 @@ const checkpoint_cycles = 32
 // By this time, the loader has set each register that it uses.
 pub const setup_cycles = checkpoint_cycles
 
-const levels: List<Level> = List.filled_by(game.address("last_level") + 1, recorded)
+pub const levels: List<Level> = List.filled_by(game.address("last_level") + 1, recorded)
 
 pub fn current(state: Memory) -> read Level { levels[state[game.level]] }
 
@@ -44,9 +44,10 @@ pub inline fn Level.is_solid(self, x: Int, y: Int) -> Bool { has_tile(@solids, x
 // A coin that was there may have been taken.
 pub inline fn Level.had_item(self, x: Int, y: Int) -> Bool { has_tile(@items, x, y) }
 
-inline fn has_tile(tiles: Tiles, x: Int, y: Int) -> Bool {
-  ((tiles[x >> 6] >> ((y >> 6) & 31)) & 1) == 1
-}
+inline fn has_tile(tiles: Tiles, x: Int, y: Int) -> Bool { has_row(tiles[x >> 6], y) }
+
+pub inline fn has_row(rows: u32, y: Int) -> Bool { ((rows >> ((y >> 6) & 31)) & 1) == 1 }
+pub fn row_bit(y: Int) -> u32 { u32(1) << ((y >> 6) & 31) }
 
 pub inline fn tile_address(x: Int, y: Int) -> Int {
   memory.map + (y >> 6) * memory.map_columns + (x >> 6)

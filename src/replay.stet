@@ -1,6 +1,7 @@
 // Plays many frames quickly, with the very result of calling `Machine.play` for each. It only works
 // on a console that has been played from power-on, since it relies on what the game can do.
 import ./buttons { Buttons }
+import ./coast
 import ./game
 import ./level
 import ./machine { Machine, cycles_per_frame }
@@ -22,7 +23,13 @@ pub fn play(edit console: Machine, inputs: [Buttons], wanted: Size, on_lag: fn(S
 
   start = console.frame()
   while console.frame() - start < wanted {
+    if is_between_turns(console) {
+      quiet = coast.play(edit console.state, inputs[console.frame() - start..wanted])
+      if quiet > 0 { count_frames(edit console, quiet, lag: 0) }
+    }
+
     done = console.frame() - start
+    if done == wanted { break }
     lag_before = console.lag_count()
     play_turn(edit console, inputs[done..])
     lag = console.lag_count() - lag_before
