@@ -1,4 +1,5 @@
 // The console's pad, and how its buttons are written.
+import arrays
 
 // The buttons that are held during one frame, with a bit for each.
 pub type Buttons = u8 where it < 64
@@ -7,28 +8,31 @@ pub type Buttons = u8 where it < 64
 pub const letters = "LRUDAB"
 
 // Reads letters in any order and either case, or "-" for no buttons.
-pub fn parse(text: Str) -> Buttons? {
-  if text == "-" { return 0 }
+pub fn parse(text: [u8]) -> Buttons? {
+  if text is ['-'] { return 0 }
   if text.is_empty() { return none }
   var held: u8 = 0
-  for letter in text.upper_ascii().bytes { held |= u8(1) << try letters.find(letter) }
+  for letter in text { held |= bits[letter] }
   Buttons.of(held)
 }
 
+// A byte that isn't one of the letters has a bit that no button does.
+const bits: [u8; 256] = arrays.filled_by(
+  byte => u8(1) << (letters.lower_ascii().bytes.find(u8(byte).lower_ascii()) else 7)
+)
+
 // The short form, such as "RB" or "-".
-pub fn name(held: Buttons) -> Text {
-  if held == 0 { "-" } else { columns(held).replace(".", "") }
-}
+pub fn name(held: Buttons) -> Str { names[held] }
+
+const names: List<Text> =
+  List.filled_by(64, held => if held == 0 { "-" } else { columns(Buttons(held)).replace(".", "") })
 
 // The form in which each button has a column, such as ".R...B".
-pub fn columns(held: Buttons) -> Text {
-  var text = ""
-  for bit in 0..letters.size {
-    text.add(if ((held >> bit) & 1) == 1 { letters[bit..bit + 1] } else { "." })
-  }
+pub fn columns(held: Buttons) -> Str { all_columns[held].as_str() }
 
-  text
-}
+const all_columns: [[Ascii; 6]; 64] = arrays.filled_by(held => {
+  arrays.filled_by(bit => Ascii(if ((held >> bit) & 1) == 1 { letters[bit] } else { '.' }))
+})
 
 test parse {
   "-"  => 0

@@ -31,36 +31,70 @@ pub data Refused { reason: Text }
 // How many frames `list` prints on each side of the cursor, if it isn't given any.
 const list_margin = 8
 
-// Runs one command, and returns what it prints. A blank line or a # comment does nothing.
+// What's left of a command once it has changed the movie and the cursor. It can't be refused.
+pub type View =
+  | nothing
+  | visit(u32)  // The frame is played, so that there are snapshots near it, but isn't printed.
+  | frame(u32)
+  | listing(first: u32, last: u32)
+  | lag(first: u32, last: u32)
+  | no_frames
+  | branches
+  | snapshots
+  | help
+
+// Runs one command, and returns what it prints.
 pub fn run(edit target: Editor, line: Str) -> Text {
+  view = apply(edit target, line)
+  var text = ""
+  add_view(edit text, edit target, view)
+  text
+}
+
+// Runs a command as far as it can without playing a frame. A blank line or a # comment does
+// nothing.
+pub fn apply(edit target: Editor, line: Str) -> View {
   words = line.words().list()
-  if words.is_empty() or words[0].starts_with("#") { return "" }
+  if words.is_empty() or words[0].starts_with("#") { return :nothing }
   command = Command.from_name(words[0]) else refuse("there's no command {words[0]}: try help")
   dispatch(edit target, command, words[1..]) catch movie.Refusal(refusal) { refuse("{refusal}") }
 }
 
-fn dispatch(edit target: Editor, command: Command, operands: [Str]) -> Text {
+pub fn add_view(edit text: Text, edit target: Editor, view: View) {
+  match view {
+    :nothing => {}
+    :visit(number) => _ = target.machine_at(number)
+    :frame(number) => report.add_frame(edit text, edit target, number)
+    :listing(first, last) => report.add_listing(edit text, edit target, first, last)
+    :lag(first, last) => report.add_lag(edit text, edit target, first, last)
+    :no_frames => text.add("the run has no frames\n")
+    :branches => text.add(report.branches(target))
+    :snapshots => text.add(report.snapshots(edit target))
+    :help => text.add(help())
+  }
+}
+
+fn dispatch(edit target: Editor, command: Command, operands: [Str]) -> View {
   end = target.last_frame()
   match (command, operands) {
-    (:show, []) => return show(edit target, target.cursor)
-    (:show, [word]) => return show(edit target, frame(target, word, 0, end))
-    (:goto, [word]) => {
+    (:show, []) => return :frame(u32(target.cursor))
+    (:show | :goto, [word]) => {
       target.move_to(frame(target, word, 0, end))
-      _ = target.machine_at(target.cursor)
+      return if command is :show { :frame(u32(target.cursor)) } else { :visit(u32(target.cursor)) }
     }
-    (:list | :lag, []) if end == 0 => return "the run has no frames\n"
+    (:list | :lag, []) if end == 0 => return :no_frames
     (:list, []) => {
       first = max(target.cursor - list_margin, 1)
-      return report.listing(edit target, first, min(target.cursor + list_margin, end))
+      return :listing(u32(first), u32(min(target.cursor + list_margin, end)))
     }
     (:list, [word]) => {
       (first, last) = frames(target, word)
-      return report.listing(edit target, first, last)
+      return :listing(u32(first), u32(last))
     }
-    (:lag, []) => return report.lag(edit target, 1, end)
+    (:lag, []) => return :lag(1, u32(end))
     (:lag, [word]) => {
       (first, last) = frames(target, word)
-      return report.lag(edit target, first, last)
+      return :lag(u32(first), u32(last))
     }
     (:set, [range, word]) => change(edit target, range, held(word), keep: 0)
     (:press, [range, word]) => change(edit target, range, held(word), keep: 0xff)
@@ -78,18 +112,13 @@ fn dispatch(edit target: Editor, command: Command, operands: [Str]) -> Text {
     (:branch, [word]) => target.branch(name(word))
     (:switch, [word]) => target.switch(name(word))
     (:drop, [word]) => target.drop(name(word))
-    (:branches, []) => return report.branches(target)
-    (:snapshots, []) => return report.snapshots(edit target)
-    (:help, []) => return help()
+    (:branches, []) => return :branches
+    (:snapshots, []) => return :snapshots
+    (:help, []) => return :help
     else => refuse("usage: {command.name} {command.operands}".trim_end())
   }
 
-  ""
-}
-
-fn show(edit target: Editor, number: Size) -> Text {
-  target.move_to(number)
-  report.frame(edit target, number)
+  :nothing
 }
 
 // In each frame of the range, keeps the buttons that are in `keep`, and presses `added`.

@@ -52,14 +52,19 @@ pub fn Editor.lag_marks(edit self, first: Size, last: Size) -> List<Bool> {
     mark == fresh(@movie.inputs(), first + at).ignored_input()
   }
 
-  var console = @timeline.machine_at(@movie.inputs(), first, @cursor)
   var marks = List.filled(last - first + 1, false)
-  marks[0] = console.ignored_input()
-  @timeline.play_to(edit console, @movie.inputs(), last, @cursor, (from, to) => {
-    marks[from - first..to - first + 1].fill(true)
-  })
-
+  @find_lag(first, last, (start, end) => marks[start - first..end - first + 1].fill(true))
   marks
+}
+
+// The same, as ranges in order, each given by its first frame and its last. Two of them may touch.
+pub fn Editor.find_lag(edit self, first: Size, last: Size, on_lag: fn(Size, Size)) {
+  require first <= last <= @last_frame()
+  claim identical(@movie, old @movie)
+
+  var console = @timeline.machine_at(@movie.inputs(), first, @cursor)
+  if console.ignored_input() { on_lag(first, first) }
+  @timeline.play_to(edit console, @movie.inputs(), last, @cursor, on_lag)
 }
 
 pub fn Editor.snapshot_frames(edit self) -> List<Size> { @timeline.snapshot_frames() }

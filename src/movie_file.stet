@@ -32,7 +32,7 @@ pub fn encode(saved: Movie) -> Text {
     while start < inputs.size {
       held = inputs[start]
       count = inputs[start..].find_where(other => other != held) else (inputs.size - start)
-      text.add("{count} {names[held]}\n")
+      text.add("{count} {buttons.name(held)}\n")
       start += count
     }
   }
@@ -40,8 +40,6 @@ pub fn encode(saved: Movie) -> Text {
   text.add("current {saved.current}\n")
   text
 }
-
-const names: List<Text> = List.filled_by(64, held => buttons.name(Buttons(held)))
 
 pub fn decode(file: [u8]) -> Movie {
   lines = file.trim_end().lines()

@@ -1,4 +1,5 @@
 // The picture chip, which draws a scrolling map of tiles, and sprites over it.
+import arrays
 import ./memory { Memory, signed_word }
 
 pub const width = 64
@@ -7,24 +8,24 @@ const tile_size = 4
 
 // `key` stands for the color in a pattern, and `glyph` stands for it where there's no color.
 // Later rows are the ones that matter more to a player.
-pub table Color | key: u8 | glyph: Str | rgb: (u8, u8, u8) {
-  black         | '0'     | " "        | (0, 0, 0)
-  day           | '1'     | " "        | (110, 180, 250)
-  dusk          | '2'     | " "        | (235, 150, 120)
-  night         | '3'     | " "        | (24, 26, 64)
-  white         | 'w'     | "."        | (250, 250, 250)
-  leaf          | 'l'     | ","        | (30, 125, 60)
-  earth         | 'e'     | "%"        | (140, 90, 50)
-  shade         | 'd'     | "%"        | (95, 58, 38)
-  brick         | 'b'     | "&"        | (185, 95, 65)
-  grass         | 'g'     | "#"        | (85, 200, 70)
-  steel         | 's'     | "^"        | (200, 205, 220)
-  door          | 't'     | "D"        | (20, 150, 160)
-  gold          | 'y'     | "o"        | (255, 220, 40)
-  purple        | 'p'     | "M"        | (140, 50, 190)
-  blue          | 'u'     | "@"        | (40, 70, 220)
-  skin          | 'k'     | "@"        | (255, 215, 175)
-  red           | 'r'     | "@"        | (230, 30, 40)
+pub table Color | key: u8 | glyph: Ascii | rgb: (u8, u8, u8) {
+  black         | '0'     | ' '          | (0, 0, 0)
+  day           | '1'     | ' '          | (110, 180, 250)
+  dusk          | '2'     | ' '          | (235, 150, 120)
+  night         | '3'     | ' '          | (24, 26, 64)
+  white         | 'w'     | '.'          | (250, 250, 250)
+  leaf          | 'l'     | ','          | (30, 125, 60)
+  earth         | 'e'     | '%'          | (140, 90, 50)
+  shade         | 'd'     | '%'          | (95, 58, 38)
+  brick         | 'b'     | '&'          | (185, 95, 65)
+  grass         | 'g'     | '#'          | (85, 200, 70)
+  steel         | 's'     | '^'          | (200, 205, 220)
+  door          | 't'     | 'D'          | (20, 150, 160)
+  gold          | 'y'     | 'o'          | (255, 220, 40)
+  purple        | 'p'     | 'M'          | (140, 50, 190)
+  blue          | 'u'     | '@'          | (40, 70, 220)
+  skin          | 'k'     | '@'          | (255, 215, 175)
+  red           | 'r'     | '@'          | (230, 30, 40)
 }
 
 const skies: [Color; 4] = [:black, :day, :dusk, :night]
@@ -47,24 +48,39 @@ table art(pattern: u8) -> Str {
   else => ".... .... .... ...."
 }
 
-const patterns: List<List<Color?>> = List.filled_by(256, pattern => decode(art(u8(pattern))))
+// A color's position in `Color`. No pattern has black in it, so 0 stands for a clear pixel.
+type Ink = u8
 
-fn decode(rows: Str) -> List<Color?> {
-  rows.replace(" ", "").bytes.map(key => Color.all.filter(color => color.key == key).first())
-}
+const patterns: [[Ink; tile_size * tile_size]; 256] =
+  arrays.filled_by(pattern => decode(art(u8(pattern))))
 
-pub type Picture { pixels: [Color; width * height] }
-
-pub fn draw(state: Memory) -> Picture {
-  var picture = Picture { pixels: [skies[state[memory.sky_color] & 3]; width * height] }
-  scroll = signed_word(state, memory.scroll)
-  for row in 0..memory.map_rows {
-    for column in 0..memory.map_columns {
-      pattern = state[memory.map + row * memory.map_columns + column]
-      picture.stamp(pattern, column * tile_size - scroll, row * tile_size)
+fn decode(rows: Str) -> [Ink; tile_size * tile_size] {
+  var pixels = [Ink(0); tile_size * tile_size]
+  for y, row in rows.words().list() {
+    for x, key in row.bytes {
+      pixels[position(x, y, tile_size)] =
+        Ink(Color.all.find_where(color => color.key == key) else 0)
     }
   }
 
+  pixels
+}
+
+// A terminal's cell shows two pixels, one above the other, so those are stored together.
+fn position(x: Int, y: Int, row_width: Int) -> Int { 2 * ((y >> 1) * row_width + x) + (y & 1) }
+
+// With a margin on each side, a tile never has to be cut off.
+const padded_width = tile_size + width + tile_size
+
+pub type Picture { pixels: [Ink; padded_width * height], sky: Color }
+
+pub inline fn draw(state: Memory) -> Picture {
+  var picture = Picture {
+    pixels: [0; padded_width * height],
+    sky: skies[state[memory.sky_color] & 3],
+  }
+
+  picture.draw_map(state)
   for number in 0..min(Int(state[memory.sprite_count]), memory.max_sprites) {
     at = memory.sprites + number * memory.sprite_size
     is_mirrored = signed_word(state, at + 6) != 0
@@ -74,29 +90,58 @@ pub fn draw(state: Memory) -> Picture {
   picture
 }
 
-fn Picture.stamp(edit self, pattern: u8, left: Int, top: Int, is_mirrored: Bool = false) {
-  for y in max(top, 0)..min(top + tile_size, height) {
-    for x in max(left, 0)..min(left + tile_size, width) {
-      column = if is_mirrored { tile_size - 1 - (x - left) } else { x - left }
-      if patterns[pattern][(y - top) * tile_size + column] is some(color) {
-        @pixels[y * width + x] = color
-      }
+// Each half of a tile is a row of four cells, which is eight bytes.
+fn Picture.draw_map(edit self, state: Memory) {
+  scroll = signed_word(state, memory.scroll)
+  for left in tile_size - scroll.floor_mod(tile_size)..tile_size + width by tile_size {
+    column = (scroll + left) / tile_size - 1
+    if not 0 <= column < memory.map_columns { continue }
+    for row in 0..memory.map_rows {
+      tile = patterns[state[memory.map + row * memory.map_columns + column]]
+      at = 2 * left + row * tile_size * padded_width
+      @pixels.store_le64(at, tile.load_le64(0))
+      @pixels.store_le64(at + 2 * padded_width, tile.load_le64(8))
     }
   }
 }
 
-// A terminal's cell shows two pixels, one above the other.
-pub fn Picture.cell(self, column: Int, row: Int) -> (Color, Color) {
-  (@pixels[2 * row * width + column], @pixels[(2 * row + 1) * width + column])
+fn Picture.stamp(edit self, pattern: u8, left: Int, top: Int, is_mirrored: Bool) {
+  if not -tile_size < left < width { return }
+  for y in max(top, 0)..min(top + tile_size, height) {
+    for x in 0..tile_size {
+      column = if is_mirrored { tile_size - 1 - x } else { x }
+      ink = patterns[pattern][position(column, y - top, tile_size)]
+      edit pixel = @pixels[position(tile_size + left + x, y, padded_width)]
+      pixel = if ink == 0 { pixel } else { ink }
+    }
+  }
 }
+
+// The cell's upper pixel, and its lower one.
+pub fn Picture.cell(self, column: Int, row: Int) -> (Color, Color) {
+  at = position(tile_size + column, 2 * row, padded_width)
+  (@color(@pixels[at]), @color(@pixels[at + 1]))
+}
+
+fn Picture.color(self, ink: Ink) -> Color {
+  if ink == 0 { @sky } else { Color.all[ink] }
+}
+
+// Clear shares the blank of the first sky, so that the rest fit in one vector.
+const glyphs: [Ascii; 16] = arrays.filled_by(index => Color.all[index + 1].glyph)
 
 // One row of cells, without color.
-pub fn Picture.text_row(self, row: Int) -> Text {
-  var text = ""
+pub inline fn Picture.glyph_row(self, row: Int) -> [Ascii; width] {
+  require 0 <= row < height / 2
+
+  start = position(tile_size, 2 * row, padded_width)
+  var line = [Ascii(' '); width]
   for column in 0..width {
-    (upper, lower) = @cell(column, row)
-    text.add(if Int(upper) > Int(lower) { upper.glyph } else { lower.glyph })
+    ink = max(@pixels[start + 2 * column], @pixels[start + 2 * column + 1])
+    line[column] = glyphs[ink.saturating_sub(1) & 15]
   }
 
-  text
+  line
 }
+
+pub fn Picture.text_row(self, row: Int) -> Text { @glyph_row(row).as_str() }

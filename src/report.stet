@@ -9,68 +9,79 @@ import ./sound
 
 const line_width = 80
 
+const border: Text = "+{"-".repeat(picture.width)}+\n"
+
 // A frame in full: its buttons, picture, sound and the game's variables.
-pub fn frame(edit from: Editor, number: Size) -> Text {
+pub fn add_frame(edit text: Text, edit from: Editor, number: Size) {
   console = from.machine_at(number)
-  drawn = picture.draw(console.state)
-  border = "+{"-".repeat(picture.width)}+\n"
-  var text = "{title(from, console)}\n{border}"
-  for row in 0..picture.height / 2 { text.add("|{drawn.text_row(row)}|\n") }
-  text.add("{border}{hero(console)}\n{progress(console)}\n{sound.describe(console.state)}\n")
-  text.add("state checksum {crc.crc32(0, console.state).hex(8)}\n")
-  text
+  add_title(edit text, from, console)
+  text.push('\n')
+  add_picture(edit text, console)
+  add_watch(edit text, console, separator: "\n")
+  text.push('\n')
+  sound.add_description(edit text, console.state)
+  text.add("\nstate checksum {crc.crc32(0, console.state).hex(8)}\n")
 }
 
-pub fn title(from: Editor, console: Machine) -> Text {
+simd fn add_picture(edit text: Text, console: Machine) {
+  drawn = picture.draw(console.state)
+  text.add(border)
+  for row in 0..picture.height / 2 { text.add("|{drawn.glyph_row(row).as_str()}|\n") }
+  text.add(border)
+}
+
+pub fn add_title(edit text: Text, from: Editor, console: Machine) {
   number = console.frame()
   held = if number == 0 { "power-on" } else { buttons.columns(from.movie.inputs()[number - 1]) }
   mark = if console.ignored_input() { " (ignored)" } else { "" }
-  "{from.movie.current}: frame {number} of {from.last_frame()}, {held}{mark}"
+  text.add("{from.movie.current}: frame {number} of {from.last_frame()}, {held}{mark}")
 }
 
-pub fn hero(console: Machine) -> Text {
+// Where the hero is, and then how far the game has got.
+pub fn add_watch(edit text: Text, console: Machine, separator: Str) {
   watch = game.watch(console.state)
-  "level {watch.level}  x {watch.x}  y {watch.y}  speed {watch.speed_x},{watch.speed_y}"
-}
-
-pub fn progress(console: Machine) -> Text {
-  watch = game.watch(console.state)
-  ending = if watch.finish_frame is some(number) { "  won on frame {number}" } else { "" }
-  "coins {watch.coins}  deaths {watch.deaths}  lag {console.lag_count()}{ending}"
+  text.add("level {watch.level}  x {watch.x}  y {watch.y}  speed {watch.speed_x},{watch.speed_y}")
+  text.add("{separator}coins {watch.coins}  deaths {watch.deaths}  lag {console.lag_count()}")
+  if watch.finish_frame is some(number) { text.add("  won on frame {number}") }
 }
 
 // A line for each frame, with the cursor and the frames that ignored input marked.
-pub fn listing(edit from: Editor, first: Size, last: Size) -> Text {
-  var text = ""
-  width = "{last}".size
-  for offset, is_ignored in from.lag_marks(first, last) {
+pub fn add_listing(edit text: Text, edit from: Editor, first: Size, last: Size) {
+  width = digits(last)
+  marks = from.lag_marks(first, last)
+  for offset, held in from.movie.inputs()[first - 1..last] {
     number = first + offset
     text.add(if number == from.cursor { "> " } else { "  " })
-    text.add("{"{number}".pad_start(width)} {buttons.columns(from.movie.inputs()[number - 1])}")
-    text.add(if is_ignored { " ignored\n" } else { "\n" })
+    for _ in digits(number)..width { text.push(' ') }
+    text.add("{number} {buttons.columns(held)}")
+    if marks[offset] { text.add(" ignored") }
+    text.push('\n')
   }
-
-  text
 }
+
+fn digits(number: Size) -> Int { max(number, 1).ilog10() + 1 }
 
 // The frames that ignored input, as ranges. In a crowd that's every other frame, so there are
 // several on each line.
-pub fn lag(edit from: Editor, first: Size, last: Size) -> Text {
-  marks = from.lag_marks(first, last)
-  var ranges = List<Text>(), start = first
-  for stretch in marks.chunks_by(is_ignored => is_ignored) {
-    end = start + stretch.size - 1
-    if stretch[0] {
-      ranges.push(if start == end { "{start}" } else { "{start}..{end}" })
+pub fn add_lag(edit text: Text, edit from: Editor, first: Size, last: Size) {
+  var ranges = List<(Size, Size)>(), count = 0
+  from.find_lag(first, last, (start, end) => {
+    count += end - start + 1
+    if edit ranges.last() is some(latest) and latest.1 + 1 == start {
+      latest.1 = end
+    } else {
+      ranges.push((start, end))
     }
+  })
 
-    start = end + 1
+  text.add("{count.with_noun("frame", "frames")} ignored input\n")
+  for line in ranges.chunks(line_width / "{last}..{last} ".size) {
+    for index, (start, end) in line {
+      text.add_int(start)
+      if end > start { text.add("..{end}") }
+      text.push(if index + 1 < line.size { ' ' } else { '\n' })
+    }
   }
-
-  var text = "{marks.count(is_ignored => is_ignored).with_noun("frame", "frames")} ignored input\n"
-  ranges_per_line = line_width / "{last}..{last} ".size
-  for line in ranges.chunks(ranges_per_line) { text.add("{line.join(" ")}\n") }
-  text
 }
 
 pub fn branches(from: Editor) -> Text {

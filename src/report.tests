@@ -6,6 +6,24 @@ fn running(frames: Size) -> Editor {
   made
 }
 
+fn printed(add: fn(edit Text)) -> Text {
+  var text = ""
+  add(edit text)
+  text
+}
+
+fn frame(edit from: Editor, number: Size) -> Text {
+  printed((edit text) => add_frame(edit text, edit from, number))
+}
+
+fn listing(edit from: Editor, first: Size, last: Size) -> Text {
+  printed((edit text) => add_listing(edit text, edit from, first, last))
+}
+
+fn lag(edit from: Editor, first: Size, last: Size) -> Text {
+  printed((edit text) => add_lag(edit text, edit from, first, last))
+}
+
 const frame_40: Str = embed "../test/frame-40.txt"
 
 test "a frame is shown with its buttons, picture, variables and sound" {

@@ -37,8 +37,10 @@ pub fn show(edit state: App, has_color: Bool) {
 fn draw_editor(edit canvas: Frame, state: App, has_color: Bool) {
   console = state.scene.console
   left = draw_roll(edit canvas, state) + 1
-  pin_mark = if state.pin is none { "" } else { " [pinned]" }
-  canvas.put(left, 0, report.title(state.editor, console) + pin_mark, Style { bold: true })
+  var title = "", watch = ""
+  report.add_title(edit title, state.editor, console)
+  if state.pin is not none { title.add(" [pinned]") }
+  canvas.put(left, 0, title, Style { bold: true })
 
   drawn = picture.draw(console.state)
   for row in 0..picture.height / 2 {
@@ -54,7 +56,8 @@ fn draw_editor(edit canvas: Frame, state: App, has_color: Bool) {
   }
 
   below = picture.height / 2 + 1
-  canvas.put(0, below, "{report.hero(console)}  {report.progress(console)}", Style {})
+  report.add_watch(edit watch, console, separator: "  ")
+  canvas.put(0, below, watch, Style {})
   canvas.put(0, below + 1, sound.waveform(console.state, left - 1), Style { color: :cyan })
   canvas.put(left, below + 1, sound.describe(console.state), Style {})
   chain = state.editor.timeline.chain

@@ -72,15 +72,30 @@ pub inline fn skip(edit state: Memory, channel: Channel, frames: Size) {
 
 // Such as "music C4 11, effect -, noise 5", where the numbers are volumes.
 pub fn describe(state: Memory) -> Text {
-  Channel.all.map(channel => "{channel.name} {playing(state, channel)}").join(", ")
+  var text = ""
+  add_description(edit text, state)
+  text
 }
 
-fn playing(state: Memory, channel: Channel) -> Text {
+pub fn add_description(edit text: Text, state: Memory) {
+  text.add("music ")
+  add_playing(edit text, state, :music)
+  text.add(", effect ")
+  add_playing(edit text, state, :effect)
+  text.add(", noise ")
+  add_playing(edit text, state, :noise)
+}
+
+fn add_playing(edit text: Text, state: Memory, channel: Channel) {
   loudness = state[channel.address + volume]
   pitch = Int(state[channel.address + note])
-  if loudness == 0 { return "-" }
-  if channel is :noise { return "{loudness}" }
-  "{note_names[pitch % 12]}{pitch / 12 - 1} {loudness}"
+  if loudness == 0 {
+    text.push('-')
+  } else if channel is :noise {
+    text.add_int(loudness)
+  } else {
+    text.add("{note_names[pitch % 12]}{pitch / 12 - 1} {loudness}")
+  }
 }
 
 const bars = ["▁", "▂", "▃", "▄", "▅", "▆", "▇", "█"]
