@@ -1,0 +1,201 @@
+// The buttons for every frame of a branch. Players hold buttons for many frames, so they're stored
+// as runs. Equal inputs are always stored alike, and a copy shares its runs until it's edited.
+import ./buttons { Buttons }
+
+// The buttons are in the low six bits, and the rest is one less than the number of frames. A longer
+// stretch is full runs and then what's left.
+type Run = u16
+
+const max_run = 1024
+const runs_per_block = 128
+
+fn held_in(run: Run) -> Buttons { Buttons(run & 63) }
+fn length(run: Run) -> Size { Int(run >> 6) + 1 }
+
+inline fn total_length(runs: [Run]) -> Size {
+  var extra = 0
+  for run in runs { extra += Int(run >> 6) }
+  extra + runs.size
+}
+
+// Collects inputs from first to last.
+pub type Builder { runs: List<Run> = [], pub readonly size: Size = 0 }
+
+pub fn Builder.new() -> Builder { Builder {} }
+
+pub inline fn Builder.add(edit self, count: Size, held: Buttons) {
+  @size += count
+  var left: Int = count
+  if @runs.last() is some(last) and held_in(last) == held {
+    left += length(last)
+    @runs.pop()
+  }
+
+  while left > 0 {
+    @runs.push((Run(min(left, max_run) - 1) << 6) | held)
+    left -= max_run
+  }
+}
+
+pub fn Builder.finish(take self) -> Inputs {
+  var starts: List<Size> = [0]
+  for block in 0..@runs.size / runs_per_block {
+    starts.push(starts[block] + total_length(@runs.chunk(block, runs_per_block)))
+  }
+
+  Inputs { size: @size, starts, runs: Frozen.of(take @runs) }
+}
+
+pub type Inputs {
+  pub readonly size: Size,
+  starts: List<Size>,  // How many frames come before each block of runs. The last may be empty.
+  runs: Frozen<List<Run>>,
+}
+
+pub fn Inputs.of(frames: [Buttons]) -> Inputs {
+  var builder = Builder.new()
+  for held in frames { builder.add(1, held) }
+  builder.finish()
+}
+
+// Which run has the input at this index, and how many of its frames come before that.
+fn Inputs.locate(self, index: Size) -> (Size, Size) {
+  require index < @size
+
+  block = @starts.partition_point(start => start <= index) - 1
+  runs = @runs.value[..]
+  var at = block * runs_per_block, left = index - @starts[block]
+  while at + 16 <= runs.size {
+    var skipped: u16 = 16
+    for offset in 0..16 { skipped += runs[at + offset] >> 6 }
+    if skipped > left { break }
+    (at, left) = (at + 16, left - skipped)
+  }
+
+  while length(runs[at]) <= left { (at, left) = (at + 1, left - length(runs[at])) }
+  (at, left)
+}
+
+pub fn Inputs.at(self, index: Size) -> Buttons {
+  require index < @size
+
+  held_in(@runs.value[@locate(index).0])
+}
+
+// How far past the end `unpack` may write.
+pub const slack = 32
+
+// Writes a byte for each of `count` frames.
+pub fn Inputs.unpack(self, start: Size, count: Size, edit out: [Buttons]) {
+  require start + count <= @size, count + slack <= out.size
+
+  if count == 0 { return }
+  runs = @runs.value[..]
+  (first, skipped) = @locate(start)
+  var done = 0, end: Int = -skipped
+  for run in runs[first..] {
+    end = min(end + length(run), count)
+    while done < end {
+      out[done..done + slack].copy_from([held_in(run); slack])
+      done += slack
+    }
+
+    if end == count { return }
+    done = end
+  }
+}
+
+pub fn Inputs.between(self, start: Size, end: Size) -> List<Buttons> {
+  require start <= end <= @size
+
+  var frames = List.filled(end - start + slack, Buttons(0))
+  @unpack(start, end - start, edit frames)
+  frames.truncate(end - start)
+  frames
+}
+
+pub fn Inputs.list(self) -> List<Buttons> { @between(0, @size) }
+
+// Passes on each stretch of frames that have the same buttons.
+pub fn Inputs.each_stretch(self, visit: fn(Size, Buttons)) {
+  runs = @runs.value[..]
+  var count = 0
+  for at, run in runs {
+    count += length(run)
+    if at + 1 == runs.size or held_in(runs[at + 1]) != held_in(run) {
+      visit(replace(edit count, 0), held_in(run))
+    }
+  }
+}
+
+// For how many frames these inputs, from `start`, are the same as the others from `other_start`.
+pub fn Inputs.matching(self, start: Size, other: Inputs, other_start: Size) -> Size {
+  if start >= @size or other_start >= other.size { return 0 }
+  (ours, theirs) = (@runs.value[..], other.runs.value[..])
+  var (at, skipped) = @locate(start)
+  var (other_at, other_skipped) = other.locate(other_start)
+  var count = 0
+  while at < ours.size
+      and other_at < theirs.size
+      and held_in(ours[at]) == held_in(theirs[other_at]) {
+    step = min(length(ours[at]) - skipped, length(theirs[other_at]) - other_skipped)
+    (count, skipped, other_skipped) = (count + step, skipped + step, other_skipped + step)
+    if skipped == length(ours[at]) { (at, skipped) = (at + 1, 0) }
+    if other_skipped == length(theirs[other_at]) { (other_at, other_skipped) = (other_at + 1, 0) }
+  }
+
+  count
+}
+
+pub fn Inputs.replace_range(edit self, start: Size, end: Size, frames: [Buttons]) {
+  require start <= end <= @size
+
+  // The runs on both sides are made again too, since the new frames may join them.
+  runs = @runs.value[..]
+  var middle = Builder.new(), from = 0, to = runs.size
+  middle.runs.reserve(8)
+  if start > 0 {
+    (at, skipped) = @locate(start - 1)
+    middle.add(skipped + 1, held_in(runs[at]))
+    from = at
+  }
+
+  var rest = frames
+  while rest.first() is some(held) {
+    count = rest.find_where(other => other != held) else rest.size
+    middle.add(count, held)
+    rest = rest[count..]
+  }
+
+  if end < @size {
+    (at, skipped) = @locate(end)
+    to = at + 1
+    while to < runs.size and held_in(runs[to]) == held_in(runs[at]) { to += 1 }
+    middle.add(total_length(runs[at..to]) - skipped, held_in(runs[at]))
+  }
+
+  (growth, shift) = (frames.size - (end - start), middle.runs.size - (to - from))
+  @size += growth
+  @runs.edit_value((edit list) => list.replace_range(from, to, middle.runs.take()))
+  @move_starts(from, to, shift, growth)
+}
+
+// The runs `from..to` have been replaced by `shift` more runs, which have `growth` more frames.
+fn Inputs.move_starts(edit self, from: Size, to: Size, shift: Int, growth: Int) {
+  runs = @runs.value[..]
+  (old_count, count) = (@starts.size, runs.size / runs_per_block + 1)
+  @starts.grow_to(count, 0)
+  @starts.truncate(count)
+  for block in from / runs_per_block + 1..count {
+    at = block * runs_per_block
+    @starts[block] = if block >= old_count
+        or at < to + max(shift, 0)
+        or shift.abs() > runs_per_block {
+      @starts[block - 1] + total_length(runs[at - runs_per_block..at])
+    } else if shift >= 0 {
+      @starts[block] + growth - total_length(runs[at..at + shift])
+    } else {
+      @starts[block] + growth + total_length(runs[at + shift..at])
+    }
+  }
+}
