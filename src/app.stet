@@ -125,7 +125,7 @@ pub fn App.press(edit self, key: Key) -> Bool {
 
 // The buttons at the cursor. Nothing is held at power-on.
 fn App.held(self) -> buttons.Buttons {
-  if @editor.cursor == 0 { 0 } else { @editor.movie.inputs()[@editor.cursor - 1] }
+  if @editor.cursor == 0 { 0 } else { @editor.movie.inputs().at(@editor.cursor - 1) }
 }
 
 fn App.toggle_pin(edit self) {

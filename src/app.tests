@@ -12,7 +12,7 @@ fn App.type(edit self, letters: Str) {
 }
 
 fn App.written(self) -> Text {
-  @editor.movie.inputs().map(held => buttons.name(held)).join(" ")
+  @editor.movie.inputs().list().map(held => buttons.name(held)).join(" ")
 }
 
 test "a run opens after its first level has loaded" {
@@ -44,7 +44,7 @@ test "a pinned frame shows at once what an earlier edit does to it" {
   expect state.press(:page_up) and state.scene.console == unedited
   state.type("a")
   expect state.editor.cursor == 40 and state.scene.console != unedited
-  expect state.scene.console == fresh_run(state.editor.movie.inputs())[60]
+  expect state.scene.console == fresh_run(state.editor.movie.inputs().list())[60]
   state.type("p")
   expect state.scene.console.frame() == 40
 }
@@ -77,7 +77,7 @@ test "after any keys, the scene is that of a fresh run" (picks: List<u8>) {
   state.run("append 50 RB")
   for pick in picks {
     expect state.press(keys[pick % keys.size])
-    fresh = fresh_run(state.editor.movie.inputs())
+    fresh = fresh_run(state.editor.movie.inputs().list())
     expect state.scene.console == fresh[min(state.pin else state.editor.cursor, fresh.size - 1)]
     listed = fresh[state.scene.first_listed..].first_items(roll_rows)
     expect state.scene.lag_marks == listed.map(console => console.ignored_input())

@@ -124,7 +124,7 @@ fn dispatch(edit target: Editor, command: Command, operands: [Str]) -> View {
 // In each frame of the range, keeps the buttons that are in `keep`, and presses `added`.
 fn change(edit target: Editor, range: Str, added: Buttons, keep: u8) {
   (first, last) = frames(target, range)
-  inputs = target.movie.inputs()[first - 1..last].map(was => Buttons((was & keep) | added))
+  inputs = target.movie.inputs().between(first - 1, last).map(was => Buttons((was & keep) | added))
   target.apply(Splice { start: first - 1, count: inputs.size, inputs })
 }
 

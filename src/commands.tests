@@ -14,7 +14,7 @@ fn inputs_after(script: Str) -> Text {
     _ = run(edit target, line) catch e { return e.reason }
   }
 
-  target.movie.inputs().map(pressed => buttons.name(pressed)).join(" ")
+  target.movie.inputs().list().map(pressed => buttons.name(pressed)).join(" ")
 }
 
 test inputs_after {

@@ -14,7 +14,7 @@ pub type Editor {
   undos: Map<Name, List<Splice>> = Map(),
 }
   claim @cursor <= @movie.inputs().size
-  tested claim @timeline.fits(@movie.inputs())  // No snapshot is ever stale.
+  tested claim @timeline.fits(@movie.inputs().list())  // No snapshot is ever stale.
   claim every method {
     @timeline.chain.allowance() == (old self).timeline.chain.allowance()
   }
@@ -38,7 +38,7 @@ pub fn Editor.move_to(edit self, frame: Size) {
 pub fn Editor.machine_at(edit self, frame: Size) -> Machine {
   require frame <= @last_frame()
   claim identical(@movie, old @movie)
-  tested claim result.frame() == frame and result == fresh(@movie.inputs(), frame)
+  tested claim result.frame() == frame and result == fresh(@movie.inputs().list(), frame)
 
   @timeline.machine_at(@movie.inputs(), frame, @cursor)
 }
@@ -49,7 +49,7 @@ pub fn Editor.lag_marks(edit self, first: Size, last: Size) -> List<Bool> {
   claim identical(@movie, old @movie)
   tested claim last <= machine.max_frames and result.size == last - first + 1
   tested claim every at, mark in result {
-    mark == fresh(@movie.inputs(), first + at).ignored_input()
+    mark == fresh(@movie.inputs().list(), first + at).ignored_input()
   }
 
   var marks = List.filled(last - first + 1, false)
@@ -71,8 +71,8 @@ pub fn Editor.snapshot_frames(edit self) -> List<Size> { @timeline.snapshot_fram
 
 // Leaves the cursor on the last frame that it wrote, or else on the one after those it deleted.
 pub fn Editor.apply(edit self, splice: Splice) {
-  claim if succeeds {
-    @movie.inputs() == movie.spliced((old @movie).inputs(), splice)
+  tested claim if succeeds {
+    @movie.inputs().list() == movie.spliced((old @movie).inputs().list(), splice)
   }
 
   claim movie.keeps_others(old @movie, @movie, old @movie.current)
@@ -95,9 +95,8 @@ pub fn Editor.undo(edit self) -> Bool {
 fn Editor.splice(edit self, splice: Splice) -> Splice {
   tested claim if succeeds { discards_only_affected(old self, self) }
 
-  before = copy @movie.inputs()
+  @timeline.follow_splice(@movie.inputs(), splice)
   undo = @movie.apply(splice)
-  @timeline.follow_edit(before, @movie.inputs())
   @cursor = min(splice.start + max(splice.inputs.size, 1), @movie.inputs().size)
   @changes += 1
   undo
@@ -143,6 +142,10 @@ pub fn Editor.drop(edit self, name: Name) {
 pub spec fn discards_only_affected(before: Editor, after: Editor) -> Bool {
   every snapshot in before.timeline.chain.snapshots {
     after.timeline.chain.snapshots.has(snapshot)
-      or not timeline.is_unaffected(snapshot.frame(), before.movie.inputs(), after.movie.inputs())
+      or not timeline.is_unaffected(
+        snapshot.frame(),
+        before.movie.inputs().list(),
+        after.movie.inputs().list(),
+      )
   }
 }

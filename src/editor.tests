@@ -79,7 +79,7 @@ test "after any edits, every frame is that of a fresh run, and no branch is harm
     expect editor.movie.current == model.current
     expect editor.movie.branches.size == model.versions.size
     for name, versions in model.versions {
-      expect editor.movie.branches.get(name) == versions.last()
+      expect editor.movie.branches.get(name)?.list() == versions.last()
     }
   }
 }

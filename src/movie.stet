@@ -1,5 +1,6 @@
 // The player's work: named branches, each with the buttons for every frame.
 import ./buttons { Buttons }
+import ./inputs { Inputs }
 import ./machine { max_frames }
 
 // One printable word.
@@ -9,7 +10,7 @@ fn is_name(text: Str) -> Bool {
   text.size > 0 and text.char_list().all(c => not c.is_space() and not c.is_unsafe_to_print())
 }
 
-pub type Branches = Map<Name, List<Buttons>>
+pub type Branches = Map<Name, Inputs>
 
 // Replaces `count` inputs, from the index `start`, with others. Every edit of a branch is one.
 pub data Splice { start: Size, count: Size, inputs: List<Buttons> }
@@ -31,28 +32,34 @@ pub type Movie { pub readonly branches: Branches, pub readonly current: Name }
   claim @branches.has(@current)
 
 pub fn Movie.new() -> Movie {
-  Movie { branches: Map.of_pairs([("main", [])]), current: "main" }
+  Movie { branches: Map.of_pairs([("main", Inputs.of([]))]), current: "main" }
 }
 
 pub fn Movie.of(take branches: Branches, take current: Name) -> Movie? {
   if branches.has(current) { Movie { branches, current } } else { none }
 }
 
-pub fn Movie.inputs(self) -> [Buttons] { @branches[@current] }
+pub fn Movie.inputs(self) -> read Inputs { @branches[@current] }
 
 // Edits the current branch, and returns the splice that undoes that.
 pub fn Movie.apply(edit self, splice: Splice) -> Splice {
   require splice.start + splice.count <= @inputs().size
   claim fails == ((old self).inputs().size - splice.count + splice.inputs.size > max_frames)
   claim if fails { identical(self, old self) }
-  claim if succeeds { @inputs() == spliced((old self).inputs(), splice) }
-  claim if succeeds { spliced(@inputs(), result) == (old self).inputs() }
+  tested claim if succeeds {
+    @inputs().list() == spliced((old self).inputs().list(), splice)
+  }
+
+  tested claim if succeeds {
+    spliced(@inputs().list(), result) == (old self).inputs().list()
+  }
+
   claim @current == old @current and keeps_others(old self, self, @current)
 
   edit inputs = @branches[@current]
   if inputs.size - splice.count + splice.inputs.size > max_frames { fail Refusal.too_long }
   end = splice.start + splice.count
-  removed = copy inputs[splice.start..end]
+  removed = inputs.between(splice.start, end)
   inputs.replace_range(splice.start, end, splice.inputs)
   Splice { start: splice.start, count: splice.inputs.size, inputs: removed }
 }
@@ -146,7 +153,7 @@ fn spare_name(name: Name, taken: Branches, also_taken: Branches) -> Name {
   }
 }
 
-pub spec fn holds(branches: Branches, inputs: [Buttons]) -> Bool {
+pub spec fn holds(branches: Branches, inputs: Inputs) -> Bool {
   any _, kept in branches { kept == inputs }
 }
 

@@ -3,9 +3,9 @@ test "a splice changes only the current branch, and can be undone" {
   _ = movie.apply(Splice { start: 0, count: 0, inputs: [1, 2, 3, 4] })
   movie.branch("risky")
   undo = movie.apply(Splice { start: 1, count: 2, inputs: [9] })
-  expect movie.inputs() == [1, 9, 4] and movie.branches["main"] == [1, 2, 3, 4]
+  expect movie.inputs().list() == [1, 9, 4] and movie.branches["main"].list() == [1, 2, 3, 4]
   _ = movie.apply(undo)
-  expect movie.inputs() == [1, 2, 3, 4]
+  expect movie.inputs().list() == [1, 2, 3, 4]
 }
 
 test "a branch is never replaced, and the current one can't be dropped" {
@@ -32,7 +32,7 @@ test is_name {
 // A movie whose branches each have one frame.
 fn movie_of(frames: [(Name, Buttons)]) -> Movie {
   var branches = Branches()
-  for (name, held) in frames { branches[name] = [held] }
+  for (name, held) in frames { branches[name] = Inputs.of([held]) }
   Movie.of(branches, frames[0].0) else panic("the first branch is there")
 }
 

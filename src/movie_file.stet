@@ -9,6 +9,7 @@
 // Each branch lists its buttons, after the number of frames for which they're held. The last line
 // is required, so a file that has lost its end is noticed.
 import ./buttons { Buttons }
+import ./inputs { Builder }
 import ./machine { max_frames }
 import ./movie { Branches, Movie, Name }
 
@@ -28,13 +29,7 @@ pub fn encode(saved: Movie) -> Text {
   var text = "{first_line}\n"
   for name, inputs in saved.branches {
     text.add("branch {name}\n")
-    var start = 0
-    while start < inputs.size {
-      held = inputs[start]
-      count = inputs[start..].find_where(other => other != held) else (inputs.size - start)
-      text.add("{count} {buttons.name(held)}\n")
-      start += count
-    }
+    inputs.each_stretch((count, held) => text.add("{count} {buttons.name(held)}\n"))
   }
 
   text.add("current {saved.current}\n")
@@ -42,42 +37,63 @@ pub fn encode(saved: Movie) -> Text {
 }
 
 pub fn decode(file: [u8]) -> Movie {
-  lines = file.trim_end().lines()
-  if lines.first() != first_line.bytes { fail Damaged { line_number: 1, problem: :not_a_run } }
+  text = file.trim_end()
+  (header, rest) = cut_line(text)
+  if header != first_line.bytes { fail Damaged { line_number: 1, problem: :not_a_run } }
 
   // This comes first, so that no memory is set aside for the frames of a file that was cut short.
-  bad_ending = Damaged { line_number: lines.size, problem: :bad_ending }
-  current = name_after("current ", lines[lines.size - 1]) else fail bad_ending
-
-  var branches = Branches(), latest: Name? = none
-  for index in 1..lines.size - 1 {
-    read_line(lines[index], edit branches, edit latest) catch problem {
-      fail Damaged { line_number: index + 1, problem }
-    }
-  }
-
-  Movie.of(branches, current) else fail bad_ending
+  last_line_start = (rest.find_last('\n') else -1) + 1
+  current = name_after("current ", rest[last_line_start..]) else fail bad_ending(text)
+  Movie.of(read_branches(rest[..last_line_start]), current) else fail bad_ending(text)
 }
 
-fn read_line(line: [u8], edit branches: Branches, edit latest: Name?) {
-  if name_after("branch ", line) is some(name) {
-    if branches.has(name) { fail Problem.repeated_branch }
-    branches[name] = []
-    latest = name
-    return
+fn bad_ending(text: [u8]) -> Damaged {
+  Damaged { line_number: text.count(byte => byte == '\n') + 1, problem: :bad_ending }
+}
+
+// Reads the lines that are between the first and the last.
+fn read_branches(lines: [u8]) -> Branches {
+  var branches = Branches(), rest = lines, line_number = 2
+  while not rest.is_empty() {
+    (line, after) = cut_line(rest)
+    rest = after
+    name = name_after("branch ", line) else fail Damaged { line_number, problem: :bad_line }
+    if branches.has(name) { fail Damaged { line_number, problem: :repeated_branch } }
+    line_number += 1
+
+    var frames = Builder.new()
+    while span(rest) is some((count, held, size)) {
+      if count > max_frames - frames.size { fail Damaged { line_number, problem: :too_long } }
+      frames.add(count, held)
+      rest = rest[size..]
+      line_number += 1
+    }
+
+    branches[name] = frames.finish()
   }
 
-  (count, held) = span(line) else fail Problem.bad_line
-  edit inputs = branches[latest else fail Problem.bad_line]
-  if count > max_frames - inputs.size { fail Problem.too_long }
-  inputs.grow_by(count, held)
+  branches
+}
+
+// The first line without its LF or CR LF, and what follows.
+fn cut_line(text: [u8]) -> ([u8], [u8]) {
+  (line, some(after)) = text.cut('\n') else return (text, text[text.size..])
+  (line.strip_suffix("\r") else line, after)
 }
 
 fn name_after(keyword: Str, line: [u8]) -> Name? {
   Name.of(try (try line.strip_prefix(keyword)).utf8())
 }
 
-fn span(line: [u8]) -> (Int, Buttons)? {
-  (count, held) = (try line.utf8()).cut(' ')
-  (try count.parse_digits(10), try buttons.parse(try held))
+// If the first line is a count and some buttons, returns those and the line's size. The text has to
+// end with a newline.
+inline fn span(text: [u8]) -> (Size, Buttons, Size)? {
+  if text.is_empty() { return none }
+  var space = 0
+  while text[space].is_digit() { space += 1 }
+  if text[space] != ' ' { return none }
+  var end = space + 1
+  while text[end] != '\n' { end += 1 }
+  letters = text[space + 1..end - Int(text[end - 1] == '\r')]
+  (try text[..space].parse_digits(10), try buttons.parse(letters), end + 1)
 }

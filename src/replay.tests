@@ -28,7 +28,7 @@ fn expect_plain_replay(inputs: [Buttons], longest: Size, edit rng: random.Rng) {
 
 // Follows the winning run for a while, to reach any part of any level, and then plays wildly.
 fn wandering_inputs(edit rng: random.Rng) -> List<Buttons> {
-  var inputs = copy movie_file.decode(winning_run).inputs()
+  var inputs = movie_file.decode(winning_run).inputs().list()
   inputs.truncate(max(rng.below(inputs.size + 300) - 200, 0))
   for _ in 0..4 {
     for _ in 0..rng.below(20) { inputs.grow_by(1 + rng.below(25), Buttons(rng.below(64))) }
@@ -46,7 +46,11 @@ test "any run leaves every byte as the processor does, wherever it stops" (seed:
 
 test "so does the winning run" {
   var rng = random.new(1)
-  expect_plain_replay(movie_file.decode(winning_run).inputs(), each(1, 2, 30, 5000), edit rng)
+  expect_plain_replay(
+    movie_file.decode(winning_run).inputs().list(),
+    each(1, 2, 30, 5000),
+    edit rng,
+  )
 }
 
 test "so does a run in which an enemy walks under the hero, and on to the level's edge" {

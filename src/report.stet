@@ -32,7 +32,7 @@ simd fn add_picture(edit text: Text, console: Machine) {
 
 pub fn add_title(edit text: Text, from: Editor, console: Machine) {
   number = console.frame()
-  held = if number == 0 { "power-on" } else { buttons.columns(from.movie.inputs()[number - 1]) }
+  held = if number == 0 { "power-on" } else { buttons.columns(from.movie.inputs().at(number - 1)) }
   mark = if console.ignored_input() { " (ignored)" } else { "" }
   text.add("{from.movie.current}: frame {number} of {from.last_frame()}, {held}{mark}")
 }
@@ -49,7 +49,7 @@ pub fn add_watch(edit text: Text, console: Machine, separator: Str) {
 pub fn add_listing(edit text: Text, edit from: Editor, first: Size, last: Size) {
   width = digits(last)
   marks = from.lag_marks(first, last)
-  for offset, held in from.movie.inputs()[first - 1..last] {
+  for offset, held in from.movie.inputs().between(first - 1, last) {
     number = first + offset
     text.add(if number == from.cursor { "> " } else { "  " })
     for _ in digits(number)..width { text.push(' ') }

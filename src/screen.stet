@@ -76,7 +76,7 @@ fn draw_roll(edit canvas: Frame, state: App) -> Int {
     held = if frame == 0 {
       "on    "
     } else {
-      buttons.columns(state.editor.movie.inputs()[frame - 1])
+      buttons.columns(state.editor.movie.inputs().at(frame - 1))
     }
 
     line = "{"{frame}".pad_start(digits)} {held}{if is_ignored { "*" } else { " " }}"

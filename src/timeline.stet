@@ -2,14 +2,24 @@
 // to take, thin and discard. It only ever borrows the inputs, so it can't lose any.
 import ./buttons { Buttons }
 import ./chain { Chain }
+import ./inputs { Inputs, slack }
 import ./machine { Machine, fresh, max_frames }
+import ./movie { Splice }
 import ./replay
 
 // This many bytes of allowance buy one more frame of density. The game's links average under 100
 // bytes, and a run of a million frames wants about 12 snapshots for each frame of density.
 const bytes_per_density = 1024
 
-pub type Timeline { pub readonly chain: Chain, pub readonly frames_played: Int = 0 }
+// How many frames' inputs are unpacked at a time, and how many more let the last turn finish.
+const piece_size = 4096
+const longest_turn = 32
+
+pub type Timeline {
+  pub readonly chain: Chain,
+  pub readonly frames_played: Int = 0,
+  piece: [Buttons; piece_size + longest_turn + slack] = [0; piece_size + longest_turn + slack],
+}
   claim every method { @chain.allowance() == (old self).chain.allowance() }
 
 pub fn Timeline.new(allowance: Size) -> Timeline {
@@ -50,10 +60,10 @@ fn next_deserving(frame: Size, last: Size, cursor: Size, density: Size) -> Size?
 
 fn Timeline.full_density(self) -> Size { max(@chain.allowance() / bytes_per_density, 1) }
 
-// Returns the console at this frame. `inputs[0]` is held during frame 1.
-pub fn Timeline.machine_at(edit self, inputs: [Buttons], frame: Size, cursor: Size) -> Machine {
+// Returns the console at this frame. The input at index 0 is held during frame 1.
+pub fn Timeline.machine_at(edit self, inputs: Inputs, frame: Size, cursor: Size) -> Machine {
   require frame <= inputs.size
-  tested claim @fits(inputs) and result.frame() == frame and is_fresh(result, inputs)
+  tested claim result.frame() == frame and is_fresh(result, inputs.list())
 
   @chain.seek(frame)
   var console = copy @chain.current
@@ -67,22 +77,39 @@ pub fn Timeline.machine_at(edit self, inputs: [Buttons], frame: Size, cursor: Si
 pub fn Timeline.play_to(
   edit self,
   edit console: Machine,
-  inputs: [Buttons],
+  inputs: Inputs,
   frame: Size,
   cursor: Size,
   on_lag: fn(Size, Size),
 ) {
   require console.frame() <= frame <= inputs.size
 
-  @frames_played += frame - console.frame()
   while console.frame() < frame {
     due = next_deserving(console.frame(), frame, cursor, @full_density())
-    piece = inputs[console.frame()..(due else frame)]
-    replay.play(edit console, piece, piece.size, on_lag)
+    @replay(edit console, inputs, due else frame, due else frame, on_lag)
     if due is not none and not @chain.add(console) {
       @thin(cursor)
       _ = @chain.add(console)  // An allowance can be too small for even one snapshot.
     }
+  }
+}
+
+// Plays to the frame `wanted`, and on to the end of its turn if that's no later than `limit`.
+fn Timeline.replay(
+  edit self,
+  edit console: Machine,
+  inputs: Inputs,
+  wanted: Size,
+  limit: Size,
+  on_lag: fn(Size, Size),
+) {
+  while console.frame() < wanted {
+    start = console.frame()
+    needed = min(wanted - start, piece_size)
+    available = min(limit - start, needed + longest_turn)
+    inputs.unpack(start, available, edit @piece)
+    replay.play(edit console, @piece[..available], needed, on_lag)
+    @frames_played += console.frame() - start
   }
 }
 
@@ -100,30 +127,50 @@ fn Timeline.thin(edit self, cursor: Size) {
 
 // Discards the snapshots that could depend on a change of inputs. They start at the first frame
 // that has different buttons and reads the pad, or that's no longer in the run.
-pub fn Timeline.follow_edit(edit self, before: [Buttons], after: [Buttons]) {
-  tested claim @fits(after)
-  tested claim every snapshot in old @chain.snapshots {
-    @chain.snapshots.has(snapshot) == is_unaffected(snapshot.frame(), before, after)
-  }
+pub fn Timeline.follow_edit(edit self, before: Inputs, after: Inputs) {
+  @follow_change(before, after.size, from => from + before.matching(from, after, from))
+}
+
+// The same, for a splice that's about to be made.
+pub fn Timeline.follow_splice(edit self, before: Inputs, splice: Splice) {
+  added_end = splice.start + splice.inputs.size
+  @follow_change(before, before.size - splice.count + splice.inputs.size, from => {
+    var at = max(from, splice.start)
+    while at < min(added_end, before.size) {
+      was = before.between(at, min(at + 256, min(added_end, before.size)))
+      same = was.common_prefix(splice.inputs[at - splice.start..]).size
+      at += same
+      if same < was.size { break }
+    }
+
+    if at < added_end { return at }
+    at + before.matching(at, before, at - splice.inputs.size + splice.count)
+  })
+}
+
+// `next_difference` gives the first index, from the one it's passed, at which the old inputs and
+// the new differ or one of them has ended.
+fn Timeline.follow_change(
+  edit self,
+  before: Inputs,
+  new_size: Size,
+  next_difference: fn(Size) -> Size,
+) {
+  if @chain.count() == 0 { return }
 
   var settled = 0, console = Machine {}
   loop {
-    settled += before[settled..].common_prefix(after[settled..]).size
+    settled = next_difference(settled)
     @chain.seek(settled)
-    if @chain.is_at_last() or settled == after.size { break }
+    if @chain.is_at_last() or settled == new_size { break }
 
     if @chain.current.frame() > console.frame() { console = copy @chain.current }
-    @frames_played += settled + 1 - console.frame()
-    piece = before[console.frame()..settled + 1]
-    replay.play(edit console, piece, piece.size, (_, _) => {})
+    @replay(edit console, before, settled + 1, settled + 1, (_, _) => {})
     if not console.ignored_input() { break }
     settled += 1
   }
 
   @chain.discard_after(settled)
-  prove every kept in @chain.snapshots { is_fresh(kept, after) } by {
-    unaffected_frames_are_equal(kept.frame(), before, after)
-  }
 }
 
 // Whether this frame is in both runs, and each frame so far has the same buttons or ignores them.
@@ -133,7 +180,8 @@ pub spec fn is_unaffected(frame: Int, before: [Buttons], after: [Buttons]) -> Bo
   }
 }
 
-proof fn unaffected_frames_are_equal(frame: Int, before: [Buttons], after: [Buttons]) {
+// So it is safe to keep the snapshots of such frames.
+pub proof fn unaffected_frames_are_equal(frame: Int, before: [Buttons], after: [Buttons]) {
   require frame <= max_frames, is_unaffected(frame, before, after)
   claim fresh(after, frame) == fresh(before, frame)
 

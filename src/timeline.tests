@@ -18,7 +18,7 @@ test "no frame that deserves a snapshot is passed over" (frame: u16, cursor: u16
 
 fn visited(inputs: [Buttons], allowance: Size) -> Timeline {
   var timeline = Timeline.new(allowance)
-  _ = timeline.machine_at(inputs, inputs.size, inputs.size)
+  _ = timeline.machine_at(Inputs.of(inputs), inputs.size, inputs.size)
   timeline
 }
 
@@ -27,10 +27,10 @@ test "any frame is that of a fresh run, in any order and with any allowance" (
   frames: List<u8>,
 ) {
   inputs = busy_inputs(255, seed)
-  fresh = fresh_run(inputs)
+  (fresh, packed) = (fresh_run(inputs), Inputs.of(inputs))
   var timeline = Timeline.new(each(0, 1500, 3000, 1 << 20))
   for frame in frames {
-    expect timeline.machine_at(inputs, frame, frame) == fresh[frame]
+    expect timeline.machine_at(packed, frame, frame) == fresh[frame]
   }
 }
 
@@ -48,10 +48,10 @@ test "snapshots are dense near the cursor, and sparse far from it" {
 
 test "walking back through a long run costs a few frames a step, despite thinning" {
   inputs = busy_inputs(6000)
-  fresh = fresh_run(inputs)
+  (fresh, packed) = (fresh_run(inputs), Inputs.of(inputs))
   var timeline = visited(inputs, 16 << 10)
   for frame in reverse 0..6000 {
-    expect timeline.machine_at(inputs, frame, frame) == fresh[frame]
+    expect timeline.machine_at(packed, frame, frame) == fresh[frame]
   }
 
   expect timeline.frames_played - 6000 <= 4 * 6000
@@ -60,10 +60,10 @@ test "walking back through a long run costs a few frames a step, despite thinnin
 // The last snapshot that's left, of one for each frame.
 fn last_kept(before: [Buttons], after: [Buttons]) -> Int {
   var timeline = visited(before, 1 << 20)
-  timeline.follow_edit(before, after)
+  timeline.follow_edit(Inputs.of(before), Inputs.of(after))
   kept = timeline.chain.count()
   expect timeline.snapshot_frames() == List.filled_by(kept, index => index + 1)
-  expect timeline.machine_at(after, after.size, 0) == fresh_run(after)[after.size]
+  expect timeline.machine_at(Inputs.of(after), after.size, 0) == fresh_run(after)[after.size]
   kept
 }
 
