@@ -1,8 +1,9 @@
 // The commands that a player types, on the command line or at the editor's prompt.
+import ./action { Action, View }
 import ./buttons { Buttons }
 import ./editor { Editor }
 import ./machine { max_frames }
-import ./movie { Name, Splice }
+import ./movie { Name }
 import ./report
 
 pub table Command | operands: Str           | purpose: Str {
@@ -31,33 +32,19 @@ pub data Refused { reason: Text }
 // How many frames `list` prints on each side of the cursor, if it isn't given any.
 const list_margin = 8
 
-// What's left of a command once it has changed the movie and the cursor. It can't be refused.
-pub type View =
-  | nothing
-  | visit(u32)  // The frame is played, so that there are snapshots near it, but isn't printed.
-  | frame(u32)
-  | listing(first: u32, last: u32)
-  | lag(first: u32, last: u32)
-  | no_frames
-  | branches
-  | snapshots
-  | help
-
 // Runs one command, and returns what it prints.
 pub fn run(edit target: Editor, line: Str) -> Text {
-  view = apply(edit target, line)
+  (_, view) = apply(edit target, line)
   var text = ""
   add_view(edit text, edit target, view)
   text
 }
 
-// Runs a command as far as it can without playing a frame. A blank line or a # comment does
-// nothing.
-pub fn apply(edit target: Editor, line: Str) -> View {
-  words = line.words().list()
-  if words.is_empty() or words[0].starts_with("#") { return :nothing }
-  command = Command.from_name(words[0]) else refuse("there's no command {words[0]}: try help")
-  dispatch(edit target, command, words[1..]) catch movie.Refusal(refusal) { refuse("{refusal}") }
+// Runs a command as far as it can without playing a frame.
+pub fn apply(edit target: Editor, line: Str) -> (Action, View) {
+  parsed = parse(target, line)
+  view = action.perform(edit target, parsed) catch refusal { refuse("{refusal}") }
+  (parsed, view)
 }
 
 pub fn add_view(edit text: Text, edit target: Editor, view: View) {
@@ -74,65 +61,56 @@ pub fn add_view(edit text: Text, edit target: Editor, view: View) {
   }
 }
 
-fn dispatch(edit target: Editor, command: Command, operands: [Str]) -> View {
-  end = target.last_frame()
-  match (command, operands) {
-    (:show, []) => return :frame(u32(target.cursor))
-    (:show | :goto, [word]) => {
-      target.move_to(frame(target, word, 0, end))
-      return if command is :show { :frame(u32(target.cursor)) } else { :visit(u32(target.cursor)) }
+// A blank line or a # comment does nothing.
+fn parse(target: Editor, line: Str) -> Action {
+  words = line.words().list()
+  if words.is_empty() or words[0].starts_with("#") { return :look(:nothing) }
+  command = Command.from_name(words[0]) else refuse("there's no command {words[0]}: try help")
+  (cursor, end) = (target.cursor, target.last_frame())
+  match (command, words[1..]) {
+    (:show, []) => :show(cursor)
+    (:show, [word]) => :show(frame(target, word, 0, end))
+    (:goto, [word]) => :goto(frame(target, word, 0, end))
+    (:list | :lag, []) if end == 0 => :look(:no_frames)
+    (:list, []) => :look(:listing(max(cursor - list_margin, 1), min(cursor + list_margin, end)))
+    (:lag, []) => :look(:lag(1, end))
+    (:list | :lag, [range]) => {
+      (first, last) = frames(target, range)
+      :look(if command is :list { :listing(first, last) } else { :lag(first, last) })
     }
-    (:list | :lag, []) if end == 0 => return :no_frames
-    (:list, []) => {
-      first = max(target.cursor - list_margin, 1)
-      return :listing(u32(first), u32(min(target.cursor + list_margin, end)))
-    }
-    (:list, [word]) => {
-      (first, last) = frames(target, word)
-      return :listing(u32(first), u32(last))
-    }
-    (:lag, []) => return :lag(1, u32(end))
-    (:lag, [word]) => {
-      (first, last) = frames(target, word)
-      return :lag(u32(first), u32(last))
-    }
-    (:set, [range, word]) => change(edit target, range, held(word), keep: 0)
-    (:press, [range, word]) => change(edit target, range, held(word), keep: 0xff)
-    (:release, [range, word]) => change(edit target, range, 0, keep: ~held(word))
-    (:insert, [word, count]) => insert(edit target, frame(target, word, 1, end + 1), count, 0)
+    (:set, [range, word]) => change(target, range, held(word), keep: 0)
+    (:press, [range, word]) => change(target, range, held(word), keep: 0xff)
+    (:release, [range, word]) => change(target, range, 0, keep: ~held(word))
+    (:insert, [word, count]) => insert(target, frame(target, word, 1, end + 1), count, 0)
     (:insert, [word, count, letters]) =>
-      insert(edit target, frame(target, word, 1, end + 1), count, held(letters))
-    (:append, [count]) => insert(edit target, end + 1, count, 0)
-    (:append, [count, letters]) => insert(edit target, end + 1, count, held(letters))
+      insert(target, frame(target, word, 1, end + 1), count, held(letters))
+    (:append, [count]) => insert(target, end + 1, count, 0)
+    (:append, [count, letters]) => insert(target, end + 1, count, held(letters))
     (:delete, [range]) => {
       (first, last) = frames(target, range)
-      target.apply(Splice { start: first - 1, count: last - first + 1, inputs: [] })
+      :delete(first, last)
     }
-    (:undo, []) => if not target.undo() { refuse("this branch has no edit to undo") }
-    (:branch, [word]) => target.branch(name(word))
-    (:switch, [word]) => target.switch(name(word))
-    (:drop, [word]) => target.drop(name(word))
-    (:branches, []) => return :branches
-    (:snapshots, []) => return :snapshots
-    (:help, []) => return :help
+    (:undo, []) => :undo
+    (:branch, [word]) => :branch(name(word))
+    (:switch, [word]) => :switch(name(word))
+    (:drop, [word]) => :drop(name(word))
+    (:branches, []) => :look(:branches)
+    (:snapshots, []) => :look(:snapshots)
+    (:help, []) => :look(:help)
     else => refuse("usage: {command.name} {command.operands}".trim_end())
   }
-
-  :nothing
 }
 
-// In each frame of the range, keeps the buttons that are in `keep`, and presses `added`.
-fn change(edit target: Editor, range: Str, added: Buttons, keep: u8) {
+fn change(target: Editor, range: Str, added: Buttons, keep: u8) -> Action {
   (first, last) = frames(target, range)
-  inputs = target.movie.inputs().between(first - 1, last).map(was => Buttons((was & keep) | added))
-  target.apply(Splice { start: first - 1, count: inputs.size, inputs })
+  :change(first, last, added, keep)
 }
 
-fn insert(edit target: Editor, before: Size, count_word: Str, pressed: Buttons) {
+fn insert(target: Editor, before: Size, count_word: Str, pressed: Buttons) -> Action {
   count = count_word.parse_digits(10) else refuse("{count_word} isn't a number of frames")
   if count == 0 { refuse("add at least one frame") }
-  if count > max_frames - target.last_frame() { fail movie.Refusal.too_long }
-  target.apply(Splice { start: before - 1, count: 0, inputs: List.filled(count, pressed) })
+  if count > max_frames - target.last_frame() { refuse("{movie.Refusal.too_long}") }
+  :insert(before, count, pressed)
 }
 
 pub fn help() -> Text {

@@ -1,4 +1,4 @@
-import ./movie { Movie }
+import ./movie { Movie, Splice }
 
 // The run L, R, U, D, with the cursor on the last.
 fn four_frames() -> Editor {

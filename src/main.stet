@@ -10,10 +10,11 @@ import system
 import terminal
 import extra/term_ui as ui
 import ./app { App }
-import ./commands
 import ./editor { Editor }
 import ./movie_file
+import ./playback
 import ./screen
+import ./script { Script }
 import ./storage { RunFile }
 
 // Edits a run of the built-in console, frame by frame. With no commands, it fills the terminal.
@@ -62,26 +63,31 @@ fn open(file: cli.File) -> RunFile {
   }
 }
 
-fn read_script(script: cli.FileOrDash) -> Text {
-  bytes = io.reader_or_stdin(script.path()).read_all() catch e {
+fn read_script(source: cli.FileOrDash) -> Text {
+  bytes = io.reader_or_stdin(source.path()).read_all() catch e {
     fail Failure { exit_code: 2, message: "{e}" }
   }
 
   bytes.into_text() else fail Failure { exit_code: 2, message: "the script isn't UTF-8" }
 }
 
-// Saves only if every command works. It prints last, so that `| head` can't cut off the save.
-fn run_commands(edit file: RunFile, allowance: Size, lines: [Text]) {
-  var target = Editor.new(file.movie(), allowance), output = ""
-  for line in lines {
-    output += commands.run(edit target, line) catch e {
-      fail Failure { exit_code: 1, message: "{line.trim()}: {e.reason}" }
-    }
-  }
+// Saves only if every command works.
+fn run_commands(options: Options) -> Script {
+  text = if options.script is some(source) { read_script(source) } else { "" }
+  var file = open(options.file)
+  var target = Editor.new(file.movie(), allowance: 0), checked = Script.new(file.movie())
+  for line in options.commands { run_line(edit checked, edit target, line) }
+  for line in text.trim_prefix("\u{feff}").split('\n') { run_line(edit checked, edit target, line) }
 
   // An edit that changed nothing is saved too, since an earlier try may not have reached the disk.
   if target.changes > 0 { save(edit file, target, :refuse) }
-  if output.strip_suffix("\n") is some(text) { Console.print(text) }
+  checked
+}
+
+fn run_line(edit checked: Script, edit target: Editor, line: Str) {
+  checked.add(edit target, line) catch e {
+    fail Failure { exit_code: 1, message: "{line.trim()}: {e.reason}" }
+  }
 }
 
 fn save(edit file: RunFile, target: Editor, on_conflict: storage.OnConflict) {
@@ -132,17 +138,13 @@ fn run_screen(edit file: RunFile, allowance: Size) {
 }
 
 fn run(options: Options) {
-  var lines = copy options.commands
-  if options.script is some(script) {
-    for line in read_script(script).lines() { lines.push(line) }
-  }
-
-  var file = open(options.file)
   allowance = options.memory?.bytes else default_allowance
-  if lines.is_empty() and options.script is none {
+  if options.commands.is_empty() and options.script is none {
+    var file = open(options.file)
     run_screen(edit file, allowance)
   } else {
-    run_commands(edit file, allowance, lines)
+    // It prints last, so that `| head` can't cut off the save.
+    playback.print(run_commands(options), allowance)
   }
 }
 

@@ -25,6 +25,13 @@ test "edits are saved, and the next command sees them" with scenarios {
   })
 }
 
+test "a script may have a byte-order mark and CR LF line endings" with scenarios {
+  with_tool(() => {
+    expect run_command("run -s -", input: "\u{feff}list 23\r\n\r\nlist 24\r")
+      == CommandResult { stdout: "  23 .R....\n  24 .R....\n" }
+  })
+}
+
 test "looking doesn't create a file" with scenarios {
   with_tool(() => {
     expect run_command("new branches") == CommandResult { stdout: "> main, 0 frames\n" }
@@ -34,7 +41,7 @@ test "looking doesn't create a file" with scenarios {
 
 test "if one command is refused, none is saved" with scenarios {
   with_tool(() => {
-    expect run_command("run 'drop other' 'show 31'")
+    expect run_command("run show 'drop other' 'show 31'")
       == failed(1, "show 31: frame 31 is past the end, which is 30")
     expect read_file("run") == two_branches
   })

@@ -15,7 +15,12 @@ pub type Branches = Map<Name, Inputs>
 // Replaces `count` inputs, from the index `start`, with others. Every edit of a branch is one.
 pub data Splice { start: Size, count: Size, inputs: List<Buttons> }
 
-pub type Refusal = no_such_branch(Name) | name_is_taken(Name) | branch_is_current(Name) | too_long
+pub type Refusal =
+  | no_such_branch(Name)
+  | name_is_taken(Name)
+  | branch_is_current(Name)
+  | too_long
+  | nothing_to_undo
 
 pub Refusal is Shown {
   fn text(self) -> Text {
@@ -24,6 +29,7 @@ pub Refusal is Shown {
       :name_is_taken(name) => "there's already a branch named {name}"
       :branch_is_current(name) => "switch to another branch before you drop {name}"
       :too_long => "the console can't count more than {max_frames.with_commas()} frames"
+      :nothing_to_undo => "this branch has no edit to undo"
     }
   }
 }
