@@ -19,10 +19,11 @@ pub type Editor {
     @timeline.chain.allowance() == (old self).timeline.chain.allowance()
   }
 
-pub fn Editor.new(take opened: Movie, allowance: Size) -> Editor {
+pub fn Editor.new(take opened: Movie, allowance: Size, slot_size: Size = 1) -> Editor {
+  require slot_size > 0
   claim result.timeline.chain.allowance() == allowance
 
-  Editor { movie: opened, timeline: Timeline.new(allowance) }
+  Editor { movie: opened, timeline: Timeline.new(allowance, slot_size) }
 }
 
 pub fn Editor.last_frame(self) -> Size { @movie.inputs().size }

@@ -57,7 +57,7 @@ test "after any edits, every frame is that of a fresh run, and no branch is harm
   set_time_limit(120s)
   var rng = random.new(seed)
   start = busy_inputs(140, seed)
-  var editor = Editor.new(Movie.new(), [0, 1600, 3000, 8000, 1 << 20][rng.below(5)])
+  var editor = Editor.new(Movie.new(), [0, 1600, 3000, 8000, 1 << 20][rng.below(5)], each(1, 16))
   editor.apply(Splice { start: 0, count: 0, inputs: start })
   var model = Model { versions: Map.of_pairs([("main", [[], start])]), current: "main" }
   for _ in 0..16 {

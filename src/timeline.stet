@@ -13,19 +13,23 @@ const bytes_per_density = 1024
 
 // How many frames' inputs are unpacked at a time, and how many more let the last turn finish.
 const piece_size = 4096
-const longest_turn = 32
+pub const longest_turn = 32
 
 pub type Timeline {
   pub readonly chain: Chain,
   pub readonly frames_played: Int = 0,
+  // Frames are taken in slots of this many, each of which gets at most one snapshot. A wide slot
+  // lets that be at the end of a turn, from where it's quick to play on.
+  slot_size: Size,
   piece: [Buttons; piece_size + longest_turn + slack] = [0; piece_size + longest_turn + slack],
-}
+} where slot_size > 0
   claim every method { @chain.allowance() == (old self).chain.allowance() }
 
-pub fn Timeline.new(allowance: Size) -> Timeline {
+pub fn Timeline.new(allowance: Size, slot_size: Size = 1) -> Timeline {
+  require slot_size > 0
   claim result.chain.snapshots == [Machine {}] and result.chain.allowance() == allowance
 
-  Timeline { chain: Chain.new(allowance) }
+  Timeline { chain: Chain.new(allowance), slot_size }
 }
 
 // Whether the console is just as a fresh run of these inputs leaves it, at its frame.
@@ -44,13 +48,13 @@ fn deserves_snapshot(frame: Size, cursor: Size, density: Size) -> Bool {
   frame == 0 or ((frame - cursor).abs() >> frame.trailing_zeros()) < density
 }
 
-// The first frame after this one that deserves a snapshot, up to `last`.
-fn next_deserving(frame: Size, last: Size, cursor: Size, density: Size) -> Size? {
+// The first frame after this one that deserves a snapshot, before `end`.
+fn next_deserving(frame: Size, end: Size, cursor: Size, density: Size) -> Size? {
   require density > 0
 
   // If a frame isn't round enough, nor are those between it and the next rounder one.
   var next = frame + 1
-  while next <= last {
+  while next < end {
     if deserves_snapshot(next, cursor, density) { return next }
     next += 1 << next.trailing_zeros()
   }
@@ -85,9 +89,11 @@ pub fn Timeline.play_to(
   require console.frame() <= frame <= inputs.size
 
   while console.frame() < frame {
-    due = next_deserving(console.frame(), frame, cursor, @full_density())
-    @replay(edit console, inputs, due else frame, due else frame, on_lag)
-    if due is not none and not @chain.add(console) {
+    (slot, whole_slots) = (console.frame() / @slot_size, (frame + 1) / @slot_size)
+    due = next_deserving(slot, whole_slots, cursor / @slot_size, @full_density())
+      else return @replay(edit console, inputs, frame, frame, on_lag)
+    @replay(edit console, inputs, due * @slot_size, (due + 1) * @slot_size - 1, on_lag)
+    if not @chain.add(console) {
       @thin(cursor)
       _ = @chain.add(console)  // An allowance can be too small for even one snapshot.
     }
@@ -117,9 +123,10 @@ fn Timeline.replay(
 fn Timeline.thin(edit self, cursor: Size) {
   claim every kept in @chain.snapshots { (old @chain.snapshots).has(kept) }
 
+  slot_size = @slot_size
   var density = @full_density()
   loop {
-    @chain.retain(frame => deserves_snapshot(frame, cursor, density))
+    @chain.retain(frame => deserves_snapshot(frame / slot_size, cursor / slot_size, density))
     if @chain.used() <= @chain.allowance() / 4 * 3 { return }
     density = density * 3 / 4
   }
@@ -144,6 +151,7 @@ pub fn Timeline.follow_splice(edit self, before: Inputs, splice: Splice) {
     }
 
     if at < added_end { return at }
+    if splice.inputs.size == splice.count { return before.size }
     at + before.matching(at, before, at - splice.inputs.size + splice.count)
   })
 }

@@ -12,7 +12,7 @@ test deserves_snapshot {
 test "no frame that deserves a snapshot is passed over" (frame: u16, cursor: u16, extra: u8) {
   density = 1 + each(0, Int(extra))
   later = List.filled_by(300, index => Int(frame) + 1 + index)
-  expect next_deserving(frame, Int(frame) + 300, cursor, density)
+  expect next_deserving(frame, Int(frame) + 301, cursor, density)
     == later.first_where(next => deserves_snapshot(next, cursor, density))
 }
 
@@ -28,7 +28,7 @@ test "any frame is that of a fresh run, in any order and with any allowance" (
 ) {
   inputs = busy_inputs(255, seed)
   (fresh, packed) = (fresh_run(inputs), Inputs.of(inputs))
-  var timeline = Timeline.new(each(0, 1500, 3000, 1 << 20))
+  var timeline = Timeline.new(each(0, 1500, 3000, 1 << 20), slot_size: each(1, 32))
   for frame in frames {
     expect timeline.machine_at(packed, frame, frame) == fresh[frame]
   }
@@ -44,6 +44,18 @@ test "snapshots are dense near the cursor, and sparse far from it" {
   }
 
   expect frames.count(frame => frame < 10_000) <= 16
+}
+
+test "with wide slots, snapshots still thin out, and each is at the end of a turn" {
+  inputs = Inputs.of(busy_inputs(20_000))
+  var timeline = Timeline.new(16 << 10, slot_size: 64)
+  _ = timeline.machine_at(inputs, 20_000, 20_000)
+  frames = timeline.snapshot_frames()
+  expect frames.last_items(15).map(frame => frame / 64) == List.filled_by(15, index => 297 + index)
+  expect frames.count(frame => frame < 10_000) <= 9
+  for frame in frames {
+    expect replay.is_between_turns(timeline.machine_at(inputs, frame, 20_000))
+  }
 }
 
 test "walking back through a long run costs a few frames a step, despite thinning" {
