@@ -4,6 +4,7 @@ import ./buttons { Buttons }
 import ./editor { Editor }
 import ./machine { max_frames }
 import ./movie { Name }
+import ./printout { Printout }
 import ./report
 
 pub table Command | operands: Str           | purpose: Str {
@@ -35,9 +36,9 @@ const list_margin = 8
 // Runs one command, and returns what it prints.
 pub fn run(edit target: Editor, line: Str) -> Text {
   (_, view) = apply(edit target, line)
-  var text = ""
-  add_view(edit text, edit target, view)
-  text
+  var out = Printout.new()
+  add_view(edit out, edit target, view)
+  out.whole()
 }
 
 // Runs a command as far as it can without playing a frame.
@@ -47,17 +48,17 @@ pub fn apply(edit target: Editor, line: Str) -> (Action, View) {
   (parsed, view)
 }
 
-pub fn add_view(edit text: Text, edit target: Editor, view: View) {
+pub fn add_view(edit out: Printout, edit target: Editor, view: View) {
   match view {
     :nothing => {}
     :visit(number) => _ = target.machine_at(number)
-    :frame(number) => report.add_frame(edit text, edit target, number)
-    :listing(first, last) => report.add_listing(edit text, edit target, first, last)
-    :lag(first, last) => report.add_lag(edit text, edit target, first, last)
-    :no_frames => text.add("the run has no frames\n")
-    :branches => text.add(report.branches(target))
-    :snapshots => text.add(report.snapshots(edit target))
-    :help => text.add(help())
+    :frame(number) => report.add_frame(edit out, edit target, number)
+    :listing(first, last) => report.add_listing(edit out.text, edit target, first, last)
+    :lag(first, last) => report.add_lag(edit out.text, edit target, first, last)
+    :no_frames => out.text.add("the run has no frames\n")
+    :branches => out.text.add(report.branches(target))
+    :snapshots => out.text.add(report.snapshots(edit target))
+    :help => out.text.add(help())
   }
 }
 

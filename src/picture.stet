@@ -74,44 +74,81 @@ const padded_width = tile_size + width + tile_size
 
 pub type Picture { pixels: [Ink; padded_width * height], sky: Color }
 
-pub inline fn draw(state: Memory) -> Picture {
-  var picture = Picture {
-    pixels: [0; padded_width * height],
+// The screen can show a part of a tile on each side.
+const scene_columns = width / tile_size + 1
+
+// It's at least partly on the screen.
+type Sprite { left: SpriteLeft = 0, top: SpriteTop = 0, pattern: u8 = 0, is_mirrored: Bool = false }
+type SpriteLeft = i8 where -tile_size < it < width
+type SpriteTop = i8 where -tile_size < it < height
+type Shift = u8 where it < tile_size
+
+// The part of the console's state that can be seen.
+pub type Scene {
+  tiles: [u8; scene_columns * memory.map_rows] = [0; scene_columns * memory.map_rows],
+  shift: Shift,  // How much of the first column is off the screen.
+  sky: Color,
+  sprites: [Sprite; memory.max_sprites] = [Sprite {}; memory.max_sprites],
+  sprite_count: u8 = 0,
+}
+
+pub inline fn Scene.of(state: Memory) -> Scene {
+  scroll = signed_word(state, memory.scroll)
+  var scene = Scene {
+    shift: Shift(scroll.floor_mod(tile_size)),
     sky: skies[state[memory.sky_color] & 3],
   }
 
-  picture.draw_map(state)
-  for number in 0..min(Int(state[memory.sprite_count]), memory.max_sprites) {
-    at = memory.sprites + number * memory.sprite_size
-    is_mirrored = signed_word(state, at + 6) != 0
-    picture.stamp(state[at + 4], signed_word(state, at), signed_word(state, at + 2), is_mirrored)
+  first = scroll.floor_div(tile_size)
+  for row in 0..memory.map_rows {
+    tiles = state[memory.map..].chunk(row, memory.map_columns)
+    edit seen = scene.tiles.chunk(row, scene_columns)
+    if 0 <= first <= memory.map_columns - scene_columns {
+      seen.copy_from(tiles[first..first + scene_columns])
+    } else {
+      for column in 0..scene_columns { seen[column] = tiles.get(first + column) else 0 }
+    }
   }
 
+  for number in 0..min(Int(state[memory.sprite_count]), memory.max_sprites) {
+    at = memory.sprites + number * memory.sprite_size
+    left = SpriteLeft.of(signed_word(state, at)) else continue
+    top = SpriteTop.of(signed_word(state, at + 2)) else continue
+    is_mirrored = signed_word(state, at + 6) != 0
+    scene.sprites[scene.sprite_count] = Sprite { left, top, pattern: state[at + 4], is_mirrored }
+    scene.sprite_count += 1
+  }
+
+  scene
+}
+
+pub fn draw(state: Memory) -> Picture { Scene.of(state).draw() }
+
+pub inline fn Scene.draw(self) -> Picture {
+  var picture = Picture { pixels: [0; padded_width * height], sky: @sky }
+
+  // Each half of a tile is a row of four cells, which is eight bytes.
+  for row in 0..memory.map_rows {
+    start = position(tile_size - @shift, row * tile_size, padded_width)
+    for column in 0..scene_columns {
+      tile = patterns[@tiles[row * scene_columns + column]]
+      picture.pixels.store_le64(start + 8 * column, tile.load_le64(0))
+      picture.pixels.store_le64(start + 8 * column + 2 * padded_width, tile.load_le64(8))
+    }
+  }
+
+  for sprite in @sprites[..@sprite_count] { picture.stamp(sprite) }
   picture
 }
 
-// Each half of a tile is a row of four cells, which is eight bytes.
-fn Picture.draw_map(edit self, state: Memory) {
-  scroll = signed_word(state, memory.scroll)
-  for left in tile_size - scroll.floor_mod(tile_size)..tile_size + width by tile_size {
-    column = (scroll + left) / tile_size - 1
-    if not 0 <= column < memory.map_columns { continue }
-    for row in 0..memory.map_rows {
-      tile = patterns[state[memory.map + row * memory.map_columns + column]]
-      at = 2 * left + row * tile_size * padded_width
-      @pixels.store_le64(at, tile.load_le64(0))
-      @pixels.store_le64(at + 2 * padded_width, tile.load_le64(8))
-    }
-  }
-}
-
-fn Picture.stamp(edit self, pattern: u8, left: Int, top: Int, is_mirrored: Bool) {
-  if not -tile_size < left < width { return }
-  for y in max(top, 0)..min(top + tile_size, height) {
+inline fn Picture.stamp(edit self, sprite: Sprite) {
+  for row in 0..tile_size {
+    y = Int(sprite.top) + row
+    if not 0 <= y < height { continue }
     for x in 0..tile_size {
-      column = if is_mirrored { tile_size - 1 - x } else { x }
-      ink = patterns[pattern][position(column, y - top, tile_size)]
-      edit pixel = @pixels[position(tile_size + left + x, y, padded_width)]
+      column = if sprite.is_mirrored { tile_size - 1 - x } else { x }
+      ink = patterns[sprite.pattern][position(column, row, tile_size)]
+      edit pixel = @pixels[position(tile_size + Int(sprite.left) + x, y, padded_width)]
       pixel = if ink == 0 { pixel } else { ink }
     }
   }

@@ -2,6 +2,7 @@
 import system { Stdout }
 import ./commands
 import ./editor { Editor }
+import ./printout { Printout }
 import ./script { Script }
 
 const write_size = 64 << 10
@@ -18,15 +19,15 @@ pub fn print(checked: Script, allowance: Size) {
     Editor.new(checked.start, min(allowance, max_share), slot_size)
   }
 
-  var position = 0, text = ""
+  var position = 0, out = Printout.new()
   while checked.next(edit position) is some(action) {
     view = script.repeat(edit target, action)
-    commands.add_view(edit text, edit target, view)
-    if text.size >= write_size {
-      Stdout.write(text)
-      text.clear()
+    commands.add_view(edit out, edit target, view)
+    if out.text.size >= write_size {
+      out.write(piece => Stdout.write(piece))
+      out = Printout.new()
     }
   }
 
-  Stdout.write(text)
+  out.write(piece => Stdout.write(piece))
 }

@@ -5,29 +5,21 @@ import ./editor { Editor }
 import ./game
 import ./machine { Machine }
 import ./picture
+import ./printout { Printout }
 import ./sound
 
 const line_width = 80
 
-const border: Text = "+{"-".repeat(picture.width)}+\n"
-
 // A frame in full: its buttons, picture, sound and the game's variables.
-pub fn add_frame(edit text: Text, edit from: Editor, number: Size) {
+pub fn add_frame(edit out: Printout, edit from: Editor, number: Size) {
   console = from.machine_at(number)
-  add_title(edit text, from, console)
-  text.push('\n')
-  add_picture(edit text, console)
-  add_watch(edit text, console, separator: "\n")
-  text.push('\n')
-  sound.add_description(edit text, console.state)
-  text.add("\nstate checksum {crc.crc32(0, console.state).hex(8)}\n")
-}
-
-simd fn add_picture(edit text: Text, console: Machine) {
-  drawn = picture.draw(console.state)
-  text.add(border)
-  for row in 0..picture.height / 2 { text.add("|{drawn.glyph_row(row).as_str()}|\n") }
-  text.add(border)
+  add_title(edit out.text, from, console)
+  out.text.push('\n')
+  out.add_picture(picture.Scene.of(console.state))
+  add_watch(edit out.text, console, separator: "\n")
+  out.text.push('\n')
+  sound.add_description(edit out.text, console.state)
+  out.text.add("\nstate checksum {crc.crc32(0, console.state).hex(8)}\n")
 }
 
 pub fn add_title(edit text: Text, from: Editor, console: Machine) {

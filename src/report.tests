@@ -13,7 +13,9 @@ fn printed(add: fn(edit Text)) -> Text {
 }
 
 fn frame(edit from: Editor, number: Size) -> Text {
-  printed((edit text) => add_frame(edit text, edit from, number))
+  var out = Printout.new()
+  add_frame(edit out, edit from, number)
+  out.whole()
 }
 
 fn listing(edit from: Editor, first: Size, last: Size) -> Text {
