@@ -93,6 +93,9 @@ pub fn Editor.undo(edit self) -> Bool {
   true
 }
 
+// The splice that `undo` would make.
+pub fn Editor.latest_undo(self) -> read Splice? { (try @undos.get(@movie.current)).last() }
+
 fn Editor.splice(edit self, splice: Splice) -> Splice {
   tested claim if succeeds { discards_only_affected(old self, self) }
 

@@ -21,9 +21,11 @@ pub fn Script.add(edit self, edit target: Editor, line: Str) {
   bytes.encode_to(done, edit @actions)
 }
 
+pub fn Script.ends_at(self, position: Int) -> Bool { position == @actions.size }
+
 // Reads the action at a position, and moves that on. The first is at 0.
 pub fn Script.next(self, edit position: Int) -> Action? {
-  if position == @actions.size { return none }
+  if @ends_at(position) { return none }
   bytes.try_decode_at<Action>(@actions, edit position) else panic("an action starts here")
 }
 

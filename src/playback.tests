@@ -1,0 +1,64 @@
+import random
+import system { FakeStdout }
+
+fn any_line(target: Editor, edit rng: random.Rng) -> Text {
+  at = 1 + rng.below(target.last_frame() + 1)
+  range = "{at}..{at + rng.below(5)}"
+  held = ["RB", "RAB", "A", "L", "-"][rng.below(5)]
+  name = ["main", "a", "b"][rng.below(3)]
+  lines: List<Text> = [
+    "show {at}",
+    "show",
+    "show end",
+    "goto {at}",
+    "list",
+    "list {range}",
+    "lag",
+    "branches",
+    "set {range} {held}",
+    "press {range} {held}",
+    "insert {at} 9 {held}",
+    "delete {range}",
+    "append 150 {held}",
+    "undo",
+    "undo",
+    "branch {name}",
+    "switch {name}",
+    "drop {name}",
+  ]
+  lines[rng.below(lines.size)]
+}
+
+// Returns a script, and what one editor prints for it with no snapshots.
+fn any_script(length: Size, edit rng: random.Rng) -> (Script, Text) {
+  var checked = Script.new(Movie.new()), expected = ""
+  var plain = Editor.new(Movie.new(), 0), dry = Editor.new(Movie.new(), 0)
+  for _ in 0..length {
+    line = any_line(plain, edit rng)
+    expected += commands.run(edit plain, line) catch _ { continue }
+    checked.add(edit dry, line)
+  }
+
+  (checked, expected)
+}
+
+test "however a script is cut and shared out, it prints what one editor would" (seed: u64)
+    with Stdout = FakeStdout.new() {
+  set_time_limit(120s)
+  var rng = random.new(seed)
+  (checked, expected) = any_script(60, edit rng)
+  sizes = job.Sizes { frames: rng.below(300), bytes: rng.below(2000) }
+  print(checked, [0, 3000, 8 << 10, 1 << 20][rng.below(4)], sizes)
+  expect Stdout.out == expected.bytes
+}
+
+test "the editors share the allowance, and go back to their own branches" {
+  var pool = Pool.new(10_000, 2)
+  var (first, second) = (pool.borrow("main"), pool.borrow("main"))
+  expect first.timeline.chain.allowance() + second.timeline.chain.allowance() == 10_000
+  second.branch("other")
+  pool.give_back(first)
+  pool.give_back(second)
+  expect pool.borrow("other").movie.current == "other"
+  expect pool.borrow("third").movie.current == "main"
+}
