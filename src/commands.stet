@@ -3,7 +3,7 @@ import ./action { Action, View }
 import ./buttons { Buttons }
 import ./editor { Editor }
 import ./machine { max_frames }
-import ./movie { Name }
+import ./movie { Name, Splice }
 import ./printout { Printout }
 import ./report
 
@@ -35,17 +35,15 @@ const list_margin = 8
 
 // Runs one command, and returns what it prints.
 pub fn run(edit target: Editor, line: Str) -> Text {
-  (_, view) = apply(edit target, line)
+  view = perform(edit target, parse(target, line))
   var out = Printout.new()
   add_view(edit out, edit target, view)
   out.whole()
 }
 
 // Runs a command as far as it can without playing a frame.
-pub fn apply(edit target: Editor, line: Str) -> (Action, View) {
-  parsed = parse(target, line)
-  view = action.perform(edit target, parsed) catch refusal { refuse("{refusal}") }
-  (parsed, view)
+pub fn perform(edit target: Editor, parsed: Action) -> View {
+  action.perform(edit target, parsed) catch refusal { refuse("{refusal}") }
 }
 
 pub fn add_view(edit out: Printout, edit target: Editor, view: View) {
@@ -63,7 +61,7 @@ pub fn add_view(edit out: Printout, edit target: Editor, view: View) {
 }
 
 // A blank line or a # comment does nothing.
-fn parse(target: Editor, line: Str) -> Action {
+pub fn parse(target: Editor, line: Str) -> Action {
   words = line.words().list()
   if words.is_empty() or words[0].starts_with("#") { return :look(:nothing) }
   command = Command.from_name(words[0]) else refuse("there's no command {words[0]}: try help")
@@ -89,7 +87,7 @@ fn parse(target: Editor, line: Str) -> Action {
     (:append, [count, letters]) => insert(target, end + 1, count, held(letters))
     (:delete, [range]) => {
       (first, last) = frames(target, range)
-      :delete(first, last)
+      :splice(Splice { start: first - 1, count: last - first + 1, inputs: [] })
     }
     (:undo, []) => :undo
     (:branch, [word]) => :branch(name(word))
@@ -102,16 +100,19 @@ fn parse(target: Editor, line: Str) -> Action {
   }
 }
 
+// In each frame of the range, keeps the buttons that are in `keep`, and presses `added`.
 fn change(target: Editor, range: Str, added: Buttons, keep: u8) -> Action {
   (first, last) = frames(target, range)
-  :change(first, last, added, keep)
+  var inputs = target.movie.inputs().between(first - 1, last)
+  for edit pressed in inputs { pressed = Buttons((pressed & keep) | added) }
+  :splice(Splice { start: first - 1, count: inputs.size, inputs })
 }
 
 fn insert(target: Editor, before: Size, count_word: Str, pressed: Buttons) -> Action {
   count = count_word.parse_digits(10) else refuse("{count_word} isn't a number of frames")
   if count == 0 { refuse("add at least one frame") }
   if count > max_frames - target.last_frame() { refuse("{movie.Refusal.too_long}") }
-  :insert(before, count, pressed)
+  :splice(Splice { start: before - 1, count: 0, inputs: List.filled(count, pressed) })
 }
 
 pub fn help() -> Text {

@@ -1,4 +1,4 @@
-import ./movie { Movie, Splice }
+import ./movie { Movie }
 
 // The run L, R, U, D, with the cursor on the last.
 fn four_frames() -> Editor {

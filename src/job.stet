@@ -7,27 +7,18 @@ import ./movie { Movie, Splice }
 import ./printout { Printout }
 import ./script { Script }
 
-pub type Job {
-  pub readonly movie: Movie,
-  cursor: Size,
-  start: Int,  // Positions in the script.
-  end: Int,
-  undos: List<Splice> = [],  // What each undo does, as the edit may have been in an earlier job.
-}
+// It has no undos, since their edits may be in earlier jobs. Each is given as the splice that it
+// makes.
+pub type Job { pub readonly movie: Movie, cursor: Size, actions: List<Action> = [] }
 
 // `target` can be any editor. It's quickest if that has snapshots of much the same inputs.
-pub fn Job.play(self, checked: Script, edit target: Editor) -> Printout {
+pub fn Job.play(self, edit target: Editor) -> Printout {
   target.adopt(@movie)
   target.move_to(@cursor)
-  var out = Printout.new(), position = @start, undone = 0
-  while position < @end and checked.next(edit position) is some(next) {
-    if next is :undo {
-      target.apply(@undos[undone]) catch _ { panic("it worked the first time") }
-      undone += 1
-    } else {
-      view = script.repeat(edit target, next)
-      commands.add_view(edit out, edit target, view)
-    }
+  var out = Printout.new()
+  for next in @actions {
+    view = action.perform(edit target, next) catch _ { panic("it worked when the job was cut") }
+    commands.add_view(edit out, edit target, view)
   }
 
   out
@@ -39,57 +30,56 @@ pub data Sizes { frames: Int = 50_000, bytes: Int = 512 << 10 }
 pub type Cutter {
   sizes: Sizes,
   editor: Editor,  // It follows the script, and plays no frames.
-  position: Int = 0,
+  position: script.Position = script.Position {},
   reach: Size = 0,  // How far snapshots would go by now, which is what a cut may have to replay.
   // Estimates of what the current job has to play, and to hold in memory.
   frames: Int = 0,
   bytes: Int = 0,
 }
 
-pub fn Cutter.new(checked: Script, sizes: Sizes) -> Cutter {
-  Cutter { sizes, editor: Editor.new(checked.start, allowance: 0) }
+pub fn Cutter.new(start: Movie, sizes: Sizes) -> Cutter {
+  Cutter { sizes, editor: Editor.new(start, allowance: 0) }
 }
 
-pub fn Cutter.is_done(self, checked: Script) -> Bool { checked.ends_at(@position) }
+pub fn Cutter.is_done(self, lines: Script) -> Bool { lines.ends_at(@position) }
 
-pub fn Cutter.next(edit self, checked: Script) -> Job? {
-  if @is_done(checked) { return none }
+// Returns none at the end of the script, or if it comes to a command that's refused.
+pub fn Cutter.next(edit self, lines: Script) -> Job? {
+  if @is_done(lines) { return none }
   (@frames, @bytes) = (0, 0)
-  var job = Job { movie: @editor.movie, cursor: @editor.cursor, start: @position, end: @position }
-  while not @should_cut() and checked.next(edit @position) is some(next) {
-    if next is :switch(_) {
-      before = copy @editor.movie.inputs()
-      _ = script.repeat(edit @editor, next)
-      @reach = min(@reach, before.matching(0, @editor.movie.inputs(), 0))
+  var job = Job { movie: @editor.movie, cursor: @editor.cursor }
+  while not @should_cut() and lines.next(edit @position) is some(line) {
+    next = { @follow(commands.parse(@editor, line)) } catch _ { return none }
 
-      // The switch is left out, so that the job's snapshots are there for a return to its branch.
-      if @frames >= max(@reach, @sizes.frames) { break }
-    } else {
-      if next is :undo and @editor.latest_undo() is some(splice) { job.undos.push(splice) }
-      @estimate_edit(next)
-      @estimate_view(script.repeat(edit @editor, next))
-    }
-
-    job.end = @position
+    // The switch is left out, so that the job's snapshots are there for a return to its branch.
+    if next is :switch(_) and @frames >= max(@reach, @sizes.frames) { break }
+    job.actions.push(next)
   }
 
   job
+}
+
+// Performs the action and adds up its cost. Returns it as a job needs it.
+fn Cutter.follow(edit self, take next: Action) -> Action {
+  undone = if next is :undo { copy @editor.latest_undo() } else { none }
+  left = if next is :switch(_) { some(copy @editor.movie.inputs()) } else { none }
+  @estimate_view(commands.perform(edit @editor, next))
+  if take undone is some(splice) { next = :splice(splice) }
+  if left is some(inputs) {
+    @reach = min(@reach, inputs.matching(0, @editor.movie.inputs(), 0))
+  }
+
+  if next is :splice(splice) { @estimate_splice(splice) }
+  next
 }
 
 fn Cutter.should_cut(self) -> Bool {
   @frames > if @bytes > @sizes.bytes { @reach } else { 4 * max(@reach, @sizes.frames) }
 }
 
-fn Cutter.estimate_edit(edit self, next: Action) {
-  (start, size) = match next {
-    :change(first, last, _, _) | :delete(first, last) => (first - 1, last - first + 1)
-    :insert(before, count, _) => (before - 1, Int(count))
-    :undo if @editor.latest_undo() is some(splice) =>
-      (Int(splice.start), splice.count + splice.inputs.size)
-    else => return
-  }
-
-  @reach = min(@reach, start)
+fn Cutter.estimate_splice(edit self, splice: Splice) {
+  size = splice.count + splice.inputs.size
+  @reach = min(@reach, splice.start)
   @frames += 20 + size / 20
   @bytes += 60 + size
 }

@@ -10,6 +10,7 @@ import system
 import terminal
 import extra/term_ui as ui
 import ./app { App }
+import ./commands
 import ./editor { Editor }
 import ./movie_file
 import ./playback
@@ -71,23 +72,17 @@ fn read_script(source: cli.FileOrDash) -> Text {
   bytes.into_text() else fail Failure { exit_code: 2, message: "the script isn't UTF-8" }
 }
 
-// Saves only if every command works.
-fn run_commands(options: Options) -> Script {
-  text = if options.script is some(source) { read_script(source) } else { "" }
-  var file = open(options.file)
-  var target = Editor.new(file.movie(), allowance: 0), checked = Script.new(file.movie())
-  for line in options.commands { run_line(edit checked, edit target, line) }
-  for line in text.trim_prefix("\u{feff}").split('\n') { run_line(edit checked, edit target, line) }
+// Runs the commands without playing a frame, and saves only if every one of them works.
+fn commit(take file: RunFile, lines: Script) {
+  var target = Editor.new(file.movie(), allowance: 0), position = script.Position {}
+  while lines.next(edit position) is some(line) {
+    _ = commands.perform(edit target, commands.parse(target, line)) catch e {
+      fail Failure { exit_code: 1, message: "{line.trim()}: {e.reason}" }
+    }
+  }
 
   // An edit that changed nothing is saved too, since an earlier try may not have reached the disk.
   if target.changes > 0 { save(edit file, target, :refuse) }
-  checked
-}
-
-fn run_line(edit checked: Script, edit target: Editor, line: Str) {
-  checked.add(edit target, line) catch e {
-    fail Failure { exit_code: 1, message: "{line.trim()}: {e.reason}" }
-  }
 }
 
 fn save(edit file: RunFile, target: Editor, on_conflict: storage.OnConflict) {
@@ -139,12 +134,14 @@ fn run_screen(edit file: RunFile, allowance: Size) {
 
 fn run(options: Options) {
   allowance = options.memory?.bytes else default_allowance
+  text = if options.script is some(source) { read_script(source) } else { "" }
+  var file = open(options.file)
   if options.commands.is_empty() and options.script is none {
-    var file = open(options.file)
     run_screen(edit file, allowance)
   } else {
-    // It prints last, so that `| head` can't cut off the save.
-    playback.print(run_commands(options), allowance)
+    // It prints after the save, so that `| head` can't cut that off.
+    lines = Script { arguments: options.commands, text }
+    playback.print(lines, file.movie(), allowance, () => commit(file, lines))
   }
 }
 

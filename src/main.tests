@@ -47,6 +47,18 @@ test "if one command is refused, none is saved" with scenarios {
   })
 }
 
+test "a script that's long enough for several cores prints nothing unless it's saved"
+    with scenarios {
+  with_tool(() => {
+    script = "show\n".repeat(1500) + "drop other\n"
+    expect run_command("run -s -", input: script + "show 31\n")
+      == failed(1, "show 31: frame 31 is past the end, which is 30")
+    expect read_file("run") == two_branches
+    unsaved = run_command("no-folder/run 'branch other' 'switch main' -s -", input: script)
+    expect unsaved.exit_code == 3 and unsaved.stdout == ""
+  })
+}
+
 test "a file that isn't a run is left alone" with scenarios {
   with_tool(() => {
     write_file("notes", "milk\n")

@@ -41,47 +41,68 @@ fn Pool.borrow(edit self, branch: Name) -> Editor {
 
 fn Pool.give_back(edit self, take used: Editor) { @idle.push(used) }
 
-pub fn print(checked: Script, allowance: Size, sizes: job.Sizes = job.Sizes {}) {
-  if checked.reports_snapshots { return print_in_order(checked, allowance) }
-
-  var cutter = Cutter.new(checked, sizes)
-  first = cutter.next(checked) else return
-  if cutter.is_done(checked) {
-    var target = Editor.new(first.movie, min(allowance, max_share), slot_size)
-    return write(first.play(checked, edit target))
+// `commit` runs alongside the first jobs, and nothing is printed unless it succeeds. It has to fail
+// if any command is refused.
+pub fn print<E: Copy>(
+  lines: Script,
+  start: Movie,
+  allowance: Size,
+  sizes: job.Sizes = job.Sizes {},
+  commit: concurrent fn() fails E,
+) {
+  if lines.has_command("snapshots") {
+    commit()
+    return print_in_order(lines, start, allowance)
   }
 
-  editors = (allowance / min_share).clamp(1, max_cores + checked.start.branches.size)
+  var cutter = Cutter.new(start, sizes)
+  first = cutter.next(lines) else return commit()
+  if cutter.is_done(lines) {
+    commit()
+    var target = Editor.new(start, min(allowance, max_share), slot_size)
+    return write(first.play(edit target))
+  }
+
+  editors = (allowance / min_share).clamp(1, max_cores + start.branches.size)
   cores.at_most(min(editors, max_cores))
   with Editors = Pool.new(allowance, editors) {
     _ = cores.fold_stream(
-      Jobs { first, cutter },
-      (edit jobs) => jobs.first.take() else jobs.cutter.next(checked),
+      Tasks { ready: [:play(first), :commit], cutter },
+      (edit tasks) => tasks.next(lines),
       :in_order,
       (),
-      (take next) => play(next, checked),
+      (take task) => match task {
+        :play(next) => play(next)
+        :commit => {
+          commit()
+          Printout.new()
+        }
+      },
       (edit _, take out) => write(out),
     )
   }
 }
 
-type Jobs { first: Job?, cutter: Cutter }
+type Task = commit | play(Job)
+type Tasks { ready: List<Task>, cutter: Cutter }
 
-fn play(next: Job, checked: Script) -> Printout {
+fn Tasks.next(edit self, lines: Script) -> Task? {
+  @ready.pop() else Task.play(try @cutter.next(lines))
+}
+
+fn play(next: Job) -> Printout {
   var target = Editors.borrow(next.movie.current)
-  out = next.play(checked, edit target)
+  out = next.play(edit target)
   Editors.give_back(target)
   out
 }
 
 // The `snapshots` command tells of one editor, which takes those that the full-screen one would.
-fn print_in_order(checked: Script, allowance: Size) {
-  var target = Editor.new(checked.start, allowance), position = 0
-  while checked.next(edit position) is some(action) {
-    view = script.repeat(edit target, action)
-    var out = Printout.new()
-    commands.add_view(edit out, edit target, view)
-    write(out)
+fn print_in_order(lines: Script, start: Movie, allowance: Size) {
+  var target = Editor.new(start, allowance), position = script.Position {}
+  while lines.next(edit position) is some(line) {
+    text = commands.run(edit target, line) catch _ { panic("it worked when it was committed") }
+    Stdout.write(text)
   }
 }
 

@@ -31,24 +31,23 @@ fn any_line(target: Editor, edit rng: random.Rng) -> Text {
 
 // Returns a script, and what one editor prints for it with no snapshots.
 fn any_script(length: Size, edit rng: random.Rng) -> (Script, Text) {
-  var checked = Script.new(Movie.new()), expected = ""
-  var plain = Editor.new(Movie.new(), 0), dry = Editor.new(Movie.new(), 0)
+  var plain = Editor.new(Movie.new(), 0), text = "", expected = ""
   for _ in 0..length {
     line = any_line(plain, edit rng)
     expected += commands.run(edit plain, line) catch _ { continue }
-    checked.add(edit dry, line)
+    text.add("{line}\n")
   }
 
-  (checked, expected)
+  (Script { arguments: [], text }, expected)
 }
 
 test "however a script is cut and shared out, it prints what one editor would" (seed: u64)
     with Stdout = FakeStdout.new() {
   set_time_limit(120s)
   var rng = random.new(seed)
-  (checked, expected) = any_script(60, edit rng)
+  (lines, expected) = any_script(60, edit rng)
   sizes = job.Sizes { frames: rng.below(300), bytes: rng.below(2000) }
-  print(checked, [0, 3000, 8 << 10, 1 << 20][rng.below(4)], sizes)
+  print(lines, Movie.new(), [0, 3000, 8 << 10, 1 << 20][rng.below(4)], sizes, () => {})
   expect Stdout.out == expected.bytes
 }
 

@@ -1,34 +1,30 @@
-// Commands that are all known to work. A script prints nothing unless it's saved, so it's first run
-// without playing a frame. Then it's run again, and what it prints needn't be held in memory.
-import bytes
-import ./action { Action, View }
-import ./commands
-import ./editor { Editor }
-import ./movie { Movie }
+// The commands that were given as arguments, and then those on the lines of a file.
 
-pub type Script {
-  pub readonly start: Movie,
-  actions: List<u8> = [],  // They're encoded, which takes a few bytes each.
-  pub readonly reports_snapshots: Bool = false,
+pub data Script { arguments: List<Text>, text: Text }
+
+// How far a script has been read.
+pub data Position { argument: Size = 0, offset: Size = 0 }
+
+pub fn Script.ends_at(self, position: Position) -> Bool {
+  position.argument == @arguments.size and position.offset >= @text.size
 }
 
-pub fn Script.new(take start: Movie) -> Script { Script { start } }
+pub fn Script.next(self, edit position: Position) -> Str? {
+  from self
 
-// `target` has had the commands before this one, and is given this one too.
-pub fn Script.add(edit self, edit target: Editor, line: Str) {
-  (done, view) = commands.apply(edit target, line)
-  if view is :snapshots { @reports_snapshots = true }
-  bytes.encode_to(done, edit @actions)
-}
-
-pub fn Script.ends_at(self, position: Int) -> Bool { position == @actions.size }
-
-// Reads the action at a position, and moves that on. The first is at 0.
-pub fn Script.next(self, edit position: Int) -> Action? {
   if @ends_at(position) { return none }
-  bytes.try_decode_at<Action>(@actions, edit position) else panic("an action starts here")
+  if @arguments.get(position.argument) is some(argument) {
+    position.argument += 1
+    return argument[..]
+  }
+
+  start = position.offset
+  line = @text[start..].cut('\n').0
+  position.offset += line.size + 1
+  if start == 0 { line.trim_prefix("\u{feff}") } else { line }
 }
 
-pub fn repeat(edit target: Editor, done: Action) -> View {
-  action.perform(edit target, done) catch _ { panic("it worked the first time") }
+pub fn Script.has_command(self, name: Str) -> Bool {
+  @arguments.any(line => line.trim() == name)
+    or (@text.contains(name) and @text.lines().any(line => line.trim() == name))
 }
