@@ -62,11 +62,18 @@ pub fn add_view(edit out: Printout, edit target: Editor, view: View) {
 
 // A blank line or a # comment does nothing.
 pub fn parse(target: Editor, line: Str) -> Action {
-  words = line.words().list()
-  if words.is_empty() or words[0].starts_with("#") { return :look(:nothing) }
+  // No command has five words, so any more make no difference.
+  var words: [Str; 5] = [""; 5], word_count = 0
+  for word in line.words() {
+    words[word_count] = word
+    word_count += 1
+    if word_count == words.size { break }
+  }
+
+  if word_count == 0 or words[0].starts_with("#") { return :look(:nothing) }
   command = Command.from_name(words[0]) else refuse("there's no command {words[0]}: try help")
   (cursor, end) = (target.cursor, target.last_frame())
-  match (command, words[1..]) {
+  match (command, words[1..word_count]) {
     (:show, []) => :show(cursor)
     (:show, [word]) => :show(frame(target, word, 0, end))
     (:goto, [word]) => :goto(frame(target, word, 0, end))

@@ -8,12 +8,13 @@ import ./timeline { Timeline }
 pub type Editor {
   pub readonly movie: Movie,
   pub readonly timeline: Timeline,
+  length: Size,  // The current branch's, which saves looking that up.
   pub readonly cursor: Size = 0,
   pub readonly changes: Int = 0,  // How many times the movie has been edited.
   // For each branch, the splices that undo its edits, with the latest last.
   undos: Map<Name, List<Splice>> = Map(),
 }
-  claim @cursor <= @movie.inputs().size
+  claim @cursor <= @length and @length == @movie.inputs().size
   tested claim @timeline.fits(@movie.inputs().list())  // No snapshot is ever stale.
   claim every method {
     @timeline.chain.allowance() == (old self).timeline.chain.allowance()
@@ -23,10 +24,14 @@ pub fn Editor.new(take opened: Movie, allowance: Size, slot_size: Size = 1) -> E
   require slot_size > 0
   claim result.timeline.chain.allowance() == allowance
 
-  Editor { movie: opened, timeline: Timeline.new(allowance, slot_size) }
+  Editor {
+    length: opened.inputs().size,
+    movie: opened,
+    timeline: Timeline.new(allowance, slot_size),
+  }
 }
 
-pub fn Editor.last_frame(self) -> Size { @movie.inputs().size }
+pub fn Editor.last_frame(self) -> Size { @length }
 
 pub fn Editor.move_to(edit self, frame: Size) {
   require frame <= @last_frame()
@@ -101,7 +106,8 @@ fn Editor.splice(edit self, splice: Splice) -> Splice {
 
   @timeline.follow_splice(@movie.inputs(), splice)
   undo = @movie.apply(splice)
-  @cursor = min(splice.start + max(splice.inputs.size, 1), @movie.inputs().size)
+  @length += splice.inputs.size - splice.count
+  @cursor = min(splice.start + max(splice.inputs.size, 1), @length)
   @changes += 1
   undo
 }
@@ -122,14 +128,16 @@ pub fn Editor.switch(edit self, name: Name) {
   before = copy @movie.inputs()
   @movie.switch(name)
   @timeline.follow_edit(before, @movie.inputs())
-  @cursor = min(@cursor, @movie.inputs().size)
+  @length = @movie.inputs().size
+  @cursor = min(@cursor, @length)
   @changes += 1
 }
 
 // Carries on with a movie that was merged with someone else's. The old undos may not fit it.
 pub fn Editor.adopt(edit self, take merged: Movie) {
   @timeline.follow_edit(@movie.inputs(), merged.inputs())
-  @cursor = min(@cursor, merged.inputs().size)
+  @length = merged.inputs().size
+  @cursor = min(@cursor, @length)
   @movie = merged
   @undos.clear()
 }

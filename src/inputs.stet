@@ -7,7 +7,7 @@ import ./buttons { Buttons }
 type Run = u16
 
 const max_run = 1024
-const runs_per_block = 128
+const runs_per_block = 512
 
 fn held_in(run: Run) -> Buttons { Buttons(run & 63) }
 fn length(run: Run) -> Size { Int(run >> 6) + 1 }
@@ -59,21 +59,26 @@ pub fn Inputs.of(frames: [Buttons]) -> Inputs {
 }
 
 // Which run has the input at this index, and how many of its frames come before that.
-fn Inputs.locate(self, index: Size) -> (Size, Size) {
+simd fn Inputs.locate(self, index: Size) -> (Size, Size) {
   require index < @size
 
   block = @starts.partition_point(start => start <= index) - 1
   runs = @runs.value[..]
   var at = block * runs_per_block, left = index - @starts[block]
-  while at + 16 <= runs.size {
-    var skipped: u16 = 16
-    for offset in 0..16 { skipped += runs[at + offset] >> 6 }
-    if skipped > left { break }
-    (at, left) = (at + 16, left - skipped)
-  }
-
+  skip_runs<64>(runs, edit at, edit left)
+  skip_runs<8>(runs, edit at, edit left)
   while length(runs[at]) <= left { (at, left) = (at + 1, left - length(runs[at])) }
   (at, left)
+}
+
+// Passes `count` runs at a time, for as long as they fit in the frames that are left.
+inline fn skip_runs<count>(runs: [Run], edit at: Int, edit left: Int) {
+  while runs.slice(at, at + count) is some(next) {
+    var extra: u16 = 0
+    for offset in 0..count { extra += next[offset] >> 6 }
+    if Int(extra) + count > left { return }
+    (at, left) = (at + count, left - extra - count)
+  }
 }
 
 pub fn Inputs.at(self, index: Size) -> Buttons {
@@ -108,6 +113,7 @@ pub fn Inputs.unpack(self, start: Size, count: Size, edit out: [Buttons]) {
 pub fn Inputs.between(self, start: Size, end: Size) -> List<Buttons> {
   require start <= end <= @size
 
+  if start == end { return [] }
   var frames = List.filled(end - start + slack, Buttons(0))
   @unpack(start, end - start, edit frames)
   frames.truncate(end - start)
@@ -135,6 +141,11 @@ pub fn Inputs.matching(self, start: Size, other: Inputs, other_start: Size) -> S
   var (at, skipped) = @locate(start)
   var (other_at, other_skipped) = other.locate(other_start)
   var count = 0
+  if skipped == 0 and other_skipped == 0 {
+    same = ours[at..].common_prefix(theirs[other_at..])
+    (count, at, other_at) = (total_length(same), at + same.size, other_at + same.size)
+  }
+
   while at < ours.size
       and other_at < theirs.size
       and held_in(ours[at]) == held_in(theirs[other_at]) {

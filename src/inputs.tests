@@ -13,13 +13,13 @@ fn any_frames(edit rng: random.Rng, stretches: Size) -> List<Buttons> {
 
 test "after any edits, inputs agree with a plain list" (seed: u64) {
   set_time_limit(120s)
-  var rng = random.new(seed), model = any_frames(edit rng, rng.below(700))
+  var rng = random.new(seed), model = any_frames(edit rng, rng.below(5 * runs_per_block))
   var packed = Inputs.of(model)
   for _ in 0..8 {
     (before, model_before) = (copy packed, copy model)
     start = rng.below(model.size + 1)
-    end = min(start + rng.below([3, 8, 5000][rng.below(3)]), model.size)
-    added = any_frames(edit rng, rng.below([2, 4, 400][rng.below(3)]))
+    end = min(start + rng.below([3, 8, 5000, 50_000][rng.below(4)]), model.size)
+    added = any_frames(edit rng, rng.below([2, 4, 3 * runs_per_block][rng.below(3)]))
     packed.replace_range(start, end, added)
     model.replace_range(start, end, added)
     expect packed.list() == model and packed == Inputs.of(model)

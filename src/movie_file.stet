@@ -8,6 +8,7 @@
 //
 // Each branch lists its buttons, after the number of frames for which they're held. The last line
 // is required, so a file that has lost its end is noticed.
+import masks
 import ./buttons { Buttons }
 import ./inputs { Builder }
 import ./machine { max_frames }
@@ -52,8 +53,8 @@ fn bad_ending(text: [u8]) -> Damaged {
 }
 
 // Reads the lines that are between the first and the last.
-fn read_branches(lines: [u8]) -> Branches {
-  var branches = Branches(), rest = lines, line_number = 2
+simd fn read_branches(lines: [u8]) -> Branches {
+  var branches = Branches(), rest = lines, line_number = 2, seen = SeenLines {}
   while not rest.is_empty() {
     (line, after) = cut_line(rest)
     rest = after
@@ -62,7 +63,7 @@ fn read_branches(lines: [u8]) -> Branches {
     line_number += 1
 
     var frames = Builder.new()
-    while span(rest) is some((count, held, size)) {
+    while seen.span(rest) is some((count, held, size)) {
       if count > max_frames - frames.size { fail Damaged { line_number, problem: :too_long } }
       frames.add(count, held)
       rest = rest[size..]
@@ -85,9 +86,29 @@ fn name_after(keyword: Str, line: [u8]) -> Name? {
   Name.of(try (try line.strip_prefix(keyword)).utf8())
 }
 
+// A run has the same few short lines over and over, so their meanings are kept in a hash table.
+type SeenLines { slots: [SeenLine; 1024] = [SeenLine {}; 1024] }
+type SeenLine { bytes: u64 = 0, count: u32 = 0, held: Buttons = 0 }
+
+// The same as the function `span`.
+inline fn SeenLines.span(edit self, text: [u8]) -> (Size, Buttons, Size)? {
+  if text.size < 16 { return span(text) }
+  size = masks.bitmask_x16(at => text[at] == '\n').trailing_zeros() + 1
+  if size > 8 { return span(text) }
+
+  bytes = text.load_le64(0) & (u64.max_value() >> (64 - 8 * size))
+  edit slot = @slots[Int((bytes *% 0x9e37_79b9_7f4a_7c15) >> 54)]
+  if slot.bytes != bytes {
+    (count, held, _) = try span(text)
+    slot = SeenLine { bytes, count: u32(count), held }
+  }
+
+  (slot.count, slot.held, size)
+}
+
 // If the first line is a count and some buttons, returns those and the line's size. The text has to
 // end with a newline.
-inline fn span(text: [u8]) -> (Size, Buttons, Size)? {
+fn span(text: [u8]) -> (Size, Buttons, Size)? {
   if text.is_empty() { return none }
   var space = 0
   while text[space].is_digit() { space += 1 }

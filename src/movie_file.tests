@@ -30,14 +30,15 @@ fn damage(text: Str) -> (Int, Problem)? {
 }
 
 test damage {
-  "runedit 2\nbranch a\ncurrent a"                    => (1, :not_a_run)
-  "runedit 1\n3 R\nbranch a\ncurrent a"               => (2, :bad_line)
-  "runedit 1\nbranch a\n3 X\ncurrent a"               => (3, :bad_line)
-  "runedit 1\nbranch a\n-3 R\ncurrent a"              => (3, :bad_line)
-  "runedit 1\nbranch a\nbranch a\ncurrent a"          => (3, :repeated_branch)
-  "runedit 1\nbranch a\n1 -\n4294967295 R\ncurrent a" => (4, :too_long)
-  "runedit 1\nbranch a\n2147483647 R\nc"              => (4, :bad_ending)
-  "runedit 1\nbranch a\ncurrent b"                    => (3, :bad_ending)
+  "runedit 2\nbranch a\ncurrent a"                                 => (1, :not_a_run)
+  "runedit 1\n3 R\nbranch a\ncurrent a"                            => (2, :bad_line)
+  "runedit 1\nbranch a\n3 X\ncurrent a"                            => (3, :bad_line)
+  "runedit 1\nbranch a\n3 R\n\x003 R\n10 R\n10 R\n10 R\ncurrent a" => (4, :bad_line)
+  "runedit 1\nbranch a\n-3 R\ncurrent a"                           => (3, :bad_line)
+  "runedit 1\nbranch a\nbranch a\ncurrent a"                       => (3, :repeated_branch)
+  "runedit 1\nbranch a\n1 -\n4294967295 R\ncurrent a"              => (4, :too_long)
+  "runedit 1\nbranch a\n2147483647 R\nc"                           => (4, :bad_ending)
+  "runedit 1\nbranch a\ncurrent b"                                 => (3, :bad_ending)
 }
 
 // The format as it's described, a line at a time.
