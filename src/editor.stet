@@ -68,9 +68,7 @@ pub fn Editor.find_lag(edit self, first: Size, last: Size, on_lag: fn(Size, Size
   require first <= last <= @last_frame()
   claim identical(@movie, old @movie)
 
-  var console = @timeline.machine_at(@movie.inputs(), first, @cursor)
-  if console.ignored_input() { on_lag(first, first) }
-  @timeline.play_to(edit console, @movie.inputs(), last, @cursor, on_lag)
+  _ = @timeline.play_through(@movie.inputs(), first, last, @cursor, on_lag)
 }
 
 pub fn Editor.snapshot_frames(edit self) -> List<Size> { @timeline.snapshot_frames() }

@@ -73,8 +73,9 @@ fn Cutter.follow(edit self, take next: Action) -> Action {
   next
 }
 
+// Away from a switch, a cut wastes work. It's made to keep a job small, or if the waste is small.
 fn Cutter.should_cut(self) -> Bool {
-  @frames > if @bytes > @sizes.bytes { @reach } else { 4 * max(@reach, @sizes.frames) }
+  @frames > if @bytes > @sizes.bytes { @reach } else { max(4 * @reach, 20 * @sizes.frames) }
 }
 
 fn Cutter.estimate_splice(edit self, splice: Splice) {

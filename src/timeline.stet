@@ -69,36 +69,43 @@ pub fn Timeline.machine_at(edit self, inputs: Inputs, frame: Size, cursor: Size)
   require frame <= inputs.size
   tested claim result.frame() == frame and is_fresh(result, inputs.list())
 
-  @chain.seek(frame)
-  var console = copy @chain.current
-  @play_to(edit console, inputs, frame, cursor, (_, _) => {})
-  console
+  @play_through(inputs, frame, frame, cursor, (_, _) => {})
 }
 
-// Plays on with a console that came from `machine_at`, and takes the snapshots that are due. Calls
-// `on_lag` with the first and the last of some frames that ignored input, until it has had them
-// all.
-pub fn Timeline.play_to(
+// Returns the console at the frame `last`, and takes the snapshots that are due on the way. It
+// passes `on_lag` each range of frames that ignored input, from `first` on. Two of those may touch.
+pub fn Timeline.play_through(
   edit self,
-  edit console: Machine,
   inputs: Inputs,
-  frame: Size,
+  first: Size,
+  last: Size,
   cursor: Size,
   on_lag: fn(Size, Size),
-) {
-  require console.frame() <= frame <= inputs.size
+) -> Machine {
+  require first <= last <= inputs.size
 
-  while console.frame() < frame {
-    (slot, whole_slots) = (console.frame() / @slot_size, (frame + 1) / @slot_size)
-    due = next_deserving(slot, whole_slots, cursor / @slot_size, @full_density())
-      else return @replay(edit console, inputs, frame, frame, on_lag)
-    @replay(edit console, inputs, due * @slot_size, (due + 1) * @slot_size - 1, on_lag)
-    if not @chain.add(console) {
+  @chain.seek(first)
+  var console = copy @chain.current
+  if console.frame() == first and console.ignored_input() { on_lag(first, first) }
+  while console.frame() < last {
+    due = next_deserving(@slot(console.frame()), @slot(last) + 1, @slot(cursor), @full_density())
+    wanted = if due is some(slot) { slot * @slot_size } else { last }
+    slot_end = wanted + @slot_size - 1
+    @replay(edit console, inputs, wanted, min(slot_end, last), (start, end) => {
+      if end >= first { on_lag(max(start, first), end) }
+    })
+
+    is_settled = console.frame() == slot_end or replay.is_between_turns(console)
+    if due is not none and is_settled and not @chain.add(console) {
       @thin(cursor)
       _ = @chain.add(console)  // An allowance can be too small for even one snapshot.
     }
   }
+
+  console
 }
+
+fn Timeline.slot(self, frame: Size) -> Size { frame / @slot_size }
 
 // Plays to the frame `wanted`, and on to the end of its turn if that's no later than `limit`.
 fn Timeline.replay(

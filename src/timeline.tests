@@ -51,7 +51,7 @@ test "with wide slots, snapshots still thin out, and each is at the end of a tur
   var timeline = Timeline.new(16 << 10, slot_size: 64)
   _ = timeline.machine_at(inputs, 20_000, 20_000)
   frames = timeline.snapshot_frames()
-  expect frames.last_items(15).map(frame => frame / 64) == List.filled_by(15, index => 297 + index)
+  expect frames.last_items(15).map(frame => frame / 64) == List.filled_by(15, index => 298 + index)
   expect frames.count(frame => frame < 10_000) <= 9
   for frame in frames {
     expect replay.is_between_turns(timeline.machine_at(inputs, frame, 20_000))
