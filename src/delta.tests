@@ -40,3 +40,21 @@ test "every pattern of differing bytes in a group comes back" {
 
   expect applied(between(state_of(0, []), changed), state_of(0, [])) == changed
 }
+
+// The format as it's described, a byte at a time.
+fn plain_between(a: Memory, b: Memory) -> List<u8> {
+  var bytes = List<u8>()
+  for group in 0..groups {
+    flips = List.filled_by(8, index => a[8 * group + index] ^ b[8 * group + index])
+    var mask: u8 = 0
+    for index, byte in flips { mask |= u8(Int(byte != 0)) << index }
+    if mask != 0 { bytes += [u8(group), mask] + flips.filter(byte => byte != 0) }
+  }
+
+  bytes
+}
+
+test "a delta has the bytes that it would if it were made one at a time" (writes: Writes) {
+  (a, b) = (state_of(0, []), state_of(each(0, 1), writes))
+  expect between(a, b).bytes() == plain_between(a, b)
+}

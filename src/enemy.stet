@@ -6,7 +6,6 @@ import ./level
 import ./memory { Memory }
 
 pub const size = 6
-pub const pace = 4
 
 // How far from the camera's left edge an enemy is still moved.
 pub const range_behind = 64

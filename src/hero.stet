@@ -122,6 +122,14 @@ const next_speeds_x: [StoredSpeedX; 64 * 32] = arrays.filled_by(index => {
   StoredSpeedX(speed + (goals[index / 32] - speed).sign())
 })
 
+type StoredSpeedY = i8 where -22 <= it <= 28
+
+const next_speeds_y: [StoredSpeedY; 4 * 64] = arrays.filled_by(index => {
+  held = index / 64 * down
+  speed = index % 64 - 22 + 2 + (held & down) / 2
+  StoredSpeedY(min(speed - Int(held >= button_a and speed < 1), 28))
+})
+
 // The rows that a hero at each height can hit a wall in.
 const body_rows: [u32; 2048] =
   arrays.filled_by(index => level.row_bit(index - 1024 - 1) | level.row_bit(index - 1024 - 56))
@@ -148,8 +156,7 @@ pub inline fn Hero.glided(self, held: Buttons, land: Terrain, on_jump: fn()) -> 
     }
   }
 
-  speed_y += 2 + Int(held & down) / 2
-  speed_y = if speed_y < 1 { speed_y - Int(held & button_a) / button_a } else { min(speed_y, 28) }
+  speed_y = next_speeds_y[Int(held & (down | button_a)) * 8 + 22 + speed_y]
   y = @y + speed_y
   if speed_y < 0 {
     if level.has_row(solids, y - 56) {

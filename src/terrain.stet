@@ -20,9 +20,9 @@ pub data Patrol { left: i16, right: i16 }
 
 pub inline fn Patrol.step(self, walker: Enemy) -> Enemy {
   var speed = walker.speed
-  if walker.x == @left or walker.x == @right {
+  if not @left <= Int(walker.x) + speed <= @right {
     hint.cold_path()
-    speed = if walker.x == @left { enemy.pace } else { -enemy.pace }
+    speed = -speed
   }
 
   Enemy { ..walker, x: walker.x + speed, speed }
