@@ -9,13 +9,19 @@ import ./script { Script }
 
 // It has no undos, since their edits may be in earlier jobs. Each is given as the splice that it
 // makes.
-pub type Job { pub readonly movie: Movie, cursor: Size, actions: List<Action> = [] }
+pub type Job {
+  pub readonly movie: Movie,
+  cursor: Size,
+  actions: List<Action> = [],
+  text_size: Size = 0,
+}
 
 // `target` can be any editor. It's quickest if that has snapshots of much the same inputs.
 pub fn Job.play(self, edit target: Editor) -> Printout {
   target.adopt(@movie)
   target.move_to(@cursor)
   var out = Printout.new()
+  out.text.reserve(@text_size)
   for next in @actions {
     view = action.perform(edit target, next) catch _ { panic("it worked when the job was cut") }
     commands.add_view(edit out, edit target, view)
@@ -25,7 +31,7 @@ pub fn Job.play(self, edit target: Editor) -> Printout {
 }
 
 // How much is worth a job of its own.
-pub data Sizes { frames: Int = 50_000, bytes: Int = 512 << 10 }
+pub data Sizes { frames: Int = 50_000, bytes: Int = 256 << 10 }
 
 pub type Cutter {
   sizes: Sizes,
@@ -56,6 +62,7 @@ pub fn Cutter.next(edit self, lines: Script) -> Job? {
     job.actions.push(next)
   }
 
+  job.text_size = @bytes
   job
 }
 
@@ -82,13 +89,13 @@ fn Cutter.estimate_splice(edit self, splice: Splice) {
   size = splice.count + splice.inputs.size
   @reach = min(@reach, splice.start)
   @frames += 20 + size / 20
-  @bytes += 60 + size
+  @bytes += size
 }
 
 fn Cutter.estimate_view(edit self, view: View) {
   (first, last, bytes) = match view {
     :visit(frame) => (frame, frame, 0)
-    :frame(frame) => (frame, frame, 450)
+    :frame(frame) => (frame, frame, 190)
     :listing(from, to) => (from, to, 18 * (to - from + 1))
     :lag(from, to) => (from, to, 30 + (to - from) / 16)
     :no_frames | :branches | :snapshots | :help => (Size(0), Size(0), 200)

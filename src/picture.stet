@@ -78,14 +78,23 @@ pub type Picture { pixels: [Ink; padded_width * height], sky: Color }
 const scene_columns = width / tile_size + 1
 
 // It's at least partly on the screen.
-type Sprite { left: SpriteLeft = 0, top: SpriteTop = 0, pattern: u8 = 0, is_mirrored: Bool = false }
-type SpriteLeft = i8 where -tile_size < it < width
-type SpriteTop = i8 where -tile_size < it < height
-type Shift = u8 where it < tile_size
+pub data Sprite {
+  left: SpriteLeft = 0,
+  top: SpriteTop = 0,
+  pattern: u8 = 0,
+  is_mirrored: Bool = false,
+}
+
+pub type SpriteLeft = i8 where -tile_size < it < width
+pub type SpriteTop = i8 where -tile_size < it < height
+pub type Shift = u8 where it < tile_size
+
+// The part of the map that can be seen.
+pub type Tiles = [u8; scene_columns * memory.map_rows]
 
 // The part of the console's state that can be seen.
-pub type Scene {
-  tiles: [u8; scene_columns * memory.map_rows] = [0; scene_columns * memory.map_rows],
+pub data Scene {
+  tiles: Tiles = [0; scene_columns * memory.map_rows],
   shift: Shift,  // How much of the first column is off the screen.
   sky: Color,
   sprites: [Sprite; memory.max_sprites] = [Sprite {}; memory.max_sprites],

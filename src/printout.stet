@@ -1,10 +1,21 @@
-// Output that's waiting to be printed. Its pictures aren't drawn until then, since they take six
+// Output that's waiting to be printed. Its pictures aren't drawn until then, since they take many
 // times the room as text.
 import ./picture { Scene }
 
 pub type Printout {
   pub text: Text = "",
-  scenes: List<(Size, Scene)> = [],  // Each comes after so many bytes of the text.
+  pictures: List<Placed> = [],
+  tiles: List<picture.Tiles> = [],  // Pictures that come together often have the same ones.
+  sprites: List<picture.Sprite> = [],
+}
+
+// A picture that comes after `position` bytes of the text, without its tiles and sprites.
+type Placed {
+  position: Size,
+  has_new_tiles: Bool,
+  shift: picture.Shift,
+  sky: picture.Color,
+  sprite_count: u8,
 }
 
 const border: Text = "+{"-".repeat(picture.width)}+\n"
@@ -12,12 +23,19 @@ const piece_size = 60 << 10
 
 pub fn Printout.new() -> Printout { Printout {} }
 
-pub fn Printout.add_picture(edit self, scene: Scene) { @scenes.push((@text.size, scene)) }
+pub fn Printout.add_picture(edit self, scene: Scene) {
+  has_new_tiles = @tiles.last() != scene.tiles
+  if has_new_tiles { @tiles.push(scene.tiles) }
+  @sprites.extend(scene.sprites[..scene.sprite_count])
+  Scene { shift, sky, sprite_count, .. } = scene
+  @pictures.push(Placed { position: @text.size, has_new_tiles, shift, sky, sprite_count })
+}
 
 // Passes on all of it, in pieces that are small enough to stay in the cache.
 pub fn Printout.write(self, add: fn(Str)) {
-  var piece = "", written = 0
-  for (position, scene) in @scenes {
+  var piece = "", written = 0, tiles_used = 0, sprites = @sprites[..]
+  for placed in @pictures {
+    Placed { position, has_new_tiles, shift, sky, sprite_count } = placed
     before = @text[written..position]
     if piece.size + before.size < piece_size {
       piece.add(before)
@@ -27,6 +45,10 @@ pub fn Printout.write(self, add: fn(Str)) {
       if before.size < piece_size { piece.add(before) } else { add(before) }
     }
 
+    tiles_used += Int(has_new_tiles)
+    var scene = Scene { tiles: @tiles[tiles_used - 1], shift, sky, sprite_count }
+    scene.sprites[..sprite_count].copy_from(sprites[..sprite_count])
+    sprites = sprites[sprite_count..]
     draw(edit piece, scene)
     written = position
   }
