@@ -1,6 +1,7 @@
 // A movie that's open for editing. Every change of inputs goes through here, which keeps the
 // snapshots in step with the current branch.
 import ./buttons { Buttons }
+import ./history { History }
 import ./machine { Machine, fresh }
 import ./movie { Movie, Name, Splice }
 import ./timeline { Timeline }
@@ -11,8 +12,7 @@ pub type Editor {
   length: Size,  // The current branch's, which saves looking that up.
   pub readonly cursor: Size = 0,
   pub readonly changes: Int = 0,  // How many times the movie has been edited.
-  // For each branch, the splices that undo its edits, with the latest last.
-  undos: Map<Name, List<Splice>> = Map(),
+  undos: Map<Name, History> = Map(),
 }
   claim @cursor <= @length and @length == @movie.inputs().size
   tested claim @timeline.fits(@movie.inputs().list())  // No snapshot is ever stale.
@@ -83,7 +83,7 @@ pub fn Editor.apply(edit self, splice: Splice) {
   tested claim if succeeds { discards_only_affected(old self, self) }
 
   undo = @splice(splice)
-  @undos.get_or_insert(@movie.current, []).push(undo)
+  @undos.get_or_insert(@movie.current, History.new()).push(undo)
 }
 
 // Takes back the current branch's latest edit. Returns false if there's none.
@@ -91,13 +91,13 @@ pub fn Editor.undo(edit self) -> Bool {
   claim movie.keeps_others(old @movie, @movie, old @movie.current)
   tested claim if succeeds { discards_only_affected(old self, self) }
 
-  latest = @undos.get_or_insert(@movie.current, []).pop() else return false
+  latest = @undos.get_or_insert(@movie.current, History.new()).pop() else return false
   _ = @splice(latest)
   true
 }
 
 // The splice that `undo` would make.
-pub fn Editor.latest_undo(self) -> read Splice? { (try @undos.get(@movie.current)).last() }
+pub fn Editor.latest_undo(self) -> Splice? { (try @undos.get(@movie.current)).latest() }
 
 fn Editor.splice(edit self, splice: Splice) -> Splice {
   tested claim if succeeds { discards_only_affected(old self, self) }

@@ -37,13 +37,17 @@ pub inline fn Builder.add(edit self, count: Size, held: Buttons) {
   }
 }
 
-pub fn Builder.finish(take self) -> Inputs {
+// Leaves the builder empty, to be used again.
+pub fn Builder.finish(edit self) -> Inputs {
   var starts: List<Size> = [0]
   for block in 0..@runs.size / runs_per_block {
     starts.push(starts[block] + total_length(@runs.chunk(block, runs_per_block)))
   }
 
-  Inputs { size: @size, starts, runs: Frozen.of(take @runs) }
+  finished = Inputs { size: @size, starts, runs: Frozen.of(copy @runs) }
+  @size = 0
+  @runs.clear()
+  finished
 }
 
 pub type Inputs {
@@ -120,6 +124,7 @@ pub fn Inputs.between(self, start: Size, end: Size) -> List<Buttons> {
   frames
 }
 
+pub fn Inputs.run_count(self) -> Size { @runs.value.size }
 pub fn Inputs.list(self) -> List<Buttons> { @between(0, @size) }
 
 // Passes on each stretch of frames that have the same buttons.
@@ -187,7 +192,15 @@ pub fn Inputs.replace_range(edit self, start: Size, end: Size, frames: [Buttons]
 
   (growth, shift) = (frames.size - (end - start), middle.runs.size - (to - from))
   @size += growth
-  @runs.edit_value((edit list) => list.replace_range(from, to, middle.runs.take()))
+  @runs.edit_value((edit list) => {
+    // A list would double its room, and there can be many copies that grow by only a little.
+    if shift > 0 {
+      list.reserve_exact((list.size + shift).round_up(runs_per_block) - list.size)
+    }
+
+    list.replace_range(from, to, middle.runs.take())
+  })
+
   @move_starts(from, to, shift, growth)
 }
 

@@ -17,17 +17,14 @@ pub type Job {
 }
 
 // `target` can be any editor. It's quickest if that has snapshots of much the same inputs.
-pub fn Job.play(self, edit target: Editor) -> Printout {
+pub fn Job.play(self, edit target: Editor, edit out: Printout) {
   target.adopt(@movie)
   target.move_to(@cursor)
-  var out = Printout.new()
   out.text.reserve(@text_size)
   for next in @actions {
     view = action.perform(edit target, next) catch _ { panic("it worked when the job was cut") }
     commands.add_view(edit out, edit target, view)
   }
-
-  out
 }
 
 // How much is worth a job of its own.

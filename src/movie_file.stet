@@ -15,6 +15,7 @@ import ./machine { max_frames }
 import ./movie { Branches, Movie, Name }
 
 const first_line = "runedit 1"
+const usual_line_size = 6
 
 pub data Damaged { line_number: Int, problem: Problem }
 
@@ -28,6 +29,7 @@ pub table Problem | message: LogLine {
 
 pub fn encode(saved: Movie) -> Text {
   var text = "{first_line}\n"
+  text.reserve(usual_line_size * saved.branches.values().sum(inputs => inputs.run_count()))
   for name, inputs in saved.branches {
     text.add("branch {name}\n")
     inputs.each_stretch((count, held) => text.add("{count} {buttons.name(held)}\n"))
@@ -55,6 +57,7 @@ fn bad_ending(text: [u8]) -> Damaged {
 // Reads the lines that are between the first and the last.
 simd fn read_branches(lines: [u8]) -> Branches {
   var branches = Branches(), rest = lines, line_number = 2, seen = SeenLines {}
+  var frames = Builder.new()
   while not rest.is_empty() {
     (line, after) = cut_line(rest)
     rest = after
@@ -62,7 +65,6 @@ simd fn read_branches(lines: [u8]) -> Branches {
     if branches.has(name) { fail Damaged { line_number, problem: :repeated_branch } }
     line_number += 1
 
-    var frames = Builder.new()
     while seen.span(rest) is some((count, held, size)) {
       if count > max_frames - frames.size { fail Damaged { line_number, problem: :too_long } }
       frames.add(count, held)

@@ -17,9 +17,9 @@ const max_share = 16 << 10
 const max_cores = 8
 
 // The editors that play the jobs, which share the allowance. One that's idle keeps its snapshots.
-type Pool { share: Size, unmade: Size, idle: List<Editor> = [] }
+type Pool { share: Size, unmade: Size, idle: List<Editor> = [], blanks: List<Printout> = [] }
 
-locked port Editors = Pool { borrow, give_back }
+locked port Spares = Pool { borrow, give_back, blank, recycle }
 
 fn Pool.new(allowance: Size, count: Size) -> Pool {
   require count > 0
@@ -41,6 +41,13 @@ fn Pool.borrow(edit self, branch: Name) -> Editor {
 
 fn Pool.give_back(edit self, take used: Editor) { @idle.push(used) }
 
+fn Pool.blank(edit self) -> Printout { @blanks.pop() else Printout.new() }
+
+fn Pool.recycle(edit self, take printed: Printout) {
+  printed.clear()
+  @blanks.push(printed)
+}
+
 // `commit` runs alongside the first jobs, and nothing is printed unless it succeeds. It has to fail
 // if any command is refused.
 pub fn print<E: Copy>(
@@ -60,12 +67,14 @@ pub fn print<E: Copy>(
   if cutter.is_done(lines) {
     commit()
     var target = Editor.new(start, min(allowance, max_share), slot_size)
-    return write(first.play(edit target))
+    var out = Printout.new()
+    first.play(edit target, edit out)
+    return write(out)
   }
 
   editors = (allowance / min_share).clamp(1, max_cores + start.branches.size)
   cores.at_most(min(editors, max_cores))
-  with Editors = Pool.new(allowance, editors) {
+  with Spares = Pool.new(allowance, editors) {
     _ = cores.fold_stream(
       Tasks { ready: [:play(first), :commit], cutter },
       (edit tasks) => tasks.next(lines),
@@ -78,7 +87,10 @@ pub fn print<E: Copy>(
           Printout.new()
         }
       },
-      (edit _, take out) => write(out),
+      (edit _, take out) => {
+        write(out)
+        Spares.recycle(out)
+      },
     )
   }
 }
@@ -91,9 +103,10 @@ fn Tasks.next(edit self, lines: Script) -> Task? {
 }
 
 fn play(next: Job) -> Printout {
-  var target = Editors.borrow(next.movie.current)
-  out = next.play(edit target)
-  Editors.give_back(target)
+  var target = Spares.borrow(next.movie.current)
+  var out = Spares.blank()
+  next.play(edit target, edit out)
+  Spares.give_back(target)
   out
 }
 

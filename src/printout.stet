@@ -19,9 +19,18 @@ type Placed {
 }
 
 const border: Text = "+{"-".repeat(picture.width)}+\n"
+const picture_size = border.size * (picture.height / 2 + 2)
 const piece_size = 60 << 10
 
 pub fn Printout.new() -> Printout { Printout {} }
+
+// Keeps its memory, to be used again.
+pub fn Printout.clear(edit self) {
+  @text.clear()
+  @pictures.clear()
+  @tiles.clear()
+  @sprites.clear()
+}
 
 pub fn Printout.add_picture(edit self, scene: Scene) {
   has_new_tiles = @tiles.last() != scene.tiles
@@ -34,6 +43,7 @@ pub fn Printout.add_picture(edit self, scene: Scene) {
 // Passes on all of it, in pieces that are small enough to stay in the cache.
 pub fn Printout.write(self, add: fn(Str)) {
   var piece = "", written = 0, tiles_used = 0, sprites = @sprites[..]
+  piece.reserve(min(@pictures.size * picture_size, piece_size + picture_size))
   for placed in @pictures {
     Placed { position, has_new_tiles, shift, sky, sprite_count } = placed
     before = @text[written..position]
