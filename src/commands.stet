@@ -111,7 +111,7 @@ pub fn parse(target: Editor, line: Str) -> Action {
 fn change(target: Editor, range: Str, added: Buttons, keep: u8) -> Action {
   (first, last) = frames(target, range)
   var inputs = target.movie.inputs().between(first - 1, last)
-  for edit pressed in inputs { pressed = Buttons((pressed & keep) | added) }
+  for edit pressed in inputs { pressed = (pressed & keep) | added }
   :splice(Splice { start: first - 1, count: inputs.size, inputs })
 }
 

@@ -1,5 +1,6 @@
 // The buttons for every frame of a branch. Players hold buttons for many frames, so they're stored
 // as runs. Equal inputs are always stored alike, and a copy shares its runs until it's edited.
+import masks
 import ./buttons { Buttons }
 
 // The buttons are in the low six bits, and the rest is one less than the number of frames. A longer
@@ -9,6 +10,7 @@ type Run = u16
 const max_run = 1024
 const runs_per_block = 512
 
+fn run_of(count: Size, held: Buttons) -> Run { (Run(count - 1) << 6) | held }
 fn held_in(run: Run) -> Buttons { Buttons(run & 63) }
 fn length(run: Run) -> Size { Int(run >> 6) + 1 }
 
@@ -32,8 +34,36 @@ pub inline fn Builder.add(edit self, count: Size, held: Buttons) {
   }
 
   while left > 0 {
-    @runs.push((Run(min(left, max_run) - 1) << 6) | held)
+    @runs.push(run_of(min(left, max_run), held))
     left -= max_run
+  }
+}
+
+// Finds where the buttons change, 32 frames at a time.
+simd fn Builder.add_frames(edit self, frames: [Buttons]) {
+  var start = 0
+  for first in 0..frames.size - 32 by 32 {
+    block = frames[first..first + 33]
+    var changes = masks.bitmask_x32(at => block[at] != block[at + 1])
+    while changes != 0 {
+      end = first + changes.trailing_zeros() + 1
+      if start > 0 and end - start <= max_run {
+        @runs.push(run_of(end - start, frames[start]))
+        @size += end - start
+      } else {
+        @add(end - start, frames[start])
+      }
+
+      start = end
+      changes &= changes - 1
+    }
+  }
+
+  for end in max(frames.size - 1, 0) / 32 * 32 + 1..=frames.size {
+    if frames.get(end) != frames[start] {
+      @add(end - start, frames[start])
+      start = end
+    }
   }
 }
 
@@ -58,7 +88,7 @@ pub type Inputs {
 
 pub fn Inputs.of(frames: [Buttons]) -> Inputs {
   var builder = Builder.new()
-  for held in frames { builder.add(1, held) }
+  builder.add_frames(frames)
   builder.finish()
 }
 
@@ -95,7 +125,7 @@ pub fn Inputs.at(self, index: Size) -> Buttons {
 pub const slack = 32
 
 // Writes a byte for each of `count` frames.
-pub fn Inputs.unpack(self, start: Size, count: Size, edit out: [Buttons]) {
+pub simd fn Inputs.unpack(self, start: Size, count: Size, edit out: [Buttons]) {
   require start + count <= @size, count + slack <= out.size
 
   if count == 0 { return }
@@ -104,11 +134,8 @@ pub fn Inputs.unpack(self, start: Size, count: Size, edit out: [Buttons]) {
   var done = 0, end: Int = -skipped
   for run in runs[first..] {
     end = min(end + length(run), count)
-    while done < end {
-      out[done..done + slack].copy_from([held_in(run); slack])
-      done += slack
-    }
-
+    out[done..done + slack].copy_from([held_in(run); slack])
+    if end > done + slack { out[done..end].fill(held_in(run)) }
     if end == count { return }
     done = end
   }
@@ -176,13 +203,7 @@ pub fn Inputs.replace_range(edit self, start: Size, end: Size, frames: [Buttons]
     from = at
   }
 
-  var rest = frames
-  while rest.first() is some(held) {
-    count = rest.find_where(other => other != held) else rest.size
-    middle.add(count, held)
-    rest = rest[count..]
-  }
-
+  middle.add_frames(frames)
   if end < @size {
     (at, skipped) = @locate(end)
     to = at + 1

@@ -11,7 +11,7 @@ import ./script { Script }
 // A snapshot costs about as much as playing 40 frames, so a script is quickest with few of them.
 const slot_size = 64
 const min_share = 4 << 10
-const max_share = 16 << 10
+const max_share = 256 << 10
 
 // One core writes the output, and more than this many would only wait for it.
 const max_cores = 8
