@@ -93,7 +93,7 @@ type SeenLines { slots: [SeenLine; 1024] = [SeenLine {}; 1024] }
 type SeenLine { bytes: u64 = 0, count: u32 = 0, held: Buttons = 0 }
 
 // The same as the function `span`.
-inline fn SeenLines.span(edit self, text: [u8]) -> (Size, Buttons, Size)? {
+inline fn SeenLines.span(edit self, text: [u8]) -> (Int, Buttons, Size)? {
   if text.size < 16 { return span(text) }
   size = masks.bitmask_x16(at => text[at] == '\n').trailing_zeros() + 1
   if size > 8 { return span(text) }
@@ -110,7 +110,7 @@ inline fn SeenLines.span(edit self, text: [u8]) -> (Size, Buttons, Size)? {
 
 // If the first line is a count and some buttons, returns those and the line's size. The text has to
 // end with a newline.
-fn span(text: [u8]) -> (Size, Buttons, Size)? {
+fn span(text: [u8]) -> (Int, Buttons, Size)? {
   if text.is_empty() { return none }
   var space = 0
   while text[space].is_digit() { space += 1 }

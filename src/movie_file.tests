@@ -34,6 +34,8 @@ test damage {
   "runedit 1\n3 R\nbranch a\ncurrent a"                            => (2, :bad_line)
   "runedit 1\nbranch a\n3 X\ncurrent a"                            => (3, :bad_line)
   "runedit 1\nbranch a\n3 R\n\x003 R\n10 R\n10 R\n10 R\ncurrent a" => (4, :bad_line)
+  "runedit 1\nbranch a\n92233720368547755 \ncurrent a"             => (3, :bad_line)
+  "runedit 1\nbranch a\n92233720368547755 R\ncurrent a"            => (3, :too_long)
   "runedit 1\nbranch a\n-3 R\ncurrent a"                           => (3, :bad_line)
   "runedit 1\nbranch a\nbranch a\ncurrent a"                       => (3, :repeated_branch)
   "runedit 1\nbranch a\n1 -\n4294967295 R\ncurrent a"              => (4, :too_long)
