@@ -53,7 +53,8 @@ pub fn Editor.machine_at(edit self, frame: Size) -> Machine {
 pub fn Editor.lag_marks(edit self, first: Size, last: Size) -> List<Bool> {
   require first <= last <= @last_frame()
   claim identical(@movie, old @movie)
-  tested claim last <= machine.max_frames and result.size == last - first + 1
+  claim result.size == last - first + 1
+  tested claim last <= machine.max_frames
   tested claim every at, mark in result {
     mark == fresh(@movie.inputs().list(), first + at).ignored_input()
   }
@@ -81,6 +82,7 @@ pub fn Editor.apply(edit self, splice: Splice) {
 
   claim movie.keeps_others(old @movie, @movie, old @movie.current)
   tested claim if succeeds { discards_only_affected(old self, self) }
+  claim timeline.keeps_up_to(old @timeline, @timeline, splice.start)
 
   undo = @splice(splice)
   @undos.get_or_insert(@movie.current, History.new()).push(undo)
@@ -148,7 +150,8 @@ pub fn Editor.drop(edit self, name: Name) {
   @changes += 1
 }
 
-// Every snapshot that can't depend on the change of inputs is still there.
+// Every snapshot that can't depend on the change of inputs is still there. Tests can't read the
+// snapshots that this and `fits` are about, so editor.tests checks both rules from outside.
 pub spec fn discards_only_affected(before: Editor, after: Editor) -> Bool {
   every snapshot in before.timeline.chain.snapshots {
     after.timeline.chain.snapshots.has(snapshot)

@@ -142,40 +142,49 @@ fn Timeline.thin(edit self, cursor: Size) {
 // Discards the snapshots that could depend on a change of inputs. They start at the first frame
 // that has different buttons and reads the pad, or that's no longer in the run.
 pub fn Timeline.follow_edit(edit self, before: Inputs, after: Inputs) {
-  @follow_change(before, after.size, from => from + before.matching(from, after, from))
+  @follow_change(before, 0, after.size, from => before.matching(from, after, from))
 }
 
 // The same, for a splice that's about to be made.
 pub fn Timeline.follow_splice(edit self, before: Inputs, splice: Splice) {
-  added_end = splice.start + splice.inputs.size
-  @follow_change(before, before.size - splice.count + splice.inputs.size, from => {
-    var at = max(from, splice.start)
-    while at < min(added_end, before.size) {
-      was = before.between(at, min(at + 256, min(added_end, before.size)))
-      same = was.common_prefix(splice.inputs[at - splice.start..]).size
-      at += same
-      if same < was.size { break }
-    }
+  claim keeps_up_to(old self, self, splice.start)
 
-    if at < added_end { return at }
-    if splice.inputs.size == splice.count { return before.size }
-    at + before.matching(at, before, at - splice.inputs.size + splice.count)
-  })
+  new_size = before.size - splice.count + splice.inputs.size
+  @follow_change(before, splice.start, new_size, from => matching_splice(before, splice, from))
 }
 
-// `next_difference` gives the first index, from the one it's passed, at which the old inputs and
-// the new differ or one of them has ended.
+// How many inputs, from this index on, would be the same after the splice.
+fn matching_splice(before: Inputs, splice: Splice, from: Size) -> Size {
+  added_end = splice.start + splice.inputs.size
+  var at = from
+  while at < added_end {
+    was = before.between(at, min(min(at + 256, added_end), before.size))
+    same = was.common_prefix(splice.inputs[at - splice.start..]).size
+    at += same
+    if same < was.size or at == before.size { return at - from }
+  }
+
+  if splice.inputs.size == splice.count { return before.size - from }
+  at - from + before.matching(at, before, at - splice.inputs.size + splice.count)
+}
+
+// The inputs before `start` are unchanged, and `matching` says how many more are from an index on.
 fn Timeline.follow_change(
   edit self,
   before: Inputs,
+  start: Size,
   new_size: Size,
-  next_difference: fn(Size) -> Size,
+  matching: fn(Size) -> Size,
 ) {
+  claim keeps_up_to(old self, self, start)
+
   if @chain.count() == 0 { return }
 
-  var settled = 0, console = Machine {}
+  var settled = start, console = Machine {}
   loop {
-    settled = next_difference(settled)
+    invariant @chain.snapshots == old @chain.snapshots and settled >= start
+
+    settled += matching(settled)
     @chain.seek(settled)
     if @chain.is_at_last() or settled == new_size { break }
 
@@ -186,6 +195,13 @@ fn Timeline.follow_change(
   }
 
   @chain.discard_after(settled)
+}
+
+// Every snapshot of this frame or an earlier one is still there.
+pub spec fn keeps_up_to(before: Timeline, after: Timeline, frame: Int) -> Bool {
+  every snapshot in before.chain.snapshots {
+    snapshot.frame() > frame or after.chain.snapshots.has(snapshot)
+  }
 }
 
 // Whether this frame is in both runs, and each frame so far has the same buttons or ignores them.
