@@ -1,5 +1,5 @@
 // The console's pad, and how its buttons are written.
-import arrays
+import ./tables
 
 // The buttons that are held during one frame, with a bit for each.
 pub type Buttons = u8 where it < 64
@@ -17,9 +17,8 @@ pub fn parse(text: [u8]) -> Buttons? {
 }
 
 // A byte that isn't one of the letters has a bit that no button does.
-const bits: [u8; 256] = arrays.filled_by(
-  byte => u8(1) << (letters.lower_ascii().bytes.find(u8(byte).lower_ascii()) else 7)
-)
+const bits: [u8; 256] =
+  tables.of(byte => u8(1) << (letters.lower_ascii().bytes.find(u8(byte).lower_ascii()) else 7))
 
 // The short form, such as "RB" or "-".
 pub fn name(held: Buttons) -> Str { names[held] }
@@ -30,8 +29,8 @@ const names: List<Text> =
 // The form in which each button has a column, such as ".R...B".
 pub fn columns(held: Buttons) -> Str { all_columns[held].as_str() }
 
-const all_columns: [[Ascii; 6]; 64] = arrays.filled_by(held => {
-  arrays.filled_by(bit => Ascii(if ((held >> bit) & 1) == 1 { letters[bit] } else { '.' }))
+const all_columns: [[Ascii; 6]; 64] = tables.of(held => {
+  tables.of(bit => Ascii(if ((held >> bit) & 1) == 1 { letters[bit] } else { '.' }))
 })
 
 test parse {

@@ -1,7 +1,6 @@
 // Plays a stretch of quiet turns, in which the hero and the same few enemies only move. That's
 // most turns. None of them can lag, and each overwrites the sprites and the registers of the one
 // before, so they needn't be timed and only the last is drawn.
-import hint
 import ./buttons { Buttons }
 import ./enemy { Enemy }
 import ./game
@@ -85,7 +84,6 @@ simd fn play_among<count>(edit state: Memory, inputs: [Buttons], around: Surroun
     moved = player.glided(inputs[played], land, () => { has_jumped = true })
     strip = land.strips[moved.x >> 3]
     if level.has_row(strip.items, moved.y - 24) {
-      hint.cold_path()
       if moved.has_fallen() or moved.touched(level.current(state), state) != level.sky { break }
     }
 
@@ -102,7 +100,6 @@ simd fn play_among<count>(edit state: Memory, inputs: [Buttons], around: Surroun
 
     if not is_quiet { break }
     if has_jumped {
-      hint.cold_path()
       sound.skip(edit state, :effect, played - last_beep)
       turn.beep(edit state, turn.jump_note)
       last_beep = played

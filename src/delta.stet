@@ -4,9 +4,9 @@
 // each byte that differs, and then the XOR of those bytes.
 part proofs/delta
 
-import arrays
 import masks
 import ./memory { Memory }
+import ./tables
 
 const groups = memory.size / 8
 pub const max_size = groups * (2 + 8)
@@ -159,14 +159,14 @@ inline fn first_word(bytes: [u8]) -> u64 {
 // Which byte of a word goes to each place. 8 gives a zero.
 type Shuffle = [u8; 16]
 
-const packings: [Shuffle; 256] = arrays.filled_by(mask => {
+const packings: [Shuffle; 256] = tables.of(mask => {
   places = set_bits(mask)
-  arrays.filled_by(index => u8(places.get(index) else 8))
+  tables.of(index => u8(places.get(index) else 8))
 })
 
-const unpackings: [Shuffle; 256] = arrays.filled_by(mask => {
+const unpackings: [Shuffle; 256] = tables.of(mask => {
   places = set_bits(mask)
-  arrays.filled_by(index => u8(places.find(index) else 8))
+  tables.of(index => u8(places.find(index) else 8))
 })
 
 fn set_bits(mask: Int) -> List<Int> {

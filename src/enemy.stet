@@ -1,5 +1,4 @@
 // An enemy's part of a turn, translated from game.asm.
-import hint
 import ./game
 import ./hero { Hero }
 import ./level
@@ -42,7 +41,6 @@ pub inline fn Enemy.has_floor(self, state: Memory) -> Bool { state[@floor_ahead(
 pub inline fn Enemy.walked(self, state: Memory) -> Enemy {
   var speed = @speed
   if not @has_floor(state) or state[@floor_ahead() - memory.map_columns] < level.sky {
-    hint.cold_path()
     speed = -speed
   }
 

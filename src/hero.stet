@@ -1,10 +1,9 @@
 // The hero's part of a turn, translated from game.asm. The comments name its labels.
-import arrays
-import hint
 import ./buttons { Buttons }
 import ./game
 import ./level { Level, lookup_cycles }
 import ./memory { Memory, signed_word }
+import ./tables
 import ./terrain { Terrain }
 
 const left = 1
@@ -53,7 +52,7 @@ pub fn face(edit state: Memory, held: Buttons) {
   if steers(held) { state[game.faces_left] = held & left }
 }
 
-const goals: [SpeedX; 64] = arrays.filled_by(held => goal(Buttons(held)))
+const goals: [SpeedX; 64] = tables.of(held => goal(Buttons(held)))
 
 fn goal(held: Buttons) -> SpeedX {
   pace = if held < button_b { 8 } else { 14 }
@@ -80,10 +79,7 @@ pub inline fn Hero.moved(self, held: Buttons, stage: Level) -> Move {
     cycles += 2 + lookup_cycles(@y - 1) + if at_feet { 0 } else { 2 + lookup_cycles(@y - 56) }
   }
 
-  if is_blocked {
-    hint.cold_path()
-    speed_x = 0
-  }
+  if is_blocked { speed_x = 0 }
 
   cycles += 2 - Int(is_blocked)
   x = @x + speed_x
@@ -117,14 +113,14 @@ pub inline fn Hero.moved(self, held: Buttons, stage: Level) -> Move {
 // The next speed, by the buttons and the last speed.
 type StoredSpeedX = i8 where -14 <= it <= 14
 
-const next_speeds_x: [StoredSpeedX; 64 * 32] = arrays.filled_by(index => {
+const next_speeds_x: [StoredSpeedX; 64 * 32] = tables.of(index => {
   speed = (index % 32 - 16).clamp(-14, 14)
   StoredSpeedX(speed + (goals[index / 32] - speed).sign())
 })
 
 type StoredSpeedY = i8 where -22 <= it <= 28
 
-const next_speeds_y: [StoredSpeedY; 4 * 64] = arrays.filled_by(index => {
+const next_speeds_y: [StoredSpeedY; 4 * 64] = tables.of(index => {
   held = index / 64 * down
   speed = index % 64 - 22 + 2 + (held & down) / 2
   StoredSpeedY(min(speed - Int(held >= button_a and speed < 1), 28))
@@ -132,23 +128,21 @@ const next_speeds_y: [StoredSpeedY; 4 * 64] = arrays.filled_by(index => {
 
 // The rows that a hero at each height can hit a wall in.
 const body_rows: [u32; 2048] =
-  arrays.filled_by(index => level.row_bit(index - 1024 - 1) | level.row_bit(index - 1024 - 56))
+  tables.of(index => level.row_bit(index - 1024 - 1) | level.row_bit(index - 1024 - 56))
 
 // The same as `moved`, but from tables, and without counting cycles.
 pub inline fn Hero.glided(self, held: Buttons, land: Terrain, on_jump: fn()) -> Hero {
   var speed_x: Int = next_speeds_x[Int(held) * 32 + 16 + @speed_x]
-  if (land.strips[(@x + speed_x) >> 3].sides[Int(speed_x < 0)] & body_rows[@y + 1024]) != 0 {
-    hint.cold_path()
-    speed_x = 0
+  var x = @x + speed_x
+  var solids = land.strips[x >> 3].solids()
+  if (land.strips[x >> 3].sides[Int(speed_x < 0)] & body_rows[@y + 1024]) != 0 {
+    (x, speed_x, solids) = (@x, 0, land.strips[@x >> 3].solids())
   }
 
-  x = @x + speed_x
-  solids = land.strips[x >> 3].sides[0] | land.strips[x >> 3].sides[1]
   next = Hero { ..self, x, speed_x, last_pad: held }
   var speed_y: Int = @speed_y
   if @is_on_ground {
     if (held & ~@last_pad & button_a) != 0 {
-      hint.cold_path()
       on_jump()
       speed_y = -22
     } else if level.has_row(solids, @y) {
@@ -160,11 +154,9 @@ pub inline fn Hero.glided(self, held: Buttons, land: Terrain, on_jump: fn()) -> 
   y = @y + speed_y
   if speed_y < 0 {
     if level.has_row(solids, y - 56) {
-      hint.cold_path()
       return Hero { ..next, y: ((y - 56) & -64) + 120, speed_y: 0, is_on_ground: false }
     }
   } else if level.has_row(solids, y) {
-    hint.cold_path()
     return Hero { ..next, y: y & -64, speed_y: 0, is_on_ground: true }
   }
 

@@ -1,6 +1,6 @@
 // The picture chip, which draws a scrolling map of tiles, and sprites over it.
-import arrays
 import ./memory { Memory, signed_word }
+import ./tables
 
 pub const width = 64
 pub const height = 40
@@ -51,8 +51,7 @@ table art(pattern: u8) -> Str {
 // A color's position in `Color`. No pattern has black in it, so 0 stands for a clear pixel.
 type Ink = u8
 
-const patterns: [[Ink; tile_size * tile_size]; 256] =
-  arrays.filled_by(pattern => decode(art(u8(pattern))))
+const patterns: [[Ink; tile_size * tile_size]; 256] = tables.of(pattern => decode(art(u8(pattern))))
 
 fn decode(rows: Str) -> [Ink; tile_size * tile_size] {
   var pixels = [Ink(0); tile_size * tile_size]
@@ -174,7 +173,7 @@ fn Picture.color(self, ink: Ink) -> Color {
 }
 
 // Clear shares the blank of the first sky, so that the rest fit in one vector.
-const glyphs: [Ascii; 16] = arrays.filled_by(index => Color.all[index + 1].glyph)
+const glyphs: [Ascii; 16] = tables.of(index => Color.all[index + 1].glyph)
 
 // One row of cells, without color.
 pub inline fn Picture.glyph_row(self, row: Int) -> [Ascii; width] {

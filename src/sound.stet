@@ -1,6 +1,6 @@
 // The sound chip: two square waves and a noise. The editor draws its output, and doesn't play it.
-import arrays
 import ./memory { Memory }
+import ./tables
 
 pub table Channel | address: Int {
   music           | memory.channels
@@ -45,8 +45,7 @@ pub fn advance(edit state: Memory) {
   }
 }
 
-const frame_steps: [u16; 256] =
-  arrays.filled_by(pitch => phase_step(u8(pitch)) *% samples_per_frame)
+const frame_steps: [u16; 256] = tables.of(pitch => phase_step(u8(pitch)) *% samples_per_frame)
 
 // Moves one channel on by many frames.
 pub inline fn skip(edit state: Memory, channel: Channel, frames: Size) {

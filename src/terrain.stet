@@ -1,11 +1,10 @@
 // What a quiet turn needs to know about a level, worked out when the editor is built.
-import arrays
-import hint
 import ./enemy { Enemy }
 import ./game
 import ./hero
 import ./level { Level }
 import ./memory { Memory }
+import ./tables
 
 // What's around the hero, which is the same at each x in a strip 8 across. There's a bit for each
 // row of tiles.
@@ -15,15 +14,14 @@ pub data Strip {
   camera: i32,
 }
 
+pub inline fn Strip.solids(self) -> u32 { @sides[0] | @sides[1] }
+
 // Where an enemy turns back.
 pub data Patrol { left: i16, right: i16 }
 
 pub inline fn Patrol.step(self, walker: Enemy) -> Enemy {
   var speed = walker.speed
-  if not @left <= Int(walker.x) + speed <= @right {
-    hint.cold_path()
-    speed = -speed
-  }
+  if not @left <= Int(walker.x) + speed <= @right { speed = -speed }
 
   Enemy { ..walker, x: walker.x + speed, speed }
 }
@@ -36,7 +34,7 @@ pub fn current(state: Memory) -> read Terrain { terrains[state[game.level]] }
 
 fn surveyed(stage: Level) -> Terrain {
   deep = level.row_bit(level.height + 64) | level.row_bit(level.height + 128)
-  strips: [Strip; level.width / 8] = arrays.filled_by(index => Strip {
+  strips: [Strip; level.width / 8] = tables.of(index => Strip {
     sides: [solids_at(stage, 8 * index + 24), solids_at(stage, 8 * index - 24)],
     items: stage.items[index / 8] | deep,
     camera: i32(hero.camera_at(8 * index)),
