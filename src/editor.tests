@@ -55,9 +55,18 @@ fn first_affected(before: [Buttons], after: [Buttons]) -> Int {
 
 test "after any edits, every frame is that of a fresh run, and no branch is harmed" (seed: u64) {
   set_time_limit(120s)
+  expect_model_after_edits(seed, slot_size: 1)
+}
+
+test "that holds with a script's wider slots too" (seed: u64) {
+  set_time_limit(120s)
+  expect_model_after_edits(seed, slot_size: 16)
+}
+
+fn expect_model_after_edits(seed: u64, slot_size: Size) {
   var rng = random.new(seed)
   start = busy_inputs(140, seed)
-  var editor = Editor.new(Movie.new(), [0, 1600, 3000, 8000, 1 << 20][rng.below(5)], each(1, 16))
+  var editor = Editor.new(Movie.new(), [0, 1600, 3000, 8000, 1 << 20][rng.below(5)], slot_size)
   editor.apply(Splice { start: 0, count: 0, inputs: start })
   var model = Model { versions: Map.of_pairs([("main", [[], start])]), current: "main" }
   for _ in 0..16 {

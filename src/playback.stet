@@ -17,6 +17,7 @@ const max_share = 256 << 10
 const max_cores = 8
 
 // The editors that play the jobs, which share the allowance. One that's idle keeps its snapshots.
+// Printouts are used again too, which keeps each core from holding on to freed memory.
 type Pool { share: Size, unmade: Size, idle: List<Editor> = [], blanks: List<Printout> = [] }
 
 locked port Spares = Pool { borrow, give_back, blank, recycle }
@@ -72,6 +73,7 @@ pub fn print<E: Copy>(
     return write(out)
   }
 
+  // There's an editor for every core, so a job always finds one.
   editors = (allowance / min_share).clamp(1, max_cores + start.branches.size)
   cores.at_most(min(editors, max_cores))
   with Spares = Pool.new(allowance, editors) {

@@ -13,7 +13,7 @@ const bytes_per_density = 1024
 
 // How many frames' inputs are unpacked at a time, and how many more let the last turn finish.
 const piece_size = 4096
-pub const longest_turn = 32
+const longest_turn = 32
 
 pub type Timeline {
   pub readonly chain: Chain,

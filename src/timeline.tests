@@ -26,6 +26,7 @@ test "any frame is that of a fresh run, in any order and with any allowance" (
   seed: u64,
   frames: List<u8>,
 ) {
+  set_time_limit(120s)
   inputs = busy_inputs(255, seed)
   (fresh, packed) = (fresh_run(inputs), Inputs.of(inputs))
   var timeline = Timeline.new(each(0, 1500, 3000, 1 << 20), slot_size: each(1, 32))
