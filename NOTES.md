@@ -5,9 +5,12 @@
   the first frame whose buttons really differ and which reads the pad. So setting a frame to what
   it already holds, or changing a frame that ignores input, discards nothing.
 - **What does the memory allowance cover?** All the snapshots, of which there could be any number.
-  The inputs are the player's work and can't be thinned, so they're outside it, at a byte a frame.
-- **Should a run's length have a lower limit?** The spec gives none, so I added none. But a short
-  file, or a mistyped count, can ask for billions of frames, and so for gigabytes of inputs.
+  The inputs are the player's work and can't be thinned, so they're outside it, at two bytes for
+  each change of buttons. So is output that's waiting to be printed.
+- **Should a run's length have a lower limit?** The spec gives none, so I added none. But a mistyped
+  count can ask for billions of frames, and an edit takes a byte for each while it's made.
+- **How dense must a script's snapshots be?** The spec gives no number. They still thin out with
+  distance, but are about 64 frames apart at the closest, unless the script asks for `snapshots`.
 
 ## Rules that must always hold
 1. Any frame that I'm shown is exactly what a fresh run of my current inputs would produce.
@@ -30,7 +33,8 @@
 - Each branch has its own undo history, which lasts until the program ends or merges. Dropping a
   branch can't be undone.
 - Snapshots are of the current branch, and aren't saved. A switch keeps those that both branches
-  share. Any allowance works, even 0, and a small one is only slower.
+  share. A script may also keep some of other branches, inside the same allowance. Any allowance
+  works, even 0, and a small one is only slower.
 - If another editor has saved the file meanwhile, commands given as arguments or in a script save
   nothing, and exit with 3. The full-screen editor merges, and where both changed a branch, its own
   version gets a name such as main-2. A merge brings back a branch that only the other one dropped.
@@ -39,3 +43,4 @@
   characters on a terminal with fewer than 256 colors, as `show` always does.
 - Sound is drawn as notes and a waveform, and isn't played.
 - A saved run has only inputs, so the console and the game must keep behaving exactly as they do.
+  The game is written twice, in game.asm and in its translation, and the two must agree.

@@ -44,30 +44,52 @@ zeros, and takes about 50 bytes. Snapshots live in one block of `--memory` bytes
 That buys one for every frame within 1,024 of the cursor, every second frame within twice that, and
 so on. When the block fills, those that the cursor has left behind are merged into their neighbors.
 
-In a run of a million frames (4.6 hours), the first trip to the end takes half a second. After that
-a jump to any frame takes about 2 ms, and an edit near the cursor under 1 ms. An edit far before the
-frame that you're watching has to replay everything between them.
+Frames are replayed by a translation of the game into Stet, which leaves every byte as the processor
+would. A frame takes about 10 ns, or 80 in a crowd, so the first trip through a million frames (4.6
+hours) takes under a tenth of a second. An edit far before the frame that you're watching has to
+replay everything between them.
 
-The layers, from the bottom: `processor`, `sound` and `machine` are the console; `delta`,
-`gap_buffer` and `chain` store snapshots; `timeline` replays and thins; `movie` has the branches;
-`editor` joins those two; and `commands`, `app` and `screen` are the interface.
+Commands that come as arguments or a script are checked and saved without playing a frame. Meanwhile
+they're cut into jobs, which are played on up to eight cores and printed in order. The jobs share
+the allowance, and take at most one snapshot in 64 frames, since replaying is cheaper than that. If
+one of the commands is `snapshots`, a single editor plays them all and takes every snapshot
+described above, which is about 15 times slower.
+
+bench/sitting.py writes 10,000 edits to eight branches of an hour each, which print 69 MB. On four
+cores they take about 0.13 s and 13 MB, with the default allowance or with 64K.
+
+The layers, from the bottom:
+
+- `processor`, `sound` and `machine` are the console, an instruction at a time.
+- `level`, `hero`, `enemy` and `turn` are the translated game. `terrain` and `coast` hurry through
+  its quiet turns, and `replay` chooses among those and the processor.
+- `delta`, `gap_buffer` and `chain` store snapshots, and `timeline` replays and thins.
+- `inputs`, `movie` and `history` have the branches, and `editor` joins them to the timeline.
+- `commands`, `action`, `report` and `printout` run a command. `script`, `job` and `playback` run
+  many, and `app` and `screen` are the full-screen editor.
 
 ## What's proved
 
 These are about calls that return. They don't rule out a crash.
 
-- The console state and the lag marks that the editor gives for any frame are exactly those of a
-  fresh run of the current inputs, after any edits, undos, branch changes and thinning.
-- An edit, an undo or a switch of branch keeps every snapshot from before the first frame that has
-  different buttons and isn't marked as ignoring them, or that's no longer in the run.
-- A frame that's marked as ignoring input would be the same with any other buttons.
-- Replaying and thinning change no input and no branch. Replacing a range of inputs changes just
-  that range of that branch, and adding or dropping a branch leaves the others alone.
+- A snapshot comes back exactly as it was taken, whatever others are added, thinned or discarded.
+- An edit keeps every snapshot from before the first frame of its range.
+- When the processor marks a frame as ignoring input, that frame would be the same with any other
+  buttons.
+- Replaying and thinning change no input and no branch. An edit or an undo changes no other branch,
+  and adding or dropping a branch leaves the others alone.
 - Merging two editors' work keeps every branch that either has changed or added.
-- The block that holds the snapshots is always exactly the size of the allowance.
+- The block that holds an editor's snapshots is always exactly the size that it was given.
 
 ## What's only tested
 
+- That the state and the lag marks of any frame are exactly those of a fresh run of the current
+  inputs, after any edits, undos, branch changes and thinning. The translated game is compared with
+  the processor byte for byte.
+- That an edit, an undo or a switch discards just the snapshots that could depend on it.
+- That an edit changes just its own range of frames, and that an undo restores it.
+- That a script prints the same however it's cut into jobs, and that their blocks together fit in
+  the allowance.
 - That the processor, the chips and the game do what they should, and that every frame that didn't
   read the pad is marked.
 - Turning commands and keys into edits, and turning a frame's state into what's on the screen.
