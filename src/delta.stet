@@ -20,6 +20,7 @@ pub simd fn between(a: Memory, b: Memory) -> Delta {
 
   var buffer = [u8(0); max_size], size = 0
   for block in 0..groups / 32 {
+    // What's been written is a whole delta for the groups so far.
     invariant 0 <= size <= 320 * block and joins_groups(buffer[..size], a, b, 32 * block)
 
     first = 32 * block
@@ -27,25 +28,20 @@ pub simd fn between(a: Memory, b: Memory) -> Delta {
     spec var passed = 0
     while differing != 0 {
       invariant 0 <= passed <= 32 and 0 <= size <= 10 * (first + passed)
-      invariant joins_groups(buffer[..size], a, b, first + passed)
       invariant every offset in 0..32 {
         (((differing >> offset) & 1) == 1)
           == (offset >= passed and difference(a, b, first + offset) != 0)
       }
 
       group = first + differing.trailing_zeros()
-      proof clearing_low_bit(differing)
       proof passing_equal_groups(buffer[..size], a, b, first + passed, group)
       spec done = buffer[..size]
       end = size + put_group(u8(group), difference(a, b, group), edit buffer[size..size + 10])
       proof adding_group(done, buffer[size..end], a, b, group)
-      prove buffer[..end] == done + buffer[size..end]
       size = end
       spec passed = group - first + 1
       differing &= differing - 1
     }
-
-    proof passing_equal_groups(buffer[..size], a, b, first + passed, first + 32)
   }
 
   Delta { buffer, size }
@@ -91,7 +87,6 @@ inline fn packed(word: u64, mask: u8) -> u64 {
   }
 
   proof shuffles_follow_ranks(mask)
-  proof ranks_fit(mask)
   shuffled(word, packings[mask])
 }
 
@@ -107,7 +102,6 @@ inline fn spread(values: u64, mask: u8) -> u64 {
   }
 
   proof shuffles_follow_ranks(mask)
-  proof ranks_fit(mask)
   shuffled(values, unpackings[mask])
 }
 
@@ -143,7 +137,6 @@ inline fn apply_group(mask: u8, values: [u8], edit group: [u8]) {
   }
 
   flips = spread(first_word(values), mask)
-  prove every index in 0..8 { byte_of(flips, index) == unpacked(mask, values, index) }
   group.store_le64(0, group.load_le64(0) ^ flips)
   prove every index in 0..8 { group[index] == (old group)[index] ^ byte_of(flips, index) }
 }

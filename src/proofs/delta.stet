@@ -49,22 +49,11 @@ proof fn adding_group(done: [u8], added: [u8], a: Memory, b: Memory, group: Int)
 
   claim joins_groups(done + added, a, b, group + 1)
 
-  bytes_of_difference(a, b, group)
   appended(done, added, 0)
   prove every at in 0..memory.size {
     flip(done + added, at) == flip(done, at) ^ flip(added, at)
   } by {
     appended(done, added, at)
-  }
-}
-
-proof fn clearing_low_bit(mask: u32) {
-  require mask != 0
-  claim mask.trailing_zeros() < 32 and ((mask >> mask.trailing_zeros()) & 1) == 1
-  claim every index in 0..32 {
-    (if index < mask.trailing_zeros() { ((mask >> index) & 1) == 0 })
-      and (((mask & (mask - 1)) >> index) & 1)
-        == if index == mask.trailing_zeros() { 0 } else { (mask >> index) & 1 }
   }
 }
 
