@@ -1,7 +1,10 @@
 // The buttons for every frame of a branch. Players hold buttons for many frames, so they're stored
 // as runs. Equal inputs are always stored alike, and a copy shares its runs until it's edited.
+part proofs/inputs
+
 import masks
 import ./buttons { Buttons }
+import ./machine { max_frames }
 
 // The buttons are in the low six bits, and the rest is one less than the number of frames. A longer
 // stretch is full runs and then what's left.
@@ -14,18 +17,30 @@ fn run_of(count: Size, held: Buttons) -> Run { (Run(count - 1) << 6) | held }
 fn held_in(run: Run) -> Buttons { Buttons(run & 63) }
 fn length(run: Run) -> Size { Int(run >> 6) + 1 }
 
+spec fn total(runs: [Run]) -> Int { runs.sum(run => Int(run >> 6) + 1) }
+
 inline fn total_length(runs: [Run]) -> Size {
+  claim result == total(runs)
+
   var extra = 0
-  for run in runs { extra += Int(run >> 6) }
+  for at, run in runs {
+    invariant extra + at == total(runs[..at])
+
+    extra += Int(run >> 6)
+  }
+
   extra + runs.size
 }
 
 // Collects inputs from first to last.
 pub type Builder { runs: List<Run> = [], pub readonly size: Size = 0 }
+  claim @size == total(@runs)
 
 pub fn Builder.new() -> Builder { Builder {} }
 
 pub inline fn Builder.add(edit self, count: Size, held: Buttons) {
+  claim @size == old @size + count
+
   @size += count
   var left: Int = count
   if @runs.last() is some(last) and held_in(last) == held {
@@ -34,6 +49,8 @@ pub inline fn Builder.add(edit self, count: Size, held: Buttons) {
   }
 
   while left > 0 {
+    invariant total(@runs) + max(left, 0) == @size
+
     @runs.push(run_of(min(left, max_run), held))
     left -= max_run
   }
@@ -41,11 +58,21 @@ pub inline fn Builder.add(edit self, count: Size, held: Buttons) {
 
 // Finds where the buttons change, 32 frames at a time.
 simd fn Builder.add_frames(edit self, frames: [Buttons]) {
+  claim @size == old @size + frames.size
+
+  blocks = max(frames.size - 1, 0) / 32
   var start = 0
-  for first in 0..frames.size - 32 by 32 {
+  for number in 0..blocks {
+    invariant 0 <= start <= 32 * number
+    invariant @size == total(@runs) and @size == old @size + start
+
+    first = 32 * number
     block = frames[first..first + 33]
     var changes = masks.bitmask_x32(at => block[at] != block[at + 1])
     while changes != 0 {
+      invariant 0 <= start <= first + changes.trailing_zeros()
+      invariant @size == total(@runs) and @size == old @size + start
+
       end = first + changes.trailing_zeros() + 1
       if start > 0 and end - start <= max_run {
         @runs.push(run_of(end - start, frames[start]))
@@ -55,11 +82,15 @@ simd fn Builder.add_frames(edit self, frames: [Buttons]) {
       }
 
       start = end
+      proof lowest_bit_moves_up(changes)
       changes &= changes - 1
     }
   }
 
-  for end in max(frames.size - 1, 0) / 32 * 32 + 1..=frames.size {
+  for end in 32 * blocks + 1..frames.size + 1 {
+    invariant 0 <= start < end and (end <= frames.size or start == frames.size)
+    invariant @size == old @size + start
+
     if frames.get(end) != frames[start] {
       @add(end - start, frames[start])
       start = end
@@ -69,8 +100,12 @@ simd fn Builder.add_frames(edit self, frames: [Buttons]) {
 
 // Leaves the builder empty, to be used again.
 pub fn Builder.finish(edit self) -> Inputs {
+  require @size <= max_frames
+
   var starts: List<Size> = [0]
   for block in 0..@runs.size / runs_per_block {
+    invariant starts.size == block + 1 and are_starts(starts, @runs, block + 1)
+
     starts.push(starts[block] + total_length(@runs.chunk(block, runs_per_block)))
   }
 
@@ -85,6 +120,19 @@ pub type Inputs {
   starts: List<Size>,  // How many frames come before each block of runs. The last may be empty.
   runs: Frozen<List<Run>>,
 }
+  claim @size == total(@runs.value) and @size <= max_frames
+  claim is_index(@starts, @runs.value)
+
+spec fn is_index(starts: [Size], runs: [Run]) -> Bool {
+  starts.size == runs.size / runs_per_block + 1 and are_starts(starts, runs, starts.size)
+}
+
+// Whether the first `count` blocks have the right starts.
+spec fn are_starts(starts: [Size], runs: [Run], count: Int) -> Bool {
+  count <= starts.size
+    and count <= runs.size / runs_per_block + 1
+    and every block in 0..count { starts[block] == total(runs[..block * runs_per_block]) }
+}
 
 pub fn Inputs.of(frames: [Buttons]) -> Inputs {
   var builder = Builder.new()
@@ -95,21 +143,40 @@ pub fn Inputs.of(frames: [Buttons]) -> Inputs {
 // Which run has the input at this index, and how many of its frames come before that.
 simd fn Inputs.locate(self, index: Size) -> (Size, Size) {
   require index < @size
+  claim result.0 < @runs.value.size and result.1 < length(@runs.value[result.0])
+  claim total(@runs.value[..result.0]) + result.1 == index
 
   block = @starts.partition_point(start => start <= index) - 1
   runs = @runs.value[..]
   var at = block * runs_per_block, left = index - @starts[block]
   skip_runs<64>(runs, edit at, edit left)
   skip_runs<8>(runs, edit at, edit left)
-  while length(runs[at]) <= left { (at, left) = (at + 1, left - length(runs[at])) }
+  while length(runs[at]) <= left {
+    invariant 0 <= at <= runs.size and left >= 0 and total(runs[..at]) + left == index
+
+    (at, left) = (at + 1, left - length(runs[at]))
+  }
+
   (at, left)
 }
 
 // Passes `count` runs at a time, for as long as they fit in the frames that are left.
 inline fn skip_runs<count>(runs: [Run], edit at: Int, edit left: Int) {
+  proved require 0 <= at <= runs.size and left >= 0
+  claim 0 <= at <= runs.size and left >= 0
+  claim total(runs[..at]) + left == total(runs[..old at]) + old left
+
   while runs.slice(at, at + count) is some(next) {
+    invariant 0 <= at <= runs.size and left >= 0
+    invariant total(runs[..at]) + left == total(runs[..old at]) + old left
+
     var extra: u16 = 0
-    for offset in 0..count { extra += next[offset] >> 6 }
+    for offset in 0..count {
+      invariant extra + offset == total(next[..offset])
+
+      extra += next[offset] >> 6
+    }
+
     if Int(extra) + count > left { return }
     (at, left) = (at + count, left - extra - count)
   }
@@ -191,7 +258,8 @@ pub fn Inputs.matching(self, start: Size, other: Inputs, other_start: Size) -> S
 }
 
 pub fn Inputs.replace_range(edit self, start: Size, end: Size, frames: [Buttons]) {
-  require start <= end <= @size
+  require start <= end <= @size, @size - (end - start) + frames.size <= max_frames
+  claim @size == old @size - (end - start) + frames.size
 
   // The runs on both sides are made again too, since the new frames may join them.
   runs = @runs.value[..]
@@ -212,6 +280,7 @@ pub fn Inputs.replace_range(edit self, start: Size, end: Size, frames: [Buttons]
   }
 
   (growth, shift) = (frames.size - (end - start), middle.runs.size - (to - from))
+  spec (before, added) = (@runs.value, middle.runs)
   @size += growth
   @runs.edit_value((edit list) => {
     // A list would double its room, and there can be many copies that grow by only a little.
@@ -222,25 +291,47 @@ pub fn Inputs.replace_range(edit self, start: Size, end: Size, frames: [Buttons]
     list.replace_range(from, to, middle.runs.take())
   })
 
-  @move_starts(from, to, shift, growth)
+  prove @runs.value == before[..from] + added + before[to..]
+  move_starts(edit @starts, @runs.value, from, to, shift, growth, proof_only(before))
 }
 
 // The runs `from..to` have been replaced by `shift` more runs, which have `growth` more frames.
-fn Inputs.move_starts(edit self, from: Size, to: Size, shift: Int, growth: Int) {
-  runs = @runs.value[..]
-  (old_count, count) = (@starts.size, runs.size / runs_per_block + 1)
-  @starts.grow_to(count, 0)
-  @starts.truncate(count)
+fn move_starts(
+  edit starts: List<Size>,
+  runs: [Run],
+  from: Size,
+  to: Size,
+  shift: Int,
+  growth: Int,
+  before: ProofOnly<List<Run>>,
+) {
+  proved require from <= to <= before.size
+    and from <= to + shift
+    and runs.size == before.size + shift
+  proved require runs[..from] == before[..from] and runs[to + shift..] == before[to..]
+  proved require is_index(starts, before) and total(runs) == total(before) + growth
+  claim is_index(starts, runs)
+
+  (old_count, count) = (starts.size, runs.size / runs_per_block + 1)
+  starts.grow_to(count, 0)
+  starts.truncate(count)
   for block in from / runs_per_block + 1..count {
+    invariant starts.size == count and are_starts(starts, runs, block)
+    invariant every later in block..min(count, old_count) { starts[later] == (old starts)[later] }
+
     at = block * runs_per_block
-    @starts[block] = if block >= old_count
+    proof if block < old_count and at >= to + max(shift, 0) {
+      shifted_start(before, runs, to, shift, at)
+    }
+
+    starts[block] = if block >= old_count
         or at < to + max(shift, 0)
         or shift.abs() > runs_per_block {
-      @starts[block - 1] + total_length(runs[at - runs_per_block..at])
+      starts[block - 1] + total_length(runs[at - runs_per_block..at])
     } else if shift >= 0 {
-      @starts[block] + growth - total_length(runs[at..at + shift])
+      starts[block] + growth - total_length(runs[at..at + shift])
     } else {
-      @starts[block] + growth + total_length(runs[at + shift..at])
+      starts[block] + growth + total_length(runs[at + shift..at])
     }
   }
 }
