@@ -19,6 +19,22 @@ fn length(run: Run) -> Size { Int(run >> 6) + 1 }
 
 spec fn total(runs: [Run]) -> Int { runs.sum(run => Int(run >> 6) + 1) }
 
+pub spec fn repeated(count: Int, held: Buttons) -> [Buttons] {
+  claim result.size == max(count, 0) and every at in 0..result.size { result[at] == held }
+
+  if count <= 0 { [] } else { repeated(count - 1, held) + [held] }
+}
+
+// The frames that some runs stand for.
+spec fn unpacked(runs: [Run]) -> [Buttons] {
+  opaque
+
+  claim result.size == total(runs)
+
+  last = runs.last() else return []
+  unpacked(runs[..runs.size - 1]) + repeated(length(last), held_in(last))
+}
+
 inline fn total_length(runs: [Run]) -> Size {
   claim result == total(runs)
 
@@ -123,6 +139,13 @@ pub type Inputs {
   claim @size == total(@runs.value) and @size <= max_frames
   claim is_index(@starts, @runs.value)
 
+// The buttons for each frame, as a plain list. Claims about inputs are all in these terms.
+pub spec fn Inputs.frames(self) -> [Buttons] {
+  claim result.size == @size
+
+  unpacked(@runs.value)
+}
+
 spec fn is_index(starts: [Size], runs: [Run]) -> Bool {
   starts.size == runs.size / runs_per_block + 1 and are_starts(starts, runs, starts.size)
 }
@@ -143,8 +166,7 @@ pub fn Inputs.of(frames: [Buttons]) -> Inputs {
 // Which run has the input at this index, and how many of its frames come before that.
 simd fn Inputs.locate(self, index: Size) -> (Size, Size) {
   require index < @size
-  claim result.0 < @runs.value.size and result.1 < length(@runs.value[result.0])
-  claim total(@runs.value[..result.0]) + result.1 == index
+  claim result.0 < @runs.value.size and is_place(@runs.value, result.0, result.1, index)
 
   block = @starts.partition_point(start => start <= index) - 1
   runs = @runs.value[..]
@@ -184,7 +206,9 @@ inline fn skip_runs<count>(runs: [Run], edit at: Int, edit left: Int) {
 
 pub fn Inputs.at(self, index: Size) -> Buttons {
   require index < @size
+  claim result == @frames()[index]
 
+  proof frames_of_run(@runs.value, @locate(index).0)
   held_in(@runs.value[@locate(index).0])
 }
 
@@ -194,12 +218,18 @@ pub const slack = 32
 // Writes a byte for each of `count` frames.
 pub simd fn Inputs.unpack(self, start: Size, count: Size, edit out: [Buttons]) {
   require start + count <= @size, count + slack <= out.size
+  claim out[..count] == @frames()[start..start + count]
 
   if count == 0 { return }
   runs = @runs.value[..]
   (first, skipped) = @locate(start)
   var done = 0, end: Int = -skipped
-  for run in runs[first..] {
+  for passed, run in runs[first..] {
+    invariant start + end == total(runs[..first + passed]) and end < count
+    invariant done == max(end, 0) and (passed == 0 or end > 0)
+    invariant every at in 0..done { out[at] == @frames()[start + at] }
+
+    proof frames_of_run(runs, first + passed)
     end = min(end + length(run), count)
     out[done..done + slack].copy_from([held_in(run); slack])
     if end > done + slack { out[done..end].fill(held_in(run)) }
@@ -210,6 +240,7 @@ pub simd fn Inputs.unpack(self, start: Size, count: Size, edit out: [Buttons]) {
 
 pub fn Inputs.between(self, start: Size, end: Size) -> List<Buttons> {
   require start <= end <= @size
+  claim result == @frames()[start..end]
 
   if start == end { return [] }
   var frames = List.filled(end - start + slack, Buttons(0))
@@ -219,7 +250,12 @@ pub fn Inputs.between(self, start: Size, end: Size) -> List<Buttons> {
 }
 
 pub fn Inputs.run_count(self) -> Size { @runs.value.size }
-pub fn Inputs.list(self) -> List<Buttons> { @between(0, @size) }
+
+pub fn Inputs.list(self) -> List<Buttons> {
+  claim result == @frames()
+
+  @between(0, @size)
+}
 
 // Passes on each stretch of frames that have the same buttons.
 pub fn Inputs.each_stretch(self, visit: fn(Size, Buttons)) {
@@ -235,6 +271,8 @@ pub fn Inputs.each_stretch(self, visit: fn(Size, Buttons)) {
 
 // For how many frames these inputs, from `start`, are the same as the others from `other_start`.
 pub fn Inputs.matching(self, start: Size, other: Inputs, other_start: Size) -> Size {
+  claim is_match(@frames(), start, other.frames(), other_start, result)
+
   if start >= @size or other_start >= other.size { return 0 }
   (ours, theirs) = (@runs.value[..], other.runs.value[..])
   var (at, skipped) = @locate(start)
@@ -242,19 +280,58 @@ pub fn Inputs.matching(self, start: Size, other: Inputs, other_start: Size) -> S
   var count = 0
   if skipped == 0 and other_skipped == 0 {
     same = ours[at..].common_prefix(theirs[other_at..])
+    proof {
+      prove ours[at..at + same.size] == theirs[other_at..other_at + same.size]
+      prove same == ours[at..at + same.size]
+      frames_of_runs(ours, at, at + same.size)
+      frames_of_runs(theirs, other_at, other_at + same.size)
+    }
+
     (count, at, other_at) = (total_length(same), at + same.size, other_at + same.size)
   }
 
   while at < ours.size
       and other_at < theirs.size
       and held_in(ours[at]) == held_in(theirs[other_at]) {
+    invariant count >= 0 and is_place(ours, at, skipped, start + count)
+    invariant is_place(theirs, other_at, other_skipped, other_start + count)
+    invariant every offset in 0..count {
+      @frames()[start + offset] == other.frames()[other_start + offset]
+    }
+
+    proof {
+      frames_of_run(ours, at)
+      frames_of_run(theirs, other_at)
+    }
+
     step = min(length(ours[at]) - skipped, length(theirs[other_at]) - other_skipped)
     (count, skipped, other_skipped) = (count + step, skipped + step, other_skipped + step)
     if skipped == length(ours[at]) { (at, skipped) = (at + 1, 0) }
     if other_skipped == length(theirs[other_at]) { (other_at, other_skipped) = (other_at + 1, 0) }
   }
 
+  proof if at < ours.size and other_at < theirs.size {
+    frames_of_run(ours, at)
+    frames_of_run(theirs, other_at)
+  }
+
   count
+}
+
+// Whether the two lists have exactly `count` frames in common, from these starts.
+pub spec fn is_match(
+  ours: [Buttons],
+  start: Int,
+  theirs: [Buttons],
+  other_start: Int,
+  count: Int,
+) -> Bool {
+  most = max(min(ours.size - start, theirs.size - other_start), 0)
+  start >= 0
+    and other_start >= 0
+    and 0 <= count <= most
+    and (every offset in 0..count { ours[start + offset] == theirs[other_start + offset] })
+    and (count == most or ours[start + count] != theirs[other_start + count])
 }
 
 pub fn Inputs.replace_range(edit self, start: Size, end: Size, frames: [Buttons]) {
