@@ -13,7 +13,12 @@ type Run = u16
 const max_run = 1024
 const runs_per_block = 512
 
-fn run_of(count: Size, held: Buttons) -> Run { (Run(count - 1) << 6) | held }
+fn run_of(count: Size, held: Buttons) -> Run {
+  claim length(result) == count and held_in(result) == held
+
+  (Run(count - 1) << 6) | held
+}
+
 fn held_in(run: Run) -> Buttons { Buttons(run & 63) }
 fn length(run: Run) -> Size { Int(run >> 6) + 1 }
 
@@ -54,60 +59,84 @@ pub type Builder { runs: List<Run> = [], pub readonly size: Size = 0 }
 
 pub fn Builder.new() -> Builder { Builder {} }
 
+pub spec fn Builder.frames(self) -> [Buttons] {
+  claim result.size == @size
+
+  unpacked(@runs)
+}
+
 pub inline fn Builder.add(edit self, count: Size, held: Buttons) {
-  claim @size == old @size + count
+  claim @frames() == (old self).frames() + repeated(count, held)
 
   @size += count
   var left: Int = count
   if @runs.last() is some(last) and held_in(last) == held {
+    proof unfold unpacked(@runs)
     left += length(last)
     @runs.pop()
   }
 
   while left > 0 {
     invariant total(@runs) + max(left, 0) == @size
+    invariant unpacked(@runs) + repeated(left, held) == unpacked(old @runs) + repeated(count, held)
 
-    @runs.push(run_of(min(left, max_run), held))
+    push_run(edit @runs, min(left, max_run), held)
     left -= max_run
   }
 }
 
+inline fn push_run(edit runs: List<Run>, count: Size, held: Buttons) {
+  claim unpacked(runs) == unpacked(old runs) + repeated(count, held)
+
+  runs.push(run_of(count, held))
+  proof unfold unpacked(runs)
+}
+
 // Finds where the buttons change, 32 frames at a time.
 simd fn Builder.add_frames(edit self, frames: [Buttons]) {
-  claim @size == old @size + frames.size
+  claim @frames() == (old self).frames() + frames
 
   blocks = max(frames.size - 1, 0) / 32
   var start = 0
   for number in 0..blocks {
-    invariant 0 <= start <= 32 * number
-    invariant @size == total(@runs) and @size == old @size + start
+    invariant 0 <= start <= 32 * number and is_steady(frames, start, 32 * number + 1)
+    invariant @size == total(@runs) and unpacked(@runs) == unpacked(old @runs) + frames[..start]
 
     first = 32 * number
     block = frames[first..first + 33]
     var changes = masks.bitmask_x32(at => block[at] != block[at + 1])
     while changes != 0 {
-      invariant 0 <= start <= first + changes.trailing_zeros()
-      invariant @size == total(@runs) and @size == old @size + start
+      invariant 0 <= start <= first + 32 and is_steady(frames, start, first + 1)
+      invariant marks_changes(changes, frames, first, start)
+      invariant @size == total(@runs) and unpacked(@runs) == unpacked(old @runs) + frames[..start]
 
       end = first + changes.trailing_zeros() + 1
+      proof {
+        next_change(changes, frames, first, start)
+        one_more_stretch(unpacked(old @runs), frames, start, end)
+      }
+
       if start > 0 and end - start <= max_run {
-        @runs.push(run_of(end - start, frames[start]))
+        push_run(edit @runs, end - start, frames[start])
         @size += end - start
       } else {
         @add(end - start, frames[start])
       }
 
       start = end
-      proof lowest_bit_moves_up(changes)
       changes &= changes - 1
     }
+
+    proof steady_until(changes, frames, first, start, 32)
   }
 
   for end in 32 * blocks + 1..frames.size + 1 {
     invariant 0 <= start < end and (end <= frames.size or start == frames.size)
-    invariant @size == old @size + start
+    invariant is_steady(frames, start, end)
+    invariant unpacked(@runs) == unpacked(old @runs) + frames[..start]
 
     if frames.get(end) != frames[start] {
+      proof one_more_stretch(unpacked(old @runs), frames, start, end)
       @add(end - start, frames[start])
       start = end
     }
@@ -117,6 +146,7 @@ simd fn Builder.add_frames(edit self, frames: [Buttons]) {
 // Leaves the builder empty, to be used again.
 pub fn Builder.finish(edit self) -> Inputs {
   require @size <= max_frames
+  claim result.frames() == (old self).frames() and @size == 0
 
   var starts: List<Size> = [0]
   for block in 0..@runs.size / runs_per_block {
@@ -158,6 +188,8 @@ spec fn are_starts(starts: [Size], runs: [Run], count: Int) -> Bool {
 }
 
 pub fn Inputs.of(frames: [Buttons]) -> Inputs {
+  claim result.frames() == frames
+
   var builder = Builder.new()
   builder.add_frames(frames)
   builder.finish()
@@ -336,25 +368,14 @@ pub spec fn is_match(
 
 pub fn Inputs.replace_range(edit self, start: Size, end: Size, frames: [Buttons]) {
   require start <= end <= @size, @size - (end - start) + frames.size <= max_frames
-  claim @size == old @size - (end - start) + frames.size
+  claim @frames() == (old self).frames()[..start] + frames + (old self).frames()[end..]
 
   // The runs on both sides are made again too, since the new frames may join them.
-  runs = @runs.value[..]
-  var middle = Builder.new(), from = 0, to = runs.size
+  var middle = Builder.new()
   middle.runs.reserve(8)
-  if start > 0 {
-    (at, skipped) = @locate(start - 1)
-    middle.add(skipped + 1, held_in(runs[at]))
-    from = at
-  }
-
+  from = @add_lead_in(edit middle, start)
   middle.add_frames(frames)
-  if end < @size {
-    (at, skipped) = @locate(end)
-    to = at + 1
-    while to < runs.size and held_in(runs[to]) == held_in(runs[at]) { to += 1 }
-    middle.add(total_length(runs[at..to]) - skipped, held_in(runs[at]))
-  }
+  to = @add_lead_out(edit middle, end)
 
   (growth, shift) = (frames.size - (end - start), middle.runs.size - (to - from))
   spec (before, added) = (@runs.value, middle.runs)
@@ -369,7 +390,57 @@ pub fn Inputs.replace_range(edit self, start: Size, end: Size, frames: [Buttons]
   })
 
   prove @runs.value == before[..from] + added + before[to..]
+  proof {
+    unpacked_join(before[..from], added)
+    unpacked_join(before[..from] + added, before[to..])
+  }
+
   move_starts(edit @starts, @runs.value, from, to, shift, growth, proof_only(before))
+}
+
+// Adds the frames of one run that come just before `start`. Returns how many runs are before that.
+inline fn Inputs.add_lead_in(self, edit middle: Builder, start: Size) -> Size {
+  proved require start <= @size and middle.size == 0
+  claim result <= @runs.value.size
+  claim unpacked(@runs.value[..result]) + middle.frames() == @frames()[..start]
+
+  if start == 0 { return 0 }
+  runs = @runs.value[..]
+  (at, skipped) = @locate(start - 1)
+  middle.add(skipped + 1, held_in(runs[at]))
+  proof {
+    frames_of_runs(runs, 0, at)
+    frames_of_run(runs, at)
+  }
+
+  at
+}
+
+// Adds the frames from `end` until the buttons change. Returns which run is the next.
+inline fn Inputs.add_lead_out(self, edit middle: Builder, end: Size) -> Size {
+  proved require end <= @size
+  claim result <= @runs.value.size and total(@runs.value[..result]) >= end
+  claim middle.frames() + unpacked(@runs.value[result..])
+    == (old middle).frames() + @frames()[end..]
+
+  runs = @runs.value[..]
+  if end == @size { return runs.size }
+  (at, skipped) = @locate(end)
+  var to = at + 1
+  proof frames_of_run(runs, at)
+  while to < runs.size and held_in(runs[to]) == held_in(runs[at]) {
+    invariant at < to <= runs.size and end < total(runs[..to]) <= @size
+    invariant every index in end..total(runs[..to]) { @frames()[index] == held_in(runs[at]) }
+
+    proof frames_of_run(runs, to)
+    to += 1
+  }
+
+  proof frames_of_runs(runs, to, runs.size)
+  prove @frames()[end..]
+    == repeated(total(runs[at..to]) - skipped, held_in(runs[at])) + unpacked(runs[to..])
+  middle.add(total_length(runs[at..to]) - skipped, held_in(runs[at]))
+  to
 }
 
 // The runs `from..to` have been replaced by `shift` more runs, which have `growth` more frames.

@@ -46,20 +46,15 @@ pub fn Movie.of(take branches: Branches, take current: Name) -> Movie? {
 }
 
 pub fn Movie.inputs(self) -> read Inputs { @branches[@current] }
+pub spec fn Movie.frames(self) -> [Buttons] { @inputs().frames() }
 
 // Edits the current branch, and returns the splice that undoes that.
 pub fn Movie.apply(edit self, splice: Splice) -> Splice {
   require splice.start + splice.count <= @inputs().size
   claim fails == ((old self).inputs().size - splice.count + splice.inputs.size > max_frames)
   claim if fails { identical(self, old self) }
-  tested claim if succeeds {
-    @inputs().list() == spliced((old self).inputs().list(), splice)
-  }
-
-  tested claim if succeeds {
-    spliced(@inputs().list(), result) == (old self).inputs().list()
-  }
-
+  claim if succeeds { @frames() == spliced((old self).frames(), splice) }
+  claim if succeeds { spliced(@frames(), result) == (old self).frames() }
   claim @current == old @current and keeps_others(old self, self, @current)
 
   edit inputs = @branches[@current]

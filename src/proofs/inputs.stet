@@ -1,9 +1,61 @@
 // Lemmas about runs, and the frames that they stand for.
 part of inputs
 
-proof fn lowest_bit_moves_up(bits: u32) {
-  require bits != 0
-  claim bits.trailing_zeros() < u32(bits & (bits - 1)).trailing_zeros() <= 32
+spec fn has_bit(bits: u32, at: Int) -> Bool { 0 <= at < 32 and ((u64(bits) >> at) & 1) == 1 }
+
+proof fn lowest_bit(bits: u32, at: Int) {
+  require 0 <= at < 32
+  claim if at <= bits.trailing_zeros() { has_bit(bits, at) == (at == bits.trailing_zeros()) }
+  claim if bits != 0 {
+    has_bit(bits & (bits - 1), at) == (has_bit(bits, at) and at > bits.trailing_zeros())
+  }
+}
+
+// Whether these frames all have the same buttons.
+spec fn is_steady(frames: [Buttons], start: Int, end: Int) -> Bool {
+  start >= 0 and every at in start..min(end, frames.size) { frames[at] == frames[start] }
+}
+
+// Whether the mask has a bit for each change in the 32 frames after `first` that's after `start`.
+spec fn marks_changes(changes: u32, frames: [Buttons], first: Int, start: Int) -> Bool {
+  0 <= first < frames.size - 32 and every at in 0..32 {
+    has_bit(changes, at) == (first + at >= start and frames[first + at] != frames[first + at + 1])
+  }
+}
+
+proof fn steady_until(changes: u32, frames: [Buttons], first: Int, start: Int, count: Int) {
+  require marks_changes(changes, frames, first, start), is_steady(frames, start, first + 1)
+  require 0 <= count <= changes.trailing_zeros()
+  claim is_steady(frames, start, first + count + 1)
+
+  if count > 0 {
+    steady_until(changes, frames, first, start, count - 1)
+    lowest_bit(changes, count - 1)
+  }
+}
+
+proof fn next_change(changes: u32, frames: [Buttons], first: Int, start: Int) {
+  require marks_changes(changes, frames, first, start), is_steady(frames, start, first + 1)
+  require changes != 0
+
+  spec end = first + changes.trailing_zeros() + 1
+  claim start < end <= first + 32
+    and is_steady(frames, start, end)
+    and frames[end - 1] != frames[end]
+  claim marks_changes(changes & (changes - 1), frames, first, end)
+
+  lowest_bit(changes, changes.trailing_zeros())
+  steady_until(changes, frames, first, start, changes.trailing_zeros())
+  prove every at in 0..32 {
+    has_bit(changes & (changes - 1), at) == (has_bit(changes, at) and at > changes.trailing_zeros())
+  } by {
+    lowest_bit(changes, at)
+  }
+}
+
+proof fn one_more_stretch(earlier: [Buttons], frames: [Buttons], start: Int, end: Int) {
+  require 0 <= start < end <= frames.size, is_steady(frames, start, end)
+  claim earlier + frames[..start] + repeated(end - start, frames[start]) == earlier + frames[..end]
 }
 
 // After an edit, what came before the index `at` now comes before `at + shift`.
