@@ -40,6 +40,13 @@ spec fn unpacked(runs: [Run]) -> [Buttons] {
   unpacked(runs[..runs.size - 1]) + repeated(length(last), held_in(last))
 }
 
+// Only a full run is followed by another with the same buttons.
+spec fn is_compact(runs: [Run]) -> Bool {
+  every at in 1..runs.size {
+    held_in(runs[at - 1]) != held_in(runs[at]) or length(runs[at - 1]) == max_run
+  }
+}
+
 inline fn total_length(runs: [Run]) -> Size {
   claim result == total(runs)
 
@@ -55,7 +62,7 @@ inline fn total_length(runs: [Run]) -> Size {
 
 // Collects inputs from first to last.
 pub type Builder { runs: List<Run> = [], pub readonly size: Size = 0 }
-  claim @size == total(@runs)
+  claim @size == total(@runs) and is_compact(@runs)
 
 pub fn Builder.new() -> Builder { Builder {} }
 
@@ -78,6 +85,7 @@ pub inline fn Builder.add(edit self, count: Size, held: Buttons) {
 
   while left > 0 {
     invariant total(@runs) + max(left, 0) == @size
+    invariant is_compact(@runs) and (left <= 0 or can_follow(@runs, held))
     invariant unpacked(@runs) + repeated(left, held) == unpacked(old @runs) + repeated(count, held)
 
     push_run(edit @runs, min(left, max_run), held)
@@ -86,7 +94,8 @@ pub inline fn Builder.add(edit self, count: Size, held: Buttons) {
 }
 
 inline fn push_run(edit runs: List<Run>, count: Size, held: Buttons) {
-  claim unpacked(runs) == unpacked(old runs) + repeated(count, held)
+  proved require is_compact(runs) and can_follow(runs, held)
+  claim is_compact(runs) and unpacked(runs) == unpacked(old runs) + repeated(count, held)
 
   runs.push(run_of(count, held))
   proof unfold unpacked(runs)
@@ -100,6 +109,7 @@ simd fn Builder.add_frames(edit self, frames: [Buttons]) {
   var start = 0
   for number in 0..blocks {
     invariant 0 <= start <= 32 * number and is_steady(frames, start, 32 * number + 1)
+    invariant is_compact(@runs) and (start == 0 or frames[start - 1] != frames[start])
     invariant @size == total(@runs) and unpacked(@runs) == unpacked(old @runs) + frames[..start]
 
     first = 32 * number
@@ -108,6 +118,7 @@ simd fn Builder.add_frames(edit self, frames: [Buttons]) {
     while changes != 0 {
       invariant 0 <= start <= first + 32 and is_steady(frames, start, first + 1)
       invariant marks_changes(changes, frames, first, start)
+      invariant is_compact(@runs) and (start == 0 or frames[start - 1] != frames[start])
       invariant @size == total(@runs) and unpacked(@runs) == unpacked(old @runs) + frames[..start]
 
       end = first + changes.trailing_zeros() + 1
@@ -117,6 +128,7 @@ simd fn Builder.add_frames(edit self, frames: [Buttons]) {
       }
 
       if start > 0 and end - start <= max_run {
+        proof frames_at_ends(@runs)
         push_run(edit @runs, end - start, frames[start])
         @size += end - start
       } else {
@@ -167,13 +179,23 @@ pub type Inputs {
   runs: Frozen<List<Run>>,
 }
   claim @size == total(@runs.value) and @size <= max_frames
-  claim is_index(@starts, @runs.value)
+  claim is_index(@starts, @runs.value) and is_compact(@runs.value)
 
 // The buttons for each frame, as a plain list. Claims about inputs are all in these terms.
 pub spec fn Inputs.frames(self) -> [Buttons] {
   claim result.size == @size
 
   unpacked(@runs.value)
+}
+
+// So `==`, which decides whether a file or a branch has changed, compares just the frames.
+pub proof fn equal_frames_are_stored_alike(ours: Inputs, theirs: Inputs) {
+  claim (ours == theirs) == (ours.frames() == theirs.frames())
+
+  if ours.frames() == theirs.frames() {
+    compact_is_unique(ours.runs.value, theirs.runs.value)
+    prove ours.starts == theirs.starts
+  }
 }
 
 spec fn is_index(starts: [Size], runs: [Run]) -> Bool {
@@ -395,6 +417,11 @@ pub fn Inputs.replace_range(edit self, start: Size, end: Size, frames: [Buttons]
     unpacked_join(before[..from] + added, before[to..])
   }
 
+  proof {
+    frames_at_ends(added)
+    compact_splice(before, from, to, added)
+  }
+
   move_starts(edit @starts, @runs.value, from, to, shift, growth, proof_only(before))
 }
 
@@ -403,6 +430,8 @@ inline fn Inputs.add_lead_in(self, edit middle: Builder, start: Size) -> Size {
   proved require start <= @size and middle.size == 0
   claim result <= @runs.value.size
   claim unpacked(@runs.value[..result]) + middle.frames() == @frames()[..start]
+  claim result == 0
+    or (result < @runs.value.size and middle.frames().first() == held_in(@runs.value[result]))
 
   if start == 0 { return 0 }
   runs = @runs.value[..]
@@ -422,6 +451,9 @@ inline fn Inputs.add_lead_out(self, edit middle: Builder, end: Size) -> Size {
   claim result <= @runs.value.size and total(@runs.value[..result]) >= end
   claim middle.frames() + unpacked(@runs.value[result..])
     == (old middle).frames() + @frames()[end..]
+  claim if @runs.value.get(result) is some(next) {
+    middle.frames().last() is some(last) and last != held_in(next)
+  }
 
   runs = @runs.value[..]
   if end == @size { return runs.size }

@@ -108,3 +108,50 @@ proof fn frames_of_run(runs: [Run], at: Int) {
     unfold unpacked(runs[at..at + 1]) 2
   }
 }
+
+proof fn frames_at_ends(runs: [Run]) {
+  claim if runs.first() is some(run) { unpacked(runs).first() == held_in(run) }
+  claim if runs.last() is some(run) { unpacked(runs).last() == held_in(run) }
+
+  if runs.size > 0 {
+    frames_of_run(runs, 0)
+    frames_of_run(runs, runs.size - 1)
+  }
+}
+
+// Whether the runs would still be compact with another of these buttons after them.
+spec fn can_follow(runs: [Run], held: Buttons) -> Bool {
+  last = runs.last() else return true
+  held_in(last) != held or length(last) == max_run
+}
+
+proof fn compact_splice(runs: [Run], from: Int, to: Int, added: [Run]) {
+  require 0 <= from <= to <= runs.size, is_compact(runs), is_compact(added)
+  require from == 0
+    or (from < runs.size and added.size > 0 and held_in(added[0]) == held_in(runs[from]))
+  require to == runs.size or (added.size > 0 and can_follow(added, held_in(runs[to])))
+  claim is_compact(runs[..from] + added + runs[to..])
+}
+
+proof fn compact_is_unique(ours: [Run], theirs: [Run]) {
+  require is_compact(ours), is_compact(theirs), unpacked(ours) == unpacked(theirs)
+  claim ours == theirs
+
+  frames_at_ends(ours)
+  frames_at_ends(theirs)
+  if ours.size > 0 {
+    frames_of_run(ours, 0)
+    frames_of_run(theirs, 0)
+
+    // If one first run were shorter, the run after it would have the same buttons.
+    if ours.size > 1 { frames_of_run(ours, 1) }
+    if theirs.size > 1 { frames_of_run(theirs, 1) }
+    prove unpacked(ours).get(length(ours[0])) != held_in(ours[0]) or length(ours[0]) == max_run
+    prove unpacked(ours).get(length(theirs[0])) != held_in(ours[0]) or length(theirs[0]) == max_run
+    prove length(ours[0]) == length(theirs[0])
+    prove ours[0] == theirs[0]
+    frames_of_runs(ours, 1, ours.size)
+    frames_of_runs(theirs, 1, theirs.size)
+    compact_is_unique(ours[1..], theirs[1..])
+  }
+}
