@@ -2,6 +2,7 @@
 // snapshots in step with the current branch.
 import ./buttons { Buttons }
 import ./history { History }
+import ./lag { Lag }
 import ./machine { Machine, fresh }
 import ./movie { Movie, Name, Splice }
 import ./timeline { Timeline }
@@ -59,17 +60,15 @@ pub fn Editor.lag_marks(edit self, first: Size, last: Size) -> List<Bool> {
     mark == fresh(@movie.inputs().list(), first + at).ignored_input()
   }
 
-  var marks = List.filled(last - first + 1, false)
-  @find_lag(first, last, (start, end) => marks[start - first..end - first + 1].fill(true))
-  marks
+  @find_lag(first, last).marks(last)
 }
 
-// The same, as ranges in order, each given by its first frame and its last. Two of them may touch.
-pub fn Editor.find_lag(edit self, first: Size, last: Size, on_lag: fn(Size, Size)) {
+// The same, as ranges.
+pub fn Editor.find_lag(edit self, first: Size, last: Size) -> Lag {
   require first <= last <= @last_frame()
   claim identical(@movie, old @movie)
 
-  _ = @timeline.play_through(@movie.inputs(), first, last, @cursor, on_lag)
+  @timeline.find_lag(@movie.inputs(), first, last, @cursor)
 }
 
 pub fn Editor.snapshot_frames(edit self) -> List<Size> { @timeline.snapshot_frames() }

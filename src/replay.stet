@@ -3,6 +3,7 @@
 import ./buttons { Buttons }
 import ./coast
 import ./game
+import ./lag { Lag }
 import ./level
 import ./machine { Machine, cycles_per_frame }
 import ./memory
@@ -17,8 +18,8 @@ pub fn is_between_turns(console: Machine) -> Bool {
 }
 
 // Plays at least `wanted` of the inputs, and goes on to the end of that turn if there are enough.
-// Calls `on_lag` with the first and the last of each run of frames that ignored input.
-pub fn play(edit console: Machine, inputs: [Buttons], wanted: Size, on_lag: fn(Size, Size)) {
+// Adds the frames that ignored input to `found`.
+pub fn play(edit console: Machine, inputs: [Buttons], wanted: Size, edit found: Lag) {
   require wanted <= inputs.size
 
   start = console.frame()
@@ -33,7 +34,7 @@ pub fn play(edit console: Machine, inputs: [Buttons], wanted: Size, on_lag: fn(S
     lag_before = console.lag_count()
     play_turn(edit console, inputs[done..])
     lag = console.lag_count() - lag_before
-    if lag > 0 { on_lag(console.frame() - lag + 1, console.frame()) }
+    if lag > 0 { found.add(console.frame() - lag + 1, console.frame()) }
   }
 }
 

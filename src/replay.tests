@@ -11,18 +11,16 @@ fn expect_plain_replay(inputs: [Buttons], longest: Size, edit rng: random.Rng) {
     start = fast.frame()
     piece = inputs[start..].first_items(1 + rng.below(longest))
     wanted = if rng.below(2) == 0 { piece.size } else { 1 + rng.below(piece.size) }
-    var marked = List<Size>(), ignored = List<Size>()
-    play(edit fast, piece, wanted, (first, last) => {
-      for frame in first..=last { marked.push(frame) }
-    })
-
+    var found = Lag.new(start + 1), ignored = List<Bool>()
+    play(edit fast, piece, wanted, edit found)
     expect wanted <= fast.frame() - start <= piece.size
     while slow.frame() < fast.frame() {
       slow.play(inputs[slow.frame()])
-      if slow.ignored_input() { ignored.push(slow.frame()) }
+      ignored.push(slow.ignored_input())
     }
 
-    expect fast.state.common_prefix(slow.state).size == memory.size and marked == ignored
+    expect fast.state.common_prefix(slow.state).size == memory.size
+    expect found.marks(fast.frame()) == ignored
   }
 }
 

@@ -56,21 +56,13 @@ fn digits(number: Size) -> Int { max(number, 1).ilog10() + 1 }
 // The frames that ignored input, as ranges. In a crowd that's every other frame, so there are
 // several on each line.
 pub fn add_lag(edit text: Text, edit from: Editor, first: Size, last: Size) {
-  var ranges = List<(Size, Size)>(), count = 0
-  from.find_lag(first, last, (start, end) => {
-    count += end - start + 1
-    if edit ranges.last() is some(latest) and latest.1 + 1 == start {
-      latest.1 = end
-    } else {
-      ranges.push((start, end))
-    }
-  })
-
+  ranges = from.find_lag(first, last).ranges
+  count = ranges.sum(range => range.last - range.first + 1)
   text.add("{count.with_noun("frame", "frames")} ignored input\n")
   for line in ranges.chunks(line_width / "{last}..{last} ".size) {
-    for index, (start, end) in line {
-      text.add_int(start)
-      if end > start { text.add("..{end}") }
+    for index, range in line {
+      text.add_int(range.first)
+      if range.last > range.first { text.add("..{range.last}") }
       text.push(if index + 1 < line.size { ' ' } else { '\n' })
     }
   }

@@ -3,6 +3,7 @@
 import ./buttons { Buttons }
 import ./chain { Chain }
 import ./inputs { Inputs, slack }
+import ./lag { Lag }
 import ./machine { Machine, fresh, max_frames }
 import ./movie { Splice }
 import ./replay
@@ -69,31 +70,38 @@ pub fn Timeline.machine_at(edit self, inputs: Inputs, frame: Size, cursor: Size)
   require frame <= inputs.size
   tested claim result.frame() == frame and is_fresh(result, inputs.list())
 
-  @play_through(inputs, frame, frame, cursor, (_, _) => {})
+  var no_lag = Lag.new(frame + 1)
+  @play_to(inputs, frame, cursor, edit no_lag)
+}
+
+// Which of these frames ignored input.
+pub fn Timeline.find_lag(edit self, inputs: Inputs, first: Size, last: Size, cursor: Size) -> Lag {
+  require first <= last <= inputs.size
+
+  var found = Lag.new(first)
+  _ = @play_to(inputs, last, cursor, edit found)
+  found
 }
 
 // Returns the console at the frame `last`, and takes the snapshots that are due on the way. It
-// passes `on_lag` each range of frames that ignored input, from `first` on. Two of those may touch.
-pub fn Timeline.play_through(
+// starts early enough to pass every frame that `found` collects.
+fn Timeline.play_to(
   edit self,
   inputs: Inputs,
-  first: Size,
   last: Size,
   cursor: Size,
-  on_lag: fn(Size, Size),
+  edit found: Lag,
 ) -> Machine {
-  require first <= last <= inputs.size
+  require last <= inputs.size
 
-  @chain.seek(first)
+  @chain.seek(min(found.first, last))
   var console = copy @chain.current
-  if console.frame() == first and console.ignored_input() { on_lag(first, first) }
+  if console.ignored_input() { found.add(console.frame(), console.frame()) }
   while console.frame() < last {
     due = next_deserving(@slot(console.frame()), @slot(last) + 1, @slot(cursor), @full_density())
     wanted = if due is some(slot) { slot * @slot_size } else { last }
     slot_end = wanted + @slot_size - 1
-    @replay(edit console, inputs, wanted, min(slot_end, last), (start, end) => {
-      if end >= first { on_lag(max(start, first), end) }
-    })
+    @replay(edit console, inputs, wanted, min(slot_end, last), edit found)
 
     is_settled = console.frame() == slot_end or replay.is_between_turns(console)
     if due is not none and is_settled and not @chain.add(console) {
@@ -114,14 +122,14 @@ fn Timeline.replay(
   inputs: Inputs,
   wanted: Size,
   limit: Size,
-  on_lag: fn(Size, Size),
+  edit found: Lag,
 ) {
   while console.frame() < wanted {
     start = console.frame()
     needed = min(wanted - start, piece_size)
     available = min(limit - start, needed + longest_turn)
     inputs.unpack(start, available, edit @piece)
-    replay.play(edit console, @piece[..available], needed, on_lag)
+    replay.play(edit console, @piece[..available], needed, edit found)
     @frames_played += console.frame() - start
   }
 }
@@ -189,7 +197,8 @@ fn Timeline.follow_change(
     if @chain.is_at_last() or settled == new_size { break }
 
     if @chain.current.frame() > console.frame() { console = copy @chain.current }
-    @replay(edit console, before, settled + 1, settled + 1, (_, _) => {})
+    var no_lag = Lag.new(settled + 2)
+    @replay(edit console, before, settled + 1, settled + 1, edit no_lag)
     if not console.ignored_input() { break }
     settled += 1
   }
