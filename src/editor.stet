@@ -5,6 +5,7 @@ import ./history { History }
 import ./lag { Lag }
 import ./machine { Machine, fresh }
 import ./movie { Movie, Name, Splice }
+import ./replay { is_exact }
 import ./timeline { Timeline }
 
 pub type Editor {
@@ -16,7 +17,7 @@ pub type Editor {
   undos: Map<Name, History> = Map(),
 }
   claim @cursor <= @length and @length == @movie.inputs().size
-  tested claim @timeline.fits(@movie.inputs().list())  // No snapshot is ever stale.
+  claim if is_exact() { @timeline.fits(@movie.frames()) }  // No snapshot is ever stale.
   claim every method {
     @timeline.chain.allowance() == (old self).timeline.chain.allowance()
   }
@@ -45,7 +46,9 @@ pub fn Editor.move_to(edit self, frame: Size) {
 pub fn Editor.machine_at(edit self, frame: Size) -> Machine {
   require frame <= @last_frame()
   claim identical(@movie, old @movie)
-  tested claim result.frame() == frame and result == fresh(@movie.inputs().list(), frame)
+  claim if is_exact() {
+    result.frame() == frame and result == fresh(@movie.frames(), frame)
+  }
 
   @timeline.machine_at(@movie.inputs(), frame, @cursor)
 }
@@ -55,9 +58,9 @@ pub fn Editor.lag_marks(edit self, first: Size, last: Size) -> List<Bool> {
   require first <= last <= @last_frame()
   claim identical(@movie, old @movie)
   claim result.size == last - first + 1
-  tested claim last <= machine.max_frames
-  tested claim every at, mark in result {
-    mark == fresh(@movie.inputs().list(), first + at).ignored_input()
+  claim last <= machine.max_frames
+  claim if is_exact() {
+    every at, mark in result { mark == fresh(@movie.frames(), first + at).ignored_input() }
   }
 
   @find_lag(first, last).marks(last)
@@ -67,6 +70,7 @@ pub fn Editor.lag_marks(edit self, first: Size, last: Size) -> List<Bool> {
 pub fn Editor.find_lag(edit self, first: Size, last: Size) -> Lag {
   require first <= last <= @last_frame()
   claim identical(@movie, old @movie)
+  claim result.first == first and if is_exact() { result.matches(@movie.frames(), last) }
 
   @timeline.find_lag(@movie.inputs(), first, last, @cursor)
 }
@@ -75,12 +79,12 @@ pub fn Editor.snapshot_frames(edit self) -> List<Size> { @timeline.snapshot_fram
 
 // Leaves the cursor on the last frame that it wrote, or else on the one after those it deleted.
 pub fn Editor.apply(edit self, splice: Splice) {
-  tested claim if succeeds {
-    @movie.inputs().list() == movie.spliced((old @movie).inputs().list(), splice)
+  claim if succeeds {
+    @movie.frames() == movie.spliced((old @movie).frames(), splice)
   }
 
   claim movie.keeps_others(old @movie, @movie, old @movie.current)
-  tested claim if succeeds { discards_only_affected(old self, self) }
+  claim if is_exact() { discards_just_affected(old self, self) }
   claim timeline.keeps_up_to(old @timeline, @timeline, splice.start)
 
   undo = @splice(splice)
@@ -90,7 +94,7 @@ pub fn Editor.apply(edit self, splice: Splice) {
 // Takes back the current branch's latest edit. Returns false if there's none.
 pub fn Editor.undo(edit self) -> Bool {
   claim movie.keeps_others(old @movie, @movie, old @movie.current)
-  tested claim if succeeds { discards_only_affected(old self, self) }
+  claim if is_exact() { discards_just_affected(old self, self) }
 
   latest = @undos.get_or_insert(@movie.current, History.new()).pop() else return false
   _ = @splice(latest)
@@ -101,8 +105,9 @@ pub fn Editor.undo(edit self) -> Bool {
 pub fn Editor.latest_undo(self) -> Splice? { (try @undos.get(@movie.current)).latest() }
 
 fn Editor.splice(edit self, splice: Splice) -> Splice {
-  tested claim if succeeds { discards_only_affected(old self, self) }
+  claim if is_exact() { discards_just_affected(old self, self) }
 
+  splice.check_room(@length)  // A splice that's refused mustn't cost any snapshots.
   @timeline.follow_splice(@movie.inputs(), splice)
   undo = @movie.apply(splice)
   @length += splice.inputs.size - splice.count
@@ -114,6 +119,12 @@ fn Editor.splice(edit self, splice: Splice) -> Splice {
 // The new branch has the same inputs, so every snapshot still holds.
 pub fn Editor.branch(edit self, name: Name) {
   claim movie.keeps_others(old @movie, @movie, name)
+  claim fails == (old @movie.branches).has(name)
+  claim if succeeds {
+    @movie.current == name and @movie.frames() == (old @movie).frames()
+  }
+
+  claim identical(@timeline, old @timeline)
 
   @movie.branch(name)
   @changes += 1
@@ -121,8 +132,10 @@ pub fn Editor.branch(edit self, name: Name) {
 
 // To the snapshots, this is just another edit, so those of the branches' shared start are kept.
 pub fn Editor.switch(edit self, name: Name) {
+  claim fails == not @movie.branches.has(name)
+  claim if succeeds { @movie.current == name }
   claim identical(@movie.branches, old @movie.branches)
-  tested claim if succeeds { discards_only_affected(old self, self) }
+  claim if is_exact() { discards_just_affected(old self, self) }
 
   before = copy @movie.inputs()
   @movie.switch(name)
@@ -134,6 +147,9 @@ pub fn Editor.switch(edit self, name: Name) {
 
 // Carries on with a movie that was merged with someone else's. The old undos may not fit it.
 pub fn Editor.adopt(edit self, take merged: Movie) {
+  claim identical(@movie, merged)
+  claim if is_exact() { discards_just_affected(old self, self) }
+
   @timeline.follow_edit(@movie.inputs(), merged.inputs())
   @length = merged.inputs().size
   @cursor = min(@cursor, @length)
@@ -149,15 +165,12 @@ pub fn Editor.drop(edit self, name: Name) {
   @changes += 1
 }
 
-// Every snapshot that can't depend on the change of inputs is still there. Tests can't read the
-// snapshots that this and `fits` are about, so editor.tests checks both rules from outside.
-pub spec fn discards_only_affected(before: Editor, after: Editor) -> Bool {
-  every snapshot in before.timeline.chain.snapshots {
-    after.timeline.chain.snapshots.has(snapshot)
-      or not timeline.is_unaffected(
-        snapshot.frame(),
-        before.movie.inputs().list(),
-        after.movie.inputs().list(),
-      )
-  }
+// A snapshot is gone if it could depend on the change of inputs, and is still there if it can't.
+pub spec fn discards_just_affected(before: Editor, after: Editor) -> Bool {
+  timeline.keeps_just_unaffected(
+    before.timeline,
+    after.timeline,
+    before.movie.frames(),
+    after.movie.frames(),
+  )
 }

@@ -1,4 +1,6 @@
 // Collects the frames that ignored input, from the frame `first` on.
+import ./buttons { Buttons }
+import ./machine { lags }
 
 pub data Range { first: Size, last: Size }
 
@@ -14,6 +16,13 @@ pub fn Lag.new(first: Size) -> Lag { Lag { first } }
 
 pub spec fn Lag.has(self, frame: Int) -> Bool {
   any range in @ranges { range.first <= frame <= range.last }
+}
+
+// Whether it has just the frames that lag in a fresh run, from `first` to `last`.
+pub spec fn Lag.matches(self, run: [Buttons], last: Int) -> Bool {
+  every frame: Size {
+    @has(frame) == (@first <= frame <= last and lags(run, frame))
+  }
 }
 
 // Leaves out any of these frames that come before `first`.

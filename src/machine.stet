@@ -78,3 +78,13 @@ pub spec fn fresh(inputs: [Buttons], frame: Int) -> Machine {
 
   if frame == 0 { Machine {} } else { fresh(inputs, frame - 1).played(inputs[frame - 1]) }
 }
+
+// Whether the console is just as a fresh run of these inputs leaves it, at its frame.
+pub spec fn is_fresh(console: Machine, inputs: [Buttons]) -> Bool {
+  console.frame() <= inputs.size and console == fresh(inputs, console.frame())
+}
+
+// Whether a fresh run has this frame, and ignores input in it.
+pub spec fn lags(inputs: [Buttons], frame: Int) -> Bool {
+  0 <= frame <= min(inputs.size, max_frames) and fresh(inputs, frame).ignored_input()
+}

@@ -15,6 +15,11 @@ pub type Branches = Map<Name, Inputs>
 // Replaces `count` inputs, from the index `start`, with others. Every edit of a branch is one.
 pub data Splice { start: Size, count: Size, inputs: List<Buttons> }
 
+// Fails if it would make a branch of this many frames too long.
+pub fn Splice.check_room(self, size: Size) {
+  if size - @count + @inputs.size > max_frames { fail Refusal.too_long }
+}
+
 pub type Refusal =
   | no_such_branch(Name)
   | name_is_taken(Name)
@@ -58,7 +63,7 @@ pub fn Movie.apply(edit self, splice: Splice) -> Splice {
   claim @current == old @current and keeps_others(old self, self, @current)
 
   edit inputs = @branches[@current]
-  if inputs.size - splice.count + splice.inputs.size > max_frames { fail Refusal.too_long }
+  splice.check_room(inputs.size)
   end = splice.start + splice.count
   removed = inputs.between(splice.start, end)
   inputs.replace_range(splice.start, end, splice.inputs)

@@ -1,11 +1,13 @@
 // Plays many frames quickly, with the very result of calling `Machine.play` for each. It only works
 // on a console that has been played from power-on, since it relies on what the game can do.
+part exactness
+
 import ./buttons { Buttons }
 import ./coast
 import ./game
 import ./lag { Lag }
 import ./level
-import ./machine { Machine, cycles_per_frame }
+import ./machine { Machine, cycles_per_frame, fresh, is_fresh, lags, max_frames }
 import ./memory
 import ./turn
 
@@ -19,23 +21,65 @@ pub fn is_between_turns(console: Machine) -> Bool {
 
 // Plays at least `wanted` of the inputs, and goes on to the end of that turn if there are enough.
 // Adds the frames that ignored input to `found`.
-pub fn play(edit console: Machine, inputs: [Buttons], wanted: Size, edit found: Lag) {
+pub fn play(
+  edit console: Machine,
+  inputs: [Buttons],
+  wanted: Size,
+  edit found: Lag,
+  run: ProofOnly<List<Buttons>>,
+) {
   require wanted <= inputs.size
+  proved require if is_exact() {
+    is_next(console, inputs, run) and found.matches(run, console.frame())
+  }
+
+  claim found.first == old found.first
+  claim if is_exact() {
+    is_fresh(console, run) and found.matches(run, console.frame())
+  }
+
+  claim if is_exact() {
+    wanted <= console.frame() - (old console).frame() <= inputs.size
+  }
 
   start = console.frame()
   while console.frame() - start < wanted {
-    if is_between_turns(console) {
-      quiet = coast.play(edit console.state, inputs[console.frame() - start..wanted])
-      if quiet > 0 { count_frames(edit console, quiet, lag: 0) }
+    invariant found.first == old found.first
+    invariant if is_exact() {
+      is_fresh(console, run) and found.matches(run, console.frame())
     }
 
+    invariant if is_exact() { start <= console.frame() <= start + inputs.size }
+
     done = console.frame() - start
-    if done == wanted { break }
-    lag_before = console.lag_count()
-    play_turn(edit console, inputs[done..])
-    lag = console.lag_count() - lag_before
+    spec before = console
+    lag = step(edit console, inputs[done..], wanted - done)
+    prove stepped(before, inputs[done..], wanted - done) == Step { console, lag }
+    proof if is_exact() {
+      prove inputs[done..] == run[before.frame()..start + inputs.size]
+      exact_step_of(run, before.frame(), start + inputs.size, wanted - done)
+      prove processor_agrees(before, inputs[done..], Step { console, lag })
+      prove is_step_of(run, before.frame(), console, lag)
+    }
+
     if lag > 0 { found.add(console.frame() - lag + 1, console.frame()) }
   }
+}
+
+// Plays any quiet turns among the first `wanted` inputs, and then one more turn if it's wanted.
+// Returns how many frames ignored input, which are the last. This is the only way into the
+// translated game.
+fn step(edit console: Machine, inputs: [Buttons], wanted: Size) -> Int {
+  var quiet = 0
+  if is_between_turns(console) {
+    quiet = coast.play(edit console.state, inputs[..wanted])
+    if quiet > 0 { count_frames(edit console, quiet, lag: 0) }
+  }
+
+  if quiet == wanted { return 0 }
+  lag_before = console.lag_count()
+  play_turn(edit console, inputs[quiet..])
+  console.lag_count() - lag_before
 }
 
 // Plays at least a frame. Only the first can read the pad.
@@ -55,10 +99,10 @@ fn play_turn(edit console: Machine, inputs: [Buttons]) {
 
 // Returns false if the turn is left to the processor. If that's for lack of frames, it has spoiled
 // the console.
-fn try_turn(edit console: Machine, held: Buttons, max_frames: Size) -> Bool {
+fn try_turn(edit console: Machine, held: Buttons, available: Size) -> Bool {
   var timer = turn.Timer {}
   ending = turn.play(edit console.state, held, edit timer)
-  spare = max_frames * cycles_per_frame - timer.cycles
+  spare = available * cycles_per_frame - timer.cycles
   match ending {
     :waits if spare >= 0 => {}
     :dies if spare >= level.setup_cycles => timer.cycles += level.load(edit console.state, spare)

@@ -11,8 +11,10 @@ fn expect_plain_replay(inputs: [Buttons], longest: Size, edit rng: random.Rng) {
     start = fast.frame()
     piece = inputs[start..].first_items(1 + rng.below(longest))
     wanted = if rng.below(2) == 0 { piece.size } else { 1 + rng.below(piece.size) }
+    expect processor_agrees(slow, piece, stepped(slow, piece, wanted))
+
     var found = Lag.new(start + 1), ignored = List<Bool>()
-    play(edit fast, piece, wanted, edit found)
+    play(edit fast, piece, wanted, edit found, proof_only(inputs))
     expect wanted <= fast.frame() - start <= piece.size
     while slow.frame() < fast.frame() {
       slow.play(inputs[slow.frame()])
@@ -63,4 +65,31 @@ test "so does a run in which the tune's clock wraps" {
   set_time_limit(120s)
   var rng = random.new(1)
   expect_plain_replay(busy_inputs(90_000), 2000, edit rng)
+}
+
+// A turn is played differently if it has few inputs left, so this tries each side of that limit.
+test "what the proofs assume holds at every frame of the winning run" {
+  set_time_limit(120s)
+  inputs = movie_file.decode(winning_run).inputs().list()
+  size = each(1, 2, turn_limit - 1, turn_limit, 33)
+  var console = Machine {}
+  for start, held in inputs {
+    piece = inputs[start..].first_items(size)
+    for wanted in [1, piece.size] {
+      expect processor_agrees(console, piece, stepped(console, piece, wanted))
+    }
+
+    console.play(held)
+  }
+}
+
+test "a step with a wrong byte, the wrong lag or no frames isn't exact" {
+  inputs = List.filled(40, Buttons(34))
+  frames = plain.fresh_run(inputs)
+  var spoiled = copy frames[35]
+  spoiled.state[memory.registers] ^= 1
+  expect processor_agrees(frames[30], inputs[30..], Step { console: frames[35], lag: 0 })
+  for (console, lag) in [(spoiled, 0), (frames[35], 1), (frames[30], 0)] {
+    expect not processor_agrees(frames[30], inputs[30..], Step { console, lag })
+  }
 }

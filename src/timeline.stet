@@ -2,11 +2,11 @@
 // to take, thin and discard. It only ever borrows the inputs, so it can't lose any.
 import ./buttons { Buttons }
 import ./chain { Chain }
-import ./inputs { Inputs, slack }
+import ./inputs { Inputs, is_match, slack }
 import ./lag { Lag }
-import ./machine { Machine, fresh, max_frames }
-import ./movie { Splice }
-import ./replay
+import ./machine { Machine, fresh, is_fresh, max_frames }
+import ./movie { Splice, spliced }
+import ./replay { is_exact }
 
 // This many bytes of allowance buy one more frame of density. The game's links average under 100
 // bytes, and a run of a million frames wants about 12 snapshots for each frame of density.
@@ -33,11 +33,7 @@ pub fn Timeline.new(allowance: Size, slot_size: Size = 1) -> Timeline {
   Timeline { chain: Chain.new(allowance), slot_size }
 }
 
-// Whether the console is just as a fresh run of these inputs leaves it, at its frame.
-pub spec fn is_fresh(console: Machine, inputs: [Buttons]) -> Bool {
-  console.frame() <= inputs.size and console == fresh(inputs, console.frame())
-}
-
+// Whether every snapshot is that of a fresh run of these inputs.
 pub spec fn Timeline.fits(self, inputs: [Buttons]) -> Bool {
   every snapshot in @chain.snapshots { is_fresh(snapshot, inputs) }
 }
@@ -52,6 +48,7 @@ fn deserves_snapshot(frame: Size, cursor: Size, density: Size) -> Bool {
 // The first frame after this one that deserves a snapshot, before `end`.
 fn next_deserving(frame: Size, end: Size, cursor: Size, density: Size) -> Size? {
   require density > 0
+  claim if result is some(found) { frame < found < end }
 
   // If a frame isn't round enough, nor are those between it and the next rounder one.
   var next = frame + 1
@@ -68,7 +65,10 @@ fn Timeline.full_density(self) -> Size { max(@chain.allowance() / bytes_per_dens
 // Returns the console at this frame. The input at index 0 is held during frame 1.
 pub fn Timeline.machine_at(edit self, inputs: Inputs, frame: Size, cursor: Size) -> Machine {
   require frame <= inputs.size
-  tested claim result.frame() == frame and is_fresh(result, inputs.list())
+  proved require if is_exact() { @fits(inputs.frames()) }
+  claim if is_exact() {
+    @fits(inputs.frames()) and result == fresh(inputs.frames(), frame)
+  }
 
   var no_lag = Lag.new(frame + 1)
   @play_to(inputs, frame, cursor, edit no_lag)
@@ -77,6 +77,11 @@ pub fn Timeline.machine_at(edit self, inputs: Inputs, frame: Size, cursor: Size)
 // Which of these frames ignored input.
 pub fn Timeline.find_lag(edit self, inputs: Inputs, first: Size, last: Size, cursor: Size) -> Lag {
   require first <= last <= inputs.size
+  proved require if is_exact() { @fits(inputs.frames()) }
+  claim result.first == first
+  claim if is_exact() {
+    @fits(inputs.frames()) and result.matches(inputs.frames(), last)
+  }
 
   var found = Lag.new(first)
   _ = @play_to(inputs, last, cursor, edit found)
@@ -92,12 +97,23 @@ fn Timeline.play_to(
   cursor: Size,
   edit found: Lag,
 ) -> Machine {
+  spec run = inputs.frames()
   require last <= inputs.size
+  proved require found.ranges.is_empty() and if is_exact() { @fits(run) }
+  claim found.first == old found.first
+  claim if is_exact() {
+    @fits(run) and result == fresh(run, last) and found.matches(run, last)
+  }
 
   @chain.seek(min(found.first, last))
   var console = copy @chain.current
   if console.ignored_input() { found.add(console.frame(), console.frame()) }
   while console.frame() < last {
+    invariant found.first == old found.first
+    invariant if is_exact() {
+      @is_replaying(run, console, found) and console.frame() <= last
+    }
+
     due = next_deserving(@slot(console.frame()), @slot(last) + 1, @slot(cursor), @full_density())
     wanted = if due is some(slot) { slot * @slot_size } else { last }
     slot_end = wanted + @slot_size - 1
@@ -113,6 +129,11 @@ fn Timeline.play_to(
   console
 }
 
+// Whether the snapshots, the console and the lag so far are all those of a fresh run.
+spec fn Timeline.is_replaying(self, run: [Buttons], console: Machine, found: Lag) -> Bool {
+  @fits(run) and is_fresh(console, run) and found.matches(run, console.frame())
+}
+
 fn Timeline.slot(self, frame: Size) -> Size { frame / @slot_size }
 
 // Plays to the frame `wanted`, and on to the end of its turn if that's no later than `limit`.
@@ -124,12 +145,28 @@ fn Timeline.replay(
   limit: Size,
   edit found: Lag,
 ) {
+  spec run = inputs.frames()
+  proved require wanted <= limit
+  proved require if is_exact() {
+    @is_replaying(run, console, found) and console.frame() <= limit
+  }
+
+  claim identical(@chain, old @chain) and found.first == old found.first
+  claim if is_exact() {
+    @is_replaying(run, console, found) and wanted <= console.frame() <= limit
+  }
+
   while console.frame() < wanted {
+    invariant found.first == old found.first
+    invariant if is_exact() {
+      @is_replaying(run, console, found) and console.frame() <= limit
+    }
+
     start = console.frame()
     needed = min(wanted - start, piece_size)
     available = min(limit - start, needed + longest_turn)
     inputs.unpack(start, available, edit @piece)
-    replay.play(edit console, @piece[..available], needed, edit found)
+    replay.play(edit console, @piece[..available], needed, edit found, proof_only(run))
     @frames_played += console.frame() - start
   }
 }
@@ -150,22 +187,58 @@ fn Timeline.thin(edit self, cursor: Size) {
 // Discards the snapshots that could depend on a change of inputs. They start at the first frame
 // that has different buttons and reads the pad, or that's no longer in the run.
 pub fn Timeline.follow_edit(edit self, before: Inputs, after: Inputs) {
-  @follow_change(before, 0, after.size, from => before.matching(from, after, from))
+  proved require if is_exact() { @fits(before.frames()) }
+  claim if is_exact() { @fits(after.frames()) }
+  claim if is_exact() {
+    keeps_just_unaffected(old self, self, before.frames(), after.frames())
+  }
+
+  @follow_change(
+    before,
+    proof_only(after.frames()),
+    0,
+    after.size,
+    from => before.matching(from, after, from),
+  )
 }
 
 // The same, for a splice that's about to be made.
 pub fn Timeline.follow_splice(edit self, before: Inputs, splice: Splice) {
+  spec after = spliced(before.frames(), splice)
+  require splice.start + splice.count <= before.size
+  proved require if is_exact() { @fits(before.frames()) }
   claim keeps_up_to(old self, self, splice.start)
+  claim if is_exact() {
+    @fits(after) and keeps_just_unaffected(old self, self, before.frames(), after)
+  }
 
   new_size = before.size - splice.count + splice.inputs.size
-  @follow_change(before, splice.start, new_size, from => matching_splice(before, splice, from))
+  @follow_change(
+    before,
+    proof_only(after),
+    splice.start,
+    new_size,
+    from => matching_splice(before, splice, from),
+  )
 }
 
 // How many inputs, from this index on, would be the same after the splice.
 fn matching_splice(before: Inputs, splice: Splice, from: Size) -> Size {
+  spec after = spliced(before.frames(), splice)
+  require splice.start + splice.count <= before.size
+  claim if splice.start <= from <= min(before.size, after.size) {
+    is_match(before.frames(), from, after, from, result)
+  }
+
   added_end = splice.start + splice.inputs.size
   var at = from
   while at < added_end {
+    invariant at >= from
+    invariant if splice.start <= from <= min(before.size, after.size) {
+      at <= min(before.size, after.size)
+        and every index in from..at { before.frames()[index] == after[index] }
+    }
+
     was = before.between(at, min(min(at + 256, added_end), before.size))
     same = was.common_prefix(splice.inputs[at - splice.start..]).size
     at += same
@@ -180,17 +253,31 @@ fn matching_splice(before: Inputs, splice: Splice, from: Size) -> Size {
 fn Timeline.follow_change(
   edit self,
   before: Inputs,
+  after: ProofOnly<List<Buttons>>,
   start: Size,
   new_size: Size,
   matching: fn(Size) -> Size,
 ) {
+  spec run = before.frames()
+  proved require new_size == after.size and is_unaffected(start, run, after)
+  proved require every from in start..min(before.size, new_size) + 1 {
+    if matching(from) returns count { is_match(run, from, after, from, count) }
+  }
+
+  proved require if is_exact() { @fits(run) }
   claim keeps_up_to(old self, self, start)
+  claim if is_exact() {
+    @fits(after) and keeps_just_unaffected(old self, self, run, after)
+  }
 
   if @chain.count() == 0 { return }
 
   var settled = start, console = Machine {}
   loop {
     invariant @chain.snapshots == old @chain.snapshots and settled >= start
+    invariant if is_exact() {
+      is_unaffected(settled, run, after) and is_fresh(console, run) and console.frame() <= settled
+    }
 
     settled += matching(settled)
     @chain.seek(settled)
@@ -204,6 +291,24 @@ fn Timeline.follow_change(
   }
 
   @chain.discard_after(settled)
+  proof if is_exact() {
+    prove every kept in @chain.snapshots { is_fresh(kept, after) } by {
+      unaffected_frames_are_equal(kept.frame(), run, after)
+    }
+  }
+}
+
+// The snapshots that are left are exactly those that can't depend on the change of inputs.
+pub spec fn keeps_just_unaffected(
+  was: Timeline,
+  now: Timeline,
+  before: [Buttons],
+  after: [Buttons],
+) -> Bool {
+  (every snapshot in now.chain.snapshots { was.chain.snapshots.has(snapshot) })
+    and every snapshot in was.chain.snapshots {
+      now.chain.snapshots.has(snapshot) == is_unaffected(snapshot.frame(), before, after)
+    }
 }
 
 // Every snapshot of this frame or an earlier one is still there.
@@ -221,7 +326,7 @@ pub spec fn is_unaffected(frame: Int, before: [Buttons], after: [Buttons]) -> Bo
 }
 
 // So it is safe to keep the snapshots of such frames.
-pub proof fn unaffected_frames_are_equal(frame: Int, before: [Buttons], after: [Buttons]) {
+proof fn unaffected_frames_are_equal(frame: Int, before: [Buttons], after: [Buttons]) {
   require frame <= max_frames, is_unaffected(frame, before, after)
   claim fresh(after, frame) == fresh(before, frame)
 
