@@ -2,12 +2,24 @@
 import ./buttons { Buttons }
 import ./movie { Splice }
 
-pub type History { entries: List<Entry> = [], inputs: List<Buttons> = [] }
+pub type History {
+  entries: List<Entry> = [],
+  inputs: List<Buttons> = [],
+  pub readonly splices: ProofOnly<List<Splice>> = proof_only([]),
+}
+  claim packs(@entries, @inputs, @splices)
+
 type Entry { start: u32, count: u32, size: u32 }
 
-pub fn History.new() -> History { History {} }
+pub fn History.new() -> History {
+  claim result.splices.is_empty()
+
+  History {}
+}
 
 pub fn History.push(edit self, splice: Splice) {
+  claim @splices == old @splices + [splice]
+
   @entries.push(Entry {
     start: u32(splice.start),
     count: u32(splice.count),
@@ -15,18 +27,36 @@ pub fn History.push(edit self, splice: Splice) {
   })
 
   @inputs.extend(splice.inputs)
+  @splices = proof_only(@splices + [splice])
 }
 
 pub fn History.latest(self) -> Splice? {
+  claim result == @splices.last()
+
   entry = try @entries.last()
   Splice { start: entry.start, count: entry.count, inputs: @inputs.last_items(entry.size) }
 }
 
 pub fn History.pop(edit self) -> Splice? {
+  claim result == (old @splices).last()
+  claim @splices == (old @splices)[..max(old @splices.size - 1, 0)]
+
   latest = try @latest()
   @entries.pop()
   @inputs.truncate(@inputs.size - latest.inputs.size)
+  @splices = proof_only(@splices[..@splices.size - 1])
   latest
+}
+
+spec fn packs(entries: [Entry], inputs: [Buttons], splices: [Splice]) -> Bool {
+  splice = splices.last() else return entries.is_empty() and inputs.is_empty()
+  entry = entries.last() else return false
+  rest = inputs.size - entry.size
+  entry.start == splice.start
+    and entry.count == splice.count
+    and rest >= 0
+    and inputs[rest..] == splice.inputs
+    and packs(entries[..entries.size - 1], inputs[..rest], splices[..splices.size - 1])
 }
 
 test "splices come back in reverse" (parts: List<(u32, u32, List<Buttons>)>) {
