@@ -4,7 +4,7 @@ import ./buttons { Buttons }
 import ./history { History }
 import ./lag { Lag }
 import ./machine { Machine, fresh }
-import ./movie { Movie, Name, Splice }
+import ./movie { Movie, Name, Splice, spliced }
 import ./replay { is_exact }
 import ./timeline { Timeline }
 
@@ -18,13 +18,30 @@ pub type Editor {
 }
   claim @cursor <= @length and @length == @movie.inputs().size
   claim if is_exact() { @timeline.fits(@movie.frames()) }  // No snapshot is ever stale.
+
+  // Each history belongs to a branch, and can be undone all the way.
+  claim every name, history in @undos {
+    @movie.branches.get(name) is some(inputs) and can_rewind(inputs.frames(), history.splices)
+  }
+
+  claim every method except [apply, undo, branch, adopt, drop] {
+    identical(@movie.branches, old @movie.branches) and identical(@undos, old @undos)
+  }
+
+  // Every edit is counted, since that's how the program knows to save it.
+  claim every method except [adopt] { @changes > old @changes or identical(@movie, old @movie) }
+  claim every method { @changes >= old @changes }
+  claim every method {
+    if fails { identical(self, old self) }
+  }
   claim every method {
     @timeline.chain.allowance() == (old self).timeline.chain.allowance()
   }
 
 pub fn Editor.new(take opened: Movie, allowance: Size, slot_size: Size = 1) -> Editor {
   require slot_size > 0
-  claim result.timeline.chain.allowance() == allowance
+  claim result.timeline.chain.allowance() == allowance and identical(result.movie, opened)
+  claim every name: Name { result.past(name).is_empty() }
 
   Editor {
     length: opened.inputs().size,
@@ -34,6 +51,13 @@ pub fn Editor.new(take opened: Movie, allowance: Size, slot_size: Size = 1) -> E
 }
 
 pub fn Editor.last_frame(self) -> Size { @length }
+
+// The earlier versions of a branch that undoing would bring back, with the latest last.
+pub spec fn Editor.past(self, name: Name) -> [List<Buttons>] {
+  inputs = @movie.branches.get(name) else return []
+  history = @undos.get(name) else return []
+  rewound(inputs.frames(), history.splices)
+}
 
 pub fn Editor.move_to(edit self, frame: Size) {
   require frame <= @last_frame()
@@ -79,49 +103,66 @@ pub fn Editor.snapshot_frames(edit self) -> List<Size> { @timeline.snapshot_fram
 
 // Leaves the cursor on the last frame that it wrote, or else on the one after those it deleted.
 pub fn Editor.apply(edit self, splice: Splice) {
-  claim if succeeds {
-    @movie.frames() == movie.spliced((old @movie).frames(), splice)
-  }
-
-  claim movie.keeps_others(old @movie, @movie, old @movie.current)
+  claim fails == (old @length - splice.count + splice.inputs.size > machine.max_frames)
+  claim if succeeds { @movie.frames() == spliced((old @movie).frames(), splice) }
+  claim if succeeds { is_one_edit_after(old self, self) }
+  claim @movie.current == old @movie.current and keeps_others(old self, self, @movie.current)
   claim if is_exact() { discards_just_affected(old self, self) }
   claim timeline.keeps_up_to(old @timeline, @timeline, splice.start)
 
-  undo = @splice(splice)
+  undo = splice_both(edit @movie, edit @timeline, splice)
   @undos.get_or_insert(@movie.current, History.new()).push(undo)
+  (@length, @cursor) = length_and_cursor_after(splice, @length)
+  @changes += 1
 }
 
 // Takes back the current branch's latest edit. Returns false if there's none.
 pub fn Editor.undo(edit self) -> Bool {
-  claim movie.keeps_others(old @movie, @movie, old @movie.current)
+  claim succeeds and result == not (old self).past(@movie.current).is_empty()
+  claim if succeeds {
+    if result { is_one_edit_after(self, old self) } else { identical(self, old self) }
+  }
+
+  claim @movie.current == old @movie.current and keeps_others(old self, self, @movie.current)
   claim if is_exact() { discards_just_affected(old self, self) }
 
-  latest = @undos.get_or_insert(@movie.current, History.new()).pop() else return false
-  _ = @splice(latest)
+  // A script's jobs make this splice in place of the undo.
+  claim if (old self).latest_undo() is some(splice) {
+    @movie.frames() == spliced((old @movie).frames(), splice)
+  }
+
+  edit history = @undos.get(@movie.current) else return false
+  latest = history.pop() else return false
+  _ = splice_both(edit @movie, edit @timeline, latest)
+  (@length, @cursor) = length_and_cursor_after(latest, @length)
+  @changes += 1
   true
 }
 
 // The splice that `undo` would make.
 pub fn Editor.latest_undo(self) -> Splice? { (try @undos.get(@movie.current)).latest() }
 
-fn Editor.splice(edit self, splice: Splice) -> Splice {
-  claim if is_exact() { discards_just_affected(old self, self) }
+// Returns the splice that undoes it. This can't be a method, since the history is then out of step.
+inline fn splice_both(edit edited: Movie, edit snapshots: Timeline, splice: Splice) -> Splice {
+  proved require if is_exact() { snapshots.fits(edited.frames()) }
 
-  splice.check_room(@length)  // A splice that's refused mustn't cost any snapshots.
-  @timeline.follow_splice(@movie.inputs(), splice)
-  undo = @movie.apply(splice)
-  @length += splice.inputs.size - splice.count
-  @cursor = min(splice.start + max(splice.inputs.size, 1), @length)
-  @changes += 1
-  undo
+  before = edited.inputs()
+  splice.check_room(before.size)  // A splice that's refused mustn't cost any snapshots.
+  snapshots.follow_splice(before, splice)
+  edited.apply(splice)
+}
+
+fn length_and_cursor_after(splice: Splice, length: Size) -> (Size, Size) {
+  new_length = length - splice.count + splice.inputs.size
+  (new_length, min(splice.start + max(splice.inputs.size, 1), new_length))
 }
 
 // The new branch has the same inputs, so every snapshot still holds.
 pub fn Editor.branch(edit self, name: Name) {
-  claim movie.keeps_others(old @movie, @movie, name)
+  claim keeps_others(old self, self, name)
   claim fails == (old @movie.branches).has(name)
   claim if succeeds {
-    @movie.current == name and @movie.frames() == (old @movie).frames()
+    @movie.current == name and @movie.frames() == (old @movie).frames() and @past(name).is_empty()
   }
 
   claim identical(@timeline, old @timeline)
@@ -147,7 +188,7 @@ pub fn Editor.switch(edit self, name: Name) {
 
 // Carries on with a movie that was merged with someone else's. The old undos may not fit it.
 pub fn Editor.adopt(edit self, take merged: Movie) {
-  claim identical(@movie, merged)
+  claim identical(@movie, merged) and every name: Name { @past(name).is_empty() }
   claim if is_exact() { discards_just_affected(old self, self) }
 
   @timeline.follow_edit(@movie.inputs(), merged.inputs())
@@ -158,7 +199,10 @@ pub fn Editor.adopt(edit self, take merged: Movie) {
 }
 
 pub fn Editor.drop(edit self, name: Name) {
-  claim movie.keeps_others(old @movie, @movie, name)
+  claim fails == (name == @movie.current or not (old @movie.branches).has(name))
+  claim if succeeds { not @movie.branches.has(name) }
+  claim @movie.current == old @movie.current and keeps_others(old self, self, name)
+  claim identical(@timeline, old @timeline)
 
   @movie.drop(name)
   _ = @undos.swap_remove(name)
@@ -173,4 +217,30 @@ pub spec fn discards_just_affected(before: Editor, after: Editor) -> Bool {
     before.movie.frames(),
     after.movie.frames(),
   )
+}
+
+// No branch but the named one is changed, and nor is what undoing there would bring back.
+pub spec fn keeps_others(before: Editor, after: Editor, name: Name) -> Bool {
+  movie.keeps_others(before.movie, after.movie, name)
+    and every other: Name { other == name or after.past(other) == before.past(other) }
+}
+
+// The current branch's past has one more version in `later`, which is its inputs in `earlier`.
+pub spec fn is_one_edit_after(earlier: Editor, later: Editor) -> Bool {
+  name = earlier.movie.current
+  later.past(name) == earlier.past(name) + [earlier.movie.frames()]
+}
+
+// The versions that these splices lead back through, if they're made from last to first.
+spec fn rewound(frames: [Buttons], splices: [Splice]) -> [List<Buttons>] {
+  decreases splices.size
+
+  latest = splices.last() else return []
+  if not latest.fits(frames.size) { return [] }
+  earlier = spliced(frames, latest)
+  rewound(earlier, splices[..splices.size - 1]) + [earlier]
+}
+
+spec fn can_rewind(frames: [Buttons], splices: [Splice]) -> Bool {
+  rewound(frames, splices).size == splices.size
 }

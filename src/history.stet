@@ -39,7 +39,11 @@ pub fn History.latest(self) -> Splice? {
 
 pub fn History.pop(edit self) -> Splice? {
   claim result == (old @splices).last()
-  claim @splices == (old @splices)[..max(old @splices.size - 1, 0)]
+  claim if result is some(splice) {
+    @splices + [splice] == old @splices
+  } else {
+    identical(self, old self)
+  }
 
   latest = try @latest()
   @entries.pop()

@@ -20,6 +20,11 @@ pub fn Splice.check_room(self, size: Size) {
   if size - @count + @inputs.size > max_frames { fail Refusal.too_long }
 }
 
+// Whether it can be made in a branch of this many frames.
+pub spec fn Splice.fits(self, size: Int) -> Bool {
+  @start + @count <= size and size - @count + @inputs.size <= max_frames
+}
+
 pub type Refusal =
   | no_such_branch(Name)
   | name_is_taken(Name)
@@ -59,7 +64,10 @@ pub fn Movie.apply(edit self, splice: Splice) -> Splice {
   claim fails == ((old self).inputs().size - splice.count + splice.inputs.size > max_frames)
   claim if fails { identical(self, old self) }
   claim if succeeds { @frames() == spliced((old self).frames(), splice) }
-  claim if succeeds { spliced(@frames(), result) == (old self).frames() }
+  claim if succeeds {
+    result.fits(@frames().size) and spliced(@frames(), result) == (old self).frames()
+  }
+
   claim @current == old @current and keeps_others(old self, self, @current)
 
   edit inputs = @branches[@current]
