@@ -34,13 +34,11 @@ pub type Editor {
   claim every method {
     if fails { identical(self, old self) }
   }
-  claim every method {
-    @timeline.chain.allowance() == (old self).timeline.chain.allowance()
-  }
+  claim every method { @allowance() == (old self).allowance() }
 
 pub fn Editor.new(take opened: Movie, allowance: Size, slot_size: Size = 1) -> Editor {
   require slot_size > 0
-  claim result.timeline.chain.allowance() == allowance and identical(result.movie, opened)
+  claim result.allowance() == allowance and identical(result.movie, opened)
   claim every name: Name { result.past(name).is_empty() }
 
   Editor {
@@ -51,6 +49,7 @@ pub fn Editor.new(take opened: Movie, allowance: Size, slot_size: Size = 1) -> E
 }
 
 pub fn Editor.last_frame(self) -> Size { @length }
+pub fn Editor.allowance(self) -> Size { @timeline.chain.allowance() }
 
 // The earlier versions of a branch that undoing would bring back, with the latest last.
 pub spec fn Editor.past(self, name: Name) -> [List<Buttons>] {

@@ -39,6 +39,7 @@ pub type Cutter {
   frames: Int = 0,
   bytes: Int = 0,
 }
+  claim @editor.allowance() == 0
 
 pub fn Cutter.new(start: Movie, sizes: Sizes) -> Cutter {
   Cutter { sizes, editor: Editor.new(start, allowance: 0) }

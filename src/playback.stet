@@ -18,19 +18,33 @@ const max_cores = 8
 
 // The editors that play the jobs, which share the allowance. One that's idle keeps its snapshots.
 // Printouts are used again too, which keeps each core from holding on to freed memory.
-type Pool { share: Size, unmade: Size, idle: List<Editor> = [], blanks: List<Printout> = [] }
+type Pool {
+  allowance: ProofOnly<Size>,
+  share: Size,
+  unmade: Size,
+  lent: Size = 0,
+  idle: List<Editor> = [],
+  blanks: List<Printout> = [],
+}
+  claim @share * (@unmade + @lent + @idle.size) <= @allowance
+  claim every kept in @idle { kept.allowance() == @share }
+  claim every method { @allowance == old @allowance and @share == old @share }
+  claim every method except [borrow, give_back] { @lent == old @lent }
 
 locked port Spares = Pool { borrow, give_back, blank, recycle }
 
 fn Pool.new(allowance: Size, count: Size) -> Pool {
   require count > 0
-  claim result.share * result.unmade <= allowance
+  claim result.allowance == allowance and result.unmade == count
 
-  Pool { share: min(allowance / count, max_share), unmade: count }
+  Pool { allowance: proof_only(allowance), share: min(allowance / count, max_share), unmade: count }
 }
 
 // Prefers the one that was last on this branch, then a new one, and then the longest idle.
 fn Pool.borrow(edit self, branch: Name) -> Editor {
+  claim result.allowance() == @share and @lent == old @lent + 1
+
+  @lent += 1
   if @idle.find_last_where(idle => idle.movie.current == branch) is some(at) {
     return @idle.remove(at)
   }
@@ -40,7 +54,14 @@ fn Pool.borrow(edit self, branch: Name) -> Editor {
   Editor.new(Movie.new(), @share, slot_size)
 }
 
-fn Pool.give_back(edit self, take used: Editor) { @idle.push(used) }
+// No proof can see that this editor came from `borrow`, so that's checked as far as it matters.
+fn Pool.give_back(edit self, take used: Editor) {
+  claim @lent == old @lent - 1
+
+  if @lent == 0 or used.allowance() != @share { panic("the editor was borrowed from this pool") }
+  @lent -= 1
+  @idle.push(used)
+}
 
 fn Pool.blank(edit self) -> Printout { @blanks.pop() else Printout.new() }
 
@@ -58,6 +79,12 @@ pub fn print<E: Copy>(
   sizes: job.Sizes = job.Sizes {},
   commit: concurrent fn() fails E,
 ) {
+  // The allowance goes to one pool or to one editor. The cutter's editor has none.
+  claim before Pool.new(size, _) { size <= allowance }
+  claim before print_in_order(_, _, size) { size <= allowance }
+  claim before print_only_job(_, size) { size <= allowance }
+  claim Pool.new.calls.size + print_in_order.calls.size + print_only_job.calls.size <= 1
+
   if lines.has_command("snapshots") {
     commit()
     return print_in_order(lines, start, allowance)
@@ -67,10 +94,7 @@ pub fn print<E: Copy>(
   first = cutter.next(lines) else return commit()
   if cutter.is_done(lines) {
     commit()
-    var target = Editor.new(start, min(allowance, max_share), slot_size)
-    var out = Printout.new()
-    first.play(edit target, edit out)
-    return write(out)
+    return print_only_job(first, min(allowance, max_share))
   }
 
   // There's an editor for every core, so a job always finds one.
@@ -112,8 +136,20 @@ fn play(next: Job) -> Printout {
   out
 }
 
+fn print_only_job(only: Job, allowance: Size) {
+  claim Editor.new.calls.size <= 1
+  claim before Editor.new(_, size, _) { size == allowance }
+
+  var target = Editor.new(only.movie, allowance, slot_size), out = Printout.new()
+  only.play(edit target, edit out)
+  write(out)
+}
+
 // The `snapshots` command tells of one editor, which takes those that the full-screen one would.
 fn print_in_order(lines: Script, start: Movie, allowance: Size) {
+  claim Editor.new.calls.size <= 1
+  claim before Editor.new(_, size, _) { size == allowance }
+
   var target = Editor.new(start, allowance), position = script.Position {}
   while lines.next(edit position) is some(line) {
     text = commands.run(edit target, line) catch _ { panic("it worked when it was committed") }
