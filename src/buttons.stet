@@ -9,11 +9,42 @@ pub const letters = "LRUDAB"
 
 // Reads letters in any order and either case, or "-" for no buttons.
 pub fn parse(text: [u8]) -> Buttons? {
+  claim result == spelled(text)
+
   if text is ['-'] { return 0 }
   if text.is_empty() { return none }
   var held: u8 = 0
-  for letter in text { held |= bits[letter] }
+  for at, letter in text {
+    invariant held == bits_of(text[..at])
+
+    prove bits[letter] == bit_of(letter)
+    held |= bits[letter]
+  }
+
   Buttons.of(held)
+}
+
+// The same, with no table.
+pub spec fn spelled(text: [u8]) -> Buttons? {
+  if text is ['-'] { return 0 }
+  if text.is_empty() or bits_of(text) >= 64 { none } else { Buttons(bits_of(text)) }
+}
+
+spec fn bits_of(text: [u8]) -> u8 {
+  last = text.last() else return 0
+  bits_of(text[..text.size - 1]) | bit_of(last)
+}
+
+spec fn bit_of(letter: u8) -> u8 {
+  match letter {
+    'L' | 'l' => 1
+    'R' | 'r' => 2
+    'U' | 'u' => 4
+    'D' | 'd' => 8
+    'A' | 'a' => 16
+    'B' | 'b' => 32
+    else => 128
+  }
 }
 
 // A byte that isn't one of the letters has a bit that no button does.
@@ -21,7 +52,11 @@ const bits: [u8; 256] =
   tables.of(byte => u8(1) << (letters.lower_ascii().bytes.find(u8(byte).lower_ascii()) else 7))
 
 // The short form, such as "RB" or "-".
-pub fn name(held: Buttons) -> Str { names[held] }
+pub fn name(held: Buttons) -> Str {
+  claim spelled(result) == held
+
+  names[held]
+}
 
 const names: List<Text> =
   List.filled_by(64, held => if held == 0 { "-" } else { columns(Buttons(held)).replace(".", "") })

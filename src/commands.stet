@@ -1,7 +1,10 @@
 // The commands that a player types, on the command line or at the editor's prompt.
+part meaning
+
 import ./action { Action, View }
 import ./buttons { Buttons }
 import ./editor { Editor }
+import ./inputs { repeated }
 import ./machine { max_frames }
 import ./movie { Name, Splice }
 import ./printout { Printout }
@@ -35,6 +38,20 @@ const list_margin = 8
 
 // Runs one command, and returns what it prints.
 pub fn run(edit target: Editor, line: Str) -> Text {
+  spec typed = line.words().list()
+  claim if fails { identical(target, old target) }
+  claim if edited(old target, typed) is some(wanted) {
+    succeeds and target.movie.frames() == wanted
+  }
+
+  // A branch stays as it is, unless the command drops it, or is an edit or an undo of it.
+  claim every named, was in old target.movie.branches {
+    target.movie.branches.get(named) == was
+      or (typed is ["drop", word] and word == named)
+      or (named == old target.movie.current
+        and (typed is ["undo"] or edited(old target, typed) is not none))
+  }
+
   view = perform(edit target, parse(target, line))
   var out = Printout.new()
   add_view(edit out, edit target, view)
@@ -47,6 +64,8 @@ pub fn perform(edit target: Editor, parsed: Action) -> View {
 }
 
 pub fn add_view(edit out: Printout, edit target: Editor, view: View) {
+  claim identical(target.movie, old target.movie)
+
   match view {
     :nothing => {}
     :visit(number) => _ = target.machine_at(number)
@@ -62,18 +81,29 @@ pub fn add_view(edit out: Printout, edit target: Editor, view: View) {
 
 // A blank line or a # comment does nothing.
 pub fn parse(target: Editor, line: Str) -> Action {
+  spec typed = line.words().list()
+  claim if succeeds { means(target, typed, result) } else { edited(target, typed) is none }
+
   // No command has five words, so any more make no difference.
   var words: [Str; 5] = [""; 5], word_count = 0
   for word in line.words() {
+    invariant word_count < 5 and words[..word_count] + _rest.remaining() == typed
+
     words[word_count] = word
     word_count += 1
     if word_count == words.size { break }
   }
 
-  if word_count == 0 or words[0].starts_with("#") { return :look(:nothing) }
+  parse_words(target, words[..word_count])
+}
+
+fn parse_words(target: Editor, words: [Str]) -> Action {
+  claim if succeeds { means(target, words, result) } else { edited(target, words) is none }
+
+  if words.is_empty() or words[0].starts_with("#") { return :look(:nothing) }
   command = Command.from_name(words[0]) else refuse("there's no command {words[0]}: try help")
   (cursor, end) = (target.cursor, target.last_frame())
-  match (command, words[1..word_count]) {
+  match (command, words[1..]) {
     (:show, []) => :show(cursor)
     (:show, [word]) => :show(frame(target, word, 0, end))
     (:goto, [word]) => :goto(frame(target, word, 0, end))
@@ -109,13 +139,34 @@ pub fn parse(target: Editor, line: Str) -> Action {
 
 // In each frame of the range, keeps the buttons that are in `keep`, and presses `added`.
 fn change(target: Editor, range: Str, added: Buttons, keep: u8) -> Action {
+  spec was = target.movie.frames()
+  claim if named_range(target, range) is some((first, last)) {
+    succeeds
+      and makes(
+        target,
+        result,
+        was[..first - 1]
+          + was[first - 1..last].map(before => Buttons((before & keep) | added))
+          + was[last..],
+      )
+  } else {
+    fails
+  }
+
   (first, last) = frames(target, range)
-  var inputs = target.movie.inputs().between(first - 1, last)
-  for edit pressed in inputs { pressed = (pressed & keep) | added }
-  :splice(Splice { start: first - 1, count: inputs.size, inputs })
+  var written = target.movie.inputs().between(first - 1, last)
+  for edit pressed in written { pressed = (pressed & keep) | added }
+  :splice(Splice { start: first - 1, count: written.size, inputs: written })
 }
 
 fn insert(target: Editor, before: Size, count_word: Str, pressed: Buttons) -> Action {
+  proved require 1 <= before <= target.last_frame() + 1
+  claim if with_more(target.movie.frames(), before, count_word, pressed) is some(wanted) {
+    succeeds and makes(target, result, wanted)
+  } else {
+    fails
+  }
+
   count = count_word.parse_digits(10) else refuse("{count_word} isn't a number of frames")
   if count == 0 { refuse("add at least one frame") }
   if count > max_frames - target.last_frame() { refuse("{movie.Refusal.too_long}") }
@@ -133,6 +184,12 @@ pub fn help() -> Text {
 }
 
 fn frame(target: Editor, word: Str, lowest: Size, highest: Size) -> Size {
+  claim if named_frame(target, word) is some(named) and lowest <= named <= highest {
+    succeeds and result == named
+  } else {
+    fails
+  }
+
   number = match word {
     "here" => target.cursor
     "end" => target.last_frame()
@@ -152,6 +209,12 @@ fn frame(target: Editor, word: Str, lowest: Size, highest: Size) -> Size {
 
 // The first and the last, which both have inputs.
 fn frames(target: Editor, range: Str) -> (Size, Size) {
+  claim if named_range(target, range) is some(named) {
+    succeeds and result.0 == named.0 and result.1 == named.1
+  } else {
+    fails
+  }
+
   (from, to) = range.cut_text("..")
   if from.is_empty() or to == "" { refuse("write both ends of {range}") }
   first = frame(target, from, 1, target.last_frame())

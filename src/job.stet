@@ -66,6 +66,14 @@ pub fn Cutter.next(edit self, lines: Script) -> Job? {
 
 // Performs the action and adds up its cost. Returns it as a job needs it.
 fn Cutter.follow(edit self, take next: Action) -> Action {
+  claim if succeeds {
+    if next is :undo { result is :splice(_) } else { result == next }
+  }
+
+  claim if succeeds and result is :splice(made) {
+    @editor.movie.frames() == movie.spliced((old @editor).movie.frames(), made)
+  }
+
   undone = if next is :undo { copy @editor.latest_undo() } else { none }
   left = if next is :switch(_) { some(copy @editor.movie.inputs()) } else { none }
   @estimate_view(commands.perform(edit @editor, next))

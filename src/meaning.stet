@@ -1,0 +1,95 @@
+// What the commands mean, in terms of a plain list of frames. Only claims use this.
+part of commands
+
+// The current branch's inputs after this command. It's none unless that's an edit that can be made.
+pub spec fn edited(target: Editor, words: [Str]) -> List<Buttons>? {
+  was = target.movie.frames()
+  match (try Command.from_name(try words.first()), words[1..]) {
+    (:set, [range, word]) =>
+      with_buttons(was, try named_range(target, range), :set, try buttons.spelled(word))
+    (:press, [range, word]) =>
+      with_buttons(was, try named_range(target, range), :press, try buttons.spelled(word))
+    (:release, [range, word]) =>
+      with_buttons(was, try named_range(target, range), :release, try buttons.spelled(word))
+    (:insert, [place, count]) => with_more(was, try named_frame(target, place), count, 0)
+    (:insert, [place, count, word]) =>
+      with_more(was, try named_frame(target, place), count, try buttons.spelled(word))
+    (:append, [count]) => with_more(was, was.size + 1, count, 0)
+    (:append, [count, word]) => with_more(was, was.size + 1, count, try buttons.spelled(word))
+    (:delete, [range]) => {
+      (first, last) = try named_range(target, range)
+      was[..first - 1] + was[last..]
+    }
+    else => none
+  }
+}
+
+spec fn named_frame(target: Editor, word: Str) -> Int? {
+  match word {
+    "here" => target.cursor
+    "end" => target.movie.frames().size
+    else => word.parse_digits(10)
+  }
+}
+
+spec fn named_range(target: Editor, word: Str) -> (Int, Int)? {
+  claim if result is some((first, last)) { 1 <= first <= last <= target.movie.frames().size }
+
+  (from, to) = word.cut_text("..")
+  (first, last) = (try named_frame(target, from), try named_frame(target, to else from))
+  if 1 <= first <= last <= target.movie.frames().size { (first, last) } else { none }
+}
+
+spec fn with_buttons(
+  was: [Buttons],
+  range: (Int, Int),
+  command: Command,
+  named: Buttons,
+) -> List<Buttons> {
+  require 1 <= range.0 <= range.1 <= was.size
+
+  (first, last) = range
+  was[..first - 1]
+    + was[first - 1..last].map(before => changed(before, command, named))
+    + was[last..]
+}
+
+spec fn changed(before: Buttons, command: Command, named: Buttons) -> Buttons {
+  match command {
+    :press => before | named
+    :release => before & ~named
+    else => named
+  }
+}
+
+// The first of the new frames gets the number `first`.
+spec fn with_more(was: [Buttons], first: Int, count_word: Str, named: Buttons) -> List<Buttons>? {
+  count = try count_word.parse_digits(10)
+  if not (1 <= first <= was.size + 1 and 1 <= count <= max_frames - was.size) { return none }
+  was[..first - 1] + repeated(count, named) + was[first - 1..]
+}
+
+// Whether the action is a splice that can be made, and that leaves these inputs.
+pub spec fn makes(target: Editor, parsed: Action, wanted: [Buttons]) -> Bool {
+  was = target.movie.frames()
+  parsed is :splice(splice) and splice.fits(was.size) and movie.spliced(was, splice) == wanted
+}
+
+// Whether the action is the one that these words ask for. It leaves out which view is looked at.
+pub spec fn means(target: Editor, words: [Str], parsed: Action) -> Bool {
+  if edited(target, words) is some(wanted) { return makes(target, parsed, wanted) }
+  match parsed {
+    :look(_) => true
+    :show(number) => if words is ["show", word] {
+      named_frame(target, word) == number
+    } else {
+      words is ["show"] and number == target.cursor
+    }
+    :goto(number) => words is ["goto", word] and named_frame(target, word) == number
+    :splice(_) => false
+    :undo => words is ["undo"]
+    :branch(named) => words is ["branch", word] and word == named
+    :switch(named) => words is ["switch", word] and word == named
+    :drop(named) => words is ["drop", word] and word == named
+  }
+}
