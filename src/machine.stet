@@ -27,6 +27,9 @@ pub fn Machine.play(edit self, held: Buttons) {
   claim terminates
   claim @frame() == (old self).frame() + 1
 
+  // A frame is marked exactly when the processor never asked for the pad.
+  claim @ignored_input() == not (Processor.run returned :wants_pad(_))
+
   @state.store_le32(memory.frame_count, u32(@frame() + 1))
   var cpu = Processor.resume(@state, cycles_per_frame)
   first_pause = cpu.run(game.cartridge, edit @state)
