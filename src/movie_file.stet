@@ -8,6 +8,8 @@
 //
 // Each branch lists its buttons, after the number of frames for which they're held. The last line
 // is required, so a file that has lost its end is noticed.
+part proofs/movie_file
+
 import masks
 import ./buttons { Buttons }
 import ./inputs { Builder }
@@ -90,15 +92,30 @@ fn name_after(keyword: Str, line: [u8]) -> Name? {
 
 // A run has the same few short lines over and over, so their meanings are kept in a hash table.
 type SeenLines { slots: [SeenLine; 1024] = [SeenLine {}; 1024] }
+  claim every slot in @slots {
+    slot.bytes == 0
+      or (first_span(slot.bytes.le_bytes()) is some((count, held, _))
+        and count == slot.count
+        and held == slot.held)
+  }
+
 type SeenLine { bytes: u64 = 0, count: u32 = 0, held: Buttons = 0 }
 
 // The same as the function `span`.
 inline fn SeenLines.span(edit self, text: [u8]) -> (Int, Buttons, Size)? {
+  claim is_first_span(result, text)
+
   if text.size < 16 { return span(text) }
   size = masks.bitmask_x16(at => text[at] == '\n').trailing_zeros() + 1
   if size > 8 { return span(text) }
 
   bytes = text.load_le64(0) & (u64.max_value() >> (64 - 8 * size))
+  prove text.find('\n') == size - 1
+  proof {
+    short_line_in_word(text, size, bytes)
+    unfold first_span(text)
+  }
+
   edit slot = @slots[Int((bytes *% 0x9e37_79b9_7f4a_7c15) >> 54)]
   if slot.bytes != bytes {
     (count, held, _) = try span(text)
@@ -111,12 +128,26 @@ inline fn SeenLines.span(edit self, text: [u8]) -> (Int, Buttons, Size)? {
 // If the first line is a count and some buttons, returns those and the line's size. The text has to
 // end with a newline.
 fn span(text: [u8]) -> (Int, Buttons, Size)? {
+  claim is_first_span(result, text)
+
+  proof unfold first_span(text)
   if text.is_empty() { return none }
   var space = 0
-  while text[space].is_digit() { space += 1 }
+  while text[space].is_digit() {
+    invariant 0 <= space <= text.size and every at in 0..space { text[at].is_digit() }
+
+    space += 1
+  }
+
   if text[space] != ' ' { return none }
   var end = space + 1
-  while text[end] != '\n' { end += 1 }
+  while text[end] != '\n' {
+    invariant space < end <= text.size and every at in 0..end { text[at] != '\n' }
+
+    end += 1
+  }
+
+  prove text.find('\n') == end and text[..end].find(' ') == space
   letters = text[space + 1..end - Int(text[end - 1] == '\r')]
   (try text[..space].parse_digits(10), try buttons.parse(letters), end + 1)
 }
