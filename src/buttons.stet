@@ -53,7 +53,7 @@ const bits: [u8; 256] =
 
 // The short form, such as "RB" or "-".
 pub fn name(held: Buttons) -> Str {
-  claim spelled(result) == held
+  claim spelled(result) == held and every byte in result.bytes { byte > ' ' }
 
   names[held]
 }

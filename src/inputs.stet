@@ -311,16 +311,52 @@ pub fn Inputs.list(self) -> List<Buttons> {
   @between(0, @size)
 }
 
-// Passes on each stretch of frames that have the same buttons.
-pub fn Inputs.each_stretch(self, visit: fn(Size, Buttons)) {
-  runs = @runs.value[..]
-  var count = 0
-  for at, run in runs {
-    count += length(run)
-    if at + 1 == runs.size or held_in(runs[at + 1]) != held_in(run) {
-      visit(replace(edit count, 0), held_in(run))
-    }
+// Gives out each stretch of frames that have the same buttons, from first to last.
+pub type Stretches { runs: [Run] }
+
+pub fn Inputs.stretches(self) -> Stretches {
+  claim result.frames() == @frames()
+
+  Stretches { runs: @runs.value[..] }
+}
+
+// Those that are still to come.
+pub spec fn Stretches.frames(self) -> [Buttons] { unpacked(@runs) }
+
+pub inline fn Stretches.next(edit self) -> (Size, Buttons)? {
+  claim (old self).frames()
+    == if result is some((count, held)) { repeated(count, held) + @frames() } else { [] }
+
+  runs = @runs
+  held = held_in(try runs.first())
+  end = stretch_end(runs, 0)
+  proof frames_of_runs(runs, end, runs.size)
+  @runs = runs[end..]
+  (total_length(runs[..end]), held)
+}
+
+// The first run after this one that has other buttons.
+inline fn stretch_end(runs: [Run], at: Size) -> Size {
+  proved require at < runs.size
+  claim at < result <= runs.size and total(runs[..at + 1]) <= total(runs[..result]) <= total(runs)
+  claim result == runs.size or held_in(runs[result]) != held_in(runs[at])
+  claim every index in total(runs[..at])..total(runs[..result]) {
+    unpacked(runs)[index] == held_in(runs[at])
   }
+
+  var end = at + 1
+  proof frames_of_run(runs, at)
+  while end < runs.size and held_in(runs[end]) == held_in(runs[at]) {
+    invariant at < end <= runs.size and total(runs[..at + 1]) <= total(runs[..end]) <= total(runs)
+    invariant every index in total(runs[..at])..total(runs[..end]) {
+      unpacked(runs)[index] == held_in(runs[at])
+    }
+
+    proof frames_of_run(runs, end)
+    end += 1
+  }
+
+  end
 }
 
 // For how many frames these inputs, from `start`, are the same as the others from `other_start`.
@@ -458,16 +494,7 @@ inline fn Inputs.add_lead_out(self, edit middle: Builder, end: Size) -> Size {
   runs = @runs.value[..]
   if end == @size { return runs.size }
   (at, skipped) = @locate(end)
-  var to = at + 1
-  proof frames_of_run(runs, at)
-  while to < runs.size and held_in(runs[to]) == held_in(runs[at]) {
-    invariant at < to <= runs.size and end < total(runs[..to]) <= @size
-    invariant every index in end..total(runs[..to]) { @frames()[index] == held_in(runs[at]) }
-
-    proof frames_of_run(runs, to)
-    to += 1
-  }
-
+  to = stretch_end(runs, at)
   proof frames_of_runs(runs, to, runs.size)
   prove @frames()[end..]
     == repeated(total(runs[at..to]) - skipped, held_in(runs[at])) + unpacked(runs[to..])

@@ -36,9 +36,8 @@ test "after any edits, inputs agree with a plain list" (seed: u64) {
 }
 
 test "a stretch comes out whole, however many runs it takes" {
-  var stretches = List<(Size, Buttons)>()
   count = each(1, max_run, max_run + 1, 3 * max_run)
-  Inputs.of(List.filled(count, Buttons(5)) + [Buttons(6)])
-    .each_stretch((size, held) => stretches.push((size, held)))
-  expect stretches == [(count, 5), (1, 6)]
+  packed = Inputs.of(List.filled(count, Buttons(5)) + [Buttons(6)])
+  var stretches = packed.stretches()
+  expect stretches.next() == (count, 5) and stretches.next() == (1, 6) and stretches.next() is none
 }

@@ -10,6 +10,20 @@ fn is_name(text: Str) -> Bool {
   text.size > 0 and text.char_list().all(c => not c.is_space() and not c.is_unsafe_to_print())
 }
 
+// So a name can end a line of a file.
+pub proof fn names_have_no_spaces(name: Name) {
+  claim name.size > 0 and every at in 0..name.size { not name[at].is_space() }
+
+  prove every at in 0..name.size { not name[at].is_space() } by {
+    utf8_chars_around(name, at, _ => false)
+    utf8_chars_cut(name, at)
+    place = utf8_chars(name.bytes[..at]).size
+    prove utf8_chars(name.bytes[at..]).first() == Int(name[at])
+    prove utf8_chars(name).get(place) == Int(name[at])
+    prove name.char_list()[place].is_space()
+  }
+}
+
 pub type Branches = Map<Name, Inputs>
 
 // Replaces `count` inputs, from the index `start`, with others. Every edit of a branch is one.

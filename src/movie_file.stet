@@ -12,7 +12,7 @@ part proofs/movie_file
 
 import masks
 import ./buttons { Buttons }
-import ./inputs { Builder }
+import ./inputs { Builder, Inputs, repeated }
 import ./machine { max_frames }
 import ./movie { Branches, Movie, Name }
 
@@ -29,19 +29,82 @@ pub table Problem | message: LogLine {
   bad_ending      | "the last line has to be `current` and the name of a branch"
 }
 
+// A saved movie is never refused, and comes back with every branch, and with the same one current.
+// This is a function and not a lemma, so that its claim is about the calls that return.
+fn read_back(saved: Movie) -> Movie {
+  claim succeeds and result == saved
+
+  decode(encode(saved))
+}
+
 pub fn encode(saved: Movie) -> Text {
+  claim is_file_of(result, saved)
+
   var text = "{first_line}\n"
-  text.reserve(usual_line_size * saved.branches.values().sum(inputs => inputs.run_count()))
-  for name, inputs in saved.branches {
-    text.add("branch {name}\n")
-    inputs.each_stretch((count, held) => text.add("{count} {buttons.name(held)}\n"))
+  text.reserve(usual_line_size * saved.branches.values().sum(branch => branch.run_count()))
+  spec entries = saved.branches.entry_list()
+  spec var done = 0
+  spec var lines: [u8] = []
+  for name, branch in saved.branches {
+    invariant 0 <= done <= entries.size and _rest.entry_list() == entries[done..]
+    invariant text == first_line + "\n" + lines and lists(lines, entries[..done])
+
+    spec start = text.size
+    add_branch(edit text, name, branch)
+    proof lists_join(lines, entries[..done], text.bytes[start..], [
+      MapEntry { key: name, value: branch },
+    ])
+    prove entries[..done] + [MapEntry { key: name, value: branch }] == entries[..done + 1]
+    spec lines = lines + text.bytes[start..]
+    spec done += 1
   }
 
   text.add("current {saved.current}\n")
+  prove branch_lines(text, saved.current) == lines
   text
 }
 
+inline fn add_branch(edit text: Text, name: Name, branch: Inputs) {
+  claim (old text).bytes.is_prefix_of(text)
+  claim lists(text.bytes[old text.size..], [MapEntry { key: name, value: branch }])
+
+  text.add("branch {name}\n")
+  var stretches = branch.stretches()
+  spec var spans: [u8] = []
+  loop {
+    invariant text == old text + heading(name) + spans and after_spans(spans).is_empty()
+    invariant frames_in(spans) + stretches.frames() == branch.frames()
+
+    (count, held) = stretches.next() else break
+    letters = buttons.name(held)
+    text.add("{count} {letters}\n")
+    spec line = decimal(count) + " " + letters + "\n"
+    proof {
+      span_reads_back(count, letters, held)
+      spans_join(spans, line)
+    }
+
+    spec spans = spans + line
+  }
+
+  prove text.bytes[old text.size..] == heading(name) + spans
+  prove text.bytes[old text.size..][heading(name).size..] == spans
+}
+
 pub fn decode(file: [u8]) -> Movie {
+  claim every saved: Movie {
+    if is_file_of(file, saved) { succeeds and result == saved }
+  }
+
+  prove every saved: Movie {
+    if is_file_of(file, saved) {
+      has_parts(file, branch_lines(file, saved.current), saved.current)
+    }
+  } by {
+    lists_whole_lines(branch_lines(file, saved.current), saved.branches.entry_list())
+    parts_of_file(file, branch_lines(file, saved.current), saved.current)
+  }
+
   text = file.trim_end()
   (header, rest) = cut_line(text)
   if header != first_line.bytes { fail Damaged { line_number: 1, problem: :not_a_run } }
@@ -58,26 +121,67 @@ fn bad_ending(text: [u8]) -> Damaged {
 
 // Reads the lines that are between the first and the last.
 simd fn read_branches(lines: [u8]) -> Branches {
+  claim every saved: Branches {
+    if lists(lines, saved.entry_list()) { succeeds and result.entry_list() == saved.entry_list() }
+  }
+
   var branches = Branches(), rest = lines, line_number = 2, seen = SeenLines {}
   var frames = Builder.new()
   while not rest.is_empty() {
+    invariant frames.size == 0
+    invariant every saved: Branches {
+      if lists(lines, saved.entry_list()) { is_partly_read(saved, branches, rest) }
+    }
+
+    prove every saved: Branches {
+      if lists(lines, saved.entry_list()) { is_next_branch(saved, branches, rest) }
+    } by {
+      next_branch(saved, branches, rest)
+    }
+
     (line, after) = cut_line(rest)
-    rest = after
     name = name_after("branch ", line) else fail Damaged { line_number, problem: :bad_line }
     if branches.has(name) { fail Damaged { line_number, problem: :repeated_branch } }
     line_number += 1
-
-    while seen.span(rest) is some((count, held, size)) {
-      if count > max_frames - frames.size { fail Damaged { line_number, problem: :too_long } }
-      frames.add(count, held)
-      rest = rest[size..]
-      line_number += 1
+    rest = read_spans(after, edit line_number, edit seen, edit frames)
+    branch = frames.finish()
+    prove every other: Inputs {
+      if other.frames() == branch.frames() { other == branch }
+    } by {
+      inputs.equal_frames_are_stored_alike(other, branch)
     }
 
-    branches[name] = frames.finish()
+    branches[name] = branch
   }
 
   branches
+}
+
+// Reads lines for as long as they have a count and some buttons, and returns what follows.
+inline fn read_spans(
+  text: [u8],
+  edit line_number: Int,
+  edit seen: SeenLines,
+  edit frames: Builder,
+) -> [u8] {
+  from text
+  spec whole = (old frames).frames() + frames_in(text)
+  claim if succeeds {
+    frames.frames() == whole and result == after_spans(text)
+  } else {
+    whole.size > max_frames
+  }
+
+  var rest = text
+  loop {
+    invariant frames.frames() + frames_in(rest) == whole and after_spans(rest) == after_spans(text)
+
+    (count, held, size) = seen.span(rest) else return rest
+    if count > max_frames - frames.size { fail Damaged { line_number, problem: :too_long } }
+    frames.add(count, held)
+    rest = rest[size..]
+    line_number += 1
+  }
 }
 
 // The first line without its LF or CR LF, and what follows.

@@ -17,7 +17,7 @@ test "any movie reads back" (additions: List<(Name, List<Buttons>)>) {
     _ = made.apply(Splice { start: 0, count: 0, inputs })
   }
 
-  expect decode(encode(made)) == made
+  expect read_back(made) == made
 }
 
 test "a file that has lost its end is refused" {

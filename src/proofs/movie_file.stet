@@ -47,3 +47,148 @@ proof fn short_line_in_word(text: [u8], size: Int, word: u64) {
 
   only_first_line_counts(text, word.le_bytes(), size)
 }
+
+// The frames of the spans that the text starts with.
+spec fn frames_in(text: [u8]) -> [Buttons] {
+  decreases text.size
+
+  (count, held, size) = first_span(text) else return []
+  repeated(count, held) + frames_in(text[size..])
+}
+
+spec fn after_spans(text: [u8]) -> [u8] {
+  decreases text.size
+  claim result.size <= text.size and result == text[text.size - result.size..]
+  claim result.size == text.size or text[text.size - result.size - 1] == '\n'
+
+  (_, _, size) = first_span(text) else return text
+  after_spans(text[size..])
+}
+
+proof fn span_reads_back(count: Size, letters: [u8], held: Buttons) {
+  require buttons.spelled(letters) == held, every byte in letters { byte > ' ' }
+
+  spec line = decimal(count) + " " + letters + "\n"
+  claim frames_in(line) == repeated(count, held) and after_spans(line).is_empty()
+
+  number_reads_back(count, 0)
+  words = line[..line.size - 1]
+  prove line.find('\n') == words.size and words.find(' ') == decimal(count).size
+  prove words[..decimal(count).size] == decimal(count)
+    and words[decimal(count).size + 1..] == letters
+  prove span_in(words) == (Int(count), held)
+  unfold first_span(line)
+}
+
+proof fn spans_join(spans: [u8], more: [u8]) {
+  require after_spans(spans).is_empty() or not after_spans(spans)[0].is_digit()
+  decreases spans.size
+  claim if after_spans(spans).is_empty() {
+    frames_in(spans + more) == frames_in(spans) + frames_in(more)
+      and after_spans(spans + more) == after_spans(more)
+  } else {
+    frames_in(spans + more) == frames_in(spans)
+      and after_spans(spans + more) == after_spans(spans) + more
+  }
+
+  if first_span(spans) is some((_, _, size)) {
+    only_first_line_counts(spans, spans + more, size)
+    spans_join(spans[size..], more)
+    prove (spans + more)[size..] == spans[size..] + more
+  }
+}
+
+type Entry = MapEntry<Name, Inputs>
+
+spec fn heading(name: Name) -> [u8] { "branch " + name + "\n" }
+
+// Whether the text has just these branches, each as its heading and then its spans.
+spec fn lists(text: [u8], entries: [Entry]) -> Bool {
+  decreases entries.size
+
+  first = entries.first() else return text.is_empty()
+  spans = text.strip_prefix(heading(first.key)) else return false
+  frames_in(spans) == first.value.frames() and lists(after_spans(spans), entries[1..])
+}
+
+proof fn lists_whole_lines(text: [u8], entries: [Entry]) {
+  require lists(text, entries)
+  decreases entries.size
+  claim text.is_empty() or (text[0] == 'b' and text[text.size - 1] == '\n')
+
+  if entries.first() is some(first) {
+    lists_whole_lines(after_spans(text[heading(first.key).size..]), entries[1..])
+  }
+}
+
+proof fn lists_join(text: [u8], entries: [Entry], more: [u8], others: [Entry]) {
+  require lists(text, entries), lists(more, others)
+  decreases entries.size
+  claim lists(text + more, entries + others)
+
+  if entries.first() is some(first) {
+    spans = text[heading(first.key).size..]
+    lists_whole_lines(after_spans(spans), entries[1..])
+    lists_whole_lines(more, others)
+    spans_join(spans, more)
+    prove frames_in(spans + more) == frames_in(spans)
+      and after_spans(spans + more) == after_spans(spans) + more
+    lists_join(after_spans(spans), entries[1..], more, others)
+    prove (text + more).strip_prefix(heading(first.key)) == spans + more
+    prove (entries + others)[1..] == entries[1..] + others
+  }
+}
+
+spec fn is_partly_read(saved: Branches, read: Branches, rest: [u8]) -> Bool {
+  read.entry_list().is_prefix_of(saved.entry_list())
+    and lists(rest, saved.entry_list()[read.size..])
+}
+
+// What the reader finds at the start of `rest`.
+spec fn is_next_branch(saved: Branches, read: Branches, rest: [u8]) -> Bool {
+  next = saved.entry_list().get(read.size) else return false
+  (line, some(spans)) = rest.cut('\n') else return false
+  line == "branch " + next.key
+    and line.last() != '\r'
+    and not read.has(next.key)
+    and frames_in(spans) == next.value.frames()
+    and lists(after_spans(spans), saved.entry_list()[read.size + 1..])
+}
+
+proof fn next_branch(saved: Branches, read: Branches, rest: [u8]) {
+  require is_partly_read(saved, read, rest), not rest.is_empty()
+  claim is_next_branch(saved, read, rest)
+
+  name = saved.entry_list()[read.size].key
+  movie.names_have_no_spaces(name)
+  prove rest.find('\n') == heading(name).size - 1
+}
+
+// What's between a file's first line and its last.
+spec fn branch_lines(file: [u8], current: Name) -> [u8] {
+  file.slice(first_line.size + 1, file.size - "current \n".size - current.size) else []
+}
+
+spec fn is_file_of(file: [u8], saved: Movie) -> Bool {
+  lines = branch_lines(file, saved.current)
+  file == first_line + "\n" + lines + "current " + saved.current + "\n"
+    and lists(lines, saved.branches.entry_list())
+}
+
+// Whether the reader cuts the file into these parts.
+spec fn has_parts(file: [u8], lines: [u8], current: Name) -> Bool {
+  (header, some(rest)) = file.trim_end().cut('\n') else return false
+  header == first_line
+    and rest == lines + "current " + current
+    and (rest.find_last('\n') else -1) + 1 == lines.size
+}
+
+proof fn parts_of_file(file: [u8], lines: [u8], current: Name) {
+  require file == first_line + "\n" + lines + "current " + current + "\n"
+  require lines.is_empty() or lines[lines.size - 1] == '\n'
+  claim has_parts(file, lines, current)
+
+  movie.names_have_no_spaces(current)
+  prove file.trim_end() == file[..file.size - 1]
+  prove file.trim_end().find('\n') == first_line.size
+}
