@@ -135,6 +135,11 @@ pub fn Movie.merged(self, base: Movie, theirs: Movie) -> Movie {
     base.branches.get(name) == inputs or holds(result.branches, inputs)
   }
 
+  // So is a branch that both have alike, as when neither has touched it.
+  claim every name, inputs in @branches {
+    if theirs.branches.get(name) == inputs { result.branches.get(name) == inputs }
+  }
+
   var branches = copy theirs.branches, current = copy @current
 
   // A branch that we dropped stays dropped, unless they've worked on it.
@@ -147,7 +152,7 @@ pub fn Movie.merged(self, base: Movie, theirs: Movie) -> Movie {
     }
 
     invariant every other, inputs in theirs.branches {
-      if _rest.has(other) { branches.get(other) == inputs }
+      if _rest.has(other) or @branches.get(other) == inputs { branches.get(other) == inputs }
     }
 
     invariant every other, inputs in @branches {
