@@ -8,8 +8,8 @@ fn Model.inputs(self) -> List<Buttons> { @versions[@current].last() else panic("
 
 const names: List<Name> = ["main", "a", "b"]
 
-// Makes one random change to both.
-fn change(edit editor: Editor, edit model: Model, edit rng: random.Rng) {
+// Makes one random change to both. An edit removes and adds fewer than `limit` frames.
+fn change(edit editor: Editor, edit model: Model, limit: Size, edit rng: random.Rng) {
   inputs = model.inputs()
   name = names[rng.below(3)]
   match rng.below(8) {
@@ -31,11 +31,23 @@ fn change(edit editor: Editor, edit model: Model, edit rng: random.Rng) {
       editor.drop(name)
       _ = model.versions.swap_remove(name)
     }
+    4 if model.versions.has(name) and rng.below(2) == 0 => {
+      var other = copy editor.movie
+      other.switch(name)
+      editor.adopt(other)
+      model.current = name
+      for _, edit versions in model.versions { versions.remove_range(0, versions.size - 1) }
+    }
     else => {
       start = rng.below(inputs.size + 1)
-      count = min(rng.below(4), inputs.size - start)
-      added =
-        List.filled(if rng.below(2) == 0 { count } else { rng.below(4) }, Buttons(rng.below(64)))
+      count = min(rng.below(limit), inputs.size - start)
+      held = Buttons(rng.below(64))
+      added = match rng.below(5) {
+        0 | 1 => List.filled(count, held)
+        2 | 3 => List.filled(rng.below(limit), held)
+        else => inputs[start..start + count] + [held]  // Most of it changes nothing.
+      }
+
       editor.apply(Splice { start, count, inputs: added })
       model.versions[model.current].push(inputs[..start] + added + inputs[start + count..])
     }
@@ -43,8 +55,7 @@ fn change(edit editor: Editor, edit model: Model, edit rng: random.Rng) {
 }
 
 // The first frame that differs between two fresh runs, or that has other buttons and reads them.
-fn first_affected(before: [Buttons], after: [Buttons]) -> Int {
-  (was, now) = (fresh_run(before), fresh_run(after))
+fn first_affected(before: [Buttons], was: [Machine], after: [Buttons], now: [Machine]) -> Int {
   for frame in 1..=min(before.size, after.size) {
     if was[frame] != now[frame] { return frame }
     if before[frame - 1] != after[frame - 1] and not was[frame].ignored_input() { return frame }
@@ -55,28 +66,54 @@ fn first_affected(before: [Buttons], after: [Buttons]) -> Int {
 
 test "after any edits, every frame is that of a fresh run, and no branch is harmed" (seed: u64) {
   set_time_limit(120s)
-  expect_model_after_edits(seed, slot_size: 1)
+  expect_model_after_edits(seed, short_run(seed, slot_size: 1))
 }
 
 test "that holds with a script's wider slots too" (seed: u64) {
   set_time_limit(120s)
-  expect_model_after_edits(seed, slot_size: 16)
+  expect_model_after_edits(seed, short_run(seed, slot_size: each(16, 64)))
 }
 
-fn expect_model_after_edits(seed: u64, slot_size: Size) {
+// This is longer than the stretch that gets every snapshot, a piece that's unpacked or a block of
+// runs.
+test "that holds in a long run, with long edits far from the cursor" {
+  set_time_limit(120s)
+  (slot_size, allowance) = each((1, 0), (1, 16 << 10), (1, 1 << 20), (64, 4 << 10), (64, 64 << 10))
+  expect_model_after_edits(u64(each(1..4) + allowance), Sizes {
+    frames: 10_000,
+    edit_limit: 2500,
+    slot_size,
+    allowance,
+  })
+}
+
+data Sizes { frames: Size, edit_limit: Size, slot_size: Size, allowance: Size }
+
+fn short_run(seed: u64, slot_size: Size) -> Sizes {
+  Sizes {
+    frames: 140,
+    edit_limit: 4,
+    slot_size,
+    allowance: [0, 1600, 3000, 8000, 1 << 20][Int(seed % 5)],
+  }
+}
+
+fn expect_model_after_edits(seed: u64, sizes: Sizes) {
   var rng = random.new(seed)
-  start = busy_inputs(140, seed)
-  var editor = Editor.new(Movie.new(), [0, 1600, 3000, 8000, 1 << 20][rng.below(5)], slot_size)
+  start = busy_inputs(sizes.frames, seed)
+  var editor = Editor.new(Movie.new(), sizes.allowance, sizes.slot_size)
   editor.apply(Splice { start: 0, count: 0, inputs: start })
   var model = Model { versions: Map.of_pairs([("main", [[], start])]), current: "main" }
+  var fresh = fresh_run(start)
+  expect editor.machine_at(start.size) == fresh[start.size]
   for _ in 0..16 {
     before = model.inputs()
     snapshots = editor.snapshot_frames()
-    change(edit editor, edit model, edit rng)
-    affected = first_affected(before, model.inputs())
+    change(edit editor, edit model, if rng.below(2) == 0 { 4 } else { sizes.edit_limit }, edit rng)
+    was = replace(edit fresh, fresh_run(model.inputs()))
+    affected = first_affected(before, was, model.inputs(), fresh)
     expect editor.snapshot_frames() == snapshots.filter(frame => frame < affected)
 
-    fresh = fresh_run(model.inputs())
     for _ in 0..rng.below(4) {
       frame = rng.below(fresh.size)
       if rng.below(2) == 0 { editor.move_to(frame) }

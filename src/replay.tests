@@ -93,3 +93,20 @@ test "a step with a wrong byte, the wrong lag or no frames isn't exact" {
     expect not processor_agrees(frames[30], inputs[30..], Step { console, lag })
   }
 }
+
+// It would take days of play, or years, to get here.
+test "it holds as the count of deaths wraps, and on the last frames that the console can count" {
+  inputs = busy_inputs(600)
+  var console = Machine {}
+  for _ in 0..30 { console.play(0) }
+  console.state.store_le16(game.deaths, 0xffff)
+  console.state.store_le32(memory.lag_count, 0x7fff_fff0)
+  console.state.store_le32(memory.frame_count, u32(max_frames - inputs.size))
+  for start, held in inputs {
+    piece = inputs[start..].first_items(40)
+    expect processor_agrees(console, piece, stepped(console, piece, piece.size))
+    console.play(held)
+  }
+
+  expect console.state.load_le16(game.deaths) < 100 and console.frame() == max_frames
+}

@@ -1,4 +1,6 @@
 import ./movie { Movie, Splice }
+import ./movie_file
+import ./plain
 
 fn running(frames: Size) -> Editor {
   var made = Editor.new(Movie.new(), 1 << 20)
@@ -61,4 +63,30 @@ test "branches and snapshots are listed" {
     "     50 within 100 to 999 frames of the cursor",
     "150 frames played so far",
   ]
+}
+
+test "`lag` and `list` name just the frames that a fresh run ignores, even in a crowd" {
+  won = movie_file.decode(winning_run)
+  fresh = plain.fresh_run(won.inputs().list())
+  var from = Editor.new(won, 8 << 10, slot_size: each(1, 64))
+  for (first, last) in [(1, 1553), (10, 1200), (700, 1500)] {
+    ignored =
+      fresh[first..last + 1].filter(shown => shown.ignored_input()).map(shown => shown.frame())
+    report = lag(edit from, first, last)
+    (summary, ranges) = report.cut('\n')
+    expect summary == "{ignored.size} frames ignored input"
+    expect (ranges else "").words().list().flat_map(frames_named) == ignored
+
+    lines = listing(edit from, first, last)
+    marked = lines.lines().filter(line => line.ends_with(" ignored"))
+    expect marked.flat_map(line => frames_named(line.trim().cut(' ').0)) == ignored
+  }
+}
+
+const winning_run: Str = embed "../examples/win.run"
+
+fn frames_named(range: Str) -> List<Size> {
+  (from, to) = range.cut_text("..")
+  (some(first), some(last)) = (from.to_int(), (to else from).to_int()) else panic("it's a range")
+  List.filled_by(last - first + 1, offset => Size(first + offset))
 }
