@@ -47,6 +47,7 @@ fn refusal(line: Str) -> Text {
 test refusal {
   "jump"              => "there's no command jump: try help"
   "set 1"             => "usage: set FRAMES BUTTONS"
+  "insert 1 2 A B A"  => "usage: insert FRAME COUNT [BUTTONS]"
   "undo 2"            => "usage: undo"
   "show 5"            => "frame 5 is past the end, which is 4"
   "insert 6 1"        => "frame 6 is past the end, which is 4"

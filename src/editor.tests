@@ -1,4 +1,5 @@
 import random
+import ./movie_file
 import ./plain { busy_inputs, fresh_run }
 
 // The editor as the spec words it, with no snapshots. A branch is a list of its versions.
@@ -141,4 +142,12 @@ test "the cursor follows an edit, and stays inside the run" {
   expect editor.cursor == 40
   editor.switch("main")
   expect editor.cursor == 0 and not editor.undo()
+}
+
+test "an edit that would make the run too long is refused, and discards no snapshot" {
+  longest = movie_file.decode("runedit 1\nbranch main\n{machine.max_frames} R\ncurrent main\n")
+  var editor = Editor.new(longest, 1 << 20)
+  _ = editor.machine_at(60)
+  expect editor.apply(Splice { start: 30, count: 0, inputs: [16] }) fails :too_long
+  expect editor.snapshot_frames().size == 60 and editor.movie == longest and not editor.undo()
 }
