@@ -14,9 +14,7 @@ pub fn parse(text: [u8]) -> Buttons? {
   if text is ['-'] { return 0 }
   if text.is_empty() { return none }
   var held: u8 = 0
-  for at, letter in text {
-    invariant held == bits_of(text[..at])
-
+  for letter in text {
     prove bits[letter] == bit_of(letter)
     held |= bits[letter]
   }

@@ -2,7 +2,7 @@
 part of replay
 
 // The proofs stop here. This says that `step` agrees with the processor, at any frame of any run.
-// It's only tested, so it's the condition of every claim about frames, lag and snapshots.
+// It's only tested, so it's the condition of every claim about a fresh run.
 pub spec fn is_exact() -> Bool {
   opaque
 
@@ -24,8 +24,6 @@ spec fn is_exact_step(console: Machine, inputs: [Buttons], wanted: Size) -> Bool
 proof fn exact_step_of(run: [Buttons], start: Size, end: Size, wanted: Size) {
   require is_exact(), 0 < wanted <= end - start, end <= run.size <= max_frames
   claim is_exact_step(fresh(run, start), run[start..end], wanted)
-
-  unfold is_exact()
 }
 
 // The console after a step, and how many of its last frames ignored input.

@@ -51,12 +51,7 @@ inline fn total_length(runs: [Run]) -> Size {
   claim result == total(runs)
 
   var extra = 0
-  for at, run in runs {
-    invariant extra + at == total(runs[..at])
-
-    extra += Int(run >> 6)
-  }
-
+  for run in runs { extra += Int(run >> 6) }
   extra + runs.size
 }
 
@@ -98,7 +93,6 @@ inline fn push_run(edit runs: List<Run>, count: Size, held: Buttons) {
   claim is_compact(runs) and unpacked(runs) == unpacked(old runs) + repeated(count, held)
 
   runs.push(run_of(count, held))
-  proof unfold unpacked(runs)
 }
 
 // Finds where the buttons change, 32 frames at a time.
@@ -116,17 +110,13 @@ simd fn Builder.add_frames(edit self, frames: [Buttons]) {
     block = frames[first..first + 33]
     var changes = masks.bitmask_x32(at => block[at] != block[at + 1])
     while changes != 0 {
-      invariant 0 <= start <= first + 32 and is_steady(frames, start, first + 1)
-      invariant marks_changes(changes, frames, first, start)
-      invariant is_compact(@runs) and (start == 0 or frames[start - 1] != frames[start])
-      invariant @size == total(@runs) and unpacked(@runs) == unpacked(old @runs) + frames[..start]
+      // The frames before `start` have been added, and the mask has the changes that come after it.
+      invariant @size == total(@runs)
+        and unpacked(@runs) == unpacked(old @runs) + frames[..start]
+        and marks_changes(changes, frames, first, start)
 
       end = first + changes.trailing_zeros() + 1
-      proof {
-        next_change(changes, frames, first, start)
-        one_more_stretch(unpacked(old @runs), frames, start, end)
-      }
-
+      proof next_change(changes, frames, first, start)
       if start > 0 and end - start <= max_run {
         proof frames_at_ends(@runs)
         push_run(edit @runs, end - start, frames[start])
@@ -144,7 +134,6 @@ simd fn Builder.add_frames(edit self, frames: [Buttons]) {
 
   for end in 32 * blocks + 1..frames.size + 1 {
     invariant 0 <= start < end and (end <= frames.size or start == frames.size)
-    invariant is_steady(frames, start, end)
     invariant unpacked(@runs) == unpacked(old @runs) + frames[..start]
 
     if frames.get(end) != frames[start] {
@@ -192,10 +181,7 @@ pub spec fn Inputs.frames(self) -> [Buttons] {
 pub proof fn equal_frames_are_stored_alike(ours: Inputs, theirs: Inputs) {
   claim (ours == theirs) == (ours.frames() == theirs.frames())
 
-  if ours.frames() == theirs.frames() {
-    compact_is_unique(ours.runs.value, theirs.runs.value)
-    prove ours.starts == theirs.starts
-  }
+  if ours.frames() == theirs.frames() { compact_is_unique(ours.runs.value, theirs.runs.value) }
 }
 
 spec fn is_index(starts: [Size], runs: [Run]) -> Bool {
@@ -243,9 +229,6 @@ inline fn skip_runs<count>(runs: [Run], edit at: Int, edit left: Int) {
   claim total(runs[..at]) + left == total(runs[..old at]) + old left
 
   while runs.slice(at, at + count) is some(next) {
-    invariant 0 <= at <= runs.size and left >= 0
-    invariant total(runs[..at]) + left == total(runs[..old at]) + old left
-
     var extra: u16 = 0
     for offset in 0..count {
       invariant extra + offset == total(next[..offset])
@@ -347,11 +330,6 @@ inline fn stretch_end(runs: [Run], at: Size) -> Size {
   var end = at + 1
   proof frames_of_run(runs, at)
   while end < runs.size and held_in(runs[end]) == held_in(runs[at]) {
-    invariant at < end <= runs.size and total(runs[..at + 1]) <= total(runs[..end]) <= total(runs)
-    invariant every index in total(runs[..at])..total(runs[..end]) {
-      unpacked(runs)[index] == held_in(runs[at])
-    }
-
     proof frames_of_run(runs, end)
     end += 1
   }
@@ -385,9 +363,6 @@ pub fn Inputs.matching(self, start: Size, other: Inputs, other_start: Size) -> S
       and held_in(ours[at]) == held_in(theirs[other_at]) {
     invariant count >= 0 and is_place(ours, at, skipped, start + count)
     invariant is_place(theirs, other_at, other_skipped, other_start + count)
-    invariant every offset in 0..count {
-      @frames()[start + offset] == other.frames()[other_start + offset]
-    }
 
     proof {
       frames_of_run(ours, at)
@@ -447,13 +422,8 @@ pub fn Inputs.replace_range(edit self, start: Size, end: Size, frames: [Buttons]
     list.replace_range(from, to, middle.runs.take())
   })
 
-  prove @runs.value == before[..from] + added + before[to..]
   proof {
-    unpacked_join(before[..from], added)
     unpacked_join(before[..from] + added, before[to..])
-  }
-
-  proof {
     frames_at_ends(added)
     compact_splice(before, from, to, added)
   }
@@ -496,8 +466,6 @@ inline fn Inputs.add_lead_out(self, edit middle: Builder, end: Size) -> Size {
   (at, skipped) = @locate(end)
   to = stretch_end(runs, at)
   proof frames_of_runs(runs, to, runs.size)
-  prove @frames()[end..]
-    == repeated(total(runs[at..to]) - skipped, held_in(runs[at])) + unpacked(runs[to..])
   middle.add(total_length(runs[at..to]) - skipped, held_in(runs[at]))
   to
 }

@@ -47,12 +47,7 @@ pub fn Lag.marks(self, last: Size) -> List<Bool> {
   claim result.size == last - @first + 1 and every at, mark in result { mark == @has(@first + at) }
 
   var marks = List.filled(last - @first + 1, false)
-  for done, range in @ranges {
-    invariant marks.size == last - @first + 1
-    invariant every at, mark in marks {
-      mark == any i in 0..done { @ranges[i].first <= @first + at <= @ranges[i].last }
-    }
-
+  for range in @ranges {
     marks[range.first - @first..range.last - @first + 1].fill(true)
   }
 

@@ -15,12 +15,8 @@ pub proof fn names_have_no_spaces(name: Name) {
   claim name.size > 0 and every at in 0..name.size { not name[at].is_space() }
 
   prove every at in 0..name.size { not name[at].is_space() } by {
-    utf8_chars_around(name, at, _ => false)
     utf8_chars_cut(name, at)
-    place = utf8_chars(name.bytes[..at]).size
     prove utf8_chars(name.bytes[at..]).first() == Int(name[at])
-    prove utf8_chars(name).get(place) == Int(name[at])
-    prove name.char_list()[place].is_space()
   }
 }
 

@@ -54,7 +54,6 @@ pub fn encode(saved: Movie) -> Text {
     proof lists_join(lines, entries[..done], text.bytes[start..], [
       MapEntry { key: name, value: branch },
     ])
-    prove entries[..done] + [MapEntry { key: name, value: branch }] == entries[..done + 1]
     spec lines = lines + text.bytes[start..]
     spec done += 1
   }
@@ -86,9 +85,6 @@ inline fn add_branch(edit text: Text, name: Name, branch: Inputs) {
 
     spec spans = spans + line
   }
-
-  prove text.bytes[old text.size..] == heading(name) + spans
-  prove text.bytes[old text.size..][heading(name).size..] == spans
 }
 
 pub fn decode(file: [u8]) -> Movie {
@@ -215,11 +211,7 @@ inline fn SeenLines.span(edit self, text: [u8]) -> (Int, Buttons, Size)? {
 
   bytes = text.load_le64(0) & (u64.max_value() >> (64 - 8 * size))
   prove text.find('\n') == size - 1
-  proof {
-    short_line_in_word(text, size, bytes)
-    unfold first_span(text)
-  }
-
+  proof short_line_in_word(text, size, bytes)
   edit slot = @slots[Int((bytes *% 0x9e37_79b9_7f4a_7c15) >> 54)]
   if slot.bytes != bytes {
     (count, held, _) = try span(text)
@@ -234,7 +226,6 @@ inline fn SeenLines.span(edit self, text: [u8]) -> (Int, Buttons, Size)? {
 fn span(text: [u8]) -> (Int, Buttons, Size)? {
   claim is_first_span(result, text)
 
-  proof unfold first_span(text)
   if text.is_empty() { return none }
   var space = 0
   while text[space].is_digit() {
@@ -245,13 +236,8 @@ fn span(text: [u8]) -> (Int, Buttons, Size)? {
 
   if text[space] != ' ' { return none }
   var end = space + 1
-  while text[end] != '\n' {
-    invariant space < end <= text.size and every at in 0..end { text[at] != '\n' }
+  while text[end] != '\n' { end += 1 }
 
-    end += 1
-  }
-
-  prove text.find('\n') == end and text[..end].find(' ') == space
   letters = text[space + 1..end - Int(text[end - 1] == '\r')]
   (try text[..space].parse_digits(10), try buttons.parse(letters), end + 1)
 }

@@ -44,22 +44,20 @@ pub fn play(
 
   start = console.frame()
   while console.frame() - start < wanted {
-    invariant found.first == old found.first
     invariant if is_exact() {
       is_fresh(console, run) and found.matches(run, console.frame())
     }
 
-    invariant if is_exact() { start <= console.frame() <= start + inputs.size }
-
     done = console.frame() - start
     spec before = console
     lag = step(edit console, inputs[done..], wanted - done)
+
+    // This is where the assumption is used.
     prove stepped(before, inputs[done..], wanted - done) == Step { console, lag }
     proof if is_exact() {
       prove inputs[done..] == run[before.frame()..start + inputs.size]
       exact_step_of(run, before.frame(), start + inputs.size, wanted - done)
       prove processor_agrees(before, inputs[done..], Step { console, lag })
-      prove is_step_of(run, before.frame(), console, lag)
     }
 
     if lag > 0 { found.add(console.frame() - lag + 1, console.frame()) }

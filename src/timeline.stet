@@ -109,7 +109,6 @@ fn Timeline.play_to(
   var console = copy @chain.current
   if console.ignored_input() { found.add(console.frame(), console.frame()) }
   while console.frame() < last {
-    invariant found.first == old found.first
     invariant if is_exact() {
       @is_replaying(run, console, found) and console.frame() <= last
     }
@@ -157,11 +156,6 @@ fn Timeline.replay(
   }
 
   while console.frame() < wanted {
-    invariant found.first == old found.first
-    invariant if is_exact() {
-      @is_replaying(run, console, found) and console.frame() <= limit
-    }
-
     start = console.frame()
     needed = min(wanted - start, piece_size)
     available = min(limit - start, needed + longest_turn)
@@ -233,7 +227,6 @@ fn matching_splice(before: Inputs, splice: Splice, from: Size) -> Size {
   added_end = splice.start + splice.inputs.size
   var at = from
   while at < added_end {
-    invariant at >= from
     invariant if splice.start <= from <= min(before.size, after.size) {
       at <= min(before.size, after.size)
         and every index in from..at { before.frames()[index] == after[index] }

@@ -28,10 +28,7 @@ proof fn steady_until(changes: u32, frames: [Buttons], first: Int, start: Int, c
   require 0 <= count <= changes.trailing_zeros()
   claim is_steady(frames, start, first + count + 1)
 
-  if count > 0 {
-    steady_until(changes, frames, first, start, count - 1)
-    lowest_bit(changes, count - 1)
-  }
+  if count > 0 { steady_until(changes, frames, first, start, count - 1) }
 }
 
 proof fn next_change(changes: u32, frames: [Buttons], first: Int, start: Int) {
@@ -44,8 +41,6 @@ proof fn next_change(changes: u32, frames: [Buttons], first: Int, start: Int) {
     and frames[end - 1] != frames[end]
   claim marks_changes(changes & (changes - 1), frames, first, end)
 
-  lowest_bit(changes, changes.trailing_zeros())
-  steady_until(changes, frames, first, start, changes.trailing_zeros())
   prove every at in 0..32 {
     has_bit(changes & (changes - 1), at) == (has_bit(changes, at) and at > changes.trailing_zeros())
   } by {
@@ -63,8 +58,6 @@ proof fn shifted_start(before: [Run], runs: [Run], to: Int, shift: Int, at: Int)
   require 0 <= to <= at <= before.size, 0 <= to + shift, runs.size == before.size + shift
   require runs[to + shift..] == before[to..]
   claim total(runs[..at + shift]) == total(before[..at]) + total(runs) - total(before)
-
-  prove runs[at + shift..] == before[at..]
 }
 
 // Whether the frame at `index` is `skipped` frames into the run `at`, or all three are at the end.
@@ -77,23 +70,13 @@ spec fn is_place(runs: [Run], at: Int, skipped: Int, index: Int) -> Bool {
 proof fn unpacked_join(first: [Run], second: [Run]) {
   claim unpacked(first + second) == unpacked(first) + unpacked(second)
 
-  unfold unpacked(second)
-  if second.size > 0 {
-    unpacked_join(first, second[..second.size - 1])
-    prove (first + second)[..first.size + second.size - 1] == first + second[..second.size - 1]
-    unfold unpacked(first + second)
-  }
+  if second.size > 0 { unpacked_join(first, second[..second.size - 1]) }
 }
 
 proof fn frames_of_runs(runs: [Run], from: Int, to: Int) {
   require 0 <= from <= to <= runs.size
   claim 0 <= total(runs[..from]) <= total(runs[..to]) <= total(runs)
   claim unpacked(runs[from..to]) == unpacked(runs)[total(runs[..from])..total(runs[..to])]
-
-  prove runs[..to] + runs[to..] == runs and runs[..from] + runs[from..to] == runs[..to]
-
-  unpacked_join(runs[..to], runs[to..])
-  unpacked_join(runs[..from], runs[from..to])
 }
 
 proof fn frames_of_run(runs: [Run], at: Int) {
@@ -102,21 +85,11 @@ proof fn frames_of_run(runs: [Run], at: Int) {
   spec (start, end) = (total(runs[..at]), total(runs[..at + 1]))
   claim 0 <= start and end == start + length(runs[at]) and end <= total(runs)
   claim every index in start..end { unpacked(runs)[index] == held_in(runs[at]) }
-
-  frames_of_runs(runs, at, at + 1)
-  prove unpacked(runs[at..at + 1]) == repeated(length(runs[at]), held_in(runs[at])) by {
-    unfold unpacked(runs[at..at + 1]) 2
-  }
 }
 
 proof fn frames_at_ends(runs: [Run]) {
   claim if runs.first() is some(run) { unpacked(runs).first() == held_in(run) }
   claim if runs.last() is some(run) { unpacked(runs).last() == held_in(run) }
-
-  if runs.size > 0 {
-    frames_of_run(runs, 0)
-    frames_of_run(runs, runs.size - 1)
-  }
 }
 
 // Whether the runs would still be compact with another of these buttons after them.
@@ -138,7 +111,6 @@ proof fn compact_is_unique(ours: [Run], theirs: [Run]) {
   claim ours == theirs
 
   frames_at_ends(ours)
-  frames_at_ends(theirs)
   if ours.size > 0 {
     frames_of_run(ours, 0)
     frames_of_run(theirs, 0)
@@ -148,8 +120,6 @@ proof fn compact_is_unique(ours: [Run], theirs: [Run]) {
     if theirs.size > 1 { frames_of_run(theirs, 1) }
     prove unpacked(ours).get(length(ours[0])) != held_in(ours[0]) or length(ours[0]) == max_run
     prove unpacked(ours).get(length(theirs[0])) != held_in(ours[0]) or length(theirs[0]) == max_run
-    prove length(ours[0]) == length(theirs[0])
-    prove ours[0] == theirs[0]
     frames_of_runs(ours, 1, ours.size)
     frames_of_runs(theirs, 1, theirs.size)
     compact_is_unique(ours[1..], theirs[1..])

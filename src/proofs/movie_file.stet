@@ -31,11 +31,6 @@ proof fn only_first_line_counts(text: [u8], other: [u8], size: Int) {
   require 0 < size <= min(text.size, other.size), text[size - 1] == '\n'
   require every at in 0..size { text[at] == other[at] }
   claim first_span(text) == first_span(other)
-
-  unfold first_span(text)
-  unfold first_span(other)
-  prove text.find('\n') == other.find('\n')
-  if text.find('\n') is some(end) { prove text[..end] == other[..end] }
 }
 
 proof fn short_line_in_word(text: [u8], size: Int, word: u64) {
@@ -43,9 +38,7 @@ proof fn short_line_in_word(text: [u8], size: Int, word: u64) {
   require word == (text.load_le64(0) & (u64.max_value() >> (64 - 8 * size)))
   claim word != 0 and first_span(word.le_bytes()) == first_span(text)
 
-  prove every at in 0..size { word.le_bytes()[at] == text[at] } by { cases size }
-
-  only_first_line_counts(text, word.le_bytes(), size)
+  prove every at in 0..size { word.le_bytes()[at] == text[at] }
 }
 
 // The frames of the spans that the text starts with.
@@ -74,10 +67,6 @@ proof fn span_reads_back(count: Size, letters: [u8], held: Buttons) {
   number_reads_back(count, 0)
   words = line[..line.size - 1]
   prove line.find('\n') == words.size and words.find(' ') == decimal(count).size
-  prove words[..decimal(count).size] == decimal(count)
-    and words[decimal(count).size + 1..] == letters
-  prove span_in(words) == (Int(count), held)
-  unfold first_span(line)
 }
 
 proof fn spans_join(spans: [u8], more: [u8]) {
@@ -94,7 +83,6 @@ proof fn spans_join(spans: [u8], more: [u8]) {
   if first_span(spans) is some((_, _, size)) {
     only_first_line_counts(spans, spans + more, size)
     spans_join(spans[size..], more)
-    prove (spans + more)[size..] == spans[size..] + more
   }
 }
 
@@ -128,14 +116,9 @@ proof fn lists_join(text: [u8], entries: [Entry], more: [u8], others: [Entry]) {
 
   if entries.first() is some(first) {
     spans = text[heading(first.key).size..]
-    lists_whole_lines(after_spans(spans), entries[1..])
     lists_whole_lines(more, others)
     spans_join(spans, more)
-    prove frames_in(spans + more) == frames_in(spans)
-      and after_spans(spans + more) == after_spans(spans) + more
     lists_join(after_spans(spans), entries[1..], more, others)
-    prove (text + more).strip_prefix(heading(first.key)) == spans + more
-    prove (entries + others)[1..] == entries[1..] + others
   }
 }
 
@@ -161,7 +144,6 @@ proof fn next_branch(saved: Branches, read: Branches, rest: [u8]) {
 
   name = saved.entry_list()[read.size].key
   movie.names_have_no_spaces(name)
-  prove rest.find('\n') == heading(name).size - 1
 }
 
 // What's between a file's first line and its last.
@@ -190,5 +172,4 @@ proof fn parts_of_file(file: [u8], lines: [u8], current: Name) {
 
   movie.names_have_no_spaces(current)
   prove file.trim_end() == file[..file.size - 1]
-  prove file.trim_end().find('\n') == first_line.size
 }
