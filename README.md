@@ -62,37 +62,68 @@ The layers, from the bottom:
 
 - `processor`, `sound` and `machine` are the console, an instruction at a time.
 - `level`, `hero`, `enemy` and `turn` are the translated game. `terrain` and `coast` hurry through
-  its quiet turns, and `replay` chooses among those and the processor.
+  its quiet turns, and `replay` chooses among those and the processor. `lag` collects the frames
+  that ignored input.
 - `delta`, `gap_buffer` and `chain` store snapshots, and `timeline` replays and thins.
 - `inputs`, `movie` and `history` have the branches, and `editor` joins them to the timeline.
-- `commands`, `action`, `report` and `printout` run a command. `script`, `job` and `playback` run
-  many, and `app` and `screen` are the full-screen editor.
+- `commands`, `action`, `report` and `printout` run a command, and `meaning` says what it should do.
+  `script`, `job` and `playback` run many, and `app` and `screen` are the full-screen editor.
 
 ## What's proved
 
-These are about calls that return. They don't rule out a crash.
+These are about calls that return. They don't rule out a crash or a hang.
 
+- `set`, `press`, `release`, `insert`, `append` and `delete` work whenever their words are valid,
+  and change the inputs just as they would a plain list (src/meaning.stet).
+- No command changes a branch, unless it's an edit, an undo or a drop of that branch. One that's
+  refused changes nothing. Replaying and thinning change no input, branch or undo history.
+- An undo brings back the branch's inputs from before its latest edit, as far back as its history
+  goes, whatever has been done on other branches.
+- A new branch has the same inputs as the one that it was made from, and a switch lands on the
+  branch that was named.
+- The text that's written for a run reads back with the same branches, the same inputs and the same
+  current branch.
+- Merging two editors' work keeps every branch that either has changed or added, and every one that
+  both have alike.
+- The processor marks a frame as ignoring input exactly when the game didn't ask for the pad, and a
+  marked frame would be the same with any other buttons.
 - A snapshot comes back exactly as it was taken, whatever others are added, thinned or discarded.
 - An edit keeps every snapshot from before the first frame of its range.
-- When the processor marks a frame as ignoring input, that frame would be the same with any other
-  buttons.
-- Replaying and thinning change no input and no branch. An edit or an undo changes no other branch,
-  and adding or dropping a branch leaves the others alone.
-- Merging two editors' work keeps every branch that either has changed or added.
-- The block that holds an editor's snapshots is always exactly the size that it was given.
+- The block that holds an editor's snapshots is always exactly the size that it was given. The
+  blocks that a script's pool has made or may make, lent or idle, together fit in the allowance.
+
+### Where the proofs stop
+
+**It isn't proved that the translated game agrees with the processor.** All of it is reached through
+one function, `replay.step`. The assumption is `replay.is_exact`, in src/exactness.stet: from any
+frame of any run, a step leaves every byte as the processor would, and reports the same lag. `stet
+prove` also lists that it takes such a step to return. These are proved on that assumption:
+
+- The state that an editor gives for any frame is exactly that of a fresh run of its current inputs.
+  So are its lag marks and its ranges of lag, which are in order and never touch.
+- No snapshot is ever stale.
+- An edit, an undo, a switch, or taking on a merged run or a script's job, discards exactly the
+  snapshots that could depend on it. Adding or dropping a branch discards none.
+
+## What's checked as it runs
+
+- That a script's pool gets back no more editors than it lent, and each with a block of the right
+  size.
+- That thinning needs no spare room, each time that it writes.
 
 ## What's only tested
 
-- That the state and the lag marks of any frame are exactly those of a fresh run of the current
-  inputs, after any edits, undos, branch changes and thinning. The translated game is compared with
-  the processor byte for byte.
-- That an edit, an undo or a switch discards just the snapshots that could depend on it.
-- That an edit changes just its own range of frames, and that an undo restores it.
-- That a script prints the same however it's cut into jobs, and that their blocks together fit in
-  the allowance.
-- That the processor, the chips and the game do what they should, and that every frame that didn't
-  read the pad is marked.
-- Turning commands and keys into edits, and turning a frame's state into what's on the screen.
-- That snapshots are dense near the cursor, and how many frames a move has to replay.
-- The file format, and saving through crashes, power cuts and two editors at once.
-- That thinning needs no spare room. That's also checked each time that it writes.
+- The assumption above. Tests run the very function that it's stated with, at every frame of the
+  winning run, in generated runs through all three levels, and where the counters wrap.
+- That the processor, the chips and the game do what they should.
+- That a script prints the same however it's cut into jobs, and that a job always finds an editor.
+- Turning keys into commands, which frames `list` and `lag` cover, and where an edit leaves the
+  cursor.
+- Turning a frame's state and its lag into what's printed or on the screen.
+- That snapshots are taken at all, that they're dense near the cursor, and how many frames a move
+  has to replay.
+- Reading a whole file that was written by hand, and refusing a damaged one.
+- Getting a run's text onto the disk, through crashes, power cuts and two editors at once.
+
+The editor is also compared with a plain model, which assumes nothing. That starts from runs of 140
+and 10,000 frames, with the full-screen editor's snapshots and with a script's.
