@@ -1,8 +1,8 @@
 // These tests run the real main on a simulated machine.
 import extra/tui
 import server/scenarios {
-  CommandResult, HostProcess, becomes_true, check_all_or_nothing, check_concurrent, read_file,
-  run_command, start_command, write_file,
+  CommandResult, HostProcess, becomes_true, check_all_or_nothing, check_concurrent, main_host,
+  read_file, run_command, start_command, write_file,
 }
 
 const two_branches = "runedit 1\nbranch main\n30 R\nbranch other\n5 A\ncurrent main\n"
@@ -166,5 +166,22 @@ test "a run that can't be saved is printed" with scenarios {
     press(process, "x", "can't save: the file was changed meanwhile")
     press(process, "q", "29 R")
     expect process.wait_for_exit(10s) == 3 and read_file("run") == "half of a hand edit"
+  })
+}
+
+test "an undo isn't lost if the save before it failed after it had replaced the file"
+    with scenarios {
+  with_tool(() => {
+    process = start_command("run", has_terminal: true)
+    press(process, "", "frame 23 of 30")
+
+    // The new file is synced and renamed, and then its folder can't be synced.
+    main_host().edit_disk(disk => { disk.syncs_before_failure = 1 })
+    press(process, ":delete 5..end\r", "can't save")
+    expect read_file("run") == two_branches.replace("30 R", "4 R")
+    press(process, "z", "frame 30 of 30")
+    main_host().edit_disk(disk => { disk.syncs_before_failure = none })
+    process.type_text("q")
+    expect process.wait_for_exit(10s) == 0 and read_file("run") == two_branches
   })
 }
