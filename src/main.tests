@@ -1,9 +1,12 @@
 // These tests run the real main on a simulated machine.
+import random
+import system { FakeDisk }
 import extra/tui
 import server/scenarios {
   CommandResult, HostProcess, becomes_true, check_all_or_nothing, check_concurrent, main_host,
   read_file, run_command, start_command, write_file,
 }
+import ./movie
 
 const two_branches = "runedit 1\nbranch main\n30 R\nbranch other\n5 A\ncurrent main\n"
 
@@ -184,4 +187,41 @@ test "an undo isn't lost if the save before it failed after it had replaced the 
     process.type_text("q")
     expect process.wait_for_exit(10s) == 0 and read_file("run") == two_branches
   })
+}
+
+// A full-screen editor without its screen.
+data Sitting { file: RunFile, state: App }
+
+fn Sitting.on(branch: Str) -> Sitting {
+  file = RunFile.open("run")
+  var state = App.new(Editor.new(file.movie(), 0))
+  state.run("switch {branch}")
+  Sitting { file, state }
+}
+
+fn Sitting.save(edit self) -> Bool { autosave(edit @file, edit @state) }
+fn Sitting.movie(self) -> read movie.Movie { @state.editor.movie }
+
+const small_edits = ["append 1 A", "append 2 L", "delete end", "undo", "undo"]
+
+test "whichever saves fail, two editors on their own branches each keep just what they made" (
+  seed: u64,
+) with Fs, Disk, FileInfo, FileControl = FakeDisk.new() {
+  var rng = random.new(seed)
+  io.save("run", two_branches)
+  var sittings = [Sitting.on("main"), Sitting.on("other")]
+  for _ in 0..20 {
+    edit sitting = sittings[rng.below(2)]
+    if rng.below(4) > 0 { sitting.state.run(small_edits[rng.below(small_edits.size)]) }
+    made = copy sitting.movie()
+    Fs.failing_changes = [rng.below(10)]
+    _ = sitting.save()
+    expect sitting.movie().current == made.current and sitting.movie().inputs() == made.inputs()
+    expect sitting.movie().branches.size == 2
+  }
+
+  Fs.failing_changes = []
+  made = Map.of(sittings, sitting => (sitting.movie().current, copy sitting.movie().inputs()))
+  for edit sitting in sittings { expect sitting.save() }
+  expect RunFile.open("run").movie().branches == made
 }
