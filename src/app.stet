@@ -4,7 +4,6 @@ import ./buttons
 import ./commands
 import ./editor { Editor }
 import ./machine { Machine }
-import ./movie
 
 // How many frames are listed beside the picture.
 pub const roll_rows = 20
@@ -56,8 +55,8 @@ pub fn App.run(edit self, line: Str) {
   @scene = scene_of(edit @editor, @pin)
 }
 
-pub fn App.adopt(edit self, take merged: movie.Movie) {
-  @editor.adopt(merged)
+// Call this when a save has changed the movie.
+pub fn App.show_merge(edit self) {
   @scene = scene_of(edit @editor, @pin)
   @message = "Merged with changes from elsewhere. You're on the branch {@editor.movie.current}."
 }

@@ -82,11 +82,11 @@ fn commit(take file: RunFile, lines: Script) {
   }
 
   // An edit that changed nothing is saved too, since an earlier try may not have reached the disk.
-  if target.changes > 0 { save(edit file, target, :refuse) }
+  if target.changes > 0 { save(edit file, edit target, :refuse) }
 }
 
-fn save(edit file: RunFile, target: Editor, on_conflict: storage.OnConflict) {
-  file.save(target.movie, on_conflict) catch e {
+fn save(edit file: RunFile, edit target: Editor, on_conflict: storage.OnConflict) {
+  file.save(edit target, on_conflict) catch e {
     reason = match e {
       io.Error(problem) => "{problem}"
       storage.ChangedElsewhere(_) | movie_file.Damaged(_) => "the file was changed meanwhile"
@@ -98,13 +98,12 @@ fn save(edit file: RunFile, target: Editor, on_conflict: storage.OnConflict) {
 
 // Returns false if the save failed. Editing goes on, and it's tried again.
 fn autosave(edit file: RunFile, edit state: App) -> Bool {
-  save(edit file, state.editor, :merge) catch failure {
-    state.message = failure.message
-    return false
-  }
-
-  if file.movie() != state.editor.movie { state.adopt(file.movie()) }
-  true
+  before = copy state.editor.movie
+  var problem: Text? = none
+  save(edit file, edit state.editor, :merge) catch failure { problem = failure.message }
+  if state.editor.movie != before { state.show_merge() }
+  if problem is some(message) { state.message = message }
+  problem is none
 }
 
 fn run_screen(edit file: RunFile, allowance: Size) {
@@ -126,7 +125,7 @@ fn run_screen(edit file: RunFile, allowance: Size) {
   // This takes effect when main returns.
   if received is some(signal) { Signals.exit_with_signal(signal) }
   if state.editor.changes == saved_changes { return }
-  save(edit file, state.editor, :merge) catch failure {
+  save(edit file, edit state.editor, :merge) catch failure {
     Console.print(movie_file.encode(state.editor.movie))
     fail Failure { ..failure, message: "{failure.message}, so the run is printed above" }
   }

@@ -121,14 +121,14 @@ pub fn Movie.drop(edit self, name: Name) {
 
 // Takes in what another editor has saved, where both started from `base`. If both have changed a
 // branch, theirs keeps its name and ours gets a new one.
-pub fn Movie.merged(self, base: Movie, theirs: Movie) -> Movie {
+pub fn Movie.merged(self, base: Branches, theirs: Movie) -> Movie {
   // What either side has changed or added is still there.
   claim every name, inputs in theirs.branches {
-    base.branches.get(name) == inputs or result.branches.get(name) == inputs
+    base.get(name) == inputs or result.branches.get(name) == inputs
   }
 
   claim every name, inputs in @branches {
-    base.branches.get(name) == inputs or holds(result.branches, inputs)
+    base.get(name) == inputs or holds(result.branches, inputs)
   }
 
   // So is a branch that both have alike, as when neither has touched it.
@@ -139,12 +139,12 @@ pub fn Movie.merged(self, base: Movie, theirs: Movie) -> Movie {
   var branches = copy theirs.branches, current = copy @current
 
   // A branch that we dropped stays dropped, unless they've worked on it.
-  branches.retain((name, inputs) => @branches.has(name) or base.branches.get(name) != inputs)
+  branches.retain((name, inputs) => @branches.has(name) or base.get(name) != inputs)
 
   for name, ours in @branches {
     invariant branches.has(current) or (current == @current and _rest.has(current))
     invariant every other, inputs in theirs.branches {
-      base.branches.get(other) == inputs or branches.get(other) == inputs
+      base.get(other) == inputs or branches.get(other) == inputs
     }
 
     invariant every other, inputs in theirs.branches {
@@ -153,11 +153,11 @@ pub fn Movie.merged(self, base: Movie, theirs: Movie) -> Movie {
 
     invariant every other, inputs in @branches {
       _rest.has(other)
-        or base.branches.get(other) == inputs
+        or base.get(other) == inputs
         or any kept, same in branches { same == inputs and not _rest.has(kept) }
     }
 
-    in_base = base.branches.get(name)
+    in_base = base.get(name)
     in_theirs = theirs.branches.get(name)
     if in_theirs is none or in_theirs == in_base {
       branches[name] = ours

@@ -1,20 +1,27 @@
 // The file that holds a movie. A save replaces all of it or none, and never overwrites what
 // another editor has saved since this one read it.
 import io
-import ./movie { Movie }
+import ./editor { Editor }
+import ./movie { Branches, Movie }
 import ./movie_file
 
-pub type RunFile { path: Path, saved: Movie }
+pub type RunFile {
+  path: Path,
+  saved: Movie,
+  // What the latest save wrote. If that failed, the file may hold either this or `saved`.
+  tried: Movie,
+}
 
 pub data ChangedElsewhere {}
 
 // A missing file is an empty movie, and isn't created until there's something to save.
 pub fn RunFile.open(take path: Path) -> RunFile {
   contents = io.read(path) catch io.Error { reason: :missing, .. } {
-    return RunFile { path, saved: Movie.new() }
+    return RunFile { path, saved: Movie.new(), tried: Movie.new() }
   }
 
-  RunFile { path, saved: movie_file.decode(contents) }
+  saved = movie_file.decode(contents)
+  RunFile { path, saved, tried: saved }
 }
 
 // The movie that the file held when it was last read or saved.
@@ -23,20 +30,33 @@ pub fn RunFile.movie(self) -> read Movie { @saved }
 // What to do if another editor has saved the file meanwhile.
 pub type OnConflict = refuse | merge
 
-// Afterward, `movie` is the edited one, or the result of merging it.
-pub fn RunFile.save(edit self, edited: Movie, on_conflict: OnConflict) {
-  var written = copy edited
-  io.update(@path, contents => {
-    found = if contents is some(bytes) { movie_file.decode(bytes) } else { @saved }
-    if found == @saved {
-      written = edited
-    } else {
+// A merge changes the editor's movie, even if the save then fails.
+pub fn RunFile.save(edit self, edit target: Editor, on_conflict: OnConflict) {
+  io.update(copy @path, contents => {
+    found = if contents is some(bytes) { movie_file.decode(bytes) } else { copy @saved }
+    if found != @saved and found != @tried {
       if on_conflict is :refuse { fail ChangedElsewhere {} }
-      written = edited.merged(@saved, found)
+      merged = target.movie.merged(@base_of(found), found)
+      if merged != target.movie { target.adopt(merged) }
     }
 
-    movie_file.encode(written).into_bytes()
+    (@saved, @tried) = (found, target.movie)
+    movie_file.encode(target.movie).into_bytes()
   })
 
-  @saved = written
+  @saved = @tried
+}
+
+// The branches that another editor started from. After a failed save, it may have read either
+// version of one. If there's no telling which, that's left out, so that a merge keeps both sides.
+fn RunFile.base_of(self, theirs: Movie) -> Branches {
+  var base = copy @saved.branches
+  base.retain((name, inputs) => @tried.branches.get(name) == inputs)
+  for name, inputs in theirs.branches {
+    if @saved.branches.get(name) == inputs or @tried.branches.get(name) == inputs {
+      base[name] = inputs
+    }
+  }
+
+  base
 }
