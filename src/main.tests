@@ -161,6 +161,18 @@ test "two full-screen editors that change the same branch lose nothing" with sce
   })
 }
 
+test "an edit can be undone after it's merged with another editor's new branch" with scenarios {
+  with_tool(() => {
+    process = start_command("run", has_terminal: true)
+    press(process, "", "frame 23 of 30")
+    expect run_command("run 'switch other' 'branch third'") == CommandResult {}
+    press(process, ":delete 5..end\r", "Merged with changes from elsewhere")
+    process.type_text("zq")
+    expect process.wait_for_exit(10s) == 0
+    expect read_file("run") == two_branches.replace("current", "branch third\n5 A\ncurrent")
+  })
+}
+
 test "a run that can't be saved is printed" with scenarios {
   with_tool(() => {
     process = start_command("run", has_terminal: true)
