@@ -237,3 +237,46 @@ test "whichever saves fail, two editors on their own branches each keep just wha
   for edit sitting in sittings { expect sitting.save() }
   expect RunFile.open("run").movie().branches == made
 }
+
+// The inputs that a branch has now, and then those that each undo would bring back.
+fn versions(from: Editor, branch: movie.Name) -> List<List<u8>> {
+  var rewinding = copy from, found = List<List<u8>>()
+  rewinding.switch(branch)
+  loop {
+    found.push(rewinding.movie.inputs().list().map(held => u8(held)))
+    if not rewinding.undo() { return found }
+  }
+}
+
+fn Sitting.all_versions(self) -> Map<movie.Name, List<List<u8>>> {
+  Map.of(@movie().branches.keys(), name => (name, versions(@state.editor, name)))
+}
+
+const branch_commands = ["switch main", "switch other", "branch third", "drop other", "drop third"]
+
+test "a save ends a branch's undo history only if just the other editor has changed it" (seed: u64)
+    with Fs, Disk, FileInfo, FileControl = FakeDisk.new() {
+  var rng = random.new(seed)
+  io.save("run", two_branches)
+  var sittings = [Sitting.on("main"), Sitting.on("main")]
+  for _ in 0..12 {
+    edit sitting = sittings[rng.below(2)]
+    for _ in 0..rng.below(5) {
+      choices = if rng.below(3) == 0 { branch_commands } else { small_edits }
+      sitting.state.run(choices[rng.below(choices.size)])
+    }
+
+    (ours, base) = (copy sitting.movie().branches, copy sitting.file.movie().branches)
+    theirs = copy RunFile.open("run").movie().branches
+    before = sitting.all_versions()
+    expect sitting.save()
+    after = sitting.all_versions()
+    for name, inputs in ours {
+      if theirs.get(name) is none or theirs[name] == inputs or theirs.get(name) == base.get(name) {
+        expect after[name] == before[name]
+      } else if base.get(name) != inputs {
+        expect after.any((other, kept) => not ours.has(other) and kept == before[name])
+      }
+    }
+  }
+}
