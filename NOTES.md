@@ -30,8 +30,8 @@
 - A branch's name is one printable word. A new branch never replaces an old one, and the current
   one can't be dropped.
 - An edit leaves the cursor on the last frame that it wrote, or on the one after those it deleted.
-- Each branch has its own undo history, which lasts until the program ends or merges. Dropping a
-  branch can't be undone.
+- Each branch has its own undo history, which lasts until the program ends, or until a merge puts
+  another editor's version in place of ours. Dropping a branch can't be undone.
 - Snapshots are of the current branch, and aren't saved. A switch keeps those that both branches
   share. A script may also keep some of other branches, inside the same allowance. Any allowance
   works, even 0, and a small one is only slower.

@@ -4,7 +4,7 @@ import ./buttons { Buttons }
 import ./history { History }
 import ./lag { Lag }
 import ./machine { Machine, fresh }
-import ./movie { Movie, Name, Splice, spliced }
+import ./movie { Merge, Movie, Name, Splice, spliced }
 import ./replay { is_exact }
 import ./timeline { Timeline }
 
@@ -24,12 +24,14 @@ pub type Editor {
     @movie.branches.get(name) is some(inputs) and can_rewind(inputs.frames(), history.splices)
   }
 
-  claim every method except [apply, undo, branch, adopt, drop] {
+  claim every method except [apply, undo, branch, adopt, adopt_merge, drop] {
     identical(@movie.branches, old @movie.branches) and identical(@undos, old @undos)
   }
 
   // Every edit is counted, since that's how the program knows to save it.
-  claim every method except [adopt] { @changes > old @changes or identical(@movie, old @movie) }
+  claim every method except [adopt, adopt_merge] {
+    @changes > old @changes or identical(@movie, old @movie)
+  }
   claim every method { @changes >= old @changes }
   claim every method {
     if fails { identical(self, old self) }
@@ -185,16 +187,53 @@ pub fn Editor.switch(edit self, name: Name) {
   @changes += 1
 }
 
-// Carries on with a movie that was merged with someone else's. The old undos may not fit it.
-pub fn Editor.adopt(edit self, take merged: Movie) {
-  claim identical(@movie, merged) and every name: Name { @past(name).is_empty() }
+// Carries on with another movie, which has no edits to undo.
+pub fn Editor.adopt(edit self, take other: Movie) {
+  claim identical(@movie, other) and every name: Name { @past(name).is_empty() }
   claim if is_exact() { discards_just_affected(old self, self) }
 
-  @timeline.follow_edit(@movie.inputs(), merged.inputs())
-  @length = merged.inputs().size
+  @timeline.follow_edit(@movie.inputs(), other.inputs())
+  @length = other.inputs().size
   @cursor = min(@cursor, @length)
-  @movie = merged
+  @movie = other
   @undos.clear()
+}
+
+// Carries on with a merge of this movie. Each undo history stays with the inputs that it fits.
+pub fn Editor.adopt_merge(edit self, merge: Merge) {
+  proved require movie.are_new_names(merge.renamed, @movie.branches)
+  claim @movie == merge.movie
+  claim every name, inputs in old @movie.branches {
+    if @movie.branches.get(merge.name_of(name)) == inputs {
+      @past(merge.name_of(name)) == (old self).past(name)
+    }
+  }
+
+  claim if is_exact() { discards_just_affected(old self, self) }
+
+  var undos = Map<Name, History>()
+  for name, history in @undos {
+    invariant every moved, past in undos {
+      any was, same in @undos {
+        merge.name_of(was) == moved
+          and same == past
+          and merge.movie.branches.get(moved) == @movie.branches.get(was)
+      }
+    }
+
+    invariant every was, _ in @undos {
+      if not _rest.has(was)
+          and merge.movie.branches.get(merge.name_of(was)) == @movie.branches.get(was) {
+        undos.has(merge.name_of(was))
+      }
+    }
+
+    kept = merge.name_of(name)
+    if merge.movie.branches.get(kept) == @movie.branches[name] { undos[kept] = history }
+  }
+
+  @adopt(merge.movie)
+  @undos = undos
 }
 
 pub fn Editor.drop(edit self, name: Name) {

@@ -119,30 +119,41 @@ pub fn Movie.drop(edit self, name: Name) {
   @branches.retain((other, _) => other != name)
 }
 
+pub data Merge { movie: Movie, renamed: Map<Name, Name> }
+
+// What one of our branches is called afterward.
+pub fn Merge.name_of(self, ours: Name) -> Name { @renamed.get(ours) else ours }
+
 // Takes in what another editor has saved, where both started from `base`. If both have changed a
 // branch, theirs keeps its name and ours gets a new one.
-pub fn Movie.merged(self, base: Branches, theirs: Movie) -> Movie {
+pub fn Movie.merged(self, base: Branches, theirs: Movie) -> Merge {
   // What either side has changed or added is still there.
   claim every name, inputs in theirs.branches {
-    base.get(name) == inputs or result.branches.get(name) == inputs
+    base.get(name) == inputs or result.movie.branches.get(name) == inputs
   }
 
   claim every name, inputs in @branches {
-    base.get(name) == inputs or holds(result.branches, inputs)
+    base.get(name) == inputs or result.movie.branches.get(result.name_of(name)) == inputs
   }
 
   // So is a branch that both have alike, as when neither has touched it.
   claim every name, inputs in @branches {
-    if theirs.branches.get(name) == inputs { result.branches.get(name) == inputs }
+    if theirs.branches.get(name) == inputs { result.movie.branches.get(name) == inputs }
   }
 
-  var branches = copy theirs.branches, current = copy @current
+  // No two of our branches become one, and we stay on the one that we were on.
+  claim are_new_names(result.renamed, @branches)
+  claim result.movie.current == result.name_of(@current)
+
+  var branches = copy theirs.branches, renamed = Map<Name, Name>()
 
   // A branch that we dropped stays dropped, unless they've worked on it.
   branches.retain((name, inputs) => @branches.has(name) or base.get(name) != inputs)
 
   for name, ours in @branches {
-    invariant branches.has(current) or (current == @current and _rest.has(current))
+    invariant are_new_names(renamed, @branches)
+    invariant every other, spare in renamed { not _rest.has(other) and branches.has(spare) }
+    invariant _rest.has(@current) or branches.has(@current)
     invariant every other, inputs in theirs.branches {
       base.get(other) == inputs or branches.get(other) == inputs
     }
@@ -154,7 +165,7 @@ pub fn Movie.merged(self, base: Branches, theirs: Movie) -> Movie {
     invariant every other, inputs in @branches {
       _rest.has(other)
         or base.get(other) == inputs
-        or any kept, same in branches { same == inputs and not _rest.has(kept) }
+        or branches.get(renamed.get(other) else other) == inputs
     }
 
     in_base = base.get(name)
@@ -164,11 +175,12 @@ pub fn Movie.merged(self, base: Branches, theirs: Movie) -> Movie {
     } else if in_base != ours and in_theirs != ours {
       spare = spare_name(name, branches, @branches)
       branches[spare] = ours
-      if name == @current { current = spare }
+      renamed[name] = spare
     }
   }
 
-  Movie { branches, current }
+  current = renamed.get(@current) else @current
+  Merge { movie: Movie { branches, current }, renamed }
 }
 
 fn spare_name(name: Name, taken: Branches, also_taken: Branches) -> Name {
@@ -182,8 +194,10 @@ fn spare_name(name: Name, taken: Branches, also_taken: Branches) -> Name {
   }
 }
 
-pub spec fn holds(branches: Branches, inputs: Inputs) -> Bool {
-  any _, kept in branches { kept == inputs }
+pub spec fn are_new_names(renamed: Map<Name, Name>, ours: Branches) -> Bool {
+  every name, spare in renamed {
+    not ours.has(spare) and every other, same in renamed { same != spare or other == name }
+  }
 }
 
 pub spec fn spliced(inputs: [Buttons], splice: Splice) -> [Buttons] {

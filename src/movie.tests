@@ -40,7 +40,7 @@ test "a merge takes each side's changes, and keeps both versions of a branch tha
   base = movie_of([("a", 0), ("b", 0), ("c", 0), ("d", 0), ("e", 0), ("f", 0)])
   ours = movie_of([("a", 1), ("b", 1), ("c", 0), ("f", 1), ("a-2", 1)])
   theirs = movie_of([("b", 0), ("a", 2), ("c", 2), ("d", 0), ("e", 2), ("a-3", 2)])
-  expect ours.merged(base.branches, theirs) == movie_of([
+  expect ours.merged(base.branches, theirs).movie == movie_of([
     ("a-4", 1),
     ("a", 2),
     ("b", 1),

@@ -36,8 +36,7 @@ pub fn RunFile.save(edit self, edit target: Editor, on_conflict: OnConflict) {
     found = if contents is some(bytes) { movie_file.decode(bytes) } else { copy @saved }
     if found != @saved and found != @tried {
       if on_conflict is :refuse { fail ChangedElsewhere {} }
-      merged = target.movie.merged(@base_of(found), found)
-      if merged != target.movie { target.adopt(merged) }
+      target.adopt_merge(target.movie.merged(@base_of(found), found))
     }
 
     (@saved, @tried) = (found, target.movie)
