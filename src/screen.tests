@@ -1,5 +1,6 @@
 import ./editor { Editor }
 import ./movie { Movie }
+import ./movie_file
 
 data Desk { state: App, session: ui.Session }
 
@@ -25,6 +26,17 @@ test "the screen has the buttons, the lag marks and the picture" {
   expect rows[15].starts_with("     35 .R...B                     @@@ ")
   expect rows[21] == "level 1  x 321  y 512  speed 14,0  coins 0  deaths 0  lag 22"
   expect desk.type("a")[20].starts_with("     40 .R..AB ")
+}
+
+const winning_run: Str = embed "../examples/win.run"
+
+fn Desk.with_winning_run() -> Desk {
+  Desk { ..Desk(), state: App.new(Editor.new(movie_file.decode(winning_run), 1 << 16)) }
+}
+
+test "the winning frame is shown whole while the hero runs on" {
+  var desk = Desk.with_winning_run()
+  expect desk.type(":append 100 RB\r")[21].ends_with("won on frame 1553")
 }
 
 test "the prompt takes letters as text, shows a refusal, and can be closed" {
