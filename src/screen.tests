@@ -1,3 +1,5 @@
+import random
+import ./commands
 import ./editor { Editor }
 import ./movie { Movie }
 import ./movie_file
@@ -37,6 +39,38 @@ fn Desk.with_winning_run() -> Desk {
 test "the winning frame is shown whole while the hero runs on" {
   var desk = Desk.with_winning_run()
   expect desk.type(":append 100 RB\r")[21].ends_with("won on frame 1553")
+}
+
+// Whether it's all there, or else ends in an ellipsis where it was cut.
+fn is_shown_as(whole: Str, seen: Str) -> Bool {
+  seen == whole or (seen.strip_suffix("…") is some(start) and whole.starts_with(start))
+}
+
+test "80 columns have what `show` prints, whatever the name, the length and the frame" (seed: u64) {
+  set_time_limit(120s)
+  var desk = Desk.with_winning_run(), rng = random.new(seed)
+  name = "x".repeat(1 + rng.below(90))
+  frame = if rng.below(2) == 0 { rng.below(1553) } else { 1553 + rng.below(300) }
+  pin = ["", "p"][rng.below(2)]
+  _ = desk.type(":branch {name}\r:append {[300, 10_000_000][rng.below(2)]} RB\r")
+  rows = desk.type(":goto {frame}\r{pin}")
+
+  printed = commands.run(edit desk.state.editor, "show")
+  lines = printed.lines()
+  (title, drawn) = (lines[0], lines[2..22])
+  (place, progress, notes) = (lines[23], lines[24], lines[25])
+  (seen_name, seen_title) = rows[0].trim_start().trim_prefix("frame LRUDAB  ").cut(':')
+  expect is_shown_as(name, seen_name)
+  expect seen_title == title[name.size + 1..] + if pin == "p" { " [pinned]" } else { "" }
+  for index, line in drawn {
+    expect rows[1 + index].pad_end(80).ends_with(line.trim_chars("|"))
+  }
+
+  expect rows[21] == if progress.contains("won") { Text(progress) } else { "{place}  {progress}" }
+  expect rows[22].contains(notes) and rows[22].ends_with("K")
+
+  listed = commands.run(edit desk.state.editor, "branches").lines()[1]
+  expect is_shown_as(listed, desk.type(":branches\r")[1])
 }
 
 test "the prompt takes letters as text, shows a refusal, and can be closed" {
