@@ -41,6 +41,9 @@
 - If the full-screen editor still can't save when it ends, it prints the run and exits with 3.
 - The full-screen editor opens on the first frame that reads the pad. It draws the picture in
   characters on a terminal with fewer than 256 colors, as `show` always does.
+- So that it fits in 80 columns, the full-screen editor leaves out the hero's place and speed once
+  the game is won. It shortens a long name with an ellipsis, and so does its list of frames with a
+  number of more than seven digits.
 - Sound is drawn as notes and a waveform, and isn't played.
 - A saved run has only inputs, so the console and the game must keep behaving exactly as they do.
   The game is written twice, in game.asm and in its translation, and the two must agree.

@@ -13,27 +13,34 @@ const line_width = 80
 // A frame in full: its buttons, picture, sound and the game's variables.
 pub fn add_frame(edit out: Printout, edit from: Editor, number: Size) {
   console = from.machine_at(number)
+  out.text.add("{from.movie.current}: ")
   add_title(edit out.text, from, console)
   out.text.push('\n')
   out.add_picture(picture.Scene.of(console.state))
-  add_watch(edit out.text, console, separator: "\n")
+  add_whereabouts(edit out.text, console)
+  out.text.push('\n')
+  add_progress(edit out.text, console)
   out.text.push('\n')
   sound.add_description(edit out.text, console.state)
   out.text.add("\nstate checksum {crc.crc32(0, console.state).hex(8)}\n")
 }
 
+// What follows the branch's name.
 pub fn add_title(edit text: Text, from: Editor, console: Machine) {
   number = console.frame()
   held = if number == 0 { "power-on" } else { buttons.columns(from.movie.inputs().at(number - 1)) }
   mark = if console.ignored_input() { " (ignored)" } else { "" }
-  text.add("{from.movie.current}: frame {number} of {from.last_frame()}, {held}{mark}")
+  text.add("frame {number} of {from.last_frame()}, {held}{mark}")
 }
 
-// Where the hero is, and then how far the game has got.
-pub fn add_watch(edit text: Text, console: Machine, separator: Str) {
+pub fn add_whereabouts(edit text: Text, console: Machine) {
   watch = game.watch(console.state)
   text.add("level {watch.level}  x {watch.x}  y {watch.y}  speed {watch.speed_x},{watch.speed_y}")
-  text.add("{separator}coins {watch.coins}  deaths {watch.deaths}  lag {console.lag_count()}")
+}
+
+pub fn add_progress(edit text: Text, console: Machine) {
+  watch = game.watch(console.state)
+  text.add("coins {watch.coins}  deaths {watch.deaths}  lag {console.lag_count()}")
   if watch.finish_frame is some(number) { text.add("  won on frame {number}") }
 }
 

@@ -3,11 +3,18 @@ import extra/term_ui as ui
 import extra/tui { Frame, Style }
 import ./app { App }
 import ./buttons
+import ./game
+import ./machine { Machine }
 import ./picture
 import ./report
 import ./sound
 
 const frame_time = 1s / 60
+
+// The list of buttons takes what the picture leaves of 80 columns.
+const roll_digits = 7
+const left = 80 - picture.width
+
 const short_help = "Up Down: move  lrudab: buttons  Space: play  p: pin  ?: all keys  q: quit"
 
 pub fn show(edit state: App, has_color: Bool) {
@@ -26,7 +33,7 @@ pub fn show(edit state: App, has_color: Bool) {
       draw_editor(edit canvas, state, has_color)
     } else {
       for row, line in state.unread.first_items(app.page_rows) {
-        canvas.put(0, row, line, Style {})
+        canvas.put(0, row, tui.truncate(line, canvas.columns), Style {})
       }
     }
   })
@@ -36,11 +43,8 @@ pub fn show(edit state: App, has_color: Bool) {
 
 fn draw_editor(edit canvas: Frame, state: App, has_color: Bool) {
   console = state.scene.console
-  left = draw_roll(edit canvas, state) + 1
-  var title = "", watch = ""
-  report.add_title(edit title, state.editor, console)
-  if state.pin is not none { title.add(" [pinned]") }
-  canvas.put(left, 0, title, Style { bold: true })
+  draw_roll(edit canvas, state)
+  canvas.put(left, 0, title(state, canvas.columns - left), Style { bold: true })
 
   drawn = picture.draw(console.state)
   for row in 0..picture.height / 2 {
@@ -56,8 +60,7 @@ fn draw_editor(edit canvas: Frame, state: App, has_color: Bool) {
   }
 
   below = picture.height / 2 + 1
-  report.add_watch(edit watch, console, separator: "  ")
-  canvas.put(0, below, watch, Style {})
+  canvas.put(0, below, tui.truncate(watch_line(console), canvas.columns), Style {})
   canvas.put(0, below + 1, sound.waveform(console.state, left - 1), Style { color: :cyan })
   canvas.put(left, below + 1, sound.describe(console.state), Style {})
   chain = state.editor.timeline.chain
@@ -65,12 +68,32 @@ fn draw_editor(edit canvas: Frame, state: App, has_color: Bool) {
   canvas.put(left + picture.width - usage.size, below + 1, usage, Style { dim: true })
 }
 
+// The branch's name gets the room that the rest leaves.
+fn title(state: App, columns: Int) -> Text {
+  var rest = ": "
+  report.add_title(edit rest, state.editor, state.scene.console)
+  if state.pin is not none { rest.add(" [pinned]") }
+  name = tui.truncate(state.editor.movie.current, max(columns - rest.size, 1))
+  tui.truncate(name + rest, max(columns, 0))
+}
+
+// There isn't room for both the winning frame and the hero's whereabouts.
+fn watch_line(console: Machine) -> Text {
+  var line = ""
+  if game.watch(console.state).finish_frame is none {
+    report.add_whereabouts(edit line, console)
+    line.add("  ")
+  }
+
+  report.add_progress(edit line, console)
+  line
+}
+
 fn ink(color: picture.Color) -> tui.Color { :rgb(color.rgb.0, color.rgb.1, color.rgb.2) }
 
-// Lists the buttons of the frames around the cursor, and returns the list's width.
-fn draw_roll(edit canvas: Frame, state: App) -> Int {
-  digits = max("{state.editor.last_frame()}".size, 7)
-  canvas.put(0, 0, "{"frame".pad_start(digits)} {buttons.letters}", Style { bold: true })
+// Lists the buttons of the frames around the cursor.
+fn draw_roll(edit canvas: Frame, state: App) {
+  canvas.put(0, 0, "{"frame".pad_start(roll_digits)} {buttons.letters}", Style { bold: true })
   for offset, is_ignored in state.scene.lag_marks {
     frame = state.scene.first_listed + offset
     held = if frame == 0 {
@@ -79,7 +102,7 @@ fn draw_roll(edit canvas: Frame, state: App) -> Int {
       buttons.columns(state.editor.movie.inputs().at(frame - 1))
     }
 
-    line = "{"{frame}".pad_start(digits)} {held}{if is_ignored { "*" } else { " " }}"
+    line = "{roll_number(frame)} {held}{if is_ignored { "*" } else { " " }}"
     style = Style {
       color: if is_ignored { :red } else { :usual },
       reverse: frame == state.editor.cursor,
@@ -87,8 +110,16 @@ fn draw_roll(edit canvas: Frame, state: App) -> Int {
 
     canvas.put(0, offset + 1, line, style)
   }
+}
 
-  digits + buttons.letters.size + 2
+// A longer number has just its last digits. The title has a whole one.
+fn roll_number(frame: Size) -> Text {
+  digits = "{frame}"
+  if digits.size > roll_digits {
+    "…{digits.last_bytes(roll_digits - 1)}"
+  } else {
+    digits.pad_start(roll_digits)
+  }
 }
 
 fn status_line(state: App) {

@@ -73,6 +73,12 @@ test "80 columns have what `show` prints, whatever the name, the length and the 
   expect is_shown_as(listed, desk.type(":branches\r")[1])
 }
 
+test roll_number {
+  0          => "      0"
+  9_999_999  => "9999999"
+  10_001_584 => "…001584"
+}
+
 test "the prompt takes letters as text, shows a refusal, and can be closed" {
   var desk = Desk()
   expect desk.type(":quux")[23] == ":quux" and not desk.session.has_quit()
