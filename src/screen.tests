@@ -52,7 +52,8 @@ test "80 columns have what `show` prints, whatever the name, the length and the 
   name = "x".repeat(1 + rng.below(90))
   frame = if rng.below(2) == 0 { rng.below(1553) } else { 1553 + rng.below(300) }
   pin = ["", "p"][rng.below(2)]
-  _ = desk.type(":branch {name}\r:append {[300, 10_000_000][rng.below(2)]} RB\r")
+  _ = commands.run(edit desk.state.editor, "append {[300, 10_000_000][rng.below(2)]} RB")
+  desk.state.editor.branch(movie.Name(name))
   rows = desk.type(":goto {frame}\r{pin}")
 
   printed = commands.run(edit desk.state.editor, "show")
