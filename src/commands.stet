@@ -44,6 +44,8 @@ pub fn run(edit target: Editor, line: Str) -> Text {
     succeeds and target.movie.frames() == wanted
   }
 
+  claim if succeeds { has_done_as_typed(old target, target, typed) }
+
   // A branch stays as it is, unless the command drops it, or is an edit or an undo of it.
   claim every named, was in old target.movie.branches {
     target.movie.branches.get(named) == was

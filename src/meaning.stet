@@ -69,6 +69,18 @@ spec fn with_more(was: [Buttons], first: Int, count_word: Str, named: Buttons) -
   was[..first - 1] + repeated(count, named) + was[first - 1..]
 }
 
+// What has to be so after `undo`, `branch`, `switch` or `drop` has worked.
+pub spec fn has_done_as_typed(before: Editor, after: Editor, words: [Str]) -> Bool {
+  (was, now) = (before.movie, after.movie)
+  match words {
+    ["undo"] => now.current == was.current and before.past(was.current).last() == now.frames()
+    ["branch", word] => now.current == word and now.frames() == was.frames()
+    ["switch", word] => now.current == word
+    ["drop", word] => every name, _ in now.branches { name != word }
+    else => true
+  }
+}
+
 // Whether the action is a splice that can be made, and that leaves these inputs.
 pub spec fn makes(target: Editor, parsed: Action, wanted: [Buttons]) -> Bool {
   was = target.movie.frames()
@@ -79,7 +91,7 @@ pub spec fn makes(target: Editor, parsed: Action, wanted: [Buttons]) -> Bool {
 pub spec fn means(target: Editor, words: [Str], parsed: Action) -> Bool {
   if edited(target, words) is some(wanted) { return makes(target, parsed, wanted) }
   match parsed {
-    :look(_) => true
+    :look(_) => words is not (["undo"] | ["branch" | "switch" | "drop", _])
     :show(number) => if words is ["show", word] {
       named_frame(target, word) == number
     } else {
