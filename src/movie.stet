@@ -14,10 +14,7 @@ fn is_name(text: Str) -> Bool {
 pub proof fn names_have_no_spaces(name: Name) {
   claim name.size > 0 and every at in 0..name.size { not name[at].is_space() }
 
-  prove every at in 0..name.size { not name[at].is_space() } by {
-    utf8_chars_cut(name, at)
-    prove utf8_chars(name.bytes[at..]).first() == Int(name[at])
-  }
+  prove every at in 0..name.size { not name[at].is_space() } by { utf8_chars_cut(name, at) }
 }
 
 pub type Branches = Map<Name, Inputs>

@@ -46,6 +46,7 @@ pub fn encode(saved: Movie) -> Text {
   spec var done = 0
   spec var lines: [u8] = []
   for name, branch in saved.branches {
+    // The text lists the first `done` branches, and the loop has the others still to come.
     invariant 0 <= done <= entries.size and _rest.entry_list() == entries[done..]
     invariant text == first_line + "\n" + lines and lists(lines, entries[..done])
 

@@ -57,6 +57,8 @@ pub fn play(
     proof if is_exact() {
       prove inputs[done..] == run[before.frame()..start + inputs.size]
       exact_step_of(run, before.frame(), start + inputs.size, wanted - done)
+
+      // This is all that it gives.
       prove processor_agrees(before, inputs[done..], Step { console, lag })
     }
 

@@ -3,14 +3,6 @@ part of inputs
 
 spec fn has_bit(bits: u32, at: Int) -> Bool { 0 <= at < 32 and ((u64(bits) >> at) & 1) == 1 }
 
-proof fn lowest_bit(bits: u32, at: Int) {
-  require 0 <= at < 32
-  claim if at <= bits.trailing_zeros() { has_bit(bits, at) == (at == bits.trailing_zeros()) }
-  claim if bits != 0 {
-    has_bit(bits & (bits - 1), at) == (has_bit(bits, at) and at > bits.trailing_zeros())
-  }
-}
-
 // Whether these frames all have the same buttons.
 spec fn is_steady(frames: [Buttons], start: Int, end: Int) -> Bool {
   start >= 0 and every at in start..min(end, frames.size) { frames[at] == frames[start] }
@@ -40,12 +32,6 @@ proof fn next_change(changes: u32, frames: [Buttons], first: Int, start: Int) {
     and is_steady(frames, start, end)
     and frames[end - 1] != frames[end]
   claim marks_changes(changes & (changes - 1), frames, first, end)
-
-  prove every at in 0..32 {
-    has_bit(changes & (changes - 1), at) == (has_bit(changes, at) and at > changes.trailing_zeros())
-  } by {
-    lowest_bit(changes, at)
-  }
 }
 
 proof fn one_more_stretch(earlier: [Buttons], frames: [Buttons], start: Int, end: Int) {

@@ -116,7 +116,6 @@ proof fn lists_join(text: [u8], entries: [Entry], more: [u8], others: [Entry]) {
 
   if entries.first() is some(first) {
     spans = text[heading(first.key).size..]
-    lists_whole_lines(more, others)
     spans_join(spans, more)
     lists_join(after_spans(spans), entries[1..], more, others)
   }
