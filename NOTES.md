@@ -6,9 +6,19 @@
   it already holds, or changing a frame that ignores input, discards nothing.
 - **What does the memory allowance cover?** All the snapshots, of which there could be any number.
   The inputs are the player's work and can't be thinned, so they're outside it, at two bytes for
-  each change of buttons. So is output that's waiting to be printed.
+  each change of buttons or 1,024 frames. So are output that's waiting to be printed, and undo
+  history, at a byte for each frame that an edit replaced. Should that have a limit? 500 edits of a
+  whole million-frame run take 500 MB.
 - **Should a run's length have a lower limit?** The spec gives none, so I added none. But a mistyped
-  count can ask for billions of frames, and an edit takes a byte for each while it's made.
+  count can ask for billions of frames, and an edit takes about two bytes for each while it's made.
+  Four billion freeze the full-screen editor for half a minute, and are then saved.
+- **Should a drop be undoable?** It isn't, and it's saved at once, so dropping the wrong branch
+  loses it for good.
+- **Where should a run go that can't be saved?** The full-screen editor prints it, so it's lost if
+  the terminal has been closed. A second file would save it, but the program may only write the one
+  that it was given.
+- **Must a file end with a newline?** It needn't, since it may be written by hand. So one that's cut
+  from `current main-2` to `current main` opens on the wrong branch, though with all of its inputs.
 - **How dense must a script's snapshots be?** The spec gives no number. They still thin out with
   distance, but are about 64 frames apart at the closest, unless the script asks for `snapshots`.
 
@@ -33,11 +43,15 @@
 - Each branch has its own undo history, which lasts until the program ends, or until a merge puts
   another editor's version in place of ours. Dropping a branch can't be undone.
 - Snapshots are of the current branch, and aren't saved. A switch keeps those that both branches
-  share. A script may also keep some of other branches, inside the same allowance. Any allowance
-  works, even 0, and a small one is only slower.
+  share. A script may also keep some of other branches, inside the same allowance.
+- A small allowance is only slower, even 0. One of many megabytes is slower for long jumps, which
+  pass every snapshot on the way. It's set aside at the start, so one that's more than the machine
+  can give ends the full-screen editor, or a script that has `snapshots`, with exit code 102.
 - If another editor has saved the file meanwhile, commands given as arguments or in a script save
   nothing, and exit with 3. The full-screen editor merges, and where both changed a branch, its own
   version gets a name such as main-2. A merge brings back a branch that only the other one dropped.
+- A save that fails may still have replaced the file. The full-screen editor tries again, and
+  doesn't take that file for another editor's. Its warning stays until the next key is pressed.
 - If the full-screen editor still can't save when it ends, it prints the run and exits with 3.
 - The full-screen editor opens on the first frame that reads the pad. It draws the picture in
   characters on a terminal with fewer than 256 colors, as `show` always does.

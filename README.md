@@ -84,7 +84,7 @@ These are about calls that return. They don't rule out a crash or a hang.
 - The text that's written for a run reads back with the same branches, the same inputs and the same
   current branch.
 - Merging two editors' work keeps every branch that either has changed or added, and every one that
-  both have alike.
+  both have alike. A branch whose inputs it keeps has the same undo history, even under a new name.
 - The processor marks a frame as ignoring input exactly when the game didn't ask for the pad, and a
   marked frame would be the same with any other buttons.
 - A snapshot comes back exactly as it was taken, whatever others are added, thinned or discarded.
@@ -119,11 +119,14 @@ prove` also lists that it takes such a step to return. These are proved on that 
 - That a script prints the same however it's cut into jobs, and that a job always finds an editor.
 - Turning keys into commands, which frames `list` and `lag` cover, and where an edit leaves the
   cursor.
-- Turning a frame's state and its lag into what's printed or on the screen.
+- Turning a frame's state and its lag into what's printed or on the screen, and fitting that in 80
+  columns.
 - That snapshots are taken at all, that they're dense near the cursor, and how many frames a move
   has to replay.
 - Reading a whole file that was written by hand, and refusing a damaged one.
-- Getting a run's text onto the disk, through crashes, power cuts and two editors at once.
+- That every command of a script is run, in order, before the run is saved.
+- Getting a run's text onto the disk, through crashes, power cuts, failed saves and two editors at
+  once. That includes working out which branches each of them has changed, for a merge.
 
 The editor is also compared with a plain model, which assumes nothing. That starts from runs of 140
 and 10,000 frames, with the full-screen editor's snapshots and with a script's.
