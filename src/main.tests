@@ -73,6 +73,15 @@ test "a file that isn't a run is left alone" with scenarios {
   })
 }
 
+test "an allowance of 1T is refused before anything is saved, and 1G is allowed" with scenarios {
+  with_tool(() => {
+    refused = run_command("new --memory 1T 'append 5 R'")
+    expect refused.exit_code == 2 and refused.stdout == "" and refused.stderr.contains("1G")
+    expect read_file("new") is none
+    expect run_command("new --memory 1G branches") == CommandResult { stdout: "> main, 0 frames\n" }
+  })
+}
+
 test "an edit is saved even if nobody reads the output" with scenarios {
   with_tool(() => {
     process = start_command("run show 'drop other'")

@@ -36,3 +36,11 @@ expect_exit 2 script show
 expect_text err "isn't a run"
 expect_exit 3 no-folder/my.run 'append 1'
 expect_text err "can't save"
+
+# Only the built program really sets the allowance aside, as it does for `snapshots`.
+expect_exit 2 runs/new.run --memory 1T 'append 5 R' snapshots
+expect_text err 1G
+[ ! -s out ]
+[ ! -e runs/new.run ]
+expect_exit 0 runs/new.run --memory 1G 'append 5 R' snapshots
+expect_text out 'of 1,073,741,824 bytes'
