@@ -132,6 +132,10 @@ fn run_screen(edit file: RunFile, allowance: Size) {
 }
 
 fn run(options: Options) {
+  // Memory may be set aside after the save, when it's too late to refuse a size.
+  claim before run_screen(_, size) { size <= 1_073_741_824 }
+  claim before playback.print(allowance: size) { size <= 1_073_741_824 }
+
   allowance = options.memory?.bytes else default_allowance
   text = if options.script is some(source) { read_script(source) } else { "" }
   var file = open(options.file)

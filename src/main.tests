@@ -82,6 +82,19 @@ test "an allowance of 1T is refused before anything is saved, and 1G is allowed"
   })
 }
 
+const too_large = ["1073741825", "1048577K", "1025M", "1.1G", "2GiB", "99999999999999999999"]
+
+test "any allowance over 1G is refused, however it's written and whatever is to be run"
+    with scenarios {
+  size = each(too_large)
+  work = each("", "'append 5 R'", "'append 5 R' snapshots", "-s missing")
+  with_tool(() => {
+    refused = run_command("run --memory {size} {work}")
+    expect refused.exit_code == 2 and refused.stdout == "" and refused.stderr.contains("most 1G")
+    expect read_file("run") == two_branches
+  })
+}
+
 test "an edit is saved even if nobody reads the output" with scenarios {
   with_tool(() => {
     process = start_command("run show 'drop other'")
