@@ -45,8 +45,9 @@
 - Snapshots are of the current branch, and aren't saved. A switch keeps those that both branches
   share. A script may also keep some of other branches, inside the same allowance.
 - A small allowance is only slower, even 0. One of many megabytes is slower for long jumps, which
-  pass every snapshot on the way. It's set aside at the start, so one that's more than the machine
-  can give ends the full-screen editor, or a script that has `snapshots`, with exit code 102.
+  pass every snapshot on the way. One over 1G is refused before anything is run or saved, with exit
+  code 2. It's set aside whole, so on a machine that can't give even that much, it ends the
+  full-screen editor, or a script that has `snapshots` and has been saved, with exit code 102.
 - If another editor has saved the file meanwhile, commands given as arguments or in a script save
   nothing, and exit with 3. The full-screen editor merges, and where both changed a branch, its own
   version gets a name such as main-2. A merge brings back a branch that only the other one dropped.

@@ -40,9 +40,10 @@ file can't be used, and 3 if the run couldn't be saved.
 ## How it works
 
 All of the console's state is 2 KiB. A snapshot is its XOR with the snapshot before, without the
-zeros, and takes about 50 bytes. Snapshots live in one block of `--memory` bytes, 1M by default.
-That buys one for every frame within 1,024 of the cursor, every second frame within twice that, and
-so on. When the block fills, those that the cursor has left behind are merged into their neighbors.
+zeros, and takes about 50 bytes. Snapshots live in one block of `--memory` bytes, which is at most
+1G. The default of 1M buys one for every frame within 1,024 of the cursor, every second frame within
+twice that, and so on. When the block fills, those that the cursor has left behind are merged into
+their neighbors.
 
 Frames are replayed by a translation of the game into Stet, which leaves every byte as the processor
 would. A frame takes about 10 ns, or 80 in a crowd, so the first trip through a million frames (4.6
@@ -91,6 +92,7 @@ These are about calls that return. They don't rule out a crash or a hang.
 - An edit keeps every snapshot from before the first frame of its range.
 - The block that holds an editor's snapshots is always exactly the size that it was given. The
   blocks that a script's pool has made or may make, lent or idle, together fit in the allowance.
+- Neither the full-screen editor nor a script is started with an allowance over 1G.
 
 ### Where the proofs stop
 

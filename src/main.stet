@@ -24,7 +24,7 @@ data Options {
   file: cli.File,
   commands: List<Text>,
   script: cli.FileOrDash?,  // also run the commands in this file, one on each line
-  memory: Allowance?,       // the memory for snapshots, such as 64K (the default is 1M)
+  memory: Allowance?,       // the memory for snapshots, such as 64K (1M by default, 1G at most)
 }
 
 Options is cli.Cli {
@@ -34,17 +34,18 @@ Options is cli.Cli {
   memory as "-m --memory SIZE"
 }
 
-type Allowance { bytes: Size }
+type Allowance { bytes: AllowedSize }
+type AllowedSize = Int where 0 <= it <= 1 << 30
 
 Allowance is Shown {
   fn text(self) -> Text { "{@bytes}" }
 }
 
 Allowance is FromText {
-  misfit = "must be a size, such as 64K"
+  misfit = "must be a size, such as 64K, and at most 1G"
 
   fn read(text: Str) -> Allowance? {
-    Allowance { bytes: try Size.of(try settings.SizeBase.binary.parse_size(text)) }
+    Allowance { bytes: try AllowedSize.of(try settings.SizeBase.binary.parse_size(text)) }
   }
 }
 
