@@ -131,14 +131,16 @@ test "the example run still wins, with the same state on its last frame" with sc
   })
 }
 
+fn on_screen(process: HostProcess) -> Text {
+  var pane = tui.Pane.new(80, 24, 0)
+  _ = pane.push(process.terminal_output().bytes)
+  pane.frame(0).text()
+}
+
 // Types the keys, and waits for the screen to show the text.
 fn press(process: HostProcess, keys: Str, expected: Str) {
   process.type_text(keys)
-  expect becomes_true(1s, () => {
-    var pane = tui.Pane.new(80, 24, 0)
-    _ = pane.push(process.terminal_output().bytes)
-    pane.frame(0).text().contains(expected)
-  })
+  expect becomes_true(1s, () => on_screen(process).contains(expected))
 }
 
 test "the full-screen editor saves as it goes, and however it's ended" with scenarios {
@@ -220,6 +222,18 @@ test "an undo isn't lost if the save before it failed after it had replaced the 
     main_host().edit_disk(disk => { disk.syncs_before_failure = none })
     process.type_text("q")
     expect process.wait_for_exit(10s) == 0 and read_file("run") == two_branches
+  })
+}
+
+test "the warning that it can't save goes with no key, once a retry has worked" with scenarios {
+  with_tool(() => {
+    process = start_command("run", has_terminal: true)
+    press(process, ":goto 30\r", "frame 30 of 30")
+    main_host().edit_disk(disk => { disk.denied = ["run"] })
+    press(process, "a", "can't save")
+    main_host().edit_disk(disk => { disk.denied = [] })
+    expect becomes_true(1s, () => read_file("run") == two_branches.replace("30 R", "29 R\n1 RA"))
+    expect becomes_true(100ms, () => not on_screen(process).contains("can't save"))
   })
 }
 
