@@ -274,6 +274,50 @@ test "whichever saves fail, two editors on their own branches each keep just wha
   expect RunFile.open("run").movie().branches == made
 }
 
+// The bottom row of the screen.
+fn Sitting.status(edit self) -> Text {
+  var session = ui.Session.new((80, 24))
+  drawn = session.render((edit provider) => with ui.View = edit provider {
+    screen.show(edit @state, has_color: false)
+  })
+
+  drawn.text().lines()[23].trim_end()
+}
+
+test "the screen says that it can't save just while saves fail, and no save loses a message" (
+  seed: u64,
+) with Fs, Disk, FileInfo, FileControl = FakeDisk.new() {
+  set_time_limit(120s)
+  var rng = random.new(seed)
+  io.save("run", two_branches)
+  var sittings = [Sitting.on("main"), Sitting.on("main")]
+  var messages = [sittings[0].status(), sittings[1].status()]
+  for _ in 0..12 {
+    at = rng.below(2)
+    edit sitting = sittings[at]
+    if rng.below(2) == 0 {
+      expect sitting.state.press(:char(['a', 'x', 'z'][rng.below(3)]))
+      messages[at] = sitting.status()
+    } else if rng.below(4) == 0 {
+      sitting.state.run("switch nowhere")
+      messages[at] = "there's no branch named nowhere"
+      expect sitting.status() == messages[at]
+    }
+
+    before = copy sitting.movie()
+    Fs.failing_changes = if rng.below(2) == 0 { [rng.below(6)] } else { [] }
+    is_saved = sitting.save()
+    if sitting.movie() != before {
+      messages[at] =
+        "Merged with changes from elsewhere. You're on the branch {sitting.movie().current}."
+    }
+
+    status = sitting.status()
+    expect status.contains("can't save") == not is_saved
+    if is_saved { expect status == messages[at] }
+  }
+}
+
 // The inputs that a branch has now, and then those that each undo would bring back.
 fn versions(from: Editor, branch: movie.Name) -> List<List<u8>> {
   var rewinding = copy from, found = List<List<u8>>()
