@@ -31,6 +31,7 @@
 5. A frame is marked as ignoring input only if no buttons could have changed it, and every frame
    that didn't read the pad is marked.
 6. Frames near the cursor come up at once, however long the run is.
+7. The screen never says that it can't save once all of my edits are saved.
 
 ## Other rules
 - Frame 0 is power-on. Frame n shows the console after it has played the nth input, and no frame
@@ -52,7 +53,8 @@
   nothing, and exit with 3. The full-screen editor merges, and where both changed a branch, its own
   version gets a name such as main-2. A merge brings back a branch that only the other one dropped.
 - A save that fails may still have replaced the file. The full-screen editor tries again, and
-  doesn't take that file for another editor's. Its warning stays until the next key is pressed.
+  doesn't take that file for another editor's. Its warning goes as soon as a retry works, and any
+  message that it covered, such as the notice of a merge, is then shown until the next key.
 - If the full-screen editor still can't save when it ends, it prints the run and exits with 3.
 - The full-screen editor opens on the first frame that reads the pad. It draws the picture in
   characters on a terminal with fewer than 256 colors, as `show` always does.

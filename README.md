@@ -129,6 +129,7 @@ prove` also lists that it takes such a step to return. These are proved on that 
 - That every command of a script is run, in order, before the run is saved.
 - Getting a run's text onto the disk, through crashes, power cuts, failed saves and two editors at
   once. That includes working out which branches each of them has changed, for a merge.
+- That the screen's warning about saving goes once a save has worked, and other messages stay.
 
 The editor is also compared with a plain model, which assumes nothing. That starts from runs of 140
 and 10,000 frames, with the full-screen editor's snapshots and with a script's.

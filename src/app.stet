@@ -18,7 +18,8 @@ pub data App {
   is_playing: Bool = false,
   prompt: Text? = none,  // The command that's being typed.
   message: Text = "",
-  unread: List<Text> = [],  // Lines of output that cover the screen until a key is pressed.
+  save_warning: Text? = none,  // It covers the message, which is still there once a retry works.
+  unread: List<Text> = [],     // Lines of output that cover the screen until a key is pressed.
 }
 
 // What the screen shows, which is worked out once after each change.
@@ -47,7 +48,7 @@ fn scene_of(edit from: Editor, pin: Size?) -> Scene {
 
 pub fn App.run(edit self, line: Str) {
   output = commands.run(edit @editor, line) catch e {
-    @message = e.reason
+    @say(e.reason)
     return
   }
 
@@ -58,7 +59,13 @@ pub fn App.run(edit self, line: Str) {
 // Call this when a save has changed the movie.
 pub fn App.show_merge(edit self) {
   @scene = scene_of(edit @editor, @pin)
-  @message = "Merged with changes from elsewhere. You're on the branch {@editor.movie.current}."
+  @say("Merged with changes from elsewhere. You're on the branch {@editor.movie.current}.")
+}
+
+// If saves are failing, the next retry brings the warning back.
+fn App.say(edit self, message: Str) {
+  @message = message
+  @save_warning = none
 }
 
 // Moves the cursor, as far as the run goes.
@@ -89,7 +96,7 @@ const key_help = """
 
 // Returns false if the key is the one that quits.
 pub fn App.press(edit self, key: Key) -> Bool {
-  @message.clear()
+  @say("")
   if not @unread.is_empty() {
     skipped = if key is :escape | :char('q') { @unread.size } else { min(page_rows, @unread.size) }
     @unread.remove_range(0, skipped)

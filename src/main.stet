@@ -103,7 +103,7 @@ fn autosave(edit file: RunFile, edit state: App) -> Bool {
   var problem: Text? = none
   save(edit file, edit state.editor, :merge) catch failure { problem = failure.message }
   if state.editor.movie != before { state.show_merge() }
-  if problem is some(message) { state.message = message }
+  state.save_warning = problem
   problem is none
 }
 

@@ -123,12 +123,13 @@ fn roll_number(frame: Size) -> Text {
 }
 
 fn status_line(state: App) {
+  message = state.save_warning else state.message
   if not state.unread.is_empty() {
     ui.label("Press any key to go on, or q to close this.", style: Style { reverse: true })
-  } else if state.message.is_empty() {
+  } else if message.is_empty() {
     ui.label(short_help, style: Style { dim: true })
   } else {
-    ui.label(state.message, style: Style { color: :yellow, bold: true })
+    ui.label(message, style: Style { color: :yellow, bold: true })
   }
 }
 
