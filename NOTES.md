@@ -1,26 +1,10 @@
 # Notes
 
 ## Open questions
-- **Which snapshots "could depend" on an edit?** I took the narrow reading. They're the ones from
-  the first frame whose buttons really differ and which reads the pad. So setting a frame to what
-  it already holds, or changing a frame that ignores input, discards nothing.
-- **What does the memory allowance cover?** All the snapshots, of which there could be any number.
-  The inputs are the player's work and can't be thinned, so they're outside it, at two bytes for
-  each change of buttons or 1,024 frames. So are output that's waiting to be printed, and undo
-  history, at a byte for each frame that an edit replaced. Should that have a limit? 500 edits of a
-  whole million-frame run take 500 MB.
-- **Should a run's length have a lower limit?** The spec gives none, so I added none. But a mistyped
-  count can ask for billions of frames, and an edit takes about two bytes for each while it's made.
-  Four billion freeze the full-screen editor for half a minute, and are then saved.
-- **Should a drop be undoable?** It isn't, and it's saved at once, so dropping the wrong branch
-  loses it for good.
-- **Where should a run go that can't be saved?** The full-screen editor prints it, so it's lost if
-  the terminal has been closed. A second file would save it, but the program may only write the one
-  that it was given.
-- **Must a file end with a newline?** It needn't, since it may be written by hand. So one that's cut
-  from `current main-2` to `current main` opens on the wrong branch, though with all of its inputs.
-- **How dense must a script's snapshots be?** The spec gives no number. They still thin out with
-  distance, but are about 64 frames apart at the closest, unless the script asks for `snapshots`.
+- **How should I get a dropped branch back once its name is in use again?** `restore` is refused,
+  and the dropped one is kept. But the only way to free the name is to drop the new branch, and only
+  the latest drop is kept, so the old one is then gone. A merge can take the name too, by bringing
+  in the other editor's version. `restore NAME NEW-NAME` would solve it, but wasn't asked for.
 
 ## Rules that must always hold
 1. Any frame that I'm shown is exactly what a fresh run of my current inputs would produce.
@@ -32,17 +16,33 @@
    that didn't read the pad is marked.
 6. Frames near the cursor come up at once, however long the run is.
 7. The screen never says that it can't save once all of my edits are saved.
+8. A restored branch is exactly the one that I dropped, and restoring it changes no other branch.
+9. When an allowance or a count is refused, my file is as it was.
 
 ## Other rules
 - Frame 0 is power-on. Frame n shows the console after it has played the nth input, and no frame
   past the last input can be shown.
 - A branch has at most 4,294,967,295 frames, which is as far as the console counts.
-- A missing file is an empty branch named main, and is created by the first edit.
+- One `insert` or `append` adds at most 10,000,000 frames, and that's checked before the branch's
+  length. No other edit has that limit, and nor does an undo or a file.
+- A missing file is an empty branch named main, and is created by the first edit. A file needn't
+  end with a newline.
 - A branch's name is one printable word. A new branch never replaces an old one, and the current
   one can't be dropped.
 - An edit leaves the cursor on the last frame that it wrote, or on the one after those it deleted.
 - Each branch has its own undo history, which lasts until the program ends, or until a merge puts
-  another editor's version in place of ours. Dropping a branch can't be undone.
+  another editor's version in place of ours.
+- `restore` brings back the branch that this editor last dropped under that name, with its inputs
+  and its undo history. It goes last in `branches`, and the current branch and the cursor stay where
+  they are. It's refused if a branch has that name now, or else if none was dropped.
+- Dropped branches are kept through saves and merges until the program ends, and aren't in the file.
+  A restored one is saved and merged like one that has just been made. In the full-screen editor, a
+  drop says how to bring the branch back.
+- The snapshots that "could depend" on an edit are those from the first frame whose buttons really
+  differ and which reads the pad. So setting a frame to what it already holds, or changing a frame
+  that ignores input, discards nothing.
+- The allowance covers only snapshots. Inputs, undo history, dropped branches and output that's
+  waiting to be printed are outside it, and have no limit.
 - Snapshots are of the current branch, and aren't saved. A switch keeps those that both branches
   share. A script may also keep some of other branches, inside the same allowance.
 - A small allowance is only slower, even 0. One of many megabytes is slower for long jumps, which
