@@ -36,6 +36,9 @@ pub data Refused { reason: Text }
 // How many frames `list` prints on each side of the cursor, if it isn't given any.
 const list_margin = 8
 
+// The most frames that one command may add, so that a mistyped count can't freeze the editor.
+const max_added = 10_000_000
+
 // Runs one command, and returns what it prints.
 pub fn run(edit target: Editor, line: Str) -> Text {
   spec typed = line.words().list()
@@ -45,6 +48,11 @@ pub fn run(edit target: Editor, line: Str) -> Text {
   }
 
   claim if succeeds { has_done_as_typed(old target, target, typed) }
+
+  // However a count is mistyped, it can't add more than this.
+  claim if typed is ["insert" | "append", ..] {
+    target.last_frame() <= (old target).last_frame() + 10_000_000
+  }
 
   // A branch stays as it is, unless the command drops it, or is an edit or an undo of it.
   claim every named, was in old target.movie.branches {
@@ -169,8 +177,12 @@ fn insert(target: Editor, before: Size, count_word: Str, pressed: Buttons) -> Ac
     fails
   }
 
-  count = count_word.parse_digits(10) else refuse("{count_word} isn't a number of frames")
+  count = count_word.parse_size_clamped() else refuse("{count_word} isn't a number of frames")
   if count == 0 { refuse("add at least one frame") }
+  if count > max_added {
+    refuse("add at most {max_added.with_commas()} frames at a time")
+  }
+
   if count > max_frames - target.last_frame() { refuse("{movie.Refusal.too_long}") }
   :splice(Splice { start: before - 1, count: 0, inputs: List.filled(count, pressed) })
 }

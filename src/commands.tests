@@ -1,4 +1,5 @@
 import ./movie { Movie }
+import ./movie_file
 
 // The run L, R, U, D, with the cursor on the last.
 fn four_frames() -> Editor {
@@ -58,11 +59,31 @@ test refusal {
   "set 1 X"           => "X isn't buttons: use letters from LRUDAB, or -"
   "append 0"          => "add at least one frame"
   "append many"       => "many isn't a number of frames"
-  "append 4294967292" => "the console can't count more than 4,294,967,295 frames"
+  "append 10000001"   => "add at most 10,000,000 frames at a time"
+  "insert 1 10000001" => "add at most 10,000,000 frames at a time"
+  "append 4294967292" => "add at most 10,000,000 frames at a time"
   "branch main"       => "there's already a branch named main"
   "branch \x07"       => "a branch's name is one printable word"
   "switch b"          => "there's no branch named b"
   "drop main"         => "switch to another branch before you drop main"
+}
+
+test "a count that doesn't fit in an Int is refused like any other that's too large" {
+  expect refusal("append {"9".repeat(20)}") == "add at most 10,000,000 frames at a time"
+}
+
+test "a count is checked before the branch's length, which can still reach its limit" {
+  nearly_full = movie_file.decode("runedit 1\nbranch main\n4294967290 R\ncurrent main\n")
+  var target = Editor.new(nearly_full, 0)
+  expect run(edit target, "append 10000001") fails Refused {
+    reason: "add at most 10,000,000 frames at a time",
+  }
+
+  expect run(edit target, "append 6") fails Refused {
+    reason: "the console can't count more than 4,294,967,295 frames",
+  }
+
+  expect run(edit target, "append 5") == "" and target.last_frame() == 4_294_967_295
 }
 
 test "with no range, list covers the cursor's neighbors and lag covers the run" {

@@ -95,6 +95,14 @@ test "any allowance over 1G is refused, however it's written and whatever is to 
   })
 }
 
+test "a count that's too large is refused, and nothing is saved" with scenarios {
+  with_tool(() => {
+    expect run_command("run 'append 5 R' 'insert 1 10000001 R'")
+      == failed(1, "insert 1 10000001 R: add at most 10,000,000 frames at a time")
+    expect read_file("run") == two_branches
+  })
+}
+
 test "an edit is saved even if nobody reads the output" with scenarios {
   with_tool(() => {
     process = start_command("run show 'drop other'")

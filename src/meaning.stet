@@ -65,6 +65,7 @@ spec fn changed(before: Buttons, command: Command, named: Buttons) -> Buttons {
 // The first of the new frames gets the number `first`.
 spec fn with_more(was: [Buttons], first: Int, count_word: Str, named: Buttons) -> List<Buttons>? {
   count = try count_word.parse_digits(10)
+  if count > 10_000_000 { return none }
   if not (1 <= first <= was.size + 1 and 1 <= count <= max_frames - was.size) { return none }
   was[..first - 1] + repeated(count, named) + was[first - 1..]
 }

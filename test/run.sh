@@ -44,3 +44,9 @@ expect_text err 1G
 [ ! -e runs/new.run ]
 expect_exit 0 runs/new.run --memory 1G 'append 5 R' snapshots
 expect_text out 'of 1,073,741,824 bytes'
+
+# The largest count works, and a longer run can still be opened, edited and undone.
+printf 'runedit 1\nbranch main\n25000000 R\ncurrent main\n' > runs/big.run
+expect_exit 0 runs/big.run 'append 10000000' 'insert 1 10000000 RB' 'delete 1..30000000' branches \
+  undo branches
+[ "$(cat out)" = "$(printf '> main, 15,000,000 frames\n> main, 45,000,000 frames')" ]
