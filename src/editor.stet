@@ -2,6 +2,7 @@
 // snapshots in step with the current branch.
 import ./buttons { Buttons }
 import ./history { History }
+import ./inputs { Inputs }
 import ./lag { Lag }
 import ./machine { Machine, fresh }
 import ./movie { Merge, Movie, Name, Splice, spliced }
@@ -15,6 +16,7 @@ pub type Editor {
   pub readonly cursor: Size = 0,
   pub readonly changes: Int = 0,  // How many times the movie has been edited.
   undos: Map<Name, History> = Map(),
+  dropped: Map<Name, Dropped> = Map(),  // The latest under each name.
 }
   claim @cursor <= @length and @length == @movie.inputs().size
   claim if is_exact() { @timeline.fits(@movie.frames()) }  // No snapshot is ever stale.
@@ -24,9 +26,11 @@ pub type Editor {
     @movie.branches.get(name) is some(inputs) and can_rewind(inputs.frames(), history.splices)
   }
 
-  claim every method except [apply, undo, branch, adopt, adopt_merge, drop] {
+  claim every method except [apply, undo, branch, adopt, adopt_merge, drop, restore] {
     identical(@movie.branches, old @movie.branches) and identical(@undos, old @undos)
   }
+
+  claim every method except [drop, restore] { identical(@dropped, old @dropped) }
 
   // Every edit is counted, since that's how the program knows to save it.
   claim every method except [adopt, adopt_merge] {
@@ -38,10 +42,15 @@ pub type Editor {
   }
   claim every method { @allowance() == (old self).allowance() }
 
+type Dropped { inputs: Inputs, history: History }
+  claim can_rewind(@inputs.frames(), @history.splices)
+
 pub fn Editor.new(take opened: Movie, allowance: Size, slot_size: Size = 1) -> Editor {
   require slot_size > 0
   claim result.allowance() == allowance and identical(result.movie, opened)
-  claim every name: Name { result.past(name).is_empty() }
+  claim every name: Name {
+    result.past(name).is_empty() and result.restorable(name).is_empty()
+  }
 
   Editor {
     length: opened.inputs().size,
@@ -58,6 +67,18 @@ pub spec fn Editor.past(self, name: Name) -> [List<Buttons>] {
   inputs = @movie.branches.get(name) else return []
   history = @undos.get(name) else return []
   rewound(inputs.frames(), history.splices)
+}
+
+// Those, and then the inputs that it has now. It's empty if there's no such branch.
+pub spec fn Editor.versions(self, name: Name) -> [List<Buttons>] {
+  inputs = @movie.branches.get(name) else return []
+  @past(name) + [inputs.frames()]
+}
+
+// The same for the branch that's kept from a drop under this name.
+pub spec fn Editor.restorable(self, name: Name) -> [List<Buttons>] {
+  kept = @dropped.get(name) else return []
+  rewound(kept.inputs.frames(), kept.history.splices) + [kept.inputs.frames()]
 }
 
 pub fn Editor.move_to(edit self, frame: Size) {
@@ -238,12 +259,41 @@ pub fn Editor.adopt_merge(edit self, merge: Merge) {
 
 pub fn Editor.drop(edit self, name: Name) {
   claim fails == (name == @movie.current or not (old @movie.branches).has(name))
-  claim if succeeds { not @movie.branches.has(name) }
+  claim if succeeds {
+    not @movie.branches.has(name) and @restorable(name) == (old self).versions(name)
+  }
+
+  claim every other: Name {
+    other == name or @restorable(other) == (old self).restorable(other)
+  }
+
   claim @movie.current == old @movie.current and keeps_others(old self, self, name)
   claim identical(@timeline, old @timeline)
 
-  @movie.drop(name)
-  _ = @undos.swap_remove(name)
+  inputs = @movie.drop(name)
+  @dropped[name] = Dropped { inputs, history: @undos.swap_remove(name) else History.new() }
+  @changes += 1
+}
+
+// Brings back the branch that was last dropped under this name, with its undo history.
+pub fn Editor.restore(edit self, name: Name) {
+  claim fails == ((old @movie.branches).has(name) or (old self).restorable(name).is_empty())
+  claim if succeeds { @versions(name) == (old self).restorable(name) }
+  claim if succeeds {
+    @movie.branches.keys() == (old @movie.branches).keys() + [name]
+  }
+
+  claim every other: Name {
+    other == name or @restorable(other) == (old self).restorable(other)
+  }
+
+  claim @movie.current == old @movie.current and keeps_others(old self, self, name)
+  claim @cursor == old @cursor and identical(@timeline, old @timeline)
+
+  if @movie.branches.has(name) { fail movie.Refusal.name_is_taken(name) }
+  kept = @dropped.swap_remove(name) else fail movie.Refusal.not_dropped(name)
+  @movie.add(name, kept.inputs)
+  @undos[name] = kept.history
   @changes += 1
 }
 

@@ -3,7 +3,11 @@ import ./movie_file
 import ./plain { busy_inputs, fresh_run }
 
 // The editor as the spec words it, with no snapshots. A branch is a list of its versions.
-data Model { versions: Map<Name, List<List<Buttons>>>, current: Name }
+data Model {
+  versions: Map<Name, List<List<Buttons>>>,
+  current: Name,
+  dropped: Map<Name, List<List<Buttons>>> = Map(),
+}
 
 fn Model.inputs(self) -> List<Buttons> { @versions[@current].last() else panic("no version") }
 
@@ -30,7 +34,12 @@ fn change(edit editor: Editor, edit model: Model, limit: Size, edit rng: random.
     }
     3 if name != model.current and model.versions.has(name) => {
       editor.drop(name)
+      model.dropped[name] = copy model.versions[name]
       _ = model.versions.swap_remove(name)
+    }
+    3 | 4 if not model.versions.has(name) and model.dropped.has(name) => {
+      editor.restore(name)
+      model.versions[name] = model.dropped[name]
     }
     4 if model.versions.has(name) and rng.below(2) == 0 => {
       var other = copy editor.movie
@@ -142,6 +151,24 @@ test "the cursor follows an edit, and stays inside the run" {
   expect editor.cursor == 40
   editor.switch("main")
   expect editor.cursor == 0 and not editor.undo()
+}
+
+test "only the latest drop under a name comes back, and not while that name is taken" {
+  var editor = Editor.new(Movie.new(), 0)
+  expect editor.restore("main") fails :name_is_taken("main")
+  expect editor.restore("a") fails :not_dropped("a")
+  for held in [Buttons(1), Buttons(2)] {
+    editor.branch("a")
+    expect editor.restore("a") fails :name_is_taken("a")
+    editor.apply(Splice { start: 0, count: 0, inputs: [held] })
+    editor.switch("main")
+    editor.drop("a")
+  }
+
+  editor.restore("a")
+  editor.switch("a")
+  expect editor.movie.inputs().list() == [2]
+  expect editor.undo() and editor.last_frame() == 0 and not editor.undo()
 }
 
 test "an edit that would make the run too long is refused, and discards no snapshot" {

@@ -36,6 +36,7 @@ pub type Refusal =
   | no_such_branch(Name)
   | name_is_taken(Name)
   | branch_is_current(Name)
+  | not_dropped(Name)
   | too_long
   | nothing_to_undo
 
@@ -45,6 +46,7 @@ pub Refusal is Shown {
       :no_such_branch(name) => "there's no branch named {name}"
       :name_is_taken(name) => "there's already a branch named {name}"
       :branch_is_current(name) => "switch to another branch before you drop {name}"
+      :not_dropped(name) => "no branch named {name} was dropped"
       :too_long => "the console can't count more than {max_frames.with_commas()} frames"
       :nothing_to_undo => "this branch has no edit to undo"
     }
@@ -97,6 +99,15 @@ pub fn Movie.branch(edit self, name: Name) {
   @current = name
 }
 
+// Adds a branch after the others, and stays on the current one.
+pub fn Movie.add(edit self, name: Name, take inputs: Inputs) {
+  proved require not @branches.has(name)
+  claim @branches.get(name) == inputs and @branches.keys() == (old @branches).keys() + [name]
+  claim @current == old @current and keeps_others(old self, self, name)
+
+  @branches[name] = inputs
+}
+
 pub fn Movie.switch(edit self, name: Name) {
   claim fails == not @branches.has(name)
   claim @current == if fails { old @current } else { name }
@@ -106,14 +117,17 @@ pub fn Movie.switch(edit self, name: Name) {
   @current = name
 }
 
-pub fn Movie.drop(edit self, name: Name) {
+// Returns the inputs that it had.
+pub fn Movie.drop(edit self, name: Name) -> Inputs {
   claim fails == (name == @current or not (old @branches).has(name))
   claim if fails { identical(self, old self) } else { not @branches.has(name) }
+  claim if succeeds { (old @branches).get(name) == result }
   claim @current == old @current and keeps_others(old self, self, name)
 
   if name == @current { fail Refusal.branch_is_current(name) }
-  if not @branches.has(name) { fail Refusal.no_such_branch(name) }
+  inputs = copy @branches.get(name) else fail Refusal.no_such_branch(name)
   @branches.retain((other, _) => other != name)
+  inputs
 }
 
 pub data Merge { movie: Movie, renamed: Map<Name, Name> }

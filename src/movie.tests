@@ -16,7 +16,7 @@ test "a branch is never replaced, and the current one can't be dropped" {
   expect movie.drop("d") fails :no_such_branch("d")
   expect movie.drop("c") fails :branch_is_current("c")
   movie.switch("b")
-  movie.drop("main")
+  _ = movie.drop("main")
   expect movie.branches.keys() == ["b", "c"] and movie.current == "b"
 }
 
