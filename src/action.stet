@@ -12,6 +12,7 @@ pub type Action =
   | branch(Name)
   | switch(Name)
   | drop(Name)
+  | restore(Name)
 
 pub type View =
   | nothing
@@ -40,6 +41,7 @@ pub fn perform(edit target: Editor, action: Action) -> View {
     :branch(name) => target.branch(name)
     :switch(name) => target.switch(name)
     :drop(name) => target.drop(name)
+    :restore(name) => target.restore(name)
   }
 
   :nothing

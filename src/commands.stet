@@ -25,6 +25,7 @@ pub table Command | operands: Str           | purpose: Str {
   branch          | "NAME"                  | "copy this branch to a new one, and switch to that"
   switch          | "NAME"                  | "go to another branch"
   drop            | "NAME"                  | "remove another branch"
+  restore         | "NAME"                  | "bring back a branch that you dropped"
   branches        | ""                      | "list the branches"
   snapshots       | ""                      | "print how the memory allowance is used"
   help            | ""                      | "print this list"
@@ -60,6 +61,12 @@ pub fn run(edit target: Editor, line: Str) -> Text {
       or (typed is ["drop", word] and word == named)
       or (named == old target.movie.current
         and (typed is ["undo"] or edited(old target, typed) is not none))
+  }
+
+  // A dropped branch is kept until it's restored, or another is dropped under its name.
+  claim every named: Name {
+    target.restorable(named) == (old target).restorable(named)
+      or (typed is ["drop" | "restore", word] and word == named)
   }
 
   view = perform(edit target, parse(target, line))
@@ -140,6 +147,7 @@ fn parse_words(target: Editor, words: [Str]) -> Action {
     (:branch, [word]) => :branch(name(word))
     (:switch, [word]) => :switch(name(word))
     (:drop, [word]) => :drop(name(word))
+    (:restore, [word]) => :restore(name(word))
     (:branches, []) => :look(:branches)
     (:snapshots, []) => :look(:snapshots)
     (:help, []) => :look(:help)

@@ -66,6 +66,9 @@ test refusal {
   "branch \x07"       => "a branch's name is one printable word"
   "switch b"          => "there's no branch named b"
   "drop main"         => "switch to another branch before you drop main"
+  "restore main"      => "there's already a branch named main"
+  "restore b"         => "no branch named b was dropped"
+  "restore"           => "usage: restore NAME"
 }
 
 test "a count that doesn't fit in an Int is refused like any other that's too large" {
@@ -91,6 +94,11 @@ test "with no range, list covers the cursor's neighbors and lag covers the run" 
   _ = run(edit target, "append 30")
   expect run(edit target, "list") == run(edit target, "list 26..34")
   expect run(edit target, "lag") == "22 frames ignored input\n1..22\n"
+}
+
+test "help lists restore after drop" {
+  names = help().lines().map(line => Text(line.cut(' ').0))
+  expect names.join(" ").contains(" drop restore branches ")
 }
 
 const sample_words = ["0", "1", "4", "5", "end", "here", "2..end", "3..1", "RA", "-", "main"]

@@ -8,7 +8,7 @@ import ./printout { Printout }
 import ./script { Script }
 
 // It has no undos, since their edits may be in earlier jobs. Each is given as the splice that it
-// makes.
+// makes. Nor has it any restores, since their drops may be in earlier jobs too.
 pub type Job {
   pub readonly movie: Movie,
   cursor: Size,
@@ -54,6 +54,9 @@ pub fn Cutter.next(edit self, lines: Script) -> Job? {
   var job = Job { movie: @editor.movie, cursor: @editor.cursor }
   while not @should_cut() and lines.next(edit @position) is some(line) {
     next = { @follow(commands.parse(@editor, line)) } catch _ { return none }
+
+    // The next job starts from a movie that has the restored branch.
+    if next is :restore(_) { break }
 
     // The switch is left out, so that the job's snapshots are there for a return to its branch.
     if next is :switch(_) and @frames >= max(@reach, @sizes.frames) { break }

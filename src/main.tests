@@ -103,6 +103,38 @@ test "a count that's too large is refused, and nothing is saved" with scenarios 
   })
 }
 
+test "a dropped branch comes back last with its undo history, until the program ends"
+    with scenarios {
+  with_tool(() => {
+    made = "'append 30 R' 'branch best' 'append 4 RA' 'set 25 L' 'branch other' 'switch main'"
+    restored = "'goto 26' 'drop best' 'restore best' branches 'list 25..26'"
+    undone = "'switch best' 'list 25..26' undo 'list 25..26' undo branches"
+    printed = """
+      > main, 30 frames
+        other, 34 frames
+        best, 34 frames
+        25 .R....
+      > 26 .R....
+        25 L.....
+      > 26 .R....
+      > 25 .R....
+        26 .R....
+        main, 30 frames
+        other, 34 frames
+      > best, 30 frames
+      """
+    expect run_command("b {made} {restored} {undone}") == CommandResult { stdout: "{printed}\n" }
+    expect run_command("b 'drop other' 'branch other' 'restore other'")
+      == failed(1, "restore other: there's already a branch named other")
+
+    twice = "'drop other' 'branch other' 'append 7' 'switch main' 'drop other'"
+    expect run_command("b {twice} 'restore other' 'drop best' branches")
+      == CommandResult { stdout: "> main, 30 frames\n  other, 37 frames\n" }
+    expect run_command("b 'restore best'")
+      == failed(1, "restore best: no branch named best was dropped")
+  })
+}
+
 test "an edit is saved even if nobody reads the output" with scenarios {
   with_tool(() => {
     process = start_command("run show 'drop other'")

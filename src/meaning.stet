@@ -70,14 +70,22 @@ spec fn with_more(was: [Buttons], first: Int, count_word: Str, named: Buttons) -
   was[..first - 1] + repeated(count, named) + was[first - 1..]
 }
 
-// What has to be so after `undo`, `branch`, `switch` or `drop` has worked.
+// What has to be so after `undo`, `branch`, `switch`, `drop` or `restore` has worked.
 pub spec fn has_done_as_typed(before: Editor, after: Editor, words: [Str]) -> Bool {
   (was, now) = (before.movie, after.movie)
   match words {
     ["undo"] => now.current == was.current and before.past(was.current).last() == now.frames()
     ["branch", word] => now.current == word and now.frames() == was.frames()
     ["switch", word] => now.current == word
-    ["drop", word] => every name, _ in now.branches { name != word }
+    ["drop", word] => Name.of(word) is some(name)
+      and not now.branches.has(name)
+      and after.restorable(name) == before.versions(name)
+    ["restore", word] => Name.of(word) is some(name)
+      and now.branches.keys() == was.branches.keys() + [name]
+      and after.versions(name) == before.restorable(name)
+      and editor.keeps_others(before, after, name)
+      and now.current == was.current
+      and after.cursor == before.cursor
     else => true
   }
 }
@@ -92,7 +100,7 @@ pub spec fn makes(target: Editor, parsed: Action, wanted: [Buttons]) -> Bool {
 pub spec fn means(target: Editor, words: [Str], parsed: Action) -> Bool {
   if edited(target, words) is some(wanted) { return makes(target, parsed, wanted) }
   match parsed {
-    :look(_) => words is not (["undo"] | ["branch" | "switch" | "drop", _])
+    :look(_) => words is not (["undo"] | ["branch" | "switch" | "drop" | "restore", _])
     :show(number) => if words is ["show", word] {
       named_frame(target, word) == number
     } else {
@@ -104,5 +112,6 @@ pub spec fn means(target: Editor, words: [Str], parsed: Action) -> Bool {
     :branch(named) => words is ["branch", word] and word == named
     :switch(named) => words is ["switch", word] and word == named
     :drop(named) => words is ["drop", word] and word == named
+    :restore(named) => words is ["restore", word] and word == named
   }
 }

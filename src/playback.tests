@@ -25,6 +25,7 @@ fn any_line(target: Editor, edit rng: random.Rng) -> Text {
     "branch {name}",
     "switch {name}",
     "drop {name}",
+    "restore {name}",
   ]
   lines[rng.below(lines.size)]
 }
@@ -49,6 +50,17 @@ test "however a script is cut and shared out, it prints what one editor would" (
   sizes = job.Sizes { frames: rng.below(300), bytes: rng.below(2000) }
   print(lines, Movie.new(), [0, 3000, 8 << 10, 1 << 20][rng.below(4)], sizes, () => {})
   expect Stdout.out == expected.bytes
+}
+
+test "a branch can be restored and undone in a later job than its drop"
+    with Stdout = FakeStdout.new() {
+  text = "append 300 R\nbranch a\ndelete 1..100\nswitch main\ndrop a\n"
+    + "goto end\n".repeat(each(0, 50))
+    + "restore a\nbranches\nswitch a\nundo\nbranches\n"
+  sizes = job.Sizes { frames: 1, bytes: 1 }
+  print(Script { arguments: [], text }, Movie.new(), each(0, 1 << 20), sizes, () => {})
+  expect Stdout.out
+    == "> main, 300 frames\n  a, 200 frames\n  main, 300 frames\n> a, 300 frames\n".bytes
 }
 
 test "the editors share the allowance, and go back to their own branches" {
