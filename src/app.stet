@@ -52,6 +52,10 @@ pub fn App.run(edit self, line: Str) {
     return
   }
 
+  if line.words().list() is ["drop", name] {
+    @say("Dropped. To bring it back, type  :restore {name}")
+  }
+
   @unread = output.lines().map(printed => Text(printed))
   @scene = scene_of(edit @editor, @pin)
 }

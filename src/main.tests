@@ -237,6 +237,24 @@ test "an edit can be undone after it's merged with another editor's new branch" 
   })
 }
 
+test "a drop that has been saved can be restored, and is merged like a new branch" with scenarios {
+  with_tool(() => {
+    process = start_command("run", has_terminal: true)
+    press(process, ":drop other\r", ":restore other")
+    expect becomes_true(
+      1s,
+      () => read_file("run") == "runedit 1\nbranch main\n30 R\ncurrent main\n",
+    )
+    press(process, "", ":restore other")
+    expect run_command("run 'branch other'") == CommandResult {}
+    press(process, ":restore other\r", "Merged with changes from elsewhere")
+    process.type_text("q")
+    expect process.wait_for_exit(10s) == 0
+    expect run_command("run branches").stdout
+      == "> main, 30 frames\n  other, 30 frames\n  other-2, 5 frames\n"
+  })
+}
+
 test "a run that can't be saved is printed" with scenarios {
   with_tool(() => {
     process = start_command("run", has_terminal: true)
@@ -396,6 +414,40 @@ test "a save ends a branch's undo history only if just the other editor has chan
         expect after[name] == before[name]
       } else if base.get(name) != inputs {
         expect after.any((other, kept) => not ours.has(other) and kept == before[name])
+      }
+    }
+  }
+}
+
+test "through any saves and merges, a restore brings back just what this editor last dropped" (
+  seed: u64,
+) with Fs, Disk, FileInfo, FileControl = FakeDisk.new() {
+  var rng = random.new(seed)
+  io.save("run", two_branches)
+  var sittings = [Sitting.on("main"), Sitting.on("other")]
+  var drops = List.filled(2, Map<movie.Name, List<List<u8>>>())
+  for _ in 0..40 {
+    at = rng.below(2)
+    edit sitting = sittings[at]
+    name = movie.Name(["main", "other", "third"][rng.below(3)])
+    var expected = sitting.all_versions()
+    match rng.below(7) {
+      0 => sitting.state.run(small_edits[rng.below(small_edits.size)])
+      1 => sitting.state.run("{if expected.has(name) { "switch" } else { "branch" }} {name}")
+      2 | 3 => {
+        sitting.state.run("drop {name}")
+        if expected.has(name) and name != sitting.movie().current {
+          drops[at][name] = expected[name]
+        }
+      }
+      4 | 5 => {
+        sitting.state.run("restore {name}")
+        if not expected.has(name) and drops[at].has(name) { expected[name] = drops[at][name] }
+        expect sitting.all_versions().entry_list() == expected.entry_list()
+      }
+      else => {
+        Fs.failing_changes = [rng.below(20)]
+        if sitting.save() { expect RunFile.open("run").movie() == sitting.movie() }
       }
     }
   }

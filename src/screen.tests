@@ -91,6 +91,14 @@ test "the prompt takes letters as text, shows a refusal, and can be closed" {
   expect desk.session.has_quit()
 }
 
+test "a drop says how to bring the branch back, unless it's refused" {
+  var desk = Desk()
+  expect desk.type(":branch b\r:drop b\r")[23] == "switch to another branch before you drop b"
+  expect desk.type(": drop  main\r")[23] == "Dropped. To bring it back, type  :restore main"
+  expect desk.type(":restore main\r")[23] == short_help
+  expect desk.type("\t")[0].contains("main: frame 0")
+}
+
 test "playing shows a frame every sixtieth of a second" {
   var desk = Desk()
   _ = desk.type(":append 9\r:goto 0\r ")
