@@ -53,8 +53,9 @@
   nothing, and exit with 3. The full-screen editor merges, and where both changed a branch, its own
   version gets a name such as main-2. A merge brings back a branch that only the other one dropped.
 - A save that fails may still have replaced the file. The full-screen editor tries again, and
-  doesn't take that file for another editor's. Its warning goes as soon as a retry works, and any
-  message that it covered, such as the notice of a merge, is then shown until the next key.
+  doesn't take that file for another editor's. So it keeps trying even if the edits are undone. Its
+  warning goes as soon as a retry works, and any message that it covered, such as the notice of a
+  merge, is then shown until the next key.
 - If the full-screen editor still can't save when it ends, it prints the run and exits with 3.
 - The full-screen editor opens on the first frame that reads the pad. It draws the picture in
   characters on a terminal with fewer than 256 colors, as `show` always does.

@@ -37,6 +37,9 @@ and on a new branch jumps clear of it:
 They're saved only if all of them work. The exit code is 1 if one is refused, 2 if an argument or a
 file can't be used, and 3 if the run couldn't be saved.
 
+If you drop the wrong branch, `restore NAME` brings it back with its undo history, until the program
+ends. Do that before you use its name again.
+
 ## How it works
 
 All of the console's state is 2 KiB. A snapshot is its XOR with the snapshot before, without the
@@ -75,13 +78,17 @@ The layers, from the bottom:
 These are about calls that return. They don't rule out a crash or a hang.
 
 - `set`, `press`, `release`, `insert`, `append` and `delete` work whenever their words are valid,
-  and change the inputs just as they would a plain list (src/meaning.stet).
+  and change the inputs just as they would a plain list (src/meaning.stet). No `insert` or `append`
+  adds more than 10,000,000 frames.
 - No command changes a branch, unless it's an edit, an undo or a drop of that branch. One that's
   refused changes nothing. Replaying and thinning change no input, branch or undo history.
 - An undo brings back the branch's inputs from before its latest edit, as far back as its history
   goes, whatever has been done on other branches.
 - A new branch has the same inputs as the one that it was made from, and a switch lands on the
   branch that was named.
+- A restore brings back the branch that was last dropped under that name, with the same inputs and
+  undo history, whatever other commands or merges came between. It goes last, and changes no other
+  branch, nor which one is current, nor the cursor.
 - The text that's written for a run reads back with the same branches, the same inputs and the same
   current branch.
 - Merging two editors' work keeps every branch that either has changed or added, and every one that
@@ -105,7 +112,7 @@ prove` also lists that it takes such a step to return. These are proved on that 
   So are its lag marks and its ranges of lag, which are in order and never touch.
 - No snapshot is ever stale.
 - An edit, an undo, a switch, or taking on a merged run or a script's job, discards exactly the
-  snapshots that could depend on it. Adding or dropping a branch discards none.
+  snapshots that could depend on it. Adding, dropping or restoring a branch discards none.
 
 ## What's checked as it runs
 
@@ -121,12 +128,15 @@ prove` also lists that it takes such a step to return. These are proved on that 
 - That a script prints the same however it's cut into jobs, and that a job always finds an editor.
 - Turning keys into commands, which frames `list` and `lag` cover, and where an edit leaves the
   cursor.
+- That `undo`, `branch`, `switch`, `drop` and `restore` are accepted when they're typed correctly,
+  and the wording of each refusal.
 - Turning a frame's state and its lag into what's printed or on the screen, and fitting that in 80
   columns.
 - That snapshots are taken at all, that they're dense near the cursor, and how many frames a move
   has to replay.
 - Reading a whole file that was written by hand, and refusing a damaged one.
-- That every command of a script is run, in order, before the run is saved.
+- That every command of a script is run, in order, before the run is saved, and that the file is
+  left alone if a command or the allowance is refused.
 - Getting a run's text onto the disk, through crashes, power cuts, failed saves and two editors at
   once. That includes working out which branches each of them has changed, for a merge.
 - That the screen's warning about saving goes once a save has worked, and other messages stay.
