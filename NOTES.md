@@ -1,10 +1,9 @@
 # Notes
 
 ## Open questions
-- **How should I get a dropped branch back once its name is in use again?** `restore` is refused,
-  and the dropped one is kept. But the only way to free the name is to drop the new branch, and only
-  the latest drop is kept, so the old one is then gone. A merge can take the name too, by bringing
-  in the other editor's version. `restore NAME NEW-NAME` would solve it, but wasn't asked for.
+- **Should a graft keep the ignored frames after the last read?** The ticket says that the run ends
+  on the last read, so it does. But in a crowd a turn can end in such a frame, so a death or a move
+  from the run's very last turn isn't shown after a graft, until a frame is appended.
 
 ## Rules that must always hold
 1. Any frame that I'm shown is exactly what a fresh run of my current inputs would produce.
@@ -18,6 +17,10 @@
 7. The screen never says that it can't save once all of my edits are saved.
 8. A restored branch is exactly the one that I dropped, and restoring it changes no other branch.
 9. When an allowance or a count is refused, my file is as it was.
+10. After a graft, the hero plays that level just as on the other branch, and the other levels just
+    as before: the same path, coins and deaths. A run that won still wins.
+11. Every door, split and comparison is what fresh runs of those branches would give.
+12. `splits` and `compare` change no input and don't move the cursor.
 
 ## Other rules
 - Frame 0 is power-on. Frame n shows the console after it has played the nth input, and no frame
@@ -30,6 +33,7 @@
 - A branch's name is one printable word. A new branch never replaces an old one, and the current
   one can't be dropped.
 - An edit leaves the cursor on the last frame that it wrote, or on the one after those it deleted.
+  A graft leaves it on the level's new door.
 - Each branch has its own undo history, which lasts until the program ends, or until a merge puts
   another editor's version in place of ours.
 - `restore` brings back the branch that this editor last dropped under that name, with its inputs
@@ -38,6 +42,23 @@
 - Dropped branches are kept through saves and merges until the program ends, and aren't in the file.
   A restored one is saved and merged like one that has just been made. In the full-screen editor, a
   drop says how to bring the branch back.
+- A level's door is the frame on which the level number in `show` goes up. Level 1 begins on frame
+  1, and the others after the door before. A level with no door is unfinished, and runs to the end.
+  Frames after the third door belong to no level.
+- `door1` to `door3` are those frames of the current branch, as it is when the command runs. One
+  that isn't reached is refused. `]` and `[` go to the nearest door after or before the cursor.
+- `splits` has a line for each level that has frames. A death is a frame on which the deaths in
+  `show` go up, so every 65,536th, which takes them back to 0, isn't one. The full-screen editor
+  breaks a line of splits that's wider than 80 columns.
+- `compare` gives the first frame whose buttons differ, even an ignored one, or that only one branch
+  has. It has a line for each level that either finishes, and a difference is ours minus theirs.
+  Counts and differences have commas, and frame numbers don't.
+- A graft keeps the frames before the level. Then the game gets what it read in the other branch's
+  level, and then, if this branch had finished the level, all that it read here after that door.
+  Each ignored frame among these holds the next read, and the run ends on the last read. It's one
+  edit, of every frame from the level's start, even if it changes nothing.
+- A graft is refused for the first of these: a level that isn't 1 to 3, an unknown branch, no door
+  before the level here, no door of that level there, and a run that would be too long.
 - The snapshots that "could depend" on an edit are those from the first frame whose buttons really
   differ and which reads the pad. So setting a frame to what it already holds, or changing a frame
   that ignores input, discards nothing.
