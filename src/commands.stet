@@ -201,7 +201,7 @@ pub fn help() -> Text {
     text.add("{"{command.name} {command.operands}".pad_end(30)}{command.purpose}\n")
   }
 
-  text.add("A FRAME is a number, `here` or `end`. FRAMES is one of those, or FIRST..LAST.\n")
+  text.add("A FRAME is a number, here, end or door1 to door3. FRAMES is one, or FIRST..LAST.\n")
   text + "BUTTONS is letters from {buttons.letters}, or - for none. A jumps, and B runs.\n"
 }
 
@@ -215,6 +215,9 @@ fn frame(target: Editor, word: Str, lowest: Size, highest: Size) -> Size {
   number = match word {
     "here" => target.cursor
     "end" => target.last_frame()
+    "door1" => door_frame(target, 1)
+    "door2" => door_frame(target, 2)
+    "door3" => door_frame(target, 3)
     else => word.parse_digits(10) else refuse("{word} isn't a frame")
   }
 
@@ -229,6 +232,10 @@ fn frame(target: Editor, word: Str, lowest: Size, highest: Size) -> Size {
   number
 }
 
+fn door_frame(target: Editor, level: Int) -> Size {
+  target.door(level) else refuse("{movie.Refusal.unfinished(target.movie.current, level)}")
+}
+
 // The first and the last, which both have inputs.
 fn frames(target: Editor, range: Str) -> (Size, Size) {
   claim if named_range(target, range) is some(named) {
@@ -240,7 +247,7 @@ fn frames(target: Editor, range: Str) -> (Size, Size) {
   (from, to) = range.cut_text("..")
   if from.is_empty() or to == "" { refuse("write both ends of {range}") }
   first = frame(target, from, 1, target.last_frame())
-  last = frame(target, to else from, 1, target.last_frame())
+  last = if to is some(word) { frame(target, word, 1, target.last_frame()) } else { first }
   if last < first { refuse("{range} runs backward") }
   (first, last)
 }

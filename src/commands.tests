@@ -1,5 +1,6 @@
 import ./movie { Movie }
 import ./movie_file
+import ./plain
 
 // The run L, R, U, D, with the cursor on the last.
 fn four_frames() -> Editor {
@@ -54,6 +55,10 @@ test refusal {
   "insert 6 1"        => "frame 6 is past the end, which is 4"
   "set 0 A"           => "frame 0 is power-on, and the inputs start at frame 1"
   "set -1 A"          => "-1 isn't a frame"
+  "goto door1"        => "main doesn't finish level 1"
+  "delete 1..door3"   => "main doesn't finish level 3"
+  "goto door0"        => "door0 isn't a frame"
+  "goto door4"        => "door4 isn't a frame"
   "delete 3..2"       => "3..2 runs backward"
   "delete 3.."        => "write both ends of 3.."
   "set 1 X"           => "X isn't buttons: use letters from LRUDAB, or -"
@@ -94,6 +99,43 @@ test "with no range, list covers the cursor's neighbors and lag covers the run" 
   _ = run(edit target, "append 30")
   expect run(edit target, "list") == run(edit target, "list 26..34")
   expect run(edit target, "lag") == "22 frames ignored input\n1..22\n"
+}
+
+fn winning() -> Editor {
+  var made = Editor.new(Movie.new(), 1 << 16)
+  made.apply(Splice { start: 0, count: 0, inputs: plain.winning_inputs() })
+  made
+}
+
+test "a door works wherever its frame's number does" {
+  line = each(
+    "show door3",
+    "goto door2",
+    "list door1",
+    "lag door1..door2",
+    "set door1 A",
+    "press 400..door1 L",
+    "release door2..end A",
+    "insert door2 3 L",
+    "delete door1..door3",
+  )
+
+  numbered = line.replace("door1", "441").replace("door2", "1108").replace("door3", "1553")
+  var (target, expected) = (winning(), winning())
+  expect run(edit target, line) == run(edit expected, numbered)
+  expect target.movie == expected.movie and target.cursor == expected.cursor
+}
+
+test "a door is that of the current branch, as it is then" {
+  var target = winning()
+  for line in ["goto door2", "branch slow", "insert 416 4", "goto door1"] {
+    _ = run(edit target, line)
+  }
+
+  expect target.cursor == 443
+  expect run(edit target, "goto door2") fails Refused { reason: "slow doesn't finish level 2" }
+  _ = run(edit target, "undo")
+  expect run(edit target, "list door2") == "  1108 .RU..B\n"
 }
 
 test "help lists restore after drop" {

@@ -1,6 +1,7 @@
 // A movie that's open for editing. Every change of inputs goes through here, which keeps the
 // snapshots in step with the current branch.
 import ./buttons { Buttons }
+import ./door
 import ./history { History }
 import ./inputs { Inputs }
 import ./lag { Lag }
@@ -120,6 +121,9 @@ pub fn Editor.find_lag(edit self, first: Size, last: Size) -> Lag {
 
   @timeline.find_lag(@movie.inputs(), first, last, @cursor)
 }
+
+// The frame of this level's door. It's none if the current branch doesn't finish the level.
+pub fn Editor.door(self, level: Int) -> Size? { door.find(@movie.inputs(), level)?.frame() }
 
 pub fn Editor.snapshot_frames(edit self) -> List<Size> { @timeline.snapshot_frames() }
 

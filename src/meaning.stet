@@ -28,6 +28,9 @@ spec fn named_frame(target: Editor, word: Str) -> Int? {
   match word {
     "here" => target.cursor
     "end" => target.movie.frames().size
+    "door1" => try target.door(1)
+    "door2" => try target.door(2)
+    "door3" => try target.door(3)
     else => word.parse_digits(10)
   }
 }

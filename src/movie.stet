@@ -37,6 +37,7 @@ pub type Refusal =
   | name_is_taken(Name)
   | branch_is_current(Name)
   | not_dropped(Name)
+  | unfinished(branch: Name, level: Int)
   | too_long
   | nothing_to_undo
 
@@ -47,6 +48,7 @@ pub Refusal is Shown {
       :name_is_taken(name) => "there's already a branch named {name}"
       :branch_is_current(name) => "switch to another branch before you drop {name}"
       :not_dropped(name) => "no branch named {name} was dropped"
+      :unfinished(name, level) => "{name} doesn't finish level {level}"
       :too_long => "the console can't count more than {max_frames.with_commas()} frames"
       :nothing_to_undo => "this branch has no edit to undo"
     }
