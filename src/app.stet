@@ -2,6 +2,7 @@
 import extra/tui { Key }
 import ./buttons
 import ./commands
+import ./door
 import ./editor { Editor }
 import ./machine { Machine }
 
@@ -83,6 +84,7 @@ const key_help = """
   Up, Down             go back or forward by a frame
   Page Up, Page Down   the same, by a screen
   Home, End            go to power-on, or to the last frame
+  [ ]                  go to the previous or the next door
   Space                play or pause
   l r u d a b          press or release that button in this frame
   Enter                repeat this frame's buttons in a new frame after it
@@ -115,6 +117,8 @@ pub fn App.press(edit self, key: Key) -> Bool {
     :page_down => @move_by(roll_rows)
     :home => @run("goto 0")
     :end => @run("goto end")
+    :char('[') => @go_to_door(@previous_door(), "before")
+    :char(']') => @go_to_door(@next_door(), "after")
     :char(' ') => @is_playing = not was_playing
     :enter => @run("insert {@editor.cursor + 1} 1 {buttons.name(@held())}")
     :insert | :char('i') => @run("insert {max(@editor.cursor, 1)} 1")
@@ -136,6 +140,22 @@ pub fn App.press(edit self, key: Key) -> Bool {
 // The buttons at the cursor. Nothing is held at power-on.
 fn App.held(self) -> buttons.Buttons {
   if @editor.cursor == 0 { 0 } else { @editor.movie.inputs().at(@editor.cursor - 1) }
+}
+
+fn App.go_to_door(edit self, frame: Size?, side: Str) {
+  number = frame else return @say("There's no door {side} this frame.")
+  @run("goto {number}")
+}
+
+// The cursor may be on a door, which is already in the next level.
+fn App.previous_door(edit self) -> Size? {
+  level = door.level_of(@editor.machine_at(try Size.of(@editor.cursor - 1)))
+  if level > 1 { @editor.door(level - 1) } else { none }
+}
+
+fn App.next_door(edit self) -> Size? {
+  level = door.level_of(@editor.machine_at(@editor.cursor))
+  if level <= door.last_level { @editor.door(level) } else { none }
 }
 
 fn App.toggle_pin(edit self) {

@@ -59,6 +59,27 @@ test "Tab goes round the branches, and playing stops at the end" {
   expect not state.is_playing
 }
 
+test "] and [ go to the nearest door after or before the cursor, or say that there's none" {
+  var opened = Editor.new(Movie.new(), 1 << 16)
+  length = each(0, 441, 1000, 1584)
+  opened.apply(movie.Splice { start: 0, count: 0, inputs: plain.winning_inputs()[..length] })
+  var state = App.new(opened)
+  if each(false, true) { state.type("p") }
+  doors = [441, 1108, 1553].filter(frame => frame <= length)
+  for from in [0, 1, 440, 441, 442, 1000, 1108, 1552, 1553, 1554].filter(frame => frame <= length) {
+    for (key, side, wanted) in [
+      ("]", "after", doors.filter(frame => frame > from).min()),
+      ("[", "before", doors.filter(frame => frame < from).max()),
+    ] {
+      state.run("goto {from}")
+      state.type(key)
+      expect state.editor.cursor == (wanted else from)
+      expect state.scene.console.frame() == (state.pin else state.editor.cursor)
+      expect state.message == if wanted is none { "There's no door {side} this frame." } else { "" }
+    }
+  }
+}
+
 test "a key that turns a page of output does nothing else" {
   var state = running(30)
   state.run("list 1..end")
@@ -69,7 +90,7 @@ test "a key that turns a page of output does nothing else" {
 }
 
 const keys: List<Key> = [Key.up, :down, :page_up, :page_down, :home, :end, :enter, :tab]
-  + "rabixzp ?".char_list().map(letter => Key.char(letter))
+  + "rabixzp ?[]".char_list().map(letter => Key.char(letter))
 
 test "after any keys, the scene is that of a fresh run" (picks: List<u8>) {
   var state = App.new(Editor.new(Movie.new(), 4000))

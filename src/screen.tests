@@ -41,6 +41,13 @@ test "the winning frame is shown whole while the hero runs on" {
   expect desk.type(":append 100 RB\r")[21].ends_with("won on frame 1553")
 }
 
+test "the brackets go from door to door" {
+  var desk = Desk.with_winning_run()
+  expect desk.type("]]")[0].ends_with("main: frame 1108 of 1584, .RU..B")
+  expect desk.type("[")[0].ends_with("main: frame 441 of 1584, .RU..B")
+  expect desk.type("[")[23] == "There's no door before this frame."
+}
+
 // Whether it's all there, or else ends in an ellipsis where it was cut.
 fn is_shown_as(whole: Str, seen: Str) -> Bool {
   seen == whole or (seen.strip_suffix("…") is some(start) and whole.starts_with(start))
