@@ -52,6 +52,18 @@ pub fn Chain.seek(edit self, frame: Size) {
   while @current.frame() > frame { @step_back() }
 }
 
+// Looks back from `current` for a snapshot that passes the test, and gives power-on if none does.
+pub fn Chain.look_back(self, is_wanted: fn(Machine) -> Bool) -> Machine {
+  claim @snapshots.has(result)
+
+  var console = copy @current, links = @links.earlier()
+  while not is_wanted(console) and links.next() is some(link) {
+    follow(link, edit console, proof_only(@snapshots[links.items.size]))
+  }
+
+  console
+}
+
 // Adds a snapshot, unless there's one of that frame already. Returns false if there's no room.
 pub fn Chain.add(edit self, snapshot: Machine) -> Bool {
   claim every kept in @snapshots { (old @snapshots).has(kept) or kept == snapshot }

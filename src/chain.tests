@@ -1,4 +1,5 @@
 import ./memory
+import ./plain
 
 type Frame = Int where 0 <= it <= 12
 type Step = add(Frame, filler: u8, length: u8) | seek(Frame) | discard_after(Frame) | retain(u16)
@@ -76,4 +77,13 @@ test "a chain that's full to its last byte can be walked and thinned" {
   expect chain.current == snapshots[2]
   chain.seek(2)
   expect chain.current == snapshots[0]
+}
+
+test "looking back finds the latest snapshot that passes the test, up to the current one" {
+  frames = plain.fresh_run(plain.busy_inputs(60))
+  var chain = Chain.new(1 << 16)
+  for number in 10..=60 by 10 { expect chain.add(frames[number]) }
+  chain.seek(45)
+  (limit, found) = each((60, 40), (40, 40), (39, 30), (10, 10), (9, 0), (-1, 0))
+  expect chain.look_back(kept => kept.frame() <= limit) == frames[found]
 }

@@ -123,7 +123,11 @@ pub fn Editor.find_lag(edit self, first: Size, last: Size) -> Lag {
 }
 
 // The frame of this level's door. It's none if the current branch doesn't finish the level.
-pub fn Editor.door(self, level: Int) -> Size? { door.find(@movie.inputs(), level)?.frame() }
+// It starts from a snapshot, so that a door near the cursor is found at once in a long run.
+pub fn Editor.door(self, level: Int) -> Size? {
+  from = @timeline.chain.look_back(kept => door.level_of(kept) <= level)
+  door.find(@movie.inputs(), level, from)?.frame()
+}
 
 pub fn Editor.snapshot_frames(edit self) -> List<Size> { @timeline.snapshot_frames() }
 

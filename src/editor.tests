@@ -140,6 +140,24 @@ fn expect_model_after_edits(seed: u64, sizes: Sizes) {
   }
 }
 
+test "after any edits, and wherever the snapshots are, the doors are those of a fresh run" (
+  seed: u64,
+) {
+  set_time_limit(120s)
+  var rng = random.new(seed)
+  start = plain.varied_inputs(edit rng)
+  var editor = Editor.new(Movie.new(), [0, 1600, 8000, 1 << 20][rng.below(4)])
+  editor.apply(Splice { start: 0, count: 0, inputs: start })
+  var model = Model { versions: Map.of_pairs([("main", [[], start])]), current: "main" }
+  for _ in 0..5 {
+    editor.move_to(rng.below(editor.last_frame() + 1))
+    _ = editor.machine_at(if rng.below(2) == 0 { editor.cursor } else { editor.last_frame() })
+    change(edit editor, edit model, 4, edit rng)
+    doors = plain.doors(fresh_run(model.inputs()))
+    for level in 1..=3 { expect editor.door(level) == doors.get(level - 1) }
+  }
+}
+
 test "the cursor follows an edit, and stays inside the run" {
   var editor = Editor.new(Movie.new(), 1 << 16)
   editor.branch("long")

@@ -45,6 +45,28 @@ pub fn GapBuffer.next(self) -> [u8] {
   @arena[start..start + @arena.load_le16(@ahead)]
 }
 
+// Gives out the items before the gap from last to first, and moves nothing.
+pub type Earlier { bytes: [u8], pub readonly items: ProofOnly<List<List<u8>>> }
+  claim holds_behind(@bytes, @items)
+
+pub fn GapBuffer.earlier(self) -> Earlier {
+  claim result.items == @items[..@position]
+
+  Earlier { bytes: @arena[..@behind], items: proof_only(@items[..@position]) }
+}
+
+pub fn Earlier.next(edit self) -> [u8]? {
+  claim if result is some(item) { @items + [item] == old @items } else { (old @items).is_empty() }
+
+  bytes = @bytes
+  if bytes.is_empty() { return none }
+  end = bytes.size - header_size
+  start = end - bytes.load_le16(end)
+  @bytes = bytes[..start]
+  @items = proof_only(@items[..@items.size - 1])
+  bytes[start..end]
+}
+
 // Moves the gap past the next item.
 pub fn GapBuffer.advance(edit self) {
   proved require @position < @items.size
