@@ -22,6 +22,7 @@ pub type View =
   | lag(first: Size, last: Size)
   | no_frames
   | branches
+  | splits
   | snapshots
   | help
 

@@ -27,6 +27,7 @@ pub table Command | operands: Str           | purpose: Str {
   drop            | "NAME"                  | "remove another branch"
   restore         | "NAME"                  | "bring back a branch that you dropped"
   branches        | ""                      | "list the branches"
+  splits          | ""                      | "print each level's frames, lag and first death"
   snapshots       | ""                      | "print how the memory allowance is used"
   help            | ""                      | "print this list"
 }
@@ -91,6 +92,7 @@ pub fn add_view(edit out: Printout, edit target: Editor, view: View) {
     :lag(first, last) => report.add_lag(edit out.text, edit target, first, last)
     :no_frames => out.text.add("the run has no frames\n")
     :branches => out.text.add(report.branches(target))
+    :splits => out.text.add(report.splits(target))
     :snapshots => out.text.add(report.snapshots(edit target))
     :help => out.text.add(help())
   }
@@ -124,7 +126,7 @@ fn parse_words(target: Editor, words: [Str]) -> Action {
     (:show, []) => :show(cursor)
     (:show, [word]) => :show(frame(target, word, 0, end))
     (:goto, [word]) => :goto(frame(target, word, 0, end))
-    (:list | :lag, []) if end == 0 => :look(:no_frames)
+    (:list | :lag | :splits, []) if end == 0 => :look(:no_frames)
     (:list, []) => :look(:listing(max(cursor - list_margin, 1), min(cursor + list_margin, end)))
     (:lag, []) => :look(:lag(1, end))
     (:list | :lag, [range]) => {
@@ -149,6 +151,7 @@ fn parse_words(target: Editor, words: [Str]) -> Action {
     (:drop, [word]) => :drop(name(word))
     (:restore, [word]) => :restore(name(word))
     (:branches, []) => :look(:branches)
+    (:splits, []) => :look(:splits)
     (:snapshots, []) => :look(:snapshots)
     (:help, []) => :look(:help)
     else => refuse("usage: {command.name} {command.operands}".trim_end())

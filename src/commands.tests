@@ -138,6 +138,24 @@ test "a door is that of the current branch, as it is then" {
   expect run(edit target, "list door2") == "  1108 .RU..B\n"
 }
 
+test "splits has a line for each level with frames, and leaves the cursor where it is" {
+  var target = winning()
+  for line in ["insert 416 4", "goto 5"] { _ = run(edit target, line) }
+  expect run(edit target, "splits")
+    == "level 1: 1..443, 443 frames, 22 ignored\n"
+      + "level 2: 444..1588, 1,145 frames, 598 ignored, first death on 710, unfinished\n"
+  expect target.cursor == 5
+  _ = run(edit target, "delete 2..end")
+  expect run(edit target, "splits") == "level 1: 1..1, 1 frame, 1 ignored, unfinished\n"
+  _ = run(edit target, "delete 1")
+  expect run(edit target, "splits") == "the run has no frames\n"
+
+  // The hero dies every 71 frames, so the level is loaded 127 times.
+  _ = run(edit target, "append 9000 RB")
+  expect run(edit target, "splits")
+    == "level 1: 1..9000, 9,000 frames, 2,794 ignored, first death on 71, unfinished\n"
+}
+
 test "help lists restore after drop" {
   names = help().lines().map(line => Text(line.cut(' ').0))
   expect names.join(" ").contains(" drop restore branches ")

@@ -108,10 +108,17 @@ fn Cutter.estimate_view(edit self, view: View) {
     :listing(from, to) => (from, to, 18 * (to - from + 1))
     :lag(from, to) => (from, to, 30 + (to - from) / 16)
     :no_frames | :branches | :snapshots | :help => (Size(0), Size(0), 200)
+    :splits => return @estimate_fresh_run(@editor.last_frame())
     :nothing => return
   }
 
   @frames += 50 + last - min(first, @reach)
   @reach = max(@reach, last)
   @bytes += bytes
+}
+
+// It's played from power-on, and leaves no snapshots.
+fn Cutter.estimate_fresh_run(edit self, frames: Size) {
+  @frames += 50 + frames
+  @bytes += 200
 }

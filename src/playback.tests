@@ -15,6 +15,7 @@ fn any_line(target: Editor, edit rng: random.Rng) -> Text {
     "list {range}",
     "lag",
     "branches",
+    "splits",
     "set {range} {held}",
     "press {range} {held}",
     "insert {at} 9 {held}",

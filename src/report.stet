@@ -7,6 +7,7 @@ import ./machine { Machine }
 import ./picture
 import ./printout { Printout }
 import ./sound
+import ./split
 
 const line_width = 80
 
@@ -80,6 +81,20 @@ pub fn branches(from: Editor) -> Text {
   for name, inputs in from.movie.branches {
     marker = if name == from.movie.current { ">" } else { " " }
     text.add("{marker} {name}, {inputs.size.with_noun("frame", "frames")}\n")
+  }
+
+  text
+}
+
+// A line for each level that has frames.
+pub fn splits(from: Editor) -> Text {
+  var text = ""
+  for index, level in split.all(from.movie.inputs()) {
+    frames = (level.last - level.first + 1).with_noun("frame", "frames")
+    text.add("level {index + 1}: {level.first}..{level.last}, {frames}")
+    text.add(", {level.ignored.with_commas()} ignored")
+    if level.first_death is some(number) { text.add(", first death on {number}") }
+    text.add(if level.is_finished { "\n" } else { ", unfinished\n" })
   }
 
   text

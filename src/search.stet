@@ -5,11 +5,12 @@ import ./lag { Lag }
 import ./machine { Machine }
 import ./replay
 
-pub type Goal = past_level(Int)
+pub type Goal = past_level(Int) | deaths_other_than(Int)
 
 pub fn Goal.is_met(self, console: Machine) -> Bool {
   match self {
     :past_level(level) => game.watch(console.state).level > level
+    :deaths_other_than(count) => game.watch(console.state).deaths != count
   }
 }
 
