@@ -5,6 +5,7 @@ import ./commands
 import ./door
 import ./editor { Editor }
 import ./machine { Machine }
+import ./report
 
 // How many frames are listed beside the picture.
 pub const roll_rows = 20
@@ -58,7 +59,15 @@ pub fn App.run(edit self, line: Str) {
   }
 
   @unread = output.lines().map(printed => Text(printed))
+  if line.trim() == "splits" { @unread = @unread.flat_map(printed => broken(printed)) }
   @scene = scene_of(edit @editor, @pin)
+}
+
+// Breaks a line of splits after a comma, if the screen would cut off its end. Two rows hold any.
+fn broken(line: Str) -> List<Text> {
+  if line.size <= report.line_width { return [line] }
+  end = line[..report.line_width].bytes.find_last_bytes(", ") else panic("it has several parts")
+  [line[..end + 1], " {line[end + 1..]}"]
 }
 
 // Call this when a save has changed the movie.

@@ -9,7 +9,7 @@ import ./printout { Printout }
 import ./sound
 import ./split
 
-const line_width = 80
+pub const line_width = 80
 
 // A frame in full: its buttons, picture, sound and the game's variables.
 pub fn add_frame(edit out: Printout, edit from: Editor, number: Size) {

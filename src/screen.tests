@@ -48,6 +48,14 @@ test "the brackets go from door to door" {
   expect desk.type("[")[23] == "There's no door before this frame."
 }
 
+test "a line of splits that's too wide goes on to the next row" {
+  var desk = Desk.with_winning_run()
+  expect desk.type(":insert 416 4\r:splits\r")[1].ends_with("first death on 710, unfinished")
+  rows = desk.type("q:append 100000 RB\r:splits\r")
+  expect rows[0] == "level 1: 1..443, 443 frames, 22 ignored"
+  expect rows[1].ends_with("ignored, first death on 710,") and rows[2] == "  unfinished"
+}
+
 // Whether it's all there, or else ends in an ellipsis where it was cut.
 fn is_shown_as(whole: Str, seen: Str) -> Bool {
   seen == whole or (seen.strip_suffix("…") is some(start) and whole.starts_with(start))
