@@ -23,6 +23,7 @@ pub type View =
   | no_frames
   | branches
   | splits
+  | comparison(Name)
   | snapshots
   | help
 

@@ -28,6 +28,7 @@ pub table Command | operands: Str           | purpose: Str {
   restore         | "NAME"                  | "bring back a branch that you dropped"
   branches        | ""                      | "list the branches"
   splits          | ""                      | "print each level's frames, lag and first death"
+  compare         | "NAME"                  | "set this branch against that one, level by level"
   snapshots       | ""                      | "print how the memory allowance is used"
   help            | ""                      | "print this list"
 }
@@ -93,6 +94,7 @@ pub fn add_view(edit out: Printout, edit target: Editor, view: View) {
     :no_frames => out.text.add("the run has no frames\n")
     :branches => out.text.add(report.branches(target))
     :splits => out.text.add(report.splits(target))
+    :comparison(other) => out.text.add(report.comparison(target, other))
     :snapshots => out.text.add(report.snapshots(edit target))
     :help => out.text.add(help())
   }
@@ -152,6 +154,7 @@ fn parse_words(target: Editor, words: [Str]) -> Action {
     (:restore, [word]) => :restore(name(word))
     (:branches, []) => :look(:branches)
     (:splits, []) => :look(:splits)
+    (:compare, [word]) => :look(:comparison(known_name(target, word)))
     (:snapshots, []) => :look(:snapshots)
     (:help, []) => :look(:help)
     else => refuse("usage: {command.name} {command.operands}".trim_end())
@@ -261,6 +264,12 @@ fn held(word: Str) -> Buttons {
 
 fn name(word: Str) -> Name {
   Name.of(word) else refuse("a branch's name is one printable word")
+}
+
+fn known_name(target: Editor, word: Str) -> Name {
+  known = name(word)
+  if not target.movie.branches.has(known) { refuse("{movie.Refusal.no_such_branch(known)}") }
+  known
 }
 
 fn refuse(reason: Str) -> never { fail Refused { reason } }

@@ -73,6 +73,9 @@ test refusal {
   "drop main"         => "switch to another branch before you drop main"
   "restore main"      => "there's already a branch named main"
   "restore b"         => "no branch named b was dropped"
+  "compare b"         => "there's no branch named b"
+  "compare \x07"      => "a branch's name is one printable word"
+  "compare"           => "usage: compare NAME"
   "restore"           => "usage: restore NAME"
 }
 
@@ -154,6 +157,23 @@ test "splits has a line for each level with frames, and leaves the cursor where 
   _ = run(edit target, "append 9000 RB")
   expect run(edit target, "splits")
     == "level 1: 1..9000, 9,000 frames, 2,794 ignored, first death on 71, unfinished\n"
+}
+
+test "a comparison has commas in its counts, and no line for a level that neither finishes" {
+  var target = winning()
+
+  // The hero dies every 71 frames, and then starts again as at power-on.
+  for line in ["delete 1000..end", "branch slow", "insert 1 1420 RB", "goto 5"] {
+    _ = run(edit target, line)
+  }
+
+  expect run(edit target, "compare main")
+    == "inputs first differ on frame 31\nlevel 1: 1,861 against 441 (+1,420, total +1,420)\n"
+  expect target.cursor == 5
+  _ = run(edit target, "switch main")
+  expect run(edit target, "compare slow").ends_with(": 441 against 1,861 (-1,420, total -1,420)\n")
+  _ = run(edit target, "delete 1..end")
+  expect run(edit target, "compare main") == "same inputs\n"
 }
 
 test "help lists restore after drop" {

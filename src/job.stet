@@ -109,6 +109,8 @@ fn Cutter.estimate_view(edit self, view: View) {
     :lag(from, to) => (from, to, 30 + (to - from) / 16)
     :no_frames | :branches | :snapshots | :help => (Size(0), Size(0), 200)
     :splits => return @estimate_fresh_run(@editor.last_frame())
+    :comparison(other) =>
+      return @estimate_fresh_run(@editor.last_frame() + @editor.movie.branches[other].size)
     :nothing => return
   }
 

@@ -16,6 +16,7 @@ fn any_line(target: Editor, edit rng: random.Rng) -> Text {
     "lag",
     "branches",
     "splits",
+    "compare {name}",
     "set {range} {held}",
     "press {range} {held}",
     "insert {at} 9 {held}",

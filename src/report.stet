@@ -1,9 +1,11 @@
 // Describes frames, branches and snapshots in plain text.
 import crc
 import ./buttons { Buttons }
+import ./comparison { Comparison, Time }
 import ./editor { Editor }
 import ./game
 import ./machine { Machine }
+import ./movie { Name }
 import ./picture
 import ./printout { Printout }
 import ./sound
@@ -98,6 +100,34 @@ pub fn splits(from: Editor) -> Text {
   }
 
   text
+}
+
+// Where the inputs first differ, and a line for each level that either branch finishes.
+pub fn comparison(from: Editor, other: Name) -> Text {
+  compared = Comparison.of(from.movie.inputs(), from.movie.branches[other])
+  var text = if compared.first_difference is some(number) {
+    "inputs first differ on frame {number}\n"
+  } else {
+    "same inputs\n"
+  }
+
+  for index in 0..max(compared.ours.size, compared.theirs.size) {
+    (ours, theirs) = (compared.ours.get(index), compared.theirs.get(index))
+    text.add("level {index + 1}: {frames_taken(ours)} against {frames_taken(theirs)}")
+    if ours is some(left) and theirs is some(right) {
+      text.add(" ({signed(left.frames - right.frames)}, total {signed(left.door - right.door)})")
+    }
+
+    text.push('\n')
+  }
+
+  text
+}
+
+fn frames_taken(time: Time?) -> Text { time?.frames.with_commas() else "unfinished" }
+
+fn signed(difference: Int) -> Text {
+  "{if difference > 0 { "+" } else { "" }}{difference.with_commas()}"
 }
 
 // How the allowance is used, and how the snapshots thin out with distance from the cursor.
