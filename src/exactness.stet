@@ -74,7 +74,7 @@ pub spec fn is_next(console: Machine, inputs: [Buttons], run: [Buttons]) -> Bool
   end <= run.size <= max_frames and is_fresh(console, run) and run[console.frame()..end] == inputs
 }
 
-spec fn is_step_of(run: [Buttons], start: Int, after: Machine, lag: Int) -> Bool {
+pub spec fn is_step_of(run: [Buttons], start: Int, after: Machine, lag: Int) -> Bool {
   end = after.frame()
   is_fresh(after, run)
     and 0 <= lag <= end - start

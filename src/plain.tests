@@ -54,6 +54,19 @@ pub fn reads(inputs: [Buttons], frames: [Machine], start: Size, last: Size) -> L
   found
 }
 
+// Adds frames until the game has had each of the reads. Each frame holds the next of them.
+pub fn followed_by_reads(before: [Buttons], wanted: [Buttons]) -> List<Buttons> {
+  var inputs = copy before, console = Machine {}, done = 0
+  for held in before { console.play(held) }
+  while done < wanted.size {
+    console.play(wanted[done])
+    inputs.push(wanted[done])
+    if not console.ignored_input() { done += 1 }
+  }
+
+  inputs
+}
+
 // Mostly follows the winning run, but may die first in any level, slip, stop early or play on.
 // Its ignored frames hold anything.
 pub fn varied_inputs(edit rng: random.Rng) -> List<Buttons> {

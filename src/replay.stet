@@ -49,21 +49,35 @@ pub fn play(
     }
 
     done = console.frame() - start
-    spec before = console
-    lag = step(edit console, inputs[done..], wanted - done)
-
-    // This is where the assumption is used.
-    prove stepped(before, inputs[done..], wanted - done) == Step { console, lag }
-    proof if is_exact() {
-      prove inputs[done..] == run[before.frame()..start + inputs.size]
-      exact_step_of(run, before.frame(), start + inputs.size, wanted - done)
-
-      // This is all that it gives.
-      prove processor_agrees(before, inputs[done..], Step { console, lag })
-    }
-
+    lag = play_step(edit console, inputs[done..], wanted - done, run)
     if lag > 0 { found.add(console.frame() - lag + 1, console.frame()) }
   }
+}
+
+// Plays at least one of the inputs. Returns how many frames ignored input, which are the last.
+pub inline fn play_step(
+  edit console: Machine,
+  inputs: [Buttons],
+  wanted: Size,
+  run: ProofOnly<List<Buttons>>,
+) -> Int {
+  proved require if is_exact() { is_next(console, inputs, run) and 0 < wanted <= inputs.size }
+  claim if is_exact() { is_step_of(run, (old console).frame(), console, result) }
+  claim if is_exact() { 0 < console.frame() - (old console).frame() <= inputs.size }
+
+  spec before = console
+  lag = step(edit console, inputs, wanted)
+
+  // This is where the assumption is used.
+  prove stepped(before, inputs, wanted) == Step { console, lag }
+  proof if is_exact() {
+    exact_step_of(run, before.frame(), before.frame() + inputs.size, wanted)
+
+    // This is all that it gives.
+    prove processor_agrees(before, inputs, Step { console, lag })
+  }
+
+  lag
 }
 
 // Plays any quiet turns among the first `wanted` inputs, and then one more turn if it's wanted.
