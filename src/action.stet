@@ -1,6 +1,7 @@
 // What a command does, once its words have been read. Performing it changes the movie and the
 // cursor without playing a frame, and leaves a view to be printed.
 import ./editor { Editor }
+import ./graft { Graft }
 import ./movie { Name, Splice }
 
 pub type Action =
@@ -8,6 +9,7 @@ pub type Action =
   | show(Size)
   | goto(Size)
   | splice(Splice)
+  | graft(Graft)
   | undo
   | branch(Name)
   | switch(Name)
@@ -39,6 +41,10 @@ pub fn perform(edit target: Editor, action: Action) -> View {
       return :visit(frame)
     }
     :splice(splice) => target.apply(splice)
+    :graft(graft) => {
+      target.apply(graft.splice)
+      target.move_to(graft.door)
+    }
     :undo => if not target.undo() { fail movie.Refusal.nothing_to_undo }
     :branch(name) => target.branch(name)
     :switch(name) => target.switch(name)

@@ -22,6 +22,7 @@ test "a run opens after its first level has loaded" {
 
 test "the help fits on the screen" {
   expect (key_help.lines() + commands.help().lines()).all(line => line.size <= 80)
+  expect key_help.lines().size <= page_rows and commands.help().lines().size <= page_rows
 }
 
 test "keys toggle buttons, and add and delete frames" {

@@ -3,7 +3,9 @@ part meaning
 
 import ./action { Action, View }
 import ./buttons { Buttons }
+import ./door
 import ./editor { Editor }
+import ./graft { Graft }
 import ./inputs { repeated }
 import ./machine { max_frames }
 import ./movie { Name, Splice }
@@ -29,6 +31,7 @@ pub table Command | operands: Str           | purpose: Str {
   branches        | ""                      | "list the branches"
   splits          | ""                      | "print each level's frames, lag and first death"
   compare         | "NAME"                  | "set this branch against that one, level by level"
+  graft           | "LEVEL NAME"            | "play this level as that branch does"
   snapshots       | ""                      | "print how the memory allowance is used"
   help            | ""                      | "print this list"
 }
@@ -57,12 +60,12 @@ pub fn run(edit target: Editor, line: Str) -> Text {
     target.last_frame() <= (old target).last_frame() + 10_000_000
   }
 
-  // A branch stays as it is, unless the command drops it, or is an edit or an undo of it.
+  // A branch stays as it is, unless the command drops it, or is an edit, a graft or an undo of it.
   claim every named, was in old target.movie.branches {
     target.movie.branches.get(named) == was
       or (typed is ["drop", word] and word == named)
       or (named == old target.movie.current
-        and (typed is ["undo"] or edited(old target, typed) is not none))
+        and (typed is ["undo"] | ["graft", _, _] or edited(old target, typed) is not none))
   }
 
   // A dropped branch is kept until it's restored, or another is dropped under its name.
@@ -155,6 +158,7 @@ fn parse_words(target: Editor, words: [Str]) -> Action {
     (:branches, []) => :look(:branches)
     (:splits, []) => :look(:splits)
     (:compare, [word]) => :look(:comparison(known_name(target, word)))
+    (:graft, [number, word]) => graft_level(target, number, word)
     (:snapshots, []) => :look(:snapshots)
     (:help, []) => :look(:help)
     else => refuse("usage: {command.name} {command.operands}".trim_end())
@@ -201,6 +205,12 @@ fn insert(target: Editor, before: Size, count_word: Str, pressed: Buttons) -> Ac
   :splice(Splice { start: before - 1, count: 0, inputs: List.filled(count, pressed) })
 }
 
+fn graft_level(target: Editor, number: Str, word: Str) -> Action {
+  level = level_number(number) else refuse("the levels are 1 to {door.last_level}")
+  other = known_name(target, word)
+  :graft(Graft.of(target.movie, level, other) catch refusal { refuse("{refusal}") })
+}
+
 pub fn help() -> Text {
   var text = ""
   for command in Command.all {
@@ -237,6 +247,8 @@ fn frame(target: Editor, word: Str, lowest: Size, highest: Size) -> Size {
 
   number
 }
+
+fn level_number(word: Str) -> door.Level? { door.Level.of(try word.parse_digits(10)) }
 
 fn door_frame(target: Editor, level: Int) -> Size {
   target.door(level) else refuse("{movie.Refusal.unfinished(target.movie.current, level)}")

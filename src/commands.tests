@@ -76,6 +76,14 @@ test refusal {
   "compare b"         => "there's no branch named b"
   "compare \x07"      => "a branch's name is one printable word"
   "compare"           => "usage: compare NAME"
+  "graft 1"           => "usage: graft LEVEL NAME"
+  "graft 0 b"         => "the levels are 1 to 3"
+  "graft 4 \x07"      => "the levels are 1 to 3"
+  "graft one main"    => "the levels are 1 to 3"
+  "graft 3 b"         => "there's no branch named b"
+  "graft 3 \x07"      => "a branch's name is one printable word"
+  "graft 3 main"      => "main doesn't finish level 2"
+  "graft 1 main"      => "main doesn't finish level 1"
   "restore"           => "usage: restore NAME"
 }
 
@@ -176,9 +184,40 @@ test "a comparison has commas in its counts, and no line for a level that neithe
   expect run(edit target, "compare main") == "same inputs\n"
 }
 
-test "help lists restore after drop" {
+test "a graft asks for our door before the level, and then for their door of it" {
+  var target = winning()
+  for line in ["branch none", "delete 1..end", "switch main", "delete 1000..end"] {
+    _ = run(edit target, line)
+  }
+
+  expect run(edit target, "graft 3 none") fails Refused { reason: "main doesn't finish level 2" }
+  expect run(edit target, "graft 2 none") fails Refused { reason: "none doesn't finish level 2" }
+}
+
+test "a graft leaves the cursor on the door, and one undo takes it back, even if it's no change" {
+  var target = winning()
+  for line in ["set 1..22 L", "graft 1 main"] { expect run(edit target, line) == "" }
+  once = copy target.movie
+  expect target.cursor == 441 and run(edit target, "list 1") == "  1 .R...B ignored\n"
+  expect run(edit target, "graft 2 main") == "" and target.cursor == 1108 and target.movie == once
+  _ = run(edit target, "undo")
+  expect target.movie == once
+  _ = run(edit target, "undo")
+  expect run(edit target, "list 1") == "  1 L..... ignored\n"
+}
+
+test "a graft keeps the snapshots before the first read that it changes" {
+  var target = Editor.new(winning().movie, 1 << 20)
+  for line in ["branch slow", "insert 416 4", "switch main", "goto 500", "graft 1 slow"] {
+    _ = run(edit target, line)
+  }
+
+  expect target.snapshot_frames() == List.filled_by(415, index => Size(index + 1))
+}
+
+test "help lists restore after drop, and the commands for levels after branches" {
   names = help().lines().map(line => Text(line.cut(' ').0))
-  expect names.join(" ").contains(" drop restore branches ")
+  expect names.join(" ").contains(" drop restore branches splits compare graft ")
 }
 
 const sample_words = ["0", "1", "4", "5", "end", "here", "2..end", "3..1", "RA", "-", "main"]

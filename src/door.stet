@@ -7,6 +7,8 @@ import ./search
 // The garden that follows has no door.
 pub const last_level = 3
 
+pub type Level = Int where 1 <= it <= last_level
+
 pub fn level_of(console: Machine) -> Int { game.watch(console.state).level }
 
 // The console at this level's door, or at the end of the run if it has none. Level 0's door is

@@ -6,8 +6,8 @@ import ./reads
 // The splice replaces every frame from the level's first, and `door` is the level's new door.
 pub data Graft { splice: Splice, door: Size }
 
-pub fn Graft.of(into: Movie, level: Int, other: Name) -> Graft {
-  require 1 <= level <= door.last_level, into.branches.has(other)
+pub fn Graft.of(into: Movie, level: door.Level, other: Name) -> Graft {
+  require into.branches.has(other)
 
   (ours, theirs) = (into.inputs(), into.branches[other])
   our_start = door.find(ours, level - 1) else fail Refusal.unfinished(into.current, level - 1)

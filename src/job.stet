@@ -3,6 +3,7 @@
 import ./action { Action, View }
 import ./commands
 import ./editor { Editor }
+import ./graft { Graft }
 import ./movie { Movie, Splice }
 import ./printout { Printout }
 import ./script { Script }
@@ -85,7 +86,7 @@ fn Cutter.follow(edit self, take next: Action) -> Action {
     @reach = min(@reach, inputs.matching(0, @editor.movie.inputs(), 0))
   }
 
-  if next is :splice(splice) { @estimate_splice(splice) }
+  if next is :splice(splice) | :graft(Graft { splice, .. }) { @estimate_splice(splice) }
   next
 }
 

@@ -111,6 +111,7 @@ pub spec fn means(target: Editor, words: [Str], parsed: Action) -> Bool {
     }
     :goto(number) => words is ["goto", word] and named_frame(target, word) == number
     :splice(_) => false
+    :graft(_) => words is ["graft", _, _]
     :undo => words is ["undo"]
     :branch(named) => words is ["branch", word] and word == named
     :switch(named) => words is ["switch", word] and word == named
