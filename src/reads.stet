@@ -11,14 +11,14 @@ import ./replay
 const piece_size = 4096
 
 // What the game reads after the frame `from`, up to the frame `last`.
-pub fn between(take from: Machine, inputs: Inputs, last: Size) -> List<Buttons> {
-  var found = List<Buttons>()
-  while from.frame() < last {
-    start = from.frame()
+pub fn between(from: Machine, inputs: Inputs, last: Size) -> List<Buttons> {
+  var console = copy from, found = List<Buttons>()
+  while console.frame() < last {
+    start = console.frame()
     piece = inputs.between(start, min(start + piece_size, last))
     var lag = Lag.new(start + 1)
-    replay.play(edit from, piece, piece.size, edit lag, proof_only(inputs.frames()))
-    for at, is_ignored in lag.marks(from.frame()) {
+    replay.play(edit console, piece, piece.size, edit lag, proof_only(inputs.frames()))
+    for at, is_ignored in lag.marks(console.frame()) {
       if not is_ignored { found.push(piece[at]) }
     }
   }

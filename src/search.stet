@@ -18,16 +18,16 @@ pub fn Goal.is_met(self, console: Machine) -> Bool {
 const first_stride = 1024
 
 // Returns the console at the frame on which the goal is met, or else at the frame `last`.
-pub fn play_until(take from: Machine, inputs: Inputs, last: Size, goal: Goal) -> Machine {
-  var stride = first_stride
-  while not goal.is_met(from) and from.frame() < last {
-    piece = inputs.between(from.frame(), min(from.frame() + stride, last))
-    var ahead = copy from, no_lag = Lag.new(last + 1)
+pub fn play_until(from: Machine, inputs: Inputs, last: Size, goal: Goal) -> Machine {
+  var console = copy from, stride = first_stride
+  while not goal.is_met(console) and console.frame() < last {
+    piece = inputs.between(console.frame(), min(console.frame() + stride, last))
+    var ahead = copy console, no_lag = Lag.new(last + 1)
     replay.play(edit ahead, piece, piece.size, edit no_lag, proof_only(inputs.frames()))
 
     // A stride that has gone past the goal is taken again in smaller ones.
-    if goal.is_met(ahead) and stride > 1 { stride = stride.ceil_div(4) } else { from = ahead }
+    if goal.is_met(ahead) and stride > 1 { stride = stride.ceil_div(4) } else { console = ahead }
   }
 
-  from
+  console
 }

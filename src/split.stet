@@ -34,11 +34,12 @@ pub fn all(inputs: Inputs) -> List<Split> {
 }
 
 // The count of deaths also changes when it wraps to 0, and then it hasn't gone up.
-fn first_death(take from: Machine, inputs: Inputs, last: Size) -> Size? {
-  while from.frame() < last {
-    deaths = game.watch(from.state).deaths
-    from = search.play_until(from, inputs, last, :deaths_other_than(deaths))
-    if game.watch(from.state).deaths > deaths { return from.frame() }
+fn first_death(from: Machine, inputs: Inputs, last: Size) -> Size? {
+  var console = copy from
+  while console.frame() < last {
+    deaths = game.watch(console.state).deaths
+    console = search.play_until(console, inputs, last, :deaths_other_than(deaths))
+    if game.watch(console.state).deaths > deaths { return console.frame() }
   }
 
   none
