@@ -1,5 +1,6 @@
 import random
 import system { FakeStdout }
+import ./plain { winning_inputs }
 
 fn any_line(target: Editor, edit rng: random.Rng) -> Text {
   at = 1 + rng.below(target.last_frame() + 1)
@@ -32,11 +33,33 @@ fn any_line(target: Editor, edit rng: random.Rng) -> Text {
   lines[rng.below(lines.size)]
 }
 
+fn any_level_line(target: Editor, edit rng: random.Rng) -> Text {
+  (level, name) = (1 + rng.below(3), ["main", "a", "b"][rng.below(3)])
+  lines: List<Text> = [
+    "show door{level}",
+    "list",
+    "insert door{level} 1 R",
+    "graft {level} {name}",
+    "graft {level} {name}",
+    "compare {name}",
+    "splits",
+    "undo",
+    "branch {name}",
+    "switch {name}",
+  ]
+  if rng.below(4) == 0 { any_line(target, edit rng) } else { lines[rng.below(lines.size)] }
+}
+
 // Returns a script, and what one editor prints for it with no snapshots.
-fn any_script(length: Size, edit rng: random.Rng) -> (Script, Text) {
-  var plain = Editor.new(Movie.new(), 0), text = "", expected = ""
+fn any_script(
+  start: Movie,
+  length: Size,
+  edit rng: random.Rng,
+  next_line: fn(Editor, edit random.Rng) -> Text,
+) -> (Script, Text) {
+  var plain = Editor.new(start, 0), text = "", expected = ""
   for _ in 0..length {
-    line = any_line(plain, edit rng)
+    line = next_line(plain, edit rng)
     expected += commands.run(edit plain, line) catch _ { continue }
     text.add("{line}\n")
   }
@@ -48,9 +71,19 @@ test "however a script is cut and shared out, it prints what one editor would" (
     with Stdout = FakeStdout.new() {
   set_time_limit(120s)
   var rng = random.new(seed)
-  (lines, expected) = any_script(60, edit rng)
+  (lines, expected) = any_script(Movie.new(), 60, edit rng, any_line)
   sizes = job.Sizes { frames: rng.below(300), bytes: rng.below(2000) }
   print(lines, Movie.new(), [0, 3000, 8 << 10, 1 << 20][rng.below(4)], sizes, () => {})
+  expect Stdout.out == expected.bytes
+}
+
+test "so does one that works on levels" (seed: u64) with Stdout = FakeStdout.new() {
+  set_time_limit(120s)
+  var rng = random.new(seed), start = Movie.new()
+  _ = start.apply(movie.Splice { start: 0, count: 0, inputs: winning_inputs() })
+  (lines, expected) = any_script(start, 30, edit rng, any_level_line)
+  sizes = job.Sizes { frames: rng.below(300), bytes: rng.below(2000) }
+  print(lines, start, [0, 3000, 8 << 10, 1 << 20][rng.below(4)], sizes, () => {})
   expect Stdout.out == expected.bytes
 }
 
