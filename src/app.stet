@@ -6,6 +6,7 @@ import ./door
 import ./editor { Editor }
 import ./machine { Machine }
 import ./report
+import ./search
 
 // How many frames are listed beside the picture.
 pub const roll_rows = 20
@@ -158,12 +159,12 @@ fn App.go_to_door(edit self, frame: Size?, side: Str) {
 
 // The cursor may be on a door, which is already in the next level.
 fn App.previous_door(edit self) -> Size? {
-  level = door.level_of(@editor.machine_at(try Size.of(@editor.cursor - 1)))
+  level = search.level_of(@editor.machine_at(try Size.of(@editor.cursor - 1)))
   if level > 1 { @editor.door(level - 1) } else { none }
 }
 
 fn App.next_door(edit self) -> Size? {
-  level = door.level_of(@editor.machine_at(@editor.cursor))
+  level = search.level_of(@editor.machine_at(@editor.cursor))
   if level <= door.last_level { @editor.door(level) } else { none }
 }
 

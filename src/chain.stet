@@ -55,9 +55,14 @@ pub fn Chain.seek(edit self, frame: Size) {
 // Looks back from `current` for a snapshot that passes the test, and gives power-on if none does.
 pub fn Chain.look_back(self, is_wanted: fn(Machine) -> Bool) -> Machine {
   claim @snapshots.has(result)
+  claim if is_wanted(result) returns false { result == Machine {} }
 
   var console = copy @current, links = @links.earlier()
-  while not is_wanted(console) and links.next() is some(link) {
+  while not is_wanted(console) {
+    invariant links.items.size <= @links.position and console == @snapshots[links.items.size]
+    invariant links.items == @links.items[..links.items.size]
+
+    link = links.next() else break
     follow(link, edit console, proof_only(@snapshots[links.items.size]))
   }
 

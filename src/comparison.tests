@@ -1,5 +1,4 @@
 import random
-import ./buttons { Buttons }
 import ./plain
 
 fn first_difference(ours: List<Buttons>, theirs: List<Buttons>) -> Size? {

@@ -8,6 +8,7 @@ import ./lag { Lag }
 import ./machine { Machine, fresh }
 import ./movie { Merge, Movie, Name, Splice, spliced }
 import ./replay { is_exact }
+import ./search { counts_up }
 import ./timeline { Timeline }
 
 pub type Editor {
@@ -125,7 +126,15 @@ pub fn Editor.find_lag(edit self, first: Size, last: Size) -> Lag {
 // The frame of this level's door. It's none if the current branch doesn't finish the level.
 // It starts from a snapshot, so that a door near the cursor is found at once in a long run.
 pub fn Editor.door(self, level: Int) -> Size? {
-  from = @timeline.chain.look_back(kept => door.level_of(kept) <= level)
+  claim if is_exact() and counts_up() {
+    if result is some(frame) {
+      door.is_door(@movie.frames(), level, frame)
+    } else {
+      door.is_unfinished(@movie.frames(), level)
+    }
+  }
+
+  from = @timeline.chain.look_back(kept => search.level_of(kept) <= level)
   door.find(@movie.inputs(), level, from)?.frame()
 }
 

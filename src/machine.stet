@@ -26,6 +26,7 @@ pub fn Machine.play(edit self, held: Buttons) {
   claim never panics
   claim terminates
   claim @frame() == (old self).frame() + 1
+  claim @lag_count() == ((old self).lag_count() + Int(@ignored_input())) % (1 << 32)
 
   // A frame is marked exactly when the processor never asked for the pad.
   claim @ignored_input() == not (Processor.run returned :wants_pad(_))
@@ -41,7 +42,7 @@ pub fn Machine.play(edit self, held: Buttons) {
 
 // Answers the processor's question, and any more that it asks in this frame.
 fn Machine.run_with_pad(edit self, edit cpu: Processor, register: Register, held: Buttons) {
-  claim @frame() == (old self).frame()
+  claim @frame() == (old self).frame() and @lag_count() == (old self).lag_count()
 
   cpu.registers[register] = held
   while cpu.run(game.cartridge, edit @state) is :wants_pad(again) {
@@ -53,6 +54,7 @@ fn Machine.run_with_pad(edit self, edit cpu: Processor, register: Register, held
 
 fn Machine.record_lag(edit self, is_ignored: Bool) {
   claim @frame() == (old self).frame() and @ignored_input() == is_ignored
+  claim @lag_count() == ((old self).lag_count() + Int(is_ignored)) % (1 << 32)
 
   @state[memory.ignored_input] = u8(Int(is_ignored))
   @state.store_le32(memory.lag_count, @state.load_le32(memory.lag_count) +% u32(Int(is_ignored)))
@@ -62,6 +64,7 @@ fn Machine.record_lag(edit self, is_ignored: Bool) {
 pub fn Machine.played(self, held: Buttons) -> Machine {
   require @frame() < max_frames
   claim result.frame() == @frame() + 1
+  claim result.lag_count() == (@lag_count() + Int(result.ignored_input())) % (1 << 32)
 
   var next = copy self
   next.play(held)
@@ -90,4 +93,15 @@ pub spec fn is_fresh(console: Machine, inputs: [Buttons]) -> Bool {
 // Whether a fresh run has this frame, and ignores input in it.
 pub spec fn lags(inputs: [Buttons], frame: Int) -> Bool {
   0 <= frame <= min(inputs.size, max_frames) and fresh(inputs, frame).ignored_input()
+}
+
+// The console's count of lag goes up by one in each frame that ignores input, and never wraps.
+pub proof fn lag_is_counted(inputs: [Buttons], start: Int, end: Int) {
+  require 0 <= start <= end <= min(inputs.size, max_frames)
+  claim fresh(inputs, end).lag_count() <= end
+  claim fresh(inputs, end).lag_count() - fresh(inputs, start).lag_count()
+    == range_list(start + 1, end + 1).count(frame => lags(inputs, frame))
+  decreases end
+
+  if end > 0 { lag_is_counted(inputs, min(start, end - 1), end - 1) }
 }

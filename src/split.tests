@@ -1,5 +1,5 @@
 import random
-import ./buttons { Buttons }
+import ./game
 import ./plain
 
 // The splits as the ticket words them, a frame at a time.
