@@ -1,5 +1,4 @@
 import random
-import ./buttons { Buttons }
 import ./game
 import ./inputs { Inputs }
 import ./plain

@@ -319,7 +319,7 @@ pub spec fn is_unaffected(frame: Int, before: [Buttons], after: [Buttons]) -> Bo
 }
 
 // So it is safe to keep the snapshots of such frames.
-proof fn unaffected_frames_are_equal(frame: Int, before: [Buttons], after: [Buttons]) {
+pub proof fn unaffected_frames_are_equal(frame: Int, before: [Buttons], after: [Buttons]) {
   require frame <= max_frames, is_unaffected(frame, before, after)
   claim fresh(after, frame) == fresh(before, frame)
 
