@@ -10,7 +10,9 @@ import ./inputs { repeated }
 import ./machine { max_frames }
 import ./movie { Name, Splice }
 import ./printout { Printout }
+import ./replay { is_exact }
 import ./report
+import ./search { counts_up }
 
 pub table Command | operands: Str           | purpose: Str {
   show            | "[FRAME]"               | "print a frame, and move the cursor to it"
@@ -55,6 +57,10 @@ pub fn run(edit target: Editor, line: Str) -> Text {
 
   claim if succeeds { has_done_as_typed(old target, target, typed) }
 
+  claim if typed is ["splits" | "compare", ..] {
+    identical(target.movie, old target.movie) and target.cursor == old target.cursor
+  }
+
   // However a count is mistyped, it can't add more than this.
   claim if typed is ["insert" | "append", ..] {
     target.last_frame() <= (old target).last_frame() + 10_000_000
@@ -86,7 +92,7 @@ pub fn perform(edit target: Editor, parsed: Action) -> View {
 }
 
 pub fn add_view(edit out: Printout, edit target: Editor, view: View) {
-  claim identical(target.movie, old target.movie)
+  claim identical(target.movie, old target.movie) and target.cursor == old target.cursor
 
   match view {
     :nothing => {}
@@ -206,6 +212,8 @@ fn insert(target: Editor, before: Size, count_word: Str, pressed: Buttons) -> Ac
 }
 
 fn graft_level(target: Editor, number: Str, word: Str) -> Action {
+  claim if succeeds { means(target, ["graft", number, word], result) }
+
   level = level_number(number) else refuse("the levels are 1 to {door.last_level}")
   other = known_name(target, word)
   :graft(Graft.of(target.movie, level, other) catch refusal { refuse("{refusal}") })

@@ -25,6 +25,10 @@ pub spec fn edited(target: Editor, words: [Str]) -> List<Buttons>? {
 }
 
 spec fn named_frame(target: Editor, word: Str) -> Int? {
+  opaque
+
+  claim if word.is_empty() { result is none }
+
   match word {
     "here" => target.cursor
     "end" => target.movie.frames().size
@@ -73,7 +77,7 @@ spec fn with_more(was: [Buttons], first: Int, count_word: Str, named: Buttons) -
   was[..first - 1] + repeated(count, named) + was[first - 1..]
 }
 
-// What has to be so after `undo`, `branch`, `switch`, `drop` or `restore` has worked.
+// What has to be so after `undo`, `branch`, `switch`, `drop`, `restore` or `graft` has worked.
 pub spec fn has_done_as_typed(before: Editor, after: Editor, words: [Str]) -> Bool {
   (was, now) = (before.movie, after.movie)
   match words {
@@ -89,8 +93,22 @@ pub spec fn has_done_as_typed(before: Editor, after: Editor, words: [Str]) -> Bo
       and editor.keeps_others(before, after, name)
       and now.current == was.current
       and after.cursor == before.cursor
+    ["graft", number, word] => now.current == was.current
+      and editor.is_one_edit_after(before, after)
+      and is_typed_graft(before, number, word, now.frames())
     else => true
   }
+}
+
+// Whether these are the inputs after a graft of the level and the branch that the words name.
+spec fn is_typed_graft(target: Editor, number: Str, word: Str, after: [Buttons]) -> Bool {
+  level = number.parse_digits(10) else return false
+  other = Name.of(word) else return false
+  theirs = target.movie.branches.get(other) else return false
+  1 <= level <= 3
+    and if is_exact() and counts_up() {
+      graft.is_graft(target.movie.frames(), level, theirs.frames(), after)
+    }
 }
 
 // Whether the action is a splice that can be made, and that leaves these inputs.
@@ -103,7 +121,8 @@ pub spec fn makes(target: Editor, parsed: Action, wanted: [Buttons]) -> Bool {
 pub spec fn means(target: Editor, words: [Str], parsed: Action) -> Bool {
   if edited(target, words) is some(wanted) { return makes(target, parsed, wanted) }
   match parsed {
-    :look(_) => words is not (["undo"] | ["branch" | "switch" | "drop" | "restore", _])
+    :look(_) =>
+      words is not (["undo"] | ["branch" | "switch" | "drop" | "restore", _] | ["graft", _, _])
     :show(number) => if words is ["show", word] {
       named_frame(target, word) == number
     } else {
@@ -111,7 +130,9 @@ pub spec fn means(target: Editor, words: [Str], parsed: Action) -> Bool {
     }
     :goto(number) => words is ["goto", word] and named_frame(target, word) == number
     :splice(_) => false
-    :graft(_) => words is ["graft", _, _]
+    :graft(made) => words is ["graft", number, word]
+      and made.splice.start + made.splice.count == target.last_frame()
+      and is_typed_graft(target, number, word, movie.spliced(target.movie.frames(), made.splice))
     :undo => words is ["undo"]
     :branch(named) => words is ["branch", word] and word == named
     :switch(named) => words is ["switch", word] and word == named
