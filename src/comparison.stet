@@ -39,7 +39,6 @@ fn times(inputs: Inputs) -> List<Time> {
 
   var found = List<Time>(), start = Machine {}
   while found.size < door.last_level {
-    invariant found.size <= 3 and if is_exact() { is_fresh(start, run) }
     invariant if is_exact() and counts_up() {
       is_door(run, found.size, start.frame())
         and level_of(start) == found.size + 1

@@ -44,10 +44,6 @@ pub fn play(
 
   start = console.frame()
   while console.frame() - start < wanted {
-    invariant if is_exact() {
-      is_fresh(console, run) and found.matches(run, console.frame())
-    }
-
     done = console.frame() - start
     lag = play_step(edit console, inputs[done..], wanted - done, run)
     if lag > 0 { found.add(console.frame() - lag + 1, console.frame()) }

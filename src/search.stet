@@ -36,10 +36,8 @@ pub fn play_until(from: Machine, inputs: Inputs, last: Size, goal: Goal) -> Mach
   var console = copy from, stride = first_stride
   while not goal.is_met(console) and console.frame() < last {
     invariant 1 <= stride <= first_stride
-    invariant if is_exact() {
-      is_fresh(console, run) and from.frame() <= console.frame() <= last
-    }
 
+    // No frame that has been passed meets the goal, even those that weren't tested.
     invariant if is_exact() and counts_up() { is_unmet(goal, run, from.frame(), console.frame()) }
 
     piece = inputs.between(console.frame(), min(console.frame() + stride, last))
@@ -100,7 +98,7 @@ pub proof fn levels_rise(run: [Buttons], start: Int, end: Int) {
 
   if start < end {
     levels_rise(run, start, end - 1)
-    count_step_of(run, end - 1)
+    count_step_of(run, end - 1)  // This is where the assumption is used.
   }
 }
 

@@ -86,6 +86,5 @@ pub proof fn gives_both(
   require gives(run, start, first), gives(run + more, run.size, second)
   claim gives(run + more, start, first + second)
 
-  plays_alike(run, run + more, start, run.size)
   reads_join(run + more, start, run.size, run.size + more.size)
 }
