@@ -1,16 +1,16 @@
 @
-=get_body_rows#00000000 00000000 4194304 000080
+=get_body_rows#00000000 00000000 8388608 000080
 =get_cartridge#00000000 00000000 1048576 000080
 =get_ieee#00000000 00000000 32768 000080
 =get_levels#00000000 00000000 262144 000080
-=get_next_speeds_x#00000000 00000000 4194304 000080
+=get_next_speeds_x#00000000 00000000 8388608 000080
 =get_packings#00000000 00000000 524288 000080
 =get_patterns#00000000 00000000 4194304 000080
 =get_terrains#00000000 00000000 262144 000080
 =get_unpackings#00000000 00000000 1048576 000080
 =routine_is_boundary_of_row#d3adf804 5eeb9c6b 262144 174f80b5b680fcdf6b
 @./src/action
-=perform#2cc1b3be 5f7d8d2b 131072 00098000007bf50d7ff50d6dabc37b00017b000001abc376000276000176000001000001abc301000101000001abc36a00016a000001abc30100010100007c000001000001
+=perform#2cc1b3be e252c58e 131072 000b8000007bf50d7ff50d6dabc37b00017b000001abc301400e01000001abc376000276000176000001000001abc301000101000001abc36a00016a000001abc301000101000001abc30100010100007c000001000001
 @./src/buttons
 =Buttons_where#6de6a874 580693b2 16384 c7c680
 =columns#ac96a054 aa687522 131072 3f5280
@@ -30,23 +30,23 @@
 @./src/coast
 =play#5e35afe3 7ee5ae10 262144 d15a80ef9880ef9880d41280d838801b7485dc0a851f2d851b7481fcbc7e10dd7f9c967a10dd7e0001703f7e7e00017f00018154c885bb3485cb108000018000016c10dd800003802a327e2a327e2a3276000071000001000001000001000001
 =play_among#0d73e068 0a4c444d 8192 7c3280ef9880ef9880d412800a17801b7483ce8a821b748ac90e8ab44076cb108a1b748a74b58700017d81898700018700017d83c7880dbb86fece6b7d976b000001818987f4d37e7d977e000001cb10887d978895a08acb1073e1f87207107100016fa3b872af208aaf208a00018a1b748dc1e98c909d8c1b5f71eb638c7d978c00017900028cd9058ccb1087d905847d977e00018300018b00028cbb348c00028a00028ab4af7d00017c10dd7a10dd7acb1001cb1001cb1001baff011b7401a0d001dbd30100010110307aa9957a1b7401c64101d96e7abb347a585b7dbb348a00000100000110dd800000730001801b7482c06d8200018000017410dd80585b80b176801b748331b08210dd80aa3980d8ff808e1780f08080e8fb80c93b800ee98000017e10dd7e10dd7ecb1001cb1001cb1001baff011b7401a0d001dbd30100010110307ea9957e1b7401c64101d96e7ebb347e435f8000018010dd6810dd68cb1068cb1068cb1068baff681b7401a0d001dbd301000168103068a995681b746cc6416bd96e01bb3468000080000001000001000001000001
-=play_among#7839b937 0a4c444d 131072 7c3280ef9880ef9880d412800a17801b7482ce8a801b748ac90e8ab4407fcb108a1b748a74b58800017f81898800018800018083c7890dbb87fece797d9779000001818987f4d3807d9780000001cb10887d978895a08acb1080e1f880071080000170a3b880af208aaf208a00018a1b748cc1e98a909d8a1b5f73eb638a7d978a00017b00028ad9058acb1086d905817d977c00018100018a00028abb348a00028a00028ab4af7f00017e10dd7d10dd7dcb1001cb1001cb1001baff011b7401a0d001dbd30100010110307da9957d1b7401c64101d96e7dbb347d585b7fbb348a00000100000110dd800000700001801b7482c06d8200018000017510dd80585b80b176801b748231b08010dd80aa3980d8ff808e1780f08080e8fb80c93b800ee98000017c10dd7f10dd7fcb1001cb1001cb1001baff011b7401a0d001dbd30100010110307fa9957f1b7401c64101d96e7fbb347f435f8000018010dd7310dd73cb1073cb1073cb1073baff731b7401a0d001dbd301000173103073a995731b7478c64177d96e01bb3473000080000001000001000001000001
-=play_among#7d6875b8 51b36dd6 65536 7c3280ef9880ef9880d412800a17801b7480ead0011b748bc90e8bb44083cb108b1b748b74b58900017f81898900018800018083c7890dbb87fece7b7d977b000001818988f4d3807d9780000001cb10897d978995a08bcb1080e1f88007107f00017ba3b880af208baf208b00018b1b748bc1e901909d01f0800102dc017d9701000101000201d90501cb1001d905017d9701000101000101000201bb340100028b00028bb4af7f00017d10dd7d10dd7dcb1001cb1001cb1001baff011b7401a0d001dbd30100010110307da9957d1b7401c64101d96e7dbb347d585b7fbb348b00000100000110dd800000740001801b7482c06d8200018000017510dd80585b80b176801b748031b00110dd80aa397cd8ff808e1780f08080e8fb80c93b800ee98000017c10dd7f10dd7fcb1001cb1001cb1001baff011b7401a0d001dbd30100010110307fa9957f1b7401c64101d96e7fbb347f435f8000018010dd7910dd79cb1079cb1079cb1079baff791b7401a0d001dbd301000179103079a995791b747dc6417dd96e01bb3479000080000001000001000001000001
+=play_among#7839b937 0a4c444d 131072 7c3280ef9880ef9880d412800a17801b7482ce8a801b748ac90e8ab4407fcb108a1b748a74b58900017f81898900018900018083c7890dbb87fece797d9779000001818987f4d3807d9780000001cb10897d978995a08acb1080e1f880071080000170a3b880af208aaf208a00018a1b748cc1e98a909d8a1b5f73eb638a7d978a00017b00028ad9058acb1086d905817d977c00018100018a00028abb348a00028a00028ab4af7f00017e10dd7d10dd7dcb1001cb1001cb1001baff011b7401a0d001dbd30100010110307da9957d1b7401c64101d96e7dbb347d585b7fbb348a00000100000110dd800000700001801b7482c06d8200018000017510dd80585b80b176801b748231b08010dd80aa3980d8ff808e1780f08080e8fb80c93b800ee98000017c10dd7f10dd7fcb1001cb1001cb1001baff011b7401a0d001dbd30100010110307fa9957f1b7401c64101d96e7fbb347f435f8000018010dd7310dd73cb1073cb1073cb1073baff731b7401a0d001dbd301000173103073a995731b7478c64177d96e01bb3473000080000001000001000001000001
+=play_among#7d6875b8 51b36dd6 65536 7c3280ef9880ef9880d412800a17801b7480ead0011b748bc90e8bb44083cb108b1b748b74b58900017f81898900018900018083c7890dbb87fece7b7d977b000001818988f4d3807d9780000001cb10897d978995a08bcb1080e1f88007107f00017ba3b880af208baf208b00018b1b748bc1e901909d01f0800102dc017d9701000101000201d90501cb1001d905017d9701000101000101000201bb340100028b00028bb4af7f00017d10dd7d10dd7dcb1001cb1001cb1001baff011b7401a0d001dbd30100010110307da9957d1b7401c64101d96e7dbb347d585b7fbb348b00000100000110dd800000740001801b7482c06d8200018000017510dd80585b80b176801b748031b00110dd80aa397cd8ff808e1780f08080e8fb80c93b800ee98000017c10dd7f10dd7fcb1001cb1001cb1001baff011b7401a0d001dbd30100010110307fa9957f1b7401c64101d96e7fbb347f435f8000018010dd7910dd79cb1079cb1079cb1079baff791b7401a0d001dbd301000179103079a995791b747dc6417dd96e01bb3479000080000001000001000001000001
 =play_tune#08fee479 1514eb15 262144 90e880cb1080d029678cd180090301bb34010001010001801b7485b4af8500017b10dd8510dd85cb1001cb1001cb1001baff011b7401a0d001dbd301000101103085a995851b7401c64101d96e85bb348533d785bb3484b4af8000017210dd8010dd80cb1001cb1001cb1001baff011b7401a0d001dbd301000101103080a995801b7401c64101d96e80bb3480000080
 @./src/commands
-=add_view#03660a15 d096f33a 32768 000a80400e6d585b7f585b7b585b60000101585b01585b65585b01000080000001
+=add_view#03660a15 6dde73a5 32768 000c80400e6d585b7f585b7b585b60000101585b01585b01585b01585b65585b01000080000001
 =change#6e87b2b5 509c4ebe 8192 abc38064d6800ad880ffa1801b748442538342c980000001000001000001
-=frame#a0c4b8ad 21a31097 131072 000280000101000280585b6babc3800001800001801b7480abc3010000010000011b74809a2801000001000001000080678301000001000001
-=frames#f7a18949 bbe5b353 32768 abc38010dd8000028067830100000100000182518010dd800001800001018251801b7480678301000001000001000080000001000001
+=frame#a0c4b8ad 52bb958c 131072 000280000101000280585b6b000280abc301000101000001000280abc301000101000001000280abc301000101000001abc3800001800001800001800001800001801b7480abc3010000010000011b74809a2801000001000001000080678301000001000001
+=frames#f7a18949 80f191c8 32768 abc38010dd8000028067830100000100000182518010dd808251800001800000011b7480678301000001000001000080000001
 =held#02532a19 96ccb497 8192 abc380000080678301000001000001
-=insert#6fd01969 7a24dccf 4096 abc38010dd80abc301000001000001f02f8082510100000100000170f680b78280000001678301000001000001
+=insert#6fd01969 9a800ebb 4096 abc38010dd80abc3010000010000011b7480825101000001000001f02f8082510100000100000170f680b78280000001678301000001000001
 =parse#ecc2a2d4 33c9be58 65536 0001800001831b748410dd8310dd8210dd8210dd82253e82000283bb348010dd8300018054c882bb34801b748410dd8310dd8310dd8310dd83253e83000283000177bb348300017fbb34818644815a6481bb347c9def8010dd0110dd0110dd01253e01000280000180bb340100017cabc37cbb347800017b00018210dd8346ba82abc380000080000001
-=parse_words#231b6aba 7715fea4 65536 10dd80cb10800001800002800000010001801b7483000283000180bb348200010110dd8000018000010110dd80abc38010dd7f00000110dd8010dd7fabc37f00017f00000110dd7d10dd6dabc36d00016d00000110dd7d10dd7c10dd7b10dd6000010110dd7d10dd7b5c7b0110dd7d10dd6000016010dd7d10dd7c10dd7babc37b10dd7b00017b00010100017b00000110dd7c10dd77abc377abc37700017700000100000110dd7b10dd77abc377abc37700017700000100000110dd7a10dd01abc301b9b80100010100000100000110dd7a10dd7793a2018e3f01abc30100010100000100000100000110dd7a10dd7793a2778e3f77abc377abc37700017700000100000100000100000110dd7910dd6593a2018e3f0100010100000100000110dd7910dd6593a2658e3f65abc36500016500000100000100000110dd7910dd77abc37770f6772e1577cdcb7700000100000100000110dd7810dd7700017710dd6c10dd01abc30100010100000110dd6c10dd6babc36b00016b00000110dd6510dd01abc30100010100000110dd6510dd0100010110dd6510dd6500016510dd0110dd01000101000080825101000001000001abc301000001000001
+=parse_words#231b6aba fec70abf 65536 10dd80cb10800001800002800000010001801b7483000283000180bb348200010110dd8000018000010110dd80abc38010dd7f00000110dd8010dd7fabc37f00017f00000110dd7d10dd6dabc36d00016d00000110dd7d10dd7c10dd7c10dd7b10dd6000010110dd7d10dd7b5c7b0110dd7d10dd6000016010dd7d10dd7c10dd7babc37b10dd7b00017b00010100017b00000110dd7c10dd77abc377abc37700017700000100000110dd7b10dd77abc377abc37700017700000100000110dd7a10dd01abc301b9b80100010100000100000110dd7a10dd7793a2018e3f01abc30100010100000100000100000110dd7a10dd7793a2778e3f77abc377abc37700017700000100000100000100000110dd7910dd6593a2018e3f0100010100000100000110dd7910dd6593a2658e3f65abc36500016500000100000100000110dd7910dd77abc37770f6772e1577cdcb7700000100000100000110dd7810dd7700017710dd6c10dd01abc30100010100000110dd6c10dd6babc36b00016b00000110dd6510dd01abc30100010100000110dd6510dd01abc30100010100000110dd6510dd0100010110dd6510dd0100010110dd6510dd01abc30100010100000110dd6510dd01abc30100010100000110dd6510dd6500016510dd0110dd01000101000080825101000001000001abc301000001000001
 =perform#d32ad593 f2067e6f 65536 abc380000080825101000001000001
 @./src/delta
 =Delta_bytes#a7089e9f 00000000 131072 000080
 =apply#025bf287 2d5d3892 131072 000180cb1088e16a87000187585b82d782871b748faf6e8f747987000080
-=between#08d99a46 147b025c 65536 0001801b748695b8861b749095cc9038b987e04090000186a3b889f126871b748fa3b88f38b98ae0408f390f871b748faf6e8fbcdf87bb3486000080
+=between#08d99a46 147b025c 65536 0001801b748695b8861b749095cc9038b987e04090000186a3b889f126871b748fa3b88f38b98ae0408f390f871b7490af6e8fbcdf87bb3486000080
 @./src/editor
 =Editor_apply#709e4249 2571517e 32768 82518015678000018000010100010110dd804ecd80000001
 =Editor_find_lag#2e2c50ff f514c8ba 8192 d15a806f9480000001
@@ -60,7 +60,7 @@
 @./src/enemy
 =end#5842875a aa687522 524288 3f5280
 @./src/game
-=watch#049d4d04 3aeff488 32768 117780000180000101000080
+=watch#049d4d04 3aeff488 65536 117780000180000101000080
 @./src/gap_buffer
 =GapBuffer_advance#aa66e241 a314bb78 65536 943380
 =GapBuffer_capacity#e8a6c525 00000000 65536 000080
@@ -85,18 +85,18 @@
 =Inputs_at#cfab7f45 62aef67a 32768 30fd80
 =Inputs_between#c9fa78b4 02c7f635 65536 10dd8000007a6de480000180585b01000080
 =Inputs_locate#919b097b f33e7c0c 262144 0001801b74868ea28537768400018592df8093a284cb1084cb108400018400016f10dd840001841b749067b790ec0d8400018082d58400016f00018093a284cb1084cb108400018400016d10dd840001841b748b67b78aec0d8400018082d58400016d000180845084ea6684000080
-=Inputs_matching#cd1aa775 d2b8e3cc 4096 cb1080cb108000000182518010dd7d10307b1b748da3b88d00017bbb348d00017100017b1b748dc8a18d93a27b77387b0000010001801b74811b7481825181e2f37ebb347aabc37ebb347c00017ecb1080b78280000001
+=Inputs_matching#cd1aa775 d2b8e3cc 4096 cb1080cb108000000182518010dd7d10307b1b748ea3b88e00017bbb348e00017100017b1b748ec8a18e93a27b77387b0000010001801b74811b7481825181e2f37ebb347aabc37ebb347c00017ecb1080b78280000001
 =Inputs_replace_range#ca37b1de 8053f69f 32768 abc3800001013cf2808ef6015f0c01f080010001010001010001801b74824cc980000180abc38000016ac641801b7480825180bb34010001801b7482c8a18093a280dafb80a3e8807569808ef6805f0c7df0807d00010100017d0001801b74824cc98000018065328093a27dcb107dcb107dc78a7d54b37d1b7401cb1001d029018cd101090301bb3401000101f0800100017d1b7401cb1001d029018cd101090301bb340100010110dd01f08001bb3401f0807dcb1080cb1080f07e80000001000001000001000001000001
-=Inputs_unpack#463a8ccf fe7927a8 131072 10dd800000013a9a801b7487c3f887585b6e10dd87000080bb3486000001
+=Inputs_unpack#463a8ccf fe7927a8 131072 10dd800000013a9a801b7486c3f886585b6e10dd86000080bb3486000001
 =held_in#213754b9 36c8b0a4 2097152 68b380
 =length#10ea8ac8 b8eff8af 4194304 970880
 =move_starts#b599312a a7065be4 32768 3cfd80725d6ecb1080000180585b018e04801b7488d71088f708881b74881b5f830001871b7488c5ef701b7482c8a18271e670cdcb70000001cb1088722f871b7489c8a187ac0e87cdcb87000001eddc831b7486c8a18534a283cdcb83000188bb3488000001000080
 =run_of#025b4775 ecfbe6bb 262144 ec7980
 @./src/job
 =Cutter_estimate_splice#91f92b82 466ca350 8192 221e80
-=Cutter_estimate_view#6670e27a 427556d4 32768 000a8000016d00017f08127ba0d060000101ddf07f00007c000001
-=Cutter_follow#2962ca75 3b2d12b5 32768 10dd80585b7700018010dd80585b6b000180abc380abc38000017700018010dd80fea06b10dd80585b7b000080000001
-=Cutter_next#4759c908 33dba906 32 3e80800000750001803e8095abc395abc395abc39510dd956f4e80000180000195000101000101000001cb1080b78280000001
+=Cutter_estimate_view#6670e27a 9e265fb6 32768 000c8000016d00017f08127ba0d060000101ddf07f30fd018251010001013f5e016f940100000100007c000001
+=Cutter_follow#2962ca75 48a75f4e 32768 10dd80585b7700018010dd80585b6b000180abc380abc38000017700018010dd80fea06b10dd8000017b10dd7f000101585b7b000080000001
+=Cutter_next#4759c908 fd05fecb 32 3e80800000750001803e8095abc395abc395abc39510dd9500010110dd956f4e80000180000195000101000101000001cb1080b78280000001
 =Cutter_should_cut#f987cb14 6929dc73 32768 1b74800001015eb180c7c680
 =Job_play#d4631aec 40e70fb1 32 36aa801b7495abc395c64195000001000080
 @./src/lag
@@ -142,14 +142,15 @@
 =is_between_turns#39414566 8af4d7c1 524288 fcdf80
 =play#2761d003 bec6affe 131072 585b80f02f83564a82fe217ee6247ed90571d90571d01971031871f7d4711b747e00017d1b747482dd7100016744e77400017400017e000001000001000001000182000080
 =play_turn#259a7800 863829dd 131072 3e8080cb10803e80800000809f8c7400007400015d000163eb3676
-=step#3eef3cc4 7d011bad 262144 3e808052dc80585b8000018010dd8000007dab297f
+=step#3eef3cc4 7d011bad 262144 3e808052dc80585b8000018010dd8000007dab297e
 =try_turn#3a50ceea df4fc67c 131072 bbb880cb107f10dd7dcb107dcb107dcc697dcb1080cb1080cb1080baff801b7401a0d001dbd3018fba80000001000063
 @./src/report
-=add_frame#8463cd88 a4d20742 32768 6a9b80cb1080d029808cd101090301bb34010001017ed980cb1080dbd3805415011b7401064401dbd3010001801b74872b5487cb1087bb34871b740193a2011b7401000101bb3401bb34872afd801b74835f3781cb108100018100010110dd81c93b8100010110dd813e808100018100017400018100010110dd8177b781cb108100018100010110dd81c93b8100010110dd813e808100018100017000018100010110dd81e98d81bb3481ee6080
+=add_frame#8463cd88 e6277eb2 32768 6a9b80cb1080d029808cd101090301bb34010001017ed980cb1080dbd3805415011b7401064401dbd3010001801b74872b5487cb1087bb34871b740193a2011b7401000101bb3401bb34872afd801b74835f3781cb108100018100010110dd81c93b8100010110dd813e808100018100017400018100010110dd8177b781cb108100018100010110dd81c93b8100010110dd813e808100018100017000018100010110dd81e98d81bb3481535c80
 =add_lag#4e3b7cb1 02b743ee 1 cb1080400e801b7493d5e493c8138010dd8f00018010308f10dd8f00018f1b7494121693585b93345093bb3493000080000001
 =add_listing#31e3792b 8a7864f2 8192 d15a809dfb800ad880ffa1801b748946ba89000101000189585b891b7489bb347675c289000181bb3489000080000001000001000001
+=add_progress#5f7a3699 5851fbb6 32768 15dc80585b01000080
 =add_title#e1a7bdbe 08ba3c99 32768 abc3800001011639803e808000017900018004ab80
-=add_watch#1fbe4b7f eddb3a2b 32768 235380585b01000080
+=add_whereabouts#4a2cdec8 1a4e926d 32768 e09280
 =digits#2e55da54 29872cb5 131072 2e7680
 =snapshots#d0a0817d 6ee8a20c 4 585b801b748d54c88df0808d000180bb348d585b800001841b748dcb108d000183bb348d0001800002840001831b7490cb10907d978f00018d000290bb348dbb34900d7983e21580
 @./src/script
@@ -184,9 +185,9 @@
 =play#12c94131 808d0f58 131072 7c3280ef9880ef9880d41280fec980ee6d801b74804a1880000168cb108000017a0001806d978054c880000169cb108000017a000180bb34803f7e8000028066c280000180cc2780f0807b414780000169cb108000017a0001800f0480230e7e96e97ecb10804700803e397c00017f10dd80035a64000063e24380585b7493a2802a327a54c880000168cb108000016600018098d980a93b6c10dd80a8967c9b01801b7484b812847d978400017e000284a0d67fa4967eeeb27e1b5f6991e77e00017b1b747d00017a1b747c00017600017cca857ecb107dd9057c7d977c00017600017d00027ecb107c90e8780fbc788d127b0e237d00017dd0bf8454c884bb348481eb7f10dd80b59c7f34587ff0807fe8fb7fc93b7f4eb87f27d079b2a97f2a327b000001000001000001000001000001
 =register#b53878d3 534cf99d 2097152 13d680
 @std/cores
-=Deal_next#29a1e109 000849f8 64 95c680585b7ee4257c585b0100017c00017c00028013757f00028000027f00017b585b7f00028010dd7f10dd7e585b7b10dd80000178000080000001
-=Deal_take_turn#67e72e37 75892b6a 64 10dd80cb10800000760001801b748110dd811b7481da0c8183b87e00018010dd8000007f00007d
-=fold_share#a7f3146f 487a95b4 4 00018010dd89585b8900018900028a585b8a84d98a585b85585b82000186000389585b86abc38700017c10dd8710dd8700018710dd0110dd01585b01000187000187000189000001000080
+=Deal_next#29a1e109 000849f8 64 95c680585b7de4257c585b0100017c00017c00028013757f00028000027f00017b585b7f00028010dd7f10dd7e585b7c10dd80000177000080000001
+=Deal_take_turn#67e72e37 75892b6a 64 10dd80cb10800000790001801b748110dd811b7481da0c8183b87e00018010dd8000007e00007d
+=fold_share#a7f3146f 487a95b4 4 00018010dd89585b8900018900028a585b8a84d98a585b85585b81000186000389585b86abc38700017c10dd8710dd8700018710dd0110dd01585b01000187000187000189000001000080
 @std/crc
 =Crc_by_tables#146e9b7a c804ee5f 32768 00018093a28031840193a2807610010001801b7480c38801000080
 =Crc_either#15cac828 68f8c138 32768 1b74803e8080cb10804f0d0171dc802a3201
@@ -205,7 +206,8 @@
 =Bytes_int_by_words#b349f68d 1361bb06 131072 303e80cb100186c80100010161ab0110dd011b7401503f0100010161ab0110dd0100010100010110dd0181c201000101000101503f0100010161ab0110dd0100010100010110dd010b600100010100010110dd01000101000001cb1080cb1080000280e6818000010161ab8010dd80000180000001cb100133ef011b74011b740100010159400110dd01c93b01000180cb1080909d80c93b8000010110dd8000018000010110dd80e76b80000080000001000001000001
 =Bytes_load_le64_padded#6c0e6c8e c975b6bb 262144 cb1080000001cb1080c26e7e1b747eff007e000001
 =Bytes_parse_digits#83df6be4 a61ca838 131072 10dd8010dd801b7480000101abc38000018000010110dd800000802a3201
-=Bytes_quick_int#93b3fae6 a5684235 131072 10dd801b7480000001cb108033ef7b1b747b1b747b00010159407b10dd7b3f527b2a327f
+=Bytes_parse_size_clamped#21011cfa 87e33fb0 4096 10dd800000010001801b74827c1380c93b801b748027890182188000018000010110dd8005cc80000001000080
+=Bytes_quick_int#93b3fae6 a5684235 131072 10dd801b7480000001cb108033ef7a1b747a1b747a00010159407a10dd7a3f527a2a3280
 =Char_is_space#fad1b8a0 157a1e6f 512 1b7480cb1080cb1080253e8000008010dd0110dd0110dd01cb1001cb100110dd0110dd0110dd0110dd01253e01000001
 =Int_ilog#9ca84a9e b5b46cba 131072 9fb080
 =List_replace_range#502b0c23 bca0b18b 32768 ae92801b74833f7e8110dd8034507f00017b00007f1b747d00017d00007d
