@@ -206,6 +206,18 @@ test "a graft leaves the cursor on the door, and one undo takes it back, even if
   expect run(edit target, "list 1") == "  1 L..... ignored\n"
 }
 
+// See the open question in NOTES.md.
+test "a graft ends on the last read, even if that turn's death comes in the ignored frame after" {
+  var target = winning()
+  for line in ["set 1038..end L", "delete 1101..end"] { _ = run(edit target, line) }
+  before = run(edit target, "splits")
+  expect before.ends_with("442..1100, 659 frames, 258 ignored, first death on 1100, unfinished\n")
+  _ = run(edit target, "graft 1 main")
+  expect run(edit target, "splits").ends_with("442..1099, 658 frames, 257 ignored, unfinished\n")
+  _ = run(edit target, "append 1")
+  expect run(edit target, "splits") == before
+}
+
 test "a graft keeps the snapshots before the first read that it changes" {
   var target = Editor.new(winning().movie, 1 << 20)
   for line in ["branch slow", "insert 416 4", "switch main", "goto 500", "graft 1 slow"] {

@@ -50,3 +50,17 @@ printf 'runedit 1\nbranch main\n25000000 R\ncurrent main\n' > runs/big.run
 expect_exit 0 runs/big.run 'append 10000000' 'insert 1 10000000 RB' 'delete 1..30000000' branches \
   undo branches
 [ "$(cat out)" = "$(printf '> main, 15,000,000 frames\n> main, 45,000,000 frames')" ]
+
+# The hero dies every 71 frames, so here the deaths wrap twice before the winning run begins. It's
+# grafted into a run that plays on for as long after its win.
+winning=$(grep '^[0-9]' "$(dirname "$0")/../examples/win.run")
+printf 'runedit 1\nbranch late\n10000350 RB\n%s\nbranch main\n%s\n10000000 L\ncurrent main\n' \
+  "$winning" "$winning" > runs/levels.run
+expect_exit 0 runs/levels.run 'compare late' 'graft 1 late' 'list here' splits 'show door3' \
+  branches undo splits
+expect_text out 'level 1: 441 against 10,000,791 (-10,000,350, total -10,000,350)'
+expect_text out '> 10000791 .RU..B'
+expect_text out 'level 1: 1..10000791, 10,000,791 frames, 3,098,722 ignored, first death on 71'
+expect_text out 'won on frame 10001903'
+expect_text out '> main, 20,001,934 frames'
+expect_text out 'level 3: 1109..1553, 445 frames, 31 ignored'
