@@ -3,7 +3,9 @@
 ## Open questions
 - **Should a graft keep the ignored frames after the last read?** The ticket says that the run ends
   on the last read, so it does. But in a crowd a turn can end in such a frame, so a death or a move
-  from the run's very last turn isn't shown after a graft, until a frame is appended.
+  from the run's very last turn isn't shown after a graft, until a frame is appended. That's
+  an exception to rule 10. To see it on the example, use `set 1038..end L`, `delete 1101..end` and
+  `graft 1 main`.
 
 ## Rules that must always hold
 1. Any frame that I'm shown is exactly what a fresh run of my current inputs would produce.
@@ -47,6 +49,7 @@
   Frames after the third door belong to no level.
 - `door1` to `door3` are those frames of the current branch, as it is when the command runs. One
   that isn't reached is refused. `]` and `[` go to the nearest door after or before the cursor.
+- `snapshots` doesn't count the frames that are played to find a door, a split or a graft's reads.
 - `splits` has a line for each level that has frames. A death is a frame on which the deaths in
   `show` go up, so every 65,536th, which takes them back to 0, isn't one. The full-screen editor
   breaks a line of splits that's wider than 80 columns.

@@ -20,6 +20,7 @@ example wins on frame 1553. See if you can beat it.
 | Key | What it does |
 |-|-|
 | Up, Down, Page Up, Page Down, Home, End | Moves the cursor. Space plays. |
+| `]`, `[` | Goes to the next or the previous door |
 | `l` `r` `u` `d` `a` `b` | Presses or releases that button in this frame |
 | Enter, `i`, `x`, `z` | Repeats, inserts or deletes a frame, or undoes an edit |
 | `p` | Pins this frame in the picture, so you can go back and watch what an edit does to it |
@@ -40,6 +41,19 @@ file can't be used, and 3 if the run couldn't be saved.
 If you drop the wrong branch, `restore NAME` brings it back with its undo history, until the program
 ends. Do that before you use its name again.
 
+## One level at a time
+
+A level's door is the frame on which the level number goes up, and `door1`, `door2` and `door3` work
+wherever a frame does. `splits` prints each level's frames, lag and first death, and `compare NAME`
+shows which branch is faster in each level.
+
+A change to one level moves the lag in the later ones, which usually ruins them. So make it on a new
+branch, and then `graft LEVEL NAME` puts that play of the level into your run. It lines up the later
+inputs with the new lag, and one `undo` takes it back:
+
+    out/runedit my.run 'branch slow' 'insert 416 4' splits 'compare main'
+    out/runedit my.run 'switch main' 'graft 1 slow' splits 'show door3'
+
 ## How it works
 
 All of the console's state is 2 KiB. A snapshot is its XOR with the snapshot before, without the
@@ -53,11 +67,15 @@ would. A frame takes about 10 ns, or 80 in a crowd, so the first trip through a 
 hours) takes under a tenth of a second. An edit far before the frame that you're watching has to
 replay everything between them.
 
-Commands that come as arguments or a script are checked and saved without playing a frame. Meanwhile
-they're cut into jobs, which are played on up to eight cores and printed in order. The jobs share
-the allowance, and take at most one snapshot in 64 frames, since replaying is cheaper than that. If
-one of the commands is `snapshots`, a single editor plays them all and takes every snapshot
-described above, which is about 15 times slower.
+Commands that come as arguments or a script are checked and saved without playing a frame, unless
+they name a door or make a graft. Meanwhile they're cut into jobs, which are played on up to eight
+cores and printed in order. The jobs share the allowance, and take at most one snapshot in 64
+frames, since replaying is cheaper than that. If one of the commands is `snapshots`, a single editor
+plays them all and takes every snapshot described above, which is about 15 times slower.
+
+Doors aren't stored. The full-screen editor looks for one from a snapshot before it. A script's
+doors, and every `splits`, `compare` and `graft`, are played from power-on and take no snapshots. On
+the example each takes under 2 ms, and a graft that writes 20 million frames takes under a second.
 
 bench/sitting.py writes 10,000 edits to eight branches of an hour each, which print 69 MB. On four
 cores they take about 0.13 s and 13 MB, with the default allowance or with 64K.
@@ -70,6 +88,8 @@ The layers, from the bottom:
   that ignored input.
 - `delta`, `gap_buffer` and `chain` store snapshots, and `timeline` replays and thins.
 - `inputs`, `movie` and `history` have the branches, and `editor` joins them to the timeline.
+- `search` plays until something happens, which `door`, `split` and `comparison` use. `reads` turns
+  frames into what the game read and back, for `graft`.
 - `commands`, `action`, `report` and `printout` run a command, and `meaning` says what it should do.
   `script`, `job` and `playback` run many, and `app` and `screen` are the full-screen editor.
 
@@ -80,10 +100,12 @@ These are about calls that return. They don't rule out a crash or a hang.
 - `set`, `press`, `release`, `insert`, `append` and `delete` work whenever their words are valid,
   and change the inputs just as they would a plain list (src/meaning.stet). No `insert` or `append`
   adds more than 10,000,000 frames.
-- No command changes a branch, unless it's an edit, an undo or a drop of that branch. One that's
-  refused changes nothing. Replaying and thinning change no input, branch or undo history.
+- No command changes a branch, unless it's an edit, a graft, an undo or a drop of that branch. One
+  that's refused changes nothing. Replaying and thinning change no input, branch or undo history.
+- `splits` and `compare` change no input and don't move the cursor. The first difference that's
+  found between two branches is the first frame whose buttons differ, or that only one has.
 - An undo brings back the branch's inputs from before its latest edit, as far back as its history
-  goes, whatever has been done on other branches.
+  goes, whatever has been done on other branches. A graft is one edit.
 - A new branch has the same inputs as the one that it was made from, and a switch lands on the
   branch that was named.
 - A restore brings back the branch that was last dropped under that name, with the same inputs and
@@ -106,13 +128,28 @@ These are about calls that return. They don't rule out a crash or a hang.
 **It isn't proved that the translated game agrees with the processor.** All of it is reached through
 one function, `replay.step`. The assumption is `replay.is_exact`, in src/exactness.stet: from any
 frame of any run, a step leaves every byte as the processor would, and reports the same lag. `stet
-prove` also lists that it takes such a step to return. These are proved on that assumption:
+prove` also lists that it takes such a step, and the search for a door, to return. These are proved
+on that assumption:
 
 - The state that an editor gives for any frame is exactly that of a fresh run of its current inputs.
   So are its lag marks and its ranges of lag, which are in order and never touch.
 - No snapshot is ever stale.
 - An edit, an undo, a switch, or taking on a merged run or a script's job, discards exactly the
   snapshots that could depend on it. Adding, dropping or restoring a branch discards none.
+
+**Nor is it proved that the game only counts up:** that in each frame the level number and the deaths
+stay the same or go up by one, apart from the deaths wrapping. That's `search.counts_up`, and these
+are proved on both assumptions:
+
+- The door that an editor finds is that of a fresh run of its current inputs, and it finds none only
+  if there's none.
+- The splits and the times that are worked out for a branch are those of a fresh run: which levels
+  there are, their frames, how many ignored input, the first death and whether they're finished.
+- A graft keeps the frames before the level. Then the game reads just what it read in the other
+  branch's level, and what it read here after the door. Each ignored frame among those holds the
+  next read, and the run ends on the last.
+- Given a level and a branch, a graft is refused if this branch lacks the door before the level, and
+  otherwise if that one lacks the level's door. Its only other refusal is for the run's length.
 
 ## What's checked as it runs
 
@@ -122,14 +159,19 @@ prove` also lists that it takes such a step to return. These are proved on that 
 
 ## What's only tested
 
-- The assumption above. Tests run the very function that it's stated with, at every frame of the
-  winning run, in generated runs through all three levels, and where the counters wrap.
+- The assumptions above. Tests run the very functions that they're stated with, in generated runs
+  through all three levels and where the counters wrap, and the first at every frame of the winning
+  run.
+- That the same reads give the same play. So it's only tested that after a graft the hero has the
+  same path, coins and deaths in each level, that a run that won still wins, and that the cursor is
+  on the new door. NOTES.md has an exception, for the run's very last turn.
+- Printing splits and comparisons, with their differences, and which door `]` and `[` choose.
 - That the processor, the chips and the game do what they should.
 - That a script prints the same however it's cut into jobs, and that a job always finds an editor.
 - Turning keys into commands, which frames `list` and `lag` cover, and where an edit leaves the
   cursor.
-- That `undo`, `branch`, `switch`, `drop` and `restore` are accepted when they're typed correctly,
-  and the wording of each refusal.
+- That `undo`, `branch`, `switch`, `drop`, `restore`, `splits`, `compare` and `graft` are accepted
+  when they're typed correctly, and the wording of each refusal.
 - Turning a frame's state and its lag into what's printed or on the screen, and fitting that in 80
   columns.
 - That snapshots are taken at all, that they're dense near the cursor, and how many frames a move

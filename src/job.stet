@@ -33,7 +33,7 @@ pub data Sizes { frames: Int = 50_000, bytes: Int = 256 << 10 }
 
 pub type Cutter {
   sizes: Sizes,
-  editor: Editor,  // It follows the script, and plays no frames.
+  editor: Editor,  // It follows the script, and only plays frames for a door or a graft.
   position: script.Position = script.Position {},
   reach: Size = 0,  // How far snapshots would go by now, which is what a cut may have to replay.
   // Estimates of what the current job has to play, and to hold in memory.

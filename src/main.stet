@@ -73,7 +73,7 @@ fn read_script(source: cli.FileOrDash) -> Text {
   bytes.into_text() else fail Failure { exit_code: 2, message: "the script isn't UTF-8" }
 }
 
-// Runs the commands without playing a frame, and saves only if every one of them works.
+// Runs the commands without showing a frame, and saves only if every one of them works.
 fn commit(take file: RunFile, lines: Script) {
   var target = Editor.new(file.movie(), allowance: 0), position = script.Position {}
   while lines.next(edit position) is some(line) {
