@@ -137,9 +137,9 @@ on that assumption:
 - An edit, an undo, a switch, or taking on a merged run or a script's job, discards exactly the
   snapshots that could depend on it. Adding, dropping or restoring a branch discards none.
 
-**Nor is it proved that the game only counts up:** that in each frame the level number and the deaths
-stay the same or go up by one, apart from the deaths wrapping. That's `search.counts_up`, and these
-are proved on both assumptions:
+**Nor is it proved that the game only counts up:** that in each frame the level number and the
+deaths stay the same or go up by one, apart from the deaths wrapping. That's `search.counts_up`, and
+these are proved on both assumptions:
 
 - The door that an editor finds is that of a fresh run of its current inputs, and it finds none only
   if there's none.
