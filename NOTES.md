@@ -1,11 +1,12 @@
 # Notes
 
 ## Open questions
-- **Should a graft keep the ignored frames after the last read?** The ticket says that the run ends
-  on the last read, so it does. But in a crowd a turn can end in such a frame, so a death or a move
-  from the run's very last turn isn't shown after a graft, until a frame is appended. That's
-  an exception to rule 10. To see it on the example, use `set 1038..end L`, `delete 1101..end` and
-  `graft 1 main`.
+- **Should an export to the run's own file be refused?** The ticket has no exception for it, but it
+  would delete every other branch, against rule 3. So it's refused with exit code 3, unless the file
+  has just the exported branch already.
+- **Should an export replace another run that has several branches?** It replaces any other file, so
+  that an improved run can go to the same name each time. So `runedit best.run --export my.run`,
+  with the names the wrong way around, overwrites my.run, as `cp` would.
 
 ## Rules that must always hold
 1. Any frame that I'm shown is exactly what a fresh run of my current inputs would produce.
@@ -20,9 +21,11 @@
 8. A restored branch is exactly the one that I dropped, and restoring it changes no other branch.
 9. When an allowance or a count is refused, my file is as it was.
 10. After a graft, the hero plays that level just as on the other branch, and the other levels just
-    as before: the same path, coins and deaths. A run that won still wins.
+    as before: the same path, coins and deaths. A run that won still wins. What the run's very last
+    turn does after the last read is no part of this.
 11. Every door, split and comparison is what fresh runs of those branches would give.
 12. `splits` and `compare` change no input and don't move the cursor.
+13. An exported run has exactly the inputs of its branch, frame for frame.
 
 ## Other rules
 - Frame 0 is power-on. Frame n shows the console after it has played the nth input, and no frame
@@ -80,6 +83,10 @@
   doesn't take that file for another editor's. So it keeps trying even if the edits are undone. Its
   warning goes as soon as a retry works, and any message that it covered, such as the notice of a
   merge, is then shown until the next key.
+- An export replaces all of OUT or none of it, and takes its turn with any editor that's saving OUT.
+  It's made after the save and before the commands print, so `| head` can't cut it off. If it fails,
+  that's said at once, and the commands still print.
+- An export alone doesn't change or create the run's file. A missing one exports an empty main.
 - If the full-screen editor still can't save when it ends, it prints the run and exits with 3.
 - The full-screen editor opens on the first frame that reads the pad. It draws the picture in
   characters on a terminal with fewer than 256 colors, as `show` always does.

@@ -164,7 +164,7 @@ these are proved on both assumptions:
   run.
 - That the same reads give the same play. So it's only tested that after a graft the hero has the
   same path, coins and deaths in each level, that a run that won still wins, and that the cursor is
-  on the new door. NOTES.md has an exception, for the run's very last turn.
+  on the new door. That leaves out what the run's very last turn does after the last read.
 - Printing splits and comparisons, with their differences, and which door `]` and `[` choose.
 - That the processor, the chips and the game do what they should.
 - That a script prints the same however it's cut into jobs, and that a job always finds an editor.

@@ -206,7 +206,7 @@ test "a graft leaves the cursor on the door, and one undo takes it back, even if
   expect run(edit target, "list 1") == "  1 L..... ignored\n"
 }
 
-// See the open question in NOTES.md.
+// What the very last turn does after that read is no part of rule 10 in NOTES.md.
 test "a graft ends on the last read, even if that turn's death comes in the ignored frame after" {
   var target = winning()
   for line in ["set 1038..end L", "delete 1101..end"] { _ = run(edit target, line) }
