@@ -1,7 +1,7 @@
 // runedit FILE [COMMAND...]
 //
 // Exits with 1 if a command is refused, 2 if an argument or a file can't be used, and 3 if the run
-// couldn't be saved.
+// couldn't be saved or exported.
 import cli
 import io
 import screen_io { ScreenIo }
@@ -18,20 +18,22 @@ import ./screen
 import ./script { Script }
 import ./storage { RunFile }
 
-// Edits a run of the built-in console, frame by frame. With no commands, it fills the terminal.
-// For a list of commands, use `help` as one.
+// Edits a run of the built-in console, frame by frame. With no commands or export, it fills the
+// terminal. For a list of commands, use `help` as one.
 data Options {
   file: cli.File,
   commands: List<Text>,
   script: cli.FileOrDash?,  // also run the commands in this file, one on each line
   memory: Allowance?,       // the memory for snapshots, such as 64K (1M by default, 1G at most)
+  export: cli.File?,        // after any commands, write just the current branch to this file
 }
 
 Options is cli.Cli {
   file as "FILE",
   commands as "COMMAND",
   script as "-s --script SCRIPT",
-  memory as "-m --memory SIZE"
+  memory as "-m --memory SIZE",
+  export as "--export OUT"
 }
 
 type Allowance { bytes: AllowedSize }
@@ -54,6 +56,11 @@ const save_interval = 250ms
 
 type Failure { exit_code: u8, message: Text }
 
+// Prints the message, and returns the exit code.
+fn Failure.report(self) -> u8 {
+  io.report(@exit_code, "runedit: {system.unquoted_line(@message)}")
+}
+
 fn open(file: cli.File) -> RunFile {
   RunFile.open(file.path()) catch e {
     message = match e {
@@ -74,7 +81,7 @@ fn read_script(source: cli.FileOrDash) -> Text {
 }
 
 // Runs the commands without showing a frame, and saves only if every one of them works.
-fn commit(take file: RunFile, lines: Script) {
+fn commit(take file: RunFile, lines: Script) -> RunFile {
   var target = Editor.new(file.movie(), allowance: 0), position = script.Position {}
   while lines.next(edit position) is some(line) {
     _ = commands.perform(edit target, commands.parse(target, line)) catch e {
@@ -84,6 +91,7 @@ fn commit(take file: RunFile, lines: Script) {
 
   // An edit that changed nothing is saved too, since an earlier try may not have reached the disk.
   if target.changes > 0 { save(edit file, edit target, :refuse) }
+  file
 }
 
 fn save(edit file: RunFile, edit target: Editor, on_conflict: storage.OnConflict) {
@@ -94,6 +102,18 @@ fn save(edit file: RunFile, edit target: Editor, on_conflict: storage.OnConflict
     }
 
     fail Failure { exit_code: 3, message: "can't save: {reason}" }
+  }
+}
+
+fn export(file: RunFile, out: cli.File) {
+  file.export(out.path()) catch e {
+    reason = match e {
+      io.Error(problem) => "{problem.reason}"
+      storage.WouldLoseWork(_) | movie_file.Damaged(_) =>
+        "it's the run's own file, and the rest of it would be lost"
+    }
+
+    fail Failure { exit_code: 3, message: "can't export to {out}: {reason}" }
   }
 }
 
@@ -132,7 +152,8 @@ fn run_screen(edit file: RunFile, allowance: Size) {
   }
 }
 
-fn run(options: Options) {
+// Returns the exit code, unless a failure stops it.
+fn run(options: Options) -> u8 {
   // Memory may be set aside after the save, when it's too late to refuse a size.
   claim before run_screen(_, size) { size <= 1_073_741_824 }
   claim before playback.print(allowance: size) { size <= 1_073_741_824 }
@@ -140,20 +161,24 @@ fn run(options: Options) {
   allowance = options.memory?.bytes else default_allowance
   text = if options.script is some(source) { read_script(source) } else { "" }
   var file = open(options.file)
-  if options.commands.is_empty() and options.script is none {
+  lines = Script { arguments: options.commands, text }
+  var exit_code: u8 = 0
+
+  // It prints after the save and the export, so that `| head` can't cut those off.
+  if options.export is some(out) {
+    committed = commit(file, lines)
+    export(committed, out) catch failure { exit_code = failure.report() }
+    playback.print(lines, file.movie(), allowance, () => {})
+  } else if lines.arguments.is_empty() and options.script is none {
     run_screen(edit file, allowance)
   } else {
-    // It prints after the save, so that `| head` can't cut that off.
-    lines = Script { arguments: options.commands, text }
-    playback.print(lines, file.movie(), allowance, () => commit(file, lines))
+    playback.print(lines, file.movie(), allowance, () => { _ = commit(file, lines) })
   }
+
+  exit_code
 }
 
 fn main() -> u8 {
   options = cli.read<Options>("runedit") catch e { return cli.report(e) }
-  run(options) catch failure {
-    return io.report(failure.exit_code, "runedit: {system.unquoted_line(failure.message)}")
-  }
-
-  0
+  run(options) catch failure { failure.report() }
 }

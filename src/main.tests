@@ -331,6 +331,122 @@ test "a door that isn't reached is refused, and nothing is saved" with scenarios
   })
 }
 
+const three_branches =
+  "runedit 1\nbranch main\n40 R\nbranch fast\n24 RB\n3 RAB\n2 -\nbranch odd\n5 L\ncurrent fast\n"
+
+const fast_alone = "runedit 1\nbranch fast\n24 RB\n3 RAB\n2 -\ncurrent fast\n"
+
+test "an export is a run of just the current branch, and needs no commands or terminal"
+    with scenarios {
+  with_tool(() => {
+    write_file("a.run", three_branches)
+    expect run_command("a.run --export best.run") == CommandResult {}
+    expect read_file("a.run") == three_branches and read_file("best.run") == fast_alone
+    expect_printed(
+      "best.run branches 'list 22..29'",
+      """
+        > fast, 29 frames
+          22 .R...B ignored
+          23 .R...B
+          24 .R...B
+          25 .R..AB
+          26 .R..AB
+          27 .R..AB
+          28 ......
+          29 ......
+        """,
+    )
+    expect run_command("--help").stdout.contains("--export OUT")
+  })
+}
+
+test "the branch that's current after the last command is exported, as it is then" with scenarios {
+  with_tool(() => {
+    write_file("a.run", winning_run)
+    splits = """
+      level 1: 1..443, 443 frames, 22 ignored
+      level 2: 444..1111, 668 frames, 243 ignored
+      level 3: 1112..1555, 444 frames, 30 ignored
+      """
+    arguments = "a.run --export final.run --script - 'branch slow' 'insert 416 4'"
+    expect run_command(arguments, input: "switch main\ngraft 1 slow\nsplits\n")
+      == CommandResult { stdout: "{splits}\n" }
+    expect_printed("final.run branches splits", "> main, 1,586 frames\n{splits}")
+  })
+}
+
+test "a branch with no frames is exported, in place of whatever was there" with scenarios {
+  with_tool(() => {
+    write_file("out", each(fast_alone, three_branches, "milk\n", ""))
+    expect run_command("new --export out") == CommandResult {}
+    expect read_file("out") == "runedit 1\nbranch main\ncurrent main\n" and read_file("new") is none
+    expect run_command("run 'switch other' 'delete 1..end' --export out") == CommandResult {}
+    expect_printed("out branches", "> other, 0 frames")
+  })
+}
+
+test "nothing is exported if a command is refused, or the commands can't be saved" with scenarios {
+  with_tool(() => {
+    write_file("a.run", three_branches)
+    expect run_command("a.run 'append 5 R' 'switch nope' --export best.run")
+      == failed(1, "switch nope: there's no branch named nope")
+    unsaved = run_command("nowhere/a.run 'append 5 R' branches --export best.run")
+    expect unsaved.exit_code == 3 and unsaved.stdout == "" and unsaved.stderr.contains("can't save")
+    expect read_file("a.run") == three_branches and read_file("best.run") is none
+    expect_printed("best.run branches", "> main, 0 frames")
+  })
+}
+
+test "if the export can't be made, the commands are still saved and still print" with scenarios {
+  with_tool(() => {
+    write_file("a.run", three_branches)
+    refusal = failed(3, "can't export to nowhere/best.run: no such file or folder")
+    expect run_command("a.run 'append 5 R' --export nowhere/best.run") == refusal
+    listed = "  main, 40 frames\n> fast, 34 frames\n  odd, 5 frames"
+    expect_printed("a.run branches", listed)
+    expect run_command("a.run branches --export nowhere/best.run")
+      == CommandResult { ..refusal, stdout: "{listed}\n" }
+  })
+}
+
+test "an export to the run's own file is refused just if it would lose a branch" with scenarios {
+  out = each("run", "./run")
+  with_tool(() => {
+    expect run_command("run 'append 1 R' --export {out}") == failed(
+      3,
+      "can't export to {out}: it's the run's own file, and the rest of it would be lost",
+    )
+    expect read_file("run") == two_branches.replace("30 R", "31 R")
+    expect run_command("run 'drop other' --export {out}") == CommandResult {}
+    expect read_file("run") == "runedit 1\nbranch main\n31 R\ncurrent main\n"
+  })
+}
+
+test "an export is made even if nobody reads the output" with scenarios {
+  with_tool(() => {
+    process = start_command("run show 'switch other' --export out")
+    process.close_output()
+    expect process.wait_for_exit(1m) == 141
+    expect read_file("out") == "runedit 1\nbranch other\n5 A\ncurrent other\n"
+  })
+}
+
+test "whatever fails, OUT holds the old export or the new one" with scenarios {
+  with_tool(() => {
+    write_file("out", fast_alone)
+    check_all_or_nothing("run --export out", reads: ["out branches 'list 1..end'"])
+  })
+}
+
+test "an export loses nothing that's saved meanwhile, even to the run's own file" with scenarios {
+  (exporting, editing) = ("one --export {each("one", "out")}", each("one", "out") + " 'branch new'")
+  (first, second) = each((exporting, editing), (editing, exporting))
+  with_tool(() => {
+    write_file("one", fast_alone)
+    check_concurrent(first, second, busy: ["changed meanwhile"])
+  })
+}
+
 fn on_screen(process: HostProcess) -> Text {
   var pane = tui.Pane.new(80, 24, 0)
   _ = pane.push(process.terminal_output().bytes)
@@ -611,4 +727,25 @@ test "through any saves and merges, a restore brings back just what this editor 
       }
     }
   }
+}
+
+test "commands print and save the same with an export, which has the current branch's frames" (
+  seed: u64,
+) with scenarios {
+  var rng = random.new(seed), script = ""
+  for _ in 0..rng.below(6) {
+    choices = if rng.below(3) == 0 { branch_commands } else { small_edits }
+    script.add("{choices[rng.below(choices.size)]}\nbranches\n")
+  }
+
+  with_tool(() => {
+    write_file("same", two_branches)
+    usual = run_command("same -s -", input: script)
+    expect run_command("run -s - --export out", input: script) == usual
+    expect read_file("run") == read_file("same")
+    expect (read_file("out") is not none) == (usual.exit_code == 0)
+    sent = movie_file.decode(read_file("out") else return)
+    saved = movie_file.decode(read_file("run") else panic("it was there at the start"))
+    expect sent.branches.keys() == [saved.current] and sent.inputs().list() == saved.inputs().list()
+  })
 }

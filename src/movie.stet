@@ -69,6 +69,16 @@ pub fn Movie.of(take branches: Branches, take current: Name) -> Movie? {
 pub fn Movie.inputs(self) -> read Inputs { @branches[@current] }
 pub spec fn Movie.frames(self) -> [Buttons] { @inputs().frames() }
 
+// The current branch, without the others.
+pub fn Movie.current_alone(self) -> Movie {
+  claim result.branches.keys() == [@current] and result.current == @current
+  claim result.frames() == @frames()
+
+  var branches = Branches()
+  branches[@current] = copy @inputs()
+  Movie { branches, current: @current }
+}
+
 // Edits the current branch, and returns the splice that undoes that.
 pub fn Movie.apply(edit self, splice: Splice) -> Splice {
   require splice.start + splice.count <= @inputs().size

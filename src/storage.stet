@@ -1,5 +1,5 @@
 // The file that holds a movie. A save replaces all of it or none, and never overwrites what
-// another editor has saved since this one read it.
+// another editor has saved since this one read it. An export writes one branch to another file.
 import io
 import ./editor { Editor }
 import ./movie { Branches, Movie }
@@ -58,4 +58,24 @@ fn RunFile.base_of(self, theirs: Movie) -> Branches {
   }
 
   base
+}
+
+pub data WouldLoseWork {}
+
+// Replaces `out` with a run that has just the current branch. It's an update, so that it takes its
+// turn with any editor that's saving there, and so that none can save between the test and the
+// write.
+pub fn RunFile.export(self, out: Path) {
+  io.update(out, contents => {
+    own_file = if io.is_same_file(@path, out) { contents } else { none }
+    exported(@saved, own_file).into_bytes()
+  })
+}
+
+// The text of an export. `own_file` is what the run's own file holds, if the text is to replace
+// that.
+fn exported(saved: Movie, own_file: [u8]?) -> Text {
+  alone = saved.current_alone()
+  if own_file is some(bytes) and movie_file.decode(bytes) != alone { fail WouldLoseWork {} }
+  movie_file.encode(alone)
 }

@@ -37,6 +37,28 @@ expect_text err "isn't a run"
 expect_exit 3 no-folder/my.run 'append 1'
 expect_text err "can't save"
 
+# An export may go to another folder, but not over the run's own file, under any of its names.
+mkdir sent
+expect_exit 0 runs/my.run 'switch jump' --export sent/best.run
+[ "$(ls -A sent)" = best.run ]
+expect_exit 0 sent/best.run branches
+[ "$(cat out)" = '> jump, 100 frames' ]
+expect_exit 3 runs/my.run 'append 1' branches --export no-folder/best.run
+expect_text err no-folder/best.run
+expect_text out '> jump, 101 frames'
+cp runs/my.run before
+ln -s runs/my.run link
+for own in runs/my.run sent/../runs/my.run link; do
+  expect_exit 3 runs/my.run --export "$own"
+  expect_text err "$own: it's the run's own file"
+  cmp before runs/my.run
+done
+
+# The longest branch that there can be is exported whole.
+printf 'runedit 1\nbranch main\nbranch long\n4294967294 R\ncurrent long\n' > runs/long.run
+expect_exit 0 runs/long.run 'append 1 A' --export sent/best.run
+printf 'runedit 1\nbranch long\n4294967294 R\n1 A\ncurrent long\n' | cmp - sent/best.run
+
 # Only the built program really sets the allowance aside, as it does for `snapshots`.
 expect_exit 2 runs/new.run --memory 1T 'append 5 R' snapshots
 expect_text err 1G
