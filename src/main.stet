@@ -158,6 +158,10 @@ fn run(options: Options) -> u8 {
   claim before run_screen(_, size) { size <= 1_073_741_824 }
   claim before playback.print(allowance: size) { size <= 1_073_741_824 }
 
+  // Nothing is exported until every command has worked and been saved.
+  claim before export(_, _) { commit returned _ }
+  claim if options.export is none { export never called } else { run_screen never called }
+
   allowance = options.memory?.bytes else default_allowance
   text = if options.script is some(source) { read_script(source) } else { "" }
   var file = open(options.file)

@@ -75,6 +75,24 @@ pub fn RunFile.export(self, out: Path) {
 // The text of an export. `own_file` is what the run's own file holds, if the text is to replace
 // that.
 fn exported(saved: Movie, own_file: [u8]?) -> Text {
+  // It reads back as that one branch, under the same name and frame for frame.
+  claim if succeeds {
+    any sent: Movie {
+      movie_file.is_file_of(result, sent)
+        and sent.branches.keys() == [saved.current]
+        and sent.frames() == saved.frames()
+    }
+  }
+
+  claim if own_file is none { succeeds }
+
+  // No branch in the run's own file is lost or changed, whoever saved it.
+  claim every held: Movie {
+    if succeeds and own_file is some(bytes) and movie_file.is_file_of(bytes, held) {
+      every name, inputs in held.branches { name == saved.current and inputs == saved.inputs() }
+    }
+  }
+
   alone = saved.current_alone()
   if own_file is some(bytes) and movie_file.decode(bytes) != alone { fail WouldLoseWork {} }
   movie_file.encode(alone)

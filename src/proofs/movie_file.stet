@@ -150,7 +150,7 @@ spec fn branch_lines(file: [u8], current: Name) -> [u8] {
   file.slice(first_line.size + 1, file.size - "current \n".size - current.size) else []
 }
 
-spec fn is_file_of(file: [u8], saved: Movie) -> Bool {
+pub spec fn is_file_of(file: [u8], saved: Movie) -> Bool {
   lines = branch_lines(file, saved.current)
   file == first_line + "\n" + lines + "current " + saved.current + "\n"
     and lists(lines, saved.branches.entry_list())
