@@ -36,7 +36,7 @@ and on a new branch jumps clear of it:
     out/runedit my.run help
 
 They're saved only if all of them work. The exit code is 1 if one is refused, 2 if an argument or a
-file can't be used, and 3 if the run couldn't be saved.
+file can't be used, and 3 if the run couldn't be saved or exported.
 
 If you drop the wrong branch, `restore NAME` brings it back with its undo history, until the program
 ends. Do that before you use its name again.
@@ -53,6 +53,19 @@ inputs with the new lag, and one `undo` takes it back:
 
     out/runedit my.run 'branch slow' 'insert 416 4' splits 'compare main'
     out/runedit my.run 'switch main' 'graft 1 slow' splits 'show door3'
+
+## Sending a run to other players
+
+`--export OUT` writes the current branch to OUT, as an ordinary run with just that branch. It prints
+nothing, and needs no terminal. If there are commands too, it exports the branch that's current
+after the last of them, and only if they all work and are saved:
+
+    out/runedit my.run --export best.run
+    out/runedit my.run 'switch slow' --export slow.run
+
+It replaces whatever OUT held, but refuses to overwrite the run's own file if that would lose a
+branch. If the export can't be made, the commands are still saved and still print, and the exit code
+is 3.
 
 ## How it works
 
@@ -113,6 +126,11 @@ These are about calls that return. They don't rule out a crash or a hang.
   branch, nor which one is current, nor the cursor.
 - The text that's written for a run reads back with the same branches, the same inputs and the same
   current branch.
+- The text that's made for an export reads back as just the current branch, with the same name and
+  the same inputs. Once OUT is known to be the run's own file, as this program saved it, no text is
+  made that would lose or change a branch there.
+- No export is tried without `--export`, or before the step that runs and saves the commands has
+  succeeded. With `--export`, the full-screen editor isn't opened.
 - Merging two editors' work keeps every branch that either has changed or added, and every one that
   both have alike. A branch whose inputs it keeps has the same undo history, even under a new name.
 - The processor marks a frame as ignoring input exactly when the game didn't ask for the pad, and a
@@ -181,6 +199,9 @@ these are proved on both assumptions:
   left alone if a command or the allowance is refused.
 - Getting a run's text onto the disk, through crashes, power cuts, failed saves and two editors at
   once. That includes working out which branches each of them has changed, for a merge.
+- That an export is of the run as the last command left it, and reaches OUT whole or not at all.
+  Noticing that OUT is the run's own file is only tested too, as is that commands print and are
+  saved the same with an export.
 - That the screen's warning about saving goes once a save has worked, and other messages stay.
 
 The editor is also compared with a plain model, which assumes nothing. That starts from runs of 140
