@@ -126,19 +126,20 @@ These are about calls that return. They don't rule out a crash or a hang.
   branch, nor which one is current, nor the cursor.
 - The text that's written for a run reads back with the same branches, the same inputs and the same
   current branch.
-- The text that's made for an export reads back as just the current branch, with the same name and
-  the same inputs. Once OUT is known to be the run's own file, as this program saved it, no text is
-  made that would lose or change a branch there.
-- No export is tried without `--export`, or before the step that runs and saves the commands has
-  succeeded. With `--export`, the full-screen editor isn't opened.
+- The text of an export reads back as just the current branch, with the same name and inputs.
+- An export is refused if it would lose or change a branch in the run's own file. That's proved for
+  a file that this program wrote, and noticing that OUT is that file is only tested. No other file
+  is protected, even if it's a run with many branches.
+- An export is tried only with `--export`, and only once running and saving the commands has
+  reported success. With `--export`, the full-screen editor isn't opened.
 - Merging two editors' work keeps every branch that either has changed or added, and every one that
   both have alike. A branch whose inputs it keeps has the same undo history, even under a new name.
 - The processor marks a frame as ignoring input exactly when the game didn't ask for the pad, and a
   marked frame would be the same with any other buttons.
 - A snapshot comes back exactly as it was taken, whatever others are added, thinned or discarded.
 - An edit keeps every snapshot from before the first frame of its range.
-- The block that holds an editor's snapshots is always exactly the size that it was given. The
-  blocks that a script's pool has made or may make, lent or idle, together fit in the allowance.
+- The memory that holds an editor's snapshots never grows. A script may use several editors, and
+  their shares together fit in the allowance.
 - Neither the full-screen editor nor a script is started with an allowance over 1G.
 
 ### Where the proofs stop
@@ -166,13 +167,13 @@ these are proved on both assumptions:
 - A graft keeps the frames before the level. Then the game reads just what it read in the other
   branch's level, and what it read here after the door. Each ignored frame among those holds the
   next read, and the run ends on the last.
-- Given a level and a branch, a graft is refused if this branch lacks the door before the level, and
-  otherwise if that one lacks the level's door. Its only other refusal is for the run's length.
+- A graft is refused if the current branch doesn't reach the level, or else if the other branch
+  doesn't finish it. Given a real level and branch, its only other refusal is for the run's length.
 
 ## What's checked as it runs
 
-- That a script's pool gets back no more editors than it lent, and each with a block of the right
-  size.
+- That a script's jobs give back no more editors than they borrowed, and each with the right share
+  of the allowance.
 - That thinning needs no spare room, each time that it writes.
 
 ## What's only tested
@@ -200,8 +201,7 @@ these are proved on both assumptions:
 - Getting a run's text onto the disk, through crashes, power cuts, failed saves and two editors at
   once. That includes working out which branches each of them has changed, for a merge.
 - That an export is of the run as the last command left it, and reaches OUT whole or not at all.
-  Noticing that OUT is the run's own file is only tested too, as is that commands print and are
-  saved the same with an export.
+  Also that commands print and are saved the same with an export.
 - That the screen's warning about saving goes once a save has worked, and other messages stay.
 
 The editor is also compared with a plain model, which assumes nothing. That starts from runs of 140
