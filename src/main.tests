@@ -385,6 +385,19 @@ test "a branch with no frames is exported, in place of whatever was there" with 
   })
 }
 
+test "an export from a missing file is refused, before anything is run or written" with scenarios {
+  work = each("", "branches", "'append 5 R'", "'switch nope'", "-s -")
+  with_tool(() => {
+    for out in ["run", "new", "best.run"] {
+      expect run_command("--export {out} best.run {work}", input: "append 5 R\n")
+        == failed(2, "\"best.run\": no such file or folder")
+    }
+
+    expect read_file("run") == two_branches
+    expect read_file("best.run") is none and read_file("new") is none
+  })
+}
+
 test "nothing is exported if a command is refused, or the commands can't be saved" with scenarios {
   with_tool(() => {
     write_file("a.run", three_branches)
