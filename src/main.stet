@@ -162,6 +162,9 @@ fn run(options: Options) -> u8 {
   claim before export(_, _) { commit returned _ }
   claim if options.export is none { export never called } else { run_screen never called }
 
+  // What's exported starts from a run that was really read from the file.
+  claim before export(_, _) { any io.read(path, _) returned _ { path == options.file.path() } }
+
   allowance = options.memory?.bytes else default_allowance
   text = if options.script is some(source) { read_script(source) } else { "" }
   var file = open(options.file)
