@@ -33,8 +33,8 @@
 - A branch has at most 4,294,967,295 frames, which is as far as the console counts.
 - One `insert` or `append` adds at most 10,000,000 frames, and that's checked before the branch's
   length. No other edit has that limit, and nor does an undo or a file.
-- A missing file is an empty branch named main, and is created by the first edit. A file needn't
-  end with a newline.
+- Without `--export`, a missing file is an empty branch named main, and is created by the first
+  edit. A file needn't end with a newline.
 - A branch's name is one printable word. A new branch never replaces an old one, and the current
   one can't be dropped.
 - An edit leaves the cursor on the last frame that it wrote, or on the one after those it deleted.
@@ -86,7 +86,8 @@
 - An export replaces all of OUT or none of it, and takes its turn with any editor that's saving OUT.
   It's made after the save and before the commands print, so `| head` can't cut it off. If it fails,
   that's said at once, and the commands still print.
-- An export alone doesn't change or create the run's file. A missing one exports an empty main.
+- An export alone doesn't change the run's file. With `--export`, that file has to exist already,
+  even if there are commands. If it doesn't, nothing is run or written, and the exit code is 2.
 - If the full-screen editor still can't save when it ends, it prints the run and exits with 3.
 - The full-screen editor opens on the first frame that reads the pad. It draws the picture in
   characters on a terminal with fewer than 256 colors, as `show` always does.

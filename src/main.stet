@@ -61,8 +61,8 @@ fn Failure.report(self) -> u8 {
   io.report(@exit_code, "runedit: {system.unquoted_line(@message)}")
 }
 
-fn open(file: cli.File) -> RunFile {
-  RunFile.open(file.path()) catch e {
+fn open(file: cli.File, must_exist: Bool) -> RunFile {
+  RunFile.open(file.path(), must_exist) catch e {
     message = match e {
       io.Error(problem) => "{problem}"
       movie_file.Damaged(damage) => "{file}, line {damage.line_number}: {damage.problem.message}"
@@ -163,11 +163,13 @@ fn run(options: Options) -> u8 {
   claim if options.export is none { export never called } else { run_screen never called }
 
   // What's exported starts from a run that was really read from the file.
-  claim before export(_, _) { any io.read(path, _) returned _ { path == options.file.path() } }
+  claim before export(_, _) {
+    any io.read(path, _) returned _ { path == options.file.path() }
+  }
 
   allowance = options.memory?.bytes else default_allowance
   text = if options.script is some(source) { read_script(source) } else { "" }
-  var file = open(options.file)
+  var file = open(options.file, must_exist: options.export is not none)
   lines = Script { arguments: options.commands, text }
   var exit_code: u8 = 0
 

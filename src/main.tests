@@ -378,8 +378,9 @@ test "the branch that's current after the last command is exported, as it is the
 test "a branch with no frames is exported, in place of whatever was there" with scenarios {
   with_tool(() => {
     write_file("out", each(fast_alone, three_branches, "milk\n", ""))
-    expect run_command("new --export out") == CommandResult {}
-    expect read_file("out") == "runedit 1\nbranch main\ncurrent main\n" and read_file("new") is none
+    blank = "runedit 1\nbranch main\ncurrent main\n"
+    write_file("blank", blank)
+    expect run_command("blank --export out") == CommandResult {} and read_file("out") == blank
     expect run_command("run 'switch other' 'delete 1..end' --export out") == CommandResult {}
     expect_printed("out branches", "> other, 0 frames")
   })
@@ -403,7 +404,8 @@ test "nothing is exported if a command is refused, or the commands can't be save
     write_file("a.run", three_branches)
     expect run_command("a.run 'append 5 R' 'switch nope' --export best.run")
       == failed(1, "switch nope: there's no branch named nope")
-    unsaved = run_command("nowhere/a.run 'append 5 R' branches --export best.run")
+    main_host().edit_disk(disk => { disk.failing_changes = [0] })
+    unsaved = run_command("a.run 'append 5 R' branches --export best.run")
     expect unsaved.exit_code == 3 and unsaved.stdout == "" and unsaved.stderr.contains("can't save")
     expect read_file("a.run") == three_branches and read_file("best.run") is none
     expect_printed("best.run branches", "> main, 0 frames")

@@ -14,9 +14,10 @@ pub type RunFile {
 
 pub data ChangedElsewhere {}
 
-// A missing file is an empty movie, and isn't created until there's something to save.
-pub fn RunFile.open(take path: Path) -> RunFile {
-  contents = io.read(path) catch io.Error { reason: :missing, .. } {
+// Unless it must exist, a missing file is an empty movie, and is created by the first save.
+pub fn RunFile.open(take path: Path, must_exist: Bool = false) -> RunFile {
+  contents = io.read(path) catch problem {
+    if must_exist or problem.reason is not :missing { fail problem }
     return RunFile { path, saved: Movie.new(), tried: Movie.new() }
   }
 
