@@ -424,6 +424,38 @@ test "if the export can't be made, the commands are still saved and still print"
   })
 }
 
+test "with the names swapped, an export leaves the run of several branches alone" with scenarios {
+  with_tool(() => {
+    write_file("my.run", three_branches)
+    write_file("best.run", fast_alone)
+    expect run_command("best.run 'append 5 R' branches --export my.run") == CommandResult {
+      ..failed(3, "can't export to my.run: it's a run with 3 branches, which would be lost"),
+      stdout: "> fast, 34 frames\n",
+    }
+
+    expect read_file("my.run") == three_branches
+    expect_printed("best.run branches", "> fast, 34 frames")
+
+    listed = "  main, 40 frames\n> fast, 29 frames\n  odd, 5 frames"
+    expect_printed("my.run branches 'switch odd' --export best.run", listed)
+    expect_printed("best.run branches", "> odd, 5 frames")
+  })
+}
+
+test "an export leaves the script alone" with scenarios {
+  with_tool(() => {
+    write_file("my.run", three_branches)
+    write_file("edits.txt", "append 3 R\nbranches\n")
+    reason = "line 1: this isn't a run that this version of runedit can read"
+    expect run_command("my.run -s edits.txt --export edits.txt") == CommandResult {
+      ..failed(3, "can't export to edits.txt: {reason}"),
+      stdout: "  main, 40 frames\n> fast, 32 frames\n  odd, 5 frames\n",
+    }
+
+    expect_printed("my.run -s edits.txt", "  main, 40 frames\n> fast, 35 frames\n  odd, 5 frames")
+  })
+}
+
 test "an export to the run's own file is refused just if it would lose a branch" with scenarios {
   out = each("run", "./run")
   with_tool(() => {
