@@ -456,6 +456,40 @@ test "an export leaves the script alone" with scenarios {
   })
 }
 
+test "an export replaces just a file with no bytes or a whole run of one branch" (seed: u64)
+    with scenarios {
+  var rng = random.new(seed), before = "runedit 1\n"
+  branch_count = 1 + rng.below(3)
+  for number in 0..branch_count {
+    before.add("branch b{number}\n" + "{1 + rng.below(99)} RB\n".repeat(rng.below(3)))
+  }
+
+  before.add("current b0\n")
+  var is_replaced = false
+  match rng.below(6) {
+    0 => before.truncate(1 + rng.below(before.size - 2))
+    1 => before.insert(rng.below(before.size), "?")
+    2 => {
+      before = ["", "\n", " ", "milk\n"][rng.below(4)]
+      is_replaced = before.is_empty()
+    }
+    else => is_replaced = branch_count == 1
+  }
+
+  with_tool(() => {
+    write_file("out", before)
+    ended = run_command("run 'append 1 R' 'list 31' --export out")
+    expect ended.stdout == "> 31 .R....\n" and read_file("run") == two_branches.replace("30", "31")
+    if is_replaced {
+      expect ended.exit_code == 0 and ended.stderr == ""
+      expect read_file("out") == "runedit 1\nbranch main\n31 R\ncurrent main\n"
+    } else {
+      expect ended.exit_code == 3 and ended.stderr.starts_with("runedit: can't export to out: ")
+      expect read_file("out") == before
+    }
+  })
+}
+
 test "an export to the run's own file is refused just if it would lose a branch" with scenarios {
   out = each("run", "./run")
   with_tool(() => {

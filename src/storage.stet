@@ -67,15 +67,11 @@ pub data WouldLoseWork {}
 // turn with any editor that's saving there, and so that none can save between the test and the
 // write.
 pub fn RunFile.export(self, out: Path) {
-  io.update(out, contents => {
-    own_file = if io.is_same_file(@path, out) { contents } else { none }
-    exported(@saved, own_file).into_bytes()
-  })
+  io.update(out, contents => exported(@saved, contents, io.is_same_file(@path, out)).into_bytes())
 }
 
-// The text of an export. `own_file` is what the run's own file holds, if the text is to replace
-// that.
-fn exported(saved: Movie, own_file: [u8]?) -> Text {
+// The text of an export that's to replace `contents`, which is none if the file is missing.
+fn exported(saved: Movie, contents: [u8]?, is_own_file: Bool) -> Text {
   // It reads back as that one branch, under the same name and frame for frame.
   claim if succeeds {
     any sent: Movie {
@@ -85,16 +81,30 @@ fn exported(saved: Movie, own_file: [u8]?) -> Text {
     }
   }
 
-  claim if own_file is none { succeeds }
+  // It never replaces several branches, or anything that isn't a run.
+  claim if succeeds and contents is some(bytes) and not bytes.is_empty() {
+    movie_file.decode(bytes) returns held and held.branches.size == 1
+  }
+
+  // Any other file is replaced, unless it's the run's own.
+  claim if contents is none or (not is_own_file and contents?.size == 0) { succeeds }
+  claim every held: Movie {
+    if not is_own_file and contents is some(bytes) and movie_file.is_file_of(bytes, held) {
+      succeeds == (held.branches.size == 1)
+    }
+  }
 
   // No branch in the run's own file is lost or changed, whoever saved it.
   claim every held: Movie {
-    if succeeds and own_file is some(bytes) and movie_file.is_file_of(bytes, held) {
+    if succeeds and is_own_file and contents is some(bytes) and movie_file.is_file_of(bytes, held) {
       every name, inputs in held.branches { name == saved.current and inputs == saved.inputs() }
     }
   }
 
   alone = saved.current_alone()
-  if own_file is some(bytes) and movie_file.decode(bytes) != alone { fail WouldLoseWork {} }
+  if is_own_file and contents is some(bytes) and movie_file.decode(bytes) != alone {
+    fail WouldLoseWork {}
+  }
+
   movie_file.encode(alone)
 }
