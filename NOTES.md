@@ -1,12 +1,7 @@
 # Notes
 
 ## Open questions
-- **Should an export to the run's own file be refused?** The ticket has no exception for it, but it
-  would delete every other branch, against rule 3. So it's refused with exit code 3, unless the file
-  has just the exported branch already.
-- **Should an export replace another run that has several branches?** It replaces any other file, so
-  that an improved run can go to the same name each time. So `runedit best.run --export my.run`,
-  with the names the wrong way around, overwrites my.run, as `cp` would.
+None.
 
 ## Rules that must always hold
 1. Any frame that I'm shown is exactly what a fresh run of my current inputs would produce.
@@ -26,6 +21,8 @@
 11. Every door, split and comparison is what fresh runs of those branches would give.
 12. `splits` and `compare` change no input and don't move the cursor.
 13. An exported run has exactly the inputs of its branch, frame for frame.
+14. An export never replaces a file that has several branches, or that has something other than a
+    run in it.
 
 ## Other rules
 - Frame 0 is power-on. Frame n shows the console after it has played the nth input, and no frame
@@ -83,6 +80,8 @@
   doesn't take that file for another editor's. So it keeps trying even if the edits are undone. Its
   warning goes as soon as a retry works, and any message that it covered, such as the notice of a
   merge, is then shown until the next key.
+- An export to the run's own file, under any of its names, is refused unless that has just the
+  exported branch already. A file of only spaces or newlines has bytes, so it's refused too.
 - An export replaces all of OUT or none of it, and takes its turn with any editor that's saving OUT.
   It's made after the save and before the commands print, so `| head` can't cut it off. If it fails,
   that's said at once, and the commands still print.

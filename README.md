@@ -63,8 +63,10 @@ after the last of them, and only if they all work and are saved:
     out/runedit my.run --export best.run
     out/runedit my.run 'switch slow' --export slow.run
 
-It replaces whatever OUT held, but refuses to overwrite the run's own file if that would lose a
-branch. If the export can't be made, the commands are still saved and still print, and the exit code
+The run's file has to exist already. OUT is written only if it's missing, has no bytes, or is a run
+with exactly one branch. **Any run of one branch is replaced,** whatever the branch is called, since
+it can't be told from an earlier export. Anything else is left as it was, even a damaged run. If the
+export is refused or can't be made, the commands are still saved and still print, and the exit code
 is 3.
 
 ## How it works
@@ -127,11 +129,13 @@ These are about calls that return. They don't rule out a crash or a hang.
 - The text that's written for a run reads back with the same branches, the same inputs and the same
   current branch.
 - The text of an export reads back as just the current branch, with the same name and inputs.
+- An export is refused unless OUT is missing, has no bytes, or reads as a run of one branch. Telling
+  a damaged run from a whole one is only tested, and so is handing OUT's bytes to that rule.
 - An export is refused if it would lose or change a branch in the run's own file. That's proved for
-  a file that this program wrote, and noticing that OUT is that file is only tested. No other file
-  is protected, even if it's a run with many branches.
-- An export is tried only with `--export`, and only once running and saving the commands has
-  reported success. With `--export`, the full-screen editor isn't opened.
+  a file that this program wrote, and noticing that OUT is that file is only tested.
+- An export is tried only with `--export`, only if the run's file was there to read, and only once
+  running and saving the commands has reported success. With `--export`, the full-screen editor
+  isn't opened.
 - Merging two editors' work keeps every branch that either has changed or added, and every one that
   both have alike. A branch whose inputs it keeps has the same undo history, even under a new name.
 - The processor marks a frame as ignoring input exactly when the game didn't ask for the pad, and a

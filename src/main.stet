@@ -109,8 +109,11 @@ fn export(file: RunFile, out: cli.File) {
   file.export(out.path()) catch e {
     reason = match e {
       io.Error(problem) => "{problem.reason}"
-      storage.WouldLoseWork(_) | movie_file.Damaged(_) =>
+      movie_file.Damaged(damage) => "line {damage.line_number}: {damage.problem.message}"
+      storage.WouldLoseWork(:own_file) =>
         "it's the run's own file, and the rest of it would be lost"
+      storage.WouldLoseWork(:several_branches(count)) =>
+        "it's a run with {count.with_commas()} branches, which would be lost"
     }
 
     fail Failure { exit_code: 3, message: "can't export to {out}: {reason}" }

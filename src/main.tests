@@ -375,9 +375,9 @@ test "the branch that's current after the last command is exported, as it is the
   })
 }
 
-test "a branch with no frames is exported, in place of whatever was there" with scenarios {
+test "a branch with no frames is exported, in place of an earlier export" with scenarios {
   with_tool(() => {
-    write_file("out", each(fast_alone, three_branches, "milk\n", ""))
+    write_file("out", each(fast_alone, ""))
     blank = "runedit 1\nbranch main\ncurrent main\n"
     write_file("blank", blank)
     expect run_command("blank --export out") == CommandResult {} and read_file("out") == blank

@@ -61,7 +61,7 @@ fn RunFile.base_of(self, theirs: Movie) -> Branches {
   base
 }
 
-pub data WouldLoseWork {}
+pub type WouldLoseWork = own_file | several_branches(Size)
 
 // Replaces `out` with a run that has just the current branch. It's an update, so that it takes its
 // turn with any editor that's saving there, and so that none can save between the test and the
@@ -86,7 +86,7 @@ fn exported(saved: Movie, contents: [u8]?, is_own_file: Bool) -> Text {
     movie_file.decode(bytes) returns held and held.branches.size == 1
   }
 
-  // Any other file is replaced, unless it's the run's own.
+  // A missing or empty file, or a run of one branch, is replaced unless it's the run's own.
   claim if contents is none or (not is_own_file and contents?.size == 0) { succeeds }
   claim every held: Movie {
     if not is_own_file and contents is some(bytes) and movie_file.is_file_of(bytes, held) {
@@ -102,8 +102,10 @@ fn exported(saved: Movie, contents: [u8]?, is_own_file: Bool) -> Text {
   }
 
   alone = saved.current_alone()
-  if is_own_file and contents is some(bytes) and movie_file.decode(bytes) != alone {
-    fail WouldLoseWork {}
+  if contents is some(bytes) and (is_own_file or not bytes.is_empty()) {
+    held = movie_file.decode(bytes)
+    if is_own_file and held != alone { fail WouldLoseWork.own_file }
+    if held.branches.size > 1 { fail WouldLoseWork.several_branches(held.branches.size) }
   }
 
   movie_file.encode(alone)

@@ -54,6 +54,14 @@ for own in runs/my.run sent/../runs/my.run link; do
   cmp before runs/my.run
 done
 
+# Nor may it replace another run of several branches, even through a link, or come from no file.
+expect_exit 3 sent/best.run --export link
+expect_text err "link: it's a run with 2 branches"
+ln -s runs/missing.run dangling
+expect_exit 2 dangling --export sent/best.run
+expect_text err dangling
+cmp before runs/my.run
+
 # The longest branch that there can be is exported whole.
 printf 'runedit 1\nbranch main\nbranch long\n4294967294 R\ncurrent long\n' > runs/long.run
 expect_exit 0 runs/long.run 'append 1 A' --export sent/best.run
