@@ -594,6 +594,38 @@ test "an edit can be undone after it's merged with another editor's new branch" 
   })
 }
 
+const forty_frames = "runedit 1\nbranch main\n40 R\ncurrent main\n"
+
+test "if an older file is copied over my saved edits, undo brings them back" with scenarios {
+  with_tool(() => {
+    write_file("run", forty_frames)
+    process = start_command("run", has_terminal: true)
+    press(process, "a", "frame 23 of 40, .R..A.")
+    edited = forty_frames.replace("40 R", "22 R\n1 RA\n17 R")
+    expect becomes_true(1s, () => read_file("run") == edited)
+    write_file("run", forty_frames)
+    press(process, "\t", "frame 23 of 40, .R....")
+    press(process, "", "Merged. You're on main. In main, undo brings your version back.")
+    press(process, "z", "frame 23 of 40, .R..A.")
+    expect becomes_true(1s, () => read_file("run") == edited)
+    press(process, "z", "frame 23 of 40, .R....")
+    press(process, "z", "no edit to undo")
+  })
+}
+
+test "if a merge replaces a branch as the editor ends, my version is printed" with scenarios {
+  with_tool(() => {
+    process = start_command("run", has_terminal: true)
+    press(process, "x", "frame 23 of 29")
+    expect becomes_true(1s, () => read_file("run") == two_branches.replace("30 R", "29 R"))
+    write_file("run", two_branches)
+    process.type_text("\tq")
+    expect process.wait_for_exit(10s) == 0
+    expect read_file("run") == two_branches.replace("current main", "current other")
+    expect on_screen(process).contains("29 R")
+  })
+}
+
 test "a drop that has been saved can be restored, and is merged like a new branch" with scenarios {
   with_tool(() => {
     process = start_command("run", has_terminal: true)
