@@ -241,9 +241,13 @@ pub fn Editor.adopt(edit self, take other: Movie) {
 pub fn Editor.adopt_merge(edit self, merge: Merge) {
   proved require movie.are_new_names(merge.renamed, @movie.branches)
   claim @movie == merge.movie
+
+  // Every branch is still there with its past, or else one undo brings it back with its past.
   claim every name, inputs in old @movie.branches {
     if @movie.branches.get(merge.name_of(name)) == inputs {
       @past(merge.name_of(name)) == (old self).past(name)
+    } else {
+      @past(merge.name_of(name)) == (old self).versions(name)
     }
   }
 

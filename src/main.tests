@@ -781,12 +781,15 @@ fn Sitting.all_versions(self) -> Map<movie.Name, List<List<u8>>> {
 
 const branch_commands = ["switch main", "switch other", "branch third", "drop other", "drop third"]
 
-test "a save ends a branch's undo history only if just the other editor has changed it" (seed: u64)
-    with Fs, Disk, FileInfo, FileControl = FakeDisk.new() {
-  var rng = random.new(seed)
+test "whoever wrote the file, a save leaves every version of each branch, at most one undo further" (
+  seed: u64,
+) with Fs, Disk, FileInfo, FileControl = FakeDisk.new() {
+  var rng = random.new(seed), copies = List<List<u8>>()
   io.save("run", two_branches)
   var sittings = [Sitting.on("main"), Sitting.on("main")]
   for _ in 0..12 {
+    copies.push(io.read("run"))
+    if rng.below(4) == 0 { io.save("run", copies[rng.below(copies.size)]) }
     edit sitting = sittings[rng.below(2)]
     for _ in 0..rng.below(5) {
       choices = if rng.below(3) == 0 { branch_commands } else { small_edits }
@@ -803,6 +806,8 @@ test "a save ends a branch's undo history only if just the other editor has chan
         expect after[name] == before[name]
       } else if base.get(name) != inputs {
         expect after.any((other, kept) => not ours.has(other) and kept == before[name])
+      } else {
+        expect sitting.movie().branches[name] == theirs[name] and after[name][1..] == before[name]
       }
     }
   }
