@@ -1,7 +1,8 @@
 # Notes
 
 ## Open questions
-None.
+- **Does rule 15 cover a branch that I had dropped?** I take it not to. If a merge brings in a branch
+  of that name, `restore` is refused, as it is whenever the name is in use.
 
 ## Rules that must always hold
 1. Any frame that I'm shown is exactly what a fresh run of my current inputs would produce.
@@ -23,6 +24,7 @@ None.
 13. An exported run has exactly the inputs of its branch, frame for frame.
 14. An export never replaces a file that has several branches, or that has something other than a
     run in it.
+15. Right after a merge, I can get back every branch exactly as I had it just before.
 
 ## Other rules
 - Frame 0 is power-on. Frame n shows the console after it has played the nth input, and no frame
@@ -36,8 +38,9 @@ None.
   one can't be dropped.
 - An edit leaves the cursor on the last frame that it wrote, or on the one after those it deleted.
   A graft leaves it on the level's new door.
-- Each branch has its own undo history, which lasts until the program ends, or until a merge puts
-  another editor's version in place of ours.
+- Each branch has its own undo history, which lasts until the program ends. A merge that replaces a
+  branch's inputs with the file's is one edit of that branch, current or not. Neither it nor its
+  undo moves the cursor, unless the branch gets too short for it.
 - `restore` brings back the branch that this editor last dropped under that name, with its inputs
   and its undo history. It goes last in `branches`, and the current branch and the cursor stay where
   they are. It's refused if a branch has that name now, or else if none was dropped.
@@ -75,7 +78,11 @@ None.
   full-screen editor, or a script that has `snapshots` and has been saved, with exit code 102.
 - If another editor has saved the file meanwhile, commands given as arguments or in a script save
   nothing, and exit with 3. The full-screen editor merges, and where both changed a branch, its own
-  version gets a name such as main-2. A merge brings back a branch that only the other one dropped.
+  version gets a name such as main-2, and takes its undo history along. A merge brings back a branch
+  that only the other one dropped.
+- The notice of a merge that replaced some branches says that undo brings them back, and names as
+  many as fit in 80 columns. If that merge is made as the editor ends, it prints the run as it was
+  just before, says so, and still exits with 0.
 - A save that fails may still have replaced the file. The full-screen editor tries again, and
   doesn't take that file for another editor's. So it keeps trying even if the edits are undone. Its
   warning goes as soon as a retry works, and any message that it covered, such as the notice of a

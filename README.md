@@ -41,6 +41,10 @@ file can't be used, and 3 if the run couldn't be saved or exported.
 If you drop the wrong branch, `restore NAME` brings it back with its undo history, until the program
 ends. Do that before you use its name again.
 
+If something else changes the file while it's open, the next save merges the two. Where both changed
+a branch, yours gets a name such as main-2. Where only the file did, its inputs replace yours, and
+one undo in that branch brings yours back. If that happens as you quit, your version is printed.
+
 ## One level at a time
 
 A level's door is the frame on which the level number goes up, and `door1`, `door2` and `door3` work
@@ -138,6 +142,8 @@ These are about calls that return. They don't rule out a crash or a hang.
   isn't opened.
 - Merging two editors' work keeps every branch that either has changed or added, and every one that
   both have alike. A branch whose inputs it keeps has the same undo history, even under a new name.
+  In any other, one undo brings back the inputs from just before the merge, and the earlier history
+  follows.
 - The processor marks a frame as ignoring input exactly when the game didn't ask for the pad, and a
   marked frame would be the same with any other buttons.
 - A snapshot comes back exactly as it was taken, whatever others are added, thinned or discarded.
@@ -178,6 +184,7 @@ these are proved on both assumptions:
 
 - That a script's jobs give back no more editors than they borrowed, and each with the right share
   of the allowance.
+- That a script never has a merge to undo.
 - That thinning needs no spare room, each time that it writes.
 
 ## What's only tested
@@ -206,6 +213,7 @@ these are proved on both assumptions:
   once. That includes working out which branches each of them has changed, for a merge.
 - That an export is of the run as the last command left it, and reaches OUT whole or not at all.
   Also that commands print and are saved the same with an export.
+- The notice of a merge, and printing your version after a merge on the way out.
 - That the screen's warning about saving goes once a save has worked, and other messages stay.
 
 The editor is also compared with a plain model, which assumes nothing. That starts from runs of 140

@@ -5,6 +5,7 @@ import ./commands
 import ./door
 import ./editor { Editor }
 import ./machine { Machine }
+import ./movie { Movie, Name }
 import ./report
 import ./search
 
@@ -71,10 +72,23 @@ fn broken(line: Str) -> List<Text> {
   [line[..end + 1], " {line[end + 1..]}"]
 }
 
-// Call this when a save has changed the movie.
-pub fn App.show_merge(edit self) {
+// Call this when a save has changed the movie, which was `before`.
+pub fn App.show_merge(edit self, before: Movie) {
   @scene = scene_of(edit @editor, @pin)
-  @say("Merged with changes from elsewhere. You're on the branch {@editor.movie.current}.")
+  @say(merge_notice(@editor.movie.current, @editor.replaced_since(before)))
+}
+
+// It names the branches that were replaced, since an undo in any other would take back an edit.
+fn merge_notice(current: Name, replaced: [Name]) -> Text {
+  if replaced.is_empty() {
+    return "Merged with changes from elsewhere. You're on the branch {current}."
+  }
+
+  start = "Merged. You're on {tui.truncate(current, 12)}. In "
+  end = ", undo brings your version back."
+  start
+    + tui.truncate(replaced.join(", "), report.line_width - tui.display_width(start + end))
+    + end
 }
 
 // If saves are failing, the next retry brings the warning back.

@@ -1,4 +1,3 @@
-import ./movie { Movie }
 import ./plain { fresh_run }
 
 fn running(frames: Size) -> App {
@@ -23,6 +22,15 @@ test "a run opens after its first level has loaded" {
 test "the help fits on the screen" {
   expect (key_help.lines() + commands.help().lines()).all(line => line.size <= 80)
   expect key_help.lines().size <= page_rows and commands.help().lines().size <= page_rows
+}
+
+test "the notice of a merge that replaced some branches fits, whatever they're called" (
+  current: Name,
+  first: Name,
+  others: List<Name>,
+) {
+  notice = merge_notice(Name(current.repeat(each(1, 40))), [first] + others)
+  expect tui.display_width(notice) <= 80 and notice.ends_with(", undo brings your version back.")
 }
 
 test "keys toggle buttons, and add and delete frames" {

@@ -2,7 +2,7 @@
 // snapshots in step with the current branch.
 import ./buttons { Buttons }
 import ./door
-import ./history { History }
+import ./history { History, Undo }
 import ./inputs { Inputs }
 import ./lag { Lag }
 import ./machine { Machine, fresh }
@@ -25,7 +25,7 @@ pub type Editor {
 
   // Each history belongs to a branch, and can be undone all the way.
   claim every name, history in @undos {
-    @movie.branches.get(name) is some(inputs) and can_rewind(inputs.frames(), history.splices)
+    @movie.branches.get(name) is some(inputs) and can_rewind(inputs.frames(), history.undos)
   }
 
   claim every method except [apply, undo, branch, adopt, adopt_merge, drop, restore] {
@@ -45,7 +45,7 @@ pub type Editor {
   claim every method { @allowance() == (old self).allowance() }
 
 type Dropped { inputs: Inputs, history: History }
-  claim can_rewind(@inputs.frames(), @history.splices)
+  claim can_rewind(@inputs.frames(), @history.undos)
 
 pub fn Editor.new(take opened: Movie, allowance: Size, slot_size: Size = 1) -> Editor {
   require slot_size > 0
@@ -68,7 +68,7 @@ pub fn Editor.allowance(self) -> Size { @timeline.chain.allowance() }
 pub spec fn Editor.past(self, name: Name) -> [List<Buttons>] {
   inputs = @movie.branches.get(name) else return []
   history = @undos.get(name) else return []
-  rewound(inputs.frames(), history.splices)
+  rewound(inputs.frames(), history.undos)
 }
 
 // Those, and then the inputs that it has now. It's empty if there's no such branch.
@@ -80,7 +80,7 @@ pub spec fn Editor.versions(self, name: Name) -> [List<Buttons>] {
 // The same for the branch that's kept from a drop under this name.
 pub spec fn Editor.restorable(self, name: Name) -> [List<Buttons>] {
   kept = @dropped.get(name) else return []
-  rewound(kept.inputs.frames(), kept.history.splices) + [kept.inputs.frames()]
+  rewound(kept.inputs.frames(), kept.history.undos) + [kept.inputs.frames()]
 }
 
 pub fn Editor.move_to(edit self, frame: Size) {
@@ -150,7 +150,7 @@ pub fn Editor.apply(edit self, splice: Splice) {
   claim timeline.keeps_up_to(old @timeline, @timeline, splice.start)
 
   undo = splice_both(edit @movie, edit @timeline, splice)
-  @undos.get_or_insert(@movie.current, History.new()).push(undo)
+  @undos.get_or_insert(@movie.current, History.new()).push(:splice(undo))
   (@length, @cursor) = length_and_cursor_after(splice, @length)
   @changes += 1
 }
@@ -166,20 +166,30 @@ pub fn Editor.undo(edit self) -> Bool {
   claim if is_exact() { discards_just_affected(old self, self) }
 
   // A script's jobs make this splice in place of the undo.
-  claim if (old self).latest_undo() is some(splice) {
+  claim if (old self).latest_undo() is some(:splice(splice)) {
     @movie.frames() == spliced((old @movie).frames(), splice)
   }
 
   edit history = @undos.get(@movie.current) else return false
   latest = history.pop() else return false
-  _ = splice_both(edit @movie, edit @timeline, latest)
-  (@length, @cursor) = length_and_cursor_after(latest, @length)
+  match latest {
+    :splice(splice) => {
+      _ = splice_both(edit @movie, edit @timeline, splice)
+      (@length, @cursor) = length_and_cursor_after(splice, @length)
+    }
+    :version(whole) => {
+      @timeline.follow_edit(@movie.inputs(), whole)
+      @movie.set_inputs(whole)
+      (@length, @cursor) = (whole.size, min(@cursor, whole.size))
+    }
+  }
+
   @changes += 1
   true
 }
 
-// The splice that `undo` would make.
-pub fn Editor.latest_undo(self) -> Splice? { (try @undos.get(@movie.current)).latest() }
+// What `undo` would do.
+pub fn Editor.latest_undo(self) -> Undo? { (try @undos.get(@movie.current)).latest() }
 
 // Returns the splice that undoes it. This can't be a method, since the history is then out of step.
 inline fn splice_both(edit edited: Movie, edit snapshots: Timeline, splice: Splice) -> Splice {
@@ -237,9 +247,11 @@ pub fn Editor.adopt(edit self, take other: Movie) {
   @undos.clear()
 }
 
-// Carries on with a merge of this movie. Each undo history stays with the inputs that it fits.
+// Carries on with a merge of this movie. Each undo history follows its branch, and a branch whose
+// inputs are replaced has had one more edit.
 pub fn Editor.adopt_merge(edit self, merge: Merge) {
   proved require movie.are_new_names(merge.renamed, @movie.branches)
+  proved require every name, _ in @movie.branches { merge.movie.branches.has(merge.name_of(name)) }
   claim @movie == merge.movie
 
   // Every branch is still there with its past, or else one undo brings it back with its past.
@@ -254,28 +266,23 @@ pub fn Editor.adopt_merge(edit self, merge: Merge) {
   claim if is_exact() { discards_just_affected(old self, self) }
 
   var undos = Map<Name, History>()
-  for name, history in @undos {
-    invariant every moved, past in undos {
-      any was, same in @undos {
-        merge.name_of(was) == moved
-          and same == past
-          and merge.movie.branches.get(moved) == @movie.branches.get(was)
-      }
-    }
-
-    invariant every was, _ in @undos {
-      if not _rest.has(was)
-          and merge.movie.branches.get(merge.name_of(was)) == @movie.branches.get(was) {
-        undos.has(merge.name_of(was))
-      }
-    }
-
+  for name, ours in @movie.branches {
     kept = merge.name_of(name)
-    if merge.movie.branches.get(kept) == @movie.branches[name] { undos[kept] = history }
+    var history = copy @undos.get(name) else History.new()
+    if merge.movie.branches[kept] != ours { history.push(:version(ours)) }
+    undos[kept] = history
   }
 
   @adopt(merge.movie)
   @undos = undos
+}
+
+// The branches whose inputs a merge has replaced, given the movie from just before it. If ours was
+// renamed, the branch that has its old name has no history.
+pub fn Editor.replaced_since(self, before: Movie) -> List<Name> {
+  before.branches.keys().filter(name => {
+    @movie.branches.get(name) != before.branches[name] and @undos.has(name)
+  })
 }
 
 pub fn Editor.drop(edit self, name: Name) {
@@ -340,16 +347,20 @@ pub spec fn is_one_edit_after(earlier: Editor, later: Editor) -> Bool {
   later.past(name) == earlier.past(name) + [earlier.movie.frames()]
 }
 
-// The versions that these splices lead back through, if they're made from last to first.
-spec fn rewound(frames: [Buttons], splices: [Splice]) -> [List<Buttons>] {
-  decreases splices.size
+// The versions that these undos lead back through, if they're made from last to first.
+spec fn rewound(frames: [Buttons], undos: [Undo]) -> [List<Buttons>] {
+  decreases undos.size
 
-  latest = splices.last() else return []
-  if not latest.fits(frames.size) { return [] }
-  earlier = spliced(frames, latest)
-  rewound(earlier, splices[..splices.size - 1]) + [earlier]
+  latest = undos.last() else return []
+  if latest is :splice(splice) and not splice.fits(frames.size) { return [] }
+  earlier = match latest {
+    :splice(splice) => spliced(frames, splice)
+    :version(whole) => whole.frames()
+  }
+
+  rewound(earlier, undos[..undos.size - 1]) + [earlier]
 }
 
-spec fn can_rewind(frames: [Buttons], splices: [Splice]) -> Bool {
-  rewound(frames, splices).size == splices.size
+spec fn can_rewind(frames: [Buttons], undos: [Undo]) -> Bool {
+  rewound(frames, undos).size == undos.size
 }

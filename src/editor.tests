@@ -17,7 +17,7 @@ const names: List<Name> = ["main", "a", "b"]
 fn change(edit editor: Editor, edit model: Model, limit: Size, edit rng: random.Rng) {
   inputs = model.inputs()
   name = names[rng.below(3)]
-  match rng.below(8) {
+  match rng.below(9) {
     0 => {
       has_edit = model.versions[model.current].size > 1
       expect editor.undo() == has_edit
@@ -47,6 +47,14 @@ fn change(edit editor: Editor, edit model: Model, limit: Size, edit rng: random.
       editor.adopt(other)
       model.current = name
       for _, edit versions in model.versions { versions.remove_range(0, versions.size - 1) }
+    }
+    5 if model.versions.has(name) => {
+      var theirs = copy editor.movie
+      theirs.switch(name)
+      start = rng.below(theirs.inputs().size + 1)
+      _ = theirs.apply(Splice { start, count: 0, inputs: busy_inputs(1 + rng.below(limit)) })
+      editor.adopt_merge(editor.movie.merged(editor.movie.branches, theirs))
+      model.versions[name].push(theirs.inputs().list())
     }
     else => {
       start = rng.below(inputs.size + 1)
@@ -195,4 +203,14 @@ test "an edit that would make the run too long is refused, and discards no snaps
   _ = editor.machine_at(60)
   expect editor.apply(Splice { start: 30, count: 0, inputs: [16] }) fails :too_long
   expect editor.snapshot_frames().size == 60 and editor.movie == longest and not editor.undo()
+}
+
+test "a merge that replaces the longest branch is undone, and neither moves the cursor" {
+  longest = "runedit 1\nbranch main\n{machine.max_frames} R\ncurrent main\n"
+  (ours, theirs) = (movie_file.decode(longest), movie_file.decode(longest.replace(" R", " L")))
+  var editor = Editor.new(ours, 1 << 20)
+  editor.move_to(60)
+  editor.adopt_merge(ours.merged(ours.branches, theirs))
+  expect editor.movie == theirs and editor.cursor == 60
+  expect editor.undo() and editor.movie == ours and editor.cursor == 60 and not editor.undo()
 }

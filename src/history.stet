@@ -1,72 +1,92 @@
-// The splices that undo a branch's edits, packed end to end with the latest last.
+// What undoes each of a branch's edits, with the latest last. Splices are packed end to end.
 import ./buttons { Buttons }
+import ./inputs { Inputs }
 import ./movie { Splice }
+
+// A merge is undone by the whole version that it replaced. That stays in runs, where a splice would
+// take a byte for each frame.
+pub type Undo = splice(Splice) | version(Inputs)
 
 pub type History {
   entries: List<Entry> = [],
   inputs: List<Buttons> = [],
-  pub readonly splices: ProofOnly<List<Splice>> = proof_only([]),
+  pub readonly undos: ProofOnly<List<Undo>> = proof_only([]),
 }
-  claim packs(@entries, @inputs, @splices)
+  claim packs(@entries, @inputs, @undos)
 
-type Entry { start: u32, count: u32, size: u32 }
+type Entry = splice(start: u32, count: u32, size: u32) | version(Frozen<Inputs>)
 
 pub fn History.new() -> History {
-  claim result.splices.is_empty()
+  claim result.undos.is_empty()
 
   History {}
 }
 
-pub fn History.push(edit self, splice: Splice) {
-  claim @splices == old @splices + [splice]
+pub fn History.push(edit self, undo: Undo) {
+  claim @undos == old @undos + [undo]
 
-  @entries.push(Entry {
-    start: u32(splice.start),
-    count: u32(splice.count),
-    size: u32(splice.inputs.size),
-  })
-
-  @inputs.extend(splice.inputs)
-  @splices = proof_only(@splices + [splice])
-}
-
-pub fn History.latest(self) -> Splice? {
-  claim result == @splices.last()
-
-  entry = try @entries.last()
-  Splice { start: entry.start, count: entry.count, inputs: @inputs.last_items(entry.size) }
-}
-
-pub fn History.pop(edit self) -> Splice? {
-  claim result == (old @splices).last()
-  claim if result is some(splice) {
-    @splices + [splice] == old @splices
-  } else {
-    identical(self, old self)
+  match undo {
+    :splice(splice) => {
+      @entries.push(:splice(u32(splice.start), u32(splice.count), u32(splice.inputs.size)))
+      @inputs.extend(splice.inputs)
+    }
+    :version(whole) => @entries.push(:version(Frozen.of(whole)))
   }
+
+  @undos = proof_only(@undos + [undo])
+}
+
+pub fn History.latest(self) -> Undo? {
+  claim result == @undos.last()
+
+  match try @entries.last() {
+    :splice(start, count, size) =>
+      :splice(Splice { start, count, inputs: @inputs.last_items(size) })
+    :version(whole) => :version(whole.value)
+  }
+}
+
+pub fn History.pop(edit self) -> Undo? {
+  claim result == (old @undos).last()
+  claim if result is some(undo) { @undos + [undo] == old @undos } else { identical(self, old self) }
 
   latest = try @latest()
   @entries.pop()
-  @inputs.truncate(@inputs.size - latest.inputs.size)
-  @splices = proof_only(@splices[..@splices.size - 1])
+  if latest is :splice(splice) { @inputs.truncate(@inputs.size - splice.inputs.size) }
+  @undos = proof_only(@undos[..@undos.size - 1])
   latest
 }
 
-spec fn packs(entries: [Entry], inputs: [Buttons], splices: [Splice]) -> Bool {
-  splice = splices.last() else return entries.is_empty() and inputs.is_empty()
+spec fn packs(entries: [Entry], inputs: [Buttons], undos: [Undo]) -> Bool {
+  undo = undos.last() else return entries.is_empty() and inputs.is_empty()
   entry = entries.last() else return false
-  rest = inputs.size - entry.size
-  entry.start == splice.start
-    and entry.count == splice.count
-    and rest >= 0
-    and inputs[rest..] == splice.inputs
-    and packs(entries[..entries.size - 1], inputs[..rest], splices[..splices.size - 1])
+  rest = inputs.size - if entry is :splice(_, _, size) { Int(size) } else { 0 }
+  rest >= 0
+    and stands_for(entry, inputs[rest..], undo)
+    and packs(entries[..entries.size - 1], inputs[..rest], undos[..undos.size - 1])
 }
 
-test "splices come back in reverse" (parts: List<(u32, u32, List<Buttons>)>) {
-  splices = parts.map(((start, count, inputs)) => Splice { start, count, inputs })
+spec fn stands_for(entry: Entry, inputs: [Buttons], undo: Undo) -> Bool {
+  match entry {
+    :splice(start, count, _) => undo is :splice(splice)
+      and splice.start == start
+      and splice.count == count
+      and splice.inputs == inputs
+    :version(whole) => undo is :version(same) and same == whole.value
+  }
+}
+
+test "splices and versions come back in reverse" (parts: List<(u32, u32, List<Buttons>, Bool)>) {
+  undos = parts.map(((start, count, inputs, is_whole)) => {
+    if is_whole {
+      Undo.version(Inputs.of(inputs))
+    } else {
+      :splice(Splice { start, count, inputs })
+    }
+  })
+
   var history = History.new()
-  for splice in splices { history.push(splice) }
-  for splice in reverse splices { expect history.pop() == splice }
+  for undo in undos { history.push(undo) }
+  for undo in reverse undos { expect history.pop() == undo }
   expect history.pop() is none
 }

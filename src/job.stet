@@ -81,7 +81,11 @@ fn Cutter.follow(edit self, take next: Action) -> Action {
   undone = if next is :undo { copy @editor.latest_undo() } else { none }
   left = if next is :switch(_) { some(copy @editor.movie.inputs()) } else { none }
   @estimate_view(commands.perform(edit @editor, next))
-  if take undone is some(splice) { next = :splice(splice) }
+  if take undone is some(undo) {
+    :splice(splice) = take undo else panic("a script's editor never merges")
+    next = :splice(splice)
+  }
+
   if left is some(inputs) {
     @reach = min(@reach, inputs.matching(0, @editor.movie.inputs(), 0))
   }

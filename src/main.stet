@@ -125,7 +125,7 @@ fn autosave(edit file: RunFile, edit state: App) -> Bool {
   before = copy state.editor.movie
   var problem: Text? = none
   save(edit file, edit state.editor, :merge) catch failure { problem = failure.message }
-  if state.editor.movie != before { state.show_merge() }
+  if state.editor.movie != before { state.show_merge(before) }
   state.save_warning = problem
   problem is none
 }
@@ -148,10 +148,20 @@ fn run_screen(edit file: RunFile, allowance: Size) {
 
   // This takes effect when main returns.
   if received is some(signal) { Signals.exit_with_signal(signal) }
-  if state.editor.changes == saved_changes { return }
-  save(edit file, edit state.editor, :merge) catch failure {
-    Console.print(movie_file.encode(state.editor.movie))
+  if state.editor.changes > saved_changes { save_on_exit(edit file, edit state.editor) }
+}
+
+// It's too late for a retry or an undo, so the run is printed if the file may lack some of it.
+fn save_on_exit(edit file: RunFile, edit target: Editor) {
+  before = copy target.movie
+  save(edit file, edit target, :merge) catch failure {
+    Console.print(movie_file.encode(before))
     fail Failure { ..failure, message: "{failure.message}, so the run is printed above" }
+  }
+
+  if not target.replaced_since(before).is_empty() {
+    Console.print(movie_file.encode(before))
+    io.print_error("runedit: merged with changes from elsewhere, so your version is printed above")
   }
 }
 

@@ -751,12 +751,18 @@ test "the screen says that it can't save just while saves fail, and no save lose
       expect sitting.status() == messages[at]
     }
 
-    before = copy sitting.movie()
+    (before, versions_before) = (copy sitting.movie(), sitting.all_versions())
     Fs.failing_changes = if rng.below(2) == 0 { [rng.below(6)] } else { [] }
     is_saved = sitting.save()
-    if sitting.movie() != before {
+    (current, versions_after) = (sitting.movie().current, sitting.all_versions())
+    replaced =
+      before.branches.keys().filter(name => { versions_after[name][1..] == versions_before[name] })
+
+    if not replaced.is_empty() {
       messages[at] =
-        "Merged with changes from elsewhere. You're on the branch {sitting.movie().current}."
+        "Merged. You're on {current}. In {replaced.join(", ")}, undo brings your version back."
+    } else if sitting.movie() != before {
+      messages[at] = "Merged with changes from elsewhere. You're on the branch {current}."
     }
 
     status = sitting.status()

@@ -19,7 +19,7 @@ pub proof fn names_have_no_spaces(name: Name) {
 
 pub type Branches = Map<Name, Inputs>
 
-// Replaces `count` inputs, from the index `start`, with others. Every edit of a branch is one.
+// Replaces `count` inputs, from the index `start`, with others. Every typed edit is one.
 pub data Splice { start: Size, count: Size, inputs: List<Buttons> }
 
 // Fails if it would make a branch of this many frames too long.
@@ -99,6 +99,14 @@ pub fn Movie.apply(edit self, splice: Splice) -> Splice {
   Splice { start: splice.start, count: splice.inputs.size, inputs: removed }
 }
 
+// Replaces all of the current branch's inputs.
+pub fn Movie.set_inputs(edit self, take inputs: Inputs) {
+  claim @inputs() == inputs
+  claim @current == old @current and keeps_others(old self, self, @current)
+
+  @branches[@current] = inputs
+}
+
 // Starts a branch as a copy of the current one, and switches to it.
 pub fn Movie.branch(edit self, name: Name) {
   claim fails == (old @branches).has(name)
@@ -164,7 +172,8 @@ pub fn Movie.merged(self, base: Branches, theirs: Movie) -> Merge {
     if theirs.branches.get(name) == inputs { result.movie.branches.get(name) == inputs }
   }
 
-  // No two of our branches become one, and we stay on the one that we were on.
+  // None of our branches is gone, no two become one, and we stay on the one that we were on.
+  claim every name, _ in @branches { result.movie.branches.has(result.name_of(name)) }
   claim are_new_names(result.renamed, @branches)
   claim result.movie.current == result.name_of(@current)
 
@@ -176,7 +185,7 @@ pub fn Movie.merged(self, base: Branches, theirs: Movie) -> Merge {
   for name, ours in @branches {
     invariant are_new_names(renamed, @branches)
     invariant every other, spare in renamed { not _rest.has(other) and branches.has(spare) }
-    invariant _rest.has(@current) or branches.has(@current)
+    invariant every other, _ in @branches { _rest.has(other) or branches.has(other) }
     invariant every other, inputs in theirs.branches {
       base.get(other) == inputs or branches.get(other) == inputs
     }
