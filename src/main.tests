@@ -95,6 +95,35 @@ test "any allowance over 1G is refused, however it's written and whatever is to 
   })
 }
 
+fn expect_repeat_refused(arguments: Str, option: Str) {
+  with_tool(() => {
+    write_file("one", "append 3 R\n")
+    write_file("two", "append 7 L\nbranches\n")
+    refused = run_command("run 'append 1' {arguments}")
+    expect refused.exit_code == 2 and refused.stdout == ""
+    expect refused.stderr.contains("{option} was given twice")
+    expect read_file("run") == two_branches and read_file("a") is none and read_file("b") is none
+  })
+}
+
+test "a second script is refused, however each is spelled" with scenarios {
+  spellings = ["-s ", "-s", "--script ", "--script="]
+  scripts = "{each(spellings)}one --export a {each(spellings)}{each("one", "two", "-")}"
+  expect_repeat_refused(scripts, "--script")
+}
+
+test "a second export is refused, however each is spelled" with scenarios {
+  spellings = ["--export ", "--export="]
+  expect_repeat_refused("{each(spellings)}a -s one {each(spellings)}{each("a", "b")}", "--export")
+}
+
+test "of several allowances, just the last counts" with scenarios {
+  with_tool(() => {
+    expect run_command("run -m {each("1K", "1T")} --memory 2K snapshots").stdout
+      .contains("of 2,048 bytes")
+  })
+}
+
 test "a count that's too large is refused, and nothing is saved" with scenarios {
   with_tool(() => {
     expect run_command("run 'append 5 R' 'insert 1 10000001 R'")
