@@ -92,6 +92,8 @@
 - An export replaces all of OUT or none of it, and takes its turn with any editor that's saving OUT.
   It's made after the save and before the commands print, so `| head` can't cut it off. If it fails,
   that's said at once, and the commands still print.
+- `--script` or `--export` given twice is refused with exit code 2, before anything is run or
+  written. Of several `--memory` options, just the last counts.
 - An export alone doesn't change the run's file. With `--export`, that file has to exist already,
   even if there are commands. If it doesn't, nothing is run or written, and the exit code is 2.
 - If the full-screen editor still can't save when it ends, it prints the run and exits with 3.

@@ -24,7 +24,7 @@ data Options {
   file: cli.File,
   commands: List<Text>,
   script: cli.FileOrDash?,  // also run the commands in this file, one on each line
-  memory: Allowance?,       // the memory for snapshots, such as 64K (1M by default, 1G at most)
+  memory: List<Text>,       // the memory for snapshots, such as 64K (1M by default, 1G at most)
   export: cli.File?,        // after any commands, write just the current branch to this file
 }
 
@@ -36,19 +36,12 @@ Options is cli.Cli {
   export as "--export OUT"
 }
 
-type Allowance { bytes: AllowedSize }
-type AllowedSize = Int where 0 <= it <= 1 << 30
+type Allowance = Int where 0 <= it <= 1 << 30
 
-Allowance is Shown {
-  fn text(self) -> Text { "{@bytes}" }
-}
-
-Allowance is FromText {
-  misfit = "must be a size, such as 64K, and at most 1G"
-
-  fn read(text: Str) -> Allowance? {
-    Allowance { bytes: try AllowedSize.of(try settings.SizeBase.binary.parse_size(text)) }
-  }
+// Only --memory may be repeated, and just the last one counts. It's none if that can't be used.
+fn Options.allowance(self) -> Allowance? {
+  text = @memory.last() else return default_allowance
+  Allowance.of(try settings.SizeBase.binary.parse_size(text))
 }
 
 const default_allowance = 1 << 20
@@ -166,7 +159,7 @@ fn save_on_exit(edit file: RunFile, edit target: Editor) {
 }
 
 // Returns the exit code, unless a failure stops it.
-fn run(options: Options) -> u8 {
+fn run(options: Options, allowance: Allowance) -> u8 {
   // Memory may be set aside after the save, when it's too late to refuse a size.
   claim before run_screen(_, size) { size <= 1_073_741_824 }
   claim before playback.print(allowance: size) { size <= 1_073_741_824 }
@@ -180,7 +173,6 @@ fn run(options: Options) -> u8 {
     any io.read(path, _) returned _ { path == options.file.path() }
   }
 
-  allowance = options.memory?.bytes else default_allowance
   text = if options.script is some(source) { read_script(source) } else { "" }
   var file = open(options.file, must_exist: options.export is not none)
   lines = Script { arguments: options.commands, text }
@@ -201,6 +193,11 @@ fn run(options: Options) -> u8 {
 }
 
 fn main() -> u8 {
-  options = cli.read<Options>("runedit") catch e { return cli.report(e) }
-  run(options) catch failure { failure.report() }
+  options = cli.read<Options>("runedit", reject_repeats: true) catch e { return cli.report(e) }
+  allowance = options.allowance() else {
+    misfit = cli.invalid("runedit", "--memory must be a size, such as 64K, and at most 1G")
+    return cli.report(misfit)
+  }
+
+  run(options, allowance) catch failure { failure.report() }
 }
