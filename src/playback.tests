@@ -1,6 +1,7 @@
 import random
 import system { FakeStdout }
 import ./plain { winning_inputs }
+import ./buttons
 
 fn any_line(target: Editor, edit rng: random.Rng) -> Text {
   at = 1 + rng.below(target.last_frame() + 1)
@@ -107,4 +108,33 @@ test "the editors share the allowance, and go back to their own branches" {
   pool.give_back(second)
   expect pool.borrow("other").movie.current == "other"
   expect pool.borrow("third").movie.current == "main"
+}
+
+fn movie_of(inputs: [buttons.Buttons]) -> Movie {
+  var made = Movie.new()
+  _ = made.apply(movie.Splice { start: 0, count: 0, inputs })
+  made
+}
+
+// How many frames one editor plays for all of a script's jobs, which doesn't depend on the machine.
+fn frames_played_in_jobs(start: Movie, text: Str, allowance: Size) -> Int {
+  var cutter = Cutter.new(start, job.Sizes {}), out = Printout.new()
+  var target = Editor.new(start, allowance, slot_size)
+  while cutter.next(Script { arguments: [], text }) is some(next) {
+    next.play(edit target, edit out)
+  }
+
+  target.timeline.frames_played
+}
+
+test "a script that lists each frame of a run replays no more than one with gotos" {
+  var plain_lists = "", with_gotos = ""
+  for frame in 1..=10_000 {
+    plain_lists.add("list {frame}\n")
+    with_gotos.add("goto {frame}\nlist {frame}\n")
+  }
+
+  start = movie_of(List.filled(10_000, 34))
+  expect frames_played_in_jobs(start, plain_lists, 7 << 10)
+    <= frames_played_in_jobs(start, with_gotos, 7 << 10)
 }
