@@ -138,3 +138,47 @@ test "a script that lists each frame of a run replays no more than one with goto
   expect frames_played_in_jobs(start, plain_lists, 7 << 10)
     <= frames_played_in_jobs(start, with_gotos, 7 << 10)
 }
+
+// The same, as it's played if it has the command `snapshots`.
+fn frames_played_in_order(start: Movie, text: Str, allowance: Size) -> Int {
+  var target = Editor.new(start, allowance)
+  for line in text.lines() { _ = commands.run(edit target, line) }
+  target.timeline.frames_played
+}
+
+const walked_frames = 40_000
+
+// The run is played about once. Each command adds its own frames, and at most two slots before.
+test "with any allowance and cursor, listing forward replays in proportion to the run and the script" (
+  seed: u64,
+) {
+  set_time_limit(120s)
+  var rng = random.new(seed), limit = 2 * walked_frames, first = 1
+  var text = "goto {[0, rng.below(walked_frames), walked_frames][rng.below(3)]}\n"
+  (stride, width) = (1 + rng.below(400), 1 + rng.below(200))
+  while first + width <= walked_frames {
+    count = 1 + rng.below(width)
+    text.add("{["list", "lag"][rng.below(2)]} {first}..{first + count - 1}\n")
+    limit += count + 2 * slot_size
+    first += rng.below(stride + 1) + 20 * rng.below(2)
+  }
+
+  start = movie_of(winning_inputs()[..441 * rng.below(2)] + plain.busy_inputs(walked_frames, seed))
+  allowance = [0, 1000, 4 << 10, 16 << 10, 256 << 10][rng.below(5)]
+  expect frames_played_in_jobs(start, text, allowance) <= limit
+  expect frames_played_in_order(start, text, allowance) <= limit
+}
+
+test "so does a walk that looks back, goes backward or keeps showing the cursor's frame" {
+  set_time_limit(120s)
+  (shape, allowance) = (each(0..3), each(16 << 10, 256 << 10))
+  var text = "goto 100\n"
+  for step in 1..=1000 {
+    last = 60 * if shape == 1 { 1001 - step } else { step }
+    text.add("list {last}\nlag {last - 59}..{last}\n")
+    text.add(if shape == 2 { "show\n" } else { "list {max(last - 300, 1)}\n" })
+  }
+
+  start = movie_of(plain.busy_inputs(60_000))
+  expect frames_played_in_jobs(start, text, allowance) <= 4 * 60_000 + 3000 * 2 * slot_size
+}
