@@ -25,6 +25,8 @@
 14. An export never replaces a file that has several branches, or that has something other than a
     run in it.
 15. Right after a merge, I can get back every branch exactly as I had it just before.
+16. A script that lists its way forward through a run, and edits nothing, takes time in proportion
+    to the run and the script, and not to their product.
 
 ## Other rules
 - Frame 0 is power-on. Frame n shows the console after it has played the nth input, and no frame
@@ -69,7 +71,8 @@
   differ and which reads the pad. So setting a frame to what it already holds, or changing a frame
   that ignores input, discards nothing.
 - The allowance covers only snapshots. Inputs, undo history, dropped branches and output that's
-  waiting to be printed are outside it, and have no limit.
+  waiting to be printed are outside it, and have no limit. So is the one console, of 2 KiB, from
+  which an editor plays on to the next `list` or `lag`. That keeps rule 16 even with no allowance.
 - Snapshots are of the current branch, and aren't saved. A switch keeps those that both branches
   share. A script may also keep some of other branches, inside the same allowance.
 - A small allowance is only slower, even 0. One of many megabytes is slower for long jumps, which

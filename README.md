@@ -92,6 +92,10 @@ cores and printed in order. The jobs share the allowance, and take at most one s
 frames, since replaying is cheaper than that. If one of the commands is `snapshots`, a single editor
 plays them all and takes every snapshot described above, which is about 15 times slower.
 
+`list` and `lag` don't move the cursor, so an editor keeps one console from just before the latest,
+and plays on from that. In a script's jobs, the snapshots also follow a walk of them. A `list` of
+each of a million frames takes about a second.
+
 Doors aren't stored. The full-screen editor looks for one from a snapshot before it. A script's
 doors, and every `splits`, `compare` and `graft`, are played from power-on and take no snapshots. On
 the example each takes under 2 ms, and a graft that writes 20 million frames takes under a second.
@@ -204,8 +208,8 @@ these are proved on both assumptions:
   when they're typed correctly, and the wording of each refusal.
 - Turning a frame's state and its lag into what's printed or on the screen, and fitting that in 80
   columns.
-- That snapshots are taken at all, that they're dense near the cursor, and how many frames a move
-  has to replay.
+- That snapshots are taken at all, that they're dense near the cursor, and how many frames a move,
+  or a script of `list` and `lag`, has to replay.
 - Reading a whole file that was written by hand, and refusing a damaged one.
 - That every command of a script is run, in order, before the run is saved, and that the file is
   left alone if a command or the allowance is refused.

@@ -55,7 +55,7 @@
 =Editor_latest_undo#445819de 9f56ef05 2048 abc3802a3280000001
 =Editor_machine_at#d5307b54 93c1c9d9 32768 f50d80
 =Editor_move_to#3e5af3f9 00000000 65536 000080
-=Editor_undo#b8043547 eb0679f8 4096 abc380abc38082518015678000018000010100010110dd805b5780000001000001000001
+=Editor_undo#b8043547 f1faadc9 4096 abc380abc38000038082518015678000018000010100010110dd80585b80000001537301b2a980000001000001000001
 =length_and_cursor_after#130b804f c52fea9f 32768 c78a80d07480000001
 @./src/enemy
 =end#5842875a aa687522 524288 3f5280
@@ -72,12 +72,12 @@
 =GapBuffer_retreat#ffb64ab7 3eabf6fc 65536 876980
 @./src/hero
 =face#83717447 5d8794df 262144 3e80802bbc80000080
-=steers#378afc86 8d91e86a 524288 0ac480
+=steers#378afc86 8d91e86a 1048576 0ac480
 @./src/history
-=History_latest#a0925f7c f1ba842e 8192 1b74803c3f80000001
+=History_latest#a0925f7c 73cbcdf4 8192 1b74809d3280829080000001000001000001
 =History_new#843b9eb8 4f99c18e 32768 2a3280
-=History_pop#924e119b 212af866 4096 abc3801b7480f080800001017ac480000180585b012a3280000001
-=History_push#e8b48573 db26862f 32768 7da280
+=History_pop#924e119b 4e4fecdc 4096 abc3801b7480f0808000010110dd807ac480000180585b010001802a3280000001
+=History_push#e8b48573 3d5b1932 32768 0003801f0b800001012a3280000001
 @./src/inputs
 =Builder_add_frames#a4078559 210c6b08 32768 fc82801b7480bc93781b7482ea118238b901e04082000178a3b87831230170f60161eb01cdcb01000001c78a017569018ef6015f0c01f080010001010001010001011b74014cc901000101cb1d01000001bb3478e961801b7483cb10821b748200018100017f10dd8210dd81c78a807569808ef6805f0c7cf0807c00010100017c0001801b74824cc980000180bb3482000001000080
 =Builder_finish#f2ecd15f dcfa1fa4 32 3a2f801b7488bc93871b7499c8a19971e6873d0c87000001000080
@@ -85,9 +85,9 @@
 =Inputs_at#cfab7f45 62aef67a 32768 30fd80
 =Inputs_between#c9fa78b4 02c7f635 65536 10dd8000007a6de480000180585b01000080
 =Inputs_locate#919b097b f33e7c0c 262144 0001801b74868ea28537768400018592df8093a284cb1084cb108400018400016f10dd840001841b749067b790ec0d8400018082d58400016f00018093a284cb1084cb108400018400016d10dd840001841b748b67b78aec0d8400018082d58400016d000180845084ea6684000080
-=Inputs_matching#cd1aa775 d2b8e3cc 4096 cb1080cb108000000182518010dd7d10307b1b748ea3b88e00017bbb348e00017100017b1b748ec8a18e93a27b77387b0000010001801b74811b7481825181e2f37ebb347aabc37ebb347c00017ecb1080b78280000001
+=Inputs_matching#cd1aa775 d2b8e3cc 4096 cb1080cb108000000182518010dd7d10307b1b748ea3b88e00017bbb348e00017200017b1b748ec8a18e93a27b77387b0000010001801b74811b7481825181e2f37ebb347aabc37ebb347c00017ecb1080b78280000001
 =Inputs_replace_range#ca37b1de 8053f69f 32768 abc3800001013cf2808ef6015f0c01f080010001010001010001801b74824cc980000180abc38000016ac641801b7480825180bb34010001801b7482c8a18093a280dafb80a3e8807569808ef6805f0c7df0807d00010100017d0001801b74824cc98000018065328093a27dcb107dcb107dc78a7d54b37d1b7401cb1001d029018cd101090301bb3401000101f0800100017d1b7401cb1001d029018cd101090301bb340100010110dd01f08001bb3401f0807dcb1080cb1080f07e80000001000001000001000001000001
-=Inputs_unpack#463a8ccf fe7927a8 131072 10dd800000013a9a801b7486c3f886585b6e10dd86000080bb3486000001
+=Inputs_unpack#463a8ccf fe7927a8 131072 10dd800000013a9a801b7487c3f887585b6e10dd87000080bb3486000001
 =held_in#213754b9 36c8b0a4 2097152 68b380
 =length#10ea8ac8 b8eff8af 4194304 970880
 =move_starts#b599312a a7065be4 32768 3cfd80725d6ecb1080000180585b018e04801b7488d71088f708881b74881b5f830001871b7488c5ef701b7482c8a18271e670cdcb70000001cb1088722f871b7489c8a187ac0e87cdcb87000001eddc831b7486c8a18534a283cdcb83000188bb3488000001000080
@@ -95,7 +95,7 @@
 @./src/job
 =Cutter_estimate_splice#91f92b82 466ca350 8192 221e80
 =Cutter_estimate_view#6670e27a 9e265fb6 32768 000c8000016d00017f08127ba0d060000101ddf07f30fd018251010001013f5e016f940100000100007c000001
-=Cutter_follow#2962ca75 48a75f4e 32768 10dd80585b7700018010dd80585b6b000180abc380abc38000017700018010dd80fea06b10dd8000017b10dd7f000101585b7b000080000001
+=Cutter_follow#2962ca75 9062356f 32768 10dd80585b7700018010dd80585b6b000180abc380abc38010dd7700017700000100018010dd80fea06b10dd8000017b10dd7f000101585b7b000080000001
 =Cutter_next#4759c908 fd05fecb 32 3e80800000750001803e8095abc395abc395abc39510dd9500010110dd956f4e80000180000195000101000101000001cb1080b78280000001
 =Cutter_should_cut#f987cb14 6929dc73 32768 1b74800001015eb180c7c680
 =Job_play#d4631aec 40e70fb1 32 36aa801b7495abc395c64195000001000080
@@ -108,7 +108,7 @@
 =load#333041f8 cbacb898 32768 d15a800df880bb217977b479b0d779
 @./src/machine
 =Machine_frame#4c4cb336 aa687522 2097152 3f5280
-=Machine_ignored_input#bb8bf196 8af4d7c1 65536 fcdf80
+=Machine_ignored_input#bb8bf196 8af4d7c1 32768 fcdf80
 =Machine_lag_count#81773206 aa687522 524288 3f5280
 =Machine_play#ce7c8edd 1c3c15e5 4096 1c1b80585b6e22c880
 =Machine_record_lag#ec7d495d ac5d0a6f 4096 496f80
@@ -142,7 +142,7 @@
 =is_between_turns#39414566 8af4d7c1 524288 fcdf80
 =play#2761d003 bec6affe 131072 585b80f02f83564a82fe217ee6247ed90571d90571d01971031871f7d4711b747e00017d1b747482dd7100016744e77400017400017e000001000001000001000182000080
 =play_turn#259a7800 863829dd 131072 3e8080cb10803e80800000809f8c7400007400015d000163eb3676
-=step#3eef3cc4 7d011bad 262144 3e808052dc80585b8000018010dd8000007dab297e
+=step#3eef3cc4 7d011bad 262144 3e808052dc80585b8000018010dd8000007dab297f
 =try_turn#3a50ceea df4fc67c 131072 bbb880cb107f10dd7dcb107dcb107dcc697dcb1080cb1080cb1080baff801b7401a0d001dbd3018fba80000001000063
 @./src/report
 =add_frame#8463cd88 e6277eb2 32768 6a9b80cb1080d029808cd101090301bb34010001017ed980cb1080dbd3805415011b7401064401dbd3010001801b74872b5487cb1087bb34871b740193a2011b7401000101bb3401bb34872afd801b74835f3781cb108100018100010110dd81c93b8100010110dd813e808100018100017400018100010110dd8177b781cb108100018100010110dd81c93b8100010110dd813e808100018100017000018100010110dd81e98d81bb3481535c80
@@ -164,12 +164,12 @@
 @./src/terrain
 =current#9710e04b 2e6636cb 262144 25ba80
 @./src/timeline
-=Timeline_find_lag#fd894d95 62aef67a 8192 30fd80
-=Timeline_follow_change#380e91a1 444127a8 32768 abc38000007f00017d9a517d79457d10dd7d70277d00017c93a27dd0877dbb34792a327d000001000001
+=Timeline_find_lag#fd894d95 693d3cc9 8192 11ae80f080010001800ccb80d15a650001653e80807027780001781b746c82dd0100010144e76c00016c0001780002801b7465a4cc8077b4692a3280
+=Timeline_follow_change#380e91a1 4b15fa85 32768 121680773465000165abc38000007f00017d9a517d79457d10dd7d70277d00017c93a27dd0877dbb34792a327d000001000001
 =Timeline_follow_splice#6c556a48 a1258d98 32768 c34c806f9480000001
 =Timeline_full_density#bfba99c7 3c1ee950 65536 5b3080
-=Timeline_machine_at#6405d5d5 7dc56b9d 32768 93a280a4b780000001
-=Timeline_play_to#7d4404cf bb591657 32768 35c5805d9278d90501d90501d01901031801f7d4011b74780001781b746882dd0100010144e76800016800017800000100000100018012168477588341298395b881dad383585b8210dd820002813e808143af01000183000001000080
+=Timeline_machine_at#6405d5d5 7f9920ea 32768 7e3480a4b780000001
+=Timeline_play_to#7d4404cf fe2a6e0e 32768 00018012168477588341298395b881dad383585b8210dd820002813e808143af01000183000001000080
 =Timeline_replay#ed87c514 fc86bf5e 131072 0001801216825494801d7880000001000080
 =Timeline_slot#9644bdc2 70d845de 262144 984c80
 =deserves_snapshot#aa098ad6 513fcff0 65536 10dd8054c880f0808000017abb2280000080
@@ -185,9 +185,9 @@
 =play#12c94131 808d0f58 131072 7c3280ef9880ef9880d41280fec980ee6d801b74804a1880000168cb108000017a0001806d978054c880000169cb108000017a000180bb34803f7e8000028066c280000180cc2780f0807b414780000169cb108000017a0001800f0480230e7e96e97ecb10804700803e397c00017f10dd80035a64000063e24380585b7493a2802a327a54c880000168cb108000016600018098d980a93b6c10dd80a8967c9b01801b7484b812847d978400017e000284a0d67fa4967eeeb27e1b5f6991e77e00017b1b747d00017a1b747c00017600017cca857ecb107dd9057c7d977c00017600017d00027ecb107c90e8780fbc788d127b0e237d00017dd0bf8454c884bb348481eb7f10dd80b59c7f34587ff0807fe8fb7fc93b7f4eb87f27d079b2a97f2a327b000001000001000001000001000001
 =register#b53878d3 534cf99d 2097152 13d680
 @std/cores
-=Deal_next#29a1e109 000849f8 64 95c680585b7de4257c585b0100017c00017c00028013757f00028000027f00017b585b7f00028010dd7f10dd7e585b7c10dd80000177000080000001
-=Deal_take_turn#67e72e37 75892b6a 64 10dd80cb10800000790001801b748110dd811b7481da0c8183b87e00018010dd8000007e00007d
-=fold_share#a7f3146f 487a95b4 4 00018010dd89585b8900018900028a585b8a84d98a585b85585b81000186000389585b86abc38700017c10dd8710dd8700018710dd0110dd01585b01000187000187000189000001000080
+=Deal_next#29a1e109 000849f8 64 95c680585b7ee4257c585b0100017c00017c00028013757f00028000027f00017b585b7f00028010dd7f10dd7e585b7c10dd80000177000080000001
+=Deal_take_turn#67e72e37 75892b6a 64 10dd80cb10800000780001801b748110dd811b7481da0c8183b87e00018010dd8000007e00007d
+=fold_share#d346fd98 487a95b4 4 00018010dd89585b8900018900028a585b8a84d98a585b85585b81000186000389585b86abc38700017c10dd8710dd8700018710dd0110dd01585b01000187000187000189000001000080
 @std/crc
 =Crc_by_tables#146e9b7a c804ee5f 32768 00018093a28031840193a2807610010001801b7480c38801000080
 =Crc_either#15cac828 68f8c138 32768 1b74803e8080cb10804f0d0171dc802a3201
@@ -225,7 +225,7 @@
 =Str_with_commas#323e20a4 03ec5cc8 64 0001801b7480cb1080cdcb80000101000280000180bb340100010110dd80000180000101cb1080f080010002800000011b7484cb1083cdcb83000101000283bb34838f698000018000010100018093a281e85b7dabc380000180000101000080
 =Text_add_any_int#d4608b4b bc03e0ef 262144 49ce801375781b7480380e800b6f011b7401278901406101b39c011b7401bd3f0157bf0136e1011b7401278901e88f01c67301b39c01
 =Text_add_int#b94fedba f617a545 524288 cb10801b7480271f7f585b7d000080
-=WordParts_list#fbe7c2b9 1abea02a 32 0001800001831b748410dd8310dd8210dd8210dd82253e82000283bb348010dd8300018054c882bb34801b748610dd8610dd8610dd8610dd86253e86000286000101bb3486000180bb34808644805a6480bb34019def8010dd0110dd0110dd01253e01000280000180bb3401000101abc301bb340100010100018210dd83000182000080
+=WordParts_list#fbe7c2b9 1abea02a 64 0001800001831b748410dd8310dd8210dd8210dd82253e82000283bb347f10dd8300018054c882bb34801b748610dd8610dd8610dd8610dd86253e86000286000101bb3486000180bb347f86447f5a647fbb34019def7f10dd0110dd0110dd01253e0100027f00017fbb3401000101abc301bb340100010100018210dd83000182000080
 =ascii_prefix_size#0c0b6378 aeaa3175 64 cb108030fd731b74801b748010dd78000101ee00787fbb800001801b7488cb108838b901e04088cad980000180a8bc0171fc01ae9201000180bb34751b747ecb107d38b901e0407d5f7b75310501f57875000175bc7f0170270100010100010110dd80000101000180000080
 =digits_to_ascii#dd655fda 268d4c75 262144 e8a1801b7486719c86000080
 =eight_digits#3a62d901 e686137c 262144 0e9c80
@@ -235,7 +235,7 @@
 =empty_proof_only#445fe6a7 00000000 131072 000080
 =empty_proof_only#5c391b08 00000000 32768 000080
 =empty_proof_only#84a85548 00000000 131072 000080
-=empty_proof_only#9558e25f 00000000 65536 000080
+=empty_proof_only#aa8c46ef 00000000 65536 000080
 =empty_proof_only#ce2a4bfc 00000000 65536 000080
 =first_candidates#16b904da 85d58736 1 312a8034508a9c278a1b749692fc9638b901e04096a3b88a000101bb348a000180a3b880000001ae92801b748a92fc8a38b901e0408af080801b748a92fc8a38b901e0408a520480
 =first_index_in_long#f26f7ff3 7cfafb2c 1 f080801b7499bb34991b74a47461a3000299000101bb3499bb34801b748a74618a00028000010100018010dd80000080bb34011b7401af200138b901e040015f7b01d5e601f57801000001319901

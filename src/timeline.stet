@@ -22,6 +22,9 @@ pub type Timeline {
   // Frames are taken in slots of this many, each of which gets at most one snapshot. A wide slot
   // lets that be at the end of a turn, from where it's quick to play on.
   slot_size: Size,
+  // A console from just before the latest listing that had to replay. The next can play on from
+  // it, even if the allowance has no room for a snapshot.
+  bookmark: Machine = Machine {},
   piece: [Buttons; piece_size + longest_turn + slack] = [0; piece_size + longest_turn + slack],
 } where slot_size > 0
   claim every method { @chain.allowance() == (old self).chain.allowance() }
@@ -33,9 +36,9 @@ pub fn Timeline.new(allowance: Size, slot_size: Size = 1) -> Timeline {
   Timeline { chain: Chain.new(allowance), slot_size }
 }
 
-// Whether every snapshot is that of a fresh run of these inputs.
+// Whether every snapshot, and the bookmark, is that of a fresh run of these inputs.
 pub spec fn Timeline.fits(self, inputs: [Buttons]) -> Bool {
-  every snapshot in @chain.snapshots { is_fresh(snapshot, inputs) }
+  is_fresh(@bookmark, inputs) and every snapshot in @chain.snapshots { is_fresh(snapshot, inputs) }
 }
 
 // Every frame within `density` of the cursor deserves a snapshot, every second frame within twice
@@ -70,8 +73,10 @@ pub fn Timeline.machine_at(edit self, inputs: Inputs, frame: Size, cursor: Size)
     @fits(inputs.frames()) and result == fresh(inputs.frames(), frame)
   }
 
-  var no_lag = Lag.new(frame + 1)
-  @play_to(inputs, frame, cursor, edit no_lag)
+  @chain.seek(frame)
+  var console = copy @chain.current, no_lag = Lag.new(frame + 1)
+  @play_to(edit console, inputs, frame, frame, cursor, focus: cursor, edit no_lag)
+  console
 }
 
 // Which of these frames ignored input.
@@ -83,49 +88,66 @@ pub fn Timeline.find_lag(edit self, inputs: Inputs, first: Size, last: Size, cur
     @fits(inputs.frames()) and result.matches(inputs.frames(), last)
   }
 
-  var found = Lag.new(first)
-  _ = @play_to(inputs, last, cursor, edit found)
+  @chain.seek(first)
+  is_near_bookmark = (first - @bookmark.frame()).abs() <= first - @chain.current.frame()
+  var console = copy @chain.current, found = Lag.new(first)
+  if is_near_bookmark and @bookmark.frame() <= first { console = copy @bookmark }
+  if console.ignored_input() { found.add(console.frame(), console.frame()) }
+
+  // In a script's jobs, which have wide slots, snapshots follow a walk of listings as they would
+  // the cursor, so that it can also look back. Other editors keep them all for the cursor.
+  focus = if is_near_bookmark and @slot_size > 1 { first } else { cursor }
+
+  // The bookmark goes in the slot before, where there's time to finish a turn.
+  slot_before = (@slot(first) - 1) * @slot_size
+  if console.frame() < slot_before {
+    @play_to(edit console, inputs, slot_before, first - 1, cursor, focus, edit found)
+    @bookmark = console
+  }
+
+  @play_to(edit console, inputs, last, last, cursor, focus, edit found)
   found
 }
 
-// Returns the console at the frame `last`, and takes the snapshots that are due on the way. It
-// starts early enough to pass every frame that `found` collects.
+// Plays on to the frame `last`, and to the end of its turn if that's no later than `limit`. On the
+// way it takes the snapshots that a cursor at `focus` would want.
 fn Timeline.play_to(
   edit self,
+  edit console: Machine,
   inputs: Inputs,
   last: Size,
+  limit: Size,
   cursor: Size,
+  focus: Size,
   edit found: Lag,
-) -> Machine {
+) {
   spec run = inputs.frames()
-  require last <= inputs.size
-  proved require found.ranges.is_empty() and if is_exact() { @fits(run) }
-  claim found.first == old found.first
-  claim if is_exact() {
-    @fits(run) and result == fresh(run, last) and found.matches(run, last)
+  require last <= limit <= inputs.size
+  proved require if is_exact() {
+    @is_replaying(run, console, found) and console.frame() <= limit
   }
 
-  @chain.seek(min(found.first, last))
-  var console = copy @chain.current
-  if console.ignored_input() { found.add(console.frame(), console.frame()) }
+  claim found.first == old found.first
+  claim if is_exact() {
+    @is_replaying(run, console, found) and last <= console.frame() <= limit
+  }
+
   while console.frame() < last {
     invariant if is_exact() {
-      @is_replaying(run, console, found) and console.frame() <= last
+      @is_replaying(run, console, found) and console.frame() <= limit
     }
 
-    due = next_deserving(@slot(console.frame()), @slot(last) + 1, @slot(cursor), @full_density())
+    due = next_deserving(@slot(console.frame()), @slot(last) + 1, @slot(focus), @full_density())
     wanted = if due is some(slot) { slot * @slot_size } else { last }
     slot_end = wanted + @slot_size - 1
-    @replay(edit console, inputs, wanted, min(slot_end, last), edit found)
+    @replay(edit console, inputs, wanted, min(slot_end, limit), edit found)
 
     is_settled = console.frame() == slot_end or replay.is_between_turns(console)
     if due is not none and is_settled and not @chain.add(console) {
-      @thin(cursor)
+      @thin(cursor, focus)
       _ = @chain.add(console)  // An allowance can be too small for even one snapshot.
     }
   }
-
-  console
 }
 
 // Whether the snapshots, the console and the lag so far are all those of a fresh run.
@@ -165,14 +187,19 @@ fn Timeline.replay(
   }
 }
 
-// Lowers the density until a quarter of the allowance is free, so that this is seldom needed.
-fn Timeline.thin(edit self, cursor: Size) {
+// Lowers the density around both frames until a quarter of the allowance is free, so that this is
+// seldom needed.
+fn Timeline.thin(edit self, cursor: Size, focus: Size) {
   claim every kept in @chain.snapshots { (old @chain.snapshots).has(kept) }
 
   slot_size = @slot_size
   var density = @full_density()
   loop {
-    @chain.retain(frame => deserves_snapshot(frame / slot_size, cursor / slot_size, density))
+    @chain.retain(frame => {
+      deserves_snapshot(frame / slot_size, cursor / slot_size, density)
+        or deserves_snapshot(frame / slot_size, focus / slot_size, density)
+    })
+
     if @chain.used() <= @chain.allowance() / 4 * 3 { return }
     density = density * 3 / 4
   }
@@ -261,6 +288,10 @@ fn Timeline.follow_change(
   claim keeps_up_to(old self, self, start)
   claim if is_exact() {
     @fits(after) and keeps_just_unaffected(old self, self, run, after)
+  }
+
+  if @bookmark.frame() > start and @bookmark.frame() > start + matching(start) {
+    @bookmark = Machine {}
   }
 
   if @chain.count() == 0 { return }

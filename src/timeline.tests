@@ -70,6 +70,17 @@ test "walking back through a long run costs a few frames a step, despite thinnin
   expect timeline.frames_played - 6000 <= 4 * 6000
 }
 
+test "listing far from the cursor leaves the frames near it quick" {
+  inputs = Inputs.of(busy_inputs(40_000))
+  slot_size = each(1, 64)
+  var timeline = Timeline.new(16 << 10, slot_size)
+  _ = timeline.machine_at(inputs, 20_000, 20_000)
+  for first in 0..39_000 by 50 { _ = timeline.find_lag(inputs, first, first + 60, 20_000) }
+  played = timeline.frames_played
+  _ = timeline.machine_at(inputs, 19_999, 20_000)
+  expect timeline.frames_played - played < 2 * slot_size
+}
+
 // The last snapshot that's left, of one for each frame.
 fn last_kept(before: [Buttons], after: [Buttons]) -> Int {
   var timeline = visited(before, 1 << 20)

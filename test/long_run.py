@@ -54,3 +54,12 @@ write_run("expected.run", inputs)
 expected = run("expected.run", "0", shows)
 assert run("long.run", "64K", edits + shows) == expected
 assert run("long.run", "1M", shows) == expected
+
+# A list of each frame in turn prints what one list of them all does, and replays little even with
+# no snapshots.
+whole = run("long.run", "1M", ["list 1..end"]).split()
+lists = [f"list {frame}" for frame in range(1, len(inputs) + 1)]
+for memory in ["64K", "1M"]:
+    assert run("long.run", memory, lists).split() == whole
+[played] = frames_played(run("long.run", "0", lists + ["snapshots"]))
+assert played <= 2 * len(inputs), played
