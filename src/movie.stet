@@ -186,9 +186,6 @@ pub fn Movie.merged(self, base: Branches, theirs: Movie) -> Merge {
     invariant are_new_names(renamed, @branches)
     invariant every other, spare in renamed { not _rest.has(other) and branches.has(spare) }
     invariant every other, _ in @branches { _rest.has(other) or branches.has(other) }
-    invariant every other, inputs in theirs.branches {
-      base.get(other) == inputs or branches.get(other) == inputs
-    }
 
     invariant every other, inputs in theirs.branches {
       if _rest.has(other) or @branches.get(other) == inputs { branches.get(other) == inputs }
