@@ -1,8 +1,8 @@
 # Notes
 
 ## Open questions
-- **Does rule 15 cover a branch that I had dropped?** I take it not to. If a merge brings in a branch
-  of that name, `restore` is refused, as it is whenever the name is in use.
+- **Does rule 15 cover a branch that I had dropped?** It's taken not to. If a merge brings in a
+  branch of that name, `restore` is refused, as it is whenever the name is in use.
 
 ## Rules that must always hold
 1. Any frame that I'm shown is exactly what a fresh run of my current inputs would produce.

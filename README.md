@@ -161,8 +161,8 @@ These are about calls that return. They don't rule out a crash or a hang.
 **It isn't proved that the translated game agrees with the processor.** All of it is reached through
 one function, `replay.step`. The assumption is `replay.is_exact`, in src/exactness.stet: from any
 frame of any run, a step leaves every byte as the processor would, and reports the same lag. `stet
-prove` also lists that it takes such a step, and the search for a door, to return. These are proved
-on that assumption:
+prove` also lists that it takes such a step, the search for a door and the reading of a file to
+return. These are proved on that assumption:
 
 - The state that an editor gives for any frame is exactly that of a fresh run of its current inputs.
   So are its lag marks and its ranges of lag, which are in order and never touch.
