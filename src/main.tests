@@ -816,7 +816,7 @@ fn Sitting.all_versions(self) -> Map<movie.Name, List<List<u8>>> {
 
 const branch_commands = ["switch main", "switch other", "branch third", "drop other", "drop third"]
 
-test "whoever wrote the file, a save leaves every version of each branch, at most one undo further" (
+test "whoever wrote the file, a save leaves each branch at most one undo from what it was" (
   seed: u64,
 ) with Fs, Disk, FileInfo, FileControl = FakeDisk.new() {
   var rng = random.new(seed), copies = List<List<u8>>()

@@ -149,7 +149,7 @@ fn frames_played_in_order(start: Movie, text: Str, allowance: Size) -> Int {
 const walked_frames = 40_000
 
 // The run is played about once. Each command adds its own frames, and at most two slots before.
-test "with any allowance and cursor, listing forward replays in proportion to the run and the script" (
+test "with any allowance, listing forward replays in proportion to the run and the script" (
   seed: u64,
 ) {
   set_time_limit(120s)
