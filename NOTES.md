@@ -1,9 +1,5 @@
 # Notes
 
-## Open questions
-- **Does rule 15 cover a branch that I had dropped?** It's taken not to. If a merge brings in a
-  branch of that name, `restore` is refused, as it is whenever the name is in use.
-
 ## Rules that must always hold
 1. Any frame that I'm shown is exactly what a fresh run of my current inputs would produce.
 2. An edit discards only the snapshots that could depend on it.
@@ -24,7 +20,8 @@
 13. An exported run has exactly the inputs of its branch, frame for frame.
 14. An export never replaces a file that has several branches, or that has something other than a
     run in it.
-15. Right after a merge, I can get back every branch exactly as I had it just before.
+15. Right after a merge, I can get back every branch exactly as I had it just before. That doesn't
+    cover one that I had dropped.
 16. A script that lists its way forward through a run, and edits nothing, takes time in proportion
     to the run and the script, and not to their product.
 
