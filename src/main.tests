@@ -35,6 +35,64 @@ test "a script may have a byte-order mark and CR LF line endings" with scenarios
   })
 }
 
+test "a script follows the arguments, and may have comments, small letters and no last newline"
+    with scenarios {
+  with_tool(() => {
+    script = "\u{feff}# a short hop\r\nappend 2\r\n\r\nset 23 ar\r\nlist\r\nlist here"
+    printed = """
+        15 .R.... ignored
+        16 .R.... ignored
+        17 .R.... ignored
+        18 .R.... ignored
+        19 .R.... ignored
+        20 .R.... ignored
+        21 .R.... ignored
+        22 .R.... ignored
+      > 23 .R..A.
+        24 .R....
+        25 ......
+        26 ......
+      > 23 .R..A.
+      """
+    expect run_command("b.run 'append 24 r' -s -", input: script)
+      == CommandResult { stdout: "{printed}\n" }
+  })
+}
+
+const hundred_frames = "runedit 1\nbranch main\n100 RB\ncurrent main\n"
+
+test "with no allowance, list and lag still follow an edit and its undo" with scenarios {
+  with_tool(() => {
+    write_file("a.run", hundred_frames)
+    walk = "a.run --memory 0 'lag 1..60' 'lag 61..100' 'list 71..72' 'press 45..60 A' "
+      + "'lag 61..100' 'list 71..72' undo 'list 92..94' lag"
+    expect_printed(walk, """
+      22 frames ignored input
+      1..22
+      22 frames ignored input
+      72..93
+        71 .R...B
+        72 .R...B ignored
+      0 frames ignored input
+        71 .R...B
+        72 .R...B
+        92 .R...B ignored
+        93 .R...B ignored
+        94 .R...B
+      44 frames ignored input
+      1..22 72..93
+      """)
+  })
+}
+
+test "a new branch has no edit to undo, and the refusal leaves nothing printed" with scenarios {
+  with_tool(() => {
+    write_file("a.run", hundred_frames)
+    expect run_command("a.run 'set 30 A' 'branch b' branches undo")
+      == failed(1, "undo: this branch has no edit to undo")
+  })
+}
+
 test "looking doesn't create a file" with scenarios {
   with_tool(() => {
     expect run_command("new branches") == CommandResult { stdout: "> main, 0 frames\n" }
@@ -70,6 +128,14 @@ test "a file that isn't a run is left alone" with scenarios {
     expect read_file("notes") == "milk\n"
     expect run_command("run -s missing") == failed(2, "\"missing\": no such file or folder")
     expect run_command("run -m lots show").exit_code == 2
+  })
+}
+
+test "a run that has a branch twice is refused at the second" with scenarios {
+  with_tool(() => {
+    write_file("bad.run", "runedit 1\nbranch main\n5 R\nbranch main\n2 L\ncurrent main\n")
+    refused = run_command("bad.run 'append 1'")
+    expect refused.exit_code == 2 and refused.stdout == "" and refused.stderr.contains("line 4")
   })
 }
 
@@ -121,6 +187,16 @@ test "of several allowances, just the last counts" with scenarios {
   with_tool(() => {
     expect run_command("run -m {each("1K", "1T")} --memory 2K snapshots").stdout
       .contains("of 2,048 bytes")
+  })
+}
+
+test "an allowance of 0 takes no snapshots, even after one that's too large" with scenarios {
+  with_tool(() => {
+    write_file("a.run", hundred_frames)
+    expect_printed(
+      "a.run -m 1T --memory 0 'goto end' snapshots",
+      "0 snapshots in 0 of 0 bytes\n100 frames played so far",
+    )
   })
 }
 
@@ -529,6 +605,23 @@ test "an export to the run's own file is refused just if it would lose a branch"
     expect read_file("run") == two_branches.replace("30 R", "31 R")
     expect run_command("run 'drop other' --export {out}") == CommandResult {}
     expect read_file("run") == "runedit 1\nbranch main\n31 R\ncurrent main\n"
+  })
+}
+
+test "after an export to its own file is refused, the run is whole and can go to an empty file"
+    with scenarios {
+  with_tool(() => {
+    write_file("own.run", "runedit 1\nbranch main\n40 R\nbranch fast\n24 RB\ncurrent fast\n")
+    write_file("empty.run", "")
+    listed = "  main, 40 frames\n> fast, 26 frames"
+    refused = run_command("own.run 'append 2 A' branches --export ./own.run")
+    expect refused.exit_code == 3 and refused.stdout == "{listed}\n"
+    expect refused.stderr.contains("own file")
+    expect_printed("own.run branches --export empty.run", listed)
+    expect_printed(
+      "empty.run branches 'list 24..end'",
+      "> fast, 26 frames\n  24 .R...B\n  25 ....A.\n  26 ....A.",
+    )
   })
 }
 
