@@ -1,6 +1,6 @@
 // Collects the frames that ignored input, from the frame `first` on.
 import ./buttons { Buttons }
-import ./machine { lags }
+import ./machine { lags, max_frames }
 
 pub data Range { first: Size, last: Size }
 
@@ -13,6 +13,9 @@ pub type Lag { pub readonly first: Size, pub readonly ranges: List<Range> = [] }
   }
 
 pub fn Lag.new(first: Size) -> Lag { Lag { first } }
+
+// For a replay whose lag nobody wants. It stays empty, since no console gets to its first frame.
+pub fn Lag.unwanted() -> Lag { Lag { first: max_frames + 1 } }
 
 pub spec fn Lag.has(self, frame: Int) -> Bool {
   any range in @ranges { range.first <= frame <= range.last }
@@ -59,4 +62,10 @@ test "ranges are cut off at the first frame, and joined where they touch" {
   for (start, last) in [(1, 2), (4, 5), (6, 6), (8, 9)] { lag.add(start, last) }
   expect lag.ranges == [Range { first: 5, last: 6 }, Range { first: 8, last: 9 }]
   expect lag.marks(10) == [true, true, false, true, true, false]
+}
+
+test "unwanted lag isn't collected, even on the last frame that a console can count" {
+  var lag = Lag.unwanted()
+  lag.add(1, max_frames)
+  expect lag.ranges.is_empty()
 }

@@ -41,7 +41,7 @@ pub fn play_until(from: Machine, inputs: Inputs, last: Size, goal: Goal) -> Mach
     invariant if is_exact() and counts_up() { is_unmet(goal, run, from.frame(), console.frame()) }
 
     piece = inputs.between(console.frame(), min(console.frame() + stride, last))
-    var ahead = copy console, no_lag = Lag.new(last + 1)
+    var ahead = copy console, no_lag = Lag.unwanted()
     replay.play(edit ahead, piece, piece.size, edit no_lag, proof_only(run))
 
     // A stride that has gone past the goal is taken again in smaller ones.

@@ -74,7 +74,7 @@ pub fn Timeline.machine_at(edit self, inputs: Inputs, frame: Size, cursor: Size)
   }
 
   @chain.seek(frame)
-  var console = copy @chain.current, no_lag = Lag.new(frame + 1)
+  var console = copy @chain.current, no_lag = Lag.unwanted()
   @play_to(edit console, inputs, frame, frame, cursor, focus: cursor, edit no_lag)
   console
 }
@@ -308,7 +308,7 @@ fn Timeline.follow_change(
     if @chain.is_at_last() or settled == new_size { break }
 
     if @chain.current.frame() > console.frame() { console = copy @chain.current }
-    var no_lag = Lag.new(settled + 2)
+    var no_lag = Lag.unwanted()
     @replay(edit console, before, settled + 1, settled + 1, edit no_lag)
     if not console.ignored_input() { break }
     settled += 1
