@@ -9,7 +9,7 @@ import ./machine { Machine, fresh }
 import ./movie { Merge, Movie, Name, Splice, spliced }
 import ./replay { is_exact }
 import ./search { counts_up }
-import ./timeline { Timeline }
+import ./timeline { Policy, Timeline }
 
 pub type Editor {
   pub readonly movie: Movie,
@@ -47,18 +47,13 @@ pub type Editor {
 type Dropped { inputs: Inputs, history: History }
   claim can_rewind(@inputs.frames(), @history.undos)
 
-pub fn Editor.new(take opened: Movie, allowance: Size, slot_size: Size = 1) -> Editor {
-  require slot_size > 0
+pub fn Editor.new(take opened: Movie, allowance: Size, policy: Policy = Policy {}) -> Editor {
   claim result.allowance() == allowance and identical(result.movie, opened)
   claim every name: Name {
     result.past(name).is_empty() and result.restorable(name).is_empty()
   }
 
-  Editor {
-    length: opened.inputs().size,
-    movie: opened,
-    timeline: Timeline.new(allowance, slot_size),
-  }
+  Editor { length: opened.inputs().size, movie: opened, timeline: Timeline.new(allowance, policy) }
 }
 
 pub fn Editor.last_frame(self) -> Size { @length }

@@ -119,7 +119,7 @@ fn short_run(seed: u64, slot_size: Size) -> Sizes {
 fn expect_model_after_edits(seed: u64, sizes: Sizes) {
   var rng = random.new(seed)
   start = busy_inputs(sizes.frames, seed)
-  var editor = Editor.new(Movie.new(), sizes.allowance, sizes.slot_size)
+  var editor = Editor.new(Movie.new(), sizes.allowance, plain.with_slots(sizes.slot_size))
   editor.apply(Splice { start: 0, count: 0, inputs: start })
   var model = Model { versions: Map.of_pairs([("main", [[], start])]), current: "main" }
   var fresh = fresh_run(start)

@@ -4,6 +4,7 @@ import ./buttons { Buttons }
 import ./game
 import ./machine { Machine }
 import ./movie_file
+import ./timeline { Policy }
 
 // Every frame of a fresh run, starting with power-on.
 pub fn fresh_run(inputs: [Buttons]) -> List<Machine> {
@@ -26,6 +27,11 @@ pub fn busy_inputs(count: Size, seed: u64 = 1) -> List<Buttons> {
 
   inputs.truncate(count)
   inputs
+}
+
+// The full-screen editor's policy for slots of one frame, and one like a script's for wider ones.
+pub fn with_slots(slot_size: timeline.SlotSize) -> Policy {
+  Policy { slot_size, follows_listings: slot_size > 1 }
 }
 
 const winning_run: Str = embed "../examples/win.run"

@@ -7,9 +7,11 @@ import ./job { Cutter, Job }
 import ./movie { Movie, Name }
 import ./printout { Printout }
 import ./script { Script }
+import ./timeline { Policy }
 
 // A snapshot costs about as much as playing 40 frames, so a script is quickest with few of them.
-const slot_size = 64
+const job_policy = Policy { slot_size: 64, follows_listings: true }
+
 const min_share = 4 << 10
 const max_share = 256 << 10
 
@@ -51,7 +53,7 @@ fn Pool.borrow(edit self, branch: Name) -> Editor {
 
   if @unmade == 0 { return @idle.remove(0) }
   @unmade -= 1
-  Editor.new(Movie.new(), @share, slot_size)
+  Editor.new(Movie.new(), @share, job_policy)
 }
 
 // No proof can see that this editor came from `borrow`, so that's checked as far as it matters.
@@ -140,7 +142,7 @@ fn print_only_job(only: Job, allowance: Size) {
   claim Editor.new.calls.size <= 1
   claim before Editor.new(_, size, _) { size == allowance }
 
-  var target = Editor.new(only.movie, allowance, slot_size), out = Printout.new()
+  var target = Editor.new(only.movie, allowance, job_policy), out = Printout.new()
   only.play(edit target, edit out)
   write(out)
 }

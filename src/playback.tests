@@ -119,7 +119,7 @@ fn movie_of(inputs: [buttons.Buttons]) -> Movie {
 // How many frames one editor plays for all of a script's jobs, which doesn't depend on the machine.
 fn frames_played_in_jobs(start: Movie, text: Str, allowance: Size) -> Int {
   var cutter = Cutter.new(start, job.Sizes {}), out = Printout.new()
-  var target = Editor.new(start, allowance, slot_size)
+  var target = Editor.new(start, allowance, job_policy)
   while cutter.next(Script { arguments: [], text }) is some(next) {
     next.play(edit target, edit out)
   }
@@ -159,7 +159,7 @@ test "with any allowance, listing forward replays in proportion to the run and t
   while first + width <= walked_frames {
     count = 1 + rng.below(width)
     text.add("{["list", "lag"][rng.below(2)]} {first}..{first + count - 1}\n")
-    limit += count + 2 * slot_size
+    limit += count + 2 * job_policy.slot_size
     first += rng.below(stride + 1) + 20 * rng.below(2)
   }
 
@@ -180,5 +180,6 @@ test "so does a walk that looks back, goes backward or keeps showing the cursor'
   }
 
   start = movie_of(plain.busy_inputs(60_000))
-  expect frames_played_in_jobs(start, text, allowance) <= 4 * 60_000 + 3000 * 2 * slot_size
+  expect frames_played_in_jobs(start, text, allowance)
+    <= 4 * 60_000 + 3000 * 2 * job_policy.slot_size
 }

@@ -68,7 +68,7 @@ test "branches and snapshots are listed" {
 test "`lag` and `list` name just the frames that a fresh run ignores, even in a crowd" {
   won = movie_file.decode(winning_run)
   fresh = plain.fresh_run(won.inputs().list())
-  var from = Editor.new(won, 8 << 10, slot_size: each(1, 64))
+  var from = Editor.new(won, 8 << 10, plain.with_slots(each(1, 64)))
   for (first, last) in [(1, 1553), (10, 1200), (700, 1500)] {
     ignored =
       fresh[first..last + 1].filter(shown => shown.ignored_input()).map(shown => shown.frame())

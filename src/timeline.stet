@@ -16,24 +16,32 @@ const bytes_per_density = 1024
 const piece_size = 4096
 const longest_turn = 32
 
+// Which snapshots a timeline takes. The defaults suit a player who moves a frame at a time.
+pub data Policy {
+  // Frames are taken in slots of this many, each of which gets at most one snapshot. A wide slot
+  // lets that be at the end of a turn, from where it's quick to play on.
+  slot_size: SlotSize = 1,
+  // Whether snapshots follow a walk of listings as they do the cursor, so that it can look back.
+  follows_listings: Bool = false,
+}
+
+pub type SlotSize = Size where it > 0
+
 pub type Timeline {
   pub readonly chain: Chain,
   pub readonly frames_played: Int = 0,
-  // Frames are taken in slots of this many, each of which gets at most one snapshot. A wide slot
-  // lets that be at the end of a turn, from where it's quick to play on.
-  slot_size: Size,
+  policy: Policy,
   // A console from just before the latest listing that had to replay. The next can play on from
   // it, even if the allowance has no room for a snapshot.
   bookmark: Machine = Machine {},
   piece: [Buttons; piece_size + longest_turn + slack] = [0; piece_size + longest_turn + slack],
-} where slot_size > 0
+}
   claim every method { @chain.allowance() == (old self).chain.allowance() }
 
-pub fn Timeline.new(allowance: Size, slot_size: Size = 1) -> Timeline {
-  require slot_size > 0
+pub fn Timeline.new(allowance: Size, policy: Policy = Policy {}) -> Timeline {
   claim result.chain.snapshots == [Machine {}] and result.chain.allowance() == allowance
 
-  Timeline { chain: Chain.new(allowance), slot_size }
+  Timeline { chain: Chain.new(allowance), policy }
 }
 
 // Whether every snapshot, and the bookmark, is that of a fresh run of these inputs.
@@ -94,12 +102,10 @@ pub fn Timeline.find_lag(edit self, inputs: Inputs, first: Size, last: Size, cur
   if is_near_bookmark and @bookmark.frame() <= first { console = copy @bookmark }
   if console.ignored_input() { found.add(console.frame(), console.frame()) }
 
-  // In a script's jobs, which have wide slots, snapshots follow a walk of listings as they would
-  // the cursor, so that it can also look back. Other editors keep them all for the cursor.
-  focus = if is_near_bookmark and @slot_size > 1 { first } else { cursor }
+  focus = if is_near_bookmark and @policy.follows_listings { first } else { cursor }
 
   // The bookmark goes in the slot before, where there's time to finish a turn.
-  slot_before = (@slot(first) - 1) * @slot_size
+  slot_before = (@slot(first) - 1) * @policy.slot_size
   if console.frame() < slot_before {
     @play_to(edit console, inputs, slot_before, first - 1, cursor, focus, edit found)
     @bookmark = console
@@ -138,8 +144,8 @@ fn Timeline.play_to(
     }
 
     due = next_deserving(@slot(console.frame()), @slot(last) + 1, @slot(focus), @full_density())
-    wanted = if due is some(slot) { slot * @slot_size } else { last }
-    slot_end = wanted + @slot_size - 1
+    wanted = if due is some(slot) { slot * @policy.slot_size } else { last }
+    slot_end = wanted + @policy.slot_size - 1
     @replay(edit console, inputs, wanted, min(slot_end, limit), edit found)
 
     is_settled = console.frame() == slot_end or replay.is_between_turns(console)
@@ -155,7 +161,7 @@ spec fn Timeline.is_replaying(self, run: [Buttons], console: Machine, found: Lag
   @fits(run) and is_fresh(console, run) and found.matches(run, console.frame())
 }
 
-fn Timeline.slot(self, frame: Size) -> Size { frame / @slot_size }
+fn Timeline.slot(self, frame: Size) -> Size { frame / @policy.slot_size }
 
 // Plays to the frame `wanted`, and on to the end of its turn if that's no later than `limit`.
 fn Timeline.replay(
@@ -192,7 +198,7 @@ fn Timeline.replay(
 fn Timeline.thin(edit self, cursor: Size, focus: Size) {
   claim every kept in @chain.snapshots { (old @chain.snapshots).has(kept) }
 
-  slot_size = @slot_size
+  slot_size = @policy.slot_size
   var density = @full_density()
   loop {
     @chain.retain(frame => {

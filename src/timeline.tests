@@ -1,4 +1,4 @@
-import ./plain { busy_inputs, fresh_run }
+import ./plain { busy_inputs, fresh_run, with_slots }
 
 test deserves_snapshot {
   101, 104, 4   => true
@@ -29,7 +29,7 @@ test "any frame is that of a fresh run, in any order and with any allowance" (
   set_time_limit(120s)
   inputs = busy_inputs(255, seed)
   (fresh, packed) = (fresh_run(inputs), Inputs.of(inputs))
-  var timeline = Timeline.new(each(0, 1500, 3000, 1 << 20), slot_size: each(1, 32))
+  var timeline = Timeline.new(each(0, 1500, 3000, 1 << 20), with_slots(each(1, 32)))
   for frame in frames {
     expect timeline.machine_at(packed, frame, frame) == fresh[frame]
   }
@@ -49,7 +49,7 @@ test "snapshots are dense near the cursor, and sparse far from it" {
 
 test "with wide slots, snapshots still thin out, and each is at the end of a turn" {
   inputs = Inputs.of(busy_inputs(20_000))
-  var timeline = Timeline.new(16 << 10, slot_size: 64)
+  var timeline = Timeline.new(16 << 10, with_slots(64))
   _ = timeline.machine_at(inputs, 20_000, 20_000)
   frames = timeline.snapshot_frames()
   expect frames.last_items(15).map(frame => frame / 64) == List.filled_by(15, index => 298 + index)
@@ -73,7 +73,7 @@ test "walking back through a long run costs a few frames a step, despite thinnin
 test "listing far from the cursor leaves the frames near it quick" {
   inputs = Inputs.of(busy_inputs(40_000))
   slot_size = each(1, 64)
-  var timeline = Timeline.new(16 << 10, slot_size)
+  var timeline = Timeline.new(16 << 10, with_slots(slot_size))
   _ = timeline.machine_at(inputs, 20_000, 20_000)
   for first in 0..39_000 by 50 { _ = timeline.find_lag(inputs, first, first + 60, 20_000) }
   played = timeline.frames_played
