@@ -73,6 +73,17 @@ fn next_deserving(frame: Size, end: Size, cursor: Size, density: Size) -> Size? 
 
 fn Timeline.full_density(self) -> Size { max(@chain.allowance() / bytes_per_density, 1) }
 
+// The frames that snapshots gather round. Those near the cursor are kept, even while new ones are
+// taken for somewhere else.
+data Focus { cursor: Size, gathering: Size }
+
+fn Focus.on(cursor: Size) -> Focus { Focus { cursor, gathering: cursor } }
+
+// A replay goes to the frame `wanted`, and on to the end of that turn, but never past `limit`.
+data Stop { wanted: Size, limit: Size }
+
+fn Stop.at(frame: Size) -> Stop { Stop { wanted: frame, limit: frame } }
+
 // Returns the console at this frame. The input at index 0 is held during frame 1.
 pub fn Timeline.machine_at(edit self, inputs: Inputs, frame: Size, cursor: Size) -> Machine {
   require frame <= inputs.size
@@ -83,7 +94,7 @@ pub fn Timeline.machine_at(edit self, inputs: Inputs, frame: Size, cursor: Size)
 
   @chain.seek(frame)
   var console = copy @chain.current, no_lag = Lag.unwanted()
-  @play_to(edit console, inputs, frame, frame, cursor, focus: cursor, edit no_lag)
+  @play_to(edit console, inputs, Stop.at(frame), Focus.on(cursor), edit no_lag)
   console
 }
 
@@ -97,60 +108,88 @@ pub fn Timeline.find_lag(edit self, inputs: Inputs, first: Size, last: Size, cur
   }
 
   @chain.seek(first)
-  is_near_bookmark = (first - @bookmark.frame()).abs() <= first - @chain.current.frame()
-  var console = copy @chain.current, found = Lag.new(first)
-  if is_near_bookmark and @bookmark.frame() <= first { console = copy @bookmark }
+  focus = @listing_focus(first, cursor)
+  var console = copy @listing_start(first)
+  @move_bookmark(edit console, inputs, first, focus)
+
+  var found = Lag.new(first)
   if console.ignored_input() { found.add(console.frame(), console.frame()) }
-
-  focus = if is_near_bookmark and @policy.follows_listings { first } else { cursor }
-
-  // The bookmark goes in the slot before, where there's time to finish a turn.
-  slot_before = (@slot(first) - 1) * @policy.slot_size
-  if console.frame() < slot_before {
-    @play_to(edit console, inputs, slot_before, first - 1, cursor, focus, edit found)
-    @bookmark = console
-  }
-
-  @play_to(edit console, inputs, last, last, cursor, focus, edit found)
+  @play_to(edit console, inputs, Stop.at(last), focus, edit found)
   found
 }
 
-// Plays on to the frame `last`, and to the end of its turn if that's no later than `limit`. On the
-// way it takes the snapshots that a cursor at `focus` would want.
+// A listing is a step of a walk if the bookmark, on either side of it, is as near as the snapshot
+// before it. The chain has to be at that snapshot.
+fn Timeline.listing_focus(self, first: Size, cursor: Size) -> Focus {
+  is_walking = (first - @bookmark.frame()).abs() <= first - @chain.current.frame()
+  Focus { cursor, gathering: if is_walking and @policy.follows_listings { first } else { cursor } }
+}
+
+// The chain's current snapshot, or the bookmark if that's on the way from there.
+fn Timeline.listing_start(self, first: Size) -> read Machine {
+  if @chain.current.frame() <= @bookmark.frame() <= first { @bookmark } else { @chain.current }
+}
+
+// Plays on to the slot before a listing, where there's time to finish a turn, and leaves the
+// bookmark there. It does nothing if the console has got that far already.
+fn Timeline.move_bookmark(
+  edit self,
+  edit console: Machine,
+  inputs: Inputs,
+  first: Size,
+  focus: Focus,
+) {
+  spec run = inputs.frames()
+  require first <= inputs.size
+  proved require if is_exact() {
+    @fits(run) and is_fresh(console, run) and console.frame() <= first
+  }
+
+  claim if is_exact() {
+    @fits(run) and is_fresh(console, run) and console.frame() <= first
+  }
+
+  slot_before = (@slot(first) - 1) * @policy.slot_size
+  if console.frame() >= slot_before { return }
+  var no_lag = Lag.unwanted()
+  @play_to(edit console, inputs, Stop { wanted: slot_before, limit: first - 1 }, focus, edit no_lag)
+  @bookmark = console
+}
+
+// Replays, and on the way takes the snapshots that the focus wants.
 fn Timeline.play_to(
   edit self,
   edit console: Machine,
   inputs: Inputs,
-  last: Size,
-  limit: Size,
-  cursor: Size,
-  focus: Size,
+  stop: Stop,
+  focus: Focus,
   edit found: Lag,
 ) {
   spec run = inputs.frames()
-  require last <= limit <= inputs.size
+  require stop.wanted <= stop.limit <= inputs.size
   proved require if is_exact() {
-    @is_replaying(run, console, found) and console.frame() <= limit
+    @is_replaying(run, console, found) and console.frame() <= stop.limit
   }
 
   claim found.first == old found.first
   claim if is_exact() {
-    @is_replaying(run, console, found) and last <= console.frame() <= limit
+    @is_replaying(run, console, found) and stop.wanted <= console.frame() <= stop.limit
   }
 
-  while console.frame() < last {
+  while console.frame() < stop.wanted {
     invariant if is_exact() {
-      @is_replaying(run, console, found) and console.frame() <= limit
+      @is_replaying(run, console, found) and console.frame() <= stop.limit
     }
 
-    due = next_deserving(@slot(console.frame()), @slot(last) + 1, @slot(focus), @full_density())
-    wanted = if due is some(slot) { slot * @policy.slot_size } else { last }
+    end = @slot(stop.wanted) + 1
+    due = next_deserving(@slot(console.frame()), end, @slot(focus.gathering), @full_density())
+    wanted = if due is some(slot) { slot * @policy.slot_size } else { stop.wanted }
     slot_end = wanted + @policy.slot_size - 1
-    @replay(edit console, inputs, wanted, min(slot_end, limit), edit found)
+    @replay(edit console, inputs, Stop { wanted, limit: min(slot_end, stop.limit) }, edit found)
 
     is_settled = console.frame() == slot_end or replay.is_between_turns(console)
     if due is not none and is_settled and not @chain.add(console) {
-      @thin(cursor, focus)
+      @thin(focus)
       _ = @chain.add(console)  // An allowance can be too small for even one snapshot.
     }
   }
@@ -163,47 +202,40 @@ spec fn Timeline.is_replaying(self, run: [Buttons], console: Machine, found: Lag
 
 fn Timeline.slot(self, frame: Size) -> Size { frame / @policy.slot_size }
 
-// Plays to the frame `wanted`, and on to the end of its turn if that's no later than `limit`.
-fn Timeline.replay(
-  edit self,
-  edit console: Machine,
-  inputs: Inputs,
-  wanted: Size,
-  limit: Size,
-  edit found: Lag,
-) {
+// Takes no snapshots.
+fn Timeline.replay(edit self, edit console: Machine, inputs: Inputs, stop: Stop, edit found: Lag) {
   spec run = inputs.frames()
-  proved require wanted <= limit
+  proved require stop.wanted <= stop.limit
   proved require if is_exact() {
-    @is_replaying(run, console, found) and console.frame() <= limit
+    @is_replaying(run, console, found) and console.frame() <= stop.limit
   }
 
   claim identical(@chain, old @chain) and found.first == old found.first
   claim if is_exact() {
-    @is_replaying(run, console, found) and wanted <= console.frame() <= limit
+    @is_replaying(run, console, found) and stop.wanted <= console.frame() <= stop.limit
   }
 
-  while console.frame() < wanted {
+  while console.frame() < stop.wanted {
     start = console.frame()
-    needed = min(wanted - start, piece_size)
-    available = min(limit - start, needed + longest_turn)
+    needed = min(stop.wanted - start, piece_size)
+    available = min(stop.limit - start, needed + longest_turn)
     inputs.unpack(start, available, edit @piece)
     replay.play(edit console, @piece[..available], needed, edit found, proof_only(run))
     @frames_played += console.frame() - start
   }
 }
 
-// Lowers the density around both frames until a quarter of the allowance is free, so that this is
+// Lowers the density around the focus until a quarter of the allowance is free, so that this is
 // seldom needed.
-fn Timeline.thin(edit self, cursor: Size, focus: Size) {
+fn Timeline.thin(edit self, focus: Focus) {
   claim every kept in @chain.snapshots { (old @chain.snapshots).has(kept) }
 
   slot_size = @policy.slot_size
   var density = @full_density()
   loop {
     @chain.retain(frame => {
-      deserves_snapshot(frame / slot_size, cursor / slot_size, density)
-        or deserves_snapshot(frame / slot_size, focus / slot_size, density)
+      deserves_snapshot(frame / slot_size, focus.cursor / slot_size, density)
+        or deserves_snapshot(frame / slot_size, focus.gathering / slot_size, density)
     })
 
     if @chain.used() <= @chain.allowance() / 4 * 3 { return }
@@ -296,9 +328,9 @@ fn Timeline.follow_change(
     @fits(after) and keeps_just_unaffected(old self, self, run, after)
   }
 
-  if @bookmark.frame() > start and @bookmark.frame() > start + matching(start) {
-    @bookmark = Machine {}
-  }
+  // Comparing inputs can take long, and isn't needed for a bookmark from before the change.
+  if @bookmark.frame() > start { @forget_bookmark_after(start + matching(start)) }
+  proof if is_exact() { unaffected_frames_are_equal(@bookmark.frame(), run, after) }
 
   if @chain.count() == 0 { return }
 
@@ -315,7 +347,7 @@ fn Timeline.follow_change(
 
     if @chain.current.frame() > console.frame() { console = copy @chain.current }
     var no_lag = Lag.unwanted()
-    @replay(edit console, before, settled + 1, settled + 1, edit no_lag)
+    @replay(edit console, before, Stop.at(settled + 1), edit no_lag)
     if not console.ignored_input() { break }
     settled += 1
   }
@@ -326,6 +358,12 @@ fn Timeline.follow_change(
       unaffected_frames_are_equal(kept.frame(), run, after)
     }
   }
+}
+
+// It goes at the first input that differs, even an ignored one. That takes no replay to find, and
+// only snapshots are promised to stay.
+fn Timeline.forget_bookmark_after(edit self, last_same: Size) {
+  if @bookmark.frame() > last_same { @bookmark = Machine {} }
 }
 
 // The snapshots that are left are exactly those that can't depend on the change of inputs.
