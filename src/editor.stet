@@ -173,9 +173,8 @@ pub fn Editor.undo(edit self) -> Bool {
       (@length, @cursor) = length_and_cursor_after(splice, @length)
     }
     :version(whole) => {
-      @timeline.follow_edit(@movie.inputs(), whole)
+      follow_inputs(edit @timeline, edit @length, edit @cursor, @movie.inputs(), whole)
       @movie.set_inputs(whole)
-      (@length, @cursor) = (whole.size, min(@cursor, whole.size))
     }
   }
 
@@ -201,6 +200,22 @@ fn length_and_cursor_after(splice: Splice, length: Size) -> (Size, Size) {
   (new_length, min(splice.start + max(splice.inputs.size, 1), new_length))
 }
 
+// For when the current inputs are replaced whole. The cursor stays, unless they're too short for
+// it. This can't be a method either, since the movie is out of step until the caller is done.
+inline fn follow_inputs(
+  edit snapshots: Timeline,
+  edit length: Size,
+  edit cursor: Size,
+  before: Inputs,
+  after: Inputs,
+) {
+  proved require if is_exact() { snapshots.fits(before.frames()) }
+
+  snapshots.follow_edit(before, after)
+  length = after.size
+  cursor = min(cursor, length)
+}
+
 // The new branch has the same inputs, so every snapshot still holds.
 pub fn Editor.branch(edit self, name: Name) {
   claim keeps_others(old self, self, name)
@@ -224,9 +239,7 @@ pub fn Editor.switch(edit self, name: Name) {
 
   before = copy @movie.inputs()
   @movie.switch(name)
-  @timeline.follow_edit(before, @movie.inputs())
-  @length = @movie.inputs().size
-  @cursor = min(@cursor, @length)
+  follow_inputs(edit @timeline, edit @length, edit @cursor, before, @movie.inputs())
   @changes += 1
 }
 
@@ -235,9 +248,7 @@ pub fn Editor.adopt(edit self, take other: Movie) {
   claim identical(@movie, other) and every name: Name { @past(name).is_empty() }
   claim if is_exact() { discards_just_affected(old self, self) }
 
-  @timeline.follow_edit(@movie.inputs(), other.inputs())
-  @length = other.inputs().size
-  @cursor = min(@cursor, @length)
+  follow_inputs(edit @timeline, edit @length, edit @cursor, @movie.inputs(), other.inputs())
   @movie = other
   @undos.clear()
 }
