@@ -3,9 +3,9 @@ import extra/tui { Key }
 import ./buttons
 import ./commands
 import ./door
-import ./editor { Editor }
+import ./editor { Editor, Merged }
 import ./machine { Machine }
-import ./movie { Movie, Name }
+import ./movie { Name }
 import ./report
 import ./search
 
@@ -72,10 +72,11 @@ fn broken(line: Str) -> List<Text> {
   [line[..end + 1], " {line[end + 1..]}"]
 }
 
-// Call this when a save has changed the movie, which was `before`.
-pub fn App.show_merge(edit self, before: Movie) {
+// There's nothing to show if it changed nothing here, as when the other editor had only switched.
+pub fn App.show_merge(edit self, merged: Merged) {
+  if @editor.movie == merged.before { return }
   @scene = scene_of(edit @editor, @pin)
-  @say(merge_notice(@editor.movie.current, @editor.replaced_since(before)))
+  @say(merge_notice(@editor.movie.current, merged.replaced))
 }
 
 // It names the branches that were replaced, since an undo in any other would take back an edit.

@@ -1,3 +1,4 @@
+import ./movie { Movie }
 import ./plain { fresh_run }
 
 fn running(frames: Size) -> App {

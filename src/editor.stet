@@ -253,12 +253,25 @@ pub fn Editor.adopt(edit self, take other: Movie) {
   @undos.clear()
 }
 
+// What taking on a merge did: the movie that it found, and the branches whose inputs it replaced.
+// A branch that was only renamed isn't one of those.
+pub data Merged { before: Movie, replaced: List<Name> }
+
+// The two as one merge.
+pub fn Merged.followed_by(self, later: Merged) -> Merged {
+  names = @before.branches.keys()
+  Merged {
+    before: @before,
+    replaced: names.filter(name => @replaced.has(name) or later.replaced.has(name)),
+  }
+}
+
 // Carries on with a merge of this movie. Each undo history follows its branch, and a branch whose
 // inputs are replaced has had one more edit.
-pub fn Editor.adopt_merge(edit self, merge: Merge) {
+pub fn Editor.adopt_merge(edit self, merge: Merge) -> Merged {
   proved require movie.are_new_names(merge.renamed, @movie.branches)
   proved require every name, _ in @movie.branches { merge.movie.branches.has(merge.name_of(name)) }
-  claim @movie == merge.movie
+  claim @movie == merge.movie and identical(result.before, old @movie)
 
   // Every branch is still there with its past, or else one undo brings it back with its past.
   claim every name, inputs in old @movie.branches {
@@ -271,24 +284,21 @@ pub fn Editor.adopt_merge(edit self, merge: Merge) {
 
   claim if is_exact() { discards_just_affected(old self, self) }
 
-  var undos = Map<Name, History>()
+  var undos = Map<Name, History>(), merged = Merged { before: @movie, replaced: [] }
   for name, ours in @movie.branches {
     kept = merge.name_of(name)
     var history = copy @undos.get(name) else History.new()
-    if merge.movie.branches[kept] != ours { history.push(:version(ours)) }
+    if merge.movie.branches[kept] != ours {
+      history.push(:version(ours))
+      merged.replaced.push(name)
+    }
+
     undos[kept] = history
   }
 
   @adopt(merge.movie)
   @undos = undos
-}
-
-// The branches whose inputs a merge has replaced, given the movie from just before it. If ours was
-// renamed, the branch that has its old name has no history.
-pub fn Editor.replaced_since(self, before: Movie) -> List<Name> {
-  before.branches.keys().filter(name => {
-    @movie.branches.get(name) != before.branches[name] and @undos.has(name)
-  })
+  merged
 }
 
 pub fn Editor.drop(edit self, name: Name) {

@@ -53,7 +53,8 @@ fn change(edit editor: Editor, edit model: Model, limit: Size, edit rng: random.
       theirs.switch(name)
       start = rng.below(theirs.inputs().size + 1)
       _ = theirs.apply(Splice { start, count: 0, inputs: busy_inputs(1 + rng.below(limit)) })
-      editor.adopt_merge(editor.movie.merged(editor.movie.branches, theirs))
+      merged = editor.adopt_merge(editor.movie.merged(editor.movie.branches, theirs))
+      expect merged.replaced == [name]
       model.versions[name].push(theirs.inputs().list())
     }
     else => {
@@ -210,7 +211,21 @@ test "a merge that replaces the longest branch is undone, and neither moves the 
   (ours, theirs) = (movie_file.decode(longest), movie_file.decode(longest.replace(" R", " L")))
   var editor = Editor.new(ours, 1 << 20)
   editor.move_to(60)
-  editor.adopt_merge(ours.merged(ours.branches, theirs))
+  expect editor.adopt_merge(ours.merged(ours.branches, theirs))
+    == Merged { before: ours, replaced: ["main"] }
   expect editor.movie == theirs and editor.cursor == 60
   expect editor.undo() and editor.movie == ours and editor.cursor == 60 and not editor.undo()
+}
+
+test "two merges in one save tell of each branch that either replaced, and of none that's renamed" {
+  text = "runedit 1\nbranch a\n1 L\nbranch b\n1 R\nbranch c\n1 U\ncurrent a\n"
+  base = movie_file.decode(text)
+  ours = movie_file.decode(text.replace("1 L", "2 L"))
+  first = movie_file.decode(text.replace("1 L", "3 L").replace("1 U", "3 U"))
+  second = movie_file.decode(text.replace("1 L", "3 L").replace("1 R", "4 R").replace("1 U", "4 U"))
+  var editor = Editor.new(ours, 0)
+  earlier = editor.adopt_merge(editor.movie.merged(base.branches, first))
+  later = editor.adopt_merge(editor.movie.merged(first.branches, second))
+  expect editor.movie.current == "a-2"
+  expect earlier.followed_by(later) == Merged { before: ours, replaced: ["b", "c"] }
 }

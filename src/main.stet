@@ -83,19 +83,11 @@ fn commit(take file: RunFile, lines: Script) -> RunFile {
   }
 
   // An edit that changed nothing is saved too, since an earlier try may not have reached the disk.
-  if target.changes > 0 { save(edit file, edit target, :refuse) }
-  file
-}
-
-fn save(edit file: RunFile, edit target: Editor, on_conflict: storage.OnConflict) {
-  file.save(edit target, on_conflict) catch e {
-    reason = match e {
-      io.Error(problem) => "{problem}"
-      storage.ChangedElsewhere(_) | movie_file.Damaged(_) => "the file was changed meanwhile"
-    }
-
-    fail Failure { exit_code: 3, message: "can't save: {reason}" }
+  if target.changes > 0 and file.save(edit target, :refuse).problem is some(message) {
+    fail Failure { exit_code: 3, message }
   }
+
+  file
 }
 
 fn export(file: RunFile, out: cli.File) {
@@ -115,12 +107,10 @@ fn export(file: RunFile, out: cli.File) {
 
 // Returns false if the save failed. Editing goes on, and it's tried again.
 fn autosave(edit file: RunFile, edit state: App) -> Bool {
-  before = copy state.editor.movie
-  var problem: Text? = none
-  save(edit file, edit state.editor, :merge) catch failure { problem = failure.message }
-  if state.editor.movie != before { state.show_merge(before) }
-  state.save_warning = problem
-  problem is none
+  outcome = file.save(edit state.editor, :merge)
+  if outcome.merged is some(merged) { state.show_merge(merged) }
+  state.save_warning = outcome.problem
+  outcome.problem is none
 }
 
 fn run_screen(edit file: RunFile, allowance: Size) {
@@ -146,14 +136,14 @@ fn run_screen(edit file: RunFile, allowance: Size) {
 
 // It's too late for a retry or an undo, so the run is printed if the file may lack some of it.
 fn save_on_exit(edit file: RunFile, edit target: Editor) {
-  before = copy target.movie
-  save(edit file, edit target, :merge) catch failure {
-    Console.print(movie_file.encode(before))
-    fail Failure { ..failure, message: "{failure.message}, so the run is printed above" }
+  outcome = file.save(edit target, :merge)
+  if outcome.problem is some(problem) {
+    Console.print(movie_file.encode(outcome.merged?.before else target.movie))
+    fail Failure { exit_code: 3, message: "{problem}, so the run is printed above" }
   }
 
-  if not target.replaced_since(before).is_empty() {
-    Console.print(movie_file.encode(before))
+  if outcome.merged is some(merged) and not merged.replaced.is_empty() {
+    Console.print(movie_file.encode(merged.before))
     io.print_error("runedit: merged with changes from elsewhere, so your version is printed above")
   }
 }

@@ -748,6 +748,29 @@ test "if a merge replaces a branch as the editor ends, my version is printed" wi
   })
 }
 
+test "a merge that changes nothing here has no notice" with scenarios {
+  with_tool(() => {
+    process = start_command("run", has_terminal: true)
+    press(process, "", "frame 23 of 30")
+    expect run_command("run 'switch other'") == CommandResult {}
+    press(process, "x", "frame 23 of 29")
+    expect becomes_true(1s, () => read_file("run") == two_branches.replace("30 R", "29 R"))
+    expect not becomes_true(1s, () => on_screen(process).contains("Merged"))
+  })
+}
+
+test "if the last save merges and then fails, the run is printed as it was before" with scenarios {
+  with_tool(() => {
+    process = start_command("run", has_terminal: true)
+    press(process, "", "frame 23 of 30")
+    write_file("run", two_branches.replace("5 A", "7 L"))
+    main_host().edit_disk(disk => { disk.syncs_before_failure = 0 })
+    process.type_text("xq")
+    expect process.wait_for_exit(10s) == 3
+    expect on_screen(process).contains("29 R") and on_screen(process).contains("5 A")
+  })
+}
+
 test "a drop that has been saved can be restored, and is merged like a new branch" with scenarios {
   with_tool(() => {
     process = start_command("run", has_terminal: true)

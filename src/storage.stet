@@ -1,7 +1,7 @@
 // The file that holds a movie. A save replaces all of it or none, and never overwrites what
 // another editor has saved since this one read it. An export writes one branch to another file.
 import io
-import ./editor { Editor }
+import ./editor { Editor, Merged }
 import ./movie { Branches, Movie }
 import ./movie_file
 
@@ -12,7 +12,7 @@ pub type RunFile {
   tried: Movie,
 }
 
-pub data ChangedElsewhere {}
+data ChangedElsewhere {}
 
 // Unless it must exist, a missing file is an empty movie, and is created by the first save.
 pub fn RunFile.open(take path: Path, must_exist: Bool = false) -> RunFile {
@@ -31,20 +31,35 @@ pub fn RunFile.movie(self) -> read Movie { @saved }
 // What to do if another editor has saved the file meanwhile.
 pub type OnConflict = refuse | merge
 
-// A merge changes the editor's movie, even if the save then fails.
-pub fn RunFile.save(edit self, edit target: Editor, on_conflict: OnConflict) {
+// How a save went. A merge changes the editor's movie even if the save then fails, so it may have
+// both.
+pub data Outcome { merged: Merged?, problem: Text? }
+
+pub fn RunFile.save(edit self, edit target: Editor, on_conflict: OnConflict) -> Outcome {
+  var merged: Merged? = none
   io.update(copy @path, contents => {
     found = if contents is some(bytes) { movie_file.decode(bytes) } else { copy @saved }
     if found != @saved and found != @tried {
       if on_conflict is :refuse { fail ChangedElsewhere {} }
-      target.adopt_merge(target.movie.merged(@base_of(found), found))
+      latest = target.adopt_merge(target.movie.merged(@base_of(found), found))
+
+      // This closure runs again if something changes the file without taking its turn.
+      merged = if merged is some(earlier) { earlier.followed_by(latest) } else { latest }
     }
 
     (@saved, @tried) = (found, target.movie)
     movie_file.encode(target.movie).into_bytes()
-  })
+  }) catch e {
+    reason = match e {
+      io.Error(problem) => "{problem}"
+      ChangedElsewhere(_) | movie_file.Damaged(_) => "the file was changed meanwhile"
+    }
+
+    return Outcome { merged, problem: "can't save: {reason}" }
+  }
 
   @saved = @tried
+  Outcome { merged, problem: none }
 }
 
 // The branches that another editor started from. After a failed save, it may have read either
