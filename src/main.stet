@@ -4,17 +4,13 @@
 // couldn't be saved or exported.
 import cli
 import io
-import screen_io { ScreenIo }
 import settings
-import system
-import terminal
-import extra/term_ui as ui
-import ./app { App }
 import ./commands
 import ./editor { Editor }
+import ./exit { Failure }
+import ./full_screen
 import ./movie_file
 import ./playback
-import ./screen
 import ./script { Script }
 import ./storage { RunFile }
 
@@ -45,14 +41,6 @@ fn Options.allowance(self) -> Allowance? {
 }
 
 const default_allowance = 1 << 20
-const save_interval = 250ms
-
-type Failure { exit_code: u8, message: Text }
-
-// Prints the message, and returns the exit code.
-fn Failure.report(self) -> u8 {
-  io.report(@exit_code, "runedit: {system.unquoted_line(@message)}")
-}
 
 fn open(file: cli.File, must_exist: Bool) -> RunFile {
   RunFile.open(file.path(), must_exist) catch e {
@@ -105,58 +93,15 @@ fn export(file: RunFile, out: cli.File) {
   }
 }
 
-// Returns false if the save failed. Editing goes on, and it's tried again.
-fn autosave(edit file: RunFile, edit state: App) -> Bool {
-  outcome = file.save(edit state.editor, :merge)
-  if outcome.merged is some(merged) { state.show_merge(merged) }
-  state.save_warning = outcome.problem
-  outcome.problem is none
-}
-
-fn run_screen(edit file: RunFile, allowance: Size) {
-  var state = App.new(Editor.new(file.movie(), allowance)), saved_changes = 0
-  has_color = terminal.palette(:output) is :ansi256 | :true_color
-  (_, received) = terminal.full_screen(5s, display => with ScreenIo = display.io() {
-    ui.run_without_undo(ui.Options { uses_mouse: false }, (edit provider) => {
-      with ui.View = edit provider {
-        screen.show(edit state, has_color)
-        if state.editor.changes > saved_changes and ui.every("save", save_interval) {
-          if autosave(edit file, edit state) { saved_changes = state.editor.changes }
-        }
-      }
-    })
-  }) catch e {
-    fail Failure { exit_code: 2, message: "give some commands, or use a terminal: {e}" }
-  }
-
-  // This takes effect when main returns.
-  if received is some(signal) { Signals.exit_with_signal(signal) }
-  if state.editor.changes > saved_changes { save_on_exit(edit file, edit state.editor) }
-}
-
-// It's too late for a retry or an undo, so the run is printed if the file may lack some of it.
-fn save_on_exit(edit file: RunFile, edit target: Editor) {
-  outcome = file.save(edit target, :merge)
-  if outcome.problem is some(problem) {
-    Console.print(movie_file.encode(outcome.merged?.before else target.movie))
-    fail Failure { exit_code: 3, message: "{problem}, so the run is printed above" }
-  }
-
-  if outcome.merged is some(merged) and not merged.replaced.is_empty() {
-    Console.print(movie_file.encode(merged.before))
-    io.print_error("runedit: merged with changes from elsewhere, so your version is printed above")
-  }
-}
-
 // Returns the exit code, unless a failure stops it.
 fn run(options: Options, allowance: Allowance) -> u8 {
   // Memory may be set aside after the save, when it's too late to refuse a size.
-  claim before run_screen(_, size) { size <= 1_073_741_824 }
+  claim before full_screen.run(_, size) { size <= 1_073_741_824 }
   claim before playback.print(allowance: size) { size <= 1_073_741_824 }
 
   // Nothing is exported until every command has worked and been saved.
   claim before export(_, _) { commit returned _ }
-  claim if options.export is none { export never called } else { run_screen never called }
+  claim if options.export is none { export never called } else { full_screen.run never called }
 
   // What's exported starts from a run that was really read from the file.
   claim before export(_, _) {
@@ -174,7 +119,7 @@ fn run(options: Options, allowance: Allowance) -> u8 {
     export(committed, out) catch failure { exit_code = failure.report() }
     playback.print(lines, file.movie(), allowance, () => {})
   } else if lines.arguments.is_empty() and options.script is none {
-    run_screen(edit file, allowance)
+    full_screen.run(edit file, allowance)
   } else {
     playback.print(lines, file.movie(), allowance, () => { _ = commit(file, lines) })
   }
