@@ -111,20 +111,21 @@ fn run(options: Options, allowance: Allowance) -> u8 {
   text = if options.script is some(source) { read_script(source) } else { "" }
   var file = open(options.file, must_exist: options.export is not none)
   lines = Script { arguments: options.commands, text }
-  var exit_code: u8 = 0
-
-  // It prints after the save and the export, so that `| head` can't cut those off.
-  if options.export is some(out) {
-    committed = commit(file, lines)
-    export(committed, out) catch failure { exit_code = failure.report() }
-    playback.print(lines, file.movie(), allowance, () => {})
-  } else if lines.arguments.is_empty() and options.script is none {
+  if lines.arguments.is_empty() and options.script is none and options.export is none {
     full_screen.run(edit file, allowance)
-  } else {
-    playback.print(lines, file.movie(), allowance, () => { _ = commit(file, lines) })
+    return 0
   }
 
-  exit_code
+  // It prints after the save and the export, so that `| head` can't cut those off.
+  timing: playback.Timing = if options.export is none { :alongside_jobs } else { :before_jobs }
+  playback.print(lines, file.movie(), allowance, timing, () => {
+    committed = commit(file, lines)
+    if options.export is some(out) {
+      export(committed, out) catch failure { return failure.report() }
+    }
+
+    0
+  })
 }
 
 fn main() -> u8 {

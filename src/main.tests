@@ -526,6 +526,18 @@ test "if the export can't be made, the commands are still saved and still print"
   })
 }
 
+test "if the export can't be made, a script of several jobs still prints, and exits with 3"
+    with scenarios {
+  with_tool(() => {
+    script = "show\n".repeat(1500) + each("", "snapshots\n")
+    printed = run_command("run -s -", input: script).stdout
+    expect run_command("run -s - --export nowhere/out", input: script) == CommandResult {
+      ..failed(3, "can't export to nowhere/out: no such file or folder"),
+      stdout: printed,
+    }
+  })
+}
+
 test "with the names swapped, an export leaves the run of several branches alone" with scenarios {
   with_tool(() => {
     write_file("my.run", three_branches)

@@ -72,15 +72,20 @@ fn Pool.recycle(edit self, take printed: Printout) {
   @blanks.push(printed)
 }
 
-// `commit` runs alongside the first jobs, and nothing is printed unless it succeeds. It has to fail
-// if any command is refused.
+// When a script is committed. It's quicker to do that alongside its first jobs, but then a refusal
+// may have to wait for those to end.
+pub type Timing = before_jobs | alongside_jobs
+
+// Runs `commit` once, and returns its exit code. Nothing is printed until it has succeeded, and it
+// has to fail if any command is refused.
 pub fn print<E: Copy>(
   lines: Script,
   start: Movie,
   allowance: Size,
+  timing: Timing,
   sizes: job.Sizes = job.Sizes {},
-  commit: concurrent fn() fails E,
-) {
+  commit: concurrent fn() -> u8 fails E,
+) -> u8 {
   // The allowance goes to one pool or to one editor. The cutter's editor has none.
   claim before Pool.new(size, _) { size <= allowance }
   claim before print_in_order(_, _, size) { size <= allowance }
@@ -88,42 +93,58 @@ pub fn print<E: Copy>(
   claim Pool.new.calls.size + print_in_order.calls.size + print_only_job.calls.size <= 1
 
   if lines.has_command("snapshots") {
-    commit()
-    return print_in_order(lines, start, allowance)
+    exit_code = commit()
+    print_in_order(lines, start, allowance)
+    return exit_code
   }
 
+  early = if timing is :before_jobs { some(commit()) } else { none }
+  print_jobs(lines, start, allowance, sizes, () => early else commit())
+}
+
+fn print_jobs<E: Copy>(
+  lines: Script,
+  start: Movie,
+  allowance: Size,
+  sizes: job.Sizes,
+  commit: concurrent fn() -> u8 fails E,
+) -> u8 {
   var cutter = Cutter.new(start, sizes)
   first = cutter.next(lines) else return commit()
   if cutter.is_done(lines) {
-    commit()
-    return print_only_job(first, min(allowance, max_share))
+    exit_code = commit()
+    print_only_job(first, min(allowance, max_share))
+    return exit_code
   }
 
   // There's an editor for every core, so a job always finds one.
   editors = (allowance / min_share).clamp(1, max_cores + start.branches.size)
   cores.at_most(min(editors, max_cores))
   with Spares = Pool.new(allowance, editors) {
-    _ = cores.fold_stream(
+    (exit_code, _) = cores.fold_stream(
       Tasks { ready: [:play(first), :commit], cutter },
       (edit tasks) => tasks.next(lines),
       :in_order,
-      (),
+      u8(0),
       (take task) => match task {
-        :play(next) => play(next)
-        :commit => {
-          commit()
-          Printout.new()
-        }
+        :play(next) => Finished.played(play(next))
+        :commit => :committed(commit())
       },
-      (edit _, take out) => {
-        write(out)
-        Spares.recycle(out)
+      (edit code, take finished) => match take finished {
+        :played(out) => {
+          write(out)
+          Spares.recycle(out)
+        }
+        :committed(returned) => code = returned
       },
     )
+
+    exit_code
   }
 }
 
 type Task = commit | play(Job)
+type Finished = committed(exit_code: u8) | played(Printout)
 type Tasks { ready: List<Task>, cutter: Cutter }
 
 fn Tasks.next(edit self, lines: Script) -> Task? {

@@ -74,7 +74,8 @@ test "however a script is cut and shared out, it prints what one editor would" (
   var rng = random.new(seed)
   (lines, expected) = any_script(Movie.new(), 60, edit rng, any_line)
   sizes = job.Sizes { frames: rng.below(300), bytes: rng.below(2000) }
-  print(lines, Movie.new(), [0, 3000, 8 << 10, 1 << 20][rng.below(4)], sizes, () => {})
+  timing = Timing.all[rng.below(2)]
+  _ = print(lines, Movie.new(), [0, 3000, 8 << 10, 1 << 20][rng.below(4)], timing, sizes, () => 0)
   expect Stdout.out == expected.bytes
 }
 
@@ -84,7 +85,8 @@ test "so does one that works on levels" (seed: u64) with Stdout = FakeStdout.new
   _ = start.apply(movie.Splice { start: 0, count: 0, inputs: winning_inputs() })
   (lines, expected) = any_script(start, 30, edit rng, any_level_line)
   sizes = job.Sizes { frames: rng.below(300), bytes: rng.below(2000) }
-  print(lines, start, [0, 3000, 8 << 10, 1 << 20][rng.below(4)], sizes, () => {})
+  timing = Timing.all[rng.below(2)]
+  _ = print(lines, start, [0, 3000, 8 << 10, 1 << 20][rng.below(4)], timing, sizes, () => 0)
   expect Stdout.out == expected.bytes
 }
 
@@ -94,7 +96,14 @@ test "a branch can be restored and undone in a later job than its drop"
     + "goto end\n".repeat(each(0, 50))
     + "restore a\nbranches\nswitch a\nundo\nbranches\n"
   sizes = job.Sizes { frames: 1, bytes: 1 }
-  print(Script { arguments: [], text }, Movie.new(), each(0, 1 << 20), sizes, () => {})
+  _ = print(
+    Script { arguments: [], text },
+    Movie.new(),
+    each(0, 1 << 20),
+    each(Timing.all),
+    sizes,
+    () => 0,
+  )
   expect Stdout.out
     == "> main, 300 frames\n  a, 200 frames\n  main, 300 frames\n> a, 300 frames\n".bytes
 }
