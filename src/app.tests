@@ -1,9 +1,10 @@
 import ./movie { Movie }
 import ./plain { fresh_run }
+import ./samples { editor_with, running }
 
-fn running(frames: Size) -> App {
-  var made = App.new(Editor.new(Movie.new(), 1 << 16))
-  made.run("append {frames} RB")
+fn at_end_of(take opened: Editor) -> App {
+  var made = App.new(opened)
+  made.run("goto end")
   made
 }
 
@@ -16,8 +17,8 @@ fn App.written(self) -> Text {
 }
 
 test "a run opens after its first level has loaded" {
-  expect App.new(running(60).editor).editor.cursor == 23
-  expect App.new(running(5).editor).editor.cursor == 5
+  expect App.new(running(60)).editor.cursor == 23
+  expect App.new(running(5)).editor.cursor == 5
 }
 
 test "the help fits on the screen" {
@@ -35,7 +36,7 @@ test "the notice of a merge that replaced some branches fits, whatever they're c
 }
 
 test "keys toggle buttons, and add and delete frames" {
-  var state = running(2)
+  var state = at_end_of(running(2))
   state.type("ba")
   expect state.press(:enter) and state.written() == "RB RA RA"
   state.type("i")
@@ -48,7 +49,7 @@ test "keys toggle buttons, and add and delete frames" {
 }
 
 test "a pinned frame shows at once what an earlier edit does to it" {
-  var state = running(60)
+  var state = at_end_of(running(60))
   state.type("p")
   unedited = state.scene.console
   expect state.press(:page_up) and state.scene.console == unedited
@@ -60,7 +61,7 @@ test "a pinned frame shows at once what an earlier edit does to it" {
 }
 
 test "Tab goes round the branches, and playing stops at the end" {
-  var state = running(3)
+  var state = at_end_of(running(3))
   state.run("branch b")
   expect state.press(:tab) and state.editor.movie.current == "main"
   expect state.press(:tab) and state.editor.movie.current == "b"
@@ -70,10 +71,8 @@ test "Tab goes round the branches, and playing stops at the end" {
 }
 
 test "] and [ go to the nearest door after or before the cursor, or say that there's none" {
-  var opened = Editor.new(Movie.new(), 1 << 16)
   length = each(0, 441, 1000, 1584)
-  opened.apply(movie.Splice { start: 0, count: 0, inputs: plain.winning_inputs()[..length] })
-  var state = App.new(opened)
+  var state = App.new(editor_with(plain.winning_inputs()[..length]))
   if each(false, true) { state.type("p") }
   doors = [441, 1108, 1553].filter(frame => frame <= length)
   for from in [0, 1, 440, 441, 442, 1000, 1108, 1552, 1553, 1554].filter(frame => frame <= length) {
@@ -91,7 +90,7 @@ test "] and [ go to the nearest door after or before the cursor, or say that the
 }
 
 test "a key that turns a page of output does nothing else" {
-  var state = running(30)
+  var state = at_end_of(running(30))
   state.run("list 1..end")
   state.type("x")
   expect state.unread.size == 30 - page_rows

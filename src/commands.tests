@@ -1,13 +1,9 @@
 import ./movie { Movie }
 import ./movie_file
-import ./plain
+import ./samples { editor_with, winning }
 
 // The run L, R, U, D, with the cursor on the last.
-fn four_frames() -> Editor {
-  var made = Editor.new(Movie.new(), 1 << 16)
-  made.apply(Splice { start: 0, count: 0, inputs: [1, 2, 4, 8] })
-  made
-}
+fn four_frames() -> Editor { editor_with([1, 2, 4, 8]) }
 
 // The buttons after these commands, which are separated by semicolons.
 fn inputs_after(script: Str) -> Text {
@@ -110,12 +106,6 @@ test "with no range, list covers the cursor's neighbors and lag covers the run" 
   _ = run(edit target, "append 30")
   expect run(edit target, "list") == run(edit target, "list 26..34")
   expect run(edit target, "lag") == "22 frames ignored input\n1..22\n"
-}
-
-fn winning() -> Editor {
-  var made = Editor.new(Movie.new(), 1 << 16)
-  made.apply(Splice { start: 0, count: 0, inputs: plain.winning_inputs() })
-  made
 }
 
 test "a door works wherever its frame's number does" {

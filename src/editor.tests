@@ -1,6 +1,7 @@
 import random
 import ./movie_file
 import ./plain { busy_inputs, fresh_run }
+import ./samples { editor_with }
 
 // The editor as the spec words it, with no snapshots. A branch is a list of its versions.
 data Model {
@@ -120,8 +121,7 @@ fn short_run(seed: u64, slot_size: Size) -> Sizes {
 fn expect_model_after_edits(seed: u64, sizes: Sizes) {
   var rng = random.new(seed)
   start = busy_inputs(sizes.frames, seed)
-  var editor = Editor.new(Movie.new(), sizes.allowance, plain.with_slots(sizes.slot_size))
-  editor.apply(Splice { start: 0, count: 0, inputs: start })
+  var editor = editor_with(start, sizes.allowance, plain.with_slots(sizes.slot_size))
   var model = Model { versions: Map.of_pairs([("main", [[], start])]), current: "main" }
   var fresh = fresh_run(start)
   expect editor.machine_at(start.size) == fresh[start.size]
@@ -155,8 +155,7 @@ test "after any edits, and wherever the snapshots are, the doors are those of a 
   set_time_limit(120s)
   var rng = random.new(seed)
   start = plain.varied_inputs(edit rng)
-  var editor = Editor.new(Movie.new(), [0, 1600, 8000, 1 << 20][rng.below(4)])
-  editor.apply(Splice { start: 0, count: 0, inputs: start })
+  var editor = editor_with(start, [0, 1600, 8000, 1 << 20][rng.below(4)])
   var model = Model { versions: Map.of_pairs([("main", [[], start])]), current: "main" }
   for _ in 0..5 {
     editor.move_to(rng.below(editor.last_frame() + 1))

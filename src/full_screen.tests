@@ -39,13 +39,9 @@ test "whichever saves fail, two editors on their own branches each keep just wha
 }
 
 // The bottom row of the screen.
-fn Sitting.status(edit self) -> Text {
-  var session = ui.Session.new((80, 24))
-  drawn = session.render((edit provider) => with ui.View = edit provider {
-    screen.show(edit @state, has_color: false)
-  })
-
-  drawn.text().lines()[23].trim_end()
+fn Sitting.status(self) -> Text {
+  var desk = screen.Desk.showing(@state)
+  desk.type("")[23]
 }
 
 test "the screen says that it can't save just while saves fail, and no save loses a message" (

@@ -3,7 +3,7 @@ import ./game
 import ./inputs { Inputs }
 import ./plain
 
-fn two_branches(ours: [Buttons], theirs: [Buttons]) -> Movie {
+fn ours_and_theirs(ours: [Buttons], theirs: [Buttons]) -> Movie {
   branches: movie.Branches =
     Map.of_pairs([("ours", Inputs.of(ours)), ("theirs", Inputs.of(theirs))])
   Movie.of(branches, "ours") else panic("it has that branch")
@@ -11,7 +11,7 @@ fn two_branches(ours: [Buttons], theirs: [Buttons]) -> Movie {
 
 // The inputs after a graft, and its door.
 fn grafted(ours: [Buttons], level: Int, theirs: [Buttons]) -> (List<Buttons>, Size) {
-  var both = two_branches(ours, theirs)
+  var both = ours_and_theirs(ours, theirs)
   made = Graft.of(both, level, "theirs")
   _ = both.apply(made.splice)
   (both.inputs().list(), made.door)

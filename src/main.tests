@@ -5,6 +5,7 @@ import server/scenarios {
   CommandResult, HostProcess, becomes_true, check_all_or_nothing, check_concurrent, main_host,
   read_file, run_command, start_command, write_file,
 }
+import ./plain { winning_run }
 import ./samples { branch_commands, small_edits, two_branches }
 
 fn with_tool(scene: fn()) {
@@ -260,8 +261,6 @@ test "two commands at once act as if one ran after the other" with scenarios {
   (first, second) = (each(Concurrent.all), each(Concurrent.all))
   with_tool(() => check_concurrent(first.arguments, second.arguments, busy: ["changed meanwhile"]))
 }
-
-const winning_run: Str = embed "../examples/win.run"
 
 // Saved runs only stay valid while the console and the game behave exactly as they did.
 test "the example run still wins, with the same state on its last frame" with scenarios {

@@ -29,18 +29,18 @@ test is_name {
   "\x1b[2J"     => false
 }
 
-// A movie whose branches each have one frame.
-fn movie_of(frames: [(Name, Buttons)]) -> Movie {
+// A movie with these branches, which is on the first of them.
+fn one_frame_each(frames: [(Name, Buttons)]) -> Movie {
   var branches = Branches()
   for (name, held) in frames { branches[name] = Inputs.of([held]) }
   Movie.of(branches, frames[0].0) else panic("the first branch is there")
 }
 
 test "a merge takes each side's changes, and keeps both versions of a branch that both changed" {
-  base = movie_of([("a", 0), ("b", 0), ("c", 0), ("d", 0), ("e", 0), ("f", 0)])
-  ours = movie_of([("a", 1), ("b", 1), ("c", 0), ("f", 1), ("a-2", 1)])
-  theirs = movie_of([("b", 0), ("a", 2), ("c", 2), ("d", 0), ("e", 2), ("a-3", 2)])
-  expect ours.merged(base.branches, theirs).movie == movie_of([
+  base = one_frame_each([("a", 0), ("b", 0), ("c", 0), ("d", 0), ("e", 0), ("f", 0)])
+  ours = one_frame_each([("a", 1), ("b", 1), ("c", 0), ("f", 1), ("a-2", 1)])
+  theirs = one_frame_each([("b", 0), ("a", 2), ("c", 2), ("d", 0), ("e", 2), ("a-3", 2)])
+  expect ours.merged(base.branches, theirs).movie == one_frame_each([
     ("a-4", 1),
     ("a", 2),
     ("b", 1),

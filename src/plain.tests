@@ -34,7 +34,7 @@ pub fn with_slots(slot_size: timeline.SlotSize) -> Policy {
   Policy { slot_size, follows_listings: slot_size > 1 }
 }
 
-const winning_run: Str = embed "../examples/win.run"
+pub const winning_run: Str = embed "../examples/win.run"
 
 pub fn winning_inputs() -> List<Buttons> { movie_file.decode(winning_run).inputs().list() }
 

@@ -1,7 +1,7 @@
 import random
 import system { FakeStdout }
 import ./plain { winning_inputs }
-import ./buttons
+import ./samples { movie_with }
 
 fn any_line(target: Editor, edit rng: random.Rng) -> Text {
   at = 1 + rng.below(target.last_frame() + 1)
@@ -81,8 +81,8 @@ test "however a script is cut and shared out, it prints what one editor would" (
 
 test "so does one that works on levels" (seed: u64) with Stdout = FakeStdout.new() {
   set_time_limit(120s)
-  var rng = random.new(seed), start = Movie.new()
-  _ = start.apply(movie.Splice { start: 0, count: 0, inputs: winning_inputs() })
+  var rng = random.new(seed)
+  start = movie_with(winning_inputs())
   (lines, expected) = any_script(start, 30, edit rng, any_level_line)
   sizes = job.Sizes { frames: rng.below(300), bytes: rng.below(2000) }
   timing = Timing.all[rng.below(2)]
@@ -119,12 +119,6 @@ test "the editors share the allowance, and go back to their own branches" {
   expect pool.borrow("third").movie.current == "main"
 }
 
-fn movie_of(inputs: [buttons.Buttons]) -> Movie {
-  var made = Movie.new()
-  _ = made.apply(movie.Splice { start: 0, count: 0, inputs })
-  made
-}
-
 // How many frames one editor plays for all of a script's jobs, which doesn't depend on the machine.
 fn frames_played_in_jobs(start: Movie, text: Str, allowance: Size) -> Int {
   var cutter = Cutter.new(start, job.Sizes {}), out = Printout.new()
@@ -143,7 +137,7 @@ test "a script that lists each frame of a run replays no more than one with goto
     with_gotos.add("goto {frame}\nlist {frame}\n")
   }
 
-  start = movie_of(List.filled(10_000, 34))
+  start = movie_with(List.filled(10_000, 34))
   expect frames_played_in_jobs(start, plain_lists, 7 << 10)
     <= frames_played_in_jobs(start, with_gotos, 7 << 10)
 }
@@ -172,7 +166,8 @@ test "with any allowance, listing forward replays in proportion to the run and t
     first += rng.below(stride + 1) + 20 * rng.below(2)
   }
 
-  start = movie_of(winning_inputs()[..441 * rng.below(2)] + plain.busy_inputs(walked_frames, seed))
+  start =
+    movie_with(winning_inputs()[..441 * rng.below(2)] + plain.busy_inputs(walked_frames, seed))
   allowance = [0, 1000, 4 << 10, 16 << 10, 256 << 10][rng.below(5)]
   expect frames_played_in_jobs(start, text, allowance) <= limit
   expect frames_played_in_order(start, text, allowance) <= limit
@@ -188,7 +183,7 @@ test "so does a walk that looks back, goes backward or keeps showing the cursor'
     text.add(if shape == 2 { "show\n" } else { "list {max(last - 300, 1)}\n" })
   }
 
-  start = movie_of(plain.busy_inputs(60_000))
+  start = movie_with(plain.busy_inputs(60_000))
   expect frames_played_in_jobs(start, text, allowance)
     <= 4 * 60_000 + 3000 * 2 * job_policy.slot_size
 }

@@ -1,8 +1,5 @@
 import random
-import ./movie_file
-import ./plain { busy_inputs }
-
-const winning_run: Str = embed "../examples/win.run"
+import ./plain { busy_inputs, winning_inputs }
 
 // Plays the inputs in pieces of up to `longest` frames, and compares each stop with the processor.
 fn expect_plain_replay(inputs: [Buttons], longest: Size, edit rng: random.Rng) {
@@ -28,7 +25,7 @@ fn expect_plain_replay(inputs: [Buttons], longest: Size, edit rng: random.Rng) {
 
 // Follows the winning run for a while, to reach any part of any level, and then plays wildly.
 fn wandering_inputs(edit rng: random.Rng) -> List<Buttons> {
-  var inputs = movie_file.decode(winning_run).inputs().list()
+  var inputs = winning_inputs()
   inputs.truncate(max(rng.below(inputs.size + 300) - 200, 0))
   for _ in 0..4 {
     for _ in 0..rng.below(20) { inputs.grow_by(1 + rng.below(25), Buttons(rng.below(64))) }
@@ -46,11 +43,7 @@ test "any run leaves every byte as the processor does, wherever it stops" (seed:
 
 test "so does the winning run" {
   var rng = random.new(1)
-  expect_plain_replay(
-    movie_file.decode(winning_run).inputs().list(),
-    each(1, 2, 30, 5000),
-    edit rng,
-  )
+  expect_plain_replay(winning_inputs(), each(1, 2, 30, 5000), edit rng)
 }
 
 test "so does a run in which an enemy walks under the hero, and on to the level's edge" {
@@ -70,7 +63,7 @@ test "so does a run in which the tune's clock wraps" {
 // A turn is played differently if it has few inputs left, so this tries each side of that limit.
 test "what the proofs assume holds at every frame of the winning run" {
   set_time_limit(120s)
-  inputs = movie_file.decode(winning_run).inputs().list()
+  inputs = winning_inputs()
   size = each(1, 2, turn_limit - 1, turn_limit, 33)
   var console = Machine {}
   for start, held in inputs {

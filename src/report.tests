@@ -1,12 +1,6 @@
-import ./movie { Movie, Splice }
 import ./movie_file
 import ./plain
-
-fn running(frames: Size) -> Editor {
-  var made = Editor.new(Movie.new(), 1 << 20)
-  made.apply(Splice { start: 0, count: 0, inputs: List.filled(frames, Buttons(34)) })
-  made
-}
+import ./samples { running }
 
 fn printed(add: fn(edit Text)) -> Text {
   var text = ""
@@ -66,7 +60,7 @@ test "branches and snapshots are listed" {
 }
 
 test "`lag` and `list` name just the frames that a fresh run ignores, even in a crowd" {
-  won = movie_file.decode(winning_run)
+  won = movie_file.decode(plain.winning_run)
   fresh = plain.fresh_run(won.inputs().list())
   var from = Editor.new(won, 8 << 10, plain.with_slots(each(1, 64)))
   for (first, last) in [(1, 1553), (10, 1200), (700, 1500)] {
@@ -82,8 +76,6 @@ test "`lag` and `list` name just the frames that a fresh run ignores, even in a 
     expect marked.flat_map(line => frames_named(line.trim().cut(' ').0)) == ignored
   }
 }
-
-const winning_run: Str = embed "../examples/win.run"
 
 fn frames_named(range: Str) -> List<Size> {
   (from, to) = range.cut_text("..")

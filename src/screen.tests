@@ -2,16 +2,17 @@ import random
 import ./commands
 import ./editor { Editor }
 import ./movie { Movie }
-import ./movie_file
+import ./samples
 
-data Desk { state: App, session: ui.Session }
+// A full-screen editor on a screen of 80 by 24, without a file.
+pub data Desk { state: App, session: ui.Session }
 
-fn Desk.new() -> Desk {
-  Desk { state: App.new(Editor.new(Movie.new(), 1 << 16)), session: ui.Session.new((80, 24)) }
-}
+pub fn Desk.showing(take state: App) -> Desk { Desk { state, session: ui.Session.new((80, 24)) } }
+
+fn Desk.new() -> Desk { Desk.showing(App.new(Editor.new(Movie.new(), 1 << 16))) }
 
 // Types the keys, and returns the screen's rows.
-fn Desk.type(edit self, keys: Str) -> List<Text> {
+pub fn Desk.type(edit self, keys: Str) -> List<Text> {
   @session.send_keys(keys)
   drawn = @session.render((edit provider) => with ui.View = edit provider {
     show(edit @state, has_color: false)
@@ -30,11 +31,7 @@ test "the screen has the buttons, the lag marks and the picture" {
   expect desk.type("a")[20].starts_with("     40 .R..AB ")
 }
 
-const winning_run: Str = embed "../examples/win.run"
-
-fn Desk.with_winning_run() -> Desk {
-  Desk { ..Desk(), state: App.new(Editor.new(movie_file.decode(winning_run), 1 << 16)) }
-}
+fn Desk.with_winning_run() -> Desk { Desk.showing(App.new(samples.winning())) }
 
 test "the winning frame is shown whole while the hero runs on" {
   var desk = Desk.with_winning_run()
