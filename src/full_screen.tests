@@ -1,47 +1,121 @@
+// Saving in the full-screen editor. merge.tests has its merges, and uses the helpers here.
 import random
 import system { FakeDisk }
+import extra/tui
+import server/scenarios {
+  HostProcess, becomes_true, main_host, read_file, run_command, start_command, write_file,
+}
+import ./main { with_tool }
 import ./movie
-import ./samples { branch_commands, small_edits, two_branches }
+import ./samples { two_branches }
+
+pub fn on_screen(process: HostProcess) -> Text {
+  var pane = tui.Pane.new(80, 24, 0)
+  _ = pane.push(process.terminal_output().bytes)
+  pane.frame(0).text()
+}
+
+// Types the keys, and waits for the screen to show the text.
+pub fn press(process: HostProcess, keys: Str, expected: Str) {
+  process.type_text(keys)
+  expect becomes_true(1s, () => on_screen(process).contains(expected))
+}
+
+test "the full-screen editor saves as it goes, and however it's ended" with scenarios {
+  with_tool(() => {
+    process = start_command("run", has_terminal: true)
+    press(process, ":goto 30\ra", "frame 30 of 30, .R..A.")
+    expect becomes_true(1s, () => read_file("run") == two_branches.replace("30 R", "29 R\n1 RA"))
+    press(process, "x", "frame 29 of 29")
+    match each(0..3) {
+      0 => process.type_text("q")
+      1 => process.type_text("\x03")
+      else => process.signal(:hup)
+    }
+
+    expect process.wait_for_exit(10s) is not none
+    expect read_file("run") == two_branches.replace("30 R", "29 R")
+  })
+}
+
+test "with no commands and no terminal, it says what it needs" with scenarios {
+  with_tool(() => {
+    ended = run_command("run")
+    expect ended.exit_code == 2 and ended.stderr.contains("give some commands, or use a terminal")
+  })
+}
+
+test "a run that can't be saved is printed" with scenarios {
+  with_tool(() => {
+    process = start_command("run", has_terminal: true)
+    press(process, "", "frame 23 of 30")
+    write_file("run", "half of a hand edit")
+    press(process, "x", "can't save: the file was changed meanwhile")
+    press(process, "q", "29 R")
+    expect process.wait_for_exit(10s) == 3 and read_file("run") == "half of a hand edit"
+  })
+}
+
+test "an undo isn't lost if the save before it failed after it had replaced the file"
+    with scenarios {
+  with_tool(() => {
+    process = start_command("run", has_terminal: true)
+    press(process, "", "frame 23 of 30")
+
+    // The new file is synced and renamed, and then its folder can't be synced.
+    main_host().edit_disk(disk => { disk.syncs_before_failure = 1 })
+    press(process, ":delete 5..end\r", "can't save")
+    expect read_file("run") == two_branches.replace("30 R", "4 R")
+    press(process, "z", "frame 30 of 30")
+    main_host().edit_disk(disk => { disk.syncs_before_failure = none })
+    process.type_text("q")
+    expect process.wait_for_exit(10s) == 0 and read_file("run") == two_branches
+  })
+}
+
+test "the warning that it can't save goes with no key, once a retry has worked" with scenarios {
+  with_tool(() => {
+    process = start_command("run", has_terminal: true)
+    press(process, ":goto 30\r", "frame 30 of 30")
+    main_host().edit_disk(disk => { disk.denied = ["run"] })
+    press(process, "a", "can't save")
+    main_host().edit_disk(disk => { disk.denied = [] })
+    expect becomes_true(1s, () => read_file("run") == two_branches.replace("30 R", "29 R\n1 RA"))
+    expect becomes_true(100ms, () => not on_screen(process).contains("can't save"))
+  })
+}
 
 // A full-screen editor without its screen.
-data Sitting { file: RunFile, state: App }
+pub data Sitting { file: RunFile, state: App }
 
-fn Sitting.on(branch: Str) -> Sitting {
+pub fn Sitting.on(branch: Str) -> Sitting {
   file = RunFile.open("run")
   var state = App.new(Editor.new(file.movie(), 0))
   state.run("switch {branch}")
   Sitting { file, state }
 }
 
-fn Sitting.save(edit self) -> Bool { autosave(edit @file, edit @state) }
-fn Sitting.movie(self) -> read movie.Movie { @state.editor.movie }
-
-test "whichever saves fail, two editors on their own branches each keep just what they made" (
-  seed: u64,
-) with Fs, Disk, FileInfo, FileControl = FakeDisk.new() {
-  var rng = random.new(seed)
-  io.save("run", two_branches)
-  var sittings = [Sitting.on("main"), Sitting.on("other")]
-  for _ in 0..20 {
-    edit sitting = sittings[rng.below(2)]
-    if rng.below(4) > 0 { sitting.state.run(small_edits[rng.below(small_edits.size)]) }
-    made = copy sitting.movie()
-    Fs.failing_changes = [rng.below(10)]
-    _ = sitting.save()
-    expect sitting.movie().current == made.current and sitting.movie().inputs() == made.inputs()
-    expect sitting.movie().branches.size == 2
-  }
-
-  Fs.failing_changes = []
-  made = Map.of(sittings, sitting => (sitting.movie().current, copy sitting.movie().inputs()))
-  for edit sitting in sittings { expect sitting.save() }
-  expect RunFile.open("run").movie().branches == made
-}
+pub fn Sitting.save(edit self) -> Bool { autosave(edit @file, edit @state) }
+pub fn Sitting.movie(self) -> read movie.Movie { @state.editor.movie }
 
 // The bottom row of the screen.
 fn Sitting.status(self) -> Text {
   var desk = screen.Desk.showing(@state)
   desk.type("")[23]
+}
+
+// The inputs that a branch has now, and then those that each undo would bring back.
+fn versions(from: Editor, branch: movie.Name) -> List<List<u8>> {
+  var rewinding = copy from, found = List<List<u8>>()
+  rewinding.switch(branch)
+  loop {
+    found.push(rewinding.movie.inputs().list().map(held => u8(held)))
+    if not rewinding.undo() { return found }
+  }
+}
+
+pub fn Sitting.all_versions(self) -> Map<movie.Name, List<List<u8>>> {
+  Map.of(@movie().branches.keys(), name => (name, versions(@state.editor, name)))
 }
 
 test "the screen says that it can't save just while saves fail, and no save loses a message" (
@@ -81,85 +155,5 @@ test "the screen says that it can't save just while saves fail, and no save lose
     status = sitting.status()
     expect status.contains("can't save") == not is_saved
     if is_saved { expect status == messages[at] }
-  }
-}
-
-// The inputs that a branch has now, and then those that each undo would bring back.
-fn versions(from: Editor, branch: movie.Name) -> List<List<u8>> {
-  var rewinding = copy from, found = List<List<u8>>()
-  rewinding.switch(branch)
-  loop {
-    found.push(rewinding.movie.inputs().list().map(held => u8(held)))
-    if not rewinding.undo() { return found }
-  }
-}
-
-fn Sitting.all_versions(self) -> Map<movie.Name, List<List<u8>>> {
-  Map.of(@movie().branches.keys(), name => (name, versions(@state.editor, name)))
-}
-
-test "whoever wrote the file, a save leaves each branch at most one undo from what it was" (
-  seed: u64,
-) with Fs, Disk, FileInfo, FileControl = FakeDisk.new() {
-  var rng = random.new(seed), copies = List<List<u8>>()
-  io.save("run", two_branches)
-  var sittings = [Sitting.on("main"), Sitting.on("main")]
-  for _ in 0..12 {
-    copies.push(io.read("run"))
-    if rng.below(4) == 0 { io.save("run", copies[rng.below(copies.size)]) }
-    edit sitting = sittings[rng.below(2)]
-    for _ in 0..rng.below(5) {
-      choices = if rng.below(3) == 0 { branch_commands } else { small_edits }
-      sitting.state.run(choices[rng.below(choices.size)])
-    }
-
-    (ours, base) = (copy sitting.movie().branches, copy sitting.file.movie().branches)
-    theirs = copy RunFile.open("run").movie().branches
-    before = sitting.all_versions()
-    expect sitting.save()
-    after = sitting.all_versions()
-    for name, inputs in ours {
-      if theirs.get(name) is none or theirs[name] == inputs or theirs.get(name) == base.get(name) {
-        expect after[name] == before[name]
-      } else if base.get(name) != inputs {
-        expect after.any((other, kept) => not ours.has(other) and kept == before[name])
-      } else {
-        expect sitting.movie().branches[name] == theirs[name] and after[name][1..] == before[name]
-      }
-    }
-  }
-}
-
-test "through any saves and merges, a restore brings back just what this editor last dropped" (
-  seed: u64,
-) with Fs, Disk, FileInfo, FileControl = FakeDisk.new() {
-  var rng = random.new(seed)
-  io.save("run", two_branches)
-  var sittings = [Sitting.on("main"), Sitting.on("other")]
-  var drops = List.filled(2, Map<movie.Name, List<List<u8>>>())
-  for _ in 0..40 {
-    at = rng.below(2)
-    edit sitting = sittings[at]
-    name = movie.Name(["main", "other", "third"][rng.below(3)])
-    var expected = sitting.all_versions()
-    match rng.below(7) {
-      0 => sitting.state.run(small_edits[rng.below(small_edits.size)])
-      1 => sitting.state.run("{if expected.has(name) { "switch" } else { "branch" }} {name}")
-      2 | 3 => {
-        sitting.state.run("drop {name}")
-        if expected.has(name) and name != sitting.movie().current {
-          drops[at][name] = expected[name]
-        }
-      }
-      4 | 5 => {
-        sitting.state.run("restore {name}")
-        if not expected.has(name) and drops[at].has(name) { expected[name] = drops[at][name] }
-        expect sitting.all_versions().entry_list() == expected.entry_list()
-      }
-      else => {
-        Fs.failing_changes = [rng.below(20)]
-        if sitting.save() { expect RunFile.open("run").movie() == sitting.movie() }
-      }
-    }
   }
 }

@@ -1,8 +1,8 @@
-// These tests run the real main on a simulated machine.
-import extra/tui
+// Options, scripts and saving, through the real main on a simulated machine. levels.tests,
+// export.tests, full_screen.tests and merge.tests run it too, with the helpers here.
 import server/scenarios {
-  CommandResult, HostProcess, becomes_true, check_all_or_nothing, check_concurrent, main_host,
-  read_file, run_command, start_command, write_file,
+  CommandResult, check_all_or_nothing, check_concurrent, read_file, run_command, start_command,
+  write_file,
 }
 import ./samples { two_branches }
 
@@ -262,183 +262,4 @@ table Concurrent | arguments: Str {
 test "two commands at once act as if one ran after the other" with scenarios {
   (first, second) = (each(Concurrent.all), each(Concurrent.all))
   with_tool(() => check_concurrent(first.arguments, second.arguments, busy: ["changed meanwhile"]))
-}
-
-fn on_screen(process: HostProcess) -> Text {
-  var pane = tui.Pane.new(80, 24, 0)
-  _ = pane.push(process.terminal_output().bytes)
-  pane.frame(0).text()
-}
-
-// Types the keys, and waits for the screen to show the text.
-fn press(process: HostProcess, keys: Str, expected: Str) {
-  process.type_text(keys)
-  expect becomes_true(1s, () => on_screen(process).contains(expected))
-}
-
-test "the full-screen editor saves as it goes, and however it's ended" with scenarios {
-  with_tool(() => {
-    process = start_command("run", has_terminal: true)
-    press(process, ":goto 30\ra", "frame 30 of 30, .R..A.")
-    expect becomes_true(1s, () => read_file("run") == two_branches.replace("30 R", "29 R\n1 RA"))
-    press(process, "x", "frame 29 of 29")
-    match each(0..3) {
-      0 => process.type_text("q")
-      1 => process.type_text("\x03")
-      else => process.signal(:hup)
-    }
-
-    expect process.wait_for_exit(10s) is not none
-    expect read_file("run") == two_branches.replace("30 R", "29 R")
-  })
-}
-
-test "with no commands and no terminal, it says what it needs" with scenarios {
-  with_tool(() => {
-    ended = run_command("run")
-    expect ended.exit_code == 2 and ended.stderr.contains("give some commands, or use a terminal")
-  })
-}
-
-test "two full-screen editors that change the same branch lose nothing" with scenarios {
-  with_tool(() => {
-    first = start_command("run", has_terminal: true)
-    second = start_command("run", has_terminal: true)
-    press(first, "", "frame 23 of 30")
-    press(second, "", "frame 23 of 30")
-    press(first, "x", "frame 23 of 29")
-    expect becomes_true(1s, () => read_file("run") != two_branches)
-    press(second, "xx", "You're on the branch main-2")
-    press(second, "x", "main-2: frame 23 of 27")
-    press(first, "x", "main: frame 23 of 28")
-    for process in [first, second] { process.type_text("q") }
-    for process in [first, second] { expect process.wait_for_exit(10s) == 0 }
-    expect run_command("run 'switch other' branches").stdout
-      == "  main, 28 frames\n> other, 5 frames\n  main-2, 27 frames\n"
-  })
-}
-
-test "an edit can be undone after it's merged with another editor's new branch" with scenarios {
-  with_tool(() => {
-    process = start_command("run", has_terminal: true)
-    press(process, "", "frame 23 of 30")
-    expect run_command("run 'switch other' 'branch third'") == CommandResult {}
-    press(process, ":delete 5..end\r", "Merged with changes from elsewhere")
-    process.type_text("zq")
-    expect process.wait_for_exit(10s) == 0
-    expect read_file("run") == two_branches.replace("current", "branch third\n5 A\ncurrent")
-  })
-}
-
-const forty_frames = "runedit 1\nbranch main\n40 R\ncurrent main\n"
-
-test "if an older file is copied over my saved edits, undo brings them back" with scenarios {
-  with_tool(() => {
-    write_file("run", forty_frames)
-    process = start_command("run", has_terminal: true)
-    press(process, "a", "frame 23 of 40, .R..A.")
-    edited = forty_frames.replace("40 R", "22 R\n1 RA\n17 R")
-    expect becomes_true(1s, () => read_file("run") == edited)
-    write_file("run", forty_frames)
-    press(process, "\t", "frame 23 of 40, .R....")
-    press(process, "", "Merged. You're on main. In main, undo brings your version back.")
-    press(process, "z", "frame 23 of 40, .R..A.")
-    expect becomes_true(1s, () => read_file("run") == edited)
-    press(process, "z", "frame 23 of 40, .R....")
-    press(process, "z", "no edit to undo")
-  })
-}
-
-test "if a merge replaces a branch as the editor ends, my version is printed" with scenarios {
-  with_tool(() => {
-    process = start_command("run", has_terminal: true)
-    press(process, "x", "frame 23 of 29")
-    expect becomes_true(1s, () => read_file("run") == two_branches.replace("30 R", "29 R"))
-    write_file("run", two_branches)
-    process.type_text("\tq")
-    expect process.wait_for_exit(10s) == 0
-    expect read_file("run") == two_branches.replace("current main", "current other")
-    expect on_screen(process).contains("29 R")
-  })
-}
-
-test "a merge that changes nothing here has no notice" with scenarios {
-  with_tool(() => {
-    process = start_command("run", has_terminal: true)
-    press(process, "", "frame 23 of 30")
-    expect run_command("run 'switch other'") == CommandResult {}
-    press(process, "x", "frame 23 of 29")
-    expect becomes_true(1s, () => read_file("run") == two_branches.replace("30 R", "29 R"))
-    expect not becomes_true(1s, () => on_screen(process).contains("Merged"))
-  })
-}
-
-test "if the last save merges and then fails, the run is printed as it was before" with scenarios {
-  with_tool(() => {
-    process = start_command("run", has_terminal: true)
-    press(process, "", "frame 23 of 30")
-    write_file("run", two_branches.replace("5 A", "7 L"))
-    main_host().edit_disk(disk => { disk.syncs_before_failure = 0 })
-    process.type_text("xq")
-    expect process.wait_for_exit(10s) == 3
-    expect on_screen(process).contains("29 R") and on_screen(process).contains("5 A")
-  })
-}
-
-test "a drop that has been saved can be restored, and is merged like a new branch" with scenarios {
-  with_tool(() => {
-    process = start_command("run", has_terminal: true)
-    press(process, ":drop other\r", ":restore other")
-    expect becomes_true(
-      1s,
-      () => read_file("run") == "runedit 1\nbranch main\n30 R\ncurrent main\n",
-    )
-    press(process, "", ":restore other")
-    expect run_command("run 'branch other'") == CommandResult {}
-    press(process, ":restore other\r", "Merged with changes from elsewhere")
-    process.type_text("q")
-    expect process.wait_for_exit(10s) == 0
-    expect run_command("run branches").stdout
-      == "> main, 30 frames\n  other, 30 frames\n  other-2, 5 frames\n"
-  })
-}
-
-test "a run that can't be saved is printed" with scenarios {
-  with_tool(() => {
-    process = start_command("run", has_terminal: true)
-    press(process, "", "frame 23 of 30")
-    write_file("run", "half of a hand edit")
-    press(process, "x", "can't save: the file was changed meanwhile")
-    press(process, "q", "29 R")
-    expect process.wait_for_exit(10s) == 3 and read_file("run") == "half of a hand edit"
-  })
-}
-
-test "an undo isn't lost if the save before it failed after it had replaced the file"
-    with scenarios {
-  with_tool(() => {
-    process = start_command("run", has_terminal: true)
-    press(process, "", "frame 23 of 30")
-
-    // The new file is synced and renamed, and then its folder can't be synced.
-    main_host().edit_disk(disk => { disk.syncs_before_failure = 1 })
-    press(process, ":delete 5..end\r", "can't save")
-    expect read_file("run") == two_branches.replace("30 R", "4 R")
-    press(process, "z", "frame 30 of 30")
-    main_host().edit_disk(disk => { disk.syncs_before_failure = none })
-    process.type_text("q")
-    expect process.wait_for_exit(10s) == 0 and read_file("run") == two_branches
-  })
-}
-
-test "the warning that it can't save goes with no key, once a retry has worked" with scenarios {
-  with_tool(() => {
-    process = start_command("run", has_terminal: true)
-    press(process, ":goto 30\r", "frame 30 of 30")
-    main_host().edit_disk(disk => { disk.denied = ["run"] })
-    press(process, "a", "can't save")
-    main_host().edit_disk(disk => { disk.denied = [] })
-    expect becomes_true(1s, () => read_file("run") == two_branches.replace("30 R", "29 R\n1 RA"))
-    expect becomes_true(100ms, () => not on_screen(process).contains("can't save"))
-  })
 }
