@@ -13,7 +13,7 @@ test first_difference {
   [1, 2, 4], [1, 4, 4] => 2
 }
 
-test "the times are those of fresh runs" (seed: u64) {
+test "a comparison's times are those of fresh runs" (seed: u64) {
   set_time_limit(120s)
   var rng = random.new(seed)
   (ours, theirs) = (plain.varied_inputs(edit rng), plain.varied_inputs(edit rng))

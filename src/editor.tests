@@ -89,14 +89,14 @@ test "after any edits, every frame is that of a fresh run, and no branch is harm
   expect_model_after_edits(seed, short_run(seed, slot_size: 1))
 }
 
-test "that holds with a script's wider slots too" (seed: u64) {
+test "with a script's wider slots, edits leave every frame fresh and no branch harmed" (seed: u64) {
   set_time_limit(120s)
   expect_model_after_edits(seed, short_run(seed, slot_size: each(16, 64)))
 }
 
 // This is longer than the stretch that gets every snapshot, a piece that's unpacked or a block of
 // runs.
-test "that holds in a long run, with long edits far from the cursor" {
+test "in a long run, long edits far from the cursor leave every frame fresh and no branch harmed" {
   set_time_limit(120s)
   (slot_size, allowance) = each((1, 0), (1, 16 << 10), (1, 1 << 20), (64, 4 << 10), (64, 64 << 10))
   expect_model_after_edits(u64(each(1..4) + allowance), Sizes {

@@ -38,7 +38,7 @@ test "the full-screen editor saves as it goes, and however it's ended" with scen
   })
 }
 
-test "with no commands and no terminal, it says what it needs" with scenarios {
+test "with no commands and no terminal, the editor says what it needs" with scenarios {
   with_tool(() => {
     ended = run_command("run")
     expect ended.exit_code == 2 and ended.stderr.contains("give some commands, or use a terminal")

@@ -17,7 +17,7 @@ fn grafted(ours: [Buttons], level: Int, theirs: [Buttons]) -> (List<Buttons>, Si
   (both.inputs().list(), made.door)
 }
 
-// A graft as the ticket words it.
+// A graft as NOTES.md words it, a frame at a time.
 fn plain_graft(ours: [Buttons], level: Int, theirs: [Buttons]) -> List<Buttons> {
   (our_frames, their_frames) = (plain.fresh_run(ours), plain.fresh_run(theirs))
   our_doors = [Size(0)] + plain.doors(our_frames)
@@ -32,7 +32,7 @@ fn plain_graft(ours: [Buttons], level: Int, theirs: [Buttons]) -> List<Buttons> 
   plain.followed_by_reads(ours[..start], wanted)
 }
 
-test "a graft is made or refused as the ticket says, and knows its new door" (seed: u64) {
+test "a graft is made or refused as it would be a frame at a time, and knows its door" (seed: u64) {
   set_time_limit(120s)
   var rng = random.new(seed)
   (ours, theirs) = (plain.varied_inputs(edit rng), plain.varied_inputs(edit rng))
@@ -85,7 +85,7 @@ fn expect_same_play(ours: [Buttons], level: Int, theirs: [Buttons], after: [Butt
   expect wins(after) or not wins(ours)
 }
 
-test "the hero plays the level as on the other branch, and the others as before" (seed: u64) {
+test "a grafted level plays as on the other branch, and the others play as before" (seed: u64) {
   set_time_limit(120s)
   var rng = random.new(seed)
   (ours, theirs) = (plain.varied_inputs(edit rng), plain.varied_inputs(edit rng))
@@ -95,7 +95,7 @@ test "the hero plays the level as on the other branch, and the others as before"
 }
 
 // The tune's clock decides where the lag falls, and a level inherits it and the last buttons read.
-test "that holds at each beat of the tune, and whatever is held at the door" {
+test "a graft plays the same at each beat of the tune, and whatever is held at the door" {
   set_time_limit(120s)
   ours = plain.winning_inputs()
   var theirs = ours[..22] + List.filled(each(0..8), Buttons(0)) + ours[22..441]

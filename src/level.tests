@@ -20,7 +20,7 @@ test "wherever a load is cut short, it has done what the processor would" (seed:
   }
 }
 
-test "that holds for each cycle at the start of a load, and at the end" {
+test "a load that's cut short on any of its first or last cycles agrees with the processor" {
   for number, level in levels {
     for offset in 0..70 {
       expect_plain_load(number, offset, 1)

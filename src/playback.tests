@@ -79,7 +79,8 @@ test "however a script is cut and shared out, it prints what one editor would" (
   expect Stdout.out == expected.bytes
 }
 
-test "so does one that works on levels" (seed: u64) with Stdout = FakeStdout.new() {
+test "however a script that works on levels is cut, it prints what one editor would" (seed: u64)
+    with Stdout = FakeStdout.new() {
   set_time_limit(120s)
   var rng = random.new(seed)
   start = movie_with(winning_inputs())
@@ -173,7 +174,7 @@ test "with any allowance, listing forward replays in proportion to the run and t
   expect frames_played_in_order(start, text, allowance) <= limit
 }
 
-test "so does a walk that looks back, goes backward or keeps showing the cursor's frame" {
+test "listings that look back, go backward or show the cursor too replay the run only a few times" {
   set_time_limit(120s)
   (shape, allowance) = (each(0..3), each(16 << 10, 256 << 10))
   var text = "goto 100\n"

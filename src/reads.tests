@@ -23,7 +23,7 @@ test "reads are collected and laid out as they would be a frame at a time" (seed
   expect_plain_reads(inputs, rng.below(last + 1), last)
 }
 
-test "so they are in a run of several pieces" {
+test "reads that span several pieces are collected and laid out as they would be one at a time" {
   inputs = plain.winning_inputs()[..each(0, 600, 1584)] + plain.busy_inputs(3 * piece_size)
   expect_plain_reads(inputs, 7, inputs.size)
 }

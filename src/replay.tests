@@ -41,12 +41,12 @@ test "any run leaves every byte as the processor does, wherever it stops" (seed:
   expect_plain_replay(wandering_inputs(edit rng), [3, 8, 40, 400][rng.below(4)], edit rng)
 }
 
-test "so does the winning run" {
+test "the winning run leaves every byte as the processor does" {
   var rng = random.new(1)
   expect_plain_replay(winning_inputs(), each(1, 2, 30, 5000), edit rng)
 }
 
-test "so does a run in which an enemy walks under the hero, and on to the level's edge" {
+test "a replay is exact as an enemy walks under the hero, and on to the level's edge" {
   var inputs = List.filled(600, Buttons(0)), rng = random.new(1)
   inputs[208..230].fill(16)
   frames = plain.fresh_run(inputs)
@@ -54,7 +54,7 @@ test "so does a run in which an enemy walks under the hero, and on to the level'
   expect_plain_replay(inputs, each(1, 600), edit rng)
 }
 
-test "so does a run in which the tune's clock wraps" {
+test "a replay is exact as the tune's clock wraps" {
   set_time_limit(120s)
   var rng = random.new(1)
   expect_plain_replay(busy_inputs(90_000), 2000, edit rng)
@@ -88,7 +88,7 @@ test "a step with a wrong byte, the wrong lag or no frames isn't exact" {
 }
 
 // It would take days of play, or years, to get here.
-test "it holds as the count of deaths wraps, and on the last frames that the console can count" {
+test "a step is exact as the deaths wrap, and on the last frames that the console can count" {
   inputs = busy_inputs(600)
   var console = Machine {}
   for _ in 0..30 { console.play(0) }

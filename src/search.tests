@@ -12,7 +12,7 @@ test "the level and the deaths only count up, in runs through every level" (seed
   expect_count_steps(plain.fresh_run(inputs))
 }
 
-test "so they do as the deaths wrap" {
+test "the level and the deaths only count up as the deaths wrap" {
   var frames = plain.fresh_run(List.filled(30, Buttons(0)))[30..].map(console => console)
   frames[0].state.store_le16(game.deaths, 0xffff)
   for held in plain.busy_inputs(600) { frames.push(frames[frames.size - 1].played(held)) }

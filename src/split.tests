@@ -2,7 +2,7 @@ import random
 import ./game
 import ./plain
 
-// The splits as the ticket words them, a frame at a time.
+// The splits as NOTES.md words them, a frame at a time.
 fn plain_splits(inputs: [Buttons]) -> List<Split> {
   frames = plain.fresh_run(inputs)
   var splits = List<Split>()
@@ -36,12 +36,12 @@ test "the splits are those of a fresh run" (seed: u64) {
   expect all(Inputs.of(inputs)) == plain_splits(inputs)
 }
 
-test "so they are if the run ends on a door or beside one" {
+test "the splits are those of a fresh run that ends on a door or beside one" {
   inputs = plain.winning_inputs()[..each(1, 441, 1108, 1553) + each(-1, 0, 1)]
   expect all(Inputs.of(inputs)) == plain_splits(inputs)
 }
 
-test "so they are if the first death comes after a long wait" {
+test "the splits are those of a fresh run whose first death comes after a long wait" {
   waiting = plain.winning_inputs()[..1130] + List.filled(each(1000, 5000), Buttons(0))
   inputs = waiting + plain.busy_inputs(300)
   expect plain_splits(inputs)[2].first_death is some(frame) and frame > 2100
