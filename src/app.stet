@@ -51,17 +51,18 @@ fn scene_of(edit from: Editor, pin: Size?) -> Scene {
 }
 
 pub fn App.run(edit self, line: Str) {
-  output = commands.run(edit @editor, line) catch e {
+  done = commands.run(edit @editor, line) catch e {
     @say(e.reason)
     return
   }
 
-  if line.words().list() is ["drop", name] {
-    @say("Dropped. To bring it back, type  :restore {name}")
+  @unread = done.output.lines().map(printed => Text(printed))
+  match done.action {
+    :drop(name) => @say("Dropped. To bring it back, type  :restore {name}")
+    :look(:splits) => @unread = @unread.flat_map(printed => broken(printed))
+    else => {}
   }
 
-  @unread = output.lines().map(printed => Text(printed))
-  if line.trim() == "splits" { @unread = @unread.flat_map(printed => broken(printed)) }
   @scene = scene_of(edit @editor, @pin)
 }
 

@@ -47,8 +47,11 @@ const list_margin = 8
 // The most frames that one command may add, so that a mistyped count can't freeze the editor.
 const max_added = 10_000_000
 
-// Runs one command, and returns what it prints.
-pub fn run(edit target: Editor, line: Str) -> Text {
+// What a command did, and what it prints.
+pub data Done { action: Action, output: Text }
+
+// Runs one command.
+pub fn run(edit target: Editor, line: Str) -> Done {
   spec typed = line.words().list()
   claim if fails { identical(target, old target) }
   claim if edited(old target, typed) is some(wanted) {
@@ -80,10 +83,11 @@ pub fn run(edit target: Editor, line: Str) -> Text {
       or (typed is ["drop" | "restore", word] and word == named)
   }
 
-  view = perform(edit target, parse(target, line))
+  parsed = parse(target, line)
+  view = perform(edit target, parsed)
   var out = Printout.new()
   add_view(edit out, edit target, view)
-  out.whole()
+  Done { action: parsed, output: out.whole() }
 }
 
 // Runs a command as far as it can without playing a frame.

@@ -98,14 +98,14 @@ test "a count is checked before the branch's length, which can still reach its l
     reason: "the console can't count more than 4,294,967,295 frames",
   }
 
-  expect run(edit target, "append 5") == "" and target.last_frame() == 4_294_967_295
+  expect run(edit target, "append 5").output == "" and target.last_frame() == 4_294_967_295
 }
 
 test "with no range, list covers the cursor's neighbors and lag covers the run" {
   var target = four_frames()
   _ = run(edit target, "append 30")
-  expect run(edit target, "list") == run(edit target, "list 26..34")
-  expect run(edit target, "lag") == "22 frames ignored input\n1..22\n"
+  expect run(edit target, "list").output == run(edit target, "list 26..34").output
+  expect run(edit target, "lag").output == "22 frames ignored input\n1..22\n"
 }
 
 test "a door works wherever its frame's number does" {
@@ -123,7 +123,7 @@ test "a door works wherever its frame's number does" {
 
   numbered = line.replace("door1", "441").replace("door2", "1108").replace("door3", "1553")
   var (target, expected) = (winning(), winning())
-  expect run(edit target, line) == run(edit expected, numbered)
+  expect run(edit target, line).output == run(edit expected, numbered).output
   expect target.movie == expected.movie and target.cursor == expected.cursor
 }
 
@@ -136,24 +136,24 @@ test "a door is that of the current branch, as it is then" {
   expect target.cursor == 443
   expect run(edit target, "goto door2") fails Refused { reason: "slow doesn't finish level 2" }
   _ = run(edit target, "undo")
-  expect run(edit target, "list door2") == "  1108 .RU..B\n"
+  expect run(edit target, "list door2").output == "  1108 .RU..B\n"
 }
 
 test "splits has a line for each level with frames, and leaves the cursor where it is" {
   var target = winning()
   for line in ["insert 416 4", "goto 5"] { _ = run(edit target, line) }
-  expect run(edit target, "splits")
+  expect run(edit target, "splits").output
     == "level 1: 1..443, 443 frames, 22 ignored\n"
       + "level 2: 444..1588, 1,145 frames, 598 ignored, first death on 710, unfinished\n"
   expect target.cursor == 5
   _ = run(edit target, "delete 2..end")
-  expect run(edit target, "splits") == "level 1: 1..1, 1 frame, 1 ignored, unfinished\n"
+  expect run(edit target, "splits").output == "level 1: 1..1, 1 frame, 1 ignored, unfinished\n"
   _ = run(edit target, "delete 1")
-  expect run(edit target, "splits") == "the run has no frames\n"
+  expect run(edit target, "splits").output == "the run has no frames\n"
 
   // The hero dies every 71 frames, so the level is loaded 127 times.
   _ = run(edit target, "append 9000 RB")
-  expect run(edit target, "splits")
+  expect run(edit target, "splits").output
     == "level 1: 1..9000, 9,000 frames, 2,794 ignored, first death on 71, unfinished\n"
 }
 
@@ -165,13 +165,14 @@ test "a comparison has commas in its counts, and no line for a level that neithe
     _ = run(edit target, line)
   }
 
-  expect run(edit target, "compare main")
+  expect run(edit target, "compare main").output
     == "inputs first differ on frame 31\nlevel 1: 1,861 against 441 (+1,420, total +1,420)\n"
   expect target.cursor == 5
   _ = run(edit target, "switch main")
-  expect run(edit target, "compare slow").ends_with(": 441 against 1,861 (-1,420, total -1,420)\n")
+  expect run(edit target, "compare slow").output
+    .ends_with(": 441 against 1,861 (-1,420, total -1,420)\n")
   _ = run(edit target, "delete 1..end")
-  expect run(edit target, "compare main") == "same inputs\n"
+  expect run(edit target, "compare main").output == "same inputs\n"
 }
 
 test "a graft asks for our door before the level, and then for their door of it" {
@@ -186,26 +187,29 @@ test "a graft asks for our door before the level, and then for their door of it"
 
 test "a graft leaves the cursor on the door, and one undo takes it back, even if it's no change" {
   var target = winning()
-  for line in ["set 1..22 L", "graft 1 main"] { expect run(edit target, line) == "" }
+  for line in ["set 1..22 L", "graft 1 main"] { expect run(edit target, line).output == "" }
   once = copy target.movie
-  expect target.cursor == 441 and run(edit target, "list 1") == "  1 .R...B ignored\n"
-  expect run(edit target, "graft 2 main") == "" and target.cursor == 1108 and target.movie == once
+  expect target.cursor == 441 and run(edit target, "list 1").output == "  1 .R...B ignored\n"
+  expect run(edit target, "graft 2 main").output == ""
+    and target.cursor == 1108
+    and target.movie == once
   _ = run(edit target, "undo")
   expect target.movie == once
   _ = run(edit target, "undo")
-  expect run(edit target, "list 1") == "  1 L..... ignored\n"
+  expect run(edit target, "list 1").output == "  1 L..... ignored\n"
 }
 
 // What the very last turn does after that read is no part of rule 10 in NOTES.md.
 test "a graft ends on the last read, even if that turn's death comes in the ignored frame after" {
   var target = winning()
   for line in ["set 1038..end L", "delete 1101..end"] { _ = run(edit target, line) }
-  before = run(edit target, "splits")
+  before = run(edit target, "splits").output
   expect before.ends_with("442..1100, 659 frames, 258 ignored, first death on 1100, unfinished\n")
   _ = run(edit target, "graft 1 main")
-  expect run(edit target, "splits").ends_with("442..1099, 658 frames, 257 ignored, unfinished\n")
+  expect run(edit target, "splits").output
+    .ends_with("442..1099, 658 frames, 257 ignored, unfinished\n")
   _ = run(edit target, "append 1")
-  expect run(edit target, "splits") == before
+  expect run(edit target, "splits").output == before
 }
 
 test "a graft keeps the snapshots before the first read that it changes" {
@@ -235,6 +239,7 @@ test "any command either works, or is refused and changes nothing" (
       expect target.movie == before
     }
 
-    expect run(edit target, "show").starts_with("{target.movie.current}: frame {target.cursor} ")
+    expect run(edit target, "show").output
+      .starts_with("{target.movie.current}: frame {target.cursor} ")
   }
 }

@@ -175,8 +175,8 @@ fn print_in_order(lines: Script, start: Movie, allowance: Size) {
 
   var target = Editor.new(start, allowance), position = script.Position {}
   while lines.next(edit position) is some(line) {
-    text = commands.run(edit target, line) catch _ { panic("it worked when it was committed") }
-    Stdout.write(text)
+    done = commands.run(edit target, line) catch _ { panic("it worked when it was committed") }
+    Stdout.write(done.output)
   }
 }
 

@@ -61,7 +61,8 @@ fn any_script(
   var plain = Editor.new(start, 0), text = "", expected = ""
   for _ in 0..length {
     line = next_line(plain, edit rng)
-    expected += commands.run(edit plain, line) catch _ { continue }
+    done = commands.run(edit plain, line) catch _ { continue }
+    expected += done.output
     text.add("{line}\n")
   }
 

@@ -68,7 +68,7 @@ test "80 columns have what `show` prints, whatever the name, the length and the 
   desk.state.editor.branch(movie.Name(name))
   rows = desk.type(":goto {frame}\r{pin}")
 
-  printed = commands.run(edit desk.state.editor, "show")
+  printed = commands.run(edit desk.state.editor, "show").output
   lines = printed.lines()
   (title, drawn) = (lines[0], lines[2..22])
   (place, progress, notes) = (lines[23], lines[24], lines[25])
@@ -82,7 +82,7 @@ test "80 columns have what `show` prints, whatever the name, the length and the 
   expect rows[21] == if progress.contains("won") { Text(progress) } else { "{place}  {progress}" }
   expect rows[22].contains(notes) and rows[22].ends_with("K")
 
-  listed = commands.run(edit desk.state.editor, "branches").lines()[1]
+  listed = commands.run(edit desk.state.editor, "branches").output.lines()[1]
   expect is_shown_as(listed, desk.type(":branches\r")[1])
 }
 
