@@ -17,7 +17,7 @@ pub const page_rows = 23
 
 pub data App {
   editor: Editor,
-  scene: Scene,
+  viewport: Viewport,
   pin: Size? = none,  // A frame that stays in the picture while earlier ones are edited.
   is_playing: Bool = false,
   prompt: Text? = none,  // The command that's being typed.
@@ -27,7 +27,7 @@ pub data App {
 }
 
 // What the screen shows, which is worked out once after each change.
-pub data Scene { console: Machine, first_listed: Size, lag_marks: List<Bool> }
+pub data Viewport { console: Machine, first_listed: Size, lag_marks: List<Bool> }
 
 // Starts on the first frame that reads the pad, since those before it have nothing to see or edit.
 pub fn App.new(take opened: Editor) -> App {
@@ -36,18 +36,18 @@ pub fn App.new(take opened: Editor) -> App {
     if not opened.machine_at(frame).ignored_input() { break }
   }
 
-  scene = scene_of(edit opened, none)
+  viewport = viewport_of(edit opened, none)
   message = if opened.last_frame() == 0 { "The run is empty. Try  :append 300 R" } else { "" }
-  App { editor: opened, scene, message }
+  App { editor: opened, viewport, message }
 }
 
-fn scene_of(edit from: Editor, pin: Size?) -> Scene {
+fn viewport_of(edit from: Editor, pin: Size?) -> Viewport {
   last = min(max(from.cursor + roll_rows / 2, roll_rows - 1), from.last_frame())
   first_listed = max(last - roll_rows + 1, 0)
   lag_marks = from.lag_marks(first_listed, last)
   console =
     from.machine_at(if pin is some(frame) { min(frame, from.last_frame()) } else { from.cursor })
-  Scene { console, first_listed, lag_marks }
+  Viewport { console, first_listed, lag_marks }
 }
 
 pub fn App.run(edit self, line: Str) {
@@ -63,7 +63,7 @@ pub fn App.run(edit self, line: Str) {
     else => {}
   }
 
-  @scene = scene_of(edit @editor, @pin)
+  @viewport = viewport_of(edit @editor, @pin)
 }
 
 // Breaks a line of splits after a comma, if the screen would cut off its end. Two rows hold any.
@@ -76,7 +76,7 @@ fn broken(line: Str) -> List<Text> {
 // There's nothing to show if it changed nothing here, as when the other editor had only switched.
 pub fn App.show_merge(edit self, merged: Merged) {
   if @editor.movie == merged.before { return }
-  @scene = scene_of(edit @editor, @pin)
+  @viewport = viewport_of(edit @editor, @pin)
   @say(merge_notice(@editor.movie.current, merged.replaced))
 }
 
@@ -102,7 +102,7 @@ fn App.say(edit self, message: Str) {
 // Moves the cursor, as far as the run goes.
 pub fn App.move_by(edit self, frames: Int) {
   @editor.move_to((@editor.cursor + frames).clamp(0, @editor.last_frame()))
-  @scene = scene_of(edit @editor, @pin)
+  @viewport = viewport_of(edit @editor, @pin)
   if @editor.cursor == @editor.last_frame() { @is_playing = false }
 }
 
@@ -186,7 +186,7 @@ fn App.next_door(edit self) -> Size? {
 
 fn App.toggle_pin(edit self) {
   @pin = if @pin is none { @editor.cursor } else { none }
-  @scene = scene_of(edit @editor, @pin)
+  @viewport = viewport_of(edit @editor, @pin)
 }
 
 fn App.next_branch(self) -> Text {

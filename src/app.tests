@@ -51,13 +51,13 @@ test "keys toggle buttons, and add and delete frames" {
 test "a pinned frame shows at once what an earlier edit does to it" {
   var state = at_end_of(running(60))
   state.type("p")
-  unedited = state.scene.console
-  expect state.press(:page_up) and state.scene.console == unedited
+  unedited = state.viewport.console
+  expect state.press(:page_up) and state.viewport.console == unedited
   state.type("a")
-  expect state.editor.cursor == 40 and state.scene.console != unedited
-  expect state.scene.console == fresh_run(state.editor.movie.inputs().list())[60]
+  expect state.editor.cursor == 40 and state.viewport.console != unedited
+  expect state.viewport.console == fresh_run(state.editor.movie.inputs().list())[60]
   state.type("p")
-  expect state.scene.console.frame() == 40
+  expect state.viewport.console.frame() == 40
 }
 
 test "Tab goes round the branches, and playing stops at the end" {
@@ -83,7 +83,7 @@ test "] and [ go to the nearest door after or before the cursor, or say that the
       state.run("goto {from}")
       state.type(key)
       expect state.editor.cursor == (wanted else from)
-      expect state.scene.console.frame() == (state.pin else state.editor.cursor)
+      expect state.viewport.console.frame() == (state.pin else state.editor.cursor)
       expect state.message == if wanted is none { "There's no door {side} this frame." } else { "" }
     }
   }
@@ -101,16 +101,16 @@ test "a key that turns a page of output does nothing else" {
 const keys: List<Key> = [Key.up, :down, :page_up, :page_down, :home, :end, :enter, :tab]
   + "rabixzp ?[]".char_list().map(letter => Key.char(letter))
 
-test "after any keys, the scene is that of a fresh run" (picks: List<u8>) {
+test "after any keys, the viewport is that of a fresh run" (picks: List<u8>) {
   var state = App.new(Editor.new(Movie.new(), 4000))
   state.run("branch b")
   state.run("append 50 RB")
   for pick in picks {
     expect state.press(keys[pick % keys.size])
     fresh = fresh_run(state.editor.movie.inputs().list())
-    expect state.scene.console == fresh[min(state.pin else state.editor.cursor, fresh.size - 1)]
-    listed = fresh[state.scene.first_listed..].first_items(roll_rows)
-    expect state.scene.lag_marks == listed.map(console => console.ignored_input())
-    expect 0 <= state.editor.cursor - state.scene.first_listed < listed.size
+    expect state.viewport.console == fresh[min(state.pin else state.editor.cursor, fresh.size - 1)]
+    listed = fresh[state.viewport.first_listed..].first_items(roll_rows)
+    expect state.viewport.lag_marks == listed.map(console => console.ignored_input())
+    expect 0 <= state.editor.cursor - state.viewport.first_listed < listed.size
   }
 }

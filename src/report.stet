@@ -11,6 +11,7 @@ import ./printout { Printout }
 import ./sound
 import ./split
 
+// How many columns the screen has, which printed lines keep to as well where they can.
 pub const line_width = 80
 
 // A frame in full: its buttons, picture, sound and the game's variables.

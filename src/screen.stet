@@ -1,4 +1,4 @@
-// Draws the full-screen editor, which fits in 80 columns and 24 rows.
+// Draws the full-screen editor, which fits in `report.line_width` columns and 24 rows.
 import extra/term_ui as ui
 import extra/tui { Frame, Style }
 import ./app { App }
@@ -11,9 +11,9 @@ import ./sound
 
 const frame_time = 1s / 60
 
-// The list of buttons takes what the picture leaves of 80 columns.
+// The list of buttons takes what the picture leaves of the screen's width.
 const roll_digits = 7
-const left = 80 - picture.width
+const left = report.line_width - picture.width
 
 const short_help = "Up Down: move  lrudab: buttons  Space: play  p: pin  ?: all keys  q: quit"
 
@@ -42,7 +42,7 @@ pub fn show(edit state: App, has_color: Bool) {
 }
 
 fn draw_editor(edit canvas: Frame, state: App, has_color: Bool) {
-  console = state.scene.console
+  console = state.viewport.console
   draw_roll(edit canvas, state)
   canvas.put(left, 0, title(state, canvas.columns - left), Style { bold: true })
 
@@ -71,7 +71,7 @@ fn draw_editor(edit canvas: Frame, state: App, has_color: Bool) {
 // The branch's name gets the room that the rest leaves.
 fn title(state: App, columns: Int) -> Text {
   var rest = ": "
-  report.add_title(edit rest, state.editor, state.scene.console)
+  report.add_title(edit rest, state.editor, state.viewport.console)
   if state.pin is not none { rest.add(" [pinned]") }
   name = tui.truncate(state.editor.movie.current, max(columns - rest.size, 1))
   tui.truncate(name + rest, max(columns, 0))
@@ -94,8 +94,8 @@ fn ink(color: picture.Color) -> tui.Color { :rgb(color.rgb.0, color.rgb.1, color
 // Lists the buttons of the frames around the cursor.
 fn draw_roll(edit canvas: Frame, state: App) {
   canvas.put(0, 0, "{"frame".pad_start(roll_digits)} {buttons.letters}", Style { bold: true })
-  for offset, is_ignored in state.scene.lag_marks {
-    frame = state.scene.first_listed + offset
+  for offset, is_ignored in state.viewport.lag_marks {
+    frame = state.viewport.first_listed + offset
     held = if frame == 0 {
       "on    "
     } else {
