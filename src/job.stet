@@ -1,10 +1,10 @@
 // Cuts a script into jobs that can be played in any order. Where it's cut can't change what's
 // printed, since a frame depends only on the inputs.
-import ./action { Action, View }
+import ./action { Action }
 import ./commands
 import ./editor { Editor }
-import ./graft { Graft }
-import ./movie { Movie, Splice }
+import ./estimate { Estimate }
+import ./movie { Movie }
 import ./printout { Printout }
 import ./script { Script }
 
@@ -31,14 +31,18 @@ pub fn Job.play(self, edit target: Editor, edit out: Printout) {
 // How much is worth a job of its own.
 pub data Sizes { frames: Int = 50_000, bytes: Int = 256 << 10 }
 
+// Away from a switch, a cut wastes a replay. So a job goes on until it has done this many times the
+// work of that replay, unless it holds too much.
+const min_work_per_waste = 4
+
+// And until it has this many times the frames that would be worth a cut at a switch.
+const min_frames_multiple = 20
+
 pub type Cutter {
   sizes: Sizes,
   editor: Editor,  // It follows the script, and only plays frames for a door or a graft.
   position: script.Position = script.Position {},
-  reach: Size = 0,  // How far snapshots would go by now, which is what a cut may have to replay.
-  // Estimates of what the current job has to play, and to hold in memory.
-  frames: Int = 0,
-  bytes: Int = 0,
+  estimate: Estimate = Estimate.new(),
 }
   claim @editor.allowance() == 0
 
@@ -51,7 +55,7 @@ pub fn Cutter.is_done(self, lines: Script) -> Bool { lines.ends_at(@position) }
 // Returns none at the end of the script, or if it comes to a command that's refused.
 pub fn Cutter.next(edit self, lines: Script) -> Job? {
   if @is_done(lines) { return none }
-  (@frames, @bytes) = (0, 0)
+  @estimate.start_job()
   var job = Job { movie: @editor.movie, cursor: @editor.cursor }
   while not @should_cut() and lines.next(edit @position) is some(line) {
     next = { @follow(commands.parse(@editor, line)) } catch _ { return none }
@@ -60,11 +64,11 @@ pub fn Cutter.next(edit self, lines: Script) -> Job? {
     if next is :restore(_) { break }
 
     // The switch is left out, so that the job's snapshots are there for a return to its branch.
-    if next is :switch(_) and @frames >= max(@reach, @sizes.frames) { break }
+    if next is :switch(_) and @estimate.frames >= max(@estimate.reach, @sizes.frames) { break }
     job.actions.push(next)
   }
 
-  job.text_size = @bytes
+  job.text_size = @estimate.bytes
   job
 }
 
@@ -78,54 +82,21 @@ fn Cutter.follow(edit self, take next: Action) -> Action {
     @editor.movie.frames() == movie.spliced((old @editor).movie.frames(), made)
   }
 
-  undone = if next is :undo { copy @editor.latest_undo() } else { none }
-  left = if next is :switch(_) { some(copy @editor.movie.inputs()) } else { none }
-  @estimate_view(commands.perform(edit @editor, next))
-  if take undone is some(undo) {
-    :splice(splice) = take undo else panic("a script's editor never merges")
-    next = :splice(splice)
-  }
-
-  if left is some(inputs) {
-    @reach = min(@reach, inputs.matching(0, @editor.movie.inputs(), 0))
-  }
-
-  if next is :splice(splice) | :graft(Graft { splice, .. }) { @estimate_splice(splice) }
-  next
+  stand_in = if next is :undo { undo_as_splice(@editor) } else { none }
+  @estimate.add(@editor, stand_in else next)
+  _ = commands.perform(edit @editor, next)
+  stand_in else next
 }
 
-// Away from a switch, a cut wastes work. It's made to keep a job small, or if the waste is small.
+// It's none if there's no edit to undo.
+fn undo_as_splice(target: Editor) -> Action? {
+  :splice(splice) = try target.latest_undo() else panic("a script's editor never merges")
+  :splice(splice)
+}
+
+// A job that holds too much is cut once it has done more work than the cut would waste.
 fn Cutter.should_cut(self) -> Bool {
-  @frames > if @bytes > @sizes.bytes { @reach } else { max(4 * @reach, 20 * @sizes.frames) }
-}
-
-fn Cutter.estimate_splice(edit self, splice: Splice) {
-  size = splice.count + splice.inputs.size
-  @reach = min(@reach, splice.start)
-  @frames += 20 + size / 20
-  @bytes += size
-}
-
-fn Cutter.estimate_view(edit self, view: View) {
-  (first, last, bytes) = match view {
-    :visit(frame) => (frame, frame, 0)
-    :frame(frame) => (frame, frame, 190)
-    :listing(from, to) => (from, to, 18 * (to - from + 1))
-    :lag(from, to) => (from, to, 30 + (to - from) / 16)
-    :no_frames | :branches | :snapshots | :help => (Size(0), Size(0), 200)
-    :splits => return @estimate_fresh_run(@editor.last_frame())
-    :comparison(other) =>
-      return @estimate_fresh_run(@editor.last_frame() + @editor.movie.branches[other].size)
-    :nothing => return
-  }
-
-  @frames += 50 + last - min(first, @reach)
-  @reach = max(@reach, last)
-  @bytes += bytes
-}
-
-// It's played from power-on, and leaves no snapshots.
-fn Cutter.estimate_fresh_run(edit self, frames: Size) {
-  @frames += 50 + frames
-  @bytes += 200
+  (frames, waste) = (@estimate.frames, @estimate.reach)
+  if @estimate.bytes > @sizes.bytes { return frames > waste }
+  frames > max(min_work_per_waste * waste, min_frames_multiple * @sizes.frames)
 }
