@@ -29,10 +29,10 @@
 =follow#7a6d7802 4f99c18e 131072 2a3280
 @./src/coast
 =play#5e35afe3 7ee5ae10 262144 d15a80ef9880ef9880d41280d838801b7485dc0a851f2d851b7481fcbc7e10dd7f9c967a10dd7e0001703f7e7e00017f00018154c885bb3485cb108000018000016c10dd800003802a327e2a327e2a3276000071000001000001000001000001
-=play_among#0d73e068 0a4c444d 8192 7c3280ef9880ef9880d412800a17801b7483ce8a821b748ac90e8ab44076cb108a1b748a74b58700017d81898700018700017d83c7880dbb86fece6b7d976b000001818987f4d37e7d977e000001cb10887d978895a08acb1073e1f87207107100016fa3b872af208aaf208a00018a1b748dc1e98c909d8c1b5f71eb638c7d978c00017900028cd9058ccb1087d905847d977e00018300018b00028cbb348c00028a00028ab4af7d00017c10dd7a10dd7acb1001cb1001cb1001baff011b7401a0d001dbd30100010110307aa9957a1b7401c64101d96e7abb347a585b7dbb348a00000100000110dd800000730001801b7482c06d8200018000017410dd80585b80b176801b748331b08210dd80aa3980d8ff808e1780f08080e8fb80c93b800ee98000017e10dd7e10dd7ecb1001cb1001cb1001baff011b7401a0d001dbd30100010110307ea9957e1b7401c64101d96e7ebb347e435f8000018010dd6810dd68cb1068cb1068cb1068baff681b7401a0d001dbd301000168103068a995681b746cc6416bd96e01bb3468000080000001000001000001000001
-=play_among#7839b937 0a4c444d 131072 7c3280ef9880ef9880d412800a17801b7482ce8a801b748ac90e8ab4407fcb108a1b748a74b58900017f81898900018900018083c7890dbb87fece797d9779000001818987f4d3807d9780000001cb10897d978995a08acb1080e1f880071080000170a3b880af208aaf208a00018a1b748cc1e98a909d8a1b5f73eb638a7d978a00017b00028ad9058acb1086d905817d977c00018100018a00028abb348a00028a00028ab4af7f00017e10dd7d10dd7dcb1001cb1001cb1001baff011b7401a0d001dbd30100010110307da9957d1b7401c64101d96e7dbb347d585b7fbb348a00000100000110dd800000700001801b7482c06d8200018000017510dd80585b80b176801b748231b08010dd80aa3980d8ff808e1780f08080e8fb80c93b800ee98000017c10dd7f10dd7fcb1001cb1001cb1001baff011b7401a0d001dbd30100010110307fa9957f1b7401c64101d96e7fbb347f435f8000018010dd7310dd73cb1073cb1073cb1073baff731b7401a0d001dbd301000173103073a995731b7478c64177d96e01bb3473000080000001000001000001000001
-=play_among#7d6875b8 51b36dd6 65536 7c3280ef9880ef9880d412800a17801b7480ead0011b748bc90e8bb44083cb108b1b748b74b58900017f81898900018900018083c7890dbb87fece7b7d977b000001818988f4d3807d9780000001cb10897d978995a08bcb1080e1f88007107f00017ba3b880af208baf208b00018b1b748bc1e901909d01f0800102dc017d9701000101000201d90501cb1001d905017d9701000101000101000201bb340100028b00028bb4af7f00017d10dd7d10dd7dcb1001cb1001cb1001baff011b7401a0d001dbd30100010110307da9957d1b7401c64101d96e7dbb347d585b7fbb348b00000100000110dd800000740001801b7482c06d8200018000017510dd80585b80b176801b748031b00110dd80aa397cd8ff808e1780f08080e8fb80c93b800ee98000017c10dd7f10dd7fcb1001cb1001cb1001baff011b7401a0d001dbd30100010110307fa9957f1b7401c64101d96e7fbb347f435f8000018010dd7910dd79cb1079cb1079cb1079baff791b7401a0d001dbd301000179103079a995791b747dc6417dd96e01bb3479000080000001000001000001000001
-=play_tune#08fee479 1514eb15 262144 90e880cb1080d029678cd180090301bb34010001010001801b7485b4af8500017b10dd8510dd85cb1001cb1001cb1001baff011b7401a0d001dbd301000101103085a995851b7401c64101d96e85bb348533d785bb3484b4af8000017210dd8010dd80cb1001cb1001cb1001baff011b7401a0d001dbd301000101103080a995801b7401c64101d96e80bb3480000080
+=play_among#0d73e068 0a4c444d 8192 7c3280ef9880ef9880d412800a17801b7483ce8a821b748ac90e8ab44076cb108a1b748a74b58700017d81898700018700017d83c7880dbb86fece6b7d976b000001818987f4d37e7d977e000001cb10887d978895a08acb1073e1f87207107100016fa3b872af208aaf208a00018a1b748dc1e98c909d8c1b5f72eb638c7d978c00017900028cd9058ccb1087d905847d977e00018300018b00028cbb348c00028a00028ab4af7d00017c10dd7a10dd7acb1001cb1001cb1001baff011b7401a0d001dbd30100010110307aa9957a1b7401c64101d96e7abb347a585b7dbb348a00000100000110dd800000730001801b7482c06d8200018000017310dd80585b80b176801b748331b08210dd80aa3980d8ff808e1780f08080e8fb80c93b800ee98000017e10dd7e10dd7ecb1001cb1001cb1001baff011b7401a0d001dbd30100010110307ea9957e1b7401c64101d96e7ebb347e435f8000018010dd6810dd68cb1068cb1068cb1068baff681b7401a0d001dbd301000168103068a995681b746cc6416bd96e01bb3468000080000001000001000001000001
+=play_among#7839b937 0a4c444d 131072 7c3280ef9880ef9880d412800a17801b7482ce8a801b748bc90e8bb4407fcb108a1b748a74b58900017f81898900018900018083c7890dbb87fece797d9779000001818987f4d3807d9780000001cb10897d978995a08acb1080e1f880071080000170a3b880af208aaf208a00018a1b748cc1e98a909d8a1b5f73eb638a7d978a00017b00028bd9058bcb1086d905817d977c00018100018a00028bbb348b00028b00028bb4af7f00017e10dd7d10dd7dcb1001cb1001cb1001baff011b7401a0d001dbd30100010110307da9957d1b7401c64101d96e7dbb347d585b7fbb348a00000100000110dd800000700001801b7482c06d8200018000017510dd80585b80b176801b748231b08010dd80aa3980d8ff808e1780f08080e8fb80c93b800ee98000017c10dd7f10dd7fcb1001cb1001cb1001baff011b7401a0d001dbd30100010110307fa9957f1b7401c64101d96e7fbb347f435f8000018010dd7310dd73cb1073cb1073cb1073baff731b7401a0d001dbd301000173103073a995731b7478c64177d96e01bb3473000080000001000001000001000001
+=play_among#7d6875b8 51b36dd6 131072 7c3280ef9880ef9880d412800a17801b7480ead0011b748bc90e8bb44083cb108b1b748b74b58900017f81898900018900018083c7890dbb87fece7b7d977b000001818988f4d3807d9780000001cb10897d978995a08bcb1080e1f88007107f00017ba3b880af208baf208b00018b1b748bc1e901909d01f0800102dc017d9701000101000201d90501cb1001d905017d9701000101000101000201bb340100028b00028bb4af7f00017d10dd7d10dd7dcb1001cb1001cb1001baff011b7401a0d001dbd30100010110307da9957d1b7401c64101d96e7dbb347d585b7fbb348b00000100000110dd800000740001801b7482c06d8200018000017510dd80585b80b176801b748031b00110dd80aa397cd8ff808e1780f08080e8fb80c93b800ee98000017c10dd7f10dd7fcb1001cb1001cb1001baff011b7401a0d001dbd30100010110307fa9957f1b7401c64101d96e7fbb347f435f8000018010dd7910dd79cb1079cb1079cb1079baff791b7401a0d001dbd301000179103079a995791b747dc6417dd96e01bb3479000080000001000001000001000001
+=play_tune#08fee479 1514eb15 262144 90e880cb1080d029678cd180090301bb34010001010001801b7485b4af8500017b10dd8510dd85cb1001cb1001cb1001baff011b7401a0d001dbd301000101103085a995851b7401c64101d96e85bb348533d785bb3485b4af8000017210dd8010dd80cb1001cb1001cb1001baff011b7401a0d001dbd301000101103080a995801b7401c64101d96e80bb3480000080
 @./src/commands
 =add_view#03660a15 6dde73a5 32768 000c80400e6d585b7f585b7b585b60000101585b01585b01585b01585b65585b01000080000001
 =change#6e87b2b5 509c4ebe 8192 abc38064d6800ad880ffa1801b748442538342c980000001000001000001
@@ -46,7 +46,7 @@
 @./src/delta
 =Delta_bytes#a7089e9f 00000000 131072 000080
 =apply#025bf287 2d5d3892 131072 000180cb1088e16a87000187585b82d782871b748faf6e8f747987000080
-=between#08d99a46 147b025c 65536 0001801b748695b8861b749095cc9038b987e04090000186a3b889f126871b748fa3b88f38b98ae0408f390f871b7490af6e8fbcdf87bb3486000080
+=between#08d99a46 147b025c 65536 0001801b748695b8861b749095cc9038b987e04090000186a3b889f126871b748fa3b88f38b98ae0408f390f871b748faf6e8fbcdf87bb3486000080
 @./src/editor
 =Editor_apply#709e4249 2571517e 32768 82518015678000018000010100010110dd804ecd80000001
 =Editor_find_lag#2e2c50ff f514c8ba 8192 d15a806f9480000001
@@ -55,10 +55,15 @@
 =Editor_latest_undo#445819de 9f56ef05 2048 abc3802a3280000001
 =Editor_machine_at#d5307b54 93c1c9d9 32768 f50d80
 =Editor_move_to#3e5af3f9 00000000 65536 000080
-=Editor_undo#b8043547 f1faadc9 4096 abc380abc38000038082518015678000018000010100010110dd80585b80000001537301b2a980000001000001000001
+=Editor_undo#b8043547 8b649b40 4096 abc380abc38000038082518015678000018000010100010110dd80585b80000001bd6601b2a980000001000001000001
 =length_and_cursor_after#130b804f c52fea9f 32768 c78a80d07480000001
 @./src/enemy
 =end#5842875a aa687522 524288 3f5280
+@./src/estimate
+=Estimate_add#8e73d7c3 9b2e2a1a 32768 000b80585b7b585b7f585b6d10dd7b00017b000101585b7b585b6b000080000001
+=Estimate_add_replay#28bf8726 fac03238 32768 ddf080
+=Estimate_add_splice#efc6f8fb 466ca350 8192 221e80
+=Estimate_add_view#b38087a5 e0569cd5 32768 000c80585b6e585b7f4df37b5e6d61585b0143af018251010001013f5e01ffa101000080000001000001
 @./src/game
 =watch#049d4d04 3aeff488 65536 117780000180000101000080
 @./src/gap_buffer
@@ -85,7 +90,7 @@
 =Inputs_at#cfab7f45 62aef67a 32768 30fd80
 =Inputs_between#c9fa78b4 02c7f635 65536 10dd8000007a6de480000180585b01000080
 =Inputs_locate#919b097b f33e7c0c 262144 0001801b74868ea28537768400018592df8093a284cb1084cb108400018400016f10dd840001841b749067b790ec0d8400018082d58400016f00018093a284cb1084cb108400018400016d10dd840001841b748b67b78aec0d8400018082d58400016d000180845084ea6684000080
-=Inputs_matching#cd1aa775 d2b8e3cc 4096 cb1080cb108000000182518010dd7d10307b1b748ea3b88e00017bbb348e00017200017b1b748ec8a18e93a27b77387b0000010001801b74811b7481825181e2f37ebb347aabc37ebb347c00017ecb1080b78280000001
+=Inputs_matching#cd1aa775 d2b8e3cc 4096 cb1080cb108000000182518010dd7d10307b1b748da3b88d00017bbb348d00017100017b1b748dc8a18d93a27b77387b0000010001801b74811b7481825181e2f37ebb347aabc37ebb347c00017ecb1080b78280000001
 =Inputs_replace_range#ca37b1de 8053f69f 32768 abc3800001013cf2808ef6015f0c01f080010001010001010001801b74824cc980000180abc38000016ac641801b7480825180bb34010001801b7482c8a18093a280dafb80a3e8807569808ef6805f0c7df0807d00010100017d0001801b74824cc98000018065328093a27dcb107dcb107dc78a7d54b37d1b7401cb1001d029018cd101090301bb3401000101f0800100017d1b7401cb1001d029018cd101090301bb340100010110dd01f08001bb3401f0807dcb1080cb1080f07e80000001000001000001000001000001
 =Inputs_unpack#463a8ccf fe7927a8 131072 10dd800000013a9a801b7487c3f887585b6e10dd87000080bb3486000001
 =held_in#213754b9 36c8b0a4 2097152 68b380
@@ -93,15 +98,15 @@
 =move_starts#b599312a a7065be4 32768 3cfd80725d6ecb1080000180585b018e04801b7488d71088f708881b74881b5f830001871b7488c5ef701b7482c8a18271e670cdcb70000001cb1088722f871b7489c8a187ac0e87cdcb87000001eddc831b7486c8a18534a283cdcb83000188bb3488000001000080
 =run_of#025b4775 ecfbe6bb 262144 ec7980
 @./src/job
-=Cutter_estimate_splice#91f92b82 466ca350 8192 221e80
-=Cutter_estimate_view#6670e27a 9e265fb6 32768 000c8000016d00017f08127ba0d060000101ddf07f30fd018251010001013f5e016f940100000100007c000001
-=Cutter_follow#2962ca75 9062356f 32768 10dd80585b7700018010dd80585b6b000180abc380abc38010dd7700017700000100018010dd80fea06b10dd8000017b10dd7f000101585b7b000080000001
-=Cutter_next#4759c908 fd05fecb 32 3e80800000750001803e8095abc395abc395abc39510dd9500010110dd956f4e80000180000195000101000101000001cb1080b78280000001
-=Cutter_should_cut#f987cb14 6929dc73 32768 1b74800001015eb180c7c680
+=Cutter_follow#2962ca75 27782b00 32768 10dd80585b7700018010dd8000017782518010dd80000177000180000080000001
+=Cutter_next#4759c908 7effbed5 32 3e8080000075585b803e8095abc395abc395abc39510dd9500010110dd956f4e80000180000195000101000101000001cb1080b78280000001
+=Cutter_should_cut#f987cb14 639e6ce2 32768 1b7480c7c601b23480
 =Job_play#d4631aec 40e70fb1 32 36aa801b7495abc395c64195000001000080
+=undo_as_splice#8d1b2275 1a627800 2048 abc38010dd80000080000001000001
 @./src/lag
 =Lag_marks#672a0268 4f6cb880 8192 3776801b748024ae7a000080
-=Lag_new#baf8b4c8 00000000 32768 000080
+=Lag_new#baf8b4c8 00000000 8192 000080
+=Lag_unwanted#d85eb033 00000000 32768 000080
 @./src/level
 =Level_skip_to#0e245956 dab3bcd9 32768 0001801b7485bb3485a3b880000180a3b880000180f48c801b7486e96185000080
 =current#707bf61f 2e6636cb 262144 25ba80
@@ -113,7 +118,7 @@
 =Machine_play#ce7c8edd 1c3c15e5 4096 1c1b80585b6e22c880
 =Machine_record_lag#ec7d495d ac5d0a6f 4096 496f80
 @./src/main
-=commit#6a62458e 247d79b8 4 43af80abc39babc39babc39b00019b000101000101e215011b7480abc380000180000001000080
+=commit#6a62458e f18f0941 4 43af80abc39babc39babc39b00019b000101000101e215011b7480abc380000001000180000080
 @./src/memory
 =signed_word#c48896d9 9d9d8cb5 2097152 908380
 @./src/movie
@@ -164,12 +169,17 @@
 @./src/terrain
 =current#9710e04b 2e6636cb 262144 25ba80
 @./src/timeline
-=Timeline_find_lag#fd894d95 693d3cc9 8192 11ae80f080010001800ccb80d15a650001653e80807027780001781b746c82dd0100010144e76c00016c0001780002801b7465a4cc8077b4692a3280
-=Timeline_follow_change#380e91a1 4b15fa85 32768 121680773465000165abc38000007f00017d9a517d79457d10dd7d70277d00017c93a27dd0877dbb34792a327d000001000001
+=Focus_on#8763e869 00000000 32768 000080
+=Stop_at#5036d5c9 00000000 32768 000080
+=Timeline_find_lag#fd894d95 68b36d22 8192 5637807027780001781b746c82dd0100010144e76c00016c00017830fd80
+=Timeline_follow_change#380e91a1 fa350216 32768 1216809a5165ffa165000001abc38000007f00017d9a517d79457d10dd7d70277d00017c7e347dfed97dbb34792a327d000001000001
 =Timeline_follow_splice#6c556a48 a1258d98 32768 c34c806f9480000001
 =Timeline_full_density#bfba99c7 3c1ee950 65536 5b3080
-=Timeline_machine_at#6405d5d5 7f9920ea 32768 7e3480a4b780000001
-=Timeline_play_to#7d4404cf fe2a6e0e 32768 00018012168477588341298395b881dad383585b8210dd820002813e808143af01000183000001000080
+=Timeline_listing_focus#a37912ba 7adcf891 8192 f02f80f0800100018064d680000265000080
+=Timeline_listing_start#69f86d6d 04747f49 8192 7c3280cb1065000065000080
+=Timeline_machine_at#6405d5d5 05b239f3 32768 396880
+=Timeline_move_bookmark#26c703e6 9ff931a4 8192 f542800000808fba69
+=Timeline_play_to#7d4404cf 6f88e8e1 32768 00018012168453c48341298395b881000180dad383585b8210dd820002813e808143af01000183000001000080
 =Timeline_replay#ed87c514 fc86bf5e 131072 0001801216825494801d7880000001000080
 =Timeline_slot#9644bdc2 70d845de 262144 984c80
 =deserves_snapshot#aa098ad6 513fcff0 65536 10dd8054c880f0808000017abb2280000080
@@ -182,12 +192,12 @@
 =die#649a3643 0e7f63e9 32768 b81880
 =increment#0a28ef6e c3418f6c 65536 602680
 =note_at#f357efdb c3a0156c 1048576 7ee680
-=play#12c94131 808d0f58 131072 7c3280ef9880ef9880d41280fec980ee6d801b74804a1880000168cb108000017a0001806d978054c880000169cb108000017a000180bb34803f7e8000028066c280000180cc2780f0807b414780000169cb108000017a0001800f0480230e7e96e97ecb10804700803e397c00017f10dd80035a64000063e24380585b7493a2802a327a54c880000168cb108000016600018098d980a93b6c10dd80a8967c9b01801b7484b812847d978400017e000284a0d67fa4967eeeb27e1b5f6991e77e00017b1b747d00017a1b747c00017600017cca857ecb107dd9057c7d977c00017600017d00027ecb107c90e8780fbc788d127b0e237d00017dd0bf8454c884bb348481eb7f10dd80b59c7f34587ff0807fe8fb7fc93b7f4eb87f27d079b2a97f2a327b000001000001000001000001000001
+=play#12c94131 808d0f58 131072 7c3280ef9880ef9880d41280fec980ee6d801b74804a1880000168cb108000017a0001806d978054c880000169cb108000017a000180bb34803f7e8000028066c280000180cc2780f0807b414780000169cb108000017a0001800f0480230e7e96e97ecb10804700803e397c00017f10dd80035a64000063e24380585b7493a2802a327a54c880000169cb108000016600018098d980a93b6c10dd80a8967c9b01801b7484b812847d978400017e000284a0d67fa4967eeeb27e1b5f6991e77e00017b1b747d00017a1b747c00017600017cca857ecb107dd9057c7d977c00017600017d00027ecb107c90e8780fbc788d127b0e237d00017dd0bf8454c884bb348481eb7f10dd80b59c7f34587ff0807fe8fb7fc93b7f4eb87f27d079b2a97f2a327b000001000001000001000001000001
 =register#b53878d3 534cf99d 2097152 13d680
 @std/cores
-=Deal_next#29a1e109 000849f8 64 95c680585b7ee4257c585b0100017c00017c00028013757f00028000027f00017b585b7f00028010dd7f10dd7e585b7c10dd80000177000080000001
-=Deal_take_turn#67e72e37 75892b6a 64 10dd80cb10800000780001801b748110dd811b7481da0c8183b87e00018010dd8000007e00007d
-=fold_share#d346fd98 487a95b4 4 00018010dd89585b8900018900028a585b8a84d98a585b85585b81000186000389585b86abc38700017c10dd8710dd8700018710dd0110dd01585b01000187000187000189000001000080
+=Deal_next#bc7ea1e9 000849f8 64 95c680585b7ee4257c585b0100017c00017c00028013757f00028000027f00017b585b7f00028010dd7f10dd7e585b7b10dd80000177000080000001
+=Deal_take_turn#19791f09 75892b6a 64 10dd80cb10800000780001801b748110dd811b7481da0c8183b87e00018010dd8000007e00007d
+=fold_share#610b42b7 487a95b4 4 00018010dd89585b8900018900028a585b8a84d98a585b85585b81000185000389585b86abc38700017c10dd8710dd8700018710dd0110dd01585b01000187000187000189000001000080
 @std/crc
 =Crc_by_tables#146e9b7a c804ee5f 32768 00018093a28031840193a2807610010001801b7480c38801000080
 =Crc_either#15cac828 68f8c138 32768 1b74803e8080cb10804f0d0171dc802a3201
