@@ -28,6 +28,28 @@ test "edits are saved, and the next command sees them" with scenarios {
   })
 }
 
+test "the example in README.md prints what it shows" with scenarios {
+  with_tool(() => {
+    expect_printed(
+      "hop.run 'append 100 RB' splits lag",
+      """
+        level 1: 1..100, 100 frames, 44 ignored, first death on 71, unfinished
+        44 frames ignored input
+        1..22 72..93
+        """,
+    )
+    expect_printed(
+      "hop.run 'branch jump' 'press 64 A' 'list 63..65' splits",
+      """
+          63 .R...B
+        > 64 .R..AB
+          65 .R...B
+        level 1: 1..100, 100 frames, 22 ignored, unfinished
+        """,
+    )
+  })
+}
+
 test "a script may have a byte-order mark and CR LF line endings" with scenarios {
   with_tool(() => {
     expect run_command("run -s -", input: "\u{feff}list 23\r\n\r\nlist 24\r")
