@@ -17,7 +17,7 @@ fn grafted(ours: [Buttons], level: Int, theirs: [Buttons]) -> (List<Buttons>, Si
   (both.inputs().list(), made.door)
 }
 
-// A graft as NOTES.md words it, a frame at a time.
+// A graft as README.md words it, a frame at a time.
 fn plain_graft(ours: [Buttons], level: Int, theirs: [Buttons]) -> List<Buttons> {
   (our_frames, their_frames) = (plain.fresh_run(ours), plain.fresh_run(theirs))
   our_doors = [Size(0)] + plain.doors(our_frames)
