@@ -55,9 +55,9 @@
   branch finishes, and a difference is ours minus theirs. Counts and differences have commas, and
   frame numbers don't.
 - A graft is an edit of every frame from the level's start, even if it changes nothing. If this
-  branch hadn't finished the level, the run then ends on its new door. A graft is refused for the
-  first of these: a level that isn't 1 to 3, an unknown branch, no door before the level here, no
-  door of that level there, and a run that would be too long.
+  branch hadn't finished the level, none of its inputs after that start are kept. A graft is refused
+  for the first of these: a level that isn't 1 to 3, an unknown branch, no door before the level
+  here, no door of that level there, and a run that would be too long.
 
 ### Snapshots and the allowance
 - The allowance covers only snapshots. Inputs, undo history, dropped branches and output that's
